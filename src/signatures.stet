@@ -1,0 +1,76 @@
+// Chooses the signature that each wire carries.
+//
+// All signatures have the same number of on bits, so none contains another. Shorted wires show more
+// on bits than that and a broken wire shows none, so neither can be mistaken for a good wire.
+
+// Bit k says whether the wire is on in pattern k.
+pub type Signature = u16
+
+pub const max_patterns = 16
+pub const max_wires = 12_870  // There are this many ways to turn on 8 bits out of 16.
+
+// Even a single wire gets two patterns, so that it's seen both on and off.
+pub type PatternCount = Int where 2 <= it <= max_patterns
+
+pub data Design { pattern_count: PatternCount, signatures: List<Signature> }
+
+pub spec fn are_distinct(signatures: [Signature]) -> Bool {
+  every i in 0..signatures.size {
+    every j in 0..i { signatures[j] != signatures[i] }
+  }
+}
+
+// Whether the signature is on in half of the patterns, rounded down, and needs no later pattern.
+pub spec fn is_balanced(signature: Signature, pattern_count: PatternCount) -> Bool {
+  signature.count_ones() == pattern_count / 2 and signature < (1 << pattern_count)
+}
+
+fn balanced_signatures(pattern_count: PatternCount) -> List<Signature> {
+  claim are_distinct(result)
+  claim every signature in result { is_balanced(signature, pattern_count) }
+
+  var found = List<Signature>()
+  for bits in 0..(1 << pattern_count) {
+    invariant are_distinct(found)
+    invariant every earlier in found { earlier < bits and is_balanced(earlier, pattern_count) }
+
+    signature = u16(bits)
+    if signature.count_ones() == pattern_count / 2 { found.push(signature) }
+  }
+
+  found
+}
+
+// Returns a signature for each wire, using as few patterns as possible.
+pub fn design(wire_count: Size) -> Design {
+  require wire_count <= max_wires
+  claim result.signatures.size == wire_count
+  claim are_distinct(result.signatures)
+  claim every signature in result.signatures { is_balanced(signature, result.pattern_count) }
+
+  for pattern_count in 2..=max_patterns {
+    var signatures = balanced_signatures(pattern_count)
+    if signatures.size >= wire_count {
+      signatures.truncate(wire_count)
+      return Design { pattern_count, signatures }
+    }
+  }
+
+  panic("max_patterns gives max_wires signatures")
+}
+
+// Neither a break nor a short shows a good wire's signature. `others` stands for any further wires
+// in the short. The last claim is for a tester on which off wins over on.
+pub proof fn faults_never_look_good(
+  pattern_count: PatternCount,
+  good: Signature,
+  a: Signature,
+  b: Signature,
+  others: Signature,
+) {
+  require is_balanced(good, pattern_count)
+  require is_balanced(a, pattern_count), is_balanced(b, pattern_count), a != b
+  claim good != 0
+  claim (a | b | others) != good
+  claim (a & b & others) != good
+}
