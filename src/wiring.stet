@@ -1,0 +1,48 @@
+// Reads the wiring list, which says how a good cable is connected.
+import csv
+import ./signatures { max_wires }
+
+// Pins are numbered separately at the two ends of the cable.
+pub type Pin = Int where 1 <= it <= max_wires, "must be from 1 to 12870"
+pub type Door = Int where it >= 0, "can't be negative"
+
+pub data Wire {
+  from: Pin,    // The tester drives this pin, at the controller end.
+  to: Pin,      // The tester reads this pin, at the door end.
+  door: Door?,  // A wire such as a common ground has none.
+  name: Text,
+}
+
+Wire is csv.Csv
+
+pub type WiringError = no_wires | reused_pin(line: Int, column: Text, pin: Pin)
+
+pub WiringError is Shown {
+  fn text(self) -> Text {
+    match self {
+      :no_wires => "the wiring list has no wires"
+      :reused_pin(line, column, pin) => "{column}: pin {pin} already has a wire, on line {line}"
+    }
+  }
+}
+
+// Returns the wires in the order of their controller pins, so that sorting the list's rows doesn't
+// change the patterns.
+pub fn parse(text: Str) -> List<Wire> {
+  var rows = csv.named_reader(text, csv.guess_separator(text))
+  rows.rename_columns(name => name.trim().lower_ascii())
+
+  var wires = List<Wire>(), from_pins = Set<Pin>(), to_pins = Set<Pin>()
+  while rows.next() {
+    wire = rows.decode<Wire>(csv.RecordOptions { trim_cells: true })
+    if from_pins.has(wire.from) { fail WiringError.reused_pin(rows.line, "from", wire.from) }
+    if to_pins.has(wire.to) { fail WiringError.reused_pin(rows.line, "to", wire.to) }
+    from_pins.add(wire.from)
+    to_pins.add(wire.to)
+    wires.push(wire)
+  }
+
+  if wires.is_empty() { fail WiringError.no_wires }
+  wires.sort_by(wire => wire.from)
+  wires
+}
