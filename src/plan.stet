@@ -1,0 +1,42 @@
+// The test plan for one kind of cable: the patterns to send, and what each pin should show.
+import ./signatures { PatternCount, Signature }
+import ./wiring { Pin, Wire }
+
+// Both lists start with pin 1, and are padded with unused pins to a whole number of bytes. An
+// unused pin is always off.
+pub type Plan {
+  pub readonly pattern_count: PatternCount,
+  pub readonly sent: List<Signature>,      // for each controller pin
+  pub readonly expected: List<Signature>,  // for each pin at the door end
+}
+
+fn by_pin(pins: [Pin], values: [Signature]) -> List<Signature> {
+  require pins.size == values.size
+
+  last_pin = pins.max() else 0
+  var placed = List.filled(last_pin.round_up(8), u16(0))
+  for at, pin in pins { placed[pin - 1] = values[at] }
+  placed
+}
+
+// No two wires may share a pin, which `wiring.parse` sees to.
+pub fn Plan.new(wires: [Wire]) -> Plan {
+  design = signatures.design(wires.size)
+  Plan {
+    pattern_count: design.pattern_count,
+    sent: by_pin(wires.map(wire => wire.from), design.signatures),
+    expected: by_pin(wires.map(wire => wire.to), design.signatures),
+  }
+}
+
+// Each pattern has a bit for each controller pin. Pin 1 is the highest bit of the first byte.
+pub fn Plan.patterns(self) -> List<List<u8>> {
+  List.filled_by(@pattern_count, step => {
+    var pattern = List.filled(@sent.size / 8, u8(0))
+    for at, signature in @sent {
+      if ((signature >> step) & 1) == 1 { pattern[at / 8] |= u8(0x80) >> (at % 8) }
+    }
+
+    pattern
+  })
+}
