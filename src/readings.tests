@@ -1,0 +1,75 @@
+import codec
+import random
+
+fn decoded(line: [u8]) -> (Text, List<Signature>) {
+  var decoder = Decoder(3, 8)
+  serial = decoder.decode(line)
+  (serial, copy decoder.seen())
+}
+
+expect decoded("A-1 80 40 21") == ("A-1", [1, 2, 4, 0, 0, 0, 0, 4])
+expect decoded(" #7\tFa  00 00 ") == ("#7", [1, 1, 1, 1, 1, 0, 1, 0])
+
+expect decoded("A") fails LineError.wrong_count(0, 3)
+expect decoded("80 40 20") fails LineError.wrong_count(2, 3)
+expect decoded("A 80 40 20 10") fails LineError.wrong_count(4, 3)
+expect decoded("A 80 40 2") fails LineError.wrong_length(3, 1, 2)
+expect decoded("A 800 40 20") fails LineError.wrong_length(1, 3, 2)
+expect decoded("A 80 4g 20") fails LineError.not_hexadecimal
+expect decoded("A\u{1b}[2J 80 40 20") fails LineError.bad_serial
+expect decoded(concat([[u8(0xff)], " 80 40 20"])) fails LineError.bad_serial
+
+test "every byte is decoded as the standard library does it" {
+  for byte in 0..256 {
+    for at in [0, 1, 62, 63] {
+      var digits = List.filled(64, u8('7')), bytes = List.filled(32, u8(0))
+      digits[at] = u8(byte)
+      is_valid = decode_hex(digits, edit bytes)
+      expect codec.from_hex(digits) == if is_valid { some(bytes) } else { none }
+    }
+  }
+}
+
+// Writes a line one bit at a time.
+fn recorded(seen: [Signature], pattern_count: PatternCount) -> Text {
+  var line = "cable"
+  for pattern in 0..pattern_count {
+    line.add(" ")
+    for pins in seen.chunks(4) {
+      var digit = 0
+      for signature in pins { digit = 2 * digit + ((signature >> pattern) & 1) }
+      line.add(digit.hex(1))
+    }
+  }
+
+  line
+}
+
+test "signatures are read back, whatever line came before" (
+  pattern_count: PatternCount,
+  size: u8,
+  seed: u32,
+) {
+  pin_count = 8 * (1 + Int(size) % 70)
+  var rng = random.new(seed), decoder = Decoder(pattern_count, pin_count)
+  for _ in 0..2 {
+    seen = List.filled_by(pin_count, _ => u16(rng.below(1 << pattern_count)))
+    expect decoder.decode(recorded(seen, pattern_count)) == "cable"
+    expect decoder.seen() == seen
+
+    damaged = "cable" + " {"z".repeat(pin_count / 4)}".repeat(pattern_count)
+    expect decoder.decode(damaged) fails LineError.not_hexadecimal
+  }
+}
+
+test "a line with a changed or missing end never shows the same signatures" (
+  position: u8,
+  byte: u8?,
+) {
+  original = "A 80 40 20"
+  var line = copy original.bytes
+  at = 1 + Int(position) % (line.size - 1)
+  if byte is some(changed) { line[at] = changed } else { line.truncate(at) }
+  (_, seen) = decoded(line) catch _ { return }
+  expect (seen == decoded(original).1) == (line.replace("\t", " ") == original.bytes)
+}
