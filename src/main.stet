@@ -3,52 +3,83 @@ import cli
 import codec
 import io
 import system
+import ./batch { Batch }
 import ./plan { Plan }
 import ./wiring
 
 // Finds crossed, broken and shorted wires in parcel locker cables.
 type Command =
   | patterns(wiring: cli.File)  // print the patterns to send, one on each line
+  // report on readings, from files or standard input
+  | check(wiring: cli.File, readings: List<cli.File>)
 
 Command is cli.Cli
 
-type Failure = bad_input(Text) | lost_output(Text)
+type BadWiring { message: Text }
+
+fn print_error(message: Str) {
+  io.print_error("cablecheck: {system.unquoted_line(message)}")
+}
 
 fn read_plan(file: cli.File) -> Plan {
-  text = io.read_text(file.path()) catch e { fail Failure.bad_input("{e.unquoted()}") }
-  wires = wiring.parse(text) catch e { fail Failure.bad_input("{file}: {e}") }
+  text = io.read_text(file.path()) catch e { fail BadWiring { message: "{e.unquoted()}" } }
+  wires = wiring.parse(text) catch e { fail BadWiring { message: "{file}: {e}" } }
   Plan(wires)
 }
 
-fn print(text: Str) {
-  io.with_stdout(add => add(text)) catch e {
-    fail Failure.lost_output("the output is incomplete: {e.text()}")
+fn report_input_error(edit batch: Batch, message: Str) {
+  batch.count_input_error()
+  print_error(message)
+}
+
+// Reads standard input if there's no file. A damaged line doesn't stop the others from being
+// checked.
+fn check_recording(edit batch: Batch, file: cli.File?) {
+  name = if file is some(named) { "{named}" } else { "standard input" }
+  var line_number = 0, is_empty = true
+  io.reader_or_stdin(file?.path()).each_line(line => {
+    line_number += 1
+    if line.trim().is_empty() { return }
+    is_empty = false
+    report = batch.check(line) catch e {
+      report_input_error(edit batch, "{name}: {e}, on line {line_number}")
+      return
+    }
+
+    Console.print(report)
+  }) catch e {
+    report_input_error(edit batch, "{e.unquoted()}")
+    return
+  }
+
+  if is_empty {
+    report_input_error(edit batch, "{name}: there are no readings")
   }
 }
 
-fn print_patterns(plan: Plan) {
-  print(plan.patterns().map(pattern => "{codec.hex(pattern)}\n").join(""))
+fn check_recordings(take plan: Plan, files: [cli.File]) -> u8 {
+  var batch = Batch(plan)
+  if files.is_empty() { check_recording(edit batch, none) }
+  for file in files { check_recording(edit batch, file) }
+
+  Console.print("\n{batch.summary()}")
+  batch.outcome().exit_code
 }
 
 fn run(command: Command) -> u8 {
   match command {
     :patterns(wiring_file) => {
-      print_patterns(read_plan(wiring_file))
+      for pattern in read_plan(wiring_file).patterns() { Console.print(codec.hex(pattern)) }
       0
     }
+    :check(wiring_file, files) => check_recordings(read_plan(wiring_file), files)
   }
-}
-
-fn report_error(exit_code: u8, message: Str) -> u8 {
-  io.report(exit_code, "cablecheck: {system.unquoted_line(message)}")
 }
 
 fn main() -> u8 {
   command = cli.read<Command>("cablecheck") catch e { return cli.report(e) }
-  run(command) catch failure {
-    match failure {
-      :bad_input(message) => report_error(2, message)
-      :lost_output(message) => report_error(3, message)
-    }
+  run(command) catch e {
+    print_error(e.message)
+    2
   }
 }

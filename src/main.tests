@@ -25,3 +25,49 @@ test "a missing or wrong wiring list is refused" with scenarios {
       == refused("twice.csv: to: pin 4 already has a wire, on line 5")
   })
 }
+
+test "a good cable passes" with scenarios {
+  with_tool(() => {
+    expect run_command("check wiring.csv", input: "\nA 80 40 10\r\n")
+      == CommandResult { stdout: "A: pass\n\n1 tested, 1 passed, 0 failed\n" }
+  })
+}
+
+test "any one wrong bit fails a cable, even on an unused pin" with scenarios {
+  with_tool(() => {
+    for bit in 0..24 {
+      var bytes: List<u8> = [0x80, 0x40, 0x10]
+      bytes[bit / 8] ^= u8(1) << (bit % 8)
+      words = bytes.map(byte => codec.hex([byte])).join(" ")
+      ran = run_command("check wiring.csv", input: "A {words}")
+      expect ran.exit_code == 1 and ran.stdout.starts_with("A: FAIL\n")
+    }
+  })
+}
+
+test "damaged input is reported, and the rest is still checked" with scenarios {
+  with_tool(() => {
+    write_file("monday", "A 80 40\nB 80 40 10\n")
+    write_file("friday", "C 80 40 10\n\nD 80 40 1")
+    expect run_command("check wiring.csv monday lost friday") == CommandResult {
+      exit_code: 2,
+      stdout: "B: pass\nC: pass\n\n2 tested, 2 passed, 0 failed\nINCOMPLETE: 3 errors in the input\n",
+      stderr: """
+        cablecheck: monday: expected 3 readings after the serial number, but found 2, on line 1
+        cablecheck: lost: no such file or folder
+        cablecheck: friday: expected 2 digits in reading 3, but found 1, on line 3
+
+        """,
+    }
+  })
+}
+
+test "an empty recording isn't a pass" with scenarios {
+  with_tool(() => {
+    expect run_command("check wiring.csv", input: " \n") == CommandResult {
+      exit_code: 2,
+      stdout: "\n0 tested, 0 passed, 0 failed\nINCOMPLETE: 1 error in the input\n",
+      stderr: "cablecheck: standard input: there are no readings\n",
+    }
+  })
+}

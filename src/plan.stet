@@ -40,3 +40,10 @@ pub fn Plan.patterns(self) -> List<List<u8>> {
     pattern
   })
 }
+
+pub fn Plan.passes(self, seen: [Signature]) -> Bool {
+  claim result
+    == (seen.size == @expected.size and every at in 0..seen.size { seen[at] == @expected[at] })
+
+  seen == @expected
+}

@@ -1,0 +1,48 @@
+// Checks one cable after another, and keeps the totals.
+import ./plan { Plan }
+import ./readings { Decoder }
+
+pub table Outcome | exit_code: u8 {
+  all_passed      | 0
+  some_failed     | 1
+  incomplete      | 2
+}
+
+pub type Batch {
+  plan: Plan,
+  decoder: Decoder,
+  passed: Size = 0,
+  failed: Size = 0,
+  input_errors: Size = 0,
+}
+
+pub fn Batch.new(take plan: Plan) -> Batch {
+  Batch { decoder: Decoder(plan.pattern_count, plan.expected.size), plan }
+}
+
+// Returns the report on the cable that this line records.
+pub fn Batch.check(edit self, line: [u8]) -> Text {
+  serial = @decoder.decode(line)
+  if @plan.passes(@decoder.seen()) {
+    @passed += 1
+    return "{serial}: pass"
+  }
+
+  @failed += 1
+  "{serial}: FAIL"
+}
+
+pub fn Batch.count_input_error(edit self) { @input_errors += 1 }
+
+pub fn Batch.outcome(self) -> Outcome {
+  if @input_errors > 0 { :incomplete } else if @failed > 0 { :some_failed } else { :all_passed }
+}
+
+pub fn Batch.summary(self) -> Text {
+  var text = "{@passed + @failed} tested, {@passed} passed, {@failed} failed"
+  if @input_errors > 0 {
+    text.add("\nINCOMPLETE: {@input_errors.with_noun("error", "errors")} in the input")
+  }
+
+  text
+}
