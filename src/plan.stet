@@ -8,6 +8,7 @@ pub type Plan {
   pub readonly pattern_count: PatternCount,
   pub readonly sent: List<Signature>,      // for each controller pin
   pub readonly expected: List<Signature>,  // for each pin at the door end
+  pin_by_signature: Map<Signature, Pin>,
 }
 
 fn by_pin(pins: [Pin], values: [Signature]) -> List<Signature> {
@@ -22,12 +23,23 @@ fn by_pin(pins: [Pin], values: [Signature]) -> List<Signature> {
 // No two wires may share a pin, which `wiring.parse` sees to.
 pub fn Plan.new(wires: [Wire]) -> Plan {
   design = signatures.design(wires.size)
+  var pin_by_signature = Map<Signature, Pin>()
+  for at, wire in wires { pin_by_signature[design.signatures[at]] = wire.to }
+
   Plan {
     pattern_count: design.pattern_count,
     sent: by_pin(wires.map(wire => wire.from), design.signatures),
     expected: by_pin(wires.map(wire => wire.to), design.signatures),
+    pin_by_signature,
   }
 }
+
+pub fn Plan.expected_at(self, pin: Pin) -> Signature { @expected[pin - 1] }
+
+pub fn Plan.is_used(self, pin: Pin) -> Bool { @expected_at(pin) != 0 }
+
+// Returns the pin that should show this signature, or none if no wire carries it.
+pub fn Plan.home_of(self, signature: Signature) -> Pin? { @pin_by_signature.get(signature) }
 
 // Each pattern has a bit for each controller pin. Pin 1 is the highest bit of the first byte.
 pub fn Plan.patterns(self) -> List<List<u8>> {

@@ -3,13 +3,16 @@ import csv
 import ./signatures { max_wires }
 
 // Pins are numbered separately at the two ends of the cable.
-pub type Pin = Int where 1 <= it <= max_wires, "must be from 1 to 12870"
+pub type Pin = Int where it >= 1
+
+// A reading is padded to whole bytes, so it can have a few more pins than a list may name.
+pub type ListedPin = Int where 1 <= it <= max_wires, "must be from 1 to 12870"
 pub type Door = Int where it >= 0, "can't be negative"
 
 pub data Wire {
-  from: Pin,    // The tester drives this pin, at the controller end.
-  to: Pin,      // The tester reads this pin, at the door end.
-  door: Door?,  // A wire such as a common ground has none.
+  from: ListedPin,  // The tester drives this pin, at the controller end.
+  to: ListedPin,    // The tester reads this pin, at the door end.
+  door: Door?,      // A wire such as a common ground has none.
   name: Text,
 }
 
