@@ -17,5 +17,6 @@ SPEC.md doesn't describe the tester or its files, so these answers are ours.
 3. A short or a break never looks like a good wire.
 4. When several faults could explain a reading, the report says that the cause is uncertain.
 5. Every pin that reads wrong gets one repair note, under its own door, and no other pin gets one.
+   A cable with no signal anywhere gets a single note for all its doors.
 6. A damaged or empty recording is never taken for a pass.
 7. Testing the same cable again never makes its fault look like a recurring one.

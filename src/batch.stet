@@ -1,4 +1,6 @@
 // Checks one cable after another, and keeps the totals.
+import ./diagnosis
+import ./notes
 import ./plan { Plan }
 import ./readings { Decoder }
 
@@ -23,13 +25,15 @@ pub fn Batch.new(take plan: Plan) -> Batch {
 // Returns the report on the cable that this line records.
 pub fn Batch.check(edit self, line: [u8]) -> Text {
   serial = @decoder.decode(line)
-  if @plan.passes(@decoder.seen()) {
+  seen = @decoder.seen()
+  if @plan.passes(seen) {
     @passed += 1
     return "{serial}: pass"
   }
 
   @failed += 1
-  "{serial}: FAIL"
+  findings = diagnosis.diagnose(@plan, seen)
+  "{serial}: FAIL\n{notes.repair_notes(@plan, seen, findings)}"
 }
 
 pub fn Batch.count_input_error(edit self) { @input_errors += 1 }

@@ -9,6 +9,7 @@ pub type Plan {
   pub readonly sent: List<Signature>,      // for each controller pin
   pub readonly expected: List<Signature>,  // for each pin at the door end
   pin_by_signature: Map<Signature, Pin>,
+  wire_by_pin: Map<Pin, Wire>,
 }
 
 fn by_pin(pins: [Pin], values: [Signature]) -> List<Signature> {
@@ -23,20 +24,27 @@ fn by_pin(pins: [Pin], values: [Signature]) -> List<Signature> {
 // No two wires may share a pin, which `wiring.parse` sees to.
 pub fn Plan.new(wires: [Wire]) -> Plan {
   design = signatures.design(wires.size)
-  var pin_by_signature = Map<Signature, Pin>()
-  for at, wire in wires { pin_by_signature[design.signatures[at]] = wire.to }
+  var pin_by_signature = Map<Signature, Pin>(), wire_by_pin = Map<Pin, Wire>()
+  for at, wire in wires {
+    pin_by_signature[design.signatures[at]] = wire.to
+    wire_by_pin[wire.to] = wire
+  }
 
   Plan {
     pattern_count: design.pattern_count,
     sent: by_pin(wires.map(wire => wire.from), design.signatures),
     expected: by_pin(wires.map(wire => wire.to), design.signatures),
     pin_by_signature,
+    wire_by_pin,
   }
 }
 
 pub fn Plan.expected_at(self, pin: Pin) -> Signature { @expected[pin - 1] }
 
 pub fn Plan.is_used(self, pin: Pin) -> Bool { @expected_at(pin) != 0 }
+
+// Returns the wire that should reach this pin at the door end, or none if it's unused.
+pub fn Plan.wire_at(self, pin: Pin) -> read Wire? { @wire_by_pin.get(pin) }
 
 // Returns the pin that should show this signature, or none if no wire carries it.
 pub fn Plan.home_of(self, signature: Signature) -> Pin? { @pin_by_signature.get(signature) }

@@ -1,0 +1,78 @@
+import ./fixtures { straight_cable }
+
+// A good cable shows 1, 2 and 4 on its first three pins.
+fn small_plan() -> Plan {
+  Plan(wiring.parse("from,to,door,name\n5,1,,ground\n6,2,10,lock\n7,3,9,lamp"))
+}
+
+fn notes_for(first_pins: [Signature]) -> Text {
+  var seen = copy first_pins
+  seen.grow_to(8, 0)
+  repair_notes(small_plan(), seen, diagnosis.diagnose(small_plan(), seen))
+}
+
+test "notes go by door number, and pins with no door come last" {
+  expect notes_for([0, 4, 2]).lines() == [
+    "  door 9 lamp (pin 3): crossed. Move this wire to door 10 lock (pin 2).",
+    "  door 10 lock (pin 2): crossed. Move this wire to door 9 lamp (pin 3).",
+    "  ground (pin 1): broken. Repair the wire from controller pin 5.",
+  ]
+}
+
+test "a short, and a wire on an unused pin" {
+  expect notes_for([3, 3, 0, 4]).lines() == [
+    "  door 9 lamp (pin 3): crossed. Its wire is on unused pin 4.",
+    "  door 10 lock (pin 2): shorted to ground (pin 1).",
+    "  ground (pin 1): shorted to door 10 lock (pin 2).",
+    "  unused pin 4: crossed. Move this wire to door 9 lamp (pin 3).",
+  ]
+}
+
+test "an uncertain note shows the reading and what might cause it" {
+  expect notes_for([1, 3, 4])
+    == "  door 10 lock (pin 2): cause uncertain (expected 010, saw 110). "
+      + "It may be a loose contact, a weak short or a fault in the tester."
+}
+
+test "a dead cable gets a single note" {
+  expect notes_for([])
+    == "  every door: cause uncertain. "
+      + "No signal arrives anywhere, so the cable may be unplugged or cut through."
+}
+
+type SmallReading = u16 where it < 8
+
+test "each wrong pin has one note, which says if its cause is uncertain" (
+  readings: [SmallReading; 4],
+) {
+  seen = readings.map(reading => u16(reading)) + [0, 0, 0, 0]
+  if seen.all(reading => reading == 0) { return }  // That's the dead cable, above.
+
+  good = [1, 2, 4, 0]
+  in_door_order = [
+    (3, "door 9 lamp (pin 3)"),
+    (2, "door 10 lock (pin 2)"),
+    (1, "ground (pin 1)"),
+    (4, "unused pin 4"),
+  ]
+  wrong = in_door_order.filter(((pin, _)) => seen[pin - 1] != good[pin - 1])
+  findings = diagnosis.diagnose(small_plan(), seen)
+  text = notes_for(seen)
+  lines = text.lines()
+  expect lines.size == wrong.size
+  for at, (pin, title) in wrong {
+    expect lines[at].starts_with("  {title}: ")
+    expect lines[at].contains("cause uncertain")
+      == findings.any(finding => finding.pin == pin and finding.cause is :uncertain(_))
+  }
+}
+
+test "a long list of pins is cut short" {
+  expect labels(straight_cable(20), List.filled_by(20, at => at + 1))
+    .ends_with(", door 8 lock (pin 8) and 12 more")
+}
+
+test "a name may be blank, and can't forge a line of the report" {
+  plan = Plan(wiring.parse("from,to,door,name\n1,1,,\n2,2,4,\n3,3,,\"a\nb\""))
+  expect labels(plan, [1, 2, 3]) == "pin 1, door 4 (pin 2) and a\u{fffd}b (pin 3)"
+}
