@@ -3,6 +3,7 @@ import ./diagnosis
 import ./notes
 import ./plan { Plan }
 import ./readings { Decoder }
+import ./tally { Tally }
 
 pub table Outcome | exit_code: u8 {
   all_passed      | 0
@@ -13,6 +14,7 @@ pub table Outcome | exit_code: u8 {
 pub type Batch {
   plan: Plan,
   decoder: Decoder,
+  tally: Tally = Tally(),
   passed: Size = 0,
   failed: Size = 0,
   input_errors: Size = 0,
@@ -33,6 +35,7 @@ pub fn Batch.check(edit self, line: [u8]) -> Text {
 
   @failed += 1
   findings = diagnosis.diagnose(@plan, seen)
+  @tally.add(serial, findings)
   "{serial}: FAIL\n{notes.repair_notes(@plan, seen, findings)}"
 }
 
@@ -44,6 +47,7 @@ pub fn Batch.outcome(self) -> Outcome {
 
 pub fn Batch.summary(self) -> Text {
   var text = "{@passed + @failed} tested, {@passed} passed, {@failed} failed"
+  if @failed > 0 { text.add("\n{@tally.report(@plan)}") }
   if @input_errors > 0 {
     text.add("\nINCOMPLETE: {@input_errors.with_noun("error", "errors")} in the input")
   }
