@@ -1,0 +1,131 @@
+#!/usr/bin/env python3
+"""Plays the tester for the built program, $PROGRAM, at full size.
+
+It sends the program's own patterns through cables with known faults, and checks the report.
+To time a larger batch, pass the number of cables.
+"""
+import os
+import random
+import subprocess
+import sys
+import time
+
+rng = random.Random(1)
+
+
+def run(*arguments):
+    return subprocess.run([os.environ["PROGRAM"], *arguments], capture_output=True)
+
+
+class Tester:
+    """Writes a wiring list with shuffled controller pins and four wires to a door."""
+
+    def __init__(self, wire_count):
+        self.pins = range(1, wire_count + 1)
+        self.source = dict(zip(self.pins, rng.sample(self.pins, wire_count)))
+        with open("wiring.csv", "w") as file:
+            file.write("from,to,door,name\n")
+            for pin in self.pins:
+                file.write(f"{self.source[pin]},{pin},{(pin + 3) // 4},wire\n")
+
+        words = run("patterns", "wiring.csv").stdout.split()
+        self.digits = len(words[0])
+        self.patterns = [int(word, 16) for word in words]
+        self.good = [
+            sum(self.bit(pin) for pin in self.pins if self.is_on(pattern, pin))
+            for pattern in self.patterns
+        ]
+
+    def bit(self, pin):
+        return 1 << (4 * self.digits - pin)
+
+    def is_on(self, pattern, wire):
+        return pattern & self.bit(self.source[wire]) != 0
+
+    def record(self, serial, faults):
+        """`faults` gives the wires that reach each faulty pin."""
+        words = [serial]
+        for pattern, reading in zip(self.patterns, self.good):
+            for pin, wires in faults.items():
+                reading &= ~self.bit(pin)
+                if any(self.is_on(pattern, wire) for wire in wires):
+                    reading |= self.bit(pin)
+            words.append(f"{reading:0{self.digits}x}")
+        return " ".join(words) + "\n"
+
+    def check(self, cables):
+        with open("readings.txt", "w") as file:
+            file.writelines(self.record(serial, faults) for serial, faults in cables)
+        start = time.monotonic()
+        result = run("check", "wiring.csv", "readings.txt")
+        print(f"{len(cables)} x {len(self.pins)} wires: {time.monotonic() - start:.3f} s")
+        assert (result.returncode, result.stderr) == (1, b""), result.stderr
+        return result.stdout.decode().splitlines()
+
+
+def label(pin):
+    return f"door {(pin + 3) // 4} wire (pin {pin})"
+
+
+def crossed(pin, home):
+    return f"  {label(pin)}: crossed. Move this wire to {label(home)}."
+
+
+def check_largest_cable():
+    tester = Tester(12870)
+    assert len(tester.patterns) == 16
+
+    backward = {pin: [12871 - pin] for pin in tester.pins}
+    assert tester.check([("good", {}), ("backward", backward)]) == [
+        "good: pass",
+        "backward: FAIL",
+        *(crossed(pin, 12871 - pin) for pin in tester.pins),
+        "",
+        "2 tested, 1 passed, 1 failed",
+        "No recurring faults.",
+    ]
+
+    # These are the most work to diagnose: one huge short, and thousands that overlap.
+    melted = {pin: tester.pins for pin in tester.pins}
+    in_pairs = {pin: [pin, 12871 - pin] for pin in tester.pins}
+    for faults in [melted, in_pairs]:
+        notes = tester.check([("ruined", faults)])[1:-3]
+        assert len(notes) == 12870
+        for pin, note in zip(tester.pins, notes):
+            assert note.startswith(f"  {label(pin)}: cause uncertain"), note
+
+
+def check_batch(cable_count):
+    """One cable in ten has a break, a swap or a short, always in the same places."""
+    tester = Tester(500)
+    assert len(tester.patterns) == 12
+
+    kinds = {
+        0: ({500: []}, [
+            f"  {label(500)}: broken. Repair the wire from controller pin {tester.source[500]}.",
+        ]),
+        10: ({256: [257], 257: [256]}, [crossed(256, 257), crossed(257, 256)]),
+        20: ({1: [1, 300], 300: [1, 300]}, [
+            f"  {label(1)}: shorted to {label(300)}.",
+            f"  {label(300)}: shorted to {label(1)}.",
+        ]),
+    }
+    each = cable_count // 30
+    cables, expected = [], []
+    for number in range(30 * each):
+        faults, notes = kinds.get(number % 30, ({}, []))
+        cables.append((f"C{number}", faults))
+        expected += [f"C{number}: {'FAIL' if faults else 'pass'}", *notes]
+
+    assert tester.check(cables) == expected + [
+        "",
+        f"{30 * each} tested, {27 * each} passed, {3 * each} failed",
+        "Recurring faults:",
+        f"  {each} cables, shorted: {label(1)} and {label(300)}",
+        f"  {each} cables, crossed: {label(256)} and {label(257)}",
+        f"  {each} cables, broken: {label(500)}",
+    ]
+
+
+check_largest_cable()
+check_batch(int(sys.argv[1]) if len(sys.argv) > 1 else 30_000)
