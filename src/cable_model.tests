@@ -137,3 +137,16 @@ test "a single break, swap or short between two wires is always named" (seed: u3
   expect diagnose(plan, shorted.measure(plan))
     == [Finding { pin: a, cause }, Finding { pin: b, cause }]
 }
+
+test "a bridge across three neighboring pins is named" {
+  wire_count = each(13, 100, 462, 500)
+  plan = straight_cable(wire_count)
+  for pin in 2..wire_count {
+    var cable = good_cable(wire_count, wire_count)
+    cable.bridge(pin, pin - 1)
+    cable.bridge(pin, pin + 1)
+    cause = Cause.shorted(Frozen.of([pin - 1, pin, pin + 1]))
+    expect diagnose(plan, cable.measure(plan)).map(finding => finding.cause)
+      == [cause, cause, cause]
+  }
+}

@@ -41,6 +41,28 @@ fn balanced_signatures(pattern_count: PatternCount) -> List<Signature> {
   found
 }
 
+fn each_has_own_bit(a: Signature, b: Signature, c: Signature) -> Bool {
+  (a & ~(b | c)) != 0 and (b & ~(a | c)) != 0 and (c & ~(a | b)) != 0
+}
+
+// Solder tends to bridge neighboring pins. In counting order, two neighbors often have all of a
+// third's bits between them, which would leave a short across the three uncertain. This avoids that
+// for as long as a suitable signature is left.
+fn separate_neighbors(edit signatures: List<Signature>) {
+  claim is_permutation(signatures, old signatures)
+  claim if are_distinct(old signatures) { are_distinct(signatures) }
+
+  for at in 2..signatures.size {
+    invariant is_permutation(signatures, old signatures)
+    invariant if are_distinct(old signatures) { are_distinct(signatures) }
+
+    (a, b) = (signatures[at - 2], signatures[at - 1])
+    if signatures[at..].find_where(c => each_has_own_bit(a, b, c)) is some(offset) {
+      signatures.swap(at, at + offset)
+    }
+  }
+}
+
 // Returns a signature for each wire, using as few patterns as possible.
 pub fn design(wire_count: Size) -> Design {
   require wire_count <= max_wires
@@ -51,6 +73,7 @@ pub fn design(wire_count: Size) -> Design {
   for pattern_count in 2..=max_patterns {
     var signatures = balanced_signatures(pattern_count)
     if signatures.size >= wire_count {
+      separate_neighbors(edit signatures)
       signatures.truncate(wire_count)
       return Design { pattern_count, signatures }
     }
