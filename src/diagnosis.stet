@@ -26,11 +26,10 @@ pub type Doubt =
 
 pub data Finding { pin: Pin, cause: Cause }
 
-// The wrong pins that show one reading, and the missing wires that could be part of it.
-data Group { pins: Pins, suspects: Pins }
-
+// A mixture is a reading that has on bits, but isn't any one wire's signature.
 type Evidence {
-  groups: Map<Signature, Group>,  // for each wrong reading that has an on bit
+  pins_showing: Map<Signature, List<Pin>>,  // the wrong pins, apart from the silent ones
+  mixtures: Map<Signature, Cause>,
   is_dead: Bool,
 }
 
@@ -68,43 +67,55 @@ fn essential_wires(plan: Plan, reading: Signature, suspects: [Pin]) -> List<Pin>
   suspects.filter(wire => (plan.expected_at(wire) & covered.once) != 0)
 }
 
+fn explain_mixture(plan: Plan, reading: Signature, pins: [Pin], take suspects: List<Pin>) -> Cause {
+  if coverage(plan, suspects).any != reading { return :uncertain(:garbled) }
+
+  // If a suspect isn't essential, it may be broken instead, or in a second short that reads the
+  // same.
+  own_wires = pins.filter(pin => plan.is_used(pin))
+  is_plain_short = suspects == own_wires and essential_wires(plan, reading, suspects) == suspects
+  if is_plain_short {
+    :shorted(Frozen.of(copy pins))
+  } else {
+    :uncertain(:mixed(Frozen.of(suspects)))
+  }
+}
+
 fn gather_evidence(plan: Plan, seen: [Signature], wrong: [Pin]) -> Evidence {
-  var pins_by_reading = Map<Signature, List<Pin>>()
+  var pins_showing = Map<Signature, List<Pin>>()
   for pin in wrong {
-    if seen[pin - 1] != 0 { pins_by_reading.get_or_insert(seen[pin - 1], []).push(pin) }
+    if seen[pin - 1] != 0 { pins_showing.get_or_insert(seen[pin - 1], []).push(pin) }
   }
 
   // A wire whose exact signature arrives anywhere touches no other wire, so it isn't a suspect.
-  missing =
-    wrong.filter(pin => plan.is_used(pin) and not pins_by_reading.has(plan.expected_at(pin)))
-  var groups = Map<Signature, Group>(), essential = Set<Pin>()
-  for reading, pins in pins_by_reading {
-    suspects = missing.filter(wire => contains(reading, plan.expected_at(wire)))
-    essential.extend(essential_wires(plan, reading, suspects))
-    groups[reading] = Group { pins: Frozen.of(pins), suspects: Frozen.of(suspects) }
+  missing = wrong.filter(pin => plan.is_used(pin) and not pins_showing.has(plan.expected_at(pin)))
+  var candidates = Map<Signature, List<Pin>>(), essential = Set<Pin>()
+  for reading, _ in pins_showing {
+    if plan.home_of(reading) is not none { continue }
+    wires = missing.filter(wire => contains(reading, plan.expected_at(wire)))
+    essential.extend(essential_wires(plan, reading, wires))
+    candidates[reading] = wires
   }
 
   // Pins that a wire joins read the same, so one that's essential to a reading is in no other.
-  for reading, edit group in groups {
-    own = essential_wires(plan, reading, group.suspects.value)
-    group.suspects =
-      Frozen.of(group.suspects.value.filter(wire => own.has(wire) or not essential.has(wire)))
+  var mixtures = Map<Signature, Cause>()
+  for reading, wires in candidates {
+    own = essential_wires(plan, reading, wires)
+    suspects = wires.filter(wire => own.has(wire) or not essential.has(wire))
+    mixtures[reading] = explain_mixture(plan, reading, pins_showing[reading], suspects)
   }
 
-  Evidence { groups, is_dead: seen.all(reading => reading == 0) }
+  Evidence { pins_showing, mixtures, is_dead: seen.all(reading => reading == 0) }
 }
 
 fn Evidence.explain_silence(self, expected: Signature) -> Cause {
   if @is_dead { return :uncertain(:dead_cable) }
-  if @groups.get(expected) is some(group) and group.pins.value is [pin] {
-    return :wire_elsewhere(pin)
-  }
+  if @pins_showing.get(expected) is some([pin]) { return :wire_elsewhere(pin) }
 
-  may_reach = @groups.filter_map((reading, group) => if contains(reading, expected) {
-    some(group.pins.value[0])
-  } else {
-    none
-  })
+  var may_reach = List<Pin>()
+  for reading, pins in @pins_showing {
+    if contains(reading, expected) { may_reach.push(pins[0]) }
+  }
 
   if may_reach.is_empty() { :broken } else { :uncertain(:silent(may_reach)) }
 }
@@ -114,30 +125,17 @@ fn Evidence.explain_other_wire(self, plan: Plan, seen: [Signature], pin: Pin, ho
   reading = seen[pin - 1]
   is_also_at_home = seen[home - 1] == reading
   if is_also_at_home and not plan.is_used(pin) { return :shorted(Frozen.of([home, pin].sorted())) }
-  if is_also_at_home or @groups[reading].pins.value.size > 1 { return :uncertain(:duplicate(home)) }
+  if is_also_at_home or @pins_showing[reading].size > 1 { return :uncertain(:duplicate(home)) }
 
-  is_own_wire_missing = plan.is_used(pin) and not @groups.has(plan.expected_at(pin))
+  is_own_wire_missing = plan.is_used(pin) and not @pins_showing.has(plan.expected_at(pin))
   if is_own_wire_missing { :uncertain(:displaced(home)) } else { :wrong_wire(home) }
-}
-
-// The reading has on bits, but isn't any one wire's signature.
-fn Evidence.explain_mixture(self, plan: Plan, reading: Signature) -> Cause {
-  group = @groups[reading]
-  suspects = group.suspects.value
-  if coverage(plan, suspects).any != reading { return :uncertain(:garbled) }
-
-  // If a suspect isn't essential, it may be broken instead, or in a second short that reads the
-  // same.
-  own_wires = group.pins.value.filter(pin => plan.is_used(pin))
-  is_plain_short = suspects == own_wires and essential_wires(plan, reading, suspects) == suspects
-  if is_plain_short { :shorted(group.pins) } else { :uncertain(:mixed(group.suspects)) }
 }
 
 fn Evidence.explain(self, plan: Plan, seen: [Signature], pin: Pin) -> Cause {
   reading = seen[pin - 1]
   if reading == 0 { return @explain_silence(plan.expected_at(pin)) }
   if plan.home_of(reading) is some(home) { return @explain_other_wire(plan, seen, pin, home) }
-  @explain_mixture(plan, reading)
+  @mixtures[reading]
 }
 
 // Returns a finding for each pin that reads wrong, in order.
