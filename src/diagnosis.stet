@@ -35,9 +35,22 @@ type Evidence {
 
 fn wrong_pins(expected: [Signature], seen: [Signature]) -> List<Pin> {
   require seen.size == expected.size
+  claim every pin in result { pin <= seen.size and seen[pin - 1] != expected[pin - 1] }
+  claim every at in 0..seen.size {
+    if seen[at] != expected[at] { result.has(at + 1) }
+  }
+
+  claim every i in 1..result.size { result[i - 1] < result[i] }
 
   var pins = List<Pin>()
   for at in 0..seen.size {
+    invariant every pin in pins { pin <= at and seen[pin - 1] != expected[pin - 1] }
+    invariant every done in 0..at {
+      if seen[done] != expected[done] { pins.has(done + 1) }
+    }
+
+    invariant every i in 1..pins.size { pins[i - 1] < pins[i] }
+
     if seen[at] != expected[at] { pins.push(at + 1) }
   }
 
@@ -141,6 +154,17 @@ fn Evidence.explain(self, plan: Plan, seen: [Signature], pin: Pin) -> Cause {
 // Returns a finding for each pin that reads wrong, in order.
 pub fn diagnose(plan: Plan, seen: [Signature]) -> List<Finding> {
   require seen.size == plan.expected.size
+  claim every finding in result {
+    finding.pin <= seen.size and seen[finding.pin - 1] != plan.expected[finding.pin - 1]
+  }
+
+  claim every at in 0..seen.size {
+    if seen[at] != plan.expected[at] {
+      any finding in result { finding.pin == at + 1 }
+    }
+  }
+
+  claim every i in 1..result.size { result[i - 1].pin < result[i].pin }
 
   wrong = wrong_pins(plan.expected, seen)
   evidence = gather_evidence(plan, seen, wrong)
