@@ -12,17 +12,52 @@ pub type Plan {
   wire_by_pin: Map<Pin, Wire>,
 }
 
+spec fn has_no_repeats(pins: [Pin]) -> Bool {
+  every i in 0..pins.size {
+    every j in 0..i { pins[j] != pins[i] }
+  }
+}
+
+pub spec fn share_no_pins(wires: [Wire]) -> Bool {
+  every i in 0..wires.size {
+    every j in 0..i {
+      wires[j].from != wires[i].from and wires[j].to != wires[i].to
+    }
+  }
+}
+
 fn by_pin(pins: [Pin], values: [Signature]) -> List<Signature> {
   require pins.size == values.size
+  claim every pin in pins { pin <= result.size }
+  claim if has_no_repeats(pins) {
+    every i in 0..pins.size { result[pins[i] - 1] == values[i] }
+  }
 
   last_pin = pins.max() else 0
   var placed = List.filled(last_pin.round_up(8), u16(0))
-  for at, pin in pins { placed[pin - 1] = values[at] }
+  for at, pin in pins {
+    invariant if has_no_repeats(pins) {
+      every i in 0..at { placed[pins[i] - 1] == values[i] }
+    }
+
+    placed[pin - 1] = values[at]
+  }
+
   placed
 }
 
 // No two wires may share a pin, which `wiring.parse` sees to.
 pub fn Plan.new(wires: [Wire]) -> Plan {
+  // Each wire is expected to show what it's sent. That's on in half the patterns, and is its alone.
+  claim if share_no_pins(wires) {
+    every i, wire in wires {
+      signature = result.sent[wire.from - 1]
+      result.expected[wire.to - 1] == signature
+        and signatures.is_balanced(signature, result.pattern_count)
+        and every j in 0..i { result.sent[wires[j].from - 1] != signature }
+    }
+  }
+
   design = signatures.design(wires.size)
   var pin_by_signature = Map<Signature, Pin>(), wire_by_pin = Map<Pin, Wire>()
   for at, wire in wires {
