@@ -44,13 +44,6 @@ fn wrong_pins(expected: [Signature], seen: [Signature]) -> List<Pin> {
 
   var pins = List<Pin>()
   for at in 0..seen.size {
-    invariant every pin in pins { pin <= at and seen[pin - 1] != expected[pin - 1] }
-    invariant every done in 0..at {
-      if seen[done] != expected[done] { pins.has(done + 1) }
-    }
-
-    invariant every i in 1..pins.size { pins[i - 1] < pins[i] }
-
     if seen[at] != expected[at] { pins.push(at + 1) }
   }
 

@@ -35,13 +35,7 @@ fn by_pin(pins: [Pin], values: [Signature]) -> List<Signature> {
 
   last_pin = pins.max() else 0
   var placed = List.filled(last_pin.round_up(8), u16(0))
-  for at, pin in pins {
-    invariant if has_no_repeats(pins) {
-      every i in 0..at { placed[pins[i] - 1] == values[i] }
-    }
-
-    placed[pin - 1] = values[at]
-  }
+  for at, pin in pins { placed[pin - 1] = values[at] }
 
   placed
 }

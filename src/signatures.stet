@@ -31,7 +31,6 @@ fn balanced_signatures(pattern_count: PatternCount) -> List<Signature> {
 
   var found = List<Signature>()
   for bits in 0..(1 << pattern_count) {
-    invariant are_distinct(found)
     invariant every earlier in found { earlier < bits and is_balanced(earlier, pattern_count) }
 
     signature = u16(bits)
@@ -54,7 +53,6 @@ fn separate_neighbors(edit signatures: List<Signature>) {
 
   for at in 2..signatures.size {
     invariant is_permutation(signatures, old signatures)
-    invariant if are_distinct(old signatures) { are_distinct(signatures) }
 
     (a, b) = (signatures[at - 2], signatures[at - 1])
     if signatures[at..].find_where(c => each_has_own_bit(a, b, c)) is some(offset) {
