@@ -46,8 +46,7 @@ fn possible_causes(plan: Plan, doubt: Doubt) -> Text {
     :displaced(home) =>
       "It has the wire for {label(plan, home)}, and its own may be broken, loose or shorted."
     :duplicate(home) => "It shares the signal for {label(plan, home)}, which may be a short with a break or a crossing."
-    :mixed(suspects) =>
-      "Wires are shorted, but several sets of faults may fit. Check {labels(plan, suspects.value)}."
+    :mixed(suspects) => "It reads as a short, but several sets of faults may fit. Check {labels(plan, suspects.value)}."
     :garbled => "It may be a loose contact, a weak short or a fault in the tester."
   }
 }

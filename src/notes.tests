@@ -34,6 +34,23 @@ test "an uncertain note shows the reading and what might cause it" {
       + "It may be a loose contact, a weak short or a fault in the tester."
 }
 
+test "an uncertain note names the other wires to look at" {
+  expect notes_for([3, 0, 4]).lines() == [
+    "  door 10 lock (pin 2): cause uncertain (expected 010, saw 000). "
+      + "Its wire may be broken, or part of a short. Check ground (pin 1).",
+    "  ground (pin 1): cause uncertain (expected 100, saw 110). It reads as a short, but "
+      + "several sets of faults may fit. Check ground (pin 1) and door 10 lock (pin 2).",
+  ]
+  expect notes_for([2, 2, 4])
+    == "  ground (pin 1): cause uncertain (expected 100, saw 010). It shares the signal for "
+      + "door 10 lock (pin 2), which may be a short with a break or a crossing."
+  expect notes_for([2, 0, 4]).lines() == [
+    "  door 10 lock (pin 2): crossed. Its wire is on ground (pin 1).",
+    "  ground (pin 1): cause uncertain (expected 100, saw 010). It has the wire for "
+      + "door 10 lock (pin 2), and its own may be broken, loose or shorted.",
+  ]
+}
+
 test "a dead cable gets a single note" {
   expect notes_for([])
     == "  every door: cause uncertain. "
