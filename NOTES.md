@@ -20,3 +20,20 @@ SPEC.md doesn't describe the tester or its files, so these answers are ours.
    A cable with no signal anywhere gets a single note for all its doors.
 6. A damaged or empty recording is never taken for a pass.
 7. Testing the same cable again never makes its fault look like a recurring one.
+
+## Other rules
+- A signature has at most 16 bits, which tell 12,870 wires apart, so pins are numbered up to 12,870.
+- The patterns depend only on which controller pins are used. Reordering or renaming rows keeps them,
+  but after adding or removing a wire they have to be loaded again.
+- The wiring list's columns may be in any order or case, and extra ones are ignored.
+- A controller pin that isn't listed is never driven. A pin at the door end that isn't listed has to
+  stay off, and so does the padding.
+- A reading has just enough bytes for the highest `to` pin. Any other length is a damaged line.
+- A serial number is one word of printable text. Blank lines are skipped, and there are no comments.
+- A damaged line or an unreadable file is reported on standard error, the rest is still checked, and
+  the summary says INCOMPLETE.
+- The diagnosis errs toward "uncertain". It may say so of overlapping shorts that a full search could
+  have told apart.
+- A note names at most eight other pins, and then says how many more there are.
+- A fault recurs if two or more serial numbers have the same kind of fault on the same pins. The
+  commonest is listed first. The totals of tested, passed and failed do count each retest.

@@ -71,3 +71,39 @@ test "an empty recording isn't a pass" with scenarios {
     }
   })
 }
+
+const example_wiring: [u8] = embed "../examples/wiring.csv"
+const example_readings: [u8] = embed "../examples/readings.txt"
+
+test "the example in README.md" with scenarios {
+  with_tool(() => {
+    write_file("wiring.csv", example_wiring)
+    write_file("readings.txt", example_readings)
+
+    // Testers and old recordings depend on these, so a list's patterns must never change.
+    expect run_command("patterns wiring.csv").stdout == "fe48\nf130\n8fa0\n49d0\n2498\n1268\n"
+    expect run_command("check wiring.csv readings.txt") == CommandResult {
+      exit_code: 1,
+      stdout: """
+        LK-101: pass
+        LK-102: FAIL
+          door 2 lock (pin 5): crossed. Move this wire to door 2 sensor (pin 6).
+          door 2 sensor (pin 6): crossed. Move this wire to door 2 lock (pin 5).
+        LK-103: FAIL
+          door 1 lamp (pin 3): broken. Repair the wire from controller pin 3.
+          door 3 lamp (pin 11): shorted to door 4 lock (pin 13).
+          door 4 lock (pin 13): shorted to door 3 lamp (pin 11).
+        LK-104: FAIL
+          door 2 lock (pin 5): crossed. Move this wire to door 2 sensor (pin 6).
+          door 2 sensor (pin 6): crossed. Move this wire to door 2 lock (pin 5).
+          door 4 sensor (pin 14): cause uncertain (expected 011001, saw 001001). It may be a loose contact, a weak short or a fault in the tester.
+        LK-105: pass
+
+        5 tested, 2 passed, 3 failed
+        Recurring faults:
+          2 cables, crossed: door 2 lock (pin 5) and door 2 sensor (pin 6)
+
+        """,
+    }
+  })
+}
