@@ -1,4 +1,3 @@
-import arrays
 import ./fixtures { straight_cable }
 
 // A good cable shows 1, 2 and 4.
@@ -43,11 +42,10 @@ test "uncertain causes and dead cables aren't counted as breaks" {
     """
 }
 
-test "retesting a cable never makes a fault recur" (tests: List<[u8; 3]>) {
-  var cables = List<(Str, [u16; 3])>()
-  for readings in tests + tests {
-    cables.push(("A", arrays.map(readings, byte => u16(byte % 8))))
-  }
+type SmallReading = u16 where it < 8
 
+test "retesting a cable never makes a fault recur" (tests: List<[SmallReading; 3]>) {
+  var cables = List<(Str, [u16; 3])>()
+  for seen in tests + tests { cables.push(("A", [seen[0], seen[1], seen[2]])) }
   expect tally_of(cables) == "No recurring faults."
 }
