@@ -1,5 +1,8 @@
 // These tests run the real main on a simulated machine.
+import random
 import server/scenarios { CommandResult, run_command, write_file }
+import ./plain_batch
+import ./samples
 
 const small_wiring = "from,to,door,name\n1,1,7,lock\n2,2,7,sensor\n3,4,2,lock\n"
 
@@ -105,5 +108,26 @@ test "the example in README.md" with scenarios {
 
         """,
     }
+  })
+}
+
+fn plain_result(wiring_text: Str, recordings: [(Str, [u8])]) -> CommandResult {
+  printed = plain_batch.check(Plan(wiring.parse(wiring_text)), recordings)
+  CommandResult { exit_code: printed.exit_code, stdout: printed.stdout, stderr: printed.stderr }
+}
+
+test "the report is the plain version's" (seed: u32, size: u8) with scenarios {
+  set_time_limit(120s)
+  var rng = random.new(seed)
+  wiring_text = samples.any_wiring(edit rng, 1 + rng.below(2 + 2 * Int(size)))
+  plan = Plan(wiring.parse(wiring_text))
+  monday = samples.any_recording(edit rng, plan, rng.below(40))
+  friday = samples.any_recording(edit rng, plan, rng.below(10))
+  with_tool(() => {
+    write_file("wiring.csv", wiring_text)
+    write_file("monday", monday)
+    write_file("friday", friday)
+    expect run_command("check wiring.csv monday friday monday")
+      == plain_result(wiring_text, [("monday", monday), ("friday", friday), ("monday", monday)])
   })
 }

@@ -1,5 +1,6 @@
 import codec
 import random
+import ./samples
 
 fn decoded(line: [u8]) -> (Text, List<Signature>) {
   var decoder = Decoder(3, 8)
@@ -30,21 +31,6 @@ test "every byte is decoded as the standard library does it" {
   }
 }
 
-// Writes a line one bit at a time.
-fn recorded(seen: [Signature], pattern_count: PatternCount) -> Text {
-  var line = "cable"
-  for pattern in 0..pattern_count {
-    line.add(" ")
-    for pins in seen.chunks(4) {
-      var digit = 0
-      for signature in pins { digit = 2 * digit + ((signature >> pattern) & 1) }
-      line.add(digit.hex(1))
-    }
-  }
-
-  line
-}
-
 test "signatures are read back, whatever line came before" (
   pattern_count: PatternCount,
   size: u8,
@@ -54,7 +40,7 @@ test "signatures are read back, whatever line came before" (
   var rng = random.new(seed), decoder = Decoder(pattern_count, pin_count)
   for _ in 0..2 {
     seen = List.filled_by(pin_count, _ => u16(rng.below(1 << pattern_count)))
-    expect decoder.decode(recorded(seen, pattern_count)) == "cable"
+    expect decoder.decode("cable" + samples.recorded(seen, pattern_count)) == "cable"
     expect decoder.seen() == seen
 
     damaged = "cable" + " {"z".repeat(pin_count / 4)}".repeat(pattern_count)

@@ -1,0 +1,141 @@
+// The plain diagnosis, which the program's own has to agree with. It shares no code with that one.
+import ./plan { Plan }
+import ./signatures { Signature }
+import ./wiring { Pin }
+
+// The pins of a short share one list, since it may hold the whole cable.
+pub type Pins = Frozen<List<Pin>>
+
+pub type Cause =
+  | broken
+  | wire_elsewhere(found_at: Pin)  // Nothing arrives, and its wire is on another pin.
+  | wrong_wire(home: Pin)          // It has another pin's wire.
+  | shorted(Pins)                  // The list includes this pin.
+  | uncertain(Doubt)
+
+pub type Doubt =
+  | dead_cable  // Nothing arrives at any pin.
+  | silent(may_reach: List<Pin>)  // Nothing arrives, but other pins have all of its wire's on bits.
+  | displaced(home: Pin)  // It has another pin's wire, and its own is missing.
+  | duplicate(home: Pin)  // It shows another wire's signature, and isn't the only pin that does.
+  | mixed(suspects: Pins)  // Several wires reach it, but it isn't a plain short.
+  | garbled  // No set of wires gives this reading.
+
+pub data Finding { pin: Pin, cause: Cause }
+
+// A mixture is a reading that has on bits, but isn't any one wire's signature.
+type Evidence {
+  pins_showing: Map<Signature, List<Pin>>,  // the wrong pins, apart from the silent ones
+  mixtures: Map<Signature, Cause>,
+  is_dead: Bool,
+}
+
+fn wrong_pins(expected: [Signature], seen: [Signature]) -> List<Pin> {
+  var pins = List<Pin>()
+  for at in 0..seen.size {
+    if seen[at] != expected[at] { pins.push(at + 1) }
+  }
+
+  pins
+}
+
+fn contains(reading: Signature, signature: Signature) -> Bool { (reading & signature) == signature }
+
+// The bits that are on in at least one of some wires, and those that are on in exactly one.
+data Coverage { any: Signature, once: Signature }
+
+fn coverage(plan: Plan, wires: [Pin]) -> Coverage {
+  var any: Signature = 0, twice: Signature = 0
+  for wire in wires {
+    twice |= any & plan.expected_at(wire)
+    any |= plan.expected_at(wire)
+  }
+
+  Coverage { any, once: any & ~twice }
+}
+
+// Returns the suspects that the reading can't be explained without, as each is the only source of
+// one of its bits.
+fn essential_wires(plan: Plan, reading: Signature, suspects: [Pin]) -> List<Pin> {
+  covered = coverage(plan, suspects)
+  if covered.any != reading { return [] }
+  suspects.filter(wire => (plan.expected_at(wire) & covered.once) != 0)
+}
+
+fn explain_mixture(plan: Plan, reading: Signature, pins: [Pin], take suspects: List<Pin>) -> Cause {
+  if coverage(plan, suspects).any != reading { return :uncertain(:garbled) }
+
+  // If a suspect isn't essential, it may be broken instead, or in a second short that reads the
+  // same.
+  own_wires = pins.filter(pin => plan.is_used(pin))
+  is_plain_short = suspects == own_wires and essential_wires(plan, reading, suspects) == suspects
+  if is_plain_short {
+    :shorted(Frozen.of(copy pins))
+  } else {
+    :uncertain(:mixed(Frozen.of(suspects)))
+  }
+}
+
+fn gather_evidence(plan: Plan, seen: [Signature], wrong: [Pin]) -> Evidence {
+  var pins_showing = Map<Signature, List<Pin>>()
+  for pin in wrong {
+    if seen[pin - 1] != 0 { pins_showing.get_or_insert(seen[pin - 1], []).push(pin) }
+  }
+
+  // A wire whose exact signature arrives anywhere touches no other wire, so it isn't a suspect.
+  missing = wrong.filter(pin => plan.is_used(pin) and not pins_showing.has(plan.expected_at(pin)))
+  var candidates = Map<Signature, List<Pin>>(), essential = Set<Pin>()
+  for reading, _ in pins_showing {
+    if plan.home_of(reading) is not none { continue }
+    wires = missing.filter(wire => contains(reading, plan.expected_at(wire)))
+    essential.extend(essential_wires(plan, reading, wires))
+    candidates[reading] = wires
+  }
+
+  // Pins that a wire joins read the same, so one that's essential to a reading is in no other.
+  var mixtures = Map<Signature, Cause>()
+  for reading, wires in candidates {
+    own = essential_wires(plan, reading, wires)
+    suspects = wires.filter(wire => own.has(wire) or not essential.has(wire))
+    mixtures[reading] = explain_mixture(plan, reading, pins_showing[reading], suspects)
+  }
+
+  Evidence { pins_showing, mixtures, is_dead: seen.all(reading => reading == 0) }
+}
+
+fn Evidence.explain_silence(self, expected: Signature) -> Cause {
+  if @is_dead { return :uncertain(:dead_cable) }
+  if @pins_showing.get(expected) is some([pin]) { return :wire_elsewhere(pin) }
+
+  var may_reach = List<Pin>()
+  for reading, pins in @pins_showing {
+    if contains(reading, expected) { may_reach.push(pins[0]) }
+  }
+
+  if may_reach.is_empty() { :broken } else { :uncertain(:silent(may_reach)) }
+}
+
+// The pin shows the exact signature of the wire that belongs on `home`.
+fn Evidence.explain_other_wire(self, plan: Plan, seen: [Signature], pin: Pin, home: Pin) -> Cause {
+  reading = seen[pin - 1]
+  is_also_at_home = seen[home - 1] == reading
+  if is_also_at_home and not plan.is_used(pin) { return :shorted(Frozen.of([home, pin].sorted())) }
+  if is_also_at_home or @pins_showing[reading].size > 1 { return :uncertain(:duplicate(home)) }
+
+  is_own_wire_missing = plan.is_used(pin) and not @pins_showing.has(plan.expected_at(pin))
+  if is_own_wire_missing { :uncertain(:displaced(home)) } else { :wrong_wire(home) }
+}
+
+fn Evidence.explain(self, plan: Plan, seen: [Signature], pin: Pin) -> Cause {
+  reading = seen[pin - 1]
+  if reading == 0 { return @explain_silence(plan.expected_at(pin)) }
+  if plan.home_of(reading) is some(home) { return @explain_other_wire(plan, seen, pin, home) }
+  @mixtures[reading]
+}
+
+// Returns a finding for each pin that reads wrong, in order.
+pub fn diagnose(plan: Plan, seen: [Signature]) -> List<Finding> {
+  wrong = wrong_pins(plan.expected, seen)
+  evidence = gather_evidence(plan, seen, wrong)
+  wrong.map(pin => Finding { pin, cause: evidence.explain(plan, seen, pin) })
+}

@@ -1,0 +1,82 @@
+// The plain wording of repair notes, which the program's own has to agree with.
+import printf
+import ./plain_diagnosis { Doubt, Finding }
+import ./plan { Plan }
+import ./signatures { Signature }
+import ./wiring { Pin }
+
+// A longer list is cut short. Otherwise a short across the whole cable would repeat it in every
+// note.
+const max_listed_pins = 8
+
+// Pins that belong to no door come last.
+pub fn door_order(plan: Plan, pin: Pin) -> (Bool, Int, Int) {
+  if plan.wire_at(pin)?.door is some(door) { (false, door, pin) } else { (true, 0, pin) }
+}
+
+fn label(plan: Plan, pin: Pin) -> Text {
+  wire = plan.wire_at(pin) else return "unused pin {pin}"
+  name = printf.replace_control_chars(wire.name)
+  title = if wire.door is some(door) { "door {door} {name}" } else { name }
+  if title.is_empty() { "pin {pin}" } else { "{title.trim_end()} (pin {pin})" }
+}
+
+pub fn labels(plan: Plan, pins: [Pin]) -> Text {
+  var items = pins.first_items(max_listed_pins).map(pin => label(plan, pin))
+  if pins.size > max_listed_pins { items.push("{pins.size - max_listed_pins} more") }
+
+  last = items.pop() else panic("a note names at least one pin")
+  if items.is_empty() { last } else { "{items.join(", ")} and {last}" }
+}
+
+// The first pattern's bit is on the left.
+fn bits(plan: Plan, signature: Signature) -> Text {
+  var text = ""
+  for step in 0..plan.pattern_count {
+    text.push(if ((signature >> step) & 1) == 1 { '1' } else { '0' })
+  }
+
+  text
+}
+
+fn possible_causes(plan: Plan, doubt: Doubt) -> Text {
+  match doubt {
+    :dead_cable => "No signal arrives anywhere, so the cable may be unplugged or cut through."
+    :silent(pins) => "Its wire may be broken, or part of a short. Check {labels(plan, pins)}."
+    :displaced(home) =>
+      "It has the wire for {label(plan, home)}, and its own may be broken, loose or shorted."
+    :duplicate(home) => "It shares the signal for {label(plan, home)}, which may be a short with a break or a crossing."
+    :mixed(suspects) => "It reads as a short, but several sets of faults may fit. Check {labels(plan, suspects.value)}."
+    :garbled => "It may be a loose contact, a weak short or a fault in the tester."
+  }
+}
+
+fn note(plan: Plan, finding: Finding, reading: Signature) -> Text {
+  pin = finding.pin
+  match finding.cause {
+    :broken => {
+      wire = plan.wire_at(pin) else panic("an unused pin has no wire to break")
+      "broken. Repair the wire from controller pin {wire.from}."
+    }
+    :wire_elsewhere(found_at) => "crossed. Its wire is on {label(plan, found_at)}."
+    :wrong_wire(home) => "crossed. Move this wire to {label(plan, home)}."
+    :shorted(pins) => "shorted to {labels(plan, pins.value.filter(other => other != pin))}."
+    :uncertain(doubt) => {
+      comparison = "expected {bits(plan, plan.expected_at(pin))}, saw {bits(plan, reading)}"
+      "cause uncertain ({comparison}). {possible_causes(plan, doubt)}"
+    }
+  }
+}
+
+// Returns an indented line for each finding, in the order of the doors.
+pub fn repair_notes(plan: Plan, seen: [Signature], take findings: List<Finding>) -> Text {
+  if findings.any(finding => finding.cause is :uncertain(:dead_cable)) {
+    return "  every door: cause uncertain. {possible_causes(plan, :dead_cable)}"
+  }
+
+  findings.sort_by(finding => door_order(plan, finding.pin))
+  lines = findings.map(
+    finding => "  {label(plan, finding.pin)}: {note(plan, finding, seen[finding.pin - 1])}"
+  )
+  lines.join("\n")
+}
