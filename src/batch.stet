@@ -26,7 +26,9 @@ pub fn Batch.new(take plan: Plan) -> Batch {
 
 // Returns the report on the cable that this line records.
 pub fn Batch.check(edit self, line: [u8]) -> Text {
-  serial = @decoder.decode(line)
+  (serial_bytes, words) = readings.split_serial(line)
+  serial = serial_bytes.utf8_lossy()
+  @decoder.decode(words)
   seen = @decoder.seen()
   if @plan.passes(seen) {
     @passed += 1

@@ -1,7 +1,7 @@
 // Reads one line of a recording: a cable's serial number, and then a word of hexadecimal digits for
 // each pattern.
 import ./signatures { PatternCount, Signature, max_patterns }
-import ./transpose { tile_pins }
+import ./transpose { tile_digits }
 
 pub type LineError =
   | bad_serial
@@ -22,89 +22,95 @@ pub LineError is Shown {
   }
 }
 
-// Returns the digit's value, or 16 if it isn't a hexadecimal digit.
-inline fn digit_value(character: u8) -> u8 {
-  // A character below the range wraps around to above it, so one comparison tests both ends.
-  digit = character -% '0'
-  letter = (character | 0x20) -% 'a'
-  if digit < 10 { digit } else if letter < 6 { letter + 10 } else { 16 }
-}
-
-// Returns false if any character isn't a hexadecimal digit.
-simd fn decode_hex(digits: [u8], edit bytes: [u8]) -> Bool {
-  require digits.size == 2 * bytes.size
-
-  var all_values: u8 = 0
-  for at in 0..bytes.size {
-    high = digit_value(digits[2 * at])
-    low = digit_value(digits[2 * at + 1])
-    all_values |= high | low
-    bytes[at] = (high <<% 4) | low
-  }
-
-  all_values < 16
-}
-
-// Holds the buffers that are reused for every line. Each pattern's row is padded with zeros to a
-// whole number of tiles, so that the vector loops have no odd ends to handle.
+// Holds the buffers that are reused for every line.
 pub type Decoder {
-  pattern_count: PatternCount,
   pin_count: Size,
-  digits: List<u8>,
-  rows: List<u8>,
-  signatures: List<Signature>,
+  starts: List<Size>,           // where each pattern's word begins
+  signatures: List<Signature>,  // for at least one whole tile
 }
 
 pub fn Decoder.new(pattern_count: PatternCount, pin_count: Size) -> Decoder {
   require pin_count % 8 == 0
 
-  padded_pins = pin_count.round_up(tile_pins)
   Decoder {
-    pattern_count,
     pin_count,
-    digits: List.filled(pattern_count * (padded_pins / 4), u8('0')),
-    rows: List.filled(max_patterns * (padded_pins / 8), u8(0)),
-    signatures: List.filled(padded_pins, u16(0)),
+    starts: List.filled(pattern_count, 0),
+    signatures: List.filled(max(pin_count, 4 * tile_digits), u16(0)),
   }
 }
 
 const blanks = ascii_set(" \t")
 
-fn word_end(line: [u8], start: Size) -> Size {
-  if line[start..].find_in(blanks) is some(length) { start + length } else { line.size }
+// These serial numbers need no closer look.
+const printable_ascii = ascii_set_where(c => c is '!'..='~')
+
+// Returns a line's serial number, and the rest of the line.
+pub fn split_serial(line: [u8]) -> ([u8], [u8]) {
+  start = line.skip(0, blanks)
+  end = start + line[start..].find_in_or_end(blanks)
+  if line.skip(start, printable_ascii) < end {
+    serial = line[start..end].utf8() else fail LineError.bad_serial
+    for character in serial.chars {
+      if character.is_unsafe_to_print() { fail LineError.bad_serial }
+    }
+  }
+
+  (line[start..end], line[end..])
 }
 
-fn Decoder.copy_digits(edit self, text: [u8]) {
-  wanted = @pin_count / 4
-  row_size = @signatures.size / 4
-  var count = 0, start = text.skip(0, blanks)
-  while start < text.size {
-    end = word_end(text, start)
-    if count < @pattern_count {
-      if end - start != wanted { fail LineError.wrong_length(count + 1, end - start, wanted) }
-      @digits[count * row_size..][..wanted].copy_from(text[start..end])
+// Says what's wrong with readings that have been refused.
+fn find_error(text: [u8], pattern_count: Size, word_size: Size) -> LineError {
+  var count = 0
+  for word in text.split_in(blanks) {
+    if word.is_empty() { continue }
+    count += 1
+    if count <= pattern_count and word.size != word_size {
+      return :wrong_length(count, word.size, word_size)
+    }
+  }
+
+  if count != pattern_count { :wrong_count(count, pattern_count) } else { :not_hexadecimal }
+}
+
+inline fn is_blank(byte: u8) -> Bool { byte == ' ' or byte == '\t' }
+
+// Steps over each word without reading it, so one that has a blank inside is only refused when its
+// digits are decoded. Returns false if the words can't be the right number and size.
+fn find_words(text: [u8], word_size: Size, edit starts: [Size]) -> Bool {
+  var at: Size = 0
+  for edit start in starts {
+    while at < text.size and is_blank(text[at]) { at += 1 }
+    if word_size > text.size - at { return false }
+    start = at
+    at += word_size
+    if at < text.size and not is_blank(text[at]) { return false }
+  }
+
+  at == text.size or text.skip(at, blanks) == text.size
+}
+
+// Words that are shorter than a tile are padded with zeros first.
+fn Decoder.transpose_short_words(edit self, text: [u8], word_size: Size) -> Bool {
+  var padded = [u8('0'); max_patterns * tile_digits]
+  for at, edit start in @starts {
+    padded[at * tile_digits..][..word_size].copy_from(text[start..][..word_size])
+    start = at * tile_digits
+  }
+
+  transpose.transpose(padded, @starts, edit @signatures)
+}
+
+// Takes the part of a line after the serial number, and leaves its signatures for `seen` to return.
+pub fn Decoder.decode(edit self, text: [u8]) {
+  word_size = @pin_count / 4
+  is_valid = find_words(text, word_size, edit @starts)
+    and if word_size < tile_digits {
+      @transpose_short_words(text, word_size)
+    } else {
+      transpose.transpose(text, @starts, edit @signatures)
     }
 
-    count += 1
-    start = text.skip(end, blanks)
-  }
-
-  if count != @pattern_count { fail LineError.wrong_count(count, @pattern_count) }
-}
-
-// Returns the cable's serial number, and leaves its signatures for `seen` to return.
-pub fn Decoder.decode(edit self, line: [u8]) -> Text {
-  start = line.skip(0, blanks)
-  end = word_end(line, start)
-  serial = line[start..end].utf8() else fail LineError.bad_serial
-  for character in serial.chars {
-    if character.is_unsafe_to_print() { fail LineError.bad_serial }
-  }
-
-  @copy_digits(line[end..])
-  if not decode_hex(@digits, edit @rows[..@digits.size / 2]) { fail LineError.not_hexadecimal }
-  transpose.transpose(@rows, edit @signatures)
-  serial
+  if not is_valid { fail find_error(text, @starts.size, word_size) }
 }
 
 // The signature at each pin of the cable that was last decoded, starting with pin 1.

@@ -1,11 +1,11 @@
-import codec
 import random
 import ./samples
 
 fn decoded(line: [u8]) -> (Text, List<Signature>) {
   var decoder = Decoder(3, 8)
-  serial = decoder.decode(line)
-  (serial, copy decoder.seen())
+  (serial, words) = split_serial(line)
+  decoder.decode(words)
+  (serial.utf8_lossy(), copy decoder.seen())
 }
 
 expect decoded("A-1 80 40 21") == ("A-1", [1, 2, 4, 0, 0, 0, 0, 4])
@@ -16,20 +16,11 @@ expect decoded("80 40 20") fails LineError.wrong_count(2, 3)
 expect decoded("A 80 40 20 10") fails LineError.wrong_count(4, 3)
 expect decoded("A 80 40 2") fails LineError.wrong_length(3, 1, 2)
 expect decoded("A 800 40 20") fails LineError.wrong_length(1, 3, 2)
+expect decoded("A 8  40 20") fails LineError.wrong_length(1, 1, 2)
+expect decoded("A 8040 20") fails LineError.wrong_length(1, 4, 2)
 expect decoded("A 80 4g 20") fails LineError.not_hexadecimal
 expect decoded("A\u{1b}[2J 80 40 20") fails LineError.bad_serial
 expect decoded(concat([[u8(0xff)], " 80 40 20"])) fails LineError.bad_serial
-
-test "every byte is decoded as the standard library does it" {
-  for byte in 0..256 {
-    for at in [0, 1, 62, 63] {
-      var digits = List.filled(64, u8('7')), bytes = List.filled(32, u8(0))
-      digits[at] = u8(byte)
-      is_valid = decode_hex(digits, edit bytes)
-      expect codec.from_hex(digits) == if is_valid { some(bytes) } else { none }
-    }
-  }
-}
 
 test "signatures are read back, whatever line came before" (
   pattern_count: PatternCount,
@@ -40,10 +31,10 @@ test "signatures are read back, whatever line came before" (
   var rng = random.new(seed), decoder = Decoder(pattern_count, pin_count)
   for _ in 0..2 {
     seen = List.filled_by(pin_count, _ => u16(rng.below(1 << pattern_count)))
-    expect decoder.decode("cable" + samples.recorded(seen, pattern_count)) == "cable"
+    decoder.decode(samples.recorded(seen, pattern_count))
     expect decoder.seen() == seen
 
-    damaged = "cable" + " {"z".repeat(pin_count / 4)}".repeat(pattern_count)
+    damaged = " {"z".repeat(pin_count / 4)}".repeat(pattern_count)
     expect decoder.decode(damaged) fails LineError.not_hexadecimal
   }
 }

@@ -1,64 +1,87 @@
-// Turns readings, which have a row of bits for each pattern, into a signature for each pin.
+// Turns readings, which have a word of hexadecimal digits for each pattern, into a signature for
+// each pin.
 //
-// A tile is 16 patterns by 256 pins, which is sixteen 32-byte vectors. Each 16-bit lane holds its
-// own 16 by 16 matrix of bits, and all sixteen matrices are transposed at once.
+// A tile is 16 patterns by 32 digits, which is 128 pins. Each byte lane takes one digit of every
+// word, and all 32 lanes are transposed at once.
 import ./signatures { Signature, max_patterns }
 
-pub const tile_pins = 256
+pub const tile_digits = 32
 
-type Tile = [[u16; 16]; 16]
+type Row = [u8; tile_digits]
 
-// Swaps the two off-diagonal quarters of every square whose side is `2 * width` bits.
-inline fn swap_quarters(edit tile: Tile, width: Int, mask: u16) {
-  for row in 0..16 {
+// Each half of each byte lane holds a 4 by 4 matrix of bits.
+type Squares = [Row; 4]
+
+// Returns the digit's value, or more than 15 if it isn't a hexadecimal digit.
+inline fn digit_value(character: u8) -> u8 {
+  // '0' to '9' are moved to the top of the range, so that anything above them wraps around to 0.
+  digit = (character +% (0xff - '9')).saturating_sub(6) -% 0xf0
+  letter = ((character & 0xdf) -% 'A').saturating_add(10)
+  min(digit, letter)
+}
+
+// Swaps the off-diagonal quarters of every square whose side is `2 * width` bits.
+inline fn swap_quarters(edit squares: Squares, width: Int, mask: u8) {
+  for row in 0..4 {
     if (row & width) == 0 {
-      for lane in 0..16 {
-        difference = ((tile[row][lane] >> width) ^ tile[row + width][lane]) & mask
-        tile[row][lane] ^= difference <<% width
-        tile[row + width][lane] ^= difference
+      for lane in 0..tile_digits {
+        difference = ((squares[row][lane] >> width) ^ squares[row + width][lane]) & mask
+        squares[row][lane] ^= difference <<% width
+        squares[row + width][lane] ^= difference
       }
     }
   }
 }
 
-// A perfect shuffle of the tile's 256 lanes. Four of them exchange its rows with its columns.
-inline fn interleaved(tile: Tile) -> Tile {
-  var out = [[u16(0); 16]; 16]
-  for row in 0..16 {
-    for lane in 0..16 {
-      out[row][lane] = tile[row / 2 + 8 * (lane % 2)][lane / 2 + 8 * (row % 2)]
+// Transposes a tile of up to eight words. Row k of the result has a byte for the pin that is bit k
+// of each digit. Every digit's value is ORed into `all_values`.
+inline fn transpose_eight(
+  text: [u8],
+  starts: [Size],
+  offset: Size,
+  edit all_values: Row,
+) -> Squares {
+  var squares = [[u8(0); tile_digits]; 4]
+  for word in 0..8 {
+    if word < starts.size {
+      digits = text[starts[word] + offset..][..tile_digits]
+      for lane in 0..tile_digits {
+        value = digit_value(digits[lane])
+        all_values[lane] |= value
+        squares[word % 4][lane] |= value <<% (4 * (word / 4))
+      }
     }
   }
 
-  out
+  swap_quarters(edit squares, 2, 0x33)
+  swap_quarters(edit squares, 1, 0x55)
+  squares
 }
 
-// `rows` has a row for each of 16 patterns, in which the first pin is the highest bit of the first
-// byte.
-pub simd fn transpose(rows: [u8], edit seen: [Signature]) {
-  require seen.size % tile_pins == 0, rows.size == max_patterns * (seen.size / 8)
+// Each pattern's word begins in `text` at its item of `starts`, and has a digit for every four pins
+// of `seen`. The first pin is the highest bit of the first digit. Returns false if any character
+// isn't a hexadecimal digit.
+pub simd fn transpose(text: [u8], starts: [Size], edit seen: [Signature]) -> Bool {
+  require starts.size <= max_patterns, seen.size % 4 == 0, seen.size >= 4 * tile_digits
 
-  row_bytes = seen.size / 8
-  for first_pin in 0..seen.size by tile_pins {
-    var tile = [[u16(0); 16]; 16]
-    for row in 0..16 {
-      bytes = rows[row * row_bytes + first_pin / 8..][..32]
-      for lane in 0..16 { tile[row][lane] = bytes.load_le16(2 * lane) }
-    }
+  digit_count = seen.size / 4
+  var all_values = [u8(0); tile_digits]
+  for first in 0..digit_count by tile_digits {
+    // The last tile may overlap the one before it.
+    offset = min(first, digit_count - tile_digits)
+    low = transpose_eight(text, starts, offset, edit all_values)
+    high = transpose_eight(text, starts[min(8, starts.size)..], offset, edit all_values)
 
-    swap_quarters(edit tile, 8, 0x00ff)
-    swap_quarters(edit tile, 4, 0x0f0f)
-    swap_quarters(edit tile, 2, 0x3333)
-    swap_quarters(edit tile, 1, 0x5555)
-
-    // Row k now has the pin that was bit k of each lane. Pins run from a byte's highest bit down.
-    var by_pin = [[u16(0); 16]; 16]
-    for row in 0..16 { by_pin[row] = tile[row ^ 7] }
-    in_order = interleaved(interleaved(interleaved(interleaved(by_pin))))
-
-    edit out = seen[first_pin..][..tile_pins]
-    for row in 0..16 {
-      for lane in 0..16 { out[16 * row + lane] = in_order[row][lane] }
+    edit out = seen[4 * offset..][..4 * tile_digits]
+    for lane in 0..tile_digits {
+      out[4 * lane] = u16(low[3][lane]) | (u16(high[3][lane]) << 8)
+      out[4 * lane + 1] = u16(low[2][lane]) | (u16(high[2][lane]) << 8)
+      out[4 * lane + 2] = u16(low[1][lane]) | (u16(high[1][lane]) << 8)
+      out[4 * lane + 3] = u16(low[0][lane]) | (u16(high[0][lane]) << 8)
     }
   }
+
+  var highest: u8 = 0
+  for lane in 0..tile_digits { highest |= all_values[lane] }
+  highest < 16
 }
