@@ -1,5 +1,5 @@
 // Checks one cable after another, and keeps the totals.
-import ./diagnosis
+import ./diagnosis { Diagnosis }
 import ./notes
 import ./plan { Plan }
 import ./readings { Decoder }
@@ -14,6 +14,7 @@ pub table Outcome | exit_code: u8 {
 pub type Batch {
   plan: Plan,
   decoder: Decoder,
+  diagnosis: Diagnosis,
   tally: Tally = Tally(),
   passed: Size = 0,
   failed: Size = 0,
@@ -21,7 +22,11 @@ pub type Batch {
 }
 
 pub fn Batch.new(take plan: Plan) -> Batch {
-  Batch { decoder: Decoder(plan.pattern_count, plan.expected.size), plan }
+  Batch {
+    decoder: Decoder(plan.pattern_count, plan.expected.size),
+    diagnosis: Diagnosis(plan),
+    plan,
+  }
 }
 
 // Returns the report on the cable that this line records.
@@ -36,9 +41,9 @@ pub fn Batch.check(edit self, line: [u8]) -> Text {
   }
 
   @failed += 1
-  findings = diagnosis.diagnose(@plan, seen)
-  @tally.add(serial, findings)
-  "{serial}: FAIL\n{notes.repair_notes(@plan, seen, findings)}"
+  @diagnosis.diagnose(@plan, seen)
+  @tally.add(serial, @diagnosis)
+  "{serial}: FAIL\n{notes.repair_notes(@plan, seen, @diagnosis)}"
 }
 
 pub fn Batch.count_input_error(edit self) { @input_errors += 1 }

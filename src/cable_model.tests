@@ -1,7 +1,7 @@
 // Checks the diagnosis against a model of the copper, which knows nothing of how it reasons.
 import random
-import ./diagnosis { Cause, Finding, diagnose }
-import ./fixtures { straight_cable }
+import ./fixtures { diagnose, straight_cable }
+import ./plain_diagnosis { Cause, Finding }
 import ./plan { Plan }
 import ./signatures { Signature }
 

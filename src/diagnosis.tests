@@ -1,4 +1,7 @@
-import ./fixtures { straight_cable }
+import random
+import ./fixtures { diagnose, straight_cable }
+import ./plain_diagnosis as plain
+import ./samples
 
 // These tests use six wires, which have every signature with two bits out of four. Pins 7 and 8 are
 // unused.
@@ -7,7 +10,7 @@ fn home(signature: Signature) -> Pin {
 }
 
 // Diagnoses a cable that's good, apart from these readings.
-fn causes(readings: [(Pin, Signature)]) -> Map<Pin, Cause> {
+fn causes(readings: [(Pin, Signature)]) -> Map<Pin, plain.Cause> {
   plan = straight_cable(6)
   var seen = copy plan.expected
   for (pin, reading) in readings { seen[pin - 1] = reading }
@@ -15,11 +18,11 @@ fn causes(readings: [(Pin, Signature)]) -> Map<Pin, Cause> {
 }
 
 // Each row is a pin, what it shows, and the cause that should be given. No other pin may have one.
-fn check(rows: [(Pin, Signature, Cause)]) {
+fn check(rows: [(Pin, Signature, plain.Cause)]) {
   expect causes(rows.map(row => (row.0, row.1))) == Map.of(rows, row => (row.0, row.2))
 }
 
-fn pins(list: [Pin]) -> Pins { Frozen.of(list.sorted()) }
+fn pins(list: [Pin]) -> plain.Pins { Frozen.of(list.sorted()) }
 
 const a = home(0b0011)
 const b = home(0b0101)
@@ -43,27 +46,27 @@ test "a wire on an unused pin" {
 test "a short to an unused pin" { check([(8, 0b0011, :shorted(pins([a, 8])))]) }
 
 test "two shorts that read differently" {
-  first = Cause.shorted(pins([a, b]))
-  second = Cause.shorted(pins([d, e]))
+  first = plain.Cause.shorted(pins([a, b]))
+  second = plain.Cause.shorted(pins([d, e]))
   check([(a, 0b0111, first), (b, 0b0111, first), (d, 0b1110, second), (e, 0b1110, second)])
 }
 
 test "two shorts that read the same could be one" {
-  doubt = Cause.uncertain(:mixed(pins([a, b, d, e])))
+  doubt = plain.Cause.uncertain(:mixed(pins([a, b, d, e])))
   check([(a, 0b1111, doubt), (e, 0b1111, doubt), (b, 0b1111, doubt), (d, 0b1111, doubt)])
 }
 
 test "wires that one short needs aren't suspected of another" {
-  first = Cause.shorted(pins([a, b]))
-  second = Cause.shorted(pins([d, f]))  // Its reading contains a's signature too.
+  first = plain.Cause.shorted(pins([a, b]))
+  second = plain.Cause.shorted(pins([d, f]))  // Its reading contains a's signature too.
   check([(a, 0b0111, first), (b, 0b0111, first), (d, 0b1011, second), (f, 0b1011, second)])
 }
 
 test "a silent wire is broken only if it can't be hiding in a short" {
-  short = Cause.shorted(pins([a, b]))
+  short = plain.Cause.shorted(pins([a, b]))
   check([(a, 0b0111, short), (b, 0b0111, short), (e, 0, :broken)])
 
-  doubt = Cause.uncertain(:mixed(pins([a, b, c])))
+  doubt = plain.Cause.uncertain(:mixed(pins([a, b, c])))
   check([(a, 0b0111, doubt), (b, 0b0111, doubt), (c, 0, :uncertain(:silent([a])))])
 }
 
@@ -78,12 +81,24 @@ test "a lost bit, an extra bit or a pin that's stuck on" {
 }
 
 test "a cable that isn't plugged in" {
-  check(List.filled_by(6, at => (at + 1, u16(0), Cause.uncertain(:dead_cable))))
+  check(List.filled_by(6, at => (at + 1, u16(0), plain.Cause.uncertain(:dead_cable))))
 }
 
 test "the padding after the highest pin that a list may name" {
   plan = Plan(wiring.parse("from,to,door,name\n1,12870,1,lock"))
   var seen = copy plan.expected
   seen[12_871] = 0b11
-  expect diagnose(plan, seen) == [Finding { pin: 12_872, cause: :uncertain(:garbled) }]
+  expect diagnose(plan, seen) == [plain.Finding { pin: 12_872, cause: :uncertain(:garbled) }]
+}
+
+test "the findings are the plain version's, whatever cable came before" (seed: u32, size: u8) {
+  var rng = random.new(seed)
+  plan = Plan(wiring.parse(samples.any_wiring(edit rng, 1 + Int(size))))
+  weak_pins = List.filled_by(6, _ => rng.below(plan.expected.size))
+  var diagnosis = Diagnosis(plan)
+  for _ in 0..20 {
+    seen = samples.any_faults(edit rng, plan, weak_pins)
+    diagnosis.diagnose(plan, seen)
+    expect fixtures.spelled_out(diagnosis) == plain.diagnose(plan, seen)
+  }
 }

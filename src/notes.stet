@@ -1,6 +1,6 @@
 // Words a cable's findings for the person who will repair it.
 import printf
-import ./diagnosis { Doubt, Finding }
+import ./diagnosis { Diagnosis, Doubt, Finding }
 import ./plan { Plan }
 import ./signatures { Signature }
 import ./wiring { Pin }
@@ -39,19 +39,20 @@ fn bits(plan: Plan, signature: Signature) -> Text {
   text
 }
 
-fn possible_causes(plan: Plan, doubt: Doubt) -> Text {
+fn possible_causes(plan: Plan, diagnosis: Diagnosis, doubt: Doubt) -> Text {
   match doubt {
     :dead_cable => "No signal arrives anywhere, so the cable may be unplugged or cut through."
-    :silent(pins) => "Its wire may be broken, or part of a short. Check {labels(plan, pins)}."
+    :silent(pins) =>
+      "Its wire may be broken, or part of a short. Check {labels(plan, diagnosis.pins(pins))}."
     :displaced(home) =>
       "It has the wire for {label(plan, home)}, and its own may be broken, loose or shorted."
     :duplicate(home) => "It shares the signal for {label(plan, home)}, which may be a short with a break or a crossing."
-    :mixed(suspects) => "It reads as a short, but several sets of faults may fit. Check {labels(plan, suspects.value)}."
+    :mixed(suspects) => "It reads as a short, but several sets of faults may fit. Check {labels(plan, diagnosis.pins(suspects))}."
     :garbled => "It may be a loose contact, a weak short or a fault in the tester."
   }
 }
 
-fn note(plan: Plan, finding: Finding, reading: Signature) -> Text {
+fn note(plan: Plan, diagnosis: Diagnosis, finding: Finding, reading: Signature) -> Text {
   pin = finding.pin
   match finding.cause {
     :broken => {
@@ -60,23 +61,24 @@ fn note(plan: Plan, finding: Finding, reading: Signature) -> Text {
     }
     :wire_elsewhere(found_at) => "crossed. Its wire is on {label(plan, found_at)}."
     :wrong_wire(home) => "crossed. Move this wire to {label(plan, home)}."
-    :shorted(pins) => "shorted to {labels(plan, pins.value.filter(other => other != pin))}."
+    :shorted(pins) =>
+      "shorted to {labels(plan, diagnosis.pins(pins).filter(other => other != pin))}."
     :uncertain(doubt) => {
       comparison = "expected {bits(plan, plan.expected_at(pin))}, saw {bits(plan, reading)}"
-      "cause uncertain ({comparison}). {possible_causes(plan, doubt)}"
+      "cause uncertain ({comparison}). {possible_causes(plan, diagnosis, doubt)}"
     }
   }
 }
 
 // Returns an indented line for each finding, in the order of the doors.
-pub fn repair_notes(plan: Plan, seen: [Signature], take findings: List<Finding>) -> Text {
-  if findings.any(finding => finding.cause is :uncertain(:dead_cable)) {
-    return "  every door: cause uncertain. {possible_causes(plan, :dead_cable)}"
+pub fn repair_notes(plan: Plan, seen: [Signature], diagnosis: Diagnosis) -> Text {
+  if diagnosis.is_dead() {
+    return "  every door: cause uncertain. {possible_causes(plan, diagnosis, :dead_cable)}"
   }
 
-  findings.sort_by(finding => door_order(plan, finding.pin))
+  findings = diagnosis.findings.sorted_by(finding => door_order(plan, finding.pin))
   lines = findings.map(
-    finding => "  {label(plan, finding.pin)}: {note(plan, finding, seen[finding.pin - 1])}"
+    finding => "  {label(plan, finding.pin)}: {note(plan, diagnosis, finding, seen[finding.pin - 1])}"
   )
   lines.join("\n")
 }

@@ -1,4 +1,4 @@
-import ./fixtures { straight_cable }
+import ./fixtures { diagnosed, straight_cable }
 
 // A good cable shows 1, 2 and 4 on its first three pins.
 fn small_plan() -> Plan {
@@ -8,7 +8,7 @@ fn small_plan() -> Plan {
 fn notes_for(first_pins: [Signature]) -> Text {
   var seen = copy first_pins
   seen.grow_to(8, 0)
-  repair_notes(small_plan(), seen, diagnosis.diagnose(small_plan(), seen))
+  repair_notes(small_plan(), seen, diagnosed(small_plan(), seen))
 }
 
 test "notes go by door number, and pins with no door come last" {
@@ -73,7 +73,7 @@ test "each wrong pin has one note, which says if its cause is uncertain" (
     (4, "unused pin 4"),
   ]
   wrong = in_door_order.filter(((pin, _)) => seen[pin - 1] != good[pin - 1])
-  findings = diagnosis.diagnose(small_plan(), seen)
+  findings = diagnosed(small_plan(), seen).findings
   text = notes_for(seen)
   lines = text.lines()
   expect lines.size == wrong.size

@@ -8,7 +8,7 @@ pub type Plan {
   pub readonly pattern_count: PatternCount,
   pub readonly sent: List<Signature>,      // for each controller pin
   pub readonly expected: List<Signature>,  // for each pin at the door end
-  pin_by_signature: Map<Signature, Pin>,
+  pin_by_signature: List<u16>,             // for each possible reading, or 0 if no wire carries it
   wire_by_pin: Map<Pin, Wire>,
 }
 
@@ -53,9 +53,10 @@ pub fn Plan.new(wires: [Wire]) -> Plan {
   }
 
   design = signatures.design(wires.size)
-  var pin_by_signature = Map<Signature, Pin>(), wire_by_pin = Map<Pin, Wire>()
+  var pin_by_signature = List.filled(1 << design.pattern_count, u16(0))
+  var wire_by_pin = Map<Pin, Wire>()
   for at, wire in wires {
-    pin_by_signature[design.signatures[at]] = wire.to
+    pin_by_signature[design.signatures[at]] = u16(wire.to)
     wire_by_pin[wire.to] = wire
   }
 
@@ -68,6 +69,8 @@ pub fn Plan.new(wires: [Wire]) -> Plan {
   }
 }
 
+pub fn Plan.wire_count(self) -> Size { @wire_by_pin.size }
+
 pub fn Plan.expected_at(self, pin: Pin) -> Signature { @expected[pin - 1] }
 
 pub fn Plan.is_used(self, pin: Pin) -> Bool { @expected_at(pin) != 0 }
@@ -76,7 +79,7 @@ pub fn Plan.is_used(self, pin: Pin) -> Bool { @expected_at(pin) != 0 }
 pub fn Plan.wire_at(self, pin: Pin) -> read Wire? { @wire_by_pin.get(pin) }
 
 // Returns the pin that should show this signature, or none if no wire carries it.
-pub fn Plan.home_of(self, signature: Signature) -> Pin? { @pin_by_signature.get(signature) }
+pub fn Plan.home_of(self, signature: Signature) -> Pin? { Pin.of(@pin_by_signature[signature]) }
 
 // Each pattern has a bit for each controller pin. Pin 1 is the highest bit of the first byte.
 pub fn Plan.patterns(self) -> List<List<u8>> {

@@ -1,5 +1,5 @@
 // Counts the cables that have the same fault in the same place.
-import ./diagnosis { Finding }
+import ./diagnosis { Diagnosis, Finding }
 import ./notes
 import ./plan { Plan }
 import ./wiring { Pin }
@@ -14,7 +14,7 @@ table Kind  | title: Str {
 // The pins are in order, so both ends of a swap give the same fault. A dead cable's has none.
 data Fault { kind: Kind, pins: List<Pin> }
 
-fn fault_of(finding: Finding) -> Fault {
+fn fault_of(diagnosis: Diagnosis, finding: Finding) -> Fault {
   pin = finding.pin
   match finding.cause {
     :broken => Fault { kind: :broken, pins: [pin] }
@@ -22,7 +22,7 @@ fn fault_of(finding: Finding) -> Fault {
       kind: :crossed,
       pins: [pin, other].sorted(),
     }
-    :shorted(pins) => Fault { kind: :shorted, pins: pins.value }
+    :shorted(pins) => Fault { kind: :shorted, pins: diagnosis.pins(pins) }
     :uncertain(:dead_cable) => Fault { kind: :uncertain, pins: [] }
     :uncertain(_) => Fault { kind: :uncertain, pins: [pin] }
   }
@@ -33,8 +33,10 @@ pub type Tally { serials: Map<Fault, Set<Text>> }
 
 pub fn Tally.new() -> Tally { Tally { serials: Map() } }
 
-pub fn Tally.add(edit self, serial: Str, findings: [Finding]) {
-  for finding in findings { @serials.get_or_insert(fault_of(finding), Set()).add(serial) }
+pub fn Tally.add(edit self, serial: Str, diagnosis: Diagnosis) {
+  for finding in diagnosis.findings {
+    @serials.get_or_insert(fault_of(diagnosis, finding), Set()).add(serial)
+  }
 }
 
 data Row { cables: Size, kind: Kind, pins: List<Pin> }

@@ -1,4 +1,4 @@
-import ./fixtures { straight_cable }
+import ./fixtures { diagnosed, straight_cable }
 
 // A good cable shows 1, 2 and 4.
 fn tally_of(cables: [(Str, [u16; 3])]) -> Text {
@@ -7,7 +7,7 @@ fn tally_of(cables: [(Str, [u16; 3])]) -> Text {
   for (serial, first_pins) in cables {
     var seen = copy first_pins[..]
     seen.grow_to(8, 0)
-    tally.add(serial, diagnosis.diagnose(plan, seen))
+    tally.add(serial, diagnosed(plan, seen))
   }
 
   tally.report(plan)
