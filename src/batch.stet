@@ -1,6 +1,6 @@
 // Checks one cable after another, and keeps the totals.
 import ./diagnosis { Diagnosis }
-import ./notes
+import ./notes { Wording }
 import ./plan { Plan }
 import ./readings { Decoder }
 import ./tally { Tally }
@@ -13,6 +13,7 @@ pub table Outcome | exit_code: u8 {
 
 pub type Batch {
   plan: Plan,
+  wording: Wording,
   decoder: Decoder,
   diagnosis: Diagnosis,
   tally: Tally = Tally(),
@@ -25,25 +26,27 @@ pub fn Batch.new(take plan: Plan) -> Batch {
   Batch {
     decoder: Decoder(plan.pattern_count, plan.expected.size),
     diagnosis: Diagnosis(plan),
+    wording: Wording(plan),
     plan,
   }
 }
 
-// Returns the report on the cable that this line records.
-pub fn Batch.check(edit self, line: [u8]) -> Text {
-  (serial_bytes, words) = readings.split_serial(line)
-  serial = serial_bytes.utf8_lossy()
+// Appends the report on the cable that this line records.
+pub fn Batch.check(edit self, line: [u8], edit out: List<u8>) {
+  (serial, words) = readings.split_serial(line)
   @decoder.decode(words)
   seen = @decoder.seen()
+  out.extend(serial)
   if @plan.passes(seen) {
     @passed += 1
-    return "{serial}: pass"
+    return out.extend(": pass\n")
   }
 
   @failed += 1
   @diagnosis.diagnose(@plan, seen)
-  @tally.add(serial, @diagnosis)
-  "{serial}: FAIL\n{notes.repair_notes(@plan, seen, @diagnosis)}"
+  @tally.add(serial.utf8_lossy(), @diagnosis)
+  out.extend(": FAIL\n")
+  @wording.write_notes(edit out, @plan, seen, @diagnosis)
 }
 
 pub fn Batch.count_input_error(edit self) { @input_errors += 1 }
@@ -54,7 +57,7 @@ pub fn Batch.outcome(self) -> Outcome {
 
 pub fn Batch.summary(self) -> Text {
   var text = "{@passed + @failed} tested, {@passed} passed, {@failed} failed"
-  if @failed > 0 { text.add("\n{@tally.report(@plan)}") }
+  if @failed > 0 { text.add("\n{@tally.report(@wording)}") }
   if @input_errors > 0 {
     text.add("\nINCOMPLETE: {@input_errors.with_noun("error", "errors")} in the input")
   }

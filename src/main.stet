@@ -36,17 +36,18 @@ fn report_input_error(edit batch: Batch, message: Str) {
 // checked.
 fn check_recording(edit batch: Batch, file: cli.File?) {
   name = if file is some(named) { "{named}" } else { "standard input" }
-  var line_number = 0, is_empty = true
+  var line_number = 0, is_empty = true, report = List<u8>()
   io.reader_or_stdin(file?.path()).each_line(line => {
     line_number += 1
     if line.trim().is_empty() { return }
     is_empty = false
-    report = batch.check(line) catch e {
+    report.clear()
+    batch.check(line, edit report) catch e {
       report_input_error(edit batch, "{name}: {e}, on line {line_number}")
       return
     }
 
-    Console.print(report)
+    Stdout.write(report)
   }) catch e {
     report_input_error(edit batch, "{e.unquoted()}")
     return

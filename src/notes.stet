@@ -3,82 +3,202 @@ import printf
 import ./diagnosis { Diagnosis, Doubt, Finding }
 import ./plan { Plan }
 import ./signatures { Signature }
-import ./wiring { Pin }
+import ./wiring { Pin, Wire }
 
 // A longer list is cut short. Otherwise a short across the whole cable would repeat it in every
 // note.
 const max_listed_pins = 8
 
-// Pins that belong to no door come last.
-pub fn door_order(plan: Plan, pin: Pin) -> (Bool, Int, Int) {
-  if plan.wire_at(pin)?.door is some(door) { (false, door, pin) } else { (true, 0, pin) }
+const head_size = 32
+
+// Text that's quick to append. Copying a fixed number of bytes and dropping the excess takes no
+// call and no branch on the size.
+type Phrase { head: [u8; head_size], rest: List<u8>, size: Size }
+
+fn Phrase.new(text: [u8]) -> Phrase {
+  used = min(text.size, head_size)
+  var head = [u8(0); head_size]
+  head[..used].copy_from(text[..used])
+  Phrase { head, rest: text[used..].list(), size: text.size }
 }
 
-fn label(plan: Plan, pin: Pin) -> Text {
-  wire = plan.wire_at(pin) else return "unused pin {pin}"
+inline fn Phrase.write(self, edit out: List<u8>) {
+  end = out.size + @size
+  out.extend(@head)
+  if @size <= head_size { out.truncate(end) } else { out.extend(@rest) }
+}
+
+// What the notes say of one wire.
+type WireWords { label: Phrase, controller_pin: Phrase }
+
+fn WireWords.new(wire: Wire) -> WireWords {
   name = printf.replace_control_chars(wire.name)
   title = if wire.door is some(door) { "door {door} {name}" } else { name }
-  if title.is_empty() { "pin {pin}" } else { "{title.trim_end()} (pin {pin})" }
+  label = if title.is_empty() { "pin {wire.to}" } else { "{title.trim_end()} (pin {wire.to})" }
+  WireWords { label: Phrase(label), controller_pin: Phrase("{wire.from}") }
 }
 
-pub fn labels(plan: Plan, pins: [Pin]) -> Text {
-  var items = pins.first_items(max_listed_pins).map(pin => label(plan, pin))
-  if pins.size > max_listed_pins { items.push("{pins.size - max_listed_pins} more") }
+// The parts of the notes that only depend on the wiring list, worked out once.
+pub type Wording {
+  wires: List<WireWords>,
+  wire_numbers: List<u16>,  // for each pin, counting from 1, or 0 if it's unused
+  ranks: List<u16>,         // each pin's place in the order of the doors
+}
 
-  last = items.pop() else panic("a note names at least one pin")
-  if items.is_empty() { last } else { "{items.join(", ")} and {last}" }
+pub fn Wording.new(plan: Plan) -> Wording {
+  pin_count = plan.expected.size
+  var wires = List<WireWords>(), wire_numbers = List.filled(pin_count, u16(0))
+  var by_door = List<(Int, Pin)>()
+  for pin in 1..=pin_count {
+    wire = plan.wire_at(pin) else continue
+    wires.push(WireWords(wire))
+    wire_numbers[pin - 1] = u16(wires.size)
+    if wire.door is some(door) { by_door.push((door, pin)) }
+  }
+
+  // Pins that belong to no door come last.
+  var ranks = List.filled_by(pin_count, at => u16(by_door.size + at))
+  by_door.sort()
+  for rank, (_, pin) in by_door { ranks[pin - 1] = u16(rank) }
+
+  Wording { wires, wire_numbers, ranks }
+}
+
+// Notes and tallies list pins in the order of this number.
+pub fn Wording.rank(self, pin: Pin) -> Int { @ranks[pin - 1] }
+
+inline fn Wording.wire_at(self, pin: Pin) -> read WireWords? {
+  @wires.get(Int(@wire_numbers[pin - 1]) - 1)
+}
+
+inline fn Wording.write_label(self, edit out: List<u8>, pin: Pin) {
+  if @wire_at(pin) is some(wire) { wire.label.write(edit out) } else { write_unused(edit out, pin) }
+}
+
+fn write_unused(edit out: List<u8>, pin: Pin) {
+  out.extend("unused pin ")
+  out.extend_number(pin, 10)
+}
+
+// Names the pins as "a, b and c". One of them may be left out.
+pub fn Wording.write_labels(self, edit out: List<u8>, pins: [Pin], left_out: Pin? = none) {
+  count = pins.size - Int(left_out is not none)
+  var written = 0
+  for pin in pins {
+    if pin == left_out { continue }
+    if written == max_listed_pins { return out.extend(" and {count - written} more") }
+    if written == count - 1 and written > 0 {
+      out.extend(" and ")
+    } else if written > 0 {
+      out.extend(", ")
+    }
+
+    @write_label(edit out, pin)
+    written += 1
+  }
+}
+
+// Returns a byte's bits as eight digits, starting with the lowest, in a little-endian number.
+inline fn binary_digits(byte: u8) -> u64 {
+  own_bits = (u64(byte) * 0x0101_0101_0101_0101) & 0x8040_2010_0804_0201
+  (((own_bits + 0x7f7f_7f7f_7f7f_7f7f) >> 7) & 0x0101_0101_0101_0101) | 0x3030_3030_3030_3030
 }
 
 // The first pattern's bit is on the left.
-fn bits(plan: Plan, signature: Signature) -> Text {
-  var text = ""
-  for step in 0..plan.pattern_count {
-    text.push(if ((signature >> step) & 1) == 1 { '1' } else { '0' })
-  }
-
-  text
+inline fn write_bits(edit out: List<u8>, plan: Plan, signature: Signature) {
+  end = out.size + plan.pattern_count
+  out.put_le64(binary_digits(u8(signature & 0xff)))
+  out.put_le64(binary_digits(u8(signature >> 8)))
+  out.truncate(end)
 }
 
-fn possible_causes(plan: Plan, diagnosis: Diagnosis, doubt: Doubt) -> Text {
+inline fn Wording.write_doubt(self, edit out: List<u8>, diagnosis: Diagnosis, doubt: Doubt) {
   match doubt {
-    :dead_cable => "No signal arrives anywhere, so the cable may be unplugged or cut through."
-    :silent(pins) =>
-      "Its wire may be broken, or part of a short. Check {labels(plan, diagnosis.pins(pins))}."
-    :displaced(home) =>
-      "It has the wire for {label(plan, home)}, and its own may be broken, loose or shorted."
-    :duplicate(home) => "It shares the signal for {label(plan, home)}, which may be a short with a break or a crossing."
-    :mixed(suspects) => "It reads as a short, but several sets of faults may fit. Check {labels(plan, diagnosis.pins(suspects))}."
-    :garbled => "It may be a loose contact, a weak short or a fault in the tester."
+    :dead_cable =>
+      out.extend("No signal arrives anywhere, so the cable may be unplugged or cut through")
+    :silent(pins) => {
+      out.extend("Its wire may be broken, or part of a short. Check ")
+      @write_labels(edit out, diagnosis.pins(pins))
+    }
+    :displaced(home) => {
+      out.extend("It has the wire for ")
+      @write_label(edit out, home)
+      out.extend(", and its own may be broken, loose or shorted")
+    }
+    :duplicate(home) => {
+      out.extend("It shares the signal for ")
+      @write_label(edit out, home)
+      out.extend(", which may be a short with a break or a crossing")
+    }
+    :mixed(suspects) => {
+      out.extend("It reads as a short, but several sets of faults may fit. Check ")
+      @write_labels(edit out, diagnosis.pins(suspects))
+    }
+    :garbled => out.extend("It may be a loose contact, a weak short or a fault in the tester")
   }
 }
 
-fn note(plan: Plan, diagnosis: Diagnosis, finding: Finding, reading: Signature) -> Text {
-  pin = finding.pin
-  match finding.cause {
-    :broken => {
-      wire = plan.wire_at(pin) else panic("an unused pin has no wire to break")
-      "broken. Repair the wire from controller pin {wire.from}."
+simd fn Wording.write_in_order(
+  self,
+  edit out: List<u8>,
+  plan: Plan,
+  seen: [Signature],
+  diagnosis: Diagnosis,
+  findings: [Finding],
+) {
+  for finding in findings {
+    pin = finding.pin
+    out.extend("  ")
+    @write_label(edit out, pin)
+    match finding.cause {
+      :broken => {
+        wire = @wire_at(pin) else panic("an unused pin has no wire to break")
+        out.extend(": broken. Repair the wire from controller pin ")
+        wire.controller_pin.write(edit out)
+      }
+      :wire_elsewhere(found_at) => {
+        out.extend(": crossed. Its wire is on ")
+        @write_label(edit out, found_at)
+      }
+      :wrong_wire(home) => {
+        out.extend(": crossed. Move this wire to ")
+        @write_label(edit out, home)
+      }
+      :shorted(pins) => {
+        out.extend(": shorted to ")
+        @write_labels(edit out, diagnosis.pins(pins), left_out: pin)
+      }
+      :uncertain(doubt) => {
+        out.extend(": cause uncertain (expected ")
+        write_bits(edit out, plan, plan.expected_at(pin))
+        out.extend(", saw ")
+        write_bits(edit out, plan, seen[pin - 1])
+        out.extend("). ")
+        @write_doubt(edit out, diagnosis, doubt)
+      }
     }
-    :wire_elsewhere(found_at) => "crossed. Its wire is on {label(plan, found_at)}."
-    :wrong_wire(home) => "crossed. Move this wire to {label(plan, home)}."
-    :shorted(pins) =>
-      "shorted to {labels(plan, diagnosis.pins(pins).filter(other => other != pin))}."
-    :uncertain(doubt) => {
-      comparison = "expected {bits(plan, plan.expected_at(pin))}, saw {bits(plan, reading)}"
-      "cause uncertain ({comparison}). {possible_causes(plan, diagnosis, doubt)}"
-    }
+
+    out.extend(".\n")
   }
 }
 
-// Returns an indented line for each finding, in the order of the doors.
-pub fn repair_notes(plan: Plan, seen: [Signature], diagnosis: Diagnosis) -> Text {
+// Appends an indented line for each finding, in the order of the doors.
+pub fn Wording.write_notes(
+  self,
+  edit out: List<u8>,
+  plan: Plan,
+  seen: [Signature],
+  diagnosis: Diagnosis,
+) {
+  findings = diagnosis.findings
   if diagnosis.is_dead() {
-    return "  every door: cause uncertain. {possible_causes(plan, diagnosis, :dead_cable)}"
+    out.extend("  every door: cause uncertain. ")
+    @write_doubt(edit out, diagnosis, :dead_cable)
+    out.extend(".\n")
+  } else if findings.is_sorted_by(finding => @rank(finding.pin)) {
+    @write_in_order(edit out, plan, seen, diagnosis, findings)
+  } else {
+    by_door = findings.sorted_by(finding => @rank(finding.pin))
+    @write_in_order(edit out, plan, seen, diagnosis, by_door)
   }
-
-  findings = diagnosis.findings.sorted_by(finding => door_order(plan, finding.pin))
-  lines = findings.map(
-    finding => "  {label(plan, finding.pin)}: {note(plan, diagnosis, finding, seen[finding.pin - 1])}"
-  )
-  lines.join("\n")
 }

@@ -1,4 +1,5 @@
 import ./fixtures { diagnosed, straight_cable }
+import ./plain_notes
 
 // A good cable shows 1, 2 and 4 on its first three pins.
 fn small_plan() -> Plan {
@@ -8,7 +9,16 @@ fn small_plan() -> Plan {
 fn notes_for(first_pins: [Signature]) -> Text {
   var seen = copy first_pins
   seen.grow_to(8, 0)
-  repair_notes(small_plan(), seen, diagnosed(small_plan(), seen))
+  plan = small_plan()
+  var out = List<u8>()
+  Wording(plan).write_notes(edit out, plan, seen, diagnosed(plan, seen))
+  out.utf8_lossy().trim_suffix("\n")
+}
+
+fn labels(plan: Plan, pins: [Pin]) -> Text {
+  var out = List<u8>()
+  Wording(plan).write_labels(edit out, pins)
+  out.utf8_lossy()
 }
 
 test "notes go by door number, and pins with no door come last" {
@@ -92,4 +102,22 @@ test "a long list of pins is cut short" {
 test "a name may be blank, and can't forge a line of the report" {
   plan = Plan(wiring.parse("from,to,door,name\n1,1,,\n2,2,4,\n3,3,,\"a\nb\""))
   expect labels(plan, [1, 2, 3]) == "pin 1, door 4 (pin 2) and a\u{fffd}b (pin 3)"
+}
+
+test "lists and names of every length are the plain version's" {
+  var text = "from,to,door,name\n"
+  for pin in 1..=40 { text.add("{pin},{pin},,{"x".repeat(pin)}\n") }
+  plan = Plan(wiring.parse(text))
+  for count in 1..=12 {
+    for first in 1..=41 - count {
+      pins = List<Pin>.filled_by(count, at => first + at)
+      expect labels(plan, pins) == plain_notes.labels(plan, pins)
+    }
+  }
+}
+
+test "each bit of a byte becomes its own digit" {
+  for byte in 0..256 {
+    expect binary_digits(u8(byte)).be_bytes()[..] == byte.to_radix(2, 8).bytes
+  }
 }

@@ -1,7 +1,6 @@
 // Counts the cables that have the same fault in the same place.
 import ./diagnosis { Diagnosis, Finding }
-import ./notes
-import ./plan { Plan }
+import ./notes { Wording }
 import ./wiring { Pin }
 
 table Kind  | title: Str {
@@ -42,23 +41,23 @@ pub fn Tally.add(edit self, serial: Str, diagnosis: Diagnosis) {
 data Row { cables: Size, kind: Kind, pins: List<Pin> }
 
 // Lists the faults that are in two cables or more, the commonest first and then by door.
-pub fn Tally.report(self, plan: Plan) -> Text {
+pub fn Tally.report(self, wording: Wording) -> Text {
   var rows = List<Row>()
   for fault, serials in @serials {
     if serials.size < 2 { continue }
-    pins = fault.pins.sorted_by(pin => notes.door_order(plan, pin))
+    pins = fault.pins.sorted_by(pin => wording.rank(pin))
     rows.push(Row { cables: serials.size, kind: fault.kind, pins })
   }
 
   if rows.is_empty() { return "No recurring faults." }
-  rows.sort_by(
-    row => (-row.cables, row.pins.map(pin => notes.door_order(plan, pin)), Int(row.kind))
-  )
+  rows.sort_by(row => (-row.cables, row.pins.map(pin => wording.rank(pin)), Int(row.kind)))
 
   var text = "Recurring faults:"
   for row in rows {
-    place = if row.pins.is_empty() { "every door" } else { notes.labels(plan, row.pins) }
-    text.add("\n  {row.cables} cables, {row.kind.title}: {place}")
+    var place = List<u8>()
+    if row.pins.is_empty() { place.extend("every door") }
+    wording.write_labels(edit place, row.pins)
+    text.add("\n  {row.cables} cables, {row.kind.title}: {place.utf8_lossy()}")
   }
 
   text

@@ -10,7 +10,7 @@ fn tally_of(cables: [(Str, [u16; 3])]) -> Text {
     tally.add(serial, diagnosed(plan, seen))
   }
 
-  tally.report(plan)
+  tally.report(Wording(plan))
 }
 
 test "a swap or a short is one fault, and the commonest comes first" {
