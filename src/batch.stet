@@ -1,5 +1,6 @@
 // Checks one cable after another, and keeps the totals.
 import ./diagnosis { Diagnosis }
+import ./faults { Records }
 import ./notes { Wording }
 import ./plan { Plan }
 import ./readings { Decoder }
@@ -16,6 +17,7 @@ pub type Batch {
   wording: Wording,
   decoder: Decoder,
   diagnosis: Diagnosis,
+  records: Records = Records(),
   tally: Tally = Tally(),
   passed: Size = 0,
   failed: Size = 0,
@@ -44,7 +46,9 @@ pub fn Batch.check(edit self, line: [u8], edit out: List<u8>) {
 
   @failed += 1
   @diagnosis.diagnose(@plan, seen)
-  @tally.add(serial.utf8_lossy(), @diagnosis)
+  @records.clear()
+  @records.add(serial, @diagnosis)
+  @tally.add(@records)
   out.extend(": FAIL\n")
   @wording.write_notes(edit out, @plan, seen, @diagnosis)
 }
@@ -55,12 +59,10 @@ pub fn Batch.outcome(self) -> Outcome {
   if @input_errors > 0 { :incomplete } else if @failed > 0 { :some_failed } else { :all_passed }
 }
 
-pub fn Batch.summary(self) -> Text {
-  var text = "{@passed + @failed} tested, {@passed} passed, {@failed} failed"
-  if @failed > 0 { text.add("\n{@tally.report(@wording)}") }
+pub fn Batch.print_summary(take self, print: fn([u8])) {
+  print("\n{@passed + @failed} tested, {@passed} passed, {@failed} failed\n")
+  if @failed > 0 { (take @tally).report(@wording, print) }
   if @input_errors > 0 {
-    text.add("\nINCOMPLETE: {@input_errors.with_noun("error", "errors")} in the input")
+    print("INCOMPLETE: {@input_errors.with_noun("error", "errors")} in the input\n")
   }
-
-  text
 }

@@ -260,4 +260,9 @@ pub fn Diagnosis.diagnose(edit self, plan: Plan, seen: [Signature]) {
   }
 }
 
+pub fn Diagnosis.cause_at(self, pin: Pin) -> Cause? {
+  finding = try @findings.get(@findings.partition_point(each => each.pin < pin))
+  if finding.pin == pin { finding.cause } else { none }
+}
+
 pub fn Diagnosis.is_dead(self) -> Bool { @findings.first()?.cause is some(:uncertain(:dead_cable)) }

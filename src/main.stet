@@ -63,8 +63,9 @@ fn check_recordings(take plan: Plan, files: [cli.File]) -> u8 {
   if files.is_empty() { check_recording(edit batch, none) }
   for file in files { check_recording(edit batch, file) }
 
-  Console.print("\n{batch.summary()}")
-  batch.outcome().exit_code
+  outcome = batch.outcome()
+  batch.print_summary(text => Stdout.write(text))
+  outcome.exit_code
 }
 
 fn run(command: Command) -> u8 {

@@ -1,64 +1,124 @@
 // Counts the cables that have the same fault in the same place.
-import ./diagnosis { Diagnosis, Finding }
+import ./archive { Archive, Place }
+import ./faults { Kind, Records }
 import ./notes { Wording }
 import ./wiring { Pin }
 
-table Kind  | title: Str {
-  broken    | "broken"
-  crossed   | "crossed"
-  shorted   | "shorted"
-  uncertain | "cause uncertain"
+// A fault of up to two words is known by those words, and a short by its position in `shorts`.
+type FaultId = words(u32) | short(Size)
+
+type Counts { small: Map<u32, Size> = Map(), shorts: Map<List<u8>, Size> = Map() }
+
+// Lists the fault if it's new.
+fn Counts.id_of(edit self, fault: [u8]) -> FaultId {
+  if fault.size <= 4 {
+    :words(u32(fault.load_le64_padded()))
+  } else {
+    :short(@shorts.position_or_insert(fault, 0))
+  }
 }
 
-// The pins are in order, so both ends of a swap give the same fault. A dead cable's has none.
-data Fault { kind: Kind, pins: List<Pin> }
+fn Counts.increment(edit self, id: FaultId) {
+  match id {
+    :words(words) => @small.get_or_insert(words, 0) += 1
+    :short(at) => @shorts.value_at(at) += 1
+  }
+}
 
-fn fault_of(diagnosis: Diagnosis, finding: Finding) -> Fault {
-  pin = finding.pin
-  match finding.cause {
-    :broken => Fault { kind: :broken, pins: [pin] }
-    :wire_elsewhere(other) | :wrong_wire(other) => Fault {
-      kind: :crossed,
-      pins: [pin, other].sorted(),
+// A cable that's tested again counts once for each fault. Most retests show the same faults or
+// none, so `counted` only lists the faults of the cables in `changed`.
+pub type Tally {
+  counts: Counts = Counts {},
+  archive: Archive = Archive(),
+  changed: Set<Place> = Set(),
+  counted: Set<(Place, FaultId)> = Set(),
+}
+
+pub fn Tally.new() -> Tally { Tally {} }
+
+fn Tally.add_changed_cable(edit self, cable: Place, record: [u8]) {
+  if not @changed.has(cable) {
+    @changed.add(cable)
+    faults.each_fault(@archive.record_at(cable), fault => {
+      @counted.add((cable, @counts.id_of(fault)))
+    })
+  }
+
+  faults.each_fault(record, fault => {
+    id = @counts.id_of(fault)
+    if not @counted.has((cable, id)) {
+      @counted.add((cable, id))
+      @counts.increment(id)
     }
-    :shorted(pins) => Fault { kind: :shorted, pins: diagnosis.pins(pins) }
-    :uncertain(:dead_cable) => Fault { kind: :uncertain, pins: [] }
-    :uncertain(_) => Fault { kind: :uncertain, pins: [pin] }
+  })
+}
+
+pub fn Tally.add(edit self, records: Records) {
+  for entry in records.entries { @archive.prefetch(entry.serial_hash) }
+  for entry in records.entries {
+    record = records.record(entry)
+    if @archive.find_or_add(entry.serial_hash, record) is some(cable) {
+      if not @archive.record_at(cable).starts_with(record) { @add_changed_cable(cable, record) }
+    } else {
+      faults.each_fault(record, fault => @counts.increment(@counts.id_of(fault)))
+    }
   }
 }
 
-// Serial numbers are kept instead of counts, so that a cable that's tested again counts once.
-pub type Tally { serials: Map<Fault, Set<Text>> }
+// Its pins are the `pin_count` from `start` in a list that all rows share.
+data Row { cables: Size, start: Size, pin_count: u16, kind: Kind }
 
-pub fn Tally.new() -> Tally { Tally { serials: Map() } }
+type Table { rows: List<Row> = [], pins: List<u16> = [] }
 
-pub fn Tally.add(edit self, serial: Str, diagnosis: Diagnosis) {
-  for finding in diagnosis.findings {
-    @serials.get_or_insert(fault_of(diagnosis, finding), Set()).add(serial)
-  }
+fn Table.add(edit self, wording: Wording, fault: [u8], cables: Size) {
+  if cables < 2 { return }
+  start = @pins.size
+  faults.each_pin(fault, pin => @pins.push(u16(pin)))
+  @pins[start..].sort_by(pin => wording.rank(pin))
+  @rows.push(Row { cables, start, pin_count: u16(@pins.size - start), kind: faults.kind_of(fault) })
 }
 
-data Row { cables: Size, kind: Kind, pins: List<Pin> }
+fn Row.pins_in(self, pins: [u16]) -> [u16] { pins[@start..][..@pin_count] }
 
-// Lists the faults that are in two cables or more, the commonest first and then by door.
-pub fn Tally.report(self, wording: Wording) -> Text {
-  var rows = List<Row>()
-  for fault, serials in @serials {
-    if serials.size < 2 { continue }
-    pins = fault.pins.sorted_by(pin => wording.rank(pin))
-    rows.push(Row { cables: serials.size, kind: fault.kind, pins })
+// The commonest come first, and the rest go by door.
+fn comes_before(wording: Wording, pins: [u16], a: Row, b: Row) -> Bool {
+  if a.cables != b.cables { return a.cables > b.cables }
+  for at in 0..min(a.pin_count, b.pin_count) {
+    (a_pin, b_pin) = (pins[a.start + at], pins[b.start + at])
+    if a_pin != b_pin { return wording.rank(a_pin) < wording.rank(b_pin) }
   }
 
-  if rows.is_empty() { return "No recurring faults." }
-  rows.sort_by(row => (-row.cables, row.pins.map(pin => wording.rank(pin)), Int(row.kind)))
+  (a.pin_count, Int(a.kind)) < (b.pin_count, Int(b.kind))
+}
 
-  var text = "Recurring faults:"
-  for row in rows {
-    var place = List<u8>()
-    if row.pins.is_empty() { place.extend("every door") }
-    wording.write_labels(edit place, row.pins)
-    text.add("\n  {row.cables} cables, {row.kind.title}: {place.utf8_lossy()}")
+fn Counts.recurring(take self, wording: Wording) -> Table {
+  var found = Table {}
+  for words, cables in @small {
+    found.add(wording, words.le_bytes()[..if words > 0xffff { 4 } else { 2 }], cables)
   }
 
-  text
+  for fault, cables in @shorts { found.add(wording, fault, cables) }
+
+  found.rows.sort_with((a, b) => comes_before(wording, found.pins, a, b))
+  found
+}
+
+// Lists the faults that are in two cables or more. It passes `print` a line at a time.
+pub fn Tally.report(take self, wording: Wording, print: fn([u8])) {
+  @archive = Archive()  // This frees its memory for the rows.
+  recurring = (take @counts).recurring(wording)
+  if recurring.rows.is_empty() { return print("No recurring faults.\n") }
+
+  print("Recurring faults:\n")
+  var line = List<u8>(), pins = List<Pin>()
+  for row in recurring.rows {
+    pins.clear()
+    for pin in row.pins_in(recurring.pins) { pins.push(pin) }
+
+    line.clear()
+    line.extend("  {row.cables} cables, {row.kind.title}: ")
+    if pins.is_empty() { line.extend("every door") } else { wording.write_labels(edit line, pins) }
+    line.push('\n')
+    print(line)
+  }
 }

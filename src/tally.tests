@@ -1,16 +1,24 @@
 import ./fixtures { diagnosed, straight_cable }
+import ./plan { Plan }
+
+fn report_on(plan: Plan, records: Records) -> Text {
+  var tally = Tally(), text = ""
+  tally.add(records)
+  tally.report(Wording(plan), line => text.add(line.utf8_lossy()))
+  text.trim_suffix("\n")
+}
 
 // A good cable shows 1, 2 and 4.
 fn tally_of(cables: [(Str, [u16; 3])]) -> Text {
   plan = straight_cable(3)
-  var tally = Tally()
+  var records = Records()
   for (serial, first_pins) in cables {
     var seen = copy first_pins[..]
     seen.grow_to(8, 0)
-    tally.add(serial, diagnosed(plan, seen))
+    records.add(serial, diagnosed(plan, seen))
   }
 
-  tally.report(Wording(plan))
+  report_on(plan, records)
 }
 
 test "a swap or a short is one fault, and the commonest comes first" {
@@ -48,4 +56,34 @@ test "retesting a cable never makes a fault recur" (tests: List<[SmallReading; 3
   var cables = List<(Str, [u16; 3])>()
   for seen in tests + tests { cables.push(("A", [seen[0], seen[1], seen[2]])) }
   expect tally_of(cables) == "No recurring faults."
+}
+
+test "a retest adds only the faults that the cable hasn't shown before" {
+  cables: List<(Str, [u16; 3])> = [
+    ("A", [0, 2, 4]),
+    ("A", [0, 0, 4]),
+    ("A", [1, 0, 4]),
+    ("A", [0, 2, 4]),
+    ("AB", [0, 0, 4]),
+  ]
+  expect tally_of(cables) == """
+    Recurring faults:
+      2 cables, broken: door 1 lock (pin 1)
+      2 cables, broken: door 2 lock (pin 2)
+    """
+}
+
+test "a short to unused pins counts once, whichever of its pins read wrong" {
+  plan = Plan(wiring.parse("from,to,door,name\n1,2,1,a\n2,3,1,b\n3,4,1,c"))
+  (seen, place) = each(
+    ([u16(1), 1, 2, 4, 0], "door 1 a (pin 2) and unused pin 1"),
+    ([u16(0), 1, 2, 4, 1], "door 1 a (pin 2) and unused pin 5"),
+    ([u16(3), 3, 3, 4, 3], "door 1 a (pin 2), door 1 b (pin 3), unused pin 1 and unused pin 5"),
+  )
+  var records = Records()
+  for serial in ["A", "B"] {
+    records.add(serial, diagnosed(plan, seen.list() + [0, 0, 0]))
+  }
+
+  expect report_on(plan, records) == "Recurring faults:\n  2 cables, shorted: {place}"
 }

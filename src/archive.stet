@@ -1,0 +1,90 @@
+// Keeps the first record of each failed cable, and finds it by its serial number.
+//
+// This is most of the program's memory, so the records lie end to end in blocks that never move,
+// and the hash table has just a number for each.
+import ./faults
+
+const block_size = 1 << 16
+
+// A slot has the top of the serial number's hash, and below that its record's place. An empty slot
+// is 0. The table is in the order of those bits of the hash, so it grows without reading a record.
+const place_bits = 40
+
+// A block's number, counting from 1, times `block_size`, plus an offset in the block.
+pub type Place = Size
+
+pub type Archive {
+  blocks: List<List<u8>> = [],
+  slots: List<u64> = List.filled(64, u64(0)),
+  cable_count: Size = 0,
+}
+
+pub fn Archive.new() -> Archive { Archive {} }
+
+// Returns the record, followed by any others in its block.
+pub fn Archive.record_at(self, place: Place) -> [u8] {
+  @blocks[place / block_size - 1][place % block_size..]
+}
+
+fn first_slot(hash: u64, slot_count: Size) -> Size {
+  Size(((hash >> place_bits) <<% place_bits).mul_high(u64(slot_count)))
+}
+
+fn next_slot(at: Size, slot_count: Size) -> Size {
+  if at + 1 == slot_count { 0 } else { at + 1 }
+}
+
+fn Archive.grow(edit self) {
+  var slots = List.filled(2 * @slots.size, u64(0))
+  for slot in @slots {
+    if slot == 0 { continue }
+    var at = first_slot(slot, slots.size)
+    while slots[at] != 0 { at = next_slot(at, slots.size) }
+    slots[at] = slot
+  }
+
+  @slots = slots
+}
+
+// A record that's larger than a block gets one to itself.
+fn Archive.store(edit self, record: [u8]) -> Place {
+  if (@blocks.last()?.size else block_size) + record.size > block_size {
+    var fresh = List<u8>()
+    fresh.reserve_exact(max(block_size, record.size))
+    @blocks.push(fresh)
+  }
+
+  block_count = @blocks.size
+  edit block = @blocks[block_count - 1]
+  place = block_count * block_size + block.size
+  if place >= 1 << place_bits {
+    panic("the failed cables' records take over a terabyte of memory")
+  }
+
+  block.extend(record)
+  place
+}
+
+pub fn Archive.prefetch(self, serial_hash: u64) {
+  @slots.prefetch(first_slot(serial_hash, @slots.size))
+}
+
+// Returns the place of an earlier record with this one's serial number. If there's none, it keeps
+// this one.
+pub fn Archive.find_or_add(edit self, serial_hash: u64, record: [u8]) -> Place? {
+  tag = serial_hash >> place_bits
+  var at = first_slot(serial_hash, @slots.size)
+  while @slots[at] != 0 {
+    place = Place(@slots[at] & ((1 << place_bits) - 1))
+    if (@slots[at] >> place_bits) == tag and faults.have_same_serial(@record_at(place), record) {
+      return place
+    }
+
+    at = next_slot(at, @slots.size)
+  }
+
+  @slots[at] = (tag << place_bits) | u64(@store(record))
+  @cable_count += 1
+  if 8 * @cable_count > 7 * @slots.size { @grow() }
+  none
+}
