@@ -1,9 +1,8 @@
-// Checks one cable after another, and keeps the totals.
-import ./diagnosis { Diagnosis }
-import ./faults { Records }
+// Prints the reports on one recording after another, and keeps the totals.
+import io
+import system
+import ./checker { Report }
 import ./notes { Wording }
-import ./plan { Plan }
-import ./readings { Decoder }
 import ./tally { Tally }
 
 pub table Outcome | exit_code: u8 {
@@ -12,57 +11,63 @@ pub table Outcome | exit_code: u8 {
   incomplete      | 2
 }
 
+// What has been printed of the current recording.
+data Recording { name: Text = "", line_count: Size = 0, has_readings: Bool = false }
+
 pub type Batch {
-  plan: Plan,
-  wording: Wording,
-  decoder: Decoder,
-  diagnosis: Diagnosis,
-  records: Records = Records(),
+  recording: Recording = Recording {},
   tally: Tally = Tally(),
   passed: Size = 0,
   failed: Size = 0,
   input_errors: Size = 0,
 }
 
-pub fn Batch.new(take plan: Plan) -> Batch {
-  Batch {
-    decoder: Decoder(plan.pattern_count, plan.expected.size),
-    diagnosis: Diagnosis(plan),
-    wording: Wording(plan),
-    plan,
-  }
+pub fn Batch.new() -> Batch { Batch {} }
+
+pub fn print_error(message: Str) {
+  io.print_error("cablecheck: {system.unquoted_line(message)}")
 }
 
-// Appends the report on the cable that this line records.
-pub fn Batch.check(edit self, line: [u8], edit out: List<u8>) {
-  (serial, words) = readings.split_serial(line)
-  @decoder.decode(words)
-  seen = @decoder.seen()
-  out.extend(serial)
-  if @plan.passes(seen) {
-    @passed += 1
-    return out.extend(": pass\n")
-  }
-
-  @failed += 1
-  @diagnosis.diagnose(@plan, seen)
-  @records.clear()
-  @records.add(serial, @diagnosis)
-  @tally.add(@records)
-  out.extend(": FAIL\n")
-  @wording.write_notes(edit out, @plan, seen, @diagnosis)
+pub fn Batch.report_input_error(edit self, message: Str) {
+  @input_errors += 1
+  print_error(message)
 }
 
-pub fn Batch.count_input_error(edit self) { @input_errors += 1 }
+pub fn Batch.start_recording(edit self, name: Str) { @recording = Recording { name } }
+
+// A recording's reports have to come in order.
+pub fn Batch.print_report(edit self, report: Report) {
+  var printed: Size = 0
+  for line in report.damaged {
+    Stdout.write(report.text[printed..line.offset])
+    printed = line.offset
+    number = @recording.line_count + line.line_number
+    @report_input_error("{@recording.name}: {line.error}, on line {number}")
+  }
+
+  Stdout.write(report.text[printed..])
+  @tally.add(report.failed)
+  @passed += report.passed_count
+  @failed += report.failed.entries.size
+  @recording.line_count += report.line_count
+  @recording.has_readings |= not (report.text.is_empty() and report.damaged.is_empty())
+}
+
+// Call this if the recording was read to its end.
+pub fn Batch.finish_recording(edit self) {
+  if not @recording.has_readings {
+    @report_input_error("{@recording.name}: there are no readings")
+  }
+}
 
 pub fn Batch.outcome(self) -> Outcome {
   if @input_errors > 0 { :incomplete } else if @failed > 0 { :some_failed } else { :all_passed }
 }
 
-pub fn Batch.print_summary(take self, print: fn([u8])) {
-  print("\n{@passed + @failed} tested, {@passed} passed, {@failed} failed\n")
-  if @failed > 0 { (take @tally).report(@wording, print) }
+pub fn Batch.print_summary(take self, wording: Wording) {
+  Console.print("\n{@passed + @failed} tested, {@passed} passed, {@failed} failed")
+  if @failed > 0 { (take @tally).report(wording, line => Stdout.write(line)) }
   if @input_errors > 0 {
-    print("INCOMPLETE: {@input_errors.with_noun("error", "errors")} in the input\n")
+    Console.print("INCOMPLETE: {@input_errors.with_noun("error", "errors")} in the input")
   }
 }

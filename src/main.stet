@@ -1,10 +1,12 @@
-// The command line. This is the only module that reads or prints anything.
+// The command line. Apart from this module, only batch and recordings read or print anything.
 import cli
 import codec
 import io
-import system
-import ./batch { Batch }
+import ./batch { Batch, print_error }
+import ./checker { Checker }
+import ./notes { Wording }
 import ./plan { Plan }
+import ./recordings
 import ./wiring
 
 // Finds crossed, broken and shorted wires in parcel locker cables.
@@ -17,54 +19,25 @@ Command is cli.Cli
 
 type BadWiring { message: Text }
 
-fn print_error(message: Str) {
-  io.print_error("cablecheck: {system.unquoted_line(message)}")
-}
-
 fn read_plan(file: cli.File) -> Plan {
   text = io.read_text(file.path()) catch e { fail BadWiring { message: "{e.unquoted()}" } }
   wires = wiring.parse(text) catch e { fail BadWiring { message: "{file}: {e}" } }
   Plan(wires)
 }
 
-fn report_input_error(edit batch: Batch, message: Str) {
-  batch.count_input_error()
-  print_error(message)
-}
-
-// Reads standard input if there's no file. A damaged line doesn't stop the others from being
-// checked.
-fn check_recording(edit batch: Batch, file: cli.File?) {
-  name = if file is some(named) { "{named}" } else { "standard input" }
-  var line_number = 0, is_empty = true, report = List<u8>()
-  io.reader_or_stdin(file?.path()).each_line(line => {
-    line_number += 1
-    if line.trim().is_empty() { return }
-    is_empty = false
-    report.clear()
-    batch.check(line, edit report) catch e {
-      report_input_error(edit batch, "{name}: {e}, on line {line_number}")
-      return
-    }
-
-    Stdout.write(report)
-  }) catch e {
-    report_input_error(edit batch, "{e.unquoted()}")
-    return
+fn check_recordings(plan: Plan, files: [cli.File]) -> u8 {
+  wording = Wording(plan)
+  var batch = Batch(), checker = Checker(plan, wording)
+  if files.is_empty() {
+    recordings.check(edit batch, edit checker, "standard input", none)
   }
 
-  if is_empty {
-    report_input_error(edit batch, "{name}: there are no readings")
+  for file in files {
+    recordings.check(edit batch, edit checker, "{file}", file.path())
   }
-}
-
-fn check_recordings(take plan: Plan, files: [cli.File]) -> u8 {
-  var batch = Batch(plan)
-  if files.is_empty() { check_recording(edit batch, none) }
-  for file in files { check_recording(edit batch, file) }
 
   outcome = batch.outcome()
-  batch.print_summary(text => Stdout.write(text))
+  batch.print_summary(wording)
   outcome.exit_code
 }
 

@@ -42,7 +42,7 @@ pub fn Decoder.new(pattern_count: PatternCount, pin_count: Size) -> Decoder {
 const blanks = ascii_set(" \t")
 
 // These serial numbers need no closer look.
-const printable_ascii = ascii_set_where(c => c is '!'..='~')
+pub const printable_ascii = ascii_set_where(c => c is '!'..='~')
 
 // Returns a line's serial number, and the rest of the line.
 pub fn split_serial(line: [u8]) -> ([u8], [u8]) {
