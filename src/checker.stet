@@ -5,6 +5,9 @@ import ./notes { Wording }
 import ./plan { Plan }
 import ./readings { Decoder, LineError, printable_ascii }
 
+// A recording may start with this, which is no part of its first line.
+pub const byte_order_mark = "\u{feff}"
+
 // Its message belongs after `offset` bytes of the report's text.
 pub data DamagedLine { offset: Size, line_number: Size, error: LineError }
 

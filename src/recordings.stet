@@ -1,9 +1,12 @@
 // Reads a recording, and has its cables checked and its report printed.
+import cores
 import io
 import ./batch { Batch }
-import ./checker { Checker, Report }
+import ./checker { Checker, Report, byte_order_mark }
+import ./pieces
 
-const byte_order_mark = "\u{feff}"
+// A smaller file is checked sooner than the cores can share it out.
+const large_file_size = 1 << 20
 
 // Reports on each line as soon as it has all arrived, as it may come from a tester that's running.
 fn check_stream(edit batch: Batch, edit checker: Checker, take input: io.Reader) {
@@ -29,11 +32,28 @@ fn check_stream(edit batch: Batch, edit checker: Checker, take input: io.Reader)
   }
 }
 
+fn check_file(edit batch: Batch, edit checker: Checker, take file: io.File) {
+  stat = file.stat()
+  if stat.kind == :file and stat.size >= large_file_size {
+    pieces.check_file(edit batch, checker.plan, checker.wording, file, stat.size, cores.count())
+  } else {
+    check_stream(edit batch, edit checker, file.into_reader())
+  }
+}
+
+fn check_input(edit batch: Batch, edit checker: Checker, path: Path?) {
+  input = if path is some(named) { some(io.open(named)) } else { io.open_stdin() }
+  match take input {
+    some(file) => check_file(edit batch, edit checker, file)
+    none => check_stream(edit batch, edit checker, io.stdin())
+  }
+}
+
 // Reads standard input if there's no path. A damaged line doesn't stop the others from being
 // checked.
 pub fn check(edit batch: Batch, edit checker: Checker, name: Str, path: Path?) {
   batch.start_recording(name)
-  check_stream(edit batch, edit checker, io.reader_or_stdin(path)) catch e {
+  check_input(edit batch, edit checker, path) catch e {
     return batch.report_input_error("{e.unquoted()}")
   }
 

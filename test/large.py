@@ -127,5 +127,41 @@ def check_batch(cable_count):
     ]
 
 
+def check_ways_of_reading():
+    """A large file is shared among cores and a pipe isn't, but errors keep their place in both."""
+    tester = Tester(480)
+    lines, expected = [], []
+    for number in range(1, 5001):
+        if number % 97 == 0:
+            lines.append(f"C{number}\n")
+            expected.append("cablecheck: standard input: expected 12 readings after the serial "
+                            f"number, but found 0, on line {number}")
+        elif number % 7 == 0:
+            lines.append(tester.record(f"C{number}", {8: [9], 9: [8]}))
+            expected += [f"C{number}: FAIL", crossed(8, 9), crossed(9, 8)]
+        else:
+            lines.append(tester.record(f"C{number}", {}))
+            expected.append(f"C{number}: pass")
+    expected += [
+        "",
+        "4949 tested, 4242 passed, 707 failed",
+        "Recurring faults:",
+        f"  707 cables, crossed: {label(8)} and {label(9)}",
+        "INCOMPLETE: 51 errors in the input",
+    ]
+
+    with open("readings.txt", "w") as file:
+        file.writelines(lines)
+    for command in [
+        'cat readings.txt | "$PROGRAM" check wiring.csv',
+        '"$PROGRAM" check wiring.csv < readings.txt',
+        'STET_CORES=1 "$PROGRAM" check wiring.csv < readings.txt',
+        'STET_CORES=9 "$PROGRAM" check wiring.csv < readings.txt',
+    ]:
+        result = subprocess.run(f"{command} 2>&1", shell=True, stdout=subprocess.PIPE)
+        assert (result.returncode, result.stdout.decode().splitlines()) == (2, expected), command
+
+
 check_largest_cable()
+check_ways_of_reading()
 check_batch(int(sys.argv[1]) if len(sys.argv) > 1 else 30_000)
