@@ -1,9 +1,10 @@
 // Checks the cables in a stretch of a recording. It needs nothing from the lines before it.
+import masks
 import ./diagnosis { Diagnosis }
 import ./faults { Records }
 import ./notes { Wording }
 import ./plan { Plan }
-import ./readings { Decoder, LineError, printable_ascii }
+import ./readings { Decoder, LineError, is_blank, printable_ascii }
 
 // A recording may start with this, which is no part of its first line.
 pub const byte_order_mark = "\u{feff}"
@@ -47,20 +48,15 @@ pub fn Checker.new(plan: Plan, wording: Wording) -> Checker {
   }
 }
 
-// `ending` is what followed the line, which is nothing at the end of a recording.
-fn Checker.check_cable(edit self, line: [u8], ending: [u8], edit report: Report) {
-  (serial, words) = readings.split_serial(line)
-  @decoder.decode(words)
+// Reports on the cable that was just decoded. `rest` is all of its line after the serial number.
+inline fn Checker.judge(edit self, serial: [u8], rest: [u8], edit report: Report) {
   seen = @decoder.seen()
   report.text.extend(serial)
   if @plan.passes(seen) {
     report.text.extend(": pass\n")
     report.passed_count += 1
     @passing.clear()
-    if not ending.is_empty() {
-      @passing.extend(words)
-      @passing.extend(ending)
-    }
+    if rest.ends_with("\n") { @passing.extend(rest) }
   } else {
     report.text.extend(": FAIL\n")
     @diagnosis.diagnose(@plan, seen)
@@ -69,12 +65,21 @@ fn Checker.check_cable(edit self, line: [u8], ending: [u8], edit report: Report)
   }
 }
 
+inline fn without_ending(line: [u8]) -> [u8] {
+  if not line.ends_with("\n") { return line }
+  line[..line.size - if line.ends_with("\r\n") { 2 } else { 1 }]
+}
+
 // The line comes with its LF or CR LF, unless it's the last of its recording.
-pub fn Checker.check_line(edit self, whole: [u8], edit report: Report) {
+pub fn Checker.check_line(edit self, line: [u8], edit report: Report) {
   report.line_count += 1
-  line = whole.strip_suffix("\r\n") else whole.strip_suffix("\n") else whole
   if line.trim().is_empty() { return }
-  @check_cable(line, whole[line.size..], edit report) catch error {
+  content = without_ending(line)
+  {
+    (serial, words) = readings.split_serial(content)
+    @decoder.decode(words)
+    @judge(serial, line[content.size - words.size..], edit report)
+  } catch error {
     report.damaged.push(DamagedLine {
       offset: report.text.size,
       line_number: report.line_count,
@@ -83,39 +88,78 @@ pub fn Checker.check_line(edit self, whole: [u8], edit report: Report) {
   }
 }
 
-// Passes the lines from `start` for as long as they repeat `passing` and begin before `limit`, and
-// returns where it stopped.
-simd fn pass_repeats(
-  text: [u8],
-  start: Size,
-  limit: Size,
-  passing: [u8],
-  edit report: Report,
-) -> Size {
-  require start <= text.size
+// Like `starts_with`, but for a long `prefix` that's likely to match, so it never stops early.
+inline fn is_repeated(prefix: [u8], text: [u8]) -> Bool {
+  require prefix.size <= text.size
 
-  var at = start
-  while at < limit and not passing.is_empty() {
-    serial_end = text.skip(at, printable_ascii)
-    if serial_end == at or not text[serial_end..].starts_with(passing) { break }
-    report.text.extend(text[at..serial_end])
-    report.text.extend(": pass\n")
-    report.passed_count += 1
-    report.line_count += 1
-    at = serial_end + passing.size
+  if prefix.size < 64 { return text.starts_with(prefix) }
+
+  var differences = [u8(0); 64]
+  last = prefix.size - 64
+  for lane in 0..64 { differences[lane] = prefix[last + lane] ^ text[last + lane] }
+  for at in 0..last by 64 {
+    text.prefetch(at + 3072)  // The lines that follow have to come from the second-level cache.
+    for lane in 0..64 { differences[lane] |= prefix[at + lane] ^ text[at + lane] }
   }
 
-  at
+  masks.bitmask_x64(lane => differences[lane] != 0) == 0
+}
+
+// Returns how many printable ASCII characters the text starts with. Such a serial number needs no
+// closer look.
+inline fn plain_serial_size(text: [u8]) -> Size {
+  if text.size >= 32 {
+    others = masks.bitmask_x32(lane => (text[lane] -% '!') > '~' - '!')
+    if others != 0 { return others.trailing_zeros() }
+  }
+
+  text.skip(0, printable_ascii)
+}
+
+// Checks the text's first line if it has a plain serial number, and the rest is as long as
+// `passing` and undamaged. That saves a search for its end. Returns its size, or else none.
+inline fn Checker.check_usual_line(edit self, text: [u8], edit report: Report) -> Size? {
+  serial_size = plain_serial_size(text)
+  size = serial_size + @passing.size
+  if serial_size == 0 or @passing.is_empty() or size > text.size { return none }
+
+  if is_repeated(@passing, text[serial_size..]) {
+    if serial_size <= 32 <= text.size {
+      // A fixed number of bytes is quicker to copy.
+      end = report.text.size + serial_size
+      report.text.extend(text[..32])
+      report.text.truncate(end)
+    } else {
+      report.text.extend(text[..serial_size])
+    }
+
+    report.text.extend(": pass\n")
+    report.passed_count += 1
+  } else {
+    // Readings that can be decoded have no LF, so this is just one line.
+    rest = text[serial_size..size]
+    is_decoded =
+      rest.ends_with("\n") and is_blank(rest[0]) and @decoder.accepts(without_ending(rest))
+    if not is_decoded { return none }
+    @judge(text[..serial_size], rest, edit report)
+  }
+
+  report.line_count += 1
+  size
 }
 
 // Checks the lines that begin before `limit` and end within `text`, and returns their total size.
-pub fn Checker.check_lines(edit self, text: [u8], limit: Size, edit report: Report) -> Size {
+pub simd fn Checker.check_lines(edit self, text: [u8], limit: Size, edit report: Report) -> Size {
   var at: Size = 0
-  loop {
-    at = pass_repeats(text, at, limit, @passing, edit report)
-    if at >= limit { return at }
-    size = text[at..].find('\n') else return at
-    @check_line(text[at..][..size + 1], edit report)
-    at += size + 1
+  while at < limit {
+    if @check_usual_line(text[at..], edit report) is some(size) {
+      at += size
+    } else {
+      size = 1 + (text[at..].find('\n') else break)
+      @check_line(text[at..][..size], edit report)
+      at += size
+    }
   }
+
+  at
 }

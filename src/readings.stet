@@ -72,7 +72,7 @@ fn find_error(text: [u8], pattern_count: Size, word_size: Size) -> LineError {
   if count != pattern_count { :wrong_count(count, pattern_count) } else { :not_hexadecimal }
 }
 
-inline fn is_blank(byte: u8) -> Bool { byte == ' ' or byte == '\t' }
+pub inline fn is_blank(byte: u8) -> Bool { byte == ' ' or byte == '\t' }
 
 // Steps over each word without reading it, so one that has a blank inside is only refused when its
 // digits are decoded. Returns false if the words can't be the right number and size.
@@ -100,17 +100,20 @@ fn Decoder.transpose_short_words(edit self, text: [u8], word_size: Size) -> Bool
   transpose.transpose(padded, @starts, edit @signatures)
 }
 
-// Takes the part of a line after the serial number, and leaves its signatures for `seen` to return.
-pub fn Decoder.decode(edit self, text: [u8]) {
+// Like `decode`, but returns false for damaged readings, without working out what's wrong.
+pub fn Decoder.accepts(edit self, text: [u8]) -> Bool {
   word_size = @pin_count / 4
-  is_valid = find_words(text, word_size, edit @starts)
+  find_words(text, word_size, edit @starts)
     and if word_size < tile_digits {
       @transpose_short_words(text, word_size)
     } else {
       transpose.transpose(text, @starts, edit @signatures)
     }
+}
 
-  if not is_valid { fail find_error(text, @starts.size, word_size) }
+// Takes the part of a line after the serial number, and leaves its signatures for `seen` to return.
+pub fn Decoder.decode(edit self, text: [u8]) {
+  if not @accepts(text) { fail find_error(text, @starts.size, @pin_count / 4) }
 }
 
 // The signature at each pin of the cable that was last decoded, starting with pin 1.

@@ -1,11 +1,11 @@
 // Turns readings, which have a word of hexadecimal digits for each pattern, into a signature for
 // each pin.
 //
-// A tile is 16 patterns by 32 digits, which is 128 pins. Each byte lane takes one digit of every
-// word, and all 32 lanes are transposed at once.
+// A tile is 16 patterns by 64 digits, which is 256 pins. Each byte lane takes one digit of every
+// word, and all 64 lanes are transposed at once.
 import ./signatures { Signature, max_patterns }
 
-pub const tile_digits = 32
+pub const tile_digits = 64
 
 type Row = [u8; tile_digits]
 
