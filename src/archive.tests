@@ -1,6 +1,6 @@
 import xxh
 
-fn record_of(serial: Str) -> List<u8> { concat([serial, " \u{1}\0\0\0"]) }
+fn record_of(serial: Str) -> List<u8> { concat([serial, " \u{1}\u{1}\0\0"]) }
 
 fn expect_each_found_again(serials: [Text], hash: fn(Str) -> u64) {
   var archive = Archive()

@@ -1,10 +1,11 @@
 // Packs a failed cable's faults into a record of a few bytes, for the tally to keep.
 //
-// A record is the serial number, a space, the faults in 16-bit words, and a word of zero. No record
-// is the start of another. A fault's first word has its kind and a number:
-// - A break or an uncertain cause: the pin, or 0 for every pin of a dead cable.
-// - A crossing: the lower pin, and the next word has the higher one.
-// - A short: how many pins it has, and they follow in order.
+// A record is the serial number, a space, the faults, and a zero byte, so none is the start of
+// another. Each fault starts with a byte that has its kind and a count, and goes on in 16-bit
+// words:
+// - Breaks or uncertain causes on a run of that many pins: the first pin, or 0 for a dead cable.
+// - A crossing: the lower pin and the higher one.
+// - A short: how many pins it has, and then those pins in order.
 import xxh
 import ./diagnosis { Diagnosis }
 import ./wiring { Pin }
@@ -16,36 +17,38 @@ pub table Kind | title: Str {
   uncertain    | "cause uncertain"
 }
 
-const number_bits = 14
+pub type Fault =
+  | broken(Pin)
+  | crossed(low: u16, high: u16)
+  | shorted(pins: [u8])  // Each pin takes two bytes, with the low one first.
+  | uncertain(Size)      // This is a pin, or 0 for a dead cable.
 
-fn first_word(kind: Kind, number: Int) -> u16 {
-  require 0 <= number < 1 << number_bits
+const longest_run = 63
 
-  u16((Int(kind) << number_bits) | number)
+fn write_start(edit out: List<u8>, kind: Kind, word: Size) {
+  out.push(u8((Int(kind) << 6) | 1))
+  out.put_le16(u16(word))
 }
 
-pub fn kind_of(fault: [u8]) -> Kind { Kind.all[fault.load_le16(0) >> number_bits] }
-
-fn number_of(fault: [u8]) -> Size { fault.load_le16(0) & ((1 << number_bits) - 1) }
-
-// Calls `visit` with each pin of the fault, in order.
-pub fn each_pin(fault: [u8], visit: fn(Pin)) {
-  if kind_of(fault) != :shorted and number_of(fault) != 0 { visit(number_of(fault)) }
-  for at in 2..fault.size by 2 { visit(fault.load_le16(at)) }
-}
-
-// Calls `visit` with the bytes of each fault. Anything after the record is ignored.
-pub fn each_fault(record: [u8], visit: fn([u8])) {
+// Calls `visit` with each fault. Anything after the record is ignored.
+pub fn each_fault(record: [u8], visit: fn(Fault)) {
   var at = record.find_or_end(' ') + 1
-  while record.load_le16(at) != 0 {
-    size = match kind_of(record[at..]) {
-      :broken | :uncertain => 2
-      :crossed => 4
-      :shorted => 2 + 2 * number_of(record[at..])
+  while record[at] != 0 {
+    (kind, count) = (Kind.all[record[at] >> 6], Int(record[at] & longest_run))
+    word = record.load_le16(at + 1)
+    at += 3
+    match kind {
+      :broken => for pin in Int(word)..Int(word) + count { visit(:broken(pin)) }
+      :uncertain => for pin in Int(word)..Int(word) + count { visit(:uncertain(pin)) }
+      :crossed => {
+        visit(:crossed(word, record.load_le16(at)))
+        at += 2
+      }
+      :shorted => {
+        visit(:shorted(record[at..][..2 * Int(word)]))
+        at += 2 * Int(word)
+      }
     }
-
-    visit(record[at..][..size])
-    at += size
   }
 }
 
@@ -58,15 +61,28 @@ fn is_crossed_with(diagnosis: Diagnosis, pin: Pin, other: Pin) -> Bool {
 
 // Each fault is written once, however many findings it has.
 fn write_faults(edit out: List<u8>, diagnosis: Diagnosis) {
-  if diagnosis.is_dead() { return out.put_le16(first_word(:uncertain, 0)) }
+  if diagnosis.is_dead() { return write_start(edit out, :uncertain, 0) }
+
+  // The fault that would lengthen the latest run. The findings are in order, so if it comes at all
+  // it comes next, while that run is still at the end of `out`.
+  var run_kind = Kind.broken, run_end = 0
   for finding in diagnosis.findings {
     pin = finding.pin
     match finding.cause {
-      :broken => out.put_le16(first_word(:broken, pin))
-      :uncertain(_) => out.put_le16(first_word(:uncertain, pin))
+      :broken | :uncertain(_) => {
+        kind = if finding.cause is :broken { Kind.broken } else { Kind.uncertain }
+        if (pin == run_end) & (kind == run_kind)
+            and (out[out.size - 3] & longest_run) < longest_run {
+          out[out.size - 3] += 1
+        } else {
+          write_start(edit out, kind, pin)
+        }
+
+        (run_kind, run_end) = (kind, pin + 1)
+      }
       :wire_elsewhere(other) | :wrong_wire(other) => {
         if other < pin and is_crossed_with(diagnosis, other, pin) { continue }
-        out.put_le16(first_word(:crossed, min(pin, other)))
+        write_start(edit out, :crossed, min(pin, other))
         out.put_le16(u16(max(pin, other)))
       }
       :shorted(list) => {
@@ -76,7 +92,7 @@ fn write_faults(edit out: List<u8>, diagnosis: Diagnosis) {
           continue
         }
 
-        out.put_le16(first_word(:shorted, pins.size))
+        write_start(edit out, :shorted, pins.size)
         for joined in pins { out.put_le16(u16(joined)) }
       }
     }
@@ -95,7 +111,7 @@ pub fn Records.add(edit self, serial: [u8], diagnosis: Diagnosis) {
   @bytes.extend(serial)
   @bytes.push(' ')
   write_faults(edit @bytes, diagnosis)
-  @bytes.put_le16(0)
+  @bytes.push(0)
   @entries.push(Entry { serial_hash: xxh.xxh64(serial), start, end: @bytes.size })
 }
 

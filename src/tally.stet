@@ -1,28 +1,41 @@
 // Counts the cables that have the same fault in the same place.
 import ./archive { Archive, Place }
-import ./faults { Kind, Records }
+import ./faults { Fault, Kind, Records }
 import ./notes { Wording }
 import ./wiring { Pin }
 
-// A fault of up to two words is known by those words, and a short by its position in `shorts`.
-type FaultId = words(u32) | short(Size)
+// How many cables have each fault.
+type Counts {
+  broken: List<Size> = [],     // by pin
+  uncertain: List<Size> = [],  // by pin, after the dead cables
+  crossed: Map<(u16, u16), Size> = Map(),
+  shorted: Map<List<u8>, Size> = Map(),
+}
 
-type Counts { small: Map<u32, Size> = Map(), shorts: Map<List<u8>, Size> = Map() }
+inline fn increment_at(edit counts: List<Size>, pin: Size) {
+  if pin >= counts.size { counts.grow_to(pin + 1, 0) }
+  counts[pin] += 1
+}
 
-// Lists the fault if it's new.
-fn Counts.id_of(edit self, fault: [u8]) -> FaultId {
-  if fault.size <= 4 {
-    :words(u32(fault.load_le64_padded()))
-  } else {
-    :short(@shorts.position_or_insert(fault, 0))
+inline fn Counts.increment(edit self, fault: Fault) {
+  match fault {
+    :broken(pin) => increment_at(edit @broken, pin)
+    :uncertain(pin) => increment_at(edit @uncertain, pin)
+    :crossed(low, high) => @crossed.get_or_insert((low, high), 0) += 1
+    :shorted(pins) => @shorted.get_or_insert(pins, 0) += 1
   }
 }
 
-fn Counts.increment(edit self, id: FaultId) {
-  match id {
-    :words(words) => @small.get_or_insert(words, 0) += 1
-    :short(at) => @shorts.value_at(at) += 1
+// Returns a number that no other fault has.
+fn Counts.id_of(edit self, fault: Fault) -> Int {
+  (kind, number) = match fault {
+    :broken(pin) => (Kind.broken, Int(pin))
+    :uncertain(pin) => (Kind.uncertain, Int(pin))
+    :crossed(low, high) => (Kind.crossed, (Int(low) << 16) | Int(high))
+    :shorted(pins) => (Kind.shorted, @shorted.position_or_insert(pins, 0))
   }
+
+  number * Kind.all.size + Int(kind)
 }
 
 // A cable that's tested again counts once for each fault. Most retests show the same faults or
@@ -31,7 +44,7 @@ pub type Tally {
   counts: Counts = Counts {},
   archive: Archive = Archive(),
   changed: Set<Place> = Set(),
-  counted: Set<(Place, FaultId)> = Set(),
+  counted: Set<(Place, Int)> = Set(),
 }
 
 pub fn Tally.new() -> Tally { Tally {} }
@@ -48,7 +61,7 @@ fn Tally.add_changed_cable(edit self, cable: Place, record: [u8]) {
     id = @counts.id_of(fault)
     if not @counted.has((cable, id)) {
       @counted.add((cable, id))
-      @counts.increment(id)
+      @counts.increment(fault)
     }
   })
 }
@@ -60,7 +73,7 @@ pub fn Tally.add(edit self, records: Records) {
     if @archive.find_or_add(entry.serial_hash, record) is some(cable) {
       if not @archive.record_at(cable).starts_with(record) { @add_changed_cable(cable, record) }
     } else {
-      faults.each_fault(record, fault => @counts.increment(@counts.id_of(fault)))
+      faults.each_fault(record, fault => @counts.increment(fault))
     }
   }
 }
@@ -70,12 +83,12 @@ data Row { cables: Size, start: Size, pin_count: u16, kind: Kind }
 
 type Table { rows: List<Row> = [], pins: List<u16> = [] }
 
-fn Table.add(edit self, wording: Wording, fault: [u8], cables: Size) {
+fn Table.add(edit self, wording: Wording, kind: Kind, pins: [u16], cables: Size) {
   if cables < 2 { return }
   start = @pins.size
-  faults.each_pin(fault, pin => @pins.push(u16(pin)))
+  @pins.extend(pins)
   @pins[start..].sort_by(pin => wording.rank(pin))
-  @rows.push(Row { cables, start, pin_count: u16(@pins.size - start), kind: faults.kind_of(fault) })
+  @rows.push(Row { cables, start, pin_count: u16(pins.size), kind })
 }
 
 fn Row.pins_in(self, pins: [u16]) -> [u16] { pins[@start..][..@pin_count] }
@@ -93,11 +106,15 @@ fn comes_before(wording: Wording, pins: [u16], a: Row, b: Row) -> Bool {
 
 fn Counts.recurring(take self, wording: Wording) -> Table {
   var found = Table {}
-  for words, cables in @small {
-    found.add(wording, words.le_bytes()[..if words > 0xffff { 4 } else { 2 }], cables)
+  for pin, cables in @broken { found.add(wording, :broken, [u16(pin)], cables) }
+  for pin, cables in @uncertain {
+    found.add(wording, :uncertain, [u16(pin)][..Int(pin > 0)], cables)
   }
 
-  for fault, cables in @shorts { found.add(wording, fault, cables) }
+  for (low, high), cables in @crossed { found.add(wording, :crossed, [low, high], cables) }
+  for pins, cables in @shorted {
+    found.add(wording, :shorted, pins.load_le16s(pin => pin), cables)
+  }
 
   found.rows.sort_with((a, b) => comes_before(wording, found.pins, a, b))
   found

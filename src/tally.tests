@@ -87,3 +87,13 @@ test "a short to unused pins counts once, whichever of its pins read wrong" {
 
   expect report_on(plan, records) == "Recurring faults:\n  2 cables, shorted: {place}"
 }
+
+test "a run of broken wires counts each of them, however long it is" {
+  plan = straight_cable(200)
+  count = each(62, 63, 64, 127, 199)
+  var records = Records(), seen = copy plan.expected
+  seen[..count].fill(0)
+  for serial in ["A", "B"] { records.add(serial, diagnosed(plan, seen)) }
+  expect report_on(plan, records).lines()[1..].list().map(line => "{line}")
+    == List.filled_by(count, at => "  2 cables, broken: door {at + 1} lock (pin {at + 1})")
+}
