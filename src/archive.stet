@@ -4,7 +4,7 @@
 // and the hash table has just a number for each.
 import ./faults
 
-const block_size = 1 << 16
+const block_size = 1 << 14
 
 // A slot has the top of the serial number's hash, and below that its record's place. An empty slot
 // is 0. The table is in the order of those bits of the hash, so it grows without reading a record.

@@ -94,9 +94,8 @@ fn Worker.check(edit self, edit piece: Piece) {
   var at = piece.start, is_mid_line = piece.start > @first_line
   while at <= piece.end {
     block_end = min(min(at + @sizes.block, piece.end) + margin, @file_size)
-    skipped = at % 64  // The kernel copies faster if both ends are aligned alike.
-    @fill_buffer(at - skipped, block_end)
-    block = @buffer[skipped..][..block_end - at]
+    @fill_buffer(at, block_end)
+    block = @buffer[..block_end - at]
     var used: Size = 0
     if is_mid_line {
       used = min(block.find_or_end('\n') + 1, block.size)
@@ -131,7 +130,6 @@ fn Worker.work(edit self) {
       :check(dealt) => {
         var piece = dealt
         piece.report.clear()
-        piece.report.text.reserve_exact(@sizes.report)
         @check(edit piece) catch e { piece.error = e.reason }
         piece_size = next_piece_size(@sizes, piece)
         Jobs.finish_check(piece)
@@ -146,32 +144,49 @@ fn Worker.work(edit self) {
   }
 }
 
-// If a read fails, the lines before it are still reported, and none after it.
+// Its room is reserved by the core that will free it, and with enough to spare that it seldom
+// grows. Otherwise each core's heap is left with holes.
+fn spare_report(sizes: Sizes) -> Report {
+  var report = Report {}
+  report.text.reserve_exact(2 * sizes.report)
+  report
+}
+
+// The handles are all for one file. If a read fails, the lines before it are still reported, and
+// none after it.
 pub fn check_file(
   edit batch: Batch,
   plan: Plan,
   wording: Wording,
-  file: io.File,
+  handles: [io.File],
   file_size: Size,
   core_count: Int,
   sizes: Sizes = Sizes {},
 ) {
-  require 1 <= core_count <= 256
+  require 1 <= core_count <= 256, not handles.is_empty()
 
+  file = handles[0]
   has_mark =
     file.read_exact(0, byte_order_mark.size) is some(bytes) and bytes == byte_order_mark.bytes
   first_line = if has_mark { min(byte_order_mark.size, file_size) } else { 0 }
   dealer = Dealer {
     file_size,
     batch: replace(edit batch, Batch()),
-    spare_reports: List.filled_by(2 * core_count, _ => Report {}),
+    spare_reports: List.filled_by(2 * core_count, _ => spare_report(sizes)),
     dealt_to: first_line,
     printed_to: first_line,
   }
 
   with Jobs = dealer {
-    cores.each(core_count, _ => {
-      var worker = Worker { file, first_line, file_size, sizes, checker: Checker(plan, wording) }
+    cores.each(core_count, core => {
+      var worker = Worker {
+        file: handles[core % handles.size],
+        first_line,
+        file_size,
+        sizes,
+        checker: Checker(plan, wording),
+      }
+
       worker.work()
     })
 

@@ -11,8 +11,8 @@ fn check_in_pieces(plan: Plan, core_count: Int, sizes: Sizes, lost: Size = 0) ->
   var batch = Batch()
   batch.start_recording("readings")
   {
-    file = io.open("readings")
-    check_file(edit batch, plan, wording, file, file.size() + lost, core_count, sizes)
+    handles = List.filled_by(2, _ => io.open("readings"))
+    check_file(edit batch, plan, wording, handles, handles[0].size() + lost, core_count, sizes)
     batch.finish_recording()
   } catch e {
     batch.report_input_error("{e.unquoted()}")

@@ -32,10 +32,24 @@ fn check_stream(edit batch: Batch, edit checker: Checker, take input: io.Reader)
   }
 }
 
-fn check_file(edit batch: Batch, edit checker: Checker, take file: io.File) {
+// Cores that read through one handle slow each other down. They still have to if the file can't be
+// opened again.
+fn open_for_each_core(take file: io.File, stat: io.Stat, path: Path?) -> List<io.File> {
+  var handles: List<io.File> = [file]
+  while handles.size < cores.count() and path is some(named) {
+    again = io.open(named) catch _ { break }
+    if not again.stat().is_same_file(stat) { break }
+    handles.push(again)
+  }
+
+  handles
+}
+
+fn check_file(edit batch: Batch, edit checker: Checker, take file: io.File, path: Path?) {
   stat = file.stat()
   if stat.kind == :file and stat.size >= large_file_size {
-    pieces.check_file(edit batch, checker.plan, checker.wording, file, stat.size, cores.count())
+    handles = open_for_each_core(file, stat, path)
+    pieces.check_file(edit batch, checker.plan, checker.wording, handles, stat.size, cores.count())
   } else {
     check_stream(edit batch, edit checker, file.into_reader())
   }
@@ -44,7 +58,7 @@ fn check_file(edit batch: Batch, edit checker: Checker, take file: io.File) {
 fn check_input(edit batch: Batch, edit checker: Checker, path: Path?) {
   input = if path is some(named) { some(io.open(named)) } else { io.open_stdin() }
   match take input {
-    some(file) => check_file(edit batch, edit checker, file)
+    some(file) => check_file(edit batch, edit checker, file, path)
     none => check_stream(edit batch, edit checker, io.stdin())
   }
 }
