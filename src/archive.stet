@@ -15,7 +15,7 @@ pub type Place = Size
 
 pub type Archive {
   blocks: List<List<u8>> = [],
-  slots: List<u64> = List.filled(64, u64(0)),
+  slots: List<u64> = List.filled(128, u64(0)),
   cable_count: Size = 0,
 }
 
@@ -34,8 +34,11 @@ fn next_slot(at: Size, slot_count: Size) -> Size {
   if at + 1 == slot_count { 0 } else { at + 1 }
 }
 
+// Only a list of a megabyte or more goes back to the system when it's freed, so the table takes few
+// steps to get that large.
 fn Archive.grow(edit self) {
-  var slots = List.filled(2 * @slots.size, u64(0))
+  factor = if 8 * @slots.size < 1 << 20 { 32 } else { 2 }
+  var slots = List.filled(factor * @slots.size, u64(0))
   for slot in @slots {
     if slot == 0 { continue }
     var at = first_slot(slot, slots.size)
