@@ -15,7 +15,8 @@ fn expect_each_found_again(serials: [Text], hash: fn(Str) -> u64) {
 }
 
 test "records are found after the table grows and blocks fill" {
-  expect_each_found_again(List.filled_by(20_000, at => "{at}"), serial => xxh.xxh64(serial))
+  set_time_limit(120s)
+  expect_each_found_again(List.filled_by(120_000, at => "{at}"), serial => xxh.xxh64(serial))
 }
 
 test "serial numbers with the same hash are told apart" {

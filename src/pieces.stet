@@ -21,6 +21,8 @@ pub data Sizes {
 // first line.
 data Piece { start: Size, end: Size, report: Report, error: FsError? = none }
 
+data Span { start: Size, end: Size }
+
 type Job = check(Piece) | print(Batch, Piece) | stop
 
 // Deals out the pieces, and gives the batch to one core at a time, to print the next report.
@@ -29,7 +31,7 @@ type Dealer {
   batch: Batch?,
   spare_reports: List<Report>,  // These limit how far checking gets ahead of printing.
   checked: List<Piece> = [],
-  dealt_to: Size = 0,
+  undealt: List<Span>,
   printed_to: Size = 0,
   error: FsError? = none,
 }
@@ -44,15 +46,20 @@ fn Dealer.next(edit self, piece_size: Size) -> Job? {
     return :print(try @batch.take(), @checked.swap_remove(at))
   }
 
-  if @dealt_to == @file_size { return none }
+  // The earliest goes first, or later pieces could take every report and wait for it forever.
+  earliest = try @undealt.find_min_by(span => span.start)
   report = try @spare_reports.pop()
-  start = @dealt_to
-  @dealt_to = min(start + piece_size, @file_size)
-  :check(Piece { start, end: @dealt_to, report })
+  span = @undealt.swap_remove(earliest)
+  end = min(span.start + piece_size, span.end)
+  if end < span.end { @undealt.push(Span { start: end, end: span.end }) }
+  :check(Piece { start: span.start, end, report })
 }
 
 // This wakes nobody, since the caller's next job is to print the piece if it's due.
-fn Dealer.finish_check(edit self, take piece: Piece) { @checked.push(piece) }
+fn Dealer.finish_check(edit self, take piece: Piece, dealt_end: Size) {
+  if piece.end < dealt_end { @undealt.push(Span { start: piece.end, end: dealt_end }) }
+  @checked.push(piece)
+}
 
 fn Dealer.finish_print(edit self, take batch: Batch, take piece: Piece) {
   Piece { end, report, error, .. } = take piece
@@ -88,11 +95,20 @@ fn Worker.fill_buffer(edit self, start: Size, end: Size) {
   if @file.read_at(start, edit @buffer[..size]) < size { fail @file.error(:busy) }
 }
 
+// About how many bytes the report takes.
+fn memory_of(report: Report) -> Size { report.text.size + 64 * report.damaged.size }
+
+// Ends the piece early if its report gets long, as noise can make it 100 times the readings' size.
 fn Worker.check(edit self, edit piece: Piece) {
   // A line that a block cuts off is read again with the next, so each has room for one more.
   var margin = @checker.plan.pattern_count * (@checker.plan.expected.size / 4 + 1) + 64
   var at = piece.start, is_mid_line = piece.start > @first_line
   while at <= piece.end {
+    if memory_of(piece.report) > 2 * @sizes.report {
+      piece.end = at - 1
+      return
+    }
+
     block_end = min(min(at + @sizes.block, piece.end) + margin, @file_size)
     @fill_buffer(at, block_end)
     block = @buffer[..block_end - at]
@@ -118,8 +134,7 @@ fn Worker.check(edit self, edit piece: Piece) {
 // The worse the cables, the longer their report, and so the smaller the next piece.
 fn next_piece_size(sizes: Sizes, piece: Piece) -> Size {
   piece_size = piece.end - piece.start
-  report_size = piece.report.text.size + 64 * piece.report.damaged.size
-  in_proportion = piece_size * (3 * sizes.report / 4) / max(report_size, 1)
+  in_proportion = piece_size * (3 * sizes.report / 4) / max(memory_of(piece.report), 1)
   in_proportion.clamp(1, min(2 * piece_size, sizes.largest_piece))
 }
 
@@ -128,11 +143,12 @@ fn Worker.work(edit self) {
   while printed.wait_for_item(() => Jobs.next(piece_size)) is :ok(job) {
     match take job {
       :check(dealt) => {
+        dealt_end = dealt.end
         var piece = dealt
         piece.report.clear()
         @check(edit piece) catch e { piece.error = e.reason }
         piece_size = next_piece_size(@sizes, piece)
-        Jobs.finish_check(piece)
+        Jobs.finish_check(piece, dealt_end)
       }
       :print(lent, piece) => {
         var batch = lent
@@ -173,7 +189,7 @@ pub fn check_file(
     file_size,
     batch: replace(edit batch, Batch()),
     spare_reports: List.filled_by(2 * core_count, _ => spare_report(sizes)),
-    dealt_to: first_line,
+    undealt: [Span { start: first_line, end: file_size }],
     printed_to: first_line,
   }
 

@@ -98,3 +98,12 @@ test "a file that has become shorter is reported on up to there, and isn't a pas
     },
   )
 }
+
+test "a piece with a long report is cut short, and its rest is still checked once" with scenarios {
+  set_time_limit(120s)
+  plan = Plan(wiring.parse(small_wiring))
+  recording = "A 80 40\n".repeat(100) + numbered_cables(60)
+  with_recording(plan, recording, 3, Sizes { block: 20, report: 150 }, () => {
+    expect simulate(only: [], () => run_command("")) == plain_result(plan, recording)
+  })
+}
