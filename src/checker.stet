@@ -88,9 +88,14 @@ pub fn Checker.check_line(edit self, line: [u8], edit report: Report) {
   }
 }
 
+spec fn agree(a: [u8], b: [u8], start: Int, end: Int) -> Bool {
+  0 <= start and end <= a.size and end <= b.size and every at in start..end { a[at] == b[at] }
+}
+
 // Like `starts_with`, but for a long `prefix` that's likely to match, so it never stops early.
 inline fn is_repeated(prefix: [u8], text: [u8]) -> Bool {
   require prefix.size <= text.size
+  claim result == agree(prefix, text, 0, prefix.size)
 
   if prefix.size < 64 { return text.starts_with(prefix) }
 
@@ -98,6 +103,9 @@ inline fn is_repeated(prefix: [u8], text: [u8]) -> Bool {
   last = prefix.size - 64
   for lane in 0..64 { differences[lane] = prefix[last + lane] ^ text[last + lane] }
   for at in 0..last by 64 {
+    invariant (every lane in 0..64 { differences[lane] == 0 })
+      == (agree(prefix, text, 0, at) and agree(prefix, text, last, prefix.size))
+
     text.prefetch(at + 3072)  // The lines that follow have to come from the second-level cache.
     for lane in 0..64 { differences[lane] |= prefix[at + lane] ^ text[at + lane] }
   }

@@ -61,21 +61,44 @@ pub fn Diagnosis.pins(self, pins: Pins) -> [Pin] { @listed_pins[pins.start..pins
 
 fn Diagnosis.listed_since(self, start: Size) -> Pins { Pins { start, end: @listed_pins.size } }
 
+// Whether `pins` has just those of the first `count` pins that read wrong, in order.
+spec fn lists_wrong_pins(
+  expected: [Signature],
+  seen: [Signature],
+  pins: [Pin],
+  count: Int,
+) -> Bool {
+  count <= seen.size
+    and count <= expected.size
+    and (every pin in pins { pin <= count and seen[pin - 1] != expected[pin - 1] })
+    and (every at in 0..count {
+      if seen[at] != expected[at] { pins.has(at + 1) }
+    })
+    and every i in 1..pins.size { pins[i - 1] < pins[i] }
+}
+
 simd fn find_wrong_pins(expected: [Signature], seen: [Signature], edit pins: List<Pin>) {
   require seen.size == expected.size
-  tested claim every pin in pins { pin <= seen.size and seen[pin - 1] != expected[pin - 1] }
-  tested claim every at in 0..seen.size {
-    if seen[at] != expected[at] { pins.has(at + 1) }
-  }
-
-  tested claim every i in 1..pins.size { pins[i - 1] < pins[i] }
+  claim lists_wrong_pins(expected, seen, pins, seen.size)
 
   pins.clear()
   var first: Size = 0
   while first + 32 <= seen.size {
+    invariant lists_wrong_pins(expected, seen, pins, first)
+
     var differing = u64(masks.bitmask_x32(k => seen[first + k] != expected[first + k]))
+    spec var from = 0
     while differing != 0 {
-      pins.push(first + masks.first_set_bit(differing) + 1)
+      invariant 0 <= from <= 32
+      invariant every k in 0..64 {
+        has_bit(differing, k) == (from <= k < 32 and seen[first + k] != expected[first + k])
+      }
+
+      invariant lists_wrong_pins(expected, seen, pins, first + from)
+
+      lane = masks.first_set_bit(differing)
+      pins.push(first + lane + 1)
+      spec from = lane + 1
       differing = masks.clear_first_set_bit(differing)
     }
 
@@ -83,6 +106,8 @@ simd fn find_wrong_pins(expected: [Signature], seen: [Signature], edit pins: Lis
   }
 
   for at in first..seen.size {
+    invariant lists_wrong_pins(expected, seen, pins, at)
+
     if seen[at] != expected[at] { pins.push(at + 1) }
   }
 }
@@ -234,17 +259,17 @@ fn Diagnosis.explain(edit self, plan: Plan, seen: [Signature], pin: Pin) -> Caus
 // Replaces the findings with one for each pin that reads wrong, in order.
 pub fn Diagnosis.diagnose(edit self, plan: Plan, seen: [Signature]) {
   require seen.size == plan.expected.size
-  tested claim every finding in @findings {
+  claim every finding in @findings {
     finding.pin <= seen.size and seen[finding.pin - 1] != plan.expected[finding.pin - 1]
   }
 
-  tested claim every at in 0..seen.size {
+  claim every at in 0..seen.size {
     if seen[at] != plan.expected[at] {
       any finding in @findings { finding.pin == at + 1 }
     }
   }
 
-  tested claim every i in 1..@findings.size { @findings[i - 1].pin < @findings[i].pin }
+  claim every i in 1..@findings.size { @findings[i - 1].pin < @findings[i].pin }
 
   find_wrong_pins(plan.expected, seen, edit @wrong)
   @listed_pins.clear()
