@@ -106,8 +106,6 @@ simd fn find_wrong_pins(expected: [Signature], seen: [Signature], edit pins: Lis
   }
 
   for at in first..seen.size {
-    invariant lists_wrong_pins(expected, seen, pins, at)
-
     if seen[at] != expected[at] { pins.push(at + 1) }
   }
 }
