@@ -1,7 +1,7 @@
 #!/usr/bin/env python3
-"""Times builds in turn on the files that workshop.py wrote, with the recording given five times.
+"""Times builds in turn on the files that workshop.py wrote, with the recording given COPIES times.
 
-    time.py ROUNDS PROGRAM...
+    time.py COPIES ROUNDS PROGRAM...
 """
 import os
 import statistics
@@ -10,9 +10,9 @@ import sys
 import time
 
 
-def measure(program):
+def measure(program, copies):
     """Returns one run's seconds (elapsed, user and system) and its peak memory in MB."""
-    command = [program, "check", "wiring.csv", *["readings.txt"] * 5]
+    command = [program, "check", "wiring.csv", *["readings.txt"] * int(copies)]
     with open("report.txt", "wb") as report:
         start = time.monotonic()
         # A child of Python would start with Python's own peak, so GNU time measures it.
@@ -26,8 +26,8 @@ def measure(program):
     return seconds, user, system, kilobytes / 1024
 
 
-programs = sys.argv[2:]
-rounds = [[measure(program) for program in programs] for _ in range(int(sys.argv[1]))]
+_, copies, round_count, *programs = sys.argv
+rounds = [[measure(program, copies) for program in programs] for _ in range(int(round_count))]
 for program, runs in zip(programs, zip(*rounds)):
     seconds, user, system, megabytes = map(statistics.median, zip(*runs))
     print(
