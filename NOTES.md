@@ -32,6 +32,7 @@ SPEC.md doesn't describe the tester or its files, so these answers are ours.
 - A serial number is one word of printable text. Blank lines are skipped, and there are no comments.
 - A damaged line or an unreadable file is reported on standard error, the rest is still checked, and
   the summary says INCOMPLETE.
+- A file is read up to the size it had when it was opened. If it becomes shorter, that's an error.
 - The diagnosis errs toward "uncertain". It may say so of overlapping shorts that a full search could
   have told apart.
 - A note names at most eight other pins, and then says how many more there are.
