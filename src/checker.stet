@@ -4,7 +4,7 @@ import ./diagnosis { Diagnosis }
 import ./faults { Records }
 import ./notes { Wording }
 import ./plan { Plan }
-import ./readings { Decoder, LineError, is_blank, printable_ascii }
+import ./readings { Decoder, LineError, printable_ascii }
 
 // A recording may start with this, which is no part of its first line.
 pub const byte_order_mark = "\u{feff}"
@@ -144,11 +144,10 @@ inline fn Checker.check_usual_line(edit self, text: [u8], edit report: Report) -
     report.text.extend(": pass\n")
     report.passed_count += 1
   } else {
-    // Readings that can be decoded have no LF, so this is just one line.
+    // Readings that can be decoded have only blanks and digits, so this is just one line. A digit
+    // would have been part of the serial number, so they start with a blank.
     rest = text[serial_size..size]
-    is_decoded =
-      rest.ends_with("\n") and is_blank(rest[0]) and @decoder.accepts(without_ending(rest))
-    if not is_decoded { return none }
+    if not (rest.ends_with("\n") and @decoder.accepts(without_ending(rest))) { return none }
     @judge(text[..serial_size], rest, edit report)
   }
 

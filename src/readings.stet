@@ -72,7 +72,7 @@ fn find_error(text: [u8], pattern_count: Size, word_size: Size) -> LineError {
   if count != pattern_count { :wrong_count(count, pattern_count) } else { :not_hexadecimal }
 }
 
-pub inline fn is_blank(byte: u8) -> Bool { byte == ' ' or byte == '\t' }
+inline fn is_blank(byte: u8) -> Bool { byte == ' ' or byte == '\t' }
 
 // Steps over each word without reading it, so one that has a blank inside is only refused when its
 // digits are decoded. Returns false if the words can't be the right number and size.
