@@ -20,6 +20,10 @@ Command is cli.Cli
 type BadWiring { message: Text }
 
 fn read_plan(file: cli.File) -> Plan {
+  claim if succeeds {
+    any wiring.parse(_) returned wires { result.is_for(wires) }
+  }
+
   text = io.read_text(file.path()) catch e { fail BadWiring { message: "{e.unquoted()}" } }
   wires = wiring.parse(text) catch e { fail BadWiring { message: "{file}: {e}" } }
   Plan(wires)

@@ -1,6 +1,6 @@
 // The test plan for one kind of cable: the patterns to send, and what each pin should show.
-import ./signatures { PatternCount, Signature }
-import ./wiring { Pin, Wire }
+import ./signatures { PatternCount, Signature, is_balanced, max_wires }
+import ./wiring { ListedPin, Pin, Wire }
 
 // Both lists start with pin 1, and are padded with unused pins to a whole number of bytes. An
 // unused pin is always off.
@@ -11,26 +11,48 @@ pub type Plan {
   pin_by_signature: List<u16>,             // for each possible reading, or 0 if no wire carries it
   wire_by_pin: Map<Pin, Wire>,
 }
+  claim @sent.size % 8 == 0 and @expected.size % 8 == 0 and 0 < @expected.size < max_wires + 8
+  // Every wire has a distinct signature with the same number of on bits.
+  claim tell_wires_apart(@sent, @pattern_count)
+  claim tell_wires_apart(@expected, @pattern_count)
 
-spec fn has_no_repeats(pins: [Pin]) -> Bool {
+// Each pin is either always off, or has a balanced signature that no other pin has.
+pub spec fn tell_wires_apart(by_pin: [Signature], pattern_count: PatternCount) -> Bool {
+  (every signature in by_pin { signature == 0 or is_balanced(signature, pattern_count) })
+    and every i in 0..by_pin.size {
+      every j in 0..by_pin.size { i == j or by_pin[i] == 0 or by_pin[i] != by_pin[j] }
+    }
+}
+
+// Each wire is sent a signature, and is expected to show it. Every other pin is off.
+pub spec fn Plan.is_for(self, wires: [Wire]) -> Bool {
+  (every wire in wires {
+    wire.from <= @sent.size
+      and wire.to <= @expected.size
+      and @sent[wire.from - 1] != 0
+      and @expected[wire.to - 1] == @sent[wire.from - 1]
+  })
+    and (every at in 0..@sent.size {
+      @sent[at] == 0 or any wire in wires { wire.from == at + 1 }
+    })
+    and every at in 0..@expected.size {
+      @expected[at] == 0 or any wire in wires { wire.to == at + 1 }
+    }
+}
+
+spec fn has_no_repeats(pins: [ListedPin]) -> Bool {
   every i in 0..pins.size {
     every j in 0..i { pins[j] != pins[i] }
   }
 }
 
-pub spec fn share_no_pins(wires: [Wire]) -> Bool {
-  every i in 0..wires.size {
-    every j in 0..i {
-      wires[j].from != wires[i].from and wires[j].to != wires[i].to
-    }
-  }
-}
-
-fn by_pin(pins: [Pin], values: [Signature]) -> List<Signature> {
+fn by_pin(pins: [ListedPin], values: [Signature]) -> List<Signature> {
   require pins.size == values.size
-  claim every pin in pins { pin <= result.size }
-  claim if has_no_repeats(pins) {
-    every i in 0..pins.size { result[pins[i] - 1] == values[i] }
+  proved require has_no_repeats(pins)
+  claim result.size % 8 == 0 and result.size < max_wires + 8
+  claim every i in 0..pins.size { pins[i] <= result.size and result[pins[i] - 1] == values[i] }
+  claim every at in 0..result.size {
+    result[at] == 0 or any i in 0..pins.size { pins[i] == at + 1 }
   }
 
   last_pin = pins.max() else 0
@@ -40,17 +62,9 @@ fn by_pin(pins: [Pin], values: [Signature]) -> List<Signature> {
   placed
 }
 
-// No two wires may share a pin, which `wiring.parse` sees to.
 pub fn Plan.new(wires: [Wire]) -> Plan {
-  // Each wire is expected to show what it's sent. That's on in half the patterns, and is its alone.
-  claim if share_no_pins(wires) {
-    every i, wire in wires {
-      signature = result.sent[wire.from - 1]
-      result.expected[wire.to - 1] == signature
-        and signatures.is_balanced(signature, result.pattern_count)
-        and every j in 0..i { result.sent[wires[j].from - 1] != signature }
-    }
-  }
+  proved require not wires.is_empty(), wiring.share_no_pins(wires)
+  claim result.is_for(wires)
 
   design = signatures.design(wires.size)
   var pin_by_signature = List.filled(1 << design.pattern_count, u16(0))

@@ -29,14 +29,27 @@ pub WiringError is Shown {
   }
 }
 
+pub spec fn share_no_pins(wires: [Wire]) -> Bool {
+  every i in 0..wires.size {
+    every j in 0..i {
+      wires[j].from != wires[i].from and wires[j].to != wires[i].to
+    }
+  }
+}
+
 // Returns the wires in the order of their controller pins, so that sorting the list's rows doesn't
 // change the patterns.
 pub fn parse(text: Str) -> List<Wire> {
+  claim if succeeds { not result.is_empty() and share_no_pins(result) }
+
   var rows = csv.named_reader(text, csv.guess_separator(text))
   rows.rename_columns(name => name.trim().lower_ascii())
 
   var wires = List<Wire>(), from_pins = Set<Pin>(), to_pins = Set<Pin>()
   while rows.next() {
+    invariant share_no_pins(wires)
+    invariant every earlier in wires { from_pins.has(earlier.from) and to_pins.has(earlier.to) }
+
     wire = rows.decode<Wire>(csv.RecordOptions { trim_cells: true })
     if from_pins.has(wire.from) { fail WiringError.reused_pin(rows.line, "from", wire.from) }
     if to_pins.has(wire.to) { fail WiringError.reused_pin(rows.line, "to", wire.to) }
