@@ -1,0 +1,105 @@
+// A model of the cable itself, for claims about what its readings mean. None of it is compiled.
+//
+// Pins count from 0 here, and are at the door end. A wire is known by its home, which is the pin
+// that it should reach, and it's sent the signature that the plan expects there (`Plan.is_for`).
+import ./plan { Plan }
+import ./signatures { Signature, is_balanced, max_patterns }
+
+// Each wire's controller end, and each pin, has the number of its net. Those on the same net are
+// connected. Any mix of breaks, crossings and shorts is one of these.
+pub spec data Cable { wire_nets: List<Int>, pin_nets: List<Int> }
+
+pub spec fn Cable.reaches(self, plan: Plan, wire: Int, pin: Int) -> Bool {
+  0 <= wire < min(plan.expected.size, @wire_nets.size)
+    and 0 <= pin < @pin_nets.size
+    and plan.expected[wire] != 0
+    and @wire_nets[wire] == @pin_nets[pin]
+}
+
+// A pin reads on in a pattern if any wire that reaches it is on, and otherwise it reads off.
+pub spec fn Cable.reads(self, plan: Plan, seen: [Signature]) -> Bool {
+  seen.size == plan.expected.size
+    and @wire_nets.size == seen.size
+    and @pin_nets.size == seen.size
+    and every pin in 0..seen.size {
+      every step in 0..max_patterns {
+        has_bit(seen[pin], step) == any wire in 0..seen.size {
+          @reaches(plan, wire, pin) and has_bit(plan.expected[wire], step)
+        }
+      }
+    }
+}
+
+// This wire reaches the pin, and no other does.
+pub spec fn Cable.is_alone_at(self, plan: Plan, wire: Int, pin: Int) -> Bool {
+  @reaches(plan, wire, pin)
+    and every other in 0..plan.expected.size { other == wire or not @reaches(plan, other, pin) }
+}
+
+pub spec fn Cable.is_cut_off(self, plan: Plan, pin: Int) -> Bool {
+  every wire in 0..plan.expected.size { not @reaches(plan, wire, pin) }
+}
+
+// Whatever else is wrong with a cable, a pin only shows a wire's signature if just that wire
+// reaches it. So neither a break nor a short looks like a good wire.
+pub proof fn faults_never_look_good(
+  plan: Plan,
+  cable: Cable,
+  seen: [Signature],
+  wire: Int,
+  pin: Int,
+) {
+  require cable.reads(plan, seen), 0 <= wire < seen.size, 0 <= pin < seen.size
+  require plan.expected[wire] != 0, seen[pin] == plan.expected[wire]
+  claim cable.is_alone_at(plan, wire, pin)
+
+  prove every other in 0..seen.size { other == wire or not cable.reaches(plan, other, pin) } by {
+    shows_all_bits(plan, cable, seen, other, pin)
+    signatures.faults_never_look_good(
+      plan.pattern_count,
+      seen[pin],
+      plan.expected[wire],
+      plan.expected[other],
+      0,
+    )
+  }
+
+  silent_if_cut_off(plan, cable, seen, pin)
+}
+
+// A cable that passes has each wire on its own pin and no other, and none on an unused pin.
+pub proof fn only_good_cables_pass(plan: Plan, cable: Cable, seen: [Signature]) {
+  require cable.reads(plan, seen), plan.passes(seen)
+  claim every pin in 0..seen.size {
+    if plan.expected[pin] == 0 {
+      cable.is_cut_off(plan, pin)
+    } else {
+      cable.is_alone_at(plan, pin, pin)
+    }
+  } by {
+    silent_if_cut_off(plan, cable, seen, pin)
+    if plan.expected[pin] != 0 { faults_never_look_good(plan, cable, seen, pin, pin) }
+  }
+}
+
+pub proof fn shows_all_bits(plan: Plan, cable: Cable, seen: [Signature], wire: Int, pin: Int) {
+  require cable.reads(plan, seen), cable.reaches(plan, wire, pin)
+  claim (seen[pin] & plan.expected[wire]) == plan.expected[wire]
+
+  is_within(plan.expected[wire], seen[pin])
+}
+
+pub proof fn silent_if_cut_off(plan: Plan, cable: Cable, seen: [Signature], pin: Int) {
+  require cable.reads(plan, seen), 0 <= pin < seen.size
+  claim (seen[pin] == 0) == cable.is_cut_off(plan, pin)
+
+  if cable.is_cut_off(plan, pin) { is_within(seen[pin], 0) }
+  prove every wire in 0..seen.size { seen[pin] != 0 or not cable.reaches(plan, wire, pin) } by {
+    shows_all_bits(plan, cable, seen, wire, pin)
+  }
+}
+
+pub proof fn is_within(a: Signature, b: Signature) {
+  require every step in 0..16 { not has_bit(a, step) or has_bit(b, step) }
+  claim (b & a) == a by bits
+}
