@@ -1,6 +1,5 @@
 // The command line. Apart from this module, only batch and recordings read or print anything.
 import cli
-import codec
 import io
 import ./batch { Batch, print_error }
 import ./checker { Checker }
@@ -29,6 +28,13 @@ fn read_plan(file: cli.File) -> Plan {
   Plan(wires)
 }
 
+fn print_patterns(plan: Plan) {
+  claim Console.print.calls.size == plan.pattern_count
+  claim every step, call in Console.print.calls { plan.is_pattern(step, call.args.t) }
+
+  for pattern in plan.patterns() { Console.print(pattern) }
+}
+
 fn check_recordings(plan: Plan, files: [cli.File]) -> u8 {
   wording = Wording(plan)
   var batch = Batch(), checker = Checker(plan, wording)
@@ -48,7 +54,7 @@ fn check_recordings(plan: Plan, files: [cli.File]) -> u8 {
 fn run(command: Command) -> u8 {
   match command {
     :patterns(wiring_file) => {
-      for pattern in read_plan(wiring_file).patterns() { Console.print(codec.hex(pattern)) }
+      print_patterns(read_plan(wiring_file))
       0
     }
     :check(wiring_file, files) => check_recordings(read_plan(wiring_file), files)

@@ -1,4 +1,5 @@
 // These tests run the real main on a simulated machine.
+import codec
 import random
 import server/scenarios { CommandResult, run_command, write_file }
 import ./plain_batch

@@ -1,4 +1,6 @@
 // The test plan for one kind of cable: the patterns to send, and what each pin should show.
+import codec
+import ./format
 import ./signatures { PatternCount, Signature, is_balanced, max_wires }
 import ./wiring { ListedPin, Pin, Wire }
 
@@ -95,16 +97,46 @@ pub fn Plan.wire_at(self, pin: Pin) -> read Wire? { @wire_by_pin.get(pin) }
 // Returns the pin that should show this signature, or none if no wire carries it.
 pub fn Plan.home_of(self, signature: Signature) -> Pin? { Pin.of(@pin_by_signature[signature]) }
 
-// Each pattern has a bit for each controller pin. Pin 1 is the highest bit of the first byte.
-pub fn Plan.patterns(self) -> List<List<u8>> {
-  List.filled_by(@pattern_count, step => {
-    var pattern = List.filled(@sent.size / 8, u8(0))
-    for at, signature in @sent {
-      if ((signature >> step) & 1) == 1 { pattern[at / 8] |= u8(0x80) >> (at % 8) }
+// Whether `word` turns on just those controller pins whose signatures are on at this step.
+pub spec fn Plan.is_pattern(self, step: Int, word: [u8]) -> Bool {
+  word.size == @sent.size / 4
+    and (every digit in word { format.is_digit(digit) })
+    and every at in 0..@sent.size { format.is_on(word, 0, at) == has_bit(@sent[at], step) }
+}
+
+fn Plan.pattern(self, step: Size) -> Text {
+  require step < @pattern_count
+  claim @is_pattern(step, result)
+
+  var pattern = List.filled(@sent.size / 8, u8(0))
+  for at, signature in @sent {
+    invariant pattern.size == @sent.size / 8
+    invariant every pin in 0..@sent.size {
+      has_bit(pattern[pin / 8], 7 - pin % 8) == (pin < at and has_bit(@sent[pin], step))
     }
 
-    pattern
-  })
+    if ((signature >> step) & 1) == 1 { pattern[at / 8] |= u8(0x80) >> (at % 8) }
+  }
+
+  word = codec.hex(pattern)
+  proof codec.hex_digits_match_bytes(pattern)
+  prove every at in 0..@sent.size {
+    format.is_on(word, 0, at) == has_bit(pattern[at / 8], 7 - at % 8)
+  } by {
+    prove 16 * format.value_of(word[2 * (at / 8)]) + format.value_of(word[2 * (at / 8) + 1])
+      == pattern[at / 8]
+    cases at % 8
+  }
+
+  word
+}
+
+// The patterns to send, in hexadecimal.
+pub fn Plan.patterns(self) -> List<Text> {
+  claim result.size == @pattern_count
+  claim every step, word in result { @is_pattern(step, word) }
+
+  List.filled_by(@pattern_count, step => @pattern(step))
 }
 
 pub fn Plan.passes(self, seen: [Signature]) -> Bool {
