@@ -20,3 +20,14 @@ pub spec fn is_on(text: [u8], start: Int, pin: Int) -> Bool {
     and start + pin / 4 < text.size
     and has_bit(value_of(text[start + pin / 4]), 3 - pin % 4)
 }
+
+pub spec fn are_digits(text: [u8], start: Int, end: Int) -> Bool {
+  0 <= start and end <= text.size and every at in start..end { is_digit(text[at]) }
+}
+
+// Whether the words that begin at `starts`, one for each pattern, give the pin this signature.
+pub spec fn spell(text: [u8], starts: [Int], pin: Int, signature: u16) -> Bool {
+  every step in 0..16 {
+    has_bit(signature, step) == (step < starts.size and is_on(text, starts[step], pin))
+  }
+}
