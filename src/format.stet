@@ -31,3 +31,43 @@ pub spec fn spell(text: [u8], starts: [Int], pin: Int, signature: u16) -> Bool {
     has_bit(signature, step) == (step < starts.size and is_on(text, starts[step], pin))
   }
 }
+
+pub spec fn is_blank(character: u8) -> Bool { character == ' ' or character == '\t' }
+
+// The first place from `at` on that doesn't have a blank.
+pub spec fn after_blanks(text: [u8], at: Int) -> Int {
+  decreases text.size - at
+  claim at <= result and (result == at or result <= text.size)
+  claim every i in at..result { 0 <= i < text.size and is_blank(text[i]) }
+  claim not (0 <= result < text.size and is_blank(text[result]))
+
+  if 0 <= at < text.size and is_blank(text[at]) { after_blanks(text, at + 1) } else { at }
+}
+
+// Where word `n` begins, if each has `size` characters.
+pub spec fn word_start(text: [u8], size: Int, n: Int) -> Int {
+  after_blanks(text, if n <= 0 { 0 } else { word_start(text, size, n - 1) + size })
+}
+
+pub spec fn is_word_end(text: [u8], at: Int) -> Bool {
+  at == text.size or (0 <= at < text.size and is_blank(text[at]))
+}
+
+// Whether the text is just `count` words of `size` digits, with blanks between them.
+pub spec fn has_words(text: [u8], count: Int, size: Int) -> Bool {
+  word_start(text, size, count) == text.size and every n in 0..count {
+    start = word_start(text, size, n)
+    are_digits(text, start, start + size) and is_word_end(text, start + size)
+  }
+}
+
+// Whether the text is a reading for each pattern, and they give the pins these signatures.
+pub spec fn shows(text: [u8], pattern_count: Int, signatures: [u16]) -> Bool {
+  size = signatures.size / 4
+  has_words(text, pattern_count, size) and every pin in 0..signatures.size {
+    every step in 0..16 {
+      has_bit(signatures[pin], step)
+        == (step < pattern_count and is_on(text, word_start(text, size, step), pin))
+    }
+  }
+}

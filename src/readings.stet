@@ -1,5 +1,6 @@
 // Reads one line of a recording: a cable's serial number, and then a word of hexadecimal digits for
 // each pattern.
+import ./format
 import ./signatures { PatternCount, Signature, max_patterns }
 import ./transpose { tile_digits }
 
@@ -28,9 +29,15 @@ pub type Decoder {
   starts: List<Size>,           // where each pattern's word begins
   signatures: List<Signature>,  // for at least one whole tile
 }
+  claim @pin_count % 8 == 0 and @signatures.size == max(@pin_count, 4 * tile_digits)
+
+pub spec fn Decoder.is_for(self, pattern_count: Int, pin_count: Int) -> Bool {
+  @starts.size == pattern_count and @pin_count == pin_count
+}
 
 pub fn Decoder.new(pattern_count: PatternCount, pin_count: Size) -> Decoder {
   require pin_count % 8 == 0
+  claim result.is_for(pattern_count, pin_count)
 
   Decoder {
     pin_count,
@@ -77,9 +84,31 @@ inline fn is_blank(byte: u8) -> Bool { byte == ' ' or byte == '\t' }
 // Steps over each word without reading it, so one that has a blank inside is only refused when its
 // digits are decoded. Returns false if the words can't be the right number and size.
 fn find_words(text: [u8], word_size: Size, edit starts: [Size]) -> Bool {
+  claim result
+    == (format.word_start(text, word_size, starts.size) == text.size and every n in 0..starts.size {
+      format.is_word_end(text, format.word_start(text, word_size, n) + word_size)
+    })
+
+  claim if result {
+    every n, start in starts { start == format.word_start(text, word_size, n) }
+  }
+
   var at: Size = 0
-  for edit start in starts {
-    while at < text.size and is_blank(text[at]) { at += 1 }
+  for n, edit start in starts {
+    invariant at <= text.size
+      and format.after_blanks(text, at) == format.word_start(text, word_size, n)
+    invariant every k in 0..n {
+      starts[k] == format.word_start(text, word_size, k)
+        and format.is_word_end(text, format.word_start(text, word_size, k) + word_size)
+    }
+
+    while at < text.size and is_blank(text[at]) {
+      invariant at <= text.size
+        and format.after_blanks(text, at) == format.word_start(text, word_size, n)
+
+      at += 1
+    }
+
     if word_size > text.size - at { return false }
     start = at
     at += word_size
@@ -90,22 +119,68 @@ fn find_words(text: [u8], word_size: Size, edit starts: [Size]) -> Bool {
 }
 
 // Words that are shorter than a tile are padded with zeros first.
-fn Decoder.transpose_short_words(edit self, text: [u8], word_size: Size) -> Bool {
+fn transpose_short_words(
+  text: [u8],
+  word_size: Size,
+  edit starts: [Size],
+  edit seen: [Signature],
+) -> Bool {
+  require word_size < tile_digits, starts.size <= max_patterns, seen.size == 4 * tile_digits
+  claim result == every start in old starts { format.are_digits(text, start, start + word_size) }
+  claim if result {
+    every pin in 0..4 * word_size { format.spell(text, old starts, pin, seen[pin]) }
+  }
+
   var padded = [u8('0'); max_patterns * tile_digits]
-  for at, edit start in @starts {
+  for at, edit start in starts {
+    invariant every n in 0..starts.size {
+      starts[n] == if n < at { n * tile_digits } else { (old starts)[n] }
+    }
+
+    invariant every n in 0..at { (old starts)[n] + word_size <= text.size }
+    invariant every i in 0..padded.size {
+      padded[i]
+        == if i / tile_digits < at and i % tile_digits < word_size {
+          text[(old starts)[i / tile_digits] + i % tile_digits]
+        } else {
+          '0'
+        }
+    }
+
     padded[at * tile_digits..][..word_size].copy_from(text[start..][..word_size])
     start = at * tile_digits
   }
 
-  transpose.transpose(padded, @starts, edit @signatures)
+  prove every n in 0..starts.size {
+    every i in (old starts)[n]..(old starts)[n] + word_size {
+      text[i] == padded[starts[n] + i - (old starts)[n]]
+    }
+  }
+
+  prove every n in 0..starts.size {
+    format.are_digits(padded, starts[n], starts[n] + tile_digits)
+      == format.are_digits(text, (old starts)[n], (old starts)[n] + word_size)
+  }
+
+  prove every n in 0..starts.size {
+    every pin in 0..4 * word_size {
+      format.is_on(padded, starts[n], pin) == format.is_on(text, (old starts)[n], pin)
+    }
+  }
+
+  transpose.transpose(padded, starts, edit seen)
 }
 
 // Like `decode`, but returns false for damaged readings, without working out what's wrong.
 pub fn Decoder.accepts(edit self, text: [u8]) -> Bool {
+  claim @is_for(old @starts.size, old @pin_count)
+  claim result == format.has_words(text, @starts.size, @pin_count / 4)
+  claim if result { format.shows(text, @starts.size, @seen()) }
+
   word_size = @pin_count / 4
   find_words(text, word_size, edit @starts)
     and if word_size < tile_digits {
-      @transpose_short_words(text, word_size)
+      transpose_short_words(text, word_size, edit @starts, edit @signatures)
     } else {
       transpose.transpose(text, @starts, edit @signatures)
     }
@@ -113,6 +188,10 @@ pub fn Decoder.accepts(edit self, text: [u8]) -> Bool {
 
 // Takes the part of a line after the serial number, and leaves its signatures for `seen` to return.
 pub fn Decoder.decode(edit self, text: [u8]) {
+  claim @is_for(old @starts.size, old @pin_count)
+  claim succeeds == format.has_words(text, @starts.size, @pin_count / 4)
+  claim if succeeds { format.shows(text, @starts.size, @seen()) }
+
   if not @accepts(text) { fail find_error(text, @starts.size, @pin_count / 4) }
 }
 
