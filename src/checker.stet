@@ -2,6 +2,7 @@
 import masks
 import ./diagnosis { Diagnosis }
 import ./faults { Records }
+import ./format
 import ./notes { Wording }
 import ./plan { Plan }
 import ./readings { Decoder, LineError, printable_ascii }
@@ -38,6 +39,11 @@ pub type Checker {
   // bytes would be transposed into the same signatures, so they needn't be again.
   passing: List<u8> = [],
 }
+  claim @decoder.is_for(@plan.pattern_count, @plan.expected.size)
+  // The remembered bytes are a good cable's, so a pass by repeating them is a pass like any other.
+  claim @passing.is_empty()
+    or (@passing.last() == '\n'
+      and format.shows(format.content_of(@passing), @plan.pattern_count, @plan.expected))
 
 pub fn Checker.new(plan: Plan, wording: Wording) -> Checker {
   Checker {
@@ -50,6 +56,8 @@ pub fn Checker.new(plan: Plan, wording: Wording) -> Checker {
 
 // Reports on the cable that was just decoded. `rest` is all of its line after the serial number.
 inline fn Checker.judge(edit self, serial: [u8], rest: [u8], edit report: Report) {
+  proved require format.shows(format.content_of(rest), @plan.pattern_count, @decoder.seen())
+
   seen = @decoder.seen()
   report.text.extend(serial)
   if @plan.passes(seen) {
@@ -66,6 +74,8 @@ inline fn Checker.judge(edit self, serial: [u8], rest: [u8], edit report: Report
 }
 
 inline fn without_ending(line: [u8]) -> [u8] {
+  claim result == format.content_of(line)
+
   if not line.ends_with("\n") { return line }
   line[..line.size - if line.ends_with("\r\n") { 2 } else { 1 }]
 }

@@ -71,3 +71,24 @@ pub spec fn shows(text: [u8], pattern_count: Int, signatures: [u16]) -> Bool {
     }
   }
 }
+
+// The line without its LF or CR LF.
+pub spec fn content_of(line: [u8]) -> [u8] {
+  if line.size < 1 or line[line.size - 1] != '\n' { return line }
+  line[..line.size - if line.size >= 2 and line[line.size - 2] == '\r' { 2 } else { 1 }]
+}
+
+// Readings can't give a pin two signatures.
+pub proof fn shows_one_thing(text: [u8], pattern_count: Int, a: [u16], b: [u16]) {
+  require a.size == b.size, shows(text, pattern_count, a)
+  claim shows(text, pattern_count, b) == (a == b)
+
+  if shows(text, pattern_count, b) {
+    prove every pin in 0..a.size { a[pin] == b[pin] } by { same_bits(a[pin], b[pin]) }
+  }
+}
+
+proof fn same_bits(a: u16, b: u16) {
+  require every k in 0..16 { has_bit(a, k) == has_bit(b, k) }
+  claim a == b by bits
+}
