@@ -2,7 +2,7 @@
 import masks
 import ./diagnosis { Diagnosis }
 import ./faults { Records }
-import ./format
+import ./format { Verdict }
 import ./notes { Wording }
 import ./plan { Plan }
 import ./readings { Decoder, LineError, printable_ascii }
@@ -13,21 +13,72 @@ pub const byte_order_mark = "\u{feff}"
 // Its message belongs after `offset` bytes of the report's text.
 pub data DamagedLine { offset: Size, line_number: Size, error: LineError }
 
+// A line that has been checked against a plan, and the repair notes that it got if it failed.
+pub spec data Checked { plan: Plan, line: List<u8>, notes: List<u8> = [] }
+
+pub spec fn Checked.verdict(self) -> Verdict {
+  format.verdict(@line, @plan.pattern_count, @plan.expected)
+}
+
+// What the report says of the line.
+pub spec fn Checked.text(self) -> [u8] {
+  serial = format.serial_of(format.content_of(@line))
+  match @verdict() {
+    :passed => serial + ": pass\n".bytes
+    :failed => serial + ": FAIL\n".bytes + @notes
+    :blank | :damaged => []
+  }
+}
+
+pub spec fn count_of(checked: [Checked], verdict: Verdict) -> Int {
+  checked.count(each => each.verdict() == verdict)
+}
+
 // What was found in a stretch of lines, which it counts from 1.
-pub data Report {
-  text: List<u8> = [],
-  failed: Records = Records(),
-  damaged: List<DamagedLine> = [],
-  passed_count: Size = 0,
-  line_count: Size = 0,
+pub type Report {
+  pub readonly text: List<u8> = [],
+  pub readonly failed: Records = Records(),
+  pub readonly damaged: List<DamagedLine> = [],
+  pub readonly passed_count: Size = 0,
+  pub readonly line_count: Size = 0,
+  pub readonly checked: ProofOnly<List<Checked>> = proof_only([]),
+}
+  // The word "pass" and each count go by the lines' verdicts.
+  claim @text == @checked.flat_map(each => each.text())
+  claim @passed_count == count_of(@checked, :passed)
+  claim @failed.entries.size == count_of(@checked, :failed)
+  claim @damaged.size == count_of(@checked, :damaged)
+  claim @line_count == @checked.size
+
+// It has room for this many bytes of text.
+pub fn Report.new(room: Size = 0) -> Report {
+  claim result.checked.is_empty()
+
+  var report = Report {}
+  report.text.reserve_exact(room)
+  report
 }
 
 // Keeps the memory, for the next stretch.
 pub fn Report.clear(edit self) {
+  claim @checked.is_empty()
+
   @text.clear()
   @failed.clear()
   @damaged.clear()
-  (@passed_count, @line_count) = (0, 0)
+  (@passed_count, @line_count, @checked) = (0, 0, proof_only([]))
+}
+
+pub spec fn Report.lines(self) -> List<List<u8>> { @checked.map(each => each.line) }
+
+pub spec fn are_against(checked: [Checked], plan: Plan) -> Bool {
+  every each in checked { identical(each.plan, plan) }
+}
+
+// Whether this is the `earlier` report, with just these lines added, each checked against the plan.
+pub spec fn Report.adds(self, earlier: Report, plan: Plan, lines: [List<u8>]) -> Bool {
+  @lines() == earlier.lines() + lines
+    and (are_against(@checked, plan) or not are_against(earlier.checked, plan))
 }
 
 pub type Checker {
@@ -44,8 +95,11 @@ pub type Checker {
   claim @passing.is_empty()
     or (@passing.last() == '\n'
       and format.shows(format.content_of(@passing), @plan.pattern_count, @plan.expected))
+  claim every method { identical(@plan, old @plan) }
 
 pub fn Checker.new(plan: Plan, wording: Wording) -> Checker {
+  claim identical(result.plan, plan)
+
   Checker {
     plan,
     wording,
@@ -55,22 +109,42 @@ pub fn Checker.new(plan: Plan, wording: Wording) -> Checker {
 }
 
 // Reports on the cable that was just decoded. `rest` is all of its line after the serial number.
-inline fn Checker.judge(edit self, serial: [u8], rest: [u8], edit report: Report) {
+inline fn Checker.judge(
+  edit self,
+  line: ProofOnly<[u8]>,
+  serial: [u8],
+  rest: [u8],
+  edit report: Report,
+) {
+  proved require format.is_cable(line, serial, format.content_of(rest))
   proved require format.shows(format.content_of(rest), @plan.pattern_count, @decoder.seen())
+  claim report.adds(old report, @plan, [line])
 
   seen = @decoder.seen()
+  proof format.shows_one_thing(format.content_of(rest), @plan.pattern_count, seen, @plan.expected)
+
+  // Passing is one thing, whether it's put in terms of the text or of the signatures.
+  prove format.verdict(line, @plan.pattern_count, @plan.expected)
+    == if @plan.passes(seen) { Verdict.passed } else { Verdict.failed }
   report.text.extend(serial)
   if @plan.passes(seen) {
     report.text.extend(": pass\n")
     report.passed_count += 1
+    report.checked = proof_only(report.checked + [Checked { plan: @plan, line }])
     @passing.clear()
     if rest.ends_with("\n") { @passing.extend(rest) }
   } else {
     report.text.extend(": FAIL\n")
+    spec notes_start = report.text.size
     @diagnosis.diagnose(@plan, seen)
     @wording.write_notes(edit report.text, @plan, seen, @diagnosis)
     report.failed.add(serial, @diagnosis)
+    report.checked = proof_only(
+      report.checked + [Checked { plan: @plan, line, notes: report.text[notes_start..] }]
+    )
   }
+
+  report.line_count += 1
 }
 
 inline fn without_ending(line: [u8]) -> [u8] {
@@ -82,20 +156,25 @@ inline fn without_ending(line: [u8]) -> [u8] {
 
 // The line comes with its LF or CR LF, unless it's the last of its recording.
 pub fn Checker.check_line(edit self, line: [u8], edit report: Report) {
-  report.line_count += 1
-  if line.trim().is_empty() { return }
-  content = without_ending(line)
-  {
-    (serial, words) = readings.split_serial(content)
-    @decoder.decode(words)
-    @judge(serial, line[content.size - words.size..], edit report)
-  } catch error {
-    report.damaged.push(DamagedLine {
-      offset: report.text.size,
-      line_number: report.line_count,
-      error,
-    })
+  claim report.adds(old report, @plan, [line])
+
+  if not line.trim().is_empty() {
+    content = without_ending(line)
+    {
+      (serial, words) = readings.split_serial(content)
+      @decoder.decode(words)
+      return @judge(proof_only(line), serial, line[content.size - words.size..], edit report)
+    } catch error {
+      report.damaged.push(DamagedLine {
+        offset: report.text.size,
+        line_number: report.line_count + 1,
+        error,
+      })
+    }
   }
+
+  report.line_count += 1
+  report.checked = proof_only(report.checked + [Checked { plan: @plan, line }])
 }
 
 spec fn agree(a: [u8], b: [u8], start: Int, end: Int) -> Bool {
@@ -126,6 +205,9 @@ inline fn is_repeated(prefix: [u8], text: [u8]) -> Bool {
 // Returns how many printable ASCII characters the text starts with. Such a serial number needs no
 // closer look.
 inline fn plain_serial_size(text: [u8]) -> Size {
+  claim result <= text.size and format.is_plain(text[..result])
+  claim result == text.size or not ('!' <= text[result] <= '~')
+
   if text.size >= 32 {
     others = masks.bitmask_x32(lane => (text[lane] -% '!') > '~' - '!')
     if others != 0 { return others.trailing_zeros() }
@@ -137,11 +219,22 @@ inline fn plain_serial_size(text: [u8]) -> Size {
 // Checks the text's first line if it has a plain serial number, and the rest is as long as
 // `passing` and undamaged. That saves a search for its end. Returns its size, or else none.
 inline fn Checker.check_usual_line(edit self, text: [u8], edit report: Report) -> Size? {
+  claim if result is some(size) {
+    size == format.first_line_size(text)
+      and text[size - 1] == '\n'
+      and report.adds(old report, @plan, [text[..size]])
+  } else {
+    identical(report, old report)
+  }
+
   serial_size = plain_serial_size(text)
   size = serial_size + @passing.size
   if serial_size == 0 or @passing.is_empty() or size > text.size { return none }
 
   if is_repeated(@passing, text[serial_size..]) {
+    prove text[serial_size..size] == @passing
+    proof format.usual_line(text, serial_size, size, @plan.pattern_count, @plan.expected.size / 4)
+    prove format.verdict(text[..size], @plan.pattern_count, @plan.expected) == :passed
     if serial_size <= 32 <= text.size {
       // A fixed number of bytes is quicker to copy.
       end = report.text.size + serial_size
@@ -153,22 +246,35 @@ inline fn Checker.check_usual_line(edit self, text: [u8], edit report: Report) -
 
     report.text.extend(": pass\n")
     report.passed_count += 1
+    report.line_count += 1
+    report.checked = proof_only(report.checked + [Checked { plan: @plan, line: text[..size] }])
   } else {
-    // Readings that can be decoded have only blanks and digits, so this is just one line. A digit
-    // would have been part of the serial number, so they start with a blank.
     rest = text[serial_size..size]
     if not (rest.ends_with("\n") and @decoder.accepts(without_ending(rest))) { return none }
-    @judge(text[..serial_size], rest, edit report)
+    proof format.usual_line(text, serial_size, size, @plan.pattern_count, @plan.expected.size / 4)
+    @judge(proof_only(text[..size]), text[..serial_size], rest, edit report)
   }
 
-  report.line_count += 1
   size
 }
 
 // Checks the lines that begin before `limit` and end within `text`, and returns their total size.
 pub simd fn Checker.check_lines(edit self, text: [u8], limit: Size, edit report: Report) -> Size {
+  claim format.is_line_start(text, result)
+  claim report.adds(old report, @plan, format.lines_of(text[..result]))
+
+  // It stops at the first line that begins at the limit or later, or that has no end.
+  claim result >= limit or not text[result..].has('\n')
+  claim every at in max(limit - 1, 0)..result - 1 { text[at] != '\n' }
+  claim if limit == 0 { result == 0 }
+
   var at: Size = 0
   while at < limit {
+    invariant identical(@plan, old @plan) and format.is_line_start(text, at)
+    invariant report.adds(old report, @plan, format.lines_of(text[..at]))
+    invariant every i in max(limit - 1, 0)..at - 1 { text[i] != '\n' }
+
+    proof format.one_more_line(text, at)
     if @check_usual_line(text[at..], edit report) is some(size) {
       at += size
     } else {

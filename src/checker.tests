@@ -4,7 +4,7 @@ import ./samples
 // Returns what's found in `line`, when `before` was checked first.
 fn report_after(plan: Plan, before: [u8], line: [u8]) -> (List<u8>, List<LineError>, Size) {
   wording = Wording(plan)
-  var checker = Checker(plan, wording), report = Report {}
+  var checker = Checker(plan, wording), report = Report()
   checker.check_line(before, edit report)
   report.clear()
   checked = checker.check_lines(line, line.size, edit report)

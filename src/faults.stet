@@ -107,6 +107,8 @@ pub type Records { pub readonly entries: List<Entry> = [], bytes: List<u8> = [] 
 pub fn Records.new() -> Records { Records {} }
 
 pub fn Records.add(edit self, serial: [u8], diagnosis: Diagnosis) {
+  claim @entries.size == old @entries.size + 1
+
   start = @bytes.size
   @bytes.extend(serial)
   @bytes.push(' ')

@@ -92,3 +92,139 @@ proof fn same_bits(a: u16, b: u16) {
   require every k in 0..16 { has_bit(a, k) == has_bit(b, k) }
   claim a == b by bits
 }
+
+// The first place from `at` on that has a blank, or else the end.
+pub spec fn after_word(text: [u8], at: Int) -> Int {
+  decreases text.size - at
+  claim at <= result and (result == at or result <= text.size)
+  claim every i in at..result { 0 <= i < text.size and not is_blank(text[i]) }
+  claim not (0 <= result < text.size and not is_blank(text[result]))
+
+  if 0 <= at < text.size and not is_blank(text[at]) { after_word(text, at + 1) } else { at }
+}
+
+// A line's first word.
+pub spec fn serial_of(content: [u8]) -> [u8] {
+  start = after_blanks(content, 0)
+  content[start..after_word(content, start)]
+}
+
+// All that follows a line's first word.
+pub spec fn readings_of(content: [u8]) -> [u8] {
+  content[after_word(content, after_blanks(content, 0))..]
+}
+
+pub spec fn is_plain(serial: [u8]) -> Bool {
+  every byte in serial { '!' <= byte <= '~' }
+}
+
+pub spec fn is_printable(serial: [u8]) -> Bool { is_plain(serial) or is_safe_text(serial) }
+
+pub spec fn is_safe_text(bytes: [u8]) -> Bool {
+  bytes.size <= Size.max_items()
+    and bytes.utf8() is some(text)
+    and every character in text.chars { not character.is_unsafe_to_print() }
+}
+
+pub spec type Verdict = blank | damaged | passed | failed
+
+// What a line of a recording says of a cable that should show the `expected` signatures.
+pub spec fn verdict(line: [u8], pattern_count: Int, expected: [u16]) -> Verdict {
+  opaque
+  if line.trim().is_empty() { return :blank }
+  readings = readings_of(content_of(line))
+  if not is_printable(serial_of(content_of(line))) { return :damaged }
+  if not has_words(readings, pattern_count, expected.size / 4) { return :damaged }
+  if shows(readings, pattern_count, expected) { :passed } else { :failed }
+}
+
+// Whether the line has this serial number, which is fit to print, and then these readings.
+pub spec fn is_cable(line: [u8], serial: [u8], readings: [u8]) -> Bool {
+  not line.trim().is_empty()
+    and is_printable(serial)
+    and serial == serial_of(content_of(line))
+    and readings == readings_of(content_of(line))
+}
+
+// This includes the line's LF, if it has one.
+pub spec fn first_line_size(text: [u8]) -> Int { min(text.find_or_end('\n') + 1, text.size) }
+
+pub spec fn lines_of(text: [u8]) -> List<List<u8>> {
+  decreases text.size
+
+  if text.is_empty() { return [] }
+  [text[..first_line_size(text)]] + lines_of(text[first_line_size(text)..])
+}
+
+pub spec fn is_line_start(text: [u8], at: Int) -> Bool {
+  at == 0 or (0 < at <= text.size and text[at - 1] == '\n')
+}
+
+pub proof fn lines_split(text: [u8], at: Int) {
+  require is_line_start(text, at) or at == text.size
+  decreases text.size
+  claim lines_of(text) == lines_of(text[..at]) + lines_of(text[at..])
+
+  if 0 < at < text.size {
+    size = first_line_size(text)
+    prove first_line_size(text[..at]) == size
+    lines_split(text[size..], at - size)
+    prove text[size..][..at - size] == text[..at][size..]
+      and text[size..][at - size..] == text[at..]
+    prove text[..at][..size] == text[..size]
+  }
+}
+
+pub proof fn one_more_line(text: [u8], at: Int) {
+  require is_line_start(text, at)
+
+  spec size = first_line_size(text[at..])
+  claim if size > 0 {
+    lines_of(text[..at + size]) == lines_of(text[..at]) + [text[at..][..size]]
+  }
+
+  lines_split(text[..at + size], at)
+  prove text[..at + size][..at] == text[..at] and text[..at + size][at..] == text[at..][..size]
+  prove first_line_size(text[at..][..size]) == size
+}
+
+proof fn only_blanks_and_digits(text: [u8], count: Int, size: Int, n: Int) {
+  require has_words(text, count, size), 0 <= n <= count, size >= 0
+  decreases n
+  claim every at in 0..word_start(text, size, n) {
+    at < text.size and (is_blank(text[at]) or is_digit(text[at]))
+  }
+
+  if n > 0 { only_blanks_and_digits(text, count, size, n - 1) }
+}
+
+// Readings have only blanks and digits, so with a plain serial number before them and an LF after,
+// they're just one line. A digit would have been part of the serial number, so they start with a
+// blank.
+pub proof fn usual_line(text: [u8], serial_size: Int, size: Int, count: Int, word_size: Int) {
+  require 0 < serial_size < size <= text.size, count > 0, word_size > 0
+  require is_plain(text[..serial_size]), not ('!' <= text[serial_size] <= '~')
+  require text[size - 1] == '\n', has_words(content_of(text[serial_size..size]), count, word_size)
+  claim is_cable(text[..size], text[..serial_size], content_of(text[serial_size..size]))
+  claim first_line_size(text) == size
+
+  readings = content_of(text[serial_size..size])
+  content = content_of(text[..size])
+  only_blanks_and_digits(readings, count, word_size, count)
+  prove are_digits(
+    readings,
+    word_start(readings, word_size, 0),
+    word_start(readings, word_size, 0) + word_size,
+  )
+  prove readings.size > 0 and is_blank(readings[0])
+  prove content == text[..serial_size + readings.size]
+  prove every at in 0..serial_size { '!' <= text[at] <= '~' }
+  prove every at in serial_size..content.size {
+    is_blank(readings[at - serial_size]) or is_digit(readings[at - serial_size])
+  }
+
+  prove every at in 0..size - 1 { text[at] != '\n' }
+  prove after_blanks(content, 0) == 0
+  prove after_word(content, 0) == serial_size
+  prove not text[..size].trim().is_empty()
+}

@@ -23,6 +23,8 @@ fn Phrase.new(text: [u8]) -> Phrase {
 }
 
 inline fn Phrase.write(self, edit out: List<u8>) {
+  claim (old out).is_prefix_of(out)
+
   end = out.size + @size
   out.extend(@head)
   if @size <= head_size { out.truncate(end) } else { out.extend(@rest) }
@@ -82,6 +84,8 @@ fn write_unused(edit out: List<u8>, pin: Pin) {
 
 // Names the pins as "a, b and c". One of them may be left out.
 pub fn Wording.write_labels(self, edit out: List<u8>, pins: [Pin], left_out: Pin? = none) {
+  claim (old out).is_prefix_of(out)
+
   count = pins.size - Int(left_out is not none)
   var written = 0
   for pin in pins {
@@ -106,6 +110,8 @@ inline fn binary_digits(byte: u8) -> u64 {
 
 // The first pattern's bit is on the left.
 inline fn write_bits(edit out: List<u8>, plan: Plan, signature: Signature) {
+  claim (old out).is_prefix_of(out)
+
   end = out.size + plan.pattern_count
   out.put_le64(binary_digits(u8(signature & 0xff)))
   out.put_le64(binary_digits(u8(signature >> 8)))
@@ -113,6 +119,8 @@ inline fn write_bits(edit out: List<u8>, plan: Plan, signature: Signature) {
 }
 
 inline fn Wording.write_doubt(self, edit out: List<u8>, diagnosis: Diagnosis, doubt: Doubt) {
+  claim (old out).is_prefix_of(out)
+
   match doubt {
     :dead_cable =>
       out.extend("No signal arrives anywhere, so the cable may be unplugged or cut through")
@@ -146,7 +154,11 @@ simd fn Wording.write_in_order(
   diagnosis: Diagnosis,
   findings: [Finding],
 ) {
+  claim (old out).is_prefix_of(out)
+
   for finding in findings {
+    invariant (old out).is_prefix_of(out)
+
     pin = finding.pin
     out.extend("  ")
     @write_label(edit out, pin)
@@ -190,6 +202,8 @@ pub fn Wording.write_notes(
   seen: [Signature],
   diagnosis: Diagnosis,
 ) {
+  claim (old out).is_prefix_of(out)
+
   findings = diagnosis.findings
   if diagnosis.is_dead() {
     out.extend("  every door: cause uncertain. ")

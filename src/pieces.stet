@@ -162,11 +162,7 @@ fn Worker.work(edit self) {
 
 // Its room is reserved by the core that will free it, and with enough to spare that it seldom
 // grows. Otherwise each core's heap is left with holes.
-fn spare_report(sizes: Sizes) -> Report {
-  var report = Report {}
-  report.text.reserve_exact(2 * sizes.report)
-  report
-}
+fn spare_report(sizes: Sizes) -> Report { Report(2 * sizes.report) }
 
 // The handles are all for one file. If a read fails, the lines before it are still reported, and
 // none after it.

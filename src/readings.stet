@@ -51,15 +51,27 @@ const blanks = ascii_set(" \t")
 // These serial numbers need no closer look.
 pub const printable_ascii = ascii_set_where(c => c is '!'..='~')
 
+fn is_safe_text(bytes: [u8]) -> Bool {
+  claim result == format.is_safe_text(bytes)
+
+  text = bytes.utf8() else return false
+  text.chars.all(character => not character.is_unsafe_to_print())
+}
+
 // Returns a line's serial number, and the rest of the line.
 pub fn split_serial(line: [u8]) -> ([u8], [u8]) {
+  claim succeeds == format.is_printable(format.serial_of(line))
+  claim if succeeds {
+    result.0 == format.serial_of(line) and result.1 == format.readings_of(line)
+  }
+
   start = line.skip(0, blanks)
   end = start + line[start..].find_in_or_end(blanks)
-  if line.skip(start, printable_ascii) < end {
-    serial = line[start..end].utf8() else fail LineError.bad_serial
-    for character in serial.chars {
-      if character.is_unsafe_to_print() { fail LineError.bad_serial }
-    }
+  prove start == format.after_blanks(line, 0)
+  prove end == format.after_word(line, start)
+  prove (line.skip(start, printable_ascii) >= end) == format.is_plain(line[start..end])
+  if line.skip(start, printable_ascii) < end and not is_safe_text(line[start..end]) {
+    fail LineError.bad_serial
   }
 
   (line[start..end], line[end..])

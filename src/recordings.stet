@@ -10,7 +10,7 @@ const large_file_size = 1 << 20
 
 // Reports on each line as soon as it has all arrived, as it may come from a tester that's running.
 fn check_stream(edit batch: Batch, edit checker: Checker, take input: io.Reader) {
-  var report = Report {}, searched: Size = 0, is_start = true
+  var report = Report(), searched: Size = 0, is_start = true
   loop {
     is_end = input.fill(searched + 1) <= searched
     if is_end or input.buffered()[searched..].has('\n') {
