@@ -36,17 +36,25 @@ fn print_patterns(plan: Plan) {
 }
 
 fn check_recordings(plan: Plan, files: [cli.File]) -> u8 {
+  claim recordings.check.calls.size == max(files.size, 1)
+  claim any Batch.print_summary(batch, _) returned _ {
+    batch.deserves(result) and (result == 2 or batch.has_cable())
+  }
+
   wording = Wording(plan)
   var batch = Batch(), checker = Checker(plan, wording)
   if files.is_empty() {
     recordings.check(edit batch, edit checker, "standard input", none)
   }
 
-  for file in files {
+  for at, file in files {
+    invariant (at == 0 and not files.is_empty()) or batch.input_errors > 0 or batch.has_cable()
+
     recordings.check(edit batch, edit checker, "{file}", file.path())
   }
 
   outcome = batch.outcome()
+  prove batch.deserves(outcome.exit_code) and (outcome.exit_code == 2 or batch.has_cable())
   batch.print_summary(wording)
   outcome.exit_code
 }
@@ -62,6 +70,22 @@ fn run(command: Command) -> u8 {
 }
 
 fn main() -> u8 {
+  claim every check_recordings(_, _) returned exit_code { result == exit_code }
+  claim if read_plan failed _ { result == 2 }
+
+  // There's only one plan, and it's for the wiring list that was read.
+  claim Plan.new.calls.size <= 1
+  claim never uses Plan.new except [read_plan]
+
+  // No other code can print a verdict or a total.
+  claim never uses Stdout except [
+    cli.read,
+    cli.report,
+    print_patterns,
+    Batch.print_report,
+    Batch.print_summary,
+  ]
+
   command = cli.read<Command>("cablecheck") catch e { return cli.report(e) }
   run(command) catch e {
     print_error(e.message)

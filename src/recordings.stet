@@ -66,6 +66,10 @@ fn check_input(edit batch: Batch, edit checker: Checker, path: Path?) {
 // Reads standard input if there's no path. A damaged line doesn't stop the others from being
 // checked.
 pub fn check(edit batch: Batch, edit checker: Checker, name: Str, path: Path?) {
+  // A recording that's unreadable or has no cables is an error.
+  claim if check_input failed _ { batch.input_errors > 0 }
+  claim batch.input_errors > 0 or batch.has_cable()
+
   batch.start_recording(name)
   check_input(edit batch, edit checker, path) catch e {
     return batch.report_input_error("{e.unquoted()}")
