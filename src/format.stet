@@ -228,3 +228,16 @@ pub proof fn usual_line(text: [u8], serial_size: Int, size: Int, count: Int, wor
   prove after_word(content, 0) == serial_size
   prove not text[..size].trim().is_empty()
 }
+
+pub proof fn lines_join(a: [u8], b: [u8]) {
+  require is_line_start(a, a.size) or b.is_empty()
+  claim lines_of(a + b) == lines_of(a) + lines_of(b)
+
+  lines_split(a + b, a.size)
+  prove (a + b)[..a.size] == a and (a + b)[a.size..] == b
+}
+
+pub proof fn last_line(text: [u8]) {
+  require not text.is_empty(), not text.has('\n')
+  claim lines_of(text) == [text]
+}
