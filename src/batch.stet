@@ -42,6 +42,8 @@ pub spec fn Batch.has_cable(self) -> Bool {
   count_of(@recording.checked, :passed) + count_of(@recording.checked, :failed) > 0
 }
 
+pub spec fn Batch.lines(self) -> List<List<u8>> { @checked.map(each => each.line) }
+
 // The exit code is 2 after any error. Otherwise it's 1 if a cable failed, and 0 if none did.
 pub spec fn Batch.deserves(self, exit_code: u8) -> Bool {
   all_passed = every each in @checked { each.verdict() is :passed | :blank }

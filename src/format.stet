@@ -241,3 +241,15 @@ pub proof fn last_line(text: [u8]) {
   require not text.is_empty(), not text.has('\n')
   claim lines_of(text) == [text]
 }
+
+// A recording's lines begin after any byte order mark.
+pub spec fn first_line_start(recording: [u8]) -> Int {
+  if recording.size >= 3
+      and recording[0] == 0xef
+      and recording[1] == 0xbb
+      and recording[2] == 0xbf {
+    3
+  } else {
+    0
+  }
+}

@@ -328,6 +328,18 @@ fn Worker.work(edit self) {
 // grows. Otherwise each core's heap is left with holes.
 fn spare_report(sizes: Sizes) -> Report { Report(2 * sizes.report) }
 
+fn find_first_line(file: io.File, file_size: Size) -> Size {
+  claim every contents: List<u8> {
+    if succeeds and io.holds(file.name, contents) and file_size >= byte_order_mark.size {
+      result == format.first_line_start(contents)
+    }
+  }
+
+  has_mark =
+    file.read_exact(0, byte_order_mark.size) is some(bytes) and bytes == byte_order_mark.bytes
+  if has_mark { min(byte_order_mark.size, file_size) } else { 0 }
+}
+
 // The handles are all for one file. If a read fails, the lines before it are still reported, and
 // none after it.
 pub fn check_file(
@@ -343,9 +355,7 @@ pub fn check_file(
   claim if succeeds { Dealer.reason_for_stopping returned none }
 
   file = handles[0]
-  has_mark =
-    file.read_exact(0, byte_order_mark.size) is some(bytes) and bytes == byte_order_mark.bytes
-  first_line = if has_mark { min(byte_order_mark.size, file_size) } else { 0 }
+  first_line = find_first_line(file, file_size)
   dealer = Dealer {
     file_size,
     batch: replace(edit batch, Batch()),

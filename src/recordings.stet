@@ -2,29 +2,95 @@
 import cores
 import io
 import ./batch { Batch }
-import ./checker { Checker, Report, byte_order_mark }
+import ./checker { Checker, Report, are_against, byte_order_mark }
+import ./format
 import ./pieces
 
 // A smaller file is checked sooner than the cores can share it out.
 const large_file_size = 1 << 20
 
+// All that's left for a reader to read, of a file that has these contents.
+spec fn unread(input: io.Reader, contents: [u8]) -> [u8] {
+  end = min(contents.size, input.end)
+  contents[min(input.position(), end)..end]
+}
+
 // Reports on each line as soon as it has all arrived, as it may come from a tester that's running.
 fn check_stream(edit batch: Batch, edit checker: Checker, take input: io.Reader) {
+  claim never uses files except [files.read]
+  claim are_against(batch.checked, checker.plan) or not are_against(old batch.checked, checker.plan)
+  claim every contents: List<u8> {
+    if succeeds and io.holds(old input.name, contents) {
+      recording = unread(old input, contents)
+      batch.lines()
+        == (old batch).lines() + format.lines_of(recording[format.first_line_start(recording)..])
+    }
+  }
+
   var report = Report(), searched: Size = 0, is_start = true
+  spec var mark: List<u8> = []
+  spec var done: List<u8> = []
   loop {
+    invariant identical(checker.plan, old checker.plan)
+    invariant are_against(batch.checked, checker.plan)
+      or not are_against(old batch.checked, checker.plan)
+    invariant input.name == old input.name and input.end == old input.end
+    invariant input.position() == (old input).position() + mark.size + done.size
+    invariant format.is_line_start(done, done.size)
+      and batch.lines() == (old batch).lines() + format.lines_of(done)
+    invariant if is_start {
+      mark.is_empty() and done.is_empty()
+    } else {
+      not done.is_empty() and format.first_line_start(mark + done) == mark.size
+    }
+
+    invariant every contents: List<u8> {
+      if io.holds(input.name, contents) { (mark + done).is_prefix_of(unread(old input, contents)) }
+    }
+
     is_end = input.fill(searched + 1) <= searched
+    spec arrived = mark + done + input.buffered()
+    prove every contents: List<u8> {
+      if io.holds(input.name, contents) {
+        arrived.is_prefix_of(unread(old input, contents))
+          and (not is_end or arrived.size == unread(old input, contents).size)
+      }
+    }
+
     if is_end or input.buffered()[searched..].has('\n') {
       if is_start and input.buffered().starts_with(byte_order_mark) {
+        spec mark = input.buffered()[..3]
         input.skip(byte_order_mark.size)
       }
 
       is_start = false
       text = input.buffered()
+      prove arrived == mark + done + text and format.first_line_start(arrived) == mark.size
+      prove is_end or text.has('\n')
       report.clear()
       checked = checker.check_lines(text, text.size, edit report)
-      if is_end { checker.check_line(text[checked..], edit report) }
+      if is_end and checked < text.size {
+        proof format.last_line(text[checked..])
+        proof format.lines_split(text, checked)
+        checker.check_line(text[checked..], edit report)
+      }
+
+      spec used = if is_end { text } else { text[..checked] }
+      prove report.lines() == format.lines_of(used)
+      proof format.lines_join(done, used)
+      spec done = done + used
       batch.print_report(report)
-      if is_end { return }
+      prove batch.lines() == (old batch).lines() + format.lines_of(done)
+      if is_end {
+        prove arrived[mark.size..] == done
+        prove every contents: List<u8> {
+          if io.holds(input.name, contents) { arrived == unread(old input, contents) }
+        }
+
+        return
+      }
+
+      prove (mark + done).is_prefix_of(arrived) and checked > 0
       input.skip(checked)
     }
 
