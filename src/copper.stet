@@ -2,6 +2,8 @@
 //
 // Pins count from 0 here, and are at the door end. A wire is known by its home, which is the pin
 // that it should reach, and it's sent the signature that the plan expects there (`Plan.is_for`).
+part proofs/copper
+
 import ./plan { Plan }
 import ./signatures { Signature, is_balanced, max_patterns }
 
@@ -82,24 +84,47 @@ pub proof fn only_good_cables_pass(plan: Plan, cable: Cable, seen: [Signature]) 
   }
 }
 
-pub proof fn shows_all_bits(plan: Plan, cable: Cable, seen: [Signature], wire: Int, pin: Int) {
-  require cable.reads(plan, seen), cable.reaches(plan, wire, pin)
-  claim (seen[pin] & plan.expected[wire]) == plan.expected[wire]
-
-  is_within(plan.expected[wire], seen[pin])
+// And a cable that's wired that way does read as expected.
+pub proof fn good_cables_pass(plan: Plan) {
+  spec nets = range_list(0, plan.expected.size)
+  claim Cable { wire_nets: nets, pin_nets: nets }.reads(plan, plan.expected)
 }
 
-pub proof fn silent_if_cut_off(plan: Plan, cable: Cable, seen: [Signature], pin: Int) {
-  require cable.reads(plan, seen), 0 <= pin < seen.size
-  claim (seen[pin] == 0) == cable.is_cut_off(plan, pin)
-
-  if cable.is_cut_off(plan, pin) { is_within(seen[pin], 0) }
-  prove every wire in 0..seen.size { seen[pin] != 0 or not cable.reaches(plan, wire, pin) } by {
-    shows_all_bits(plan, cable, seen, wire, pin)
+// Every cable that reads this way has nothing on this pin, and the pin's own wire reaches no pin.
+pub spec fn must_be_broken(plan: Plan, seen: [Signature], pin: Int) -> Bool {
+  opaque
+  every cable: Cable {
+    if cable.reads(plan, seen) {
+      cable.is_cut_off(plan, pin)
+        and every other in 0..seen.size { not cable.reaches(plan, pin, other) }
+    }
   }
 }
 
-pub proof fn is_within(a: Signature, b: Signature) {
-  require every step in 0..16 { not has_bit(a, step) or has_bit(b, step) }
-  claim (b & a) == a by bits
+// Every cable that reads this way has just this wire on this pin, and has it on no other.
+pub spec fn must_be_on(plan: Plan, seen: [Signature], wire: Int, pin: Int) -> Bool {
+  opaque
+  every cable: Cable {
+    if cable.reads(plan, seen) {
+      cable.is_alone_at(plan, wire, pin)
+        and every other in 0..seen.size { other == pin or not cable.reaches(plan, wire, other) }
+    }
+  }
+}
+
+// In every cable that reads this way, each of these pins is reached by all of their wires, and by
+// no other. They count from 1, as in a finding.
+pub spec fn must_be_shorted(plan: Plan, seen: [Signature], pins: [Int]) -> Bool {
+  opaque
+  every cable: Cable {
+    if cable.reads(plan, seen) { cable.joins(plan, pins) }
+  }
+}
+
+pub spec fn Cable.joins(self, plan: Plan, pins: [Int]) -> Bool {
+  every pin in pins {
+    every wire in 0..plan.expected.size {
+      @reaches(plan, wire, pin - 1) == (plan.expected[wire] != 0 and pins.has(wire + 1))
+    }
+  }
 }

@@ -2,7 +2,10 @@
 //
 // A pin shows the OR of the signatures of all the wires that reach it. Every pin here is at the
 // door end, and a wire is known by its home, which is the pin that it should reach.
+part proofs/diagnosis
+
 import masks
+import ./copper
 import ./plan { Plan }
 import ./signatures { Signature }
 import ./wiring { Pin }
@@ -51,6 +54,24 @@ pub type Diagnosis {
   group_numbers: List<u16>,  // for each possible reading, counting from 1, or 0 if it has none
   mixtures: List<Mixture> = [],
   missing: List<MissingWire> = [],
+}
+  // Clearing the groups' numbers clears the whole table, so no cable affects the next.
+  claim number_only_groups(@group_numbers, @groups)
+
+// Whether the cause is true of every cable that reads this way, or else is called uncertain.
+// `listed` has the pins of a short.
+pub spec fn is_justified(plan: Plan, seen: [Signature], listed: [Pin], finding: Finding) -> Bool {
+  at = finding.pin - 1
+  match finding.cause {
+    :broken => copper.must_be_broken(plan, seen, at)
+    :wire_elsewhere(found_at) =>
+      seen.get(at) == 0 and copper.must_be_on(plan, seen, at, found_at - 1)
+    :wrong_wire(home) => home != finding.pin and copper.must_be_on(plan, seen, home - 1, at)
+    :shorted(pins) => pins.start <= pins.end <= listed.size
+      and listed[pins.start..pins.end].has(finding.pin)
+      and copper.must_be_shorted(plan, seen, listed[pins.start..pins.end])
+    :uncertain(_) => true
+  }
 }
 
 pub fn Diagnosis.new(plan: Plan) -> Diagnosis {
@@ -129,11 +150,29 @@ fn Diagnosis.group_of(self, reading: Signature) -> read Group {
 }
 
 fn Diagnosis.group_wrong_pins(edit self, plan: Plan, seen: [Signature]) {
-  for group in @groups { @group_numbers[group.reading] = 0 }
+  proved require are_wrong(plan, seen, @wrong)
+  claim are_grouped(seen, @wrong, @groups, @group_numbers)
+  claim are_mixtures(plan, seen, @wrong, @groups, @mixtures)
+  claim every mixture in @mixtures { mixture.telling_bits == 0 }
+
+  for at, group in @groups {
+    invariant every reading, number in @group_numbers {
+      number == 0 or (number > at and number == (old @group_numbers)[reading])
+    }
+
+    @group_numbers[group.reading] = 0
+  }
+
   @groups.clear()
   @mixtures.clear()
-  for pin in @wrong {
+  for done, pin in @wrong {
+    invariant number_only_groups(@group_numbers, @groups)
+    invariant are_grouped(seen, @wrong[..done], @groups, @group_numbers)
+    invariant are_mixtures(plan, seen, @wrong[..done], @groups, @mixtures)
+    invariant every mixture in @mixtures { mixture.telling_bits == 0 }
+
     reading = seen[pin - 1]
+    proof one_more_pin(plan, seen, @wrong, done)
     if reading == 0 { continue }
     if not @is_shown(reading) {
       mixture = if plan.home_of(reading) is none { some(@mixtures.size) } else { none }
@@ -150,8 +189,32 @@ fn Diagnosis.group_wrong_pins(edit self, plan: Plan, seen: [Signature]) {
 
 // A wire is essential to a mixture if it's the only source of one of its bits.
 fn find_essential_wires(edit mixture: Mixture, edit missing: [MissingWire]) {
+  proved require mixture.telling_bits == 0
+  claim identical(mixture, Mixture { ..old mixture, telling_bits: mixture.telling_bits })
+  claim are_telling(mixture, missing)
+  claim every i, wire in missing {
+    before = (old missing)[i]
+    wire.home == before.home
+      and wire.signature == before.signature
+      and wire.is_essential == (before.is_essential or is_told(mixture, wire.signature))
+  }
+
   var covered = Coverage {}
-  for wire in missing {
+  for done, wire in missing {
+    invariant every i in 0..done {
+      not contains(mixture.reading, missing[i].signature)
+        or contains(covered.any, missing[i].signature)
+    }
+
+    invariant every i in 0..done {
+      every j in 0..done {
+        i == j
+          or not contains(mixture.reading, missing[i].signature)
+          or not contains(mixture.reading, missing[j].signature)
+          or contains(covered.twice, missing[i].signature & missing[j].signature)
+      }
+    }
+
     covered.add(if contains(mixture.reading, wire.signature) { wire.signature } else { 0 })
   }
 
@@ -164,13 +227,33 @@ fn find_essential_wires(edit mixture: Mixture, edit missing: [MissingWire]) {
 }
 
 fn Diagnosis.explain_mixture(edit self, plan: Plan, seen: [Signature], mixture: Mixture) -> Cause {
+  proved require are_wrong(plan, seen, @wrong), are_grouped(seen, @wrong, @groups, @group_numbers)
+  proved require is_mixture(plan, seen, @wrong, mixture), are_missing(plan, seen, @missing)
+  proved require has_all_suspects(plan, seen, mixture, @missing)
+  claim (old @listed_pins).is_prefix_of(@listed_pins)
+  claim explains(plan, seen, @listed_pins, mixture.reading, result)
+
   start = @listed_pins.size
   var covered = Coverage {}
-  for wire in @missing {
+  for done, wire in @missing {
+    invariant (old @listed_pins).is_prefix_of(@listed_pins)
+    invariant every i in 0..done {
+      not is_suspect(mixture, @missing[i]) or @listed_pins[start..].has(@missing[i].home)
+    }
+
+    invariant every home in @listed_pins[start..] {
+      any i in 0..done { @missing[i].home == home }
+    }
+
+    invariant are_covered(plan, @listed_pins[start..], mixture.reading, covered)
+
     // Pins that a wire joins read the same, so one that's essential to a reading is in no other.
     is_free = ((wire.signature & mixture.telling_bits) != 0) | (not wire.is_essential)
     if contains(mixture.reading, wire.signature) & is_free {
+      proof cover_one_more(plan, @listed_pins[start..], mixture.reading, covered, wire.home)
+      spec earlier = @listed_pins[start..]
       @listed_pins.push(wire.home)
+      prove @listed_pins[start..] == earlier + [wire.home]
       covered.add(wire.signature)
     }
   }
@@ -186,42 +269,136 @@ fn Diagnosis.explain_mixture(edit self, plan: Plan, seen: [Signature], mixture: 
     )
   if not is_plain_short { return :uncertain(:mixed(@listed_since(start))) }
 
+  spec wires = @listed_pins[start..]
+  proof suspects_are_all(plan, seen, @wrong, mixture, wires, covered)
   if @group_of(mixture.reading).pin_count > mixture.used_pins {
     // The short takes in unused pins too.
     @listed_pins.truncate(start)
-    for pin in @wrong {
+    for done, pin in @wrong {
+      invariant (old @listed_pins).is_prefix_of(@listed_pins)
+      invariant @listed_pins[start..]
+        == @wrong[..done].filter(each => shows(seen, each, mixture.reading))
+
       if seen[pin - 1] == mixture.reading { @listed_pins.push(pin) }
     }
   }
 
+  prove lists_pins_showing(seen, @listed_pins[start..], mixture.reading)
+  proof is_short(plan, seen, mixture, @missing, wires, covered, @listed_pins[start..])
   :shorted(@listed_since(start))
 }
 
-fn Diagnosis.explain_mixtures(edit self, plan: Plan, seen: [Signature]) {
+fn Diagnosis.find_missing_wires(edit self, plan: Plan, seen: ProofOnly<[Signature]>) {
+  proved require are_wrong(plan, seen, @wrong), are_grouped(seen, @wrong, @groups, @group_numbers)
+  claim are_missing(plan, seen, @missing)
+  claim every wire in @missing { not wire.is_essential }
+
   @missing.clear()
-  for home in @wrong {
+  for done, home in @wrong {
+    invariant every wire in @missing {
+      not wire.is_essential and is_wire(plan, wire) and @wrong[..done].has(wire.home)
+    }
+
+    invariant every i in 0..@missing.size {
+      every j in 0..i { @missing[j].home != @missing[i].home }
+    }
+
+    invariant every i in 0..done {
+      plan.expected[@wrong[i] - 1] == 0
+        or seen.has(plan.expected[@wrong[i] - 1])
+        or any wire in @missing { wire.home == @wrong[i] }
+    }
+
     signature = plan.expected_at(home)
     if signature != 0 and not @is_shown(signature) {
       @missing.push(MissingWire { home, signature })
     }
   }
+}
 
-  for edit mixture in @mixtures { find_essential_wires(edit mixture, edit @missing) }
-  for at in 0..@mixtures.size {
-    @mixtures[at].cause = @explain_mixture(plan, seen, @mixtures[at])
+fn find_all_essential_wires(edit mixtures: [Mixture], edit missing: [MissingWire]) {
+  proved require every mixture in mixtures { mixture.telling_bits == 0 }
+  proved require every wire in missing { not wire.is_essential }
+  claim are_alike(mixtures, old mixtures), are_same_wires(missing, old missing)
+  claim every mixture in mixtures { are_telling(mixture, missing) }
+  claim every wire in missing {
+    not wire.is_essential or any mixture in mixtures { is_told(mixture, wire.signature) }
+  }
+
+  for at in 0..mixtures.size {
+    invariant are_alike(mixtures, old mixtures), are_same_wires(missing, old missing)
+    invariant every i in at..mixtures.size { mixtures[i].telling_bits == 0 }
+    invariant every i in 0..at { are_telling(mixtures[i], missing) }
+    invariant every wire in missing {
+      not wire.is_essential or any i in 0..at { is_told(mixtures[i], wire.signature) }
+    }
+
+    find_essential_wires(edit mixtures[at], edit missing)
   }
 }
 
-fn Diagnosis.explain_silence(edit self, expected: Signature) -> Cause {
+fn Diagnosis.explain_mixtures(edit self, plan: Plan, seen: [Signature]) {
+  proved require are_wrong(plan, seen, @wrong), are_grouped(seen, @wrong, @groups, @group_numbers)
+  proved require are_mixtures(plan, seen, @wrong, @groups, @mixtures)
+  proved require every mixture in @mixtures { mixture.telling_bits == 0 }
+  claim are_alike(@mixtures, old @mixtures)
+  claim every mixture in @mixtures {
+    explains(plan, seen, @listed_pins, mixture.reading, mixture.cause)
+  }
+
+  @find_missing_wires(plan, proof_only(seen))
+  find_all_essential_wires(edit @mixtures, edit @missing)
+  spec told = @mixtures
+  prove are_missing(plan, seen, @missing)
+  prove every mixture in told { is_mixture(plan, seen, @wrong, mixture) }
+  for at in 0..@mixtures.size {
+    invariant @mixtures.size == told.size
+      and every i in at..told.size { identical(@mixtures[i], told[i]) }
+    invariant are_alike(@mixtures, told)
+    invariant every i in 0..at {
+      explains(plan, seen, @listed_pins, @mixtures[i].reading, @mixtures[i].cause)
+    }
+
+    proof finds_all_suspects(plan, seen, @wrong, told, @missing, at)
+    spec listed = @listed_pins
+    cause = @explain_mixture(plan, seen, @mixtures[at])
+    prove every i in 0..at {
+      explains(plan, seen, @listed_pins, @mixtures[i].reading, @mixtures[i].cause)
+    } by {
+      still_explains(plan, seen, listed, @listed_pins, @mixtures[i].reading, @mixtures[i].cause)
+    }
+
+    @mixtures[at].cause = cause
+  }
+}
+
+fn Diagnosis.explain_silence(
+  edit self,
+  plan: Plan,
+  seen: ProofOnly<[Signature]>,
+  pin: Pin,
+) -> Cause {
+  proved require are_wrong(plan, seen, @wrong), are_grouped(seen, @wrong, @groups, @group_numbers)
+  proved require @wrong.has(pin), seen[pin - 1] == 0
+  claim (old @listed_pins).is_prefix_of(@listed_pins)
+  claim is_justified(plan, seen, @listed_pins, Finding { pin, cause: result })
+
+  expected = plan.expected_at(pin)
   if @is_shown(expected) and @group_of(expected).pin_count == 1 {
+    proof is_only_pin(plan, seen, @wrong, pin, @group_of(expected).first_pin)
     return :wire_elsewhere(@group_of(expected).first_pin)
   }
 
   start = @listed_pins.size
-  for group in @groups {
+  for done, group in @groups {
+    invariant (old @listed_pins).is_prefix_of(@listed_pins)
+    invariant @listed_pins.size > start
+      or every i in 0..done { not contains(@groups[i].reading, expected) }
+
     if contains(group.reading, expected) { @listed_pins.push(group.first_pin) }
   }
 
+  proof if @listed_pins.size == start { copper.is_broken(plan, seen, pin - 1) }
   if @listed_pins.size == start { :broken } else { :uncertain(:silent(@listed_since(start))) }
 }
 
@@ -233,23 +410,39 @@ fn Diagnosis.explain_other_wire(
   pin: Pin,
   home: Pin,
 ) -> Cause {
+  proved require are_wrong(plan, seen, @wrong), are_grouped(seen, @wrong, @groups, @group_numbers)
+  proved require @wrong.has(pin),
+    home <= seen.size,
+    seen[pin - 1] == plan.expected[home - 1],
+    seen[pin - 1] != 0
+  claim (old @listed_pins).is_prefix_of(@listed_pins)
+  claim is_justified(plan, seen, @listed_pins, Finding { pin, cause: result })
+
   reading = seen[pin - 1]
   is_also_at_home = seen[home - 1] == reading
   if is_also_at_home and not plan.is_used(pin) {
     start = @listed_pins.size
     @listed_pins.extend([min(home, pin), max(home, pin)])
+    proof copper.touches_unused_pin(plan, seen, home - 1, pin - 1)
+    prove @listed_pins[start..] == [min(home, pin), max(home, pin)]
     return :shorted(@listed_since(start))
   }
 
   if is_also_at_home or @group_of(reading).pin_count > 1 { return :uncertain(:duplicate(home)) }
 
+  proof is_only_pin(plan, seen, @wrong, home, pin)
   is_own_wire_missing = plan.is_used(pin) and not @is_shown(plan.expected_at(pin))
   if is_own_wire_missing { :uncertain(:displaced(home)) } else { :wrong_wire(home) }
 }
 
 fn Diagnosis.explain(edit self, plan: Plan, seen: [Signature], pin: Pin) -> Cause {
+  proved require are_wrong(plan, seen, @wrong), are_grouped(seen, @wrong, @groups, @group_numbers)
+  proved require @wrong.has(pin), are_explained(plan, seen, @listed_pins, @groups, @mixtures)
+  claim (old @listed_pins).is_prefix_of(@listed_pins)
+  claim is_justified(plan, seen, @listed_pins, Finding { pin, cause: result })
+
   reading = seen[pin - 1]
-  if reading == 0 { return @explain_silence(plan.expected_at(pin)) }
+  if reading == 0 { return @explain_silence(plan, proof_only(seen), pin) }
   if plan.home_of(reading) is some(home) { return @explain_other_wire(plan, seen, pin, home) }
   @mixtures[@group_of(reading).mixture else panic("a reading with no home is a mixture")].cause
 }
@@ -269,7 +462,11 @@ pub fn Diagnosis.diagnose(edit self, plan: Plan, seen: [Signature]) {
 
   claim every i in 1..@findings.size { @findings[i - 1].pin < @findings[i].pin }
 
+  // When several faults could explain a reading, the cause is called uncertain.
+  claim every finding in @findings { is_justified(plan, seen, @listed_pins, finding) }
+
   find_wrong_pins(plan.expected, seen, edit @wrong)
+  proof wrong_pins_differ(plan, seen, @wrong)
   @listed_pins.clear()
   @group_wrong_pins(plan, seen)
   if not @mixtures.is_empty() { @explain_mixtures(plan, seen) }
@@ -277,8 +474,16 @@ pub fn Diagnosis.diagnose(edit self, plan: Plan, seen: [Signature]) {
   is_dead = @groups.is_empty() and @wrong.size == plan.wire_count()
   @findings.clear()
   for at in 0..@wrong.size {
+    invariant @findings.size == at and every i in 0..at { @findings[i].pin == @wrong[i] }
+    invariant are_explained(plan, seen, @listed_pins, @groups, @mixtures)
+    invariant every finding in @findings { is_justified(plan, seen, @listed_pins, finding) }
+
+    spec listed = @listed_pins
     pin = @wrong[at]
     cause = if is_dead { Cause.uncertain(:dead_cable) } else { @explain(plan, seen, pin) }
+    proof listing_more_changes_nothing(
+      plan, seen, listed, @listed_pins, @groups, @mixtures, @findings,
+    )
     @findings.push(Finding { pin, cause })
   }
 }

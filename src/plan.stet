@@ -17,6 +17,14 @@ pub type Plan {
   // Every wire has a distinct signature with the same number of on bits.
   claim tell_wires_apart(@sent, @pattern_count)
   claim tell_wires_apart(@expected, @pattern_count)
+  // The table of homes is `expected` turned inside out.
+  claim every signature, pin in @pin_by_signature {
+    pin == 0 or (signature != 0 and pin <= @expected.size and @expected[pin - 1] == signature)
+  }
+  claim every at, signature in @expected {
+    signature == 0
+      or (signature < @pin_by_signature.size and @pin_by_signature[signature] == at + 1)
+  }
 
 // Each pin is either always off, or has a balanced signature that no other pin has.
 pub spec fn tell_wires_apart(by_pin: [Signature], pattern_count: PatternCount) -> Bool {
@@ -72,6 +80,11 @@ pub fn Plan.new(wires: [Wire]) -> Plan {
   var pin_by_signature = List.filled(1 << design.pattern_count, u16(0))
   var wire_by_pin = Map<Pin, Wire>()
   for at, wire in wires {
+    invariant every i in 0..at { pin_by_signature[design.signatures[i]] == wires[i].to }
+    invariant every signature, pin in pin_by_signature {
+      pin == 0 or any i in 0..at { design.signatures[i] == signature }
+    }
+
     pin_by_signature[design.signatures[at]] = u16(wire.to)
     wire_by_pin[wire.to] = wire
   }
@@ -95,7 +108,15 @@ pub fn Plan.is_used(self, pin: Pin) -> Bool { @expected_at(pin) != 0 }
 pub fn Plan.wire_at(self, pin: Pin) -> read Wire? { @wire_by_pin.get(pin) }
 
 // Returns the pin that should show this signature, or none if no wire carries it.
-pub fn Plan.home_of(self, signature: Signature) -> Pin? { Pin.of(@pin_by_signature[signature]) }
+pub fn Plan.home_of(self, signature: Signature) -> Pin? {
+  claim if result is some(pin) {
+    signature != 0 and pin <= @expected.size and @expected[pin - 1] == signature
+  } else {
+    signature == 0 or not @expected.has(signature)
+  }
+
+  Pin.of(@pin_by_signature[signature])
+}
 
 // Whether `word` turns on just those controller pins whose signatures are on at this step.
 pub spec fn Plan.is_pattern(self, step: Int, word: [u8]) -> Bool {

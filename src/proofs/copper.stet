@@ -1,0 +1,137 @@
+// What a pin's reading says about the wires that reach it.
+part of copper
+
+pub proof fn shows_all_bits(plan: Plan, cable: Cable, seen: [Signature], wire: Int, pin: Int) {
+  require cable.reads(plan, seen), cable.reaches(plan, wire, pin)
+  claim (seen[pin] & plan.expected[wire]) == plan.expected[wire]
+
+  is_within(plan.expected[wire], seen[pin])
+}
+
+pub proof fn silent_if_cut_off(plan: Plan, cable: Cable, seen: [Signature], pin: Int) {
+  require cable.reads(plan, seen), 0 <= pin < seen.size
+  claim (seen[pin] == 0) == cable.is_cut_off(plan, pin)
+
+  if cable.is_cut_off(plan, pin) { is_within(seen[pin], 0) }
+  prove every wire in 0..seen.size { seen[pin] != 0 or not cable.reaches(plan, wire, pin) } by {
+    shows_all_bits(plan, cable, seen, wire, pin)
+  }
+}
+
+pub proof fn is_within(a: Signature, b: Signature) {
+  require every step in 0..16 { not has_bit(a, step) or has_bit(b, step) }
+  claim (b & a) == a by bits
+}
+
+pub proof fn joined_pins_read_alike(
+  plan: Plan,
+  cable: Cable,
+  seen: [Signature],
+  wire: Int,
+  a: Int,
+  b: Int,
+) {
+  require cable.reads(plan, seen), cable.reaches(plan, wire, a), cable.reaches(plan, wire, b)
+  claim seen[a] == seen[b]
+
+  prove every other in 0..seen.size {
+    cable.reaches(plan, other, a) == cable.reaches(plan, other, b)
+  }
+
+  is_within(seen[a], seen[b])
+  is_within(seen[b], seen[a])
+}
+
+// A wire must reach a pin that shows a bit which no other wire there could have given it.
+pub proof fn only_source_reaches(
+  plan: Plan,
+  cable: Cable,
+  seen: [Signature],
+  wire: Int,
+  pin: Int,
+  bits: Signature,
+) {
+  require cable.reads(plan, seen), 0 <= wire < seen.size, 0 <= pin < seen.size
+
+  spec own = plan.expected[wire] & bits
+
+  require own != 0, (seen[pin] & plan.expected[wire]) == plan.expected[wire]
+  require every other in 0..seen.size {
+    other == wire or not cable.reaches(plan, other, pin) or (plan.expected[other] & own) == 0
+  }
+
+  claim cable.reaches(plan, wire, pin)
+
+  step = own.trailing_zeros()
+  prove step < 16 and has_bit(own, step) by bits
+  prove has_bit(seen[pin], step)
+  prove every other in 0..seen.size {
+    (plan.expected[other] & own) != 0 or not has_bit(plan.expected[other], step)
+  }
+}
+
+pub proof fn is_broken(plan: Plan, seen: [Signature], pin: Int) {
+  require seen.size == plan.expected.size, 0 <= pin < seen.size, seen[pin] == 0
+
+  spec signature = plan.expected[pin]
+
+  require signature != 0
+  require every at in 0..seen.size {
+    seen[at] == plan.expected[at] or (seen[at] & signature) != signature
+  }
+
+  claim must_be_broken(plan, seen, pin)
+
+  prove every at in 0..seen.size { (seen[at] & signature) != signature } by {
+    if seen[at] == plan.expected[at] and seen[at] != 0 {
+      signatures.faults_never_look_good(plan.pattern_count, seen[at], seen[at], signature, 0)
+    }
+  }
+
+  prove every cable: Cable {
+    if cable.reads(plan, seen) {
+      cable.is_cut_off(plan, pin)
+        and every other in 0..seen.size { not cable.reaches(plan, pin, other) }
+    }
+  } by {
+    silent_if_cut_off(plan, cable, seen, pin)
+    prove every other in 0..seen.size { not cable.reaches(plan, pin, other) } by {
+      shows_all_bits(plan, cable, seen, pin, other)
+    }
+  }
+}
+
+pub proof fn is_only_on(plan: Plan, seen: [Signature], wire: Int, pin: Int) {
+  require seen.size == plan.expected.size, 0 <= wire < seen.size, 0 <= pin < seen.size
+  require plan.expected[wire] != 0,
+    every at in 0..seen.size { (seen[at] == plan.expected[wire]) == (at == pin) }
+  claim must_be_on(plan, seen, wire, pin)
+
+  prove every cable: Cable {
+    if cable.reads(plan, seen) {
+      cable.is_alone_at(plan, wire, pin)
+        and every other in 0..seen.size { other == pin or not cable.reaches(plan, wire, other) }
+    }
+  } by {
+    faults_never_look_good(plan, cable, seen, wire, pin)
+    prove every other in 0..seen.size { other == pin or not cable.reaches(plan, wire, other) } by {
+      joined_pins_read_alike(plan, cable, seen, wire, pin, other)
+    }
+  }
+}
+
+pub proof fn touches_unused_pin(plan: Plan, seen: [Signature], wire: Int, pin: Int) {
+  require seen.size == plan.expected.size, 0 <= wire < seen.size, 0 <= pin < seen.size
+  require plan.expected[wire] != 0, plan.expected[pin] == 0
+  require seen[wire] == plan.expected[wire], seen[pin] == plan.expected[wire]
+
+  spec pins = [min(wire, pin) + 1, max(wire, pin) + 1]
+  claim must_be_shorted(plan, seen, pins)
+
+  prove every cable: Cable {
+    if cable.reads(plan, seen) { cable.joins(plan, pins) }
+  } by {
+    faults_never_look_good(plan, cable, seen, wire, pin)
+    faults_never_look_good(plan, cable, seen, wire, wire)
+  }
+}
