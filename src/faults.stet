@@ -52,7 +52,13 @@ pub fn each_fault(record: [u8], visit: fn(Fault)) {
   }
 }
 
-pub fn have_same_serial(a: [u8], b: [u8]) -> Bool { a.starts_with(b[..b.find_or_end(' ') + 1]) }
+pub spec fn serial_in(record: [u8]) -> [u8] { record[..record.find_or_end(' ')] }
+
+pub fn have_same_serial(a: [u8], b: [u8]) -> Bool {
+  claim result == (a.has(' ') and serial_in(a) == serial_in(b))
+
+  a.starts_with(b[..b.find_or_end(' ') + 1])
+}
 
 fn is_crossed_with(diagnosis: Diagnosis, pin: Pin, other: Pin) -> Bool {
   diagnosis.cause_at(pin) is some(:wire_elsewhere(partner) | :wrong_wire(partner))
@@ -61,12 +67,16 @@ fn is_crossed_with(diagnosis: Diagnosis, pin: Pin, other: Pin) -> Bool {
 
 // Each fault is written once, however many findings it has.
 fn write_faults(edit out: List<u8>, diagnosis: Diagnosis) {
+  claim (old out).is_prefix_of(out)
+
   if diagnosis.is_dead() { return write_start(edit out, :uncertain, 0) }
 
   // The fault that would lengthen the latest run. The findings are in order, so if it comes at all
   // it comes next, while that run is still at the end of `out`.
   var run_kind = Kind.broken, run_end = 0
   for finding in diagnosis.findings {
+    invariant (old out).is_prefix_of(out) and (run_end == 0 or out.size >= old out.size + 3)
+
     pin = finding.pin
     match finding.cause {
       :broken | :uncertain(_) => {
@@ -103,10 +113,19 @@ pub data Entry { serial_hash: u64, start: Size, end: Size }
 
 // The records of some failed cables, on their way to the tally.
 pub type Records { pub readonly entries: List<Entry> = [], bytes: List<u8> = [] }
+  claim every entry in @entries {
+    entry.start <= entry.end <= @bytes.size
+      and is_record(@bytes[entry.start..entry.end], entry.serial_hash)
+  }
+
+pub spec fn is_record(record: [u8], serial_hash: u64) -> Bool {
+  record.has(' ') and serial_hash == xxh.xxh64_spec(serial_in(record), 0)
+}
 
 pub fn Records.new() -> Records { Records {} }
 
 pub fn Records.add(edit self, serial: [u8], diagnosis: Diagnosis) {
+  proved require not serial.has(' ')
   claim @entries.size == old @entries.size + 1
 
   start = @bytes.size
@@ -114,6 +133,11 @@ pub fn Records.add(edit self, serial: [u8], diagnosis: Diagnosis) {
   @bytes.push(' ')
   write_faults(edit @bytes, diagnosis)
   @bytes.push(0)
+  prove serial_in(@bytes[start..]) == serial and @bytes[start..][serial.size] == ' '
+  prove every entry in @entries {
+    @bytes[entry.start..entry.end] == (old @bytes)[entry.start..entry.end]
+  }
+
   @entries.push(Entry { serial_hash: xxh.xxh64(serial), start, end: @bytes.size })
 }
 
