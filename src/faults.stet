@@ -6,6 +6,8 @@
 // - Breaks or uncertain causes on a run of that many pins: the first pin, or 0 for a dead cable.
 // - A crossing: the lower pin and the higher one.
 // - A short: how many pins it has, and then those pins in order.
+part proofs/faults
+
 import xxh
 import ./diagnosis { Diagnosis }
 import ./wiring { Pin }
@@ -30,25 +32,72 @@ fn write_start(edit out: List<u8>, kind: Kind, word: Size) {
   out.put_le16(u16(word))
 }
 
-// Calls `visit` with each fault. Anything after the record is ignored.
-pub fn each_fault(record: [u8], visit: fn(Fault)) {
-  var at = record.find_or_end(' ') + 1
-  while record[at] != 0 {
-    (kind, count) = (Kind.all[record[at] >> 6], Int(record[at] & longest_run))
-    word = record.load_le16(at + 1)
-    at += 3
-    match kind {
-      :broken => for pin in Int(word)..Int(word) + count { visit(:broken(pin)) }
-      :uncertain => for pin in Int(word)..Int(word) + count { visit(:uncertain(pin)) }
-      :crossed => {
-        visit(:crossed(word, record.load_le16(at)))
-        at += 2
-      }
-      :shorted => {
-        visit(:shorted(record[at..][..2 * Int(word)]))
-        at += 2 * Int(word)
+// A Fault, as proofs keep it.
+pub spec type Name = broken(Int) | crossed(Int, Int) | shorted(List<u8>) | uncertain(Int)
+
+pub spec fn Fault.name(self) -> Name {
+  match self {
+    :broken(pin) => :broken(pin)
+    :crossed(low, high) => :crossed(low, high)
+    :shorted(pins) => :shorted(pins)
+    :uncertain(pin) => :uncertain(pin)
+  }
+}
+
+// The faults in a record.
+pub spec fn names_in(record: [u8]) -> List<Name> { names_from(record, record.find_or_end(' ') + 1) }
+
+// Goes through a record's faults. Anything after the record is ignored.
+pub type Faults {
+  record: [u8],
+  at: Size,
+  run_kind: Kind = :broken,
+  run_pin: Size = 0,  // the next in the run of breaks or uncertain causes, unless that has ended
+  run_end: Size = 0,
+}
+
+pub spec fn Faults.remaining(self) -> List<Name> {
+  run_of(@run_kind, @run_pin, @run_end) + names_from(@record, @at)
+}
+
+pub fn Faults.new(record: [u8]) -> Faults {
+  claim result.remaining() == names_in(record)
+
+  Faults { record, at: record.find_or_end(' ') + 1 }
+}
+
+pub Faults is Iterator {
+  inline fn next(edit self) -> Fault? {
+    claim (old self).remaining()
+      == if result is some(fault) { [fault.name()] + @remaining() } else { [] }
+
+    while @run_pin >= @run_end {
+      invariant @remaining() == (old self).remaining()
+
+      head = @record[@at]
+      if head == 0 { return none }
+      proof names_step(@record, @at)
+      (kind, word) = (Kind.all[head >> 6], @record.load_le16(@at + 1))
+      start = @at + 3
+      match kind {
+        :broken | :uncertain => (@at, @run_kind, @run_pin, @run_end) =
+          (start, kind, word, Size(word) + (head & longest_run))
+        :crossed => {
+          @at = start + 2
+          return :crossed(word, @record.load_le16(start))
+        }
+        :shorted => {
+          @at = start + 2 * Int(word)
+          return :shorted(@record[start..@at])
+        }
       }
     }
+
+    pin = @run_pin
+    prove run_of(@run_kind, pin, @run_end)
+      == [name_at(@run_kind, pin)] + run_of(@run_kind, pin + 1, @run_end)
+    @run_pin += 1
+    if @run_kind is :broken { :broken(pin) } else { :uncertain(pin) }
   }
 }
 

@@ -1,6 +1,6 @@
 // Counts the cables that have the same fault in the same place.
 import ./archive { Archive, Place }
-import ./faults { Fault, Kind, Records }
+import ./faults { Fault, Faults, Kind, Records }
 import ./notes { Wording }
 import ./wiring { Pin }
 
@@ -52,18 +52,16 @@ pub fn Tally.new() -> Tally { Tally {} }
 fn Tally.add_changed_cable(edit self, cable: Place, record: [u8]) {
   if not @changed.has(cable) {
     @changed.add(cable)
-    faults.each_fault(@archive.record_at(cable), fault => {
-      @counted.add((cable, @counts.id_of(fault)))
-    })
+    for fault in Faults(@archive.record_at(cable)) { @counted.add((cable, @counts.id_of(fault))) }
   }
 
-  faults.each_fault(record, fault => {
+  for fault in Faults(record) {
     id = @counts.id_of(fault)
     if not @counted.has((cable, id)) {
       @counted.add((cable, id))
       @counts.increment(fault)
     }
-  })
+  }
 }
 
 pub fn Tally.add(edit self, records: Records) {
@@ -73,7 +71,7 @@ pub fn Tally.add(edit self, records: Records) {
     if @archive.find_or_add(entry.serial_hash, record) is some(cable) {
       if not @archive.record_at(cable).starts_with(record) { @add_changed_cable(cable, record) }
     } else {
-      faults.each_fault(record, fault => @counts.increment(fault))
+      for fault in Faults(record) { @counts.increment(fault) }
     }
   }
 }
