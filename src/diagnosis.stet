@@ -460,7 +460,7 @@ pub fn Diagnosis.diagnose(edit self, plan: Plan, seen: [Signature]) {
     }
   }
 
-  claim every i in 1..@findings.size { @findings[i - 1].pin < @findings[i].pin }
+  claim @is_orderly()
 
   // When several faults could explain a reading, the cause is called uncertain.
   claim every finding in @findings { is_justified(plan, seen, @listed_pins, finding) }
@@ -488,7 +488,25 @@ pub fn Diagnosis.diagnose(edit self, plan: Plan, seen: [Signature]) {
   }
 }
 
+// Whether the findings are in order, and each pin of a short is in its own list.
+pub spec fn Diagnosis.is_orderly(self) -> Bool {
+  (every i in 0..@findings.size {
+    every j in 0..i { @findings[j].pin < @findings[i].pin }
+  })
+    and every finding in @findings {
+      if finding.cause is :shorted(pins) { @listed(pins).has(finding.pin) }
+    }
+}
+
+// Like `pins`, but for any argument.
+pub spec fn Diagnosis.listed(self, pins: Pins) -> [Pin] {
+  if pins.start <= pins.end <= @listed_pins.size { @listed_pins[pins.start..pins.end] } else { [] }
+}
+
 pub fn Diagnosis.cause_at(self, pin: Pin) -> Cause? {
+  proved require @is_orderly()
+  claim every finding in @findings { finding.pin != pin or result == finding.cause }
+
   finding = try @findings.get(@findings.partition_point(each => each.pin < pin))
   if finding.pin == pin { finding.cause } else { none }
 }

@@ -9,7 +9,7 @@
 part proofs/faults
 
 import xxh
-import ./diagnosis { Diagnosis }
+import ./diagnosis { Diagnosis, Finding }
 import ./wiring { Pin }
 
 pub table Kind | title: Str {
@@ -28,6 +28,9 @@ pub type Fault =
 const longest_run = 63
 
 fn write_start(edit out: List<u8>, kind: Kind, word: Size) {
+  claim (old out).is_prefix_of(out) and out.size == old out.size + 3
+  claim out[old out.size] == 64 * Int(kind) + 1 and word_at(out, old out.size + 1) == word
+
   out.push(u8((Int(kind) << 6) | 1))
   out.put_le16(u16(word))
 }
@@ -110,22 +113,55 @@ pub fn have_same_serial(a: [u8], b: [u8]) -> Bool {
 }
 
 fn is_crossed_with(diagnosis: Diagnosis, pin: Pin, other: Pin) -> Bool {
+  proved require diagnosis.is_orderly()
+
   diagnosis.cause_at(pin) is some(:wire_elsewhere(partner) | :wrong_wire(partner))
     and partner == other
 }
 
+fn write_short(edit out: List<u8>, pins: [Pin]) {
+  claim (old out).is_prefix_of(out) and item_end(out, old out.size) == out.size
+  claim item_at(out, old out.size) == [:shorted(out[old out.size + 3..])]
+    and spells(out[old out.size + 3..], pins)
+
+  write_start(edit out, :shorted, pins.size)
+  spec head = out
+  for done, joined in pins {
+    invariant head.is_prefix_of(out) and out.size == head.size + 2 * done
+    invariant every i in 0..done { word_at(out, head.size + 2 * i) == pins[i] }
+
+    out.put_le16(u16(joined))
+  }
+}
+
 // Each fault is written once, however many findings it has.
 fn write_faults(edit out: List<u8>, diagnosis: Diagnosis) {
-  claim (old out).is_prefix_of(out)
+  proved require diagnosis.is_orderly()
+  claim (old out).is_prefix_of(out) and are_items(out, old out.size)
+  claim are_distinct(names_from(out, old out.size))
 
-  if diagnosis.is_dead() { return write_start(edit out, :uncertain, 0) }
+  spec start = out.size
+  if diagnosis.is_dead() {
+    write_start(edit out, :uncertain, 0)
+    proof add_item(old out, out, start)
+    return
+  }
 
   // The fault that would lengthen the latest run. The findings are in order, so if it comes at all
   // it comes next, while that run is still at the end of `out`.
   var run_kind = Kind.broken, run_end = 0
-  for finding in diagnosis.findings {
-    invariant (old out).is_prefix_of(out) and (run_end == 0 or out.size >= old out.size + 3)
+  spec var before_run = out
+  for done, finding in diagnosis.findings {
+    invariant (old out).is_prefix_of(out) and are_items(out, start)
+    invariant come_from(diagnosis, done, names_from(out, start))
+    invariant if done == 0 { run_end == 0 } else { run_end <= diagnosis.findings[done - 1].pin + 1 }
+    invariant if done > 0 and run_end == diagnosis.findings[done - 1].pin + 1 {
+      (old out).is_prefix_of(before_run)
+        and are_items(before_run, start)
+        and ends_with_run(before_run, out, run_kind, run_end)
+    }
 
+    spec before = out
     pin = finding.pin
     match finding.cause {
       :broken | :uncertain(_) => {
@@ -133,16 +169,29 @@ fn write_faults(edit out: List<u8>, diagnosis: Diagnosis) {
         if (pin == run_end) & (kind == run_kind)
             and (out[out.size - 3] & longest_run) < longest_run {
           out[out.size - 3] += 1
+          proof lengthen_run(before_run, before, out, start, kind, pin)
         } else {
+          spec before_run = out
           write_start(edit out, kind, pin)
+          proof add_item(before, out, start)
+          prove item_at(out, before.size) == [name_at(kind, pin)]
         }
 
+        proof add_name(diagnosis, done, names_from(before, start), name_at(kind, pin))
         (run_kind, run_end) = (kind, pin + 1)
       }
       :wire_elsewhere(other) | :wrong_wire(other) => {
         if other < pin and is_crossed_with(diagnosis, other, pin) { continue }
         write_start(edit out, :crossed, min(pin, other))
         out.put_le16(u16(max(pin, other)))
+        proof add_item(before, out, start)
+        prove item_at(out, before.size) == [:crossed(min(pin, other), max(pin, other))]
+        proof add_name(
+          diagnosis,
+          done,
+          names_from(before, start),
+          :crossed(min(pin, other), max(pin, other)),
+        )
       }
       :shorted(list) => {
         // A wire that's shorted to just one unused pin reads right, and has no finding.
@@ -151,8 +200,9 @@ fn write_faults(edit out: List<u8>, diagnosis: Diagnosis) {
           continue
         }
 
-        write_start(edit out, :shorted, pins.size)
-        for joined in pins { out.put_le16(u16(joined)) }
+        write_short(edit out, pins)
+        proof add_item(before, out, start)
+        proof add_name(diagnosis, done, names_from(before, start), :shorted(out[before.size + 3..]))
       }
     }
   }
@@ -167,21 +217,28 @@ pub type Records { pub readonly entries: List<Entry> = [], bytes: List<u8> = [] 
       and is_record(@bytes[entry.start..entry.end], entry.serial_hash)
   }
 
+// A record has a serial number with this hash, and has no fault twice.
 pub spec fn is_record(record: [u8], serial_hash: u64) -> Bool {
-  record.has(' ') and serial_hash == xxh.xxh64_spec(serial_in(record), 0)
+  record.has(' ')
+    and are_distinct(names_in(record))
+    and serial_hash == xxh.xxh64_spec(serial_in(record), 0)
 }
 
 pub fn Records.new() -> Records { Records {} }
 
 pub fn Records.add(edit self, serial: [u8], diagnosis: Diagnosis) {
-  proved require not serial.has(' ')
+  proved require not serial.has(' '), diagnosis.is_orderly()
   claim @entries.size == old @entries.size + 1
+  claim @entries.last() is some(entry) and serial_in(@record(entry)) == serial
 
   start = @bytes.size
   @bytes.extend(serial)
   @bytes.push(' ')
   write_faults(edit @bytes, diagnosis)
+  spec unfinished = @bytes
   @bytes.push(0)
+  proof names_of_longer(unfinished, @bytes, start + serial.size + 1)
+  proof names_of_slice(@bytes, start, serial.size + 1)
   prove serial_in(@bytes[start..]) == serial and @bytes[start..][serial.size] == ' '
   prove every entry in @entries {
     @bytes[entry.start..entry.end] == (old @bytes)[entry.start..entry.end]

@@ -50,3 +50,140 @@ proof fn names_step(bytes: [u8], at: Int) {
     names_from(bytes, at) == item_at(bytes, at) + names_from(bytes, end)
   }
 }
+
+pub spec fn are_distinct(names: [Name]) -> Bool {
+  every i in 0..names.size {
+    every j in 0..i { names[j] != names[i] }
+  }
+}
+
+// Whether there are only whole faults from `at` to the end.
+spec fn are_items(bytes: [u8], at: Int) -> Bool {
+  decreases bytes.size - at
+
+  if item_end(bytes, at) is some(end) { are_items(bytes, end) } else { at == bytes.size }
+}
+
+pub proof fn names_of_longer(bytes: [u8], longer: [u8], at: Int) {
+  require bytes.is_prefix_of(longer)
+  decreases bytes.size - at
+  claim names_from(bytes, at).is_prefix_of(names_from(longer, at))
+  claim if are_items(bytes, at) {
+    names_from(longer, at) == names_from(bytes, at) + names_from(longer, bytes.size)
+      and are_items(longer, at) == are_items(longer, bytes.size)
+  }
+
+  if item_end(bytes, at) is some(end) {
+    prove item_end(longer, at) == end and longer[at + 3..end] == bytes[at + 3..end]
+    prove item_at(longer, at) == item_at(bytes, at)
+    names_of_longer(bytes, longer, end)
+  }
+}
+
+proof fn names_of_slice(bytes: [u8], start: Int, at: Int) {
+  require 0 <= start <= bytes.size, at >= 0
+  decreases bytes.size - at
+  claim names_from(bytes[start..], at) == names_from(bytes, start + at)
+
+  if item_end(bytes, start + at) is some(end) {
+    prove item_end(bytes[start..], at) == end - start
+    prove bytes[start..][at + 3..end - start] == bytes[start + at + 3..end]
+    prove item_at(bytes[start..], at) == item_at(bytes, start + at)
+    names_of_slice(bytes, start, end - start)
+  } else {
+    prove item_end(bytes[start..], at) is none
+  }
+}
+
+proof fn add_item(before: [u8], after: [u8], start: Int) {
+  require before.is_prefix_of(after),
+    are_items(before, start),
+    item_end(after, before.size) == after.size
+  claim are_items(after, start)
+  claim names_from(after, start) == names_from(before, start) + item_at(after, before.size)
+
+  names_of_longer(before, after, start)
+  prove names_from(after, after.size).is_empty() and are_items(after, after.size)
+}
+
+spec fn ends_with_run(before: [u8], bytes: [u8], kind: Kind, end: Int) -> Bool {
+  before.is_prefix_of(bytes)
+    and bytes.size == before.size + 3
+    and kind is :broken | :uncertain
+    and bytes[before.size] / 64 == Int(kind)
+    and bytes[before.size] % 64 > 0
+    and word_at(bytes, before.size + 1) + bytes[before.size] % 64 == end
+}
+
+proof fn lengthen_run(
+  before_run: [u8],
+  before: [u8],
+  after: [u8],
+  start: Int,
+  kind: Kind,
+  pin: Int,
+) {
+  require are_items(before_run, start),
+    ends_with_run(before_run, before, kind, pin),
+    ends_with_run(before_run, after, kind, pin + 1)
+  require word_at(after, before_run.size + 1) == word_at(before, before_run.size + 1)
+  claim are_items(after, start)
+    and names_from(after, start) == names_from(before, start) + [name_at(kind, pin)]
+
+  add_item(before_run, before, start)
+  add_item(before_run, after, start)
+  first = word_at(before, before_run.size + 1)
+  prove item_at(before, before_run.size) == run_of(kind, first, pin)
+  prove item_at(after, before_run.size) == run_of(kind, first, pin + 1)
+  prove run_of(kind, first, pin + 1) == run_of(kind, first, pin) + [name_at(kind, pin)]
+}
+
+spec fn spells(bytes: [u8], pins: [Pin]) -> Bool {
+  bytes.size == 2 * pins.size and every i in 0..pins.size { word_at(bytes, 2 * i) == pins[i] }
+}
+
+// Whether this finding is the one that the fault is written for.
+spec fn stands_for(diagnosis: Diagnosis, finding: Finding, name: Name) -> Bool {
+  pin = finding.pin
+  match finding.cause {
+    :broken => name == :broken(pin)
+    :uncertain(_) => name == :uncertain(pin)
+    :wire_elsewhere(other) | :wrong_wire(other) => name
+        == :crossed(min(pin, other), max(pin, other))
+      and every earlier in diagnosis.findings {
+        not (earlier.pin == other < pin
+          and earlier.cause is :wire_elsewhere(partner) | :wrong_wire(partner)
+          and partner == pin)
+      }
+    :shorted(list) => {
+      pins = diagnosis.listed(list)
+      name is :shorted(bytes)
+        and spells(bytes, pins)
+        and pins.size > 0
+        and (pin == pins[0]
+          or (pins.size <= 2 and every first in diagnosis.findings { first.pin != pins[0] }))
+    }
+  }
+}
+
+// Whether these are distinct faults, each written for one of the first `count` findings.
+spec fn come_from(diagnosis: Diagnosis, count: Int, names: [Name]) -> Bool {
+  count <= diagnosis.findings.size and are_distinct(names) and every name in names {
+    any i in 0..count { stands_for(diagnosis, diagnosis.findings[i], name) }
+  }
+}
+
+proof fn add_name(diagnosis: Diagnosis, done: Int, names: [Name], name: Name) {
+  require diagnosis.is_orderly(), 0 <= done < diagnosis.findings.size
+  require come_from(diagnosis, done, names), stands_for(diagnosis, diagnosis.findings[done], name)
+  claim come_from(diagnosis, done + 1, names + [name])
+
+  prove every i in 0..done { not stands_for(diagnosis, diagnosis.findings[i], name) } by {
+    if diagnosis.findings[i].cause is :shorted(a)
+        and diagnosis.findings[done].cause is :shorted(b) {
+      prove diagnosis.listed(a) == diagnosis.listed(b)
+    }
+  }
+
+  prove not names.has(name)
+}
