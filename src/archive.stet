@@ -83,6 +83,7 @@ fn Archive.grow(edit self) {
 // A record that's larger than a block gets one to itself.
 fn Archive.store(edit self, record: [u8]) -> Place {
   require not record.is_empty()
+  claim every each in @kept { each.place != result }
   claim is_stored(@blocks, result, record) and identical(@kept, old @kept) and @slots == old @slots
 
   if (@blocks.last()?.size else block_size) + record.size > block_size {
@@ -125,6 +126,7 @@ pub fn Archive.find_or_add(edit self, serial_hash: u64, record: [u8]) -> Place? 
       and @kept == old @kept + [added]
       and added.serial_hash == serial_hash
       and added.record == record
+      and every each in old @kept { each.place != added.place }
   }
 
   tag = serial_hash >> place_bits

@@ -1,6 +1,9 @@
 // Counts the cables that have the same fault in the same place.
-import ./archive { Archive, Place }
-import ./faults { Fault, Faults, Kind, Records }
+part proofs/tally
+
+import xxh
+import ./archive { Archive, Kept, Place }
+import ./faults { Fault, Faults, Kind, Name, Records }
 import ./notes { Wording }
 import ./wiring { Pin }
 
@@ -12,12 +15,28 @@ type Counts {
   shorted: Map<List<u8>, Size> = Map(),
 }
 
+spec fn Counts.of(self, name: Name) -> Int {
+  match name {
+    :broken(pin) => @broken.get(pin) else 0
+    :uncertain(pin) => @uncertain.get(pin) else 0
+    :crossed(low, high) => if 0 <= low <= 0xffff and 0 <= high <= 0xffff {
+      @crossed.get((u16(low), u16(high))) else 0
+    } else {
+      0
+    }
+    :shorted(pins) => @shorted.get(pins) else 0
+  }
+}
+
 inline fn increment_at(edit counts: List<Size>, pin: Size) {
   if pin >= counts.size { counts.grow_to(pin + 1, 0) }
   counts[pin] += 1
 }
 
 inline fn Counts.increment(edit self, fault: Fault) {
+  claim every name: Name { @of(name) == (old self).of(name) + Int(name == fault.name()) }
+  claim @keeps_ids(old self)
+
   match fault {
     :broken(pin) => increment_at(edit @broken, pin)
     :uncertain(pin) => increment_at(edit @uncertain, pin)
@@ -28,6 +47,9 @@ inline fn Counts.increment(edit self, fault: Fault) {
 
 // Returns a number that no other fault has.
 fn Counts.id_of(edit self, fault: Fault) -> Int {
+  claim every name: Name { @of(name) == (old self).of(name) }
+  claim @keeps_ids(old self) and @id(fault.name()) == result
+
   (kind, number) = match fault {
     :broken(pin) => (Kind.broken, Int(pin))
     :uncertain(pin) => (Kind.uncertain, Int(pin))
@@ -38,6 +60,9 @@ fn Counts.id_of(edit self, fault: Fault) -> Int {
   number * Kind.all.size + Int(kind)
 }
 
+// One cable's part in one fault's count.
+spec data Credit { serial: List<u8>, name: Name }
+
 // A cable that's tested again counts once for each fault. Most retests show the same faults or
 // none, so `counted` only lists the faults of the cables in `changed`.
 pub type Tally {
@@ -45,34 +70,171 @@ pub type Tally {
   archive: Archive = Archive(),
   changed: Set<Place> = Set(),
   counted: Set<(Place, Int)> = Set(),
+  credits: ProofOnly<List<Credit>> = proof_only([]),
+}
+  // No serial number counts twice for one fault.
+  claim @counts.add_up(@credits) and are_distinct(@credits)
+  claim has_each_cable_once(@archive.kept) and every place in @changed {
+    any each in @archive.kept { each.place == place }
+  }
+  claim every credit in @credits {
+    is_remembered(credit, @archive.kept, @changed, @counted, @counts)
+  }
+
+// Testing the same cable again never makes its fault look like a recurring one.
+pub proof fn recurring_takes_two_cables(tally: Tally, name: Name) {
+  require tally.counts.of(name) >= 2
+  claim any a in tally.credits {
+    any b in tally.credits { a.name == name and b.name == name and a.serial != b.serial }
+  }
+
+  two_credits(tally.credits, name)
 }
 
 pub fn Tally.new() -> Tally { Tally {} }
 
-fn Tally.add_changed_cable(edit self, cable: Place, record: [u8]) {
-  if not @changed.has(cable) {
-    @changed.add(cable)
-    for fault in Faults(@archive.record_at(cable)) { @counted.add((cable, @counts.id_of(fault))) }
+fn Tally.mark_changed(edit self, cable: Place) {
+  proved require any each in @archive.kept { each.place == cable }
+  claim @changed.has(cable)
+    and @credits == old @credits
+    and identical(@archive.kept, old @archive.kept)
+
+  if @changed.has(cable) { return }
+  first = @archive.record_at(cable)
+  spec var done: List<Name> = []
+  for fault in Faults(first) {
+    invariant done + _rest.remaining() == faults.names_in(first)
+    invariant @counts.add_up(@credits)
+      and @counts.keeps_ids(old @counts)
+      and @counted.has_all(old @counted)
+    invariant every name in done { is_counted(cable, name, @counted, @counts) }
+
+    spec (counted, counts) = (@counted, @counts)
+    @counted.add((cable, @counts.id_of(fault)))
+    prove every name in done { is_counted(cable, name, @counted, @counts) } by {
+      stays_counted(cable, name, counted, counts, @counted, @counts)
+    }
+
+    spec done = done + [fault.name()]
   }
 
-  for fault in Faults(record) {
-    id = @counts.id_of(fault)
-    if not @counted.has((cable, id)) {
-      @counted.add((cable, id))
-      @counts.increment(fault)
+  @changed.add(cable)
+  prove every each in @archive.kept {
+    each.place != cable or every name in faults.names_in(each.record) { done.has(name) }
+  } by {
+    if each.place == cable { faults.names_of_longer_record(each.record, first) }
+  }
+
+  proof stay_remembered(
+    @credits,
+    @archive.kept,
+    old @changed,
+    old @counted,
+    old @counts,
+    @changed,
+    @counted,
+    @counts,
+  )
+}
+
+fn Tally.add_changed_fault(edit self, cable: Place, serial: ProofOnly<[u8]>, fault: Fault) {
+  proved require @changed.has(cable),
+    any each in @archive.kept {
+      each.place == cable and faults.serial_in(each.record) == serial
     }
+
+  claim @changed.has(cable) and identical(@archive.kept, old @archive.kept)
+  claim @credits == old @credits
+    or @credits == old @credits + [Credit { serial, name: fault.name() }]
+
+  id = @counts.id_of(fault)
+  if not @counted.has((cable, id)) {
+    prove not @credits.has(Credit { serial, name: fault.name() })
+    @counted.add((cable, id))
+    @counts.increment(fault)
+    @credits = proof_only(@credits + [Credit { serial, name: fault.name() }])
+    prove is_counted(cable, fault.name(), @counted, @counts)
+  }
+
+  proof stay_remembered(
+    old @credits,
+    @archive.kept,
+    old @changed,
+    old @counted,
+    old @counts,
+    @changed,
+    @counted,
+    @counts,
+  )
+}
+
+inline fn Tally.add_record(edit self, serial_hash: u64, record: [u8]) {
+  proved require faults.is_record(record, serial_hash)
+  spec serial = faults.serial_in(record)
+  claim every credit in @credits { (old @credits).has(credit) or is_in(credit, record) }
+
+  if @archive.find_or_add(serial_hash, record) is some(cable) {
+    if @archive.record_at(cable).starts_with(record) { return }
+    @mark_changed(cable)
+    spec var done: List<Name> = []
+    for fault in Faults(record) {
+      invariant done + _rest.remaining() == faults.names_in(record)
+      invariant @changed.has(cable) and identical(@archive.kept, old @archive.kept)
+      invariant every credit in @credits { (old @credits).has(credit) or is_in(credit, record) }
+
+      @add_changed_fault(cable, proof_only(serial), fault)
+      spec done = done + [fault.name()]
+    }
+  } else {
+    prove every credit in @credits { credit.serial != serial }
+    spec var done: List<Name> = []
+    for fault in Faults(record) {
+      invariant done + _rest.remaining() == faults.names_in(record)
+      invariant @counts.add_up(@credits)
+        and are_distinct(@credits)
+        and @counts.keeps_ids(old @counts)
+      invariant every credit in @credits {
+        (old @credits).has(credit) or (credit.serial == serial and done.has(credit.name))
+      }
+
+      prove not done.has(fault.name())
+      @counts.increment(fault)
+      @credits = proof_only(@credits + [Credit { serial, name: fault.name() }])
+      spec done = done + [fault.name()]
+    }
+
+    proof stay_remembered(
+      old @credits,
+      old @archive.kept,
+      @changed,
+      @counted,
+      old @counts,
+      @changed,
+      @counted,
+      @counts,
+    )
   }
 }
 
+spec fn is_in(credit: Credit, record: [u8]) -> Bool {
+  credit.serial == faults.serial_in(record) and faults.names_in(record).has(credit.name)
+}
+
 pub fn Tally.add(edit self, records: Records) {
+  // A cable only counts for faults that are in its records.
+  claim every credit in @credits {
+    (old @credits).has(credit)
+      or any entry in records.entries { is_in(credit, records.record(entry)) }
+  }
+
   for entry in records.entries { @archive.prefetch(entry.serial_hash) }
   for entry in records.entries {
-    record = records.record(entry)
-    if @archive.find_or_add(entry.serial_hash, record) is some(cable) {
-      if not @archive.record_at(cable).starts_with(record) { @add_changed_cable(cable, record) }
-    } else {
-      for fault in Faults(record) { @counts.increment(fault) }
+    invariant every credit in @credits {
+      (old @credits).has(credit)
+        or any each in records.entries { is_in(credit, records.record(each)) }
     }
+
+    @add_record(entry.serial_hash, records.record(entry))
   }
 }
 
@@ -120,8 +282,8 @@ fn Counts.recurring(take self, wording: Wording) -> Table {
 
 // Lists the faults that are in two cables or more. It passes `print` a line at a time.
 pub fn Tally.report(take self, wording: Wording, print: fn([u8])) {
-  @archive = Archive()  // This frees its memory for the rows.
-  recurring = (take @counts).recurring(wording)
+  Tally { counts, .. } = take self  // This frees the archive's memory for the rows.
+  recurring = counts.recurring(wording)
   if recurring.rows.is_empty() { return print("No recurring faults.\n") }
 
   print("Recurring faults:\n")

@@ -187,3 +187,12 @@ proof fn add_name(diagnosis: Diagnosis, done: Int, names: [Name], name: Name) {
 
   prove not names.has(name)
 }
+
+pub proof fn names_of_longer_record(record: [u8], longer: [u8]) {
+  require record.has(' '), record.is_prefix_of(longer)
+  claim names_in(record).is_prefix_of(names_in(longer))
+
+  prove longer.find_or_end(' ') == record.find_or_end(' ')
+
+  names_of_longer(record, longer, record.find_or_end(' ') + 1)
+}
