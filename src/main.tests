@@ -76,6 +76,24 @@ test "an empty recording isn't a pass" with scenarios {
   })
 }
 
+test "a failing disk never gives a verdict on part of the input" with scenarios {
+  set_time_limit(120s)
+  with_tool(() => {
+    // Only the last line is bad, and it takes several reads to get there.
+    write_file("monday", "A 80 40 10\n")
+    write_file("friday", "B 80 40 10\n".repeat(1500) + "C 40 80 10\n")
+    whole = run_command("check wiring.csv monday friday")
+    expect whole.exit_code == 1
+
+    ran = simulate(only: [:error], () => run_command("check wiring.csv monday friday"))
+
+    // Writes can fail too, so the report may stop short, and a message may be lost.
+    if ran.exit_code != 2 {
+      expect ran.exit_code == 1 and whole.stdout.starts_with(ran.stdout)
+    }
+  })
+}
+
 const example_wiring: [u8] = embed "../examples/wiring.csv"
 const example_readings: [u8] = embed "../examples/readings.txt"
 

@@ -107,3 +107,26 @@ test "a piece with a long report is cut short, and its rest is still checked onc
     expect simulate(only: [], () => run_command("")) == plain_result(plan, recording)
   })
 }
+
+fn report_until_error(count: Size) -> Text {
+  List.filled_by(count, at => "C{at}: pass\n").join("")
+    + "\n{count} tested, {count} passed, 0 failed\nINCOMPLETE: 1 error in the input\n"
+}
+
+test "a read that fails on any core ends the report there, and isn't a pass" with scenarios {
+  set_time_limit(120s)
+  plan = Plan(wiring.parse(small_wiring))
+  recording = List.filled_by(20, at => "C{at} 80 40\n").join("")
+  whole = plain_result(plan, recording)
+  with_recording(plan, recording, 3, Sizes { block: 10, largest_piece: 30 }, () => {
+    ran = simulate(only: [:error], () => run_command(""))
+
+    // Writes can fail too, so the report may stop short. The runtime then turns a 0 into 101.
+    match ran.exit_code {
+      0 => expect ran == whole
+      101 => expect whole.stdout.starts_with(ran.stdout)
+      else => expect ran.exit_code == 2
+        and any count in 0..=20 { report_until_error(count).starts_with(ran.stdout) }
+    }
+  })
+}

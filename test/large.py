@@ -162,6 +162,46 @@ def check_ways_of_reading():
         assert (result.returncode, result.stdout.decode().splitlines()) == (2, expected), command
 
 
+def check_large_files_among_others():
+    """The cores borrow the totals and the tally for a large file, and have to give them back."""
+    tester = Tester(480)
+    good = "".join(tester.record(f"C{number}", {}) for number in range(1000))
+    assert len(good) > 1 << 20
+    swap = {8: [9], 9: [8]}
+    files = {
+        "good": good,
+        "marked": "\ufeff" + good,
+        "cut": good[:-2],
+        "blank": " \n" * (1 << 20),
+        "large_x": good + tester.record("X", swap).rstrip(),
+        "x": tester.record("X", swap),
+        "y": tester.record("Y", swap),
+        "damaged": "X\n",
+    }
+    for name, text in files.items():
+        with open(name, "w", encoding="utf-8") as file:
+            file.write(text)
+
+    incomplete = "INCOMPLETE: 1 error in the input"
+    no_recurring = "No recurring faults."
+    recurring = ["Recurring faults:", f"  2 cables, crossed: {label(8)} and {label(9)}"]
+    for names, exit_code, summary in [
+        ("good marked", 0, ["2000 tested, 2000 passed, 0 failed"]),
+        ("x good", 1, ["1001 tested, 1000 passed, 1 failed", no_recurring]),
+        ("x large_x large_x x", 1, ["2004 tested, 2000 passed, 4 failed", no_recurring]),
+        ("y large_x", 1, ["1002 tested, 1000 passed, 2 failed", *recurring]),
+        ("damaged good", 2, ["1000 tested, 1000 passed, 0 failed", incomplete]),
+        ("cut good", 2, ["1999 tested, 1999 passed, 0 failed", incomplete]),
+        ("good blank good", 2, ["2000 tested, 2000 passed, 0 failed", incomplete]),
+    ]:
+        result = run("check", "wiring.csv", *names.split())
+        printed = result.stdout.decode().split("\n\n")[-1].splitlines()
+        assert (result.returncode, printed) == (exit_code, summary), (names, printed)
+
+    assert run("check", "wiring.csv", "marked").stdout == run("check", "wiring.csv", "good").stdout
+
+
 check_largest_cable()
+check_large_files_among_others()
 check_ways_of_reading()
 check_batch(int(sys.argv[1]) if len(sys.argv) > 1 else 30_000)
