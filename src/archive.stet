@@ -139,7 +139,6 @@ pub fn Archive.find_or_add(edit self, serial_hash: u64, record: [u8]) -> Place? 
     }
 
     place = Place(@slots[at] & ((1 << place_bits) - 1))
-    proof slot_has_its_serial(@blocks, @kept, @slots[at])
     if (@slots[at] >> place_bits) == tag and faults.have_same_serial(@record_at(place), record) {
       return place
     }
@@ -147,7 +146,6 @@ pub fn Archive.find_or_add(edit self, serial_hash: u64, record: [u8]) -> Place? 
     at = next_slot(at, @slots.size)
   }
 
-  prove every i in 0..@slots.size { not is_slot_of(@kept, @slots[i], serial_hash, serial) }
   place = @store(record)
   slot = (tag << place_bits) | u64(place)
   proof fill_slot(@slots, at, slot)

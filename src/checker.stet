@@ -270,9 +270,7 @@ pub simd fn Checker.check_lines(edit self, text: [u8], limit: Size, edit report:
 
   var at: Size = 0
   while at < limit {
-    invariant identical(@plan, old @plan) and format.is_line_start(text, at)
     invariant report.adds(old report, @plan, format.lines_of(text[..at]))
-    invariant every i in max(limit - 1, 0)..at - 1 { text[i] != '\n' }
 
     proof format.one_more_line(text, at)
     if @check_usual_line(text[at..], edit report) is some(size) {

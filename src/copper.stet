@@ -66,6 +66,7 @@ pub proof fn faults_never_look_good(
     )
   }
 
+  // Some wire does reach the pin, or it would be silent.
   silent_if_cut_off(plan, cable, seen, pin)
 }
 
@@ -79,7 +80,6 @@ pub proof fn only_good_cables_pass(plan: Plan, cable: Cable, seen: [Signature]) 
       cable.is_alone_at(plan, pin, pin)
     }
   } by {
-    silent_if_cut_off(plan, cable, seen, pin)
     if plan.expected[pin] != 0 { faults_never_look_good(plan, cable, seen, pin, pin) }
   }
 }

@@ -105,8 +105,6 @@ simd fn find_wrong_pins(expected: [Signature], seen: [Signature], edit pins: Lis
   pins.clear()
   var first: Size = 0
   while first + 32 <= seen.size {
-    invariant lists_wrong_pins(expected, seen, pins, first)
-
     var differing = u64(masks.bitmask_x32(k => seen[first + k] != expected[first + k]))
     spec var from = 0
     while differing != 0 {
@@ -155,13 +153,7 @@ fn Diagnosis.group_wrong_pins(edit self, plan: Plan, seen: [Signature]) {
   claim are_mixtures(plan, seen, @wrong, @groups, @mixtures)
   claim every mixture in @mixtures { mixture.telling_bits == 0 }
 
-  for at, group in @groups {
-    invariant every reading, number in @group_numbers {
-      number == 0 or (number > at and number == (old @group_numbers)[reading])
-    }
-
-    @group_numbers[group.reading] = 0
-  }
+  for group in @groups { @group_numbers[group.reading] = 0 }
 
   @groups.clear()
   @mixtures.clear()
@@ -169,7 +161,6 @@ fn Diagnosis.group_wrong_pins(edit self, plan: Plan, seen: [Signature]) {
     invariant number_only_groups(@group_numbers, @groups)
     invariant are_grouped(seen, @wrong[..done], @groups, @group_numbers)
     invariant are_mixtures(plan, seen, @wrong[..done], @groups, @mixtures)
-    invariant every mixture in @mixtures { mixture.telling_bits == 0 }
 
     reading = seen[pin - 1]
     proof one_more_pin(plan, seen, @wrong, done)
@@ -236,11 +227,6 @@ fn Diagnosis.explain_mixture(edit self, plan: Plan, seen: [Signature], mixture: 
   start = @listed_pins.size
   var covered = Coverage {}
   for done, wire in @missing {
-    invariant (old @listed_pins).is_prefix_of(@listed_pins)
-    invariant every i in 0..done {
-      not is_suspect(mixture, @missing[i]) or @listed_pins[start..].has(@missing[i].home)
-    }
-
     invariant every home in @listed_pins[start..] {
       any i in 0..done { @missing[i].home == home }
     }
@@ -251,9 +237,7 @@ fn Diagnosis.explain_mixture(edit self, plan: Plan, seen: [Signature], mixture: 
     is_free = ((wire.signature & mixture.telling_bits) != 0) | (not wire.is_essential)
     if contains(mixture.reading, wire.signature) & is_free {
       proof cover_one_more(plan, @listed_pins[start..], mixture.reading, covered, wire.home)
-      spec earlier = @listed_pins[start..]
       @listed_pins.push(wire.home)
-      prove @listed_pins[start..] == earlier + [wire.home]
       covered.add(wire.signature)
     }
   }
@@ -275,7 +259,6 @@ fn Diagnosis.explain_mixture(edit self, plan: Plan, seen: [Signature], mixture: 
     // The short takes in unused pins too.
     @listed_pins.truncate(start)
     for done, pin in @wrong {
-      invariant (old @listed_pins).is_prefix_of(@listed_pins)
       invariant @listed_pins[start..]
         == @wrong[..done].filter(each => shows(seen, each, mixture.reading))
 
@@ -297,10 +280,6 @@ fn Diagnosis.find_missing_wires(edit self, plan: Plan, seen: ProofOnly<[Signatur
   for done, home in @wrong {
     invariant every wire in @missing {
       not wire.is_essential and is_wire(plan, wire) and @wrong[..done].has(wire.home)
-    }
-
-    invariant every i in 0..@missing.size {
-      every j in 0..i { @missing[j].home != @missing[i].home }
     }
 
     invariant every i in 0..done {
@@ -325,16 +304,7 @@ fn find_all_essential_wires(edit mixtures: [Mixture], edit missing: [MissingWire
     not wire.is_essential or any mixture in mixtures { is_told(mixture, wire.signature) }
   }
 
-  for at in 0..mixtures.size {
-    invariant are_alike(mixtures, old mixtures), are_same_wires(missing, old missing)
-    invariant every i in at..mixtures.size { mixtures[i].telling_bits == 0 }
-    invariant every i in 0..at { are_telling(mixtures[i], missing) }
-    invariant every wire in missing {
-      not wire.is_essential or any i in 0..at { is_told(mixtures[i], wire.signature) }
-    }
-
-    find_essential_wires(edit mixtures[at], edit missing)
-  }
+  for edit mixture in mixtures { find_essential_wires(edit mixture, edit missing) }
 }
 
 fn Diagnosis.explain_mixtures(edit self, plan: Plan, seen: [Signature]) {
@@ -349,26 +319,9 @@ fn Diagnosis.explain_mixtures(edit self, plan: Plan, seen: [Signature]) {
   @find_missing_wires(plan, proof_only(seen))
   find_all_essential_wires(edit @mixtures, edit @missing)
   spec told = @mixtures
-  prove are_missing(plan, seen, @missing)
-  prove every mixture in told { is_mixture(plan, seen, @wrong, mixture) }
   for at in 0..@mixtures.size {
-    invariant @mixtures.size == told.size
-      and every i in at..told.size { identical(@mixtures[i], told[i]) }
-    invariant are_alike(@mixtures, told)
-    invariant every i in 0..at {
-      explains(plan, seen, @listed_pins, @mixtures[i].reading, @mixtures[i].cause)
-    }
-
     proof finds_all_suspects(plan, seen, @wrong, told, @missing, at)
-    spec listed = @listed_pins
-    cause = @explain_mixture(plan, seen, @mixtures[at])
-    prove every i in 0..at {
-      explains(plan, seen, @listed_pins, @mixtures[i].reading, @mixtures[i].cause)
-    } by {
-      still_explains(plan, seen, listed, @listed_pins, @mixtures[i].reading, @mixtures[i].cause)
-    }
-
-    @mixtures[at].cause = cause
+    @mixtures[at].cause = @explain_mixture(plan, seen, @mixtures[at])
   }
 }
 
@@ -391,7 +344,6 @@ fn Diagnosis.explain_silence(
 
   start = @listed_pins.size
   for done, group in @groups {
-    invariant (old @listed_pins).is_prefix_of(@listed_pins)
     invariant @listed_pins.size > start
       or every i in 0..done { not contains(@groups[i].reading, expected) }
 
@@ -424,7 +376,6 @@ fn Diagnosis.explain_other_wire(
     start = @listed_pins.size
     @listed_pins.extend([min(home, pin), max(home, pin)])
     proof copper.touches_unused_pin(plan, seen, home - 1, pin - 1)
-    prove @listed_pins[start..] == [min(home, pin), max(home, pin)]
     return :shorted(@listed_since(start))
   }
 
@@ -466,7 +417,6 @@ pub fn Diagnosis.diagnose(edit self, plan: Plan, seen: [Signature]) {
   claim every finding in @findings { is_justified(plan, seen, @listed_pins, finding) }
 
   find_wrong_pins(plan.expected, seen, edit @wrong)
-  proof wrong_pins_differ(plan, seen, @wrong)
   @listed_pins.clear()
   @group_wrong_pins(plan, seen)
   if not @mixtures.is_empty() { @explain_mixtures(plan, seen) }
@@ -476,14 +426,9 @@ pub fn Diagnosis.diagnose(edit self, plan: Plan, seen: [Signature]) {
   for at in 0..@wrong.size {
     invariant @findings.size == at and every i in 0..at { @findings[i].pin == @wrong[i] }
     invariant are_explained(plan, seen, @listed_pins, @groups, @mixtures)
-    invariant every finding in @findings { is_justified(plan, seen, @listed_pins, finding) }
 
-    spec listed = @listed_pins
     pin = @wrong[at]
     cause = if is_dead { Cause.uncertain(:dead_cable) } else { @explain(plan, seen, pin) }
-    proof listing_more_changes_nothing(
-      plan, seen, listed, @listed_pins, @groups, @mixtures, @findings,
-    )
     @findings.push(Finding { pin, cause })
   }
 }

@@ -128,7 +128,6 @@ fn write_short(edit out: List<u8>, pins: [Pin]) {
   spec head = out
   for done, joined in pins {
     invariant head.is_prefix_of(out) and out.size == head.size + 2 * done
-    invariant every i in 0..done { word_at(out, head.size + 2 * i) == pins[i] }
 
     out.put_le16(u16(joined))
   }
@@ -143,7 +142,6 @@ fn write_faults(edit out: List<u8>, diagnosis: Diagnosis) {
   spec start = out.size
   if diagnosis.is_dead() {
     write_start(edit out, :uncertain, 0)
-    proof add_item(old out, out, start)
     return
   }
 
@@ -177,7 +175,6 @@ fn write_faults(edit out: List<u8>, diagnosis: Diagnosis) {
           prove item_at(out, before.size) == [name_at(kind, pin)]
         }
 
-        proof add_name(diagnosis, done, names_from(before, start), name_at(kind, pin))
         (run_kind, run_end) = (kind, pin + 1)
       }
       :wire_elsewhere(other) | :wrong_wire(other) => {
@@ -185,13 +182,6 @@ fn write_faults(edit out: List<u8>, diagnosis: Diagnosis) {
         write_start(edit out, :crossed, min(pin, other))
         out.put_le16(u16(max(pin, other)))
         proof add_item(before, out, start)
-        prove item_at(out, before.size) == [:crossed(min(pin, other), max(pin, other))]
-        proof add_name(
-          diagnosis,
-          done,
-          names_from(before, start),
-          :crossed(min(pin, other), max(pin, other)),
-        )
       }
       :shorted(list) => {
         // A wire that's shorted to just one unused pin reads right, and has no finding.
@@ -239,10 +229,6 @@ pub fn Records.add(edit self, serial: [u8], diagnosis: Diagnosis) {
   @bytes.push(0)
   proof names_of_longer(unfinished, @bytes, start + serial.size + 1)
   proof names_of_slice(@bytes, start, serial.size + 1)
-  prove serial_in(@bytes[start..]) == serial and @bytes[start..][serial.size] == ' '
-  prove every entry in @entries {
-    @bytes[entry.start..entry.end] == (old @bytes)[entry.start..entry.end]
-  }
 
   @entries.push(Entry { serial_hash: xxh.xxh64(serial), start, end: @bytes.size })
 }

@@ -82,15 +82,6 @@ pub spec fn content_of(line: [u8]) -> [u8] {
 pub proof fn shows_one_thing(text: [u8], pattern_count: Int, a: [u16], b: [u16]) {
   require a.size == b.size, shows(text, pattern_count, a)
   claim shows(text, pattern_count, b) == (a == b)
-
-  if shows(text, pattern_count, b) {
-    prove every pin in 0..a.size { a[pin] == b[pin] } by { same_bits(a[pin], b[pin]) }
-  }
-}
-
-proof fn same_bits(a: u16, b: u16) {
-  require every k in 0..16 { has_bit(a, k) == has_bit(b, k) }
-  claim a == b by bits
 }
 
 // The first place from `at` on that has a blank, or else the end.
@@ -167,11 +158,7 @@ pub proof fn lines_split(text: [u8], at: Int) {
 
   if 0 < at < text.size {
     size = first_line_size(text)
-    prove first_line_size(text[..at]) == size
     lines_split(text[size..], at - size)
-    prove text[size..][..at - size] == text[..at][size..]
-      and text[size..][at - size..] == text[at..]
-    prove text[..at][..size] == text[..size]
   }
 }
 
@@ -182,10 +169,6 @@ pub proof fn one_more_line(text: [u8], at: Int) {
   claim if size > 0 {
     lines_of(text[..at + size]) == lines_of(text[..at]) + [text[at..][..size]]
   }
-
-  lines_split(text[..at + size], at)
-  prove text[..at + size][..at] == text[..at] and text[..at + size][at..] == text[at..][..size]
-  prove first_line_size(text[at..][..size]) == size
 }
 
 proof fn only_blanks_and_digits(text: [u8], count: Int, size: Int, n: Int) {
@@ -209,32 +192,12 @@ pub proof fn usual_line(text: [u8], serial_size: Int, size: Int, count: Int, wor
   claim first_line_size(text) == size
 
   readings = content_of(text[serial_size..size])
-  content = content_of(text[..size])
   only_blanks_and_digits(readings, count, word_size, count)
-  prove are_digits(
-    readings,
-    word_start(readings, word_size, 0),
-    word_start(readings, word_size, 0) + word_size,
-  )
-  prove readings.size > 0 and is_blank(readings[0])
-  prove content == text[..serial_size + readings.size]
-  prove every at in 0..serial_size { '!' <= text[at] <= '~' }
-  prove every at in serial_size..content.size {
-    is_blank(readings[at - serial_size]) or is_digit(readings[at - serial_size])
-  }
-
-  prove every at in 0..size - 1 { text[at] != '\n' }
-  prove after_blanks(content, 0) == 0
-  prove after_word(content, 0) == serial_size
-  prove not text[..size].trim().is_empty()
 }
 
 pub proof fn lines_join(a: [u8], b: [u8]) {
   require is_line_start(a, a.size) or b.is_empty()
   claim lines_of(a + b) == lines_of(a) + lines_of(b)
-
-  lines_split(a + b, a.size)
-  prove (a + b)[..a.size] == a and (a + b)[a.size..] == b
 }
 
 pub proof fn last_line(text: [u8]) {

@@ -54,7 +54,6 @@ fn check_recordings(plan: Plan, files: [cli.File]) -> u8 {
   }
 
   outcome = batch.outcome()
-  prove batch.deserves(outcome.exit_code) and (outcome.exit_code == 2 or batch.has_cable())
   batch.print_summary(wording)
   outcome.exit_code
 }

@@ -157,8 +157,6 @@ simd fn Wording.write_in_order(
   claim (old out).is_prefix_of(out)
 
   for finding in findings {
-    invariant (old out).is_prefix_of(out)
-
     pin = finding.pin
     out.extend("  ")
     @write_label(edit out, pin)

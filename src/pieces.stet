@@ -170,9 +170,7 @@ pub proof fn pieces_have_each_line_once(file: [u8], first_line: Int, start: Int,
     == format.lines_of(file[first_line..])
 
   (middle, last) = (line_cut(file, first_line, start), line_cut(file, first_line, end))
-  prove middle <= last
   format.lines_join(file[first_line..middle], file[middle..last])
-  prove file[first_line..middle] + file[middle..last] == file[first_line..last]
 }
 
 // Whether the piece's report is on just its own lines of the file, checked against the plan.
@@ -203,14 +201,14 @@ fn Worker.check(edit self, edit piece: Piece) {
   spec var skipped: List<u8> = []
   spec var checked: List<u8> = []
   while at <= piece.end {
-    invariant piece.start == old piece.start and piece.end == old piece.end
-    invariant identical(@checker.plan, old @checker.plan)
     invariant at == piece.start + skipped.size + checked.size and at <= @file_size
     invariant is_mid_line == (not is_first and skipped.last() != '\n')
     invariant stay_within(is_first, piece.end - piece.start, skipped, checked)
       and format.is_line_start(checked, checked.size)
     invariant piece.report.lines() == format.lines_of(checked)
       and are_against(piece.report.checked, @checker.plan)
+
+    // The end of the line before the piece is skipped, and all the rest so far has been checked.
     invariant every contents: List<u8> {
       if io.holds(@file.name, contents) and contents.size >= @file_size {
         skipped + checked == contents[piece.start..at]
@@ -218,9 +216,7 @@ fn Worker.check(edit self, edit piece: Piece) {
     }
 
     if memory_of(piece.report) > 2 * @sizes.report and at - 1 > piece.start {
-      prove not checked.is_empty()
       piece.end = at - 1
-      prove is_complete(is_first, piece.end - piece.start, skipped, checked, at == @file_size)
       break
     }
 
@@ -243,7 +239,6 @@ fn Worker.check(edit self, edit piece: Piece) {
     prove stay_within(is_first, piece.end - piece.start, skipped, checked)
     if block_end == @file_size and at + used <= piece.end {
       if used < block.size {
-        prove not block[used..].has('\n')
         proof format.last_line(block[used..])
         proof format.lines_join(checked, block[used..])
         @checker.check_line(block[used..], edit piece.report)
@@ -259,8 +254,6 @@ fn Worker.check(edit self, edit piece: Piece) {
   }
 
   spec used_to = piece.start + skipped.size + checked.size
-  prove used_to <= @file_size
-    and is_complete(is_first, piece.end - piece.start, skipped, checked, used_to == @file_size)
   prove piece.report.lines() == format.lines_of(checked)
     and are_against(piece.report.checked, @checker.plan)
   prove every contents: List<u8> {

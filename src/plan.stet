@@ -131,7 +131,6 @@ fn Plan.pattern(self, step: Size) -> Text {
 
   var pattern = List.filled(@sent.size / 8, u8(0))
   for at, signature in @sent {
-    invariant pattern.size == @sent.size / 8
     invariant every pin in 0..@sent.size {
       has_bit(pattern[pin / 8], 7 - pin % 8) == (pin < at and has_bit(@sent[pin], step))
     }
@@ -146,7 +145,6 @@ fn Plan.pattern(self, step: Size) -> Text {
   } by {
     prove 16 * format.value_of(word[2 * (at / 8)]) + format.value_of(word[2 * (at / 8) + 1])
       == pattern[at / 8]
-    cases at % 8
   }
 
   word

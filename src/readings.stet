@@ -68,8 +68,6 @@ pub fn split_serial(line: [u8]) -> ([u8], [u8]) {
   start = line.skip(0, blanks)
   end = start + line[start..].find_in_or_end(blanks)
   prove start == format.after_blanks(line, 0)
-  prove end == format.after_word(line, start)
-  prove (line.skip(start, printable_ascii) >= end) == format.is_plain(line[start..end])
   if line.skip(start, printable_ascii) < end and not is_safe_text(line[start..end]) {
     fail LineError.bad_serial
   }
@@ -109,10 +107,6 @@ fn find_words(text: [u8], word_size: Size, edit starts: [Size]) -> Bool {
   for n, edit start in starts {
     invariant at <= text.size
       and format.after_blanks(text, at) == format.word_start(text, word_size, n)
-    invariant every k in 0..n {
-      starts[k] == format.word_start(text, word_size, k)
-        and format.is_word_end(text, format.word_start(text, word_size, k) + word_size)
-    }
 
     while at < text.size and is_blank(text[at]) {
       invariant at <= text.size
@@ -145,10 +139,6 @@ fn transpose_short_words(
 
   var padded = [u8('0'); max_patterns * tile_digits]
   for at, edit start in starts {
-    invariant every n in 0..starts.size {
-      starts[n] == if n < at { n * tile_digits } else { (old starts)[n] }
-    }
-
     invariant every n in 0..at { (old starts)[n] + word_size <= text.size }
     invariant every i in 0..padded.size {
       padded[i]
@@ -166,17 +156,6 @@ fn transpose_short_words(
   prove every n in 0..starts.size {
     every i in (old starts)[n]..(old starts)[n] + word_size {
       text[i] == padded[starts[n] + i - (old starts)[n]]
-    }
-  }
-
-  prove every n in 0..starts.size {
-    format.are_digits(padded, starts[n], starts[n] + tile_digits)
-      == format.are_digits(text, (old starts)[n], (old starts)[n] + word_size)
-  }
-
-  prove every n in 0..starts.size {
-    every pin in 0..4 * word_size {
-      format.is_on(padded, starts[n], pin) == format.is_on(text, (old starts)[n], pin)
     }
   }
 

@@ -190,9 +190,6 @@ inline fn Tally.add_record(edit self, serial_hash: u64, record: [u8]) {
     spec var done: List<Name> = []
     for fault in Faults(record) {
       invariant done + _rest.remaining() == faults.names_in(record)
-      invariant @counts.add_up(@credits)
-        and are_distinct(@credits)
-        and @counts.keeps_ids(old @counts)
       invariant every credit in @credits {
         (old @credits).has(credit) or (credit.serial == serial and done.has(credit.name))
       }
@@ -202,17 +199,6 @@ inline fn Tally.add_record(edit self, serial_hash: u64, record: [u8]) {
       @credits = proof_only(@credits + [Credit { serial, name: fault.name() }])
       spec done = done + [fault.name()]
     }
-
-    proof stay_remembered(
-      old @credits,
-      old @archive.kept,
-      @changed,
-      @counted,
-      old @counts,
-      @changed,
-      @counted,
-      @counts,
-    )
   }
 }
 
@@ -228,14 +214,7 @@ pub fn Tally.add(edit self, records: Records) {
   }
 
   for entry in records.entries { @archive.prefetch(entry.serial_hash) }
-  for entry in records.entries {
-    invariant every credit in @credits {
-      (old @credits).has(credit)
-        or any each in records.entries { is_in(credit, records.record(each)) }
-    }
-
-    @add_record(entry.serial_hash, records.record(entry))
-  }
+  for entry in records.entries { @add_record(entry.serial_hash, records.record(entry)) }
 }
 
 // Its pins are the `pin_count` from `start` in a list that all rows share.

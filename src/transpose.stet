@@ -146,10 +146,6 @@ inline fn interleave(low: Squares, high: Squares, edit out: [Signature]) {
   }
 
   for lane in 0..tile_digits {
-    invariant every pin in 0..4 * lane {
-      out[pin] == u16(low[3 - pin % 4][pin / 4]) | (u16(high[3 - pin % 4][pin / 4]) << 8)
-    }
-
     out[4 * lane] = u16(low[3][lane]) | (u16(high[3][lane]) << 8)
     out[4 * lane + 1] = u16(low[2][lane]) | (u16(high[2][lane]) << 8)
     out[4 * lane + 2] = u16(low[1][lane]) | (u16(high[1][lane]) << 8)
@@ -184,24 +180,11 @@ inline fn transpose_tile(
       == ((old all_values)[lane] < 16 and have_digit(text, starts, offset + lane))
   }
 
-  prove every at in offset..offset + tile_digits {
-    all_values[at - offset] > 15 or have_digit(text, starts, at)
-  }
-
   interleave(low, high, edit out)
   prove every pin in 0..out.size {
     all_values[pin / 4] > 15 or every step in 0..16 {
       has_bit(out[pin], step) == digit_bit(text, starts, step, offset + pin / 4, 3 - pin % 4)
     }
-  } by {
-    bits_of_two_bytes(low[3 - pin % 4][pin / 4], high[3 - pin % 4][pin / 4])
-  }
-}
-
-proof fn bits_of_two_bytes(low: u8, high: u8) {
-  claim every k in 0..16 {
-    has_bit(u16(low) | (u16(high) << 8), k)
-      == if k < 8 { has_bit(low, k) } else { has_bit(high, k - 8) }
   }
 }
 
@@ -253,7 +236,6 @@ proof fn digits_by_word(text: [u8], starts: [Size], count: Int) {
 
   if every at in 0..count { have_digit(text, starts, at) } {
     prove every start in starts { format.are_digits(text, start, start + count) } by {
-      prove have_digit(text, starts, count - 1)
       prove every at in start..start + count { format.is_digit(text[at]) } by {
         prove have_digit(text, starts, at - start)
       }

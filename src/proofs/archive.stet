@@ -64,16 +64,3 @@ proof fn fill_slot(slots: [u64], at: Int, slot: u64) {
   claim slots.with_item_at(at, slot).has(slot)
   claim every each in slots { each == 0 or slots.with_item_at(at, slot).has(each) }
 }
-
-proof fn slot_has_its_serial(blocks: [List<u8>], kept: [Kept], slot: u64) {
-  require every each in kept {
-    is_stored(blocks, each.place, each.record) and each.record.has(' ')
-  }
-
-  claim every each in kept {
-    if stands_for(slot, each) {
-      stored = blocks[each.place / block_size - 1][each.place % block_size..]
-      stored.has(' ') and faults.serial_in(stored) == faults.serial_in(each.record)
-    }
-  }
-}

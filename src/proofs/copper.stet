@@ -4,23 +4,11 @@ part of copper
 pub proof fn shows_all_bits(plan: Plan, cable: Cable, seen: [Signature], wire: Int, pin: Int) {
   require cable.reads(plan, seen), cable.reaches(plan, wire, pin)
   claim (seen[pin] & plan.expected[wire]) == plan.expected[wire]
-
-  is_within(plan.expected[wire], seen[pin])
 }
 
 pub proof fn silent_if_cut_off(plan: Plan, cable: Cable, seen: [Signature], pin: Int) {
   require cable.reads(plan, seen), 0 <= pin < seen.size
   claim (seen[pin] == 0) == cable.is_cut_off(plan, pin)
-
-  if cable.is_cut_off(plan, pin) { is_within(seen[pin], 0) }
-  prove every wire in 0..seen.size { seen[pin] != 0 or not cable.reaches(plan, wire, pin) } by {
-    shows_all_bits(plan, cable, seen, wire, pin)
-  }
-}
-
-pub proof fn is_within(a: Signature, b: Signature) {
-  require every step in 0..16 { not has_bit(a, step) or has_bit(b, step) }
-  claim (b & a) == a by bits
 }
 
 pub proof fn joined_pins_read_alike(
@@ -33,13 +21,6 @@ pub proof fn joined_pins_read_alike(
 ) {
   require cable.reads(plan, seen), cable.reaches(plan, wire, a), cable.reaches(plan, wire, b)
   claim seen[a] == seen[b]
-
-  prove every other in 0..seen.size {
-    cable.reaches(plan, other, a) == cable.reaches(plan, other, b)
-  }
-
-  is_within(seen[a], seen[b])
-  is_within(seen[b], seen[a])
 }
 
 // A wire must reach a pin that shows a bit which no other wire there could have given it.
@@ -63,8 +44,6 @@ pub proof fn only_source_reaches(
   claim cable.reaches(plan, wire, pin)
 
   step = own.trailing_zeros()
-  prove step < 16 and has_bit(own, step) by bits
-  prove has_bit(seen[pin], step)
   prove every other in 0..seen.size {
     (plan.expected[other] & own) != 0 or not has_bit(plan.expected[other], step)
   }
@@ -95,9 +74,6 @@ pub proof fn is_broken(plan: Plan, seen: [Signature], pin: Int) {
     }
   } by {
     silent_if_cut_off(plan, cable, seen, pin)
-    prove every other in 0..seen.size { not cable.reaches(plan, pin, other) } by {
-      shows_all_bits(plan, cable, seen, pin, other)
-    }
   }
 }
 

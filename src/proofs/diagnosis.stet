@@ -22,15 +22,6 @@ spec fn are_wrong(plan: Plan, seen: [Signature], wrong: [Pin]) -> Bool {
     and are_distinct(wrong)
 }
 
-proof fn wrong_pins_differ(plan: Plan, seen: [Signature], wrong: [Pin]) {
-  require seen.size == plan.expected.size, lists_wrong_pins(plan.expected, seen, wrong, seen.size)
-  claim are_wrong(plan, seen, wrong)
-
-  prove every i in 0..wrong.size {
-    every j in 0..i { wrong[j] < wrong[i] }
-  }
-}
-
 spec fn count_showing(seen: [Signature], pins: [Pin], reading: Signature) -> Int {
   pins.count(pin => shows(seen, pin, reading))
 }
@@ -204,7 +195,6 @@ proof fn mixed_wire_is_missing(
     wire.home == home + 1 and contains(seen[pin], wire.signature)
   }
 
-  copper.shows_all_bits(plan, cable, seen, home, pin)
   if seen.find(plan.expected[home]) is some(other) {
     copper.faults_never_look_good(plan, cable, seen, home, other)
     copper.joined_pins_read_alike(plan, cable, seen, home, other, pin)
@@ -234,6 +224,7 @@ proof fn told_wire_reaches(
     mixed_wire_is_missing(plan, cable, seen, missing, other, pin)
   }
 
+  // No other wire there has its telling bits, and the pin shows them.
   copper.only_source_reaches(plan, cable, seen, home, pin, mixture.telling_bits)
 }
 
@@ -344,10 +335,7 @@ proof fn suspects_are_all(
   }
 
   used = wrong.filter(pin => shows(seen, pin, reading) and is_used(plan, pin))
-  showing = wrong.filter(pin => shows(seen, pin, reading))
-  prove every wire in wires { wrong.has(wire) }
   fills(wires, used)
-  if showing.size <= wires.size { fills(wires, showing) }
   prove every at in 0..seen.size { seen[at] != reading or wrong.has(at + 1) }
 }
 
@@ -388,9 +376,7 @@ proof fn is_short(
   prove every cable: copper.Cable {
     if cable.reads(plan, seen) { cable.joins(plan, pins) }
   } by {
-    prove only_suspects_reach(plan, cable, seen, mixture, missing) by {
-      unfold has_all_suspects(plan, seen, mixture, missing)
-    }
+    prove only_suspects_reach(plan, cable, seen, mixture, missing)
 
     prove every pin in pins {
       every home in 0..seen.size { cable.reaches(plan, home, pin - 1) == wires.has(home + 1) }
@@ -437,52 +423,6 @@ spec fn are_explained(
   }
 }
 
-proof fn still_explains(
-  plan: Plan,
-  seen: [Signature],
-  listed: [Pin],
-  longer: [Pin],
-  reading: Signature,
-  cause: Cause,
-) {
-  require listed.is_prefix_of(longer), explains(plan, seen, listed, reading, cause)
-  claim explains(plan, seen, longer, reading, cause)
-
-  if cause is :shorted(pins) {
-    prove longer[pins.start..pins.end] == listed[pins.start..pins.end]
-  }
-}
-
-proof fn listing_more_changes_nothing(
-  plan: Plan,
-  seen: [Signature],
-  listed: [Pin],
-  longer: [Pin],
-  groups: [Group],
-  mixtures: [Mixture],
-  findings: [Finding],
-) {
-  require listed.is_prefix_of(longer), are_explained(plan, seen, listed, groups, mixtures)
-  require every finding in findings { is_justified(plan, seen, listed, finding) }
-  claim are_explained(plan, seen, longer, groups, mixtures) by {
-    prove every group in groups {
-      if group.mixture is some(at) {
-        explains(plan, seen, longer, group.reading, mixtures[at].cause)
-      }
-    } by {
-      if group.mixture is some(at) {
-        still_explains(plan, seen, listed, longer, group.reading, mixtures[at].cause)
-      }
-    }
-  }
-
-  claim every finding in findings { is_justified(plan, seen, longer, finding) } by {
-    if finding.cause is :shorted(pins) {
-      prove longer[pins.start..pins.end] == listed[pins.start..pins.end]
-    }
-  }
-}
-
 // A wire that doesn't show at home, and shows on one wrong pin, is on that pin alone.
 proof fn is_only_pin(plan: Plan, seen: [Signature], wrong: [Pin], home: Pin, pin: Pin) {
   require are_wrong(plan, seen, wrong), is_used(plan, home)
@@ -496,6 +436,5 @@ proof fn is_only_pin(plan: Plan, seen: [Signature], wrong: [Pin], home: Pin, pin
   claim copper.must_be_on(plan, seen, home - 1, pin - 1)
 
   prove every at in 0..seen.size { seen[at] != signature or wrong.has(at + 1) }
-  fills([pin], wrong.filter(each => shows(seen, each, signature)))
   copper.is_only_on(plan, seen, home - 1, pin - 1)
 }

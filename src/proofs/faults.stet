@@ -73,11 +73,7 @@ pub proof fn names_of_longer(bytes: [u8], longer: [u8], at: Int) {
       and are_items(longer, at) == are_items(longer, bytes.size)
   }
 
-  if item_end(bytes, at) is some(end) {
-    prove item_end(longer, at) == end and longer[at + 3..end] == bytes[at + 3..end]
-    prove item_at(longer, at) == item_at(bytes, at)
-    names_of_longer(bytes, longer, end)
-  }
+  if item_end(bytes, at) is some(end) { names_of_longer(bytes, longer, end) }
 }
 
 proof fn names_of_slice(bytes: [u8], start: Int, at: Int) {
@@ -85,14 +81,7 @@ proof fn names_of_slice(bytes: [u8], start: Int, at: Int) {
   decreases bytes.size - at
   claim names_from(bytes[start..], at) == names_from(bytes, start + at)
 
-  if item_end(bytes, start + at) is some(end) {
-    prove item_end(bytes[start..], at) == end - start
-    prove bytes[start..][at + 3..end - start] == bytes[start + at + 3..end]
-    prove item_at(bytes[start..], at) == item_at(bytes, start + at)
-    names_of_slice(bytes, start, end - start)
-  } else {
-    prove item_end(bytes[start..], at) is none
-  }
+  if item_end(bytes, start + at) is some(end) { names_of_slice(bytes, start, end - start) }
 }
 
 proof fn add_item(before: [u8], after: [u8], start: Int) {
@@ -101,9 +90,6 @@ proof fn add_item(before: [u8], after: [u8], start: Int) {
     item_end(after, before.size) == after.size
   claim are_items(after, start)
   claim names_from(after, start) == names_from(before, start) + item_at(after, before.size)
-
-  names_of_longer(before, after, start)
-  prove names_from(after, after.size).is_empty() and are_items(after, after.size)
 }
 
 spec fn ends_with_run(before: [u8], bytes: [u8], kind: Kind, end: Int) -> Bool {
@@ -130,12 +116,7 @@ proof fn lengthen_run(
   claim are_items(after, start)
     and names_from(after, start) == names_from(before, start) + [name_at(kind, pin)]
 
-  add_item(before_run, before, start)
   add_item(before_run, after, start)
-  first = word_at(before, before_run.size + 1)
-  prove item_at(before, before_run.size) == run_of(kind, first, pin)
-  prove item_at(after, before_run.size) == run_of(kind, first, pin + 1)
-  prove run_of(kind, first, pin + 1) == run_of(kind, first, pin) + [name_at(kind, pin)]
 }
 
 spec fn spells(bytes: [u8], pins: [Pin]) -> Bool {
@@ -177,22 +158,11 @@ proof fn add_name(diagnosis: Diagnosis, done: Int, names: [Name], name: Name) {
   require diagnosis.is_orderly(), 0 <= done < diagnosis.findings.size
   require come_from(diagnosis, done, names), stands_for(diagnosis, diagnosis.findings[done], name)
   claim come_from(diagnosis, done + 1, names + [name])
-
-  prove every i in 0..done { not stands_for(diagnosis, diagnosis.findings[i], name) } by {
-    if diagnosis.findings[i].cause is :shorted(a)
-        and diagnosis.findings[done].cause is :shorted(b) {
-      prove diagnosis.listed(a) == diagnosis.listed(b)
-    }
-  }
-
-  prove not names.has(name)
 }
 
 pub proof fn names_of_longer_record(record: [u8], longer: [u8]) {
   require record.has(' '), record.is_prefix_of(longer)
   claim names_in(record).is_prefix_of(names_in(longer))
-
-  prove longer.find_or_end(' ') == record.find_or_end(' ')
 
   names_of_longer(record, longer, record.find_or_end(' ') + 1)
 }

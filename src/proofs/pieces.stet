@@ -17,17 +17,6 @@ proof fn piece_is_done(
   require is_complete(start == first_line, end - start, skipped, checked, at == file.size)
 
   claim lines_between(file, first_line, start, end) == format.lines_of(checked)
-
-  from = start + skipped.size
-  prove every i in start..from { file[i] == skipped[i - start] }
-  prove every i in from..at { file[i] == checked[i - from] }
-  prove checked == file[from..at]
-  if start > first_line and skipped.last() != '\n' {
-    prove line_cut(file, first_line, start) == line_cut(file, first_line, end)
-  } else {
-    prove line_cut(file, first_line, start) == from
-    prove line_cut(file, first_line, end) == at
-  }
 }
 
 spec fn has_no_lf(text: [u8], start: Int, end: Int) -> Bool {

@@ -94,13 +94,6 @@ proof fn stay_remembered(
 
   claim every credit in credits {
     is_remembered(credit, kept, new_changed, new_counted, new_counts)
-  } by {
-    prove every each in kept {
-      not is_counted(each.place, credit.name, counted, counts)
-        or is_counted(each.place, credit.name, new_counted, new_counts)
-    } by {
-      stays_counted(each.place, credit.name, counted, counts, new_counted, new_counts)
-    }
   }
 }
 
@@ -109,7 +102,4 @@ proof fn two_credits(credits: [Credit], name: Name) {
   claim any a in credits {
     any b in credits { a.name == name and b.name == name and a.serial != b.serial }
   }
-
-  matching = credits.filter(credit => credit.name == name)
-  prove matching[0] != matching[1] and credits.has(matching[0]) and credits.has(matching[1])
 }
