@@ -31,7 +31,7 @@ pub type Batch {
   claim @passed == count_of(@checked, :passed) and @failed == count_of(@checked, :failed)
   claim @input_errors >= count_of(@checked, :damaged)
   claim not @recording.has_readings or @input_errors > 0 or @has_cable()
-  claim @passed + @failed > 0 or not @has_cable()
+  claim if @has_cable() { @recording.has_readings and @passed + @failed > 0 }
   // No error or line is ever forgotten.
   claim every method {
     @input_errors >= old @input_errors and (old @checked).is_prefix_of(@checked)
@@ -97,15 +97,15 @@ pub fn Batch.print_report(edit self, report: Report) {
   @passed += report.passed_count
   @failed += report.failed.entries.size
   @recording.line_count += report.line_count
-  @recording.has_readings |= report.passed_count + report.failed.entries.size + report.damaged.size
-    > 0
+  reported_count = report.passed_count + report.failed.entries.size + report.damaged.size
+  @recording.has_readings |= reported_count > 0
   @recording.checked = proof_only(@recording.checked + report.checked)
   @checked = proof_only(@checked + report.checked)
 }
 
 // Call this if the recording was read to its end.
 pub fn Batch.finish_recording(edit self) {
-  claim @input_errors > 0 or @has_cable()
+  claim if @has_cable() { @input_errors == old @input_errors } else { @input_errors > 0 }
   claim identical(@checked, old @checked)
 
   if not @recording.has_readings {

@@ -6,6 +6,7 @@ import ./format { Verdict }
 import ./notes { Wording }
 import ./plan { Plan }
 import ./readings { Decoder, LineError, printable_ascii }
+import ./signatures { Signature }
 
 // A recording may start with this, which is no part of its first line.
 pub const byte_order_mark = "\u{feff}"
@@ -28,6 +29,22 @@ pub spec fn Checked.text(self) -> [u8] {
     :failed => serial + ": FAIL\n".bytes + @notes
     :blank | :damaged => []
   }
+}
+
+// A line's verdict is what `Plan.passes` says of the signatures that its readings give.
+pub proof fn verdict_follows_plan(
+  plan: Plan,
+  line: [u8],
+  serial: [u8],
+  words: [u8],
+  seen: [Signature],
+) {
+  require format.is_cable(line, serial, words)
+  require seen.size == plan.expected.size, format.shows(words, plan.pattern_count, seen)
+  claim Checked { plan, line }.verdict()
+    == if plan.passes(seen) { Verdict.passed } else { Verdict.failed }
+
+  format.shows_one_thing(words, plan.pattern_count, seen, plan.expected)
 }
 
 pub spec fn count_of(checked: [Checked], verdict: Verdict) -> Int {
@@ -121,11 +138,7 @@ inline fn Checker.judge(
   claim report.adds(old report, @plan, [line])
 
   seen = @decoder.seen()
-  proof format.shows_one_thing(format.content_of(rest), @plan.pattern_count, seen, @plan.expected)
-
-  // Passing is one thing, whether it's put in terms of the text or of the signatures.
-  prove format.verdict(line, @plan.pattern_count, @plan.expected)
-    == if @plan.passes(seen) { Verdict.passed } else { Verdict.failed }
+  proof verdict_follows_plan(@plan, line, serial, format.content_of(rest), seen)
   report.text.extend(serial)
   if @plan.passes(seen) {
     report.text.extend(": pass\n")

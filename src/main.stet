@@ -59,6 +59,9 @@ fn check_recordings(plan: Plan, files: [cli.File]) -> u8 {
 }
 
 fn run(command: Command) -> u8 {
+  claim if succeeds and command is :check(_, _) { check_recordings called }
+  claim if succeeds and command is :patterns(_) { print_patterns called }
+
   match command {
     :patterns(wiring_file) => {
       print_patterns(read_plan(wiring_file))
@@ -71,6 +74,7 @@ fn run(command: Command) -> u8 {
 fn main() -> u8 {
   claim every check_recordings(_, _) returned exit_code { result == exit_code }
   claim if read_plan failed _ { result == 2 }
+  claim cli.read<Command> failed _ or run called
 
   // There's only one plan, and it's for the wiring list that was read.
   claim Plan.new.calls.size <= 1
