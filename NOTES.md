@@ -20,6 +20,7 @@ SPEC.md doesn't describe the tester or its files, so these answers are ours.
    A cable with no signal anywhere gets a single note for all its doors.
 6. A damaged or empty recording is never taken for a pass.
 7. Testing the same cable again never makes its fault look like a recurring one.
+8. Each line of a recording is checked exactly once, and reported in order.
 
 ## Other rules
 - A signature has at most 16 bits, which tell 12,870 wires apart, so pins are numbered up to 12,870.
@@ -32,6 +33,7 @@ SPEC.md doesn't describe the tester or its files, so these answers are ours.
 - A serial number is one word of printable text. Blank lines are skipped, and there are no comments.
 - A damaged line or an unreadable file is reported on standard error, the rest is still checked, and
   the summary says INCOMPLETE.
+- If the report can't be written, the runtime says so, and an exit code of 0 becomes 101.
 - A file is read up to the size it had when it was opened. If it becomes shorter, that's an error.
 - The diagnosis errs toward "uncertain". It may say so of overlapping shorts that a full search could
   have told apart.
