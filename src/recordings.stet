@@ -122,6 +122,13 @@ fn check_file(edit batch: Batch, edit checker: Checker, take file: io.File, path
 }
 
 fn check_input(edit batch: Batch, edit checker: Checker, path: Path?) {
+  // The input is checked in just one way, and no failure to read it is dropped.
+  claim if succeeds {
+    check_stream.calls.size + pieces.check_file.calls.size == 1
+      and check_stream never failed
+      and pieces.check_file never failed
+  }
+
   input = if path is some(named) { some(io.open(named)) } else { io.open_stdin() }
   match take input {
     some(file) => check_file(edit batch, edit checker, file, path)
@@ -132,6 +139,9 @@ fn check_input(edit batch: Batch, edit checker: Checker, path: Path?) {
 // Reads standard input if there's no path. A damaged line doesn't stop the others from being
 // checked.
 pub fn check(edit batch: Batch, edit checker: Checker, name: Str, path: Path?) {
+  claim check_input.calls.size == 1
+  claim before check_input(started, _, _) { not started.has_cable() }
+
   // A recording that's unreadable or has no cables is an error.
   claim if check_input failed _ { batch.input_errors > 0 }
   claim batch.input_errors > 0 or batch.has_cable()
