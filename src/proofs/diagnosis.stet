@@ -435,6 +435,5 @@ proof fn is_only_pin(plan: Plan, seen: [Signature], wrong: [Pin], home: Pin, pin
 
   claim copper.must_be_on(plan, seen, home - 1, pin - 1)
 
-  prove every at in 0..seen.size { seen[at] != signature or wrong.has(at + 1) }
   copper.is_only_on(plan, seen, home - 1, pin - 1)
 }

@@ -115,8 +115,6 @@ proof fn lengthen_run(
   require word_at(after, before_run.size + 1) == word_at(before, before_run.size + 1)
   claim are_items(after, start)
     and names_from(after, start) == names_from(before, start) + [name_at(kind, pin)]
-
-  add_item(before_run, after, start)
 }
 
 spec fn spells(bytes: [u8], pins: [Pin]) -> Bool {
