@@ -76,6 +76,26 @@ test "an empty recording isn't a pass" with scenarios {
   })
 }
 
+test "a retest doesn't recur when recordings with byte order marks are joined" with scenarios {
+  with_tool(() => {
+    recording = "\u{feff}A 40 80 10\r\n"
+    write_file("monday", recording)
+    joined = run_command("check wiring.csv", input: recording + recording)
+    expect joined.stdout.ends_with("\n2 tested, 0 passed, 2 failed\nNo recurring faults.\n")
+    expect joined == run_command("check wiring.csv monday monday")
+  })
+}
+
+test "a serial number that can't be seen isn't a pass" with scenarios {
+  with_tool(() => {
+    expect run_command("check wiring.csv", input: "\u{200b} 80 40 10\n") == CommandResult {
+      exit_code: 2,
+      stdout: "\n0 tested, 0 passed, 0 failed\nINCOMPLETE: 1 error in the input\n",
+      stderr: "cablecheck: standard input: the serial number isn't printable text, on line 1\n",
+    }
+  })
+}
+
 test "a failing disk never gives a verdict on part of the input" with scenarios {
   set_time_limit(120s)
   with_tool(() => {
