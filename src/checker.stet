@@ -23,7 +23,7 @@ pub spec fn Checked.verdict(self) -> Verdict {
 
 // What the report says of the line.
 pub spec fn Checked.text(self) -> [u8] {
-  serial = format.serial_of(format.content_of(@line))
+  serial = format.serial_of(format.content_of(format.without_mark(@line)))
   match @verdict() {
     :passed => serial + ": pass\n".bytes
     :failed => serial + ": FAIL\n".bytes + @notes

@@ -1,3 +1,4 @@
+import unicode
 import ./fixtures { straight_cable }
 import ./samples
 
@@ -29,4 +30,22 @@ test "a cable that passed changes nothing for a line that's almost the same" {
 
 test "a last line that passed doesn't pass a longer one in the next recording" {
   expect report_after(straight_cable(2), "A 80 40", "B 80 401\n").1 == [:wrong_length(2, 3, 2)]
+}
+
+test "a character that can't be seen never makes a different serial number" {
+  set_time_limit(120s)
+  plan = straight_cable(2)
+  (before, after) = each(("", "AB"), ("A", "B"), ("AB", ""))
+  ranges = unicode.property_ranges(each("White_Space", "Default_Ignorable_Code_Point"))
+    else panic("Unicode has these properties")
+  wording = Wording(plan)
+  var checker = Checker(plan, wording), report = Report()
+  for range in ranges.chunks(2) {
+    for code in range[0]..=range[1] {
+      unseen = Char.of(u32(code)) else panic("they're all characters")
+      report.clear()
+      checker.check_line("{before}{unseen}{after} 80 40\n", edit report)
+      expect report.text == "AB: pass\n".bytes or report.damaged.size == 1
+    }
+  }
 }

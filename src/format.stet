@@ -2,6 +2,8 @@
 // code that writes patterns and reads recordings. Pins count from 0 here.
 part proofs/format
 
+import unicode
+
 pub spec fn is_digit(character: u8) -> Bool { character is '0'..='9' | 'a'..='f' | 'A'..='F' }
 
 pub spec fn value_of(digit: u8) -> u8 {
@@ -104,12 +106,24 @@ pub spec fn is_plain(serial: [u8]) -> Bool {
   every byte in serial { '!' <= byte <= '~' }
 }
 
-pub spec fn is_printable(serial: [u8]) -> Bool { is_plain(serial) or is_safe_text(serial) }
+pub spec fn is_printable(serial: [u8]) -> Bool { is_plain(serial) or is_visible_text(serial) }
 
-pub spec fn is_safe_text(bytes: [u8]) -> Bool {
-  bytes.size <= Size.max_items()
-    and bytes.utf8() is some(text)
-    and every character in text.chars { not character.is_unsafe_to_print() }
+// Every character shows when it's printed, so none can make one serial number count as two.
+pub spec fn is_visible_text(bytes: [u8]) -> Bool {
+  bytes.size <= Size.max_items() and bytes.utf8() is some(text) and every character in text.chars {
+    not character.is_unsafe_to_print()
+      and not character.is_space()
+      and not unicode.is_default_ignorable(character)
+  }
+}
+
+// Recordings may have been joined, so any line can begin with a byte order mark.
+pub spec fn without_mark(line: [u8]) -> [u8] {
+  if line.size >= 3 and line[0] == 0xef and line[1] == 0xbb and line[2] == 0xbf {
+    line[3..]
+  } else {
+    line
+  }
 }
 
 pub spec type Verdict = blank | damaged | passed | failed
@@ -117,19 +131,20 @@ pub spec type Verdict = blank | damaged | passed | failed
 // What a line of a recording says of a cable that should show the `expected` signatures.
 pub spec fn verdict(line: [u8], pattern_count: Int, expected: [u16]) -> Verdict {
   opaque
-  if line.trim().is_empty() { return :blank }
-  readings = readings_of(content_of(line))
-  if not is_printable(serial_of(content_of(line))) { return :damaged }
+  if without_mark(line).trim().is_empty() { return :blank }
+  content = content_of(without_mark(line))
+  readings = readings_of(content)
+  if not is_printable(serial_of(content)) { return :damaged }
   if not has_words(readings, pattern_count, expected.size / 4) { return :damaged }
   if shows(readings, pattern_count, expected) { :passed } else { :failed }
 }
 
 // Whether the line has this serial number, which is fit to print, and then these readings.
 pub spec fn is_cable(line: [u8], serial: [u8], readings: [u8]) -> Bool {
-  not line.trim().is_empty()
+  not without_mark(line).trim().is_empty()
     and is_printable(serial)
-    and serial == serial_of(content_of(line))
-    and readings == readings_of(content_of(line))
+    and serial == serial_of(content_of(without_mark(line)))
+    and readings == readings_of(content_of(without_mark(line)))
 }
 
 // This includes the line's LF, if it has one.

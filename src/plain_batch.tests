@@ -1,5 +1,6 @@
 // The plain check of a recording, a line and a bit at a time. The program has to print the same.
 import codec
+import unicode
 import ./plain_diagnosis { Finding }
 import ./plain_notes
 import ./plan { Plan }
@@ -13,8 +14,9 @@ const blanks = ascii_set(" \t")
 pub fn decode(line: [u8], pattern_count: Size, pin_count: Size) -> (Text, List<Signature>) {
   words = line.split_in(blanks).filter(word => not word.is_empty())
   serial = (words.first() else "".bytes).utf8() else fail LineError.bad_serial
-  if serial.char_list().any(character => character.is_unsafe_to_print()) {
-    fail LineError.bad_serial
+  for character in serial.chars {
+    is_unseen = character.is_space() or unicode.is_default_ignorable(character)
+    if is_unseen or character.is_unsafe_to_print() { fail LineError.bad_serial }
   }
 
   readings = words[min(1, words.size)..]
@@ -84,8 +86,8 @@ fn recurring_faults(plan: Plan, serials_by_fault: Map<Fault, Set<Text>>) -> Text
 }
 
 fn lines_of(recording: [u8]) -> List<[u8]> {
-  text = recording.strip_prefix("\u{feff}") else recording
-  text.split_inclusive('\n')
+  recording.split_inclusive('\n')
+    .map(line => line.strip_prefix("\u{feff}") else line)
     .map(line => line.strip_suffix("\r\n") else line.strip_suffix("\n") else line)
 }
 

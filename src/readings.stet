@@ -52,7 +52,7 @@ const blanks = ascii_set(" \t")
 pub const printable_ascii = ascii_set_where(c => c is '!'..='~')
 
 fn is_safe_text(bytes: [u8]) -> Bool {
-  claim result == format.is_safe_text(bytes)
+  claim result == format.is_visible_text(bytes)
 
   text = bytes.utf8() else return false
   text.chars.all(character => not character.is_unsafe_to_print())

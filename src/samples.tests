@@ -94,6 +94,8 @@ fn vary(edit rng: Rng, take line: List<u8>) -> List<u8> {
     10 => line = line[at..].list()
     11 => line.extend(" 00")
     12 => line = [odd_byte]
+    13 => line = concat(["\u{feff}", line])
+    14 => line = concat([if rng.below(2) == 0 { "\u{200b}" } else { "\u{a0}" }, line])
     else => {}
   }
 
