@@ -30,7 +30,10 @@ SPEC.md doesn't describe the tester or its files, so these answers are ours.
 - A controller pin that isn't listed is never driven. A pin at the door end that isn't listed has to
   stay off, and so does the padding.
 - A reading has just enough bytes for the highest `to` pin. Any other length is a damaged line.
-- A serial number is one word of printable text. Blank lines are skipped, and there are no comments.
+- A serial number is one word of visible characters, so a line is damaged if its serial number has,
+  say, a zero-width or no-break space. They're compared byte for byte: lk-1 and LK-1 are two cables.
+- Blank lines are skipped, and there are no comments. Any line may begin with a byte order mark, so
+  recordings can be joined.
 - A damaged line or an unreadable file is reported on standard error, the rest is still checked, and
   the summary says INCOMPLETE.
 - If the report can't be written, the runtime says so, and an exit code of 0 becomes 101.

@@ -8,8 +8,8 @@ import ./plan { Plan }
 import ./readings { Decoder, LineError, printable_ascii }
 import ./signatures { Signature }
 
-// A recording may start with this, which is no part of its first line.
-pub const byte_order_mark = "\u{feff}"
+// A recording may start with this. Any line may, since recordings can be joined.
+const byte_order_mark = "\u{feff}"
 
 // Its message belongs after `offset` bytes of the report's text.
 pub data DamagedLine { offset: Size, line_number: Size, error: LineError }
@@ -160,6 +160,12 @@ inline fn Checker.judge(
   report.line_count += 1
 }
 
+inline fn without_mark(line: [u8]) -> [u8] {
+  claim result == format.without_mark(line)
+
+  line.strip_prefix(byte_order_mark) else line
+}
+
 inline fn without_ending(line: [u8]) -> [u8] {
   claim result == format.content_of(line)
 
@@ -171,12 +177,13 @@ inline fn without_ending(line: [u8]) -> [u8] {
 pub fn Checker.check_line(edit self, line: [u8], edit report: Report) {
   claim report.adds(old report, @plan, [line])
 
-  if not line.trim().is_empty() {
-    content = without_ending(line)
+  text = without_mark(line)
+  if not text.trim().is_empty() {
+    content = without_ending(text)
     {
       (serial, words) = readings.split_serial(content)
       @decoder.decode(words)
-      return @judge(proof_only(line), serial, line[content.size - words.size..], edit report)
+      return @judge(proof_only(line), serial, text[content.size - words.size..], edit report)
     } catch error {
       report.damaged.push(DamagedLine {
         offset: report.text.size,

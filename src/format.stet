@@ -160,15 +160,3 @@ pub spec fn lines_of(text: [u8]) -> List<List<u8>> {
 pub spec fn is_line_start(text: [u8], at: Int) -> Bool {
   at == 0 or (0 < at <= text.size and text[at - 1] == '\n')
 }
-
-// A recording's lines begin after any byte order mark.
-pub spec fn first_line_start(recording: [u8]) -> Int {
-  if recording.size >= 3
-      and recording[0] == 0xef
-      and recording[1] == 0xbb
-      and recording[2] == 0xbf {
-    3
-  } else {
-    0
-  }
-}

@@ -8,7 +8,7 @@ import io
 import system { FsError }
 import tasks
 import ./batch { Batch }
-import ./checker { Checker, Report, are_against, byte_order_mark }
+import ./checker { Checker, Report, are_against }
 import ./format
 import ./notes { Wording }
 import ./plan { Plan }
@@ -120,7 +120,6 @@ fn Dealer.reason_for_stopping(self) -> FsError? {
 // What a core keeps from one piece to the next.
 type Worker {
   file: read io.File,
-  first_line: Size,
   file_size: Size,
   sizes: Sizes,
   checker: Checker,
@@ -145,45 +144,42 @@ fn Worker.fill_buffer(edit self, start: Size, end: Size) {
 fn memory_of(report: Report) -> Size { report.text.size + 64 * report.damaged.size }
 
 // Where a cut at `at` falls among a file's lines, which is just after the next LF.
-spec fn line_cut(file: [u8], first_line: Int, at: Int) -> Int {
-  require 0 <= first_line <= at <= file.size
+spec fn line_cut(file: [u8], at: Int) -> Int {
+  require 0 <= at <= file.size
   claim at <= result <= file.size
 
-  if at == first_line { at } else { at + format.first_line_size(file[at..]) }
+  if at == 0 { at } else { at + format.first_line_size(file[at..]) }
 }
 
 // The lines that belong to the piece from `start` to `end`.
-spec fn lines_between(file: [u8], first_line: Int, start: Int, end: Int) -> List<List<u8>> {
-  if not (0 <= first_line <= start <= end <= file.size) { return [] }
-  from = line_cut(file, first_line, start)
-  format.lines_of(file[from..max(from, line_cut(file, first_line, end))])
+spec fn lines_between(file: [u8], start: Int, end: Int) -> List<List<u8>> {
+  if not (0 <= start <= end <= file.size) { return [] }
+  from = line_cut(file, start)
+  format.lines_of(file[from..max(from, line_cut(file, end))])
 }
 
 // Pieces that lie end to end have each of the file's lines exactly once, and in order.
-pub proof fn pieces_have_each_line_once(file: [u8], first_line: Int, start: Int, end: Int) {
-  require 0 <= first_line <= start <= end <= file.size
-  claim lines_between(file, first_line, first_line, first_line).is_empty()
-  claim lines_between(file, first_line, first_line, start)
-      + lines_between(file, first_line, start, end)
-    == lines_between(file, first_line, first_line, end)
-  claim lines_between(file, first_line, first_line, file.size)
-    == format.lines_of(file[first_line..])
+pub proof fn pieces_have_each_line_once(file: [u8], start: Int, end: Int) {
+  require 0 <= start <= end <= file.size
+  claim lines_between(file, 0, 0).is_empty()
+  claim lines_between(file, 0, start) + lines_between(file, start, end)
+    == lines_between(file, 0, end)
+  claim lines_between(file, 0, file.size) == format.lines_of(file)
 
-  (middle, last) = (line_cut(file, first_line, start), line_cut(file, first_line, end))
-  format.lines_join(file[first_line..middle], file[middle..last])
+  (middle, last) = (line_cut(file, start), line_cut(file, end))
+  format.lines_join(file[..middle], file[middle..last])
 }
 
 // Whether the piece's report is on just its own lines of the file, checked against the plan.
 spec fn Worker.has_reported(self, piece: Piece, contents: [u8]) -> Bool {
   @file_size <= contents.size
-    and piece.report.lines()
-      == lines_between(contents[..@file_size], @first_line, piece.start, piece.end)
+    and piece.report.lines() == lines_between(contents[..@file_size], piece.start, piece.end)
     and are_against(piece.report.checked, @checker.plan)
 }
 
 // Ends the piece early if its report gets long, as noise can make it 100 times the readings' size.
 fn Worker.check(edit self, edit piece: Piece) {
-  require @first_line <= piece.start < piece.end <= @file_size
+  require piece.start < piece.end <= @file_size
   claim never uses files except [files.read]
   claim piece.start == old piece.start and piece.start < piece.end <= old piece.end
   claim every contents: List<u8> {
@@ -196,8 +192,8 @@ fn Worker.check(edit self, edit piece: Piece) {
 
   // A line that a block cuts off is read again with the next, so each has room for one more.
   var margin = @checker.plan.pattern_count * (@checker.plan.expected.size / 4 + 1) + 64
-  var at = piece.start, is_mid_line = piece.start > @first_line
-  spec is_first = piece.start == @first_line
+  var at = piece.start, is_mid_line = piece.start > 0
+  spec is_first = piece.start == 0
   spec var skipped: List<u8> = []
   spec var checked: List<u8> = []
   while at <= piece.end {
@@ -267,7 +263,7 @@ fn Worker.check(edit self, edit piece: Piece) {
       @has_reported(piece, contents)
     }
   } by {
-    piece_is_done(contents[..@file_size], @first_line, piece.start, piece.end, skipped, checked)
+    piece_is_done(contents[..@file_size], piece.start, piece.end, skipped, checked)
   }
 }
 
@@ -321,18 +317,6 @@ fn Worker.work(edit self) {
 // grows. Otherwise each core's heap is left with holes.
 fn spare_report(sizes: Sizes) -> Report { Report(2 * sizes.report) }
 
-fn find_first_line(file: io.File, file_size: Size) -> Size {
-  claim every contents: List<u8> {
-    if succeeds and io.holds(file.name, contents) and file_size >= byte_order_mark.size {
-      result == format.first_line_start(contents)
-    }
-  }
-
-  has_mark =
-    file.read_exact(0, byte_order_mark.size) is some(bytes) and bytes == byte_order_mark.bytes
-  if has_mark { min(byte_order_mark.size, file_size) } else { 0 }
-}
-
 // The handles are all for one file. If a read fails, the lines before it are still reported, and
 // none after it.
 pub fn check_file(
@@ -348,20 +332,17 @@ pub fn check_file(
   claim if succeeds { Dealer.reason_for_stopping returned none }
 
   file = handles[0]
-  first_line = find_first_line(file, file_size)
   dealer = Dealer {
     file_size,
     batch: replace(edit batch, Batch()),
     spare_reports: List.filled_by(2 * core_count, _ => spare_report(sizes)),
-    undealt: [Span { start: first_line, end: file_size }],
-    printed_to: first_line,
+    undealt: [Span { start: 0, end: file_size }],
   }
 
   with Jobs = dealer {
     cores.each(core_count, core => {
       var worker = Worker {
         file: handles[core % handles.size],
-        first_line,
         file_size,
         sizes,
         checker: Checker(plan, wording),

@@ -1,5 +1,6 @@
 // Reads one line of a recording: a cable's serial number, and then a word of hexadecimal digits for
 // each pattern.
+import unicode
 import ./format
 import ./signatures { PatternCount, Signature, max_patterns }
 import ./transpose { tile_digits }
@@ -51,11 +52,17 @@ const blanks = ascii_set(" \t")
 // These serial numbers need no closer look.
 pub const printable_ascii = ascii_set_where(c => c is '!'..='~')
 
-fn is_safe_text(bytes: [u8]) -> Bool {
+fn is_visible(character: Char) -> Bool {
+  not (character.is_unsafe_to_print()
+    or character.is_space()
+    or unicode.is_default_ignorable(character))
+}
+
+fn is_visible_text(bytes: [u8]) -> Bool {
   claim result == format.is_visible_text(bytes)
 
   text = bytes.utf8() else return false
-  text.chars.all(character => not character.is_unsafe_to_print())
+  text.chars.all(character => is_visible(character))
 }
 
 // Returns a line's serial number, and the rest of the line.
@@ -68,7 +75,7 @@ pub fn split_serial(line: [u8]) -> ([u8], [u8]) {
   start = line.skip(0, blanks)
   end = start + line[start..].find_in_or_end(blanks)
   prove start == format.after_blanks(line, 0)
-  if line.skip(start, printable_ascii) < end and not is_safe_text(line[start..end]) {
+  if line.skip(start, printable_ascii) < end and not is_visible_text(line[start..end]) {
     fail LineError.bad_serial
   }
 

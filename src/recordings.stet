@@ -2,7 +2,7 @@
 import cores
 import io
 import ./batch { Batch }
-import ./checker { Checker, Report, are_against, byte_order_mark }
+import ./checker { Checker, Report, are_against }
 import ./format
 import ./pieces
 
@@ -21,35 +21,26 @@ fn check_stream(edit batch: Batch, edit checker: Checker, take input: io.Reader)
   claim are_against(batch.checked, checker.plan) or not are_against(old batch.checked, checker.plan)
   claim every contents: List<u8> {
     if succeeds and io.holds(old input.name, contents) {
-      recording = unread(old input, contents)
-      batch.lines()
-        == (old batch).lines() + format.lines_of(recording[format.first_line_start(recording)..])
+      batch.lines() == (old batch).lines() + format.lines_of(unread(old input, contents))
     }
   }
 
-  var report = Report(), searched: Size = 0, is_start = true
-  spec var mark: List<u8> = []
+  var report = Report(), searched: Size = 0
   spec var done: List<u8> = []
   loop {
     invariant identical(checker.plan, old checker.plan)
     invariant are_against(batch.checked, checker.plan)
       or not are_against(old batch.checked, checker.plan)
     invariant input.name == old input.name and input.end == old input.end
-    invariant input.position() == (old input).position() + mark.size + done.size
+    invariant input.position() == (old input).position() + done.size
     invariant format.is_line_start(done, done.size)
       and batch.lines() == (old batch).lines() + format.lines_of(done)
-    invariant if is_start {
-      mark.is_empty() and done.is_empty()
-    } else {
-      not done.is_empty() and format.first_line_start(mark + done) == mark.size
-    }
-
     invariant every contents: List<u8> {
-      if io.holds(input.name, contents) { (mark + done).is_prefix_of(unread(old input, contents)) }
+      if io.holds(input.name, contents) { done.is_prefix_of(unread(old input, contents)) }
     }
 
     is_end = input.fill(searched + 1) <= searched
-    spec arrived = mark + done + input.buffered()
+    spec arrived = done + input.buffered()
     prove every contents: List<u8> {
       if io.holds(input.name, contents) {
         arrived.is_prefix_of(unread(old input, contents))
@@ -58,14 +49,7 @@ fn check_stream(edit batch: Batch, edit checker: Checker, take input: io.Reader)
     }
 
     if is_end or input.buffered()[searched..].has('\n') {
-      if is_start and input.buffered().starts_with(byte_order_mark) {
-        spec mark = input.buffered()[..3]
-        input.skip(byte_order_mark.size)
-      }
-
-      is_start = false
       text = input.buffered()
-      prove arrived == mark + done + text and format.first_line_start(arrived) == mark.size
       prove is_end or text.has('\n')
       report.clear()
       checked = checker.check_lines(text, text.size, edit report)
@@ -82,7 +66,7 @@ fn check_stream(edit batch: Batch, edit checker: Checker, take input: io.Reader)
       batch.print_report(report)
       prove batch.lines() == (old batch).lines() + format.lines_of(done)
       if is_end {
-        prove arrived[mark.size..] == done
+        prove arrived == done
         prove every contents: List<u8> {
           if io.holds(input.name, contents) { arrived == unread(old input, contents) }
         }
@@ -90,7 +74,7 @@ fn check_stream(edit batch: Batch, edit checker: Checker, take input: io.Reader)
         return
       }
 
-      prove (mark + done).is_prefix_of(arrived) and checked > 0
+      prove done.is_prefix_of(arrived) and checked > 0
       input.skip(checked)
     }
 

@@ -2,21 +2,14 @@
 part of pieces
 
 // What's known once a piece's `skipped` and then its `checked` bytes have been used.
-proof fn piece_is_done(
-  file: [u8],
-  first_line: Int,
-  start: Int,
-  end: Int,
-  skipped: [u8],
-  checked: [u8],
-) {
+proof fn piece_is_done(file: [u8], start: Int, end: Int, skipped: [u8], checked: [u8]) {
   spec at = start + skipped.size + checked.size
 
-  require 0 <= first_line <= start < end <= file.size, at <= file.size
+  require 0 <= start < end <= file.size, at <= file.size
   require skipped + checked == file[start..at]
-  require is_complete(start == first_line, end - start, skipped, checked, at == file.size)
+  require is_complete(start == 0, end - start, skipped, checked, at == file.size)
 
-  claim lines_between(file, first_line, start, end) == format.lines_of(checked)
+  claim lines_between(file, start, end) == format.lines_of(checked)
 }
 
 spec fn has_no_lf(text: [u8], start: Int, end: Int) -> Bool {
