@@ -30,6 +30,16 @@ test "a missing or wrong wiring list is refused" with scenarios {
   })
 }
 
+test "ditto marks in the wiring list don't leave a wire untested" with scenarios {
+  with_tool(() => {
+    write_file("ditto.csv", "from,to,door,name\n1,1,7,lock\n2,2,8,\"\n3,3,9,\"\n")
+
+    // Nothing arrives at door 9.
+    expect run_command("check ditto.csv", input: "A 80 40\n")
+      == refused("ditto.csv: a quoted cell takes in the next row, on line 3")
+  })
+}
+
 test "a good cable passes" with scenarios {
   with_tool(() => {
     expect run_command("check wiring.csv", input: "\nA 80 40 10\r\n")
