@@ -1,3 +1,5 @@
+import random { Rng }
+
 fn refusal(text: Str) -> Text {
   _ = parse(text) catch e { return "{e}" }
   "accepted"
@@ -29,3 +31,49 @@ test "a mistake is refused with its line" {
 
 expect refusal("from,to,door,name\n") == "the wiring list has no wires"
 expect refusal("") == "the wiring list has no wires"
+
+data Sheet { text: Text, wires: List<Wire> }
+
+// Writes a wire on each row, with the columns in any order. Each name and comment is one of
+// `cells`, which have the cell as it's typed and then what it means.
+fn any_sheet(edit rng: Rng, cells: [(Str, Str)]) -> Sheet {
+  separator = [",", ";", "\t"][rng.below(3)]
+  ending = ["\n", "\r\n"][rng.below(2)]
+  var columns: List<Int> = [0, 1, 2, 3, 4]
+  columns.truncate(4 + rng.below(2))
+  rng.shuffle(edit columns)
+
+  var rows: List<List<Text>> = [["from", "to", "door", "name", cells[rng.below(cells.size)].0]]
+  var wires = List<Wire>()
+  for pin in 1..=1 + rng.below(6) {
+    (typed, name) = cells[rng.below(cells.size)]
+    door = rng.below(100)
+    rows.push(["{pin}", "{20 - pin}", "{door}", typed, cells[rng.below(cells.size)].0])
+    wires.push(Wire { from: pin, to: 20 - pin, door, name })
+  }
+
+  text = rows.map(row => columns.map(at => row[at][..]).join(separator) + ending).join("")
+  Sheet { text, wires }
+}
+
+test "every row is read as its wire, however its cells are quoted" (seed: u32) {
+  var rng = random.new(seed)
+  sheet = any_sheet(edit rng, [
+    ("lock", "lock"),
+    ("", ""),
+    (`""""`, `"`),
+    (`"red, blue, green, white, black"`, "red, blue, green, white, black"),
+    ("\"lock, left;\nupper\"", "lock, left;\nupper"),
+  ])
+  expect parse(sheet.text) == sheet.wires
+}
+
+test "a list with stray quotes is refused, or else has every wire" (seed: u32) {
+  var rng = random.new(seed)
+  for _ in 0..50 {
+    sheet = any_sheet(edit rng, [("a", ""), ("b", ""), (`"`, ""), (`"left`, ""), (`6"`, "")])
+    wires = parse(sheet.text) catch _ { continue }
+    expect wires.map(wire => (wire.from, wire.to, wire.door))
+      == sheet.wires.map(wire => (wire.from, wire.to, wire.door))
+  }
+}
