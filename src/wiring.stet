@@ -18,12 +18,16 @@ pub data Wire {
 
 Wire is csv.Csv
 
-pub type WiringError = no_wires | reused_pin(line: Int, column: Text, pin: Pin)
+pub type WiringError =
+  | no_wires
+  | hidden_row(line: Int)
+  | reused_pin(line: Int, column: Text, pin: Pin)
 
 pub WiringError is Shown {
   fn text(self) -> Text {
     match self {
       :no_wires => "the wiring list has no wires"
+      :hidden_row(line) => "a quoted cell takes in the next row, on line {line}"
       :reused_pin(line, column, pin) => "{column}: pin {pin} already has a wire, on line {line}"
     }
   }
@@ -37,12 +41,22 @@ pub spec fn share_no_pins(wires: [Wire]) -> Bool {
   }
 }
 
+// Stray quotes on two lines, such as ditto marks, make valid CSV in which the rows between them are
+// one cell. It then has a line break, and at least a whole row's separators.
+fn hides_a_row(cells: [Text], separator: csv.Separator) -> Bool {
+  cells.any(
+    cell => cell.has('\n') and cell.bytes.count(byte => byte == separator) >= cells.size - 1
+  )
+}
+
 // Returns the wires in the order of their controller pins, so that sorting the list's rows doesn't
 // change the patterns.
 pub fn parse(text: Str) -> List<Wire> {
   claim if succeeds { not result.is_empty() and share_no_pins(result) }
 
-  var rows = csv.named_reader(text, csv.guess_separator(text))
+  separator = csv.guess_separator(text)
+  var rows = csv.named_reader(text, separator)
+  if hides_a_row(rows.names, separator) { fail WiringError.hidden_row(rows.line) }
   rows.rename_columns(name => name.trim().lower_ascii())
 
   var wires = List<Wire>(), from_pins = Set<Pin>(), to_pins = Set<Pin>()
@@ -50,6 +64,7 @@ pub fn parse(text: Str) -> List<Wire> {
     invariant share_no_pins(wires)
     invariant every earlier in wires { from_pins.has(earlier.from) and to_pins.has(earlier.to) }
 
+    if hides_a_row(rows.row, separator) { fail WiringError.hidden_row(rows.line) }
     wire = rows.decode<Wire>(csv.RecordOptions { trim_cells: true })
     if from_pins.has(wire.from) { fail WiringError.reused_pin(rows.line, "from", wire.from) }
     if to_pins.has(wire.to) { fail WiringError.reused_pin(rows.line, "to", wire.to) }

@@ -25,6 +25,8 @@ test "a mistake is refused with its line" {
   expect refusal(start + "2,12871,1,lamp") == "to: must be from 1 to 12870, on line 3"
   expect refusal(start + "2,3,-1,lamp") == "door: can't be negative, on line 3"
   expect refusal(start + "2,3,x,lamp") == "door: must be a whole number, on line 3"
+  expect refusal("from,to,door,name,\"\n1,2,1,lock,\"\n2,3,1,lamp,\n")
+    == "a quoted cell takes in the next row, on line 1"
   expect refusal("from,to,dor,name\n1,2,1,lock\n")
     == "door: there's no column with this name (no field matches 'dor'), on line 2"
 }
