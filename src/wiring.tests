@@ -17,6 +17,12 @@ test "a spreadsheet's export is accepted" {
     == [Wire { from: 1, to: 2, door: 3, name: "lock" }]
 }
 
+test "commas in the cells of a list with tabs aren't taken for its separator" {
+  colors = `"red, blue, green, white, black"`
+  expect parse("from\tname\t{colors}\tdoor\tto\r\n1\t\"lock, left;\nupper\"\t{colors}\t77\t19\r\n")
+    == [Wire { from: 1, to: 19, door: 77, name: "lock, left;\nupper" }]
+}
+
 test "a mistake is refused with its line" {
   start = "from,to,door,name\n1,2,1,lock\n"
   expect refusal(start + "1,3,1,lamp") == "from: pin 1 already has a wire, on line 3"
