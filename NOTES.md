@@ -26,7 +26,8 @@ SPEC.md doesn't describe the tester or its files, so these answers are ours.
 - A signature has at most 16 bits, which tell 12,870 wires apart, so pins are numbered up to 12,870.
 - The patterns depend only on which controller pins are used. Reordering or renaming rows keeps them,
   but after adding or removing a wire they have to be loaded again.
-- The wiring list's columns may be in any order or case, and extra ones are ignored.
+- The wiring list's columns may be in any order or case, and separated by commas, semicolons, tabs or
+  bars. Extra ones are ignored, but no two may have the same heading.
 - A quoted cell may span lines, unless it also has enough separators for a whole row. That's taken for
   stray quotes, such as ditto marks, and the list is refused.
 - A controller pin that isn't listed is never driven. A pin at the door end that isn't listed has to

@@ -41,6 +41,21 @@ pub spec fn share_no_pins(wires: [Wire]) -> Bool {
   }
 }
 
+fn column_name(heading: Str) -> Text { heading.trim().lower_ascii() }
+
+fn has_headings(text: Str, separator: csv.Separator) -> Bool {
+  rows = csv.named_reader(text, separator) catch _ { return false }
+  names = rows.names.map(heading => column_name(heading))
+  ["from", "to", "door", "name"].all(wanted => names.has(wanted))
+}
+
+const separators: List<csv.Separator> = [',', ';', '\t', '|']
+
+// If none of them gives the headings, the list will be refused, and a guess serves to say why.
+fn find_separator(text: Str) -> csv.Separator {
+  separators.first_where(separator => has_headings(text, separator)) else csv.guess_separator(text)
+}
+
 // Stray quotes on two lines, such as ditto marks, make valid CSV in which the rows between them are
 // one cell. It then has a line break, and at least a whole row's separators.
 fn hides_a_row(cells: [Text], separator: csv.Separator) -> Bool {
@@ -54,10 +69,10 @@ fn hides_a_row(cells: [Text], separator: csv.Separator) -> Bool {
 pub fn parse(text: Str) -> List<Wire> {
   claim if succeeds { not result.is_empty() and share_no_pins(result) }
 
-  separator = csv.guess_separator(text)
+  separator = find_separator(text)
   var rows = csv.named_reader(text, separator)
   if hides_a_row(rows.names, separator) { fail WiringError.hidden_row(rows.line) }
-  rows.rename_columns(name => name.trim().lower_ascii())
+  rows.rename_columns(heading => column_name(heading))
 
   var wires = List<Wire>(), from_pins = Set<Pin>(), to_pins = Set<Pin>()
   while rows.next() {
