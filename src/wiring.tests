@@ -37,6 +37,17 @@ test "a mistake is refused with its line" {
     == "door: there's no column with this name (no field matches 'dor'), on line 2"
 }
 
+test "a stray quote in the headings can't hide a row, whichever column it ends in" {
+  text = """
+    name,from,to,door,"left
+    ",1,19,61,b
+    ",2,18,16,a
+    6",3,17,18,"
+    6",4,16,36,a
+    """
+  expect refusal(text) == "a quoted cell takes in the next row, on line 1"
+}
+
 expect refusal("from,to,door,name\n") == "the wiring list has no wires"
 expect refusal("") == "the wiring list has no wires"
 
