@@ -28,8 +28,9 @@ SPEC.md doesn't describe the tester or its files, so these answers are ours.
   but after adding or removing a wire they have to be loaded again.
 - The wiring list's columns may be in any order or case, and separated by commas, semicolons, tabs or
   bars. Extra ones are ignored, but no two may have the same heading.
-- A quoted cell may span lines, unless it also has enough separators for a whole row. That's taken for
-  stray quotes, such as ditto marks, and the list is refused.
+- A quoted cell may span lines, unless it also has enough separators for a whole row, or it's a heading
+  and a digit follows the line break. Those are taken for stray quotes, such as ditto marks, and the
+  list is refused.
 - A controller pin that isn't listed is never driven. A pin at the door end that isn't listed has to
   stay off, and so does the padding.
 - A reading has just enough bytes for the highest `to` pin. Any other length is a damaged line.

@@ -64,6 +64,11 @@ fn hides_a_row(cells: [Text], separator: csv.Separator) -> Bool {
   )
 }
 
+// A heading may be wrapped, but a row that's taken in brings its pin numbers with it.
+fn headings_hide_a_row(headings: [Text]) -> Bool {
+  headings.join("").cut('\n') is (_, some(rest)) and rest.bytes.any(byte => byte.is_digit())
+}
+
 // Returns the wires in the order of their controller pins, so that sorting the list's rows doesn't
 // change the patterns.
 pub fn parse(text: Str) -> List<Wire> {
@@ -71,7 +76,7 @@ pub fn parse(text: Str) -> List<Wire> {
 
   separator = find_separator(text)
   var rows = csv.named_reader(text, separator)
-  if hides_a_row(rows.names, separator) { fail WiringError.hidden_row(rows.line) }
+  if headings_hide_a_row(rows.names) { fail WiringError.hidden_row(rows.line) }
   rows.rename_columns(heading => column_name(heading))
 
   var wires = List<Wire>(), from_pins = Set<Pin>(), to_pins = Set<Pin>()
