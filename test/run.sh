@@ -17,4 +17,10 @@ expect_exit 0 'good 80 40'
 expect_exit 1 'crossed 40 80'
 expect_exit 2 'truncated 80'
 
+# A full disk loses the repair notes, so it mustn't look like an ordinary failed cable.
+code=0
+echo 'crossed 40 80' | "$PROGRAM" check wiring.csv > /dev/full 2> out || code=$?
+[ "$code" = 101 ] || { echo "a full disk: expected exit code 101, but got $code"; exit 1; }
+grep -q "couldn't write" out
+
 "$PROGRAM" --help | grep -q usage
