@@ -35,11 +35,22 @@ fn print_patterns(plan: Plan) {
   for pattern in plan.patterns() { Console.print(pattern) }
 }
 
+// The runtime exits with this in place of 0 if any output was lost.
+const report_lost: u8 = 101
+
 fn check_recordings(plan: Plan, files: [cli.File]) -> u8 {
   claim recordings.check.calls.size == max(files.size, 1)
   claim any Batch.print_summary(batch, _) returned _ {
-    batch.deserves(result) and (result == 2 or batch.has_cable())
+    if result == report_lost {
+      batch.input_errors == 0 and Stdout.flush returned :failed(_)
+    } else {
+      batch.deserves(result) and (result == 2 or batch.has_cable())
+    }
   }
+
+  // Whoever is given a verdict has been given the whole report too.
+  claim if result <= 1 { last Stdout.flush returned :done }
+  claim before Stdout.flush() { Batch.print_summary returned _ }
 
   wording = Wording(plan)
   var batch = Batch(), checker = Checker(plan, wording)

@@ -118,8 +118,10 @@ test "a failing disk never gives a verdict on part of the input" with scenarios 
     ran = simulate(only: [:error], () => run_command("check wiring.csv monday friday"))
 
     // Writes can fail too, so the report may stop short, and a message may be lost.
-    if ran.exit_code != 2 {
-      expect ran.exit_code == 1 and whole.stdout.starts_with(ran.stdout)
+    match ran.exit_code {
+      1 => expect ran == whole
+      101 => expect whole.stdout.starts_with(ran.stdout)
+      else => expect ran.exit_code == 2
     }
   })
 }
