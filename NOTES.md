@@ -40,7 +40,7 @@ SPEC.md doesn't describe the tester or its files, so these answers are ours.
   recordings can be joined.
 - A damaged line or an unreadable file is reported on standard error, the rest is still checked, and
   the summary says INCOMPLETE.
-- If the report can't be written, the runtime says so, and an exit code of 0 becomes 101.
+- If the report can't be written, standard error says so. A closed pipe ends the program with 141.
 - A file is read up to the size it had when it was opened. If it becomes shorter, that's an error.
 - The diagnosis errs toward "uncertain". It may say so of overlapping shorts that a full search could
   have told apart.

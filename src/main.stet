@@ -35,7 +35,7 @@ fn print_patterns(plan: Plan) {
   for pattern in plan.patterns() { Console.print(pattern) }
 }
 
-// The runtime exits with this in place of 0 if any output was lost.
+// The runtime's own code for lost output, which it would only give in place of a 0.
 const report_lost: u8 = 101
 
 fn check_recordings(plan: Plan, files: [cli.File]) -> u8 {
@@ -66,6 +66,11 @@ fn check_recordings(plan: Plan, files: [cli.File]) -> u8 {
 
   outcome = batch.outcome()
   batch.print_summary(wording)
+  if Stdout.flush() is :failed(reason) {
+    print_error("couldn't write the report: {reason}")
+    if outcome is not :incomplete { return report_lost }
+  }
+
   outcome.exit_code
 }
 
@@ -98,6 +103,7 @@ fn main() -> u8 {
     print_patterns,
     Batch.print_report,
     Batch.print_summary,
+    Stdout.flush,
   ]
 
   command = cli.read<Command>("cablecheck") catch e { return cli.report(e) }
