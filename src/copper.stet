@@ -90,10 +90,41 @@ pub proof fn good_cables_pass(plan: Plan) {
   claim Cable { wire_nets: nets, pin_nets: nets }.reads(plan, plan.expected)
 }
 
+// A single stray bit can give readings that no Cable has, and anything is then true of "every cable
+// that reads this way". So each cause also needs one of these three signs in the readings.
+
+// The pin is silent, and no pin has all of its wire's on bits.
+pub spec fn shows_break(plan: Plan, seen: [Signature], pin: Int) -> Bool {
+  0 <= pin < min(seen.size, plan.expected.size)
+    and seen[pin] == 0
+    and every reading in seen { (reading & plan.expected[pin]) != plan.expected[pin] }
+}
+
+// This pin shows the wire's exact signature, and no other pin does.
+pub spec fn shows_only_on(plan: Plan, seen: [Signature], wire: Int, pin: Int) -> Bool {
+  0 <= wire < plan.expected.size
+    and 0 <= pin < seen.size
+    and plan.expected[wire] != 0
+    and every at in 0..seen.size { (seen[at] == plan.expected[wire]) == (at == pin) }
+}
+
+// Each of these pins is on in just the patterns that any of their wires is. They count from 1.
+pub spec fn shows_short(plan: Plan, seen: [Signature], pins: [Int]) -> Bool {
+  (every pin in pins { 1 <= pin <= min(seen.size, plan.expected.size) }) and every pin in pins {
+    every step in 0..max_patterns { has_bit(seen[pin - 1], step) == is_any_on(plan, pins, step) }
+  }
+}
+
+pub spec fn is_any_on(plan: Plan, homes: [Int], step: Int) -> Bool {
+  any home in homes {
+    1 <= home <= plan.expected.size and has_bit(plan.expected[home - 1], step)
+  }
+}
+
 // Every cable that reads this way has nothing on this pin, and the pin's own wire reaches no pin.
 pub spec fn must_be_broken(plan: Plan, seen: [Signature], pin: Int) -> Bool {
   opaque
-  every cable: Cable {
+  shows_break(plan, seen, pin) and every cable: Cable {
     if cable.reads(plan, seen) {
       cable.is_cut_off(plan, pin)
         and every other in 0..seen.size { not cable.reaches(plan, pin, other) }
@@ -104,7 +135,7 @@ pub spec fn must_be_broken(plan: Plan, seen: [Signature], pin: Int) -> Bool {
 // Every cable that reads this way has just this wire on this pin, and has it on no other.
 pub spec fn must_be_on(plan: Plan, seen: [Signature], wire: Int, pin: Int) -> Bool {
   opaque
-  every cable: Cable {
+  shows_only_on(plan, seen, wire, pin) and every cable: Cable {
     if cable.reads(plan, seen) {
       cable.is_alone_at(plan, wire, pin)
         and every other in 0..seen.size { other == pin or not cable.reaches(plan, wire, other) }
@@ -116,7 +147,7 @@ pub spec fn must_be_on(plan: Plan, seen: [Signature], wire: Int, pin: Int) -> Bo
 // no other. They count from 1, as in a finding.
 pub spec fn must_be_shorted(plan: Plan, seen: [Signature], pins: [Int]) -> Bool {
   opaque
-  every cable: Cable {
+  shows_short(plan, seen, pins) and every cable: Cable {
     if cable.reads(plan, seen) { cable.joins(plan, pins) }
   }
 }

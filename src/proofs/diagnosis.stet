@@ -273,11 +273,14 @@ proof fn finds_all_suspects(
   }
 }
 
-// Whether these are distinct wires that fit in the reading, and `covered` has their bits.
+// Whether these are distinct wires that fit in the reading, and `covered` has just their bits.
 spec fn are_covered(plan: Plan, wires: [Pin], reading: Signature, covered: Coverage) -> Bool {
   are_distinct(wires)
     and (every wire in wires {
       is_used(plan, wire) and contains(reading & covered.any, plan.expected[wire - 1])
+    })
+    and (every step in 0..16 {
+      not has_bit(covered.any, step) or copper.is_any_on(plan, wires, step)
     })
     and every a in wires {
       every b in wires {
@@ -367,12 +370,14 @@ proof fn is_short(
   }
 
   require seen.size == plan.expected.size, lists_pins_showing(seen, pins, reading)
+  require covered.any == reading
   require every at in 0..seen.size {
     seen[at] != reading or plan.expected[at] == 0 or wires.has(at + 1)
   }
 
   claim copper.must_be_shorted(plan, seen, pins)
 
+  prove copper.shows_short(plan, seen, pins)
   prove every cable: copper.Cable {
     if cable.reads(plan, seen) { cable.joins(plan, pins) }
   } by {
