@@ -40,6 +40,10 @@ const report_lost: u8 = 101
 
 fn check_recordings(plan: Plan, files: [cli.File]) -> u8 {
   claim recordings.check.calls.size == max(files.size, 1)
+  claim before recordings.check(_, _, _, path) {
+    identical(path, files.get(recordings.check.calls.size).map(file => file.path()))
+  }
+
   claim any Batch.print_summary(batch, _) returned _ {
     if result == report_lost {
       batch.input_errors == 0 and Stdout.flush returned :failed(_)

@@ -1,6 +1,7 @@
 // Reads a recording, and has its cables checked and its report printed.
 import cores
 import io
+import system
 import ./batch { Batch }
 import ./checker { Checker, Report, are_against }
 import ./format
@@ -96,6 +97,17 @@ fn open_for_each_core(take file: io.File, stat: io.Stat, path: Path?) -> List<io
 }
 
 fn check_file(edit batch: Batch, edit checker: Checker, take file: io.File, path: Path?) {
+  // Either way, it's all of this file that's checked.
+  claim before check_stream(_, _, input) {
+    input.name == old file.name and input.position() == 0 and input.end >= system.no_limit
+  }
+
+  claim before pieces.check_file(_, _, _, _, file_size, _, _) {
+    any io.File.stat(measured) returned stat {
+      measured.name == old file.name and stat.size == file_size
+    }
+  }
+
   stat = file.stat()
   if stat.kind == :file and stat.size >= large_file_size {
     handles = open_for_each_core(file, stat, path)
@@ -113,6 +125,9 @@ fn check_input(edit batch: Batch, edit checker: Checker, path: Path?) {
       and pieces.check_file never failed
   }
 
+  claim before io.open(opened) { identical(some(opened), path) }
+  claim if path is not none { io.open_stdin never called and io.stdin never called }
+
   input = if path is some(named) { some(io.open(named)) } else { io.open_stdin() }
   match take input {
     some(file) => check_file(edit batch, edit checker, file, path)
@@ -124,7 +139,7 @@ fn check_input(edit batch: Batch, edit checker: Checker, path: Path?) {
 // checked.
 pub fn check(edit batch: Batch, edit checker: Checker, name: Str, path: Path?) {
   claim check_input.calls.size == 1
-  claim before check_input(started, _, _) { not started.has_cable() }
+  claim before check_input(started, _, given) { not started.has_cable() and identical(given, path) }
 
   // A recording that's unreadable or has no cables is an error.
   claim if check_input failed _ { batch.input_errors > 0 }

@@ -174,6 +174,7 @@ def check_large_files_among_others():
         "cut": good[:-2],
         "blank": " \n" * (1 << 20),
         "large_x": good + tester.record("X", swap).rstrip(),
+        "almost_large": tester.record("X", swap).rjust((1 << 20) - 1, "\n"),
         "x": tester.record("X", swap),
         "y": tester.record("Y", swap),
         "damaged": "X\n",
@@ -190,6 +191,7 @@ def check_large_files_among_others():
         ("x good", 1, ["1001 tested, 1000 passed, 1 failed", no_recurring]),
         ("x large_x large_x x", 1, ["2004 tested, 2000 passed, 4 failed", no_recurring]),
         ("y large_x", 1, ["1002 tested, 1000 passed, 2 failed", *recurring]),
+        ("y almost_large", 1, ["2 tested, 0 passed, 2 failed", *recurring]),
         ("damaged good", 2, ["1000 tested, 1000 passed, 0 failed", incomplete]),
         ("cut good", 2, ["1999 tested, 1999 passed, 0 failed", incomplete]),
         ("good blank good", 2, ["2000 tested, 2000 passed, 0 failed", incomplete]),
