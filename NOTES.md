@@ -4,12 +4,21 @@
 SPEC.md doesn't describe the tester or its files, so these answers are ours.
 - **What does the tester read at a fault?** We assume that a pin with no signal reads off, and that
   shorted wires read on when any of them is on. Another kind of tester would pass and fail the same
-  wires, but most causes would come out as uncertain.
+  wires, but most causes would come out as uncertain, and some would be wrong: if off wins in a short,
+  two wires with no on bit in common are both called broken.
 - **What files does the workshop have?** We chose a CSV wiring list, and hexadecimal text for patterns
   and readings.
 - **Are any wires spliced on purpose?** We assume not, and refuse a list that uses a pin twice.
 - **When could "several faults explain a reading"?** We take it to mean that the cable's readings don't
   settle which wires reach that pin, or that no plain break, crossing or short accounts for it.
+- **Should "broken" be said less often?** We say it when a wire's signal arrives nowhere. A wire that's
+  on an unlisted controller pin, or beyond the last pin that's read, looks the same. The alternative is
+  to call every break uncertain, or to word it as "broken or misplaced".
+- **Should a garbled pin cast doubt on the cable's other notes?** We only call that pin uncertain. So a
+  wire that sits loosely on an unused pin is called broken at its own, beside an uncertain note on the
+  unused one. The alternative is to call every cause in such a cable uncertain.
+- **Should a cable that's repaired and then passes still give an exit code of 1?** It does, since each
+  test counts. The alternative is to go by each serial number's last test.
 
 ## Rules that must always hold
 1. Every wire gets a distinct signature with the same number of on bits.
@@ -41,6 +50,7 @@ SPEC.md doesn't describe the tester or its files, so these answers are ours.
 - A damaged line or an unreadable file is reported on standard error, the rest is still checked, and
   the summary says INCOMPLETE.
 - If the report can't be written, standard error says so. A closed pipe ends the program with 141.
+- A recording has no end marker, so one that was cut off just between two lines looks whole.
 - A file is read up to the size it had when it was opened. If it becomes shorter, that's an error.
 - The diagnosis errs toward "uncertain". It may say so of overlapping shorts that a full search could
   have told apart.
