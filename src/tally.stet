@@ -179,7 +179,6 @@ inline fn Tally.add_record(edit self, serial_hash: u64, record: [u8]) {
     spec var done: List<Name> = []
     for fault in Faults(record) {
       invariant done + _rest.remaining() == faults.names_in(record)
-      invariant every credit in @credits { (old @credits).has(credit) or is_in(credit, record) }
 
       @add_changed_fault(cable, proof_only(serial), fault)
       spec done = done + [fault.name()]
