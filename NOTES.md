@@ -1,37 +1,63 @@
 # Notes
 
 ## Open questions
-SPEC.md doesn't describe the tester or its files, so these answers are ours.
-- **What does the tester read at a fault?** We assume that a pin with no signal reads off, and that
-  shorted wires read on when any of them is on. Another kind of tester would pass and fail the same
-  wires, but most causes would come out as uncertain, and some would be wrong: if off wins in a short,
-  two wires with no on bit in common are both called broken.
-- **What files does the workshop have?** We chose a CSV wiring list, and hexadecimal text for patterns
-  and readings.
-- **Are any wires spliced on purpose?** We assume not, and refuse a list that uses a pin twice.
-- **When could "several faults explain a reading"?** We take it to mean that the cable's readings don't
-  settle which wires reach that pin, or that no plain break, crossing or short accounts for it.
-- **Should "broken" be said less often?** We say it when a wire's signal arrives nowhere. A wire that's
-  on an unlisted controller pin, or beyond the last pin that's read, looks the same. The alternative is
-  to call every break uncertain, or to word it as "broken or misplaced".
-- **Should a garbled pin cast doubt on the cable's other notes?** We only call that pin uncertain. So a
-  wire that sits loosely on an unused pin is called broken at its own, beside an uncertain note on the
-  unused one. The alternative is to call every cause in such a cable uncertain.
-- **Should a cable that's repaired and then passes still give an exit code of 1?** It does, since each
-  test counts. The alternative is to go by each serial number's last test.
+None.
 
 ## Rules that must always hold
-1. Every wire gets a distinct signature with the same number of on bits.
-2. A cable passes only if every pin shows exactly its expected signature, and then it always does.
-3. A short or a break never looks like a good wire.
+1. Every wire gets a distinct signature with the same number of on bits. A splice is one wire.
+2. A cable passes only if every pin, including every leg of a splice, shows exactly its expected
+   signature, and then it always does.
+3. A short or a break never looks like a good wire. Legs of one splice carry the same signal, so
+   they can't be told from each other.
 4. When several faults could explain a reading, the report says that the cause is uncertain.
-5. Every pin that reads wrong gets one repair note, under its own door, and no other pin gets one.
-   A cable with no signal anywhere gets a single note for all its doors.
+5. Every pin that reads wrong is covered by exactly one note: its own, its splice's or the dead
+   cable's. No note is about a pin that reads right.
 6. A damaged or empty recording is never taken for a pass.
 7. Testing the same cable again never makes its fault look like a recurring one.
 8. Each line of a recording is checked exactly once, and reported in order.
+9. A list without splices gives the same patterns and reports as it did before there were splices,
+   just as fast.
 
 ## Other rules
+### Settled by the owner
+- **The tester.** A pin with no signal reads off, and shorted wires read on when any of them is on.
+- **The files.** The wiring list is CSV, and patterns and readings are hexadecimal text.
+- **"Uncertain"** means that the cable's readings don't settle which wires reach that pin, or that no
+  plain break, crossing or short accounts for it.
+- **"Broken"** means that a wire's signal arrives nowhere. A wire that's on an unlisted controller
+  pin, or beyond the last pin that's read, looks the same.
+- **A garbled pin** is uncertain, and casts no doubt on the cable's other notes. So a wire that sits
+  loosely on an unused pin is called broken at its own, beside an uncertain note on the unused one.
+- **A retest.** A cable that fails, is repaired and then passes still gives an exit code of 1.
+
+### Splices
+- Rows with the same label in the `splice` column are the legs of one wire. Labels are trimmed like
+  any cell, and compared exactly. A blank label, or one that no other row has, is an ordinary wire.
+- The list is refused, with the later line, if rows share a label but not `from`, share `from` but not
+  a nonblank label, or share `to`.
+- A wrong pin's note follows the first of these that applies.
+  1. A cable with no signal anywhere gets a single note for all its doors.
+  2. If all of a splice's legs show the same wrong reading, the splice gets one note in place of
+     theirs. It's "shorted" if that would be a plain short were the splice one pin, and otherwise
+     uncertain. These notes come first, by controller pin. Other notes then name the splice in place
+     of those legs, and before any pins.
+  3. A silent leg is broken if another leg reads right, and no pin outside the splice shows its exact
+     signature.
+  4. Two remaining pins that show each other's signatures, one or both of them legs, are crossed. An
+     ordinary wire's signature has to show on just one pin. Where either has a choice of partners,
+     they have to be on the same door, and neither may have another choice there. Legs with a blank
+     door aren't on the same door, and pairing some legs doesn't narrow the others' choices.
+  5. An unused pin that shows a splice's signature, while all its legs read right, is shorted to it.
+  6. Any other wrong leg is uncertain, and so is any other pin that wrongly shows a splice's signature.
+     If a leg is silent and no pin could have its signal, the note says to check the splice.
+  7. Other pins are diagnosed as in a cable without splices. A splice whose exact signature arrives
+     anywhere isn't suspected of being in a short. If it is suspected, and has no note of its own, all
+     its legs are named.
+- A leg's fault recurs by its pin. One whose note has a splice as its subject, or as part of a short,
+  counts once under that splice, and differs from any on a leg. In a tie, splices come before pins, by
+  controller pin.
+
+### The rest
 - A signature has at most 16 bits, which tell 12,870 wires apart, so pins are numbered up to 12,870.
 - The patterns depend only on which controller pins are used. Reordering or renaming rows keeps them,
   but after adding or removing a wire they have to be loaded again.
@@ -54,6 +80,6 @@ SPEC.md doesn't describe the tester or its files, so these answers are ours.
 - A file is read up to the size it had when it was opened. If it becomes shorter, that's an error.
 - The diagnosis errs toward "uncertain". It may say so of overlapping shorts that a full search could
   have told apart.
-- A note names at most eight other pins, and then says how many more there are.
+- A note names at most eight other pins or splices, and then says how many more there are.
 - A fault recurs if two or more serial numbers have the same kind of fault on the same pins. The
   commonest is listed first. The totals of tested, passed and failed do count each retest.
