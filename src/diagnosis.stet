@@ -1,13 +1,15 @@
 // Works out why a cable's pins read wrong.
 //
 // A pin shows the OR of the signatures of all the wires that reach it. Every pin here is at the
-// door end, and a wire is known by its home, which is the pin that it should reach.
+// door end, and a wire is known by its home, which is the pin that it should reach. A splice's home
+// is a Site of its own, and its legs are the pins that it should reach.
 part proofs/diagnosis
 
 import masks
 import ./copper
-import ./plan { Plan }
+import ./plan { Plan, Site }
 import ./signatures { Signature }
+import ./splices { Legs }
 import ./wiring { Pin }
 
 // Stands for a list of pins, which `Diagnosis.pins` returns. The pins of a short share one list,
@@ -25,7 +27,7 @@ pub type Doubt =
   | dead_cable               // Nothing arrives at any pin.
   | silent(may_reach: Pins)  // Nothing arrives, but other pins have all of its wire's on bits.
   | displaced(home: Pin)     // It has another pin's wire, and its own is missing.
-  | duplicate(home: Pin)     // It shows another wire's signature, and isn't the only pin that does.
+  | duplicate(home: Site)    // It shows a splice's signature, or another wire's that shows twice.
   | mixed(suspects: Pins)    // Several wires reach it, but it isn't a plain short.
   | garbled                  // No set of wires gives this reading.
 
@@ -42,14 +44,16 @@ data Mixture {
   cause: Cause = :uncertain(:garbled),
 }
 
-// A wire whose exact signature arrives nowhere. Any other touches no second wire.
-data MissingWire { home: Pin, signature: Signature, is_essential: Bool = false }
+// A wire whose exact signature arrives nowhere. Any other touches no second wire. A splice is
+// listed for each of its legs, and all but the first are repeats, since it's still only one source.
+data MissingWire { home: Pin, signature: Signature, is_repeat: Bool, is_essential: Bool = false }
 
 // The findings for one cable. Its lists are reused for the next, so it seldom allocates.
 pub type Diagnosis {
   pub readonly findings: List<Finding> = [],
   listed_pins: List<Pin> = [],
   wrong: List<Pin> = [],
+  legs: List<Legs> = [],  // for each splice
   groups: List<Group> = [],
   group_numbers: List<u16>,  // for each possible reading, counting from 1, or 0 if it has none
   mixtures: List<Mixture> = [],
@@ -147,6 +151,10 @@ fn Diagnosis.group_of(self, reading: Signature) -> read Group {
   @groups[Int(@group_numbers[reading]) - 1]
 }
 
+fn Diagnosis.legs_of(self, plan: Plan, splice: Site) -> Legs {
+  @legs[splice - plan.expected.size - 1]
+}
+
 fn Diagnosis.group_wrong_pins(edit self, plan: Plan, seen: [Signature]) {
   proved require are_wrong(plan, seen, @wrong)
   claim are_grouped(seen, @wrong, @groups, @group_numbers)
@@ -206,7 +214,8 @@ fn find_essential_wires(edit mixture: Mixture, edit missing: [MissingWire]) {
       }
     }
 
-    covered.add(if contains(mixture.reading, wire.signature) { wire.signature } else { 0 })
+    is_source = contains(mixture.reading, wire.signature) & (not wire.is_repeat)
+    covered.add(if is_source { wire.signature } else { 0 })
   }
 
   if covered.any != mixture.reading { return }
@@ -238,7 +247,7 @@ fn Diagnosis.explain_mixture(edit self, plan: Plan, seen: [Signature], mixture: 
     if contains(mixture.reading, wire.signature) & is_free {
       proof cover_one_more(plan, @listed_pins[start..], mixture.reading, covered, wire.home)
       @listed_pins.push(wire.home)
-      covered.add(wire.signature)
+      if not wire.is_repeat { covered.add(wire.signature) }
     }
   }
 
@@ -289,8 +298,12 @@ fn Diagnosis.find_missing_wires(edit self, plan: Plan, seen: ProofOnly<[Signatur
     }
 
     signature = plan.expected_at(home)
-    if signature != 0 and not @is_shown(signature) {
-      @missing.push(MissingWire { home, signature })
+    if signature == 0 or @is_shown(signature) { continue }
+    if plan.splice_of(home) is some(splice) {
+      if @legs_of(plan, splice).has_right_leg { continue }
+      @missing.push(MissingWire { home, signature, is_repeat: home != plan.splice(splice).legs[0] })
+    } else {
+      @missing.push(MissingWire { home, signature, is_repeat: false })
     }
   }
 }
@@ -337,7 +350,8 @@ fn Diagnosis.explain_silence(
   claim is_justified(plan, seen, @listed_pins, Finding { pin, cause: result })
 
   expected = plan.expected_at(pin)
-  if @is_shown(expected) and @group_of(expected).pin_count == 1 {
+  splice = plan.splice_of(pin)
+  if splice is none and @is_shown(expected) and @group_of(expected).pin_count == 1 {
     proof is_only_pin(plan, seen, @wrong, pin, @group_of(expected).first_pin)
     return :wire_elsewhere(@group_of(expected).first_pin)
   }
@@ -350,6 +364,7 @@ fn Diagnosis.explain_silence(
     if contains(group.reading, expected) { @listed_pins.push(group.first_pin) }
   }
 
+  if @listed_pins.size == start and splice is some(site) { @listed_pins.push(site) }
   proof if @listed_pins.size == start { copper.is_broken(plan, seen, pin - 1) }
   if @listed_pins.size == start { :broken } else { :uncertain(:silent(@listed_since(start))) }
 }
@@ -386,6 +401,13 @@ fn Diagnosis.explain_other_wire(
   if is_own_wire_missing { :uncertain(:displaced(home)) } else { :wrong_wire(home) }
 }
 
+// Like `explain_other_wire`, where the pin is a leg or `home` is a splice.
+fn Diagnosis.explain_spliced(self, plan: Plan, seen: [Signature], pin: Pin, home: Site) -> Cause {
+  reading = seen[pin - 1]
+  is_shared = plan.is_splice(home) or seen[home - 1] == reading or @group_of(reading).pin_count > 1
+  if is_shared { :uncertain(:duplicate(home)) } else { :uncertain(:displaced(home)) }
+}
+
 fn Diagnosis.explain(edit self, plan: Plan, seen: [Signature], pin: Pin) -> Cause {
   proved require are_wrong(plan, seen, @wrong), are_grouped(seen, @wrong, @groups, @group_numbers)
   proved require @wrong.has(pin), are_explained(plan, seen, @listed_pins, @groups, @mixtures)
@@ -394,7 +416,11 @@ fn Diagnosis.explain(edit self, plan: Plan, seen: [Signature], pin: Pin) -> Caus
 
   reading = seen[pin - 1]
   if reading == 0 { return @explain_silence(plan, proof_only(seen), pin) }
-  if plan.home_of(reading) is some(home) { return @explain_other_wire(plan, seen, pin, home) }
+  if plan.home_of(reading) is some(home) {
+    if plan.is_splice(home) or plan.is_leg(pin) { return @explain_spliced(plan, seen, pin, home) }
+    return @explain_other_wire(plan, seen, pin, home)
+  }
+
   @mixtures[@group_of(reading).mixture else panic("a reading with no home is a mixture")].cause
 }
 
@@ -418,10 +444,12 @@ pub fn Diagnosis.diagnose(edit self, plan: Plan, seen: [Signature]) {
 
   find_wrong_pins(plan.expected, seen, edit @wrong)
   @listed_pins.clear()
+  @legs.clear()
+  for splice in plan.splices { @legs.push(splices.read_legs(splice, seen)) }
   @group_wrong_pins(plan, seen)
   if not @mixtures.is_empty() { @explain_mixtures(plan, seen) }
 
-  is_dead = @groups.is_empty() and @wrong.size == plan.wire_count()
+  is_dead = @groups.is_empty() and @wrong.size == plan.used_pin_count()
   @findings.clear()
   for at in 0..@wrong.size {
     invariant @findings.size == at and every i in 0..at { @findings[i].pin == @wrong[i] }

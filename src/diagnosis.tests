@@ -99,6 +99,18 @@ test "the findings are the plain version's, whatever cable came before" (seed: u
   for _ in 0..20 {
     seen = samples.any_faults(edit rng, plan, weak_pins)
     diagnosis.diagnose(plan, seen)
-    expect fixtures.spelled_out(diagnosis) == plain.diagnose(plan, seen)
+    expect fixtures.spelled_out(plan, diagnosis) == plain.diagnose(plan, seen)
+  }
+}
+
+test "so are a spliced cable's" (seed: u32, size: u8) {
+  var rng = random.new(seed)
+  plan = Plan(wiring.parse(samples.any_spliced_wiring(edit rng, 2 + rng.below(8 + size / 4))))
+  weak_pins = List.filled_by(8, _ => rng.below(plan.expected.size))
+  var diagnosis = Diagnosis(plan)
+  for _ in 0..60 {
+    seen = samples.any_faults(edit rng, plan, weak_pins)
+    diagnosis.diagnose(plan, seen)
+    expect fixtures.spelled_out(plan, diagnosis) == plain.diagnose(plan, seen)
   }
 }

@@ -1,6 +1,6 @@
 import ./diagnosis { Diagnosis }
 import ./plain_diagnosis { Finding }
-import ./plan { Plan }
+import ./plan { Plan, Site }
 import ./signatures { Signature }
 import ./wiring { Wire }
 
@@ -14,26 +14,51 @@ pub fn straight_cable(wire_count: Size) -> Plan {
   }))
 }
 
+// Three doors, each with its own lock, and with a leg of the supply and of the ground.
+pub const spliced_wiring = """
+  from,to,door,name,splice
+  1,1,1,lock,
+  4,2,1,supply,S1
+  5,3,1,ground,S2
+  2,5,2,lock,
+  4,6,2,supply,S1
+  5,7,2,ground,S2
+  3,9,3,lock,
+  4,10,3,supply,S1
+  5,11,3,ground,S2
+  """
+
 pub fn diagnosed(plan: Plan, seen: [Signature]) -> Diagnosis {
   var diagnosis = Diagnosis(plan)
   diagnosis.diagnose(plan, seen)
   diagnosis
 }
 
-// Gives each finding its own lists of pins, as the plain diagnosis does.
-pub fn spelled_out(diagnosis: Diagnosis) -> List<Finding> {
+fn plain_site(plan: Plan, site: Site) -> Int {
+  if plan.is_splice(site) {
+    plain_diagnosis.splice_with(plan, plan.splice(site).legs[0])
+  } else {
+    site
+  }
+}
+
+fn plain_sites(plan: Plan, sites: [Site]) -> List<Int> { sites.map(site => plain_site(plan, site)) }
+
+// Gives each finding its own lists of pins, and numbers the splices, as the plain diagnosis does.
+pub fn spelled_out(plan: Plan, diagnosis: Diagnosis) -> List<Finding> {
   diagnosis.findings.map(finding => Finding {
     pin: finding.pin,
     cause: match finding.cause {
       :broken => :broken
       :wire_elsewhere(pin) => :wire_elsewhere(pin)
       :wrong_wire(pin) => :wrong_wire(pin)
-      :shorted(pins) => :shorted(Frozen.of(diagnosis.pins(pins).list()))
+      :shorted(pins) => :shorted(Frozen.of(plain_sites(plan, diagnosis.pins(pins))))
       :uncertain(:dead_cable) => :uncertain(:dead_cable)
-      :uncertain(:silent(pins)) => :uncertain(:silent(diagnosis.pins(pins).list()))
+      :uncertain(:silent(pins)) => :uncertain(:silent(plain_sites(plan, diagnosis.pins(pins))))
       :uncertain(:displaced(pin)) => :uncertain(:displaced(pin))
-      :uncertain(:duplicate(pin)) => :uncertain(:duplicate(pin))
-      :uncertain(:mixed(pins)) => :uncertain(:mixed(Frozen.of(diagnosis.pins(pins).list())))
+      :uncertain(:duplicate(home)) => :uncertain(:duplicate(plain_site(plan, home)))
+      :uncertain(:mixed(pins)) =>
+        :uncertain(:mixed(Frozen.of(plain_sites(plan, diagnosis.pins(pins)))))
       :uncertain(:garbled) => :uncertain(:garbled)
     },
   })
@@ -41,7 +66,7 @@ pub fn spelled_out(diagnosis: Diagnosis) -> List<Finding> {
 
 // Returns the program's findings, which have to be the plain version's too.
 pub fn diagnose(plan: Plan, seen: [Signature]) -> List<Finding> {
-  findings = spelled_out(diagnosed(plan, seen))
+  findings = spelled_out(plan, diagnosed(plan, seen))
   expect findings == plain_diagnosis.diagnose(plan, seen)
   findings
 }

@@ -1,7 +1,8 @@
 // These tests run the real main on a simulated machine.
 import codec
-import random
+import random { Rng }
 import server/scenarios { CommandResult, run_command, write_file }
+import ./fixtures
 import ./plain_batch
 import ./samples
 
@@ -167,10 +168,7 @@ fn plain_result(wiring_text: Str, recordings: [(Str, [u8])]) -> CommandResult {
   CommandResult { exit_code: printed.exit_code, stdout: printed.stdout, stderr: printed.stderr }
 }
 
-test "the report is the plain version's" (seed: u32, size: u8) with scenarios {
-  set_time_limit(120s)
-  var rng = random.new(seed)
-  wiring_text = samples.any_wiring(edit rng, 1 + rng.below(2 + 2 * Int(size)))
+fn expect_plain_report(edit rng: Rng, wiring_text: Str) {
   plan = Plan(wiring.parse(wiring_text))
   monday = samples.any_recording(edit rng, plan, rng.below(40))
   friday = samples.any_recording(edit rng, plan, rng.below(10))
@@ -180,5 +178,35 @@ test "the report is the plain version's" (seed: u32, size: u8) with scenarios {
     write_file("friday", friday)
     expect run_command("check wiring.csv monday friday monday")
       == plain_result(wiring_text, [("monday", monday), ("friday", friday), ("monday", monday)])
+  })
+}
+
+test "the report is the plain version's" (seed: u32, size: u8) with scenarios {
+  set_time_limit(120s)
+  var rng = random.new(seed)
+  wiring_text = samples.any_wiring(edit rng, 1 + rng.below(2 + 2 * Int(size)))
+  expect_plain_report(edit rng, wiring_text)
+}
+
+test "the report on spliced cables is the plain version's" (seed: u32, size: u8) with scenarios {
+  set_time_limit(120s)
+  var rng = random.new(seed)
+  wiring_text = samples.any_spliced_wiring(edit rng, 2 + rng.below(8 + size / 4))
+  expect_plain_report(edit rng, wiring_text)
+}
+
+test "a spliced list has patterns, unless its rows disagree" with scenarios {
+  with_tool(() => {
+    write_file("wiring.csv", fixtures.spliced_wiring)
+    expect run_command("patterns wiring.csv") == CommandResult { stdout: "e0\n98\n50\n28\n" }
+
+    start = "from,to,door,name,splice\n1,1,1,ground,S2\n"
+    write_file("wiring.csv", start + "1,2,2,ground,S2\n1,3,2,lock,\n")
+    expect run_command("patterns wiring.csv")
+      == refused("wiring.csv: from: pin 1 already has a wire, on line 4")
+
+    write_file("wiring.csv", start + "2,2,2,ground,S2\n")
+    expect run_command("patterns wiring.csv")
+      == refused("wiring.csv: splice: S2 already comes from pin 1, on line 3")
   })
 }

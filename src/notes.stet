@@ -1,7 +1,7 @@
 // Words a cable's findings for the person who will repair it.
 import printf
 import ./diagnosis { Diagnosis, Doubt, Finding }
-import ./plan { Plan }
+import ./plan { Plan, Site }
 import ./signatures { Signature }
 import ./wiring { Pin, Wire }
 
@@ -40,10 +40,16 @@ fn WireWords.new(wire: Wire) -> WireWords {
   WireWords { label: Phrase(label), controller_pin: Phrase("{wire.from}") }
 }
 
+// Any of the splice's legs will do.
+fn WireWords.of_splice(leg: Wire) -> WireWords {
+  label = "splice {printf.replace_control_chars(leg.splice)}"
+  WireWords { label: Phrase(label), controller_pin: Phrase("{leg.from}") }
+}
+
 // The parts of the notes that only depend on the wiring list, worked out once.
 pub type Wording {
   wires: List<WireWords>,
-  wire_numbers: List<u16>,  // for each pin, counting from 1, or 0 if it's unused
+  wire_numbers: List<u16>,  // for each site, counting from 1, or 0 if it's an unused pin
   ranks: List<u16>,         // each pin's place in the order of the doors
 }
 
@@ -58,6 +64,11 @@ pub fn Wording.new(plan: Plan) -> Wording {
     if wire.door is some(door) { by_door.push((door, pin)) }
   }
 
+  for splice in plan.splices {
+    wires.push(WireWords.of_splice(plan.wire_at(splice.legs[0]) else panic("a leg has a row")))
+    wire_numbers.push(u16(wires.size))
+  }
+
   // Pins that belong to no door come last.
   var ranks = List.filled_by(pin_count, at => u16(by_door.size + at))
   by_door.sort()
@@ -69,12 +80,16 @@ pub fn Wording.new(plan: Plan) -> Wording {
 // Notes and tallies list pins in the order of this number.
 pub fn Wording.rank(self, pin: Pin) -> Int { @ranks[pin - 1] }
 
-inline fn Wording.wire_at(self, pin: Pin) -> read WireWords? {
-  @wires.get(Int(@wire_numbers[pin - 1]) - 1)
+inline fn Wording.wire_at(self, site: Site) -> read WireWords? {
+  @wires.get(Int(@wire_numbers[site - 1]) - 1)
 }
 
-inline fn Wording.write_label(self, edit out: List<u8>, pin: Pin) {
-  if @wire_at(pin) is some(wire) { wire.label.write(edit out) } else { write_unused(edit out, pin) }
+inline fn Wording.write_label(self, edit out: List<u8>, site: Site) {
+  if @wire_at(site) is some(wire) {
+    wire.label.write(edit out)
+  } else {
+    write_unused(edit out, site)
+  }
 }
 
 fn write_unused(edit out: List<u8>, pin: Pin) {

@@ -6,13 +6,16 @@ fn small_plan() -> Plan {
   Plan(wiring.parse("from,to,door,name\n5,1,,ground\n6,2,10,lock\n7,3,9,lamp"))
 }
 
-fn notes_for(first_pins: [Signature]) -> Text {
-  var seen = copy first_pins
-  seen.grow_to(8, 0)
-  plan = small_plan()
+fn notes_on(plan: Plan, seen: [Signature]) -> Text {
   var out = List<u8>()
   Wording(plan).write_notes(edit out, plan, seen, diagnosed(plan, seen))
   out.utf8_lossy().trim_suffix("\n")
+}
+
+fn notes_for(first_pins: [Signature]) -> Text {
+  var seen = copy first_pins
+  seen.grow_to(8, 0)
+  notes_on(small_plan(), seen)
 }
 
 fn labels(plan: Plan, pins: [Pin]) -> Text {
@@ -120,4 +123,47 @@ test "each bit of a byte becomes its own digit" {
   for byte in 0..256 {
     expect binary_digits(u8(byte)).be_bytes()[..] == byte.to_radix(2, 8).bytes
   }
+}
+
+// These are signatures in `fixtures.spliced_wiring`.
+const lock_1: Signature = 0b0011
+const ground: Signature = 0b1010
+
+// The notes on a spliced cable that's good, apart from these readings.
+fn spliced_notes(readings: [(Pin, Signature)], wiring_text: Str = fixtures.spliced_wiring) -> Text {
+  plan = Plan(wiring.parse(wiring_text))
+  var seen = copy plan.expected
+  for (pin, reading) in readings { seen[pin - 1] = reading }
+  notes_on(plan, seen)
+}
+
+test "a pin that wrongly shows a splice's signature is uncertain" {
+  expect spliced_notes([(7, 0), (8, ground)]).lines() == [
+    "  door 2 ground (pin 7): cause uncertain (expected 0101, saw 0000). "
+      + "Its wire may be broken, or part of a short. Check unused pin 8.",
+    "  unused pin 8: cause uncertain (expected 0000, saw 0101). "
+      + "It shares the signal for splice S2, which may be a short with a break or a crossing.",
+  ]
+}
+
+test "a leg with an ordinary wire is uncertain, though that wire is known to be on it" {
+  expect spliced_notes([(1, 0), (7, lock_1)]).lines() == [
+    "  door 1 lock (pin 1): crossed. Its wire is on door 2 ground (pin 7).",
+    "  door 2 ground (pin 7): cause uncertain (expected 0101, saw 1100). "
+      + "It has the wire for door 1 lock (pin 1), and its own may be broken, loose or shorted.",
+  ]
+}
+
+test "a silent leg points to its splice, if no pin could have its signal" {
+  expect spliced_notes([(3, 0), (7, 0), (11, lock_1)]).lines()[0]
+    == "  door 1 ground (pin 3): cause uncertain (expected 0101, saw 0000). "
+      + "Its wire may be broken, or part of a short. Check splice S2."
+}
+
+test "a short on just some legs of a splice isn't a plain one" {
+  short = lock_1 | ground
+  expect spliced_notes([(1, short), (3, short), (7, short), (11, 0)]).lines()[0]
+    == "  door 1 lock (pin 1): cause uncertain (expected 1100, saw 1101). It reads as a short, but "
+      + "several sets of faults may fit. Check door 1 lock (pin 1), door 1 ground (pin 3), "
+      + "door 2 ground (pin 7) and door 3 ground (pin 11)."
 }

@@ -1,12 +1,11 @@
 // The plain check of a recording, a line and a bit at a time. The program has to print the same.
 import codec
 import unicode
-import ./plain_diagnosis { Finding }
+import ./plain_diagnosis { Finding, Site }
 import ./plain_notes
 import ./plan { Plan }
 import ./readings { LineError }
 import ./signatures { Signature }
-import ./wiring { Pin }
 
 const blanks = ascii_set(" \t")
 
@@ -45,7 +44,7 @@ table Kind  | title: Str {
 }
 
 // The pins are in order, so both ends of a swap give the same fault. A dead cable's has none.
-data Fault { kind: Kind, pins: List<Pin> }
+data Fault { kind: Kind, pins: List<Site> }
 
 fn fault_of(finding: Finding) -> Fault {
   pin = finding.pin
@@ -61,7 +60,7 @@ fn fault_of(finding: Finding) -> Fault {
   }
 }
 
-data Row { cables: Size, kind: Kind, pins: List<Pin> }
+data Row { cables: Size, kind: Kind, pins: List<Site> }
 
 fn recurring_faults(plan: Plan, serials_by_fault: Map<Fault, Set<Text>>) -> Text {
   var rows = List<Row>()

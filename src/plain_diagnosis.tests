@@ -3,8 +3,11 @@ import ./plan { Plan }
 import ./signatures { Signature }
 import ./wiring { Pin }
 
+// This is a pin, or else a splice, which is written as minus its controller pin.
+pub type Site = Int
+
 // The pins of a short share one list, since it may hold the whole cable.
-pub type Pins = Frozen<List<Pin>>
+pub type Pins = Frozen<List<Site>>
 
 pub type Cause =
   | broken
@@ -15,19 +18,37 @@ pub type Cause =
 
 pub type Doubt =
   | dead_cable  // Nothing arrives at any pin.
-  | silent(may_reach: List<Pin>)  // Nothing arrives, but other pins have all of its wire's on bits.
-  | displaced(home: Pin)  // It has another pin's wire, and its own is missing.
-  | duplicate(home: Pin)  // It shows another wire's signature, and isn't the only pin that does.
+  // Nothing arrives, but other pins have all of its wire's on bits.
+  | silent(may_reach: List<Site>)
+  | displaced(home: Pin)   // It has another pin's wire, and its own is missing.
+  | duplicate(home: Site)  // It shows a splice's signature, or another wire's that shows twice.
   | mixed(suspects: Pins)  // Several wires reach it, but it isn't a plain short.
-  | garbled  // No set of wires gives this reading.
+  | garbled                // No set of wires gives this reading.
 
 pub data Finding { pin: Pin, cause: Cause }
 
 // A mixture is a reading that has on bits, but isn't any one wire's signature.
 type Evidence {
+  homes: Homes,
   pins_showing: Map<Signature, List<Pin>>,  // the wrong pins, apart from the silent ones
   mixtures: Map<Signature, Cause>,
   is_dead: Bool,
+}
+
+// The pins that should show each wire's signature. A splice has more than one.
+type Homes = Map<Signature, List<Pin>>
+
+fn find_homes(plan: Plan) -> Homes {
+  var homes = Homes()
+  for at, signature in plan.expected {
+    if signature != 0 { homes.get_or_insert(signature, []).push(at + 1) }
+  }
+
+  homes
+}
+
+pub fn splice_with(plan: Plan, leg: Pin) -> Site {
+  -(plan.wire_at(leg)?.from else panic("a leg has a row"))
 }
 
 fn wrong_pins(expected: [Signature], seen: [Signature]) -> List<Pin> {
@@ -46,9 +67,9 @@ data Coverage { any: Signature, once: Signature }
 
 fn coverage(plan: Plan, wires: [Pin]) -> Coverage {
   var any: Signature = 0, twice: Signature = 0
-  for wire in wires {
-    twice |= any & plan.expected_at(wire)
-    any |= plan.expected_at(wire)
+  for signature in Set.of(wires.map(wire => plan.expected_at(wire))) {
+    twice |= any & signature
+    any |= signature
   }
 
   Coverage { any, once: any & ~twice }
@@ -83,10 +104,12 @@ fn gather_evidence(plan: Plan, seen: [Signature], wrong: [Pin]) -> Evidence {
   }
 
   // A wire whose exact signature arrives anywhere touches no other wire, so it isn't a suspect.
-  missing = wrong.filter(pin => plan.is_used(pin) and not pins_showing.has(plan.expected_at(pin)))
+  homes = find_homes(plan)
+  arriving = Set.of(seen)
+  missing = wrong.filter(pin => plan.is_used(pin) and not arriving.has(plan.expected_at(pin)))
   var candidates = Map<Signature, List<Pin>>(), essential = Set<Pin>()
   for reading, _ in pins_showing {
-    if plan.home_of(reading) is not none { continue }
+    if homes.has(reading) { continue }
     wires = missing.filter(wire => contains(reading, plan.expected_at(wire)))
     essential.extend(essential_wires(plan, reading, wires))
     candidates[reading] = wires
@@ -100,18 +123,26 @@ fn gather_evidence(plan: Plan, seen: [Signature], wrong: [Pin]) -> Evidence {
     mixtures[reading] = explain_mixture(plan, reading, pins_showing[reading], suspects)
   }
 
-  Evidence { pins_showing, mixtures, is_dead: seen.all(reading => reading == 0) }
+  Evidence { homes, pins_showing, mixtures, is_dead: seen.all(reading => reading == 0) }
+}
+
+fn Evidence.is_splice(self, signature: Signature) -> Bool {
+  @homes.get(signature) is some([_, _, ..])
+}
+
+fn Evidence.may_reach(self, signature: Signature) -> List<Site> {
+  var found = List<Site>()
+  for reading, pins in @pins_showing {
+    if contains(reading, signature) { found.push(pins[0]) }
+  }
+
+  found
 }
 
 fn Evidence.explain_silence(self, expected: Signature) -> Cause {
-  if @is_dead { return :uncertain(:dead_cable) }
   if @pins_showing.get(expected) is some([pin]) { return :wire_elsewhere(pin) }
 
-  var may_reach = List<Pin>()
-  for reading, pins in @pins_showing {
-    if contains(reading, expected) { may_reach.push(pins[0]) }
-  }
-
+  may_reach = @may_reach(expected)
   if may_reach.is_empty() { :broken } else { :uncertain(:silent(may_reach)) }
 }
 
@@ -126,10 +157,33 @@ fn Evidence.explain_other_wire(self, plan: Plan, seen: [Signature], pin: Pin, ho
   if is_own_wire_missing { :uncertain(:displaced(home)) } else { :wrong_wire(home) }
 }
 
+// The rules are numbered as in NOTES.md.
 fn Evidence.explain(self, plan: Plan, seen: [Signature], pin: Pin) -> Cause {
-  reading = seen[pin - 1]
-  if reading == 0 { return @explain_silence(plan.expected_at(pin)) }
-  if plan.home_of(reading) is some(home) { return @explain_other_wire(plan, seen, pin, home) }
+  (expected, reading) = (plan.expected_at(pin), seen[pin - 1])
+
+  // Rule 1
+  if @is_dead { return :uncertain(:dead_cable) }
+
+  // Rule 6
+  if @is_splice(reading) {
+    return :uncertain(:duplicate(splice_with(plan, @homes[reading][0])))
+  }
+
+  if @is_splice(expected) and reading == 0 {
+    may_reach = @may_reach(expected)
+    return :uncertain(
+      :silent(if may_reach.is_empty() { [splice_with(plan, pin)] } else { may_reach })
+    )
+  }
+
+  if @is_splice(expected) and @homes.get(reading) is some([home]) {
+    is_shared = seen.count(other => other == reading) > 1
+    return :uncertain(if is_shared { :duplicate(home) } else { :displaced(home) })
+  }
+
+  // Rule 7
+  if reading == 0 { return @explain_silence(expected) }
+  if @homes.get(reading) is some([home]) { return @explain_other_wire(plan, seen, pin, home) }
   @mixtures[reading]
 }
 

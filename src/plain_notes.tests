@@ -1,6 +1,6 @@
 // The plain wording of repair notes, which the program's own has to agree with.
 import printf
-import ./plain_diagnosis { Doubt, Finding }
+import ./plain_diagnosis { Doubt, Finding, Site }
 import ./plan { Plan }
 import ./signatures { Signature }
 import ./wiring { Pin }
@@ -14,14 +14,25 @@ pub fn door_order(plan: Plan, pin: Pin) -> (Bool, Int, Int) {
   if plan.wire_at(pin)?.door is some(door) { (false, door, pin) } else { (true, 0, pin) }
 }
 
-fn label(plan: Plan, pin: Pin) -> Text {
+fn splice_label(plan: Plan, from: Pin) -> Text {
+  for pin in 1..=plan.expected.size {
+    if plan.wire_at(pin) is some(wire) and wire.from == from {
+      return "splice {printf.replace_control_chars(wire.splice)}"
+    }
+  }
+
+  panic("a splice has legs")
+}
+
+fn label(plan: Plan, pin: Site) -> Text {
+  if pin < 0 { return splice_label(plan, -pin) }
   wire = plan.wire_at(pin) else return "unused pin {pin}"
   name = printf.replace_control_chars(wire.name)
   title = if wire.door is some(door) { "door {door} {name}" } else { name }
   if title.is_empty() { "pin {pin}" } else { "{title.trim_end()} (pin {pin})" }
 }
 
-pub fn labels(plan: Plan, pins: [Pin]) -> Text {
+pub fn labels(plan: Plan, pins: [Site]) -> Text {
   var items = pins.first_items(max_listed_pins).map(pin => label(plan, pin))
   if pins.size > max_listed_pins { items.push("{pins.size - max_listed_pins} more") }
 

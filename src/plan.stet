@@ -4,27 +4,58 @@ import ./format
 import ./signatures { PatternCount, Signature, is_balanced, max_wires }
 import ./wiring { ListedPin, Pin, Wire }
 
-// Both lists start with pin 1, and are padded with unused pins to a whole number of bytes. An
-// unused pin is always off.
+// What a note can name: a pin at the door end, or a whole splice. The splices are numbered after
+// the last pin, in the order of their controller pins.
+pub type Site = Pin
+
+// A wire that should reach several pins at the door end.
+pub data Splice { signature: Signature, legs: List<Pin> }
+
+// `sent` and `expected` start with pin 1, and are padded with unused pins to a whole number of
+// bytes. An unused pin is always off.
 pub type Plan {
   pub readonly pattern_count: PatternCount,
   pub readonly sent: List<Signature>,      // for each controller pin
   pub readonly expected: List<Signature>,  // for each pin at the door end
-  pin_by_signature: List<u16>,             // for each possible reading, or 0 if no wire carries it
+  pub readonly splices: List<Splice>,
+  homes: List<u16>,  // a Site for each possible reading, or 0 if no wire carries it
   wire_by_pin: Map<Pin, Wire>,
 }
   claim @sent.size % 8 == 0 and @expected.size % 8 == 0 and 0 < @expected.size < max_wires + 8
   // Every wire has a distinct signature with the same number of on bits.
   claim tell_wires_apart(@sent, @pattern_count)
-  claim tell_wires_apart(@expected, @pattern_count)
-  // The table of homes is `expected` turned inside out.
-  claim every signature, pin in @pin_by_signature {
-    pin == 0 or (signature != 0 and pin <= @expected.size and @expected[pin - 1] == signature)
-  }
-  claim every at, signature in @expected {
-    signature == 0
-      or (signature < @pin_by_signature.size and @pin_by_signature[signature] == at + 1)
-  }
+  claim every signature in @expected { signature == 0 or is_balanced(signature, @pattern_count) }
+  claim are_homes(@homes, @expected, @splices)
+
+// Whether `homes` is `expected` turned inside out. Pins that share a signature are a splice's legs.
+pub spec fn are_homes(homes: [u16], expected: [Signature], splices: [Splice]) -> Bool {
+  (every signature, home in homes {
+    home == 0
+      or (signature != 0
+        and home <= expected.size + splices.size
+        and signature
+          == if home <= expected.size {
+            expected[home - 1]
+          } else {
+            splices[home - expected.size - 1].signature
+          })
+  })
+    and (every at, signature in expected {
+      signature == 0
+        or (signature < homes.size
+          and (homes[signature] == at + 1
+            or (homes[signature] > expected.size
+              and splices[homes[signature] - expected.size - 1].legs.has(at + 1))))
+    })
+    and every at, splice in splices {
+      splice.legs.size > 1
+        and splice.signature < homes.size
+        and homes[splice.signature] == expected.size + at + 1
+        and every leg in splice.legs {
+          leg <= expected.size and expected[leg - 1] == splice.signature
+        }
+    }
+}
 
 // Each pin is either always off, or has a balanced signature that no other pin has.
 pub spec fn tell_wires_apart(by_pin: [Signature], pattern_count: PatternCount) -> Bool {
@@ -72,33 +103,38 @@ fn by_pin(pins: [ListedPin], values: [Signature]) -> List<Signature> {
   placed
 }
 
-pub fn Plan.new(wires: [Wire]) -> Plan {
-  proved require not wires.is_empty(), wiring.share_no_pins(wires)
-  claim result.is_for(wires)
-
-  design = signatures.design(wires.size)
-  var pin_by_signature = List.filled(1 << design.pattern_count, u16(0))
-  var wire_by_pin = Map<Pin, Wire>()
-  for at, wire in wires {
-    invariant every i in 0..at { pin_by_signature[design.signatures[i]] == wires[i].to }
-    invariant every signature, pin in pin_by_signature {
-      pin == 0 or any i in 0..at { design.signatures[i] == signature }
-    }
-
-    pin_by_signature[design.signatures[at]] = u16(wire.to)
-    wire_by_pin[wire.to] = wire
-  }
-
-  Plan {
-    pattern_count: design.pattern_count,
-    sent: by_pin(wires.map(wire => wire.from), design.signatures),
-    expected: by_pin(wires.map(wire => wire.to), design.signatures),
-    pin_by_signature,
-    wire_by_pin,
-  }
+// Returns the pins that should show each signature, in the order of the wires.
+fn pins_by_signature(wires: [Wire], expected: [Signature]) -> Map<Signature, List<Pin>> {
+  var found = Map<Signature, List<Pin>>()
+  for wire in wires { found.get_or_insert(expected[wire.to - 1], []).push(wire.to) }
+  found
 }
 
-pub fn Plan.wire_count(self) -> Size { @wire_by_pin.size }
+// The wires have to be in the order of their controller pins.
+pub fn Plan.new(wires: [Wire]) -> Plan {
+  proved require not wires.is_empty(), wiring.only_splices_share_pins(wires)
+  claim result.is_for(wires)
+
+  driven = Set.of(wires.map(wire => wire.from)).keys()
+  design = signatures.design(driven.size)
+  sent = by_pin(driven, design.signatures)
+  expected = by_pin(wires.map(wire => wire.to), wires.map(wire => sent[wire.from - 1]))
+
+  var homes = List.filled(1 << design.pattern_count, u16(0)), splices = List<Splice>()
+  for signature, pins in pins_by_signature(wires, expected) {
+    if pins is [pin] {
+      homes[signature] = u16(pin)
+    } else {
+      splices.push(Splice { signature, legs: pins })
+      homes[signature] = u16(expected.size + splices.size)
+    }
+  }
+
+  wire_by_pin = Map<Pin, Wire>.of(wires, wire => (wire.to, wire))
+  Plan { pattern_count: design.pattern_count, sent, expected, splices, homes, wire_by_pin }
+}
+
+pub fn Plan.used_pin_count(self) -> Size { @wire_by_pin.size }
 
 pub fn Plan.expected_at(self, pin: Pin) -> Signature { @expected[pin - 1] }
 
@@ -107,16 +143,30 @@ pub fn Plan.is_used(self, pin: Pin) -> Bool { @expected_at(pin) != 0 }
 // Returns the wire that should reach this pin at the door end, or none if it's unused.
 pub fn Plan.wire_at(self, pin: Pin) -> read Wire? { @wire_by_pin.get(pin) }
 
-// Returns the pin that should show this signature, or none if no wire carries it.
-pub fn Plan.home_of(self, signature: Signature) -> Pin? {
-  claim if result is some(pin) {
-    signature != 0 and pin <= @expected.size and @expected[pin - 1] == signature
+pub fn Plan.is_splice(self, site: Site) -> Bool { site > @expected.size }
+
+pub fn Plan.splice(self, site: Site) -> read Splice { @splices[site - @expected.size - 1] }
+
+// Returns the pin or the splice that should show this signature, or none if no wire carries it.
+pub fn Plan.home_of(self, signature: Signature) -> Site? {
+  claim if result is some(home) {
+    signature != 0
+      and @expected.has(signature)
+      and signature == if @is_splice(home) { @splice(home).signature } else { @expected[home - 1] }
   } else {
     signature == 0 or not @expected.has(signature)
   }
 
-  Pin.of(@pin_by_signature[signature])
+  Site.of(@homes[signature])
 }
+
+// Returns the splice that this pin is a leg of, if there is one.
+pub fn Plan.splice_of(self, pin: Pin) -> Site? {
+  home = try @home_of(@expected_at(pin))
+  if @is_splice(home) { home } else { none }
+}
+
+pub fn Plan.is_leg(self, pin: Pin) -> Bool { @splice_of(pin) is not none }
 
 // Whether `word` turns on just those controller pins whose signatures are on at this step.
 pub spec fn Plan.is_pattern(self, step: Int, word: [u8]) -> Bool {

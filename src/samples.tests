@@ -23,11 +23,62 @@ pub fn any_wiring(edit rng: Rng, wire_count: Size) -> Text {
   text
 }
 
+// Up to three splices have about half of the rows. A door may have several legs of one splice, and
+// a label may be on just one row.
+pub fn any_spliced_wiring(edit rng: Rng, row_count: Size) -> Text {
+  var from = List.filled_by(row_count + 3, at => at + 1), to = copy from
+  rng.shuffle(edit from)
+  rng.shuffle(edit to)
+
+  labels = ["S2", "S10", "a splice with a label that's \u{1b}longer than most"][..1 + rng.below(3)]
+  door_count = 1 + rng.below(1 + row_count / 2)
+  var text = "from,to,door,name,splice\n"
+  for at in 0..row_count {
+    door = if rng.below(6) == 0 { "" } else { "{rng.below(door_count)}" }
+    splice = rng.below(2 * labels.size)
+    (source, label) = if splice < labels.size {
+      (from[row_count + splice], labels[splice])
+    } else {
+      (from[at], "")
+    }
+
+    text.add("{source},{to[at]},{door},{names[rng.below(names.size)]},{label}\n")
+  }
+
+  text
+}
+
+// Gives the wires of two pins a fault that's on all of their legs, or on most.
+fn add_splice_fault(edit rng: Rng, plan: Plan, edit seen: [Signature], a: Int, b: Int) {
+  (first, second) = (plan.expected[a], plan.expected[b])
+  (for_first, for_second): (Signature, Signature) = match rng.below(8) {
+    0 => (0, second)
+    1 => (second, 0)
+    2..=4 => (second, first)
+    else => (seen[a] | seen[b], seen[a] | seen[b])
+  }
+
+  is_on_all = rng.below(2) == 0
+  for at, signature in plan.expected {
+    if (signature == 0 and at != a and at != b) or not (is_on_all or rng.below(3) > 0) { continue }
+    if signature == first {
+      seen[at] = for_first
+    } else if signature == second {
+      seen[at] = for_second
+    }
+  }
+}
+
 // The faults are kept to a few pins, so that they often overlap and recur.
 pub fn any_faults(edit rng: Rng, plan: Plan, weak_pins: [Int]) -> List<Signature> {
   var seen = copy plan.expected
   for _ in 0..=rng.below(4) {
     (a, b) = (weak_pins[rng.below(weak_pins.size)], weak_pins[rng.below(weak_pins.size)])
+    if not plan.splices.is_empty() and rng.below(2) == 0 {
+      add_splice_fault(edit rng, plan, edit seen, a, b)
+      continue
+    }
+
     end = min(a + 2 + rng.below(12), seen.size)
     match rng.below(32) {
       0..=5 => seen[a] = 0

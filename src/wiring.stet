@@ -1,5 +1,6 @@
 // Reads the wiring list, which says how a good cable is connected.
 import csv
+import printf
 import ./signatures { max_wires }
 
 // Pins are numbered separately at the two ends of the cable.
@@ -9,11 +10,13 @@ pub type Pin = Int where it >= 1
 pub type ListedPin = Int where 1 <= it <= max_wires, "must be from 1 to 12870"
 pub type Door = Int where it >= 0, "can't be negative"
 
+// One row of the list, which is an ordinary wire or one leg of a splice.
 pub data Wire {
   from: ListedPin,  // The tester drives this pin, at the controller end.
   to: ListedPin,    // The tester reads this pin, at the door end.
   door: Door?,      // A wire such as a common ground has none.
   name: Text,
+  splice: Text = "",  // Rows with the same label are the legs of one wire.
 }
 
 Wire is csv.Csv
@@ -22,6 +25,7 @@ pub type WiringError =
   | no_wires
   | hidden_row(line: Int)
   | reused_pin(line: Int, column: Text, pin: Pin)
+  | reused_label(line: Int, label: Text, from: Pin)
 
 pub WiringError is Shown {
   fn text(self) -> Text {
@@ -29,14 +33,21 @@ pub WiringError is Shown {
       :no_wires => "the wiring list has no wires"
       :hidden_row(line) => "a quoted cell takes in the next row, on line {line}"
       :reused_pin(line, column, pin) => "{column}: pin {pin} already has a wire, on line {line}"
+      :reused_label(line, label, from) => "splice: {printf.replace_control_chars(label)} already comes from pin {from}, on line {line}"
     }
   }
 }
 
-pub spec fn share_no_pins(wires: [Wire]) -> Bool {
+pub spec fn are_spliced(a: Wire, b: Wire) -> Bool {
+  not a.splice.is_empty() and a.splice == b.splice
+}
+
+// No two rows end on the same pin, and two start on the same pin just if they're spliced.
+pub spec fn only_splices_share_pins(wires: [Wire]) -> Bool {
   every i in 0..wires.size {
     every j in 0..i {
-      wires[j].from != wires[i].from and wires[j].to != wires[i].to
+      wires[j].to != wires[i].to
+        and (wires[j].from == wires[i].from) == are_spliced(wires[j], wires[i])
     }
   }
 }
@@ -72,7 +83,7 @@ fn headings_hide_a_row(headings: [Text]) -> Bool {
 // Returns the wires in the order of their controller pins, so that sorting the list's rows doesn't
 // change the patterns.
 pub fn parse(text: Str) -> List<Wire> {
-  claim if succeeds { not result.is_empty() and share_no_pins(result) }
+  claim if succeeds { not result.is_empty() and only_splices_share_pins(result) }
 
   separator = find_separator(text)
   var rows = csv.named_reader(text, separator)
@@ -80,13 +91,20 @@ pub fn parse(text: Str) -> List<Wire> {
   rows.rename_columns(heading => column_name(heading))
 
   var wires = List<Wire>(), from_pins = Set<Pin>(), to_pins = Set<Pin>()
+  var from_by_label = Map<Text, Pin>()
   while rows.next() {
-    invariant share_no_pins(wires)
+    invariant only_splices_share_pins(wires)
     invariant every earlier in wires { from_pins.has(earlier.from) and to_pins.has(earlier.to) }
 
     if hides_a_row(rows.row, separator) { fail WiringError.hidden_row(rows.line) }
-    wire = rows.decode<Wire>(csv.RecordOptions { trim_cells: true })
-    if from_pins.has(wire.from) { fail WiringError.reused_pin(rows.line, "from", wire.from) }
+    wire = rows.decode<Wire>(csv.RecordOptions { trim_cells: true, allow_missing: ["splice"] })
+    if from_by_label.get(wire.splice) is some(from) {
+      if from != wire.from { fail WiringError.reused_label(rows.line, wire.splice, from) }
+    } else {
+      if from_pins.has(wire.from) { fail WiringError.reused_pin(rows.line, "from", wire.from) }
+      if not wire.splice.is_empty() { from_by_label[wire.splice] = wire.from }
+    }
+
     if to_pins.has(wire.to) { fail WiringError.reused_pin(rows.line, "to", wire.to) }
     from_pins.add(wire.from)
     to_pins.add(wire.to)

@@ -48,6 +48,32 @@ test "a stray quote in the headings can't hide a row, whichever column it ends i
   expect refusal(text) == "a quoted cell takes in the next row, on line 1"
 }
 
+test "the legs of a splice share a controller pin, and their labels are trimmed" {
+  expect parse("from,to,door,name,Splice\n2,1,1,a,S2\n1,2,1,b, \n2,3,2,a,\" S2\t\"\n3,4,2,b,\n")
+    == [
+      Wire { from: 1, to: 2, door: 1, name: "b" },
+      Wire { from: 2, to: 1, door: 1, name: "a", splice: "S2" },
+      Wire { from: 2, to: 3, door: 2, name: "a", splice: "S2" },
+      Wire { from: 3, to: 4, door: 2, name: "b" },
+    ]
+}
+
+test "rows that disagree about a splice are refused with the later line" {
+  start = "from,to,door,name,splice\n1,1,1,ground,S2\n1,2,2,ground,S2\n2,3,1,lock,\n"
+  expect refusal(start + "3,4,3,ground,S2") == "splice: S2 already comes from pin 1, on line 5"
+  expect refusal(start + "2,4,3,ground,S2") == "splice: S2 already comes from pin 1, on line 5"
+  expect refusal(start + "1,4,3,ground,{each("", "s2", "S3")}")
+    == "from: pin 1 already has a wire, on line 5"
+  expect refusal(start + "2,4,3,lock,{each("", " ", "S3")}")
+    == "from: pin 2 already has a wire, on line 5"
+  expect refusal(start + "1,2,3,ground,S2") == "to: pin 2 already has a wire, on line 5"
+}
+
+test "a label can't forge a line of its message" {
+  expect refusal("from,to,door,name,splice\n1,1,1,a,S\u{1b}2\n2,2,1,a,S\u{1b}2")
+    == "splice: S\u{fffd}2 already comes from pin 1, on line 3"
+}
+
 expect refusal("from,to,door,name\n") == "the wiring list has no wires"
 expect refusal("") == "the wiring list has no wires"
 
