@@ -17,7 +17,7 @@ import ./wiring { Pin }
 pub type Pins { start: Size, end: Size }
 
 pub type Cause =
-  | broken
+  | broken                         // On a leg, it's just that leg that's broken.
   | wire_elsewhere(found_at: Pin)  // Nothing arrives, and its wire is on another pin.
   | wrong_wire(home: Pin)          // It has another pin's wire.
   | shorted(Pins)                  // The list includes this pin.
@@ -351,7 +351,9 @@ fn Diagnosis.explain_silence(
 
   expected = plan.expected_at(pin)
   splice = plan.splice_of(pin)
-  if splice is none and @is_shown(expected) and @group_of(expected).pin_count == 1 {
+  if splice is some(site) {
+    if @legs_of(plan, site).has_right_leg and not @is_shown(expected) { return :broken }
+  } else if @is_shown(expected) and @group_of(expected).pin_count == 1 {
     proof is_only_pin(plan, seen, @wrong, pin, @group_of(expected).first_pin)
     return :wire_elsewhere(@group_of(expected).first_pin)
   }

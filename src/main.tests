@@ -210,3 +210,29 @@ test "a spliced list has patterns, unless its rows disagree" with scenarios {
       == refused("wiring.csv: splice: S2 already comes from pin 1, on line 3")
   })
 }
+
+fn expect_failed(wiring_text: Str, readings: Str, report: Str) {
+  with_tool(() => {
+    write_file("wiring.csv", wiring_text)
+    expect run_command("check wiring.csv", input: readings)
+      == CommandResult { exit_code: 1, stdout: "{report}\n" }
+  })
+}
+
+test "a label that no other row has is an ordinary wire" with scenarios {
+  wiring_text = "from,to,door,name,Splice\n1,1,1,lock,S1\n2,2,1,ground,S2\n2,3,2,ground, S2 \n"
+  expect_failed(
+    wiring_text,
+    "A 80 60\nB 00 60\nC 80 40\n",
+    """
+      A: pass
+      B: FAIL
+        door 1 lock (pin 1): broken. Repair the wire from controller pin 1.
+      C: FAIL
+        door 2 ground (pin 3): broken. Repair the leg from splice S2.
+
+      3 tested, 1 passed, 2 failed
+      No recurring faults.
+      """,
+  )
+}

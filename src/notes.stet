@@ -30,20 +30,24 @@ inline fn Phrase.write(self, edit out: List<u8>) {
   if @size <= head_size { out.truncate(end) } else { out.extend(@rest) }
 }
 
-// What the notes say of one wire.
-type WireWords { label: Phrase, controller_pin: Phrase }
+// What the notes say of one wire, leg or splice. `feed` is what should bring it its signal.
+type WireWords { label: Phrase, feed: Phrase }
 
-fn WireWords.new(wire: Wire) -> WireWords {
+fn splice_label(leg: Wire) -> Text { "splice {printf.replace_control_chars(leg.splice)}" }
+
+fn controller_feed(wire: Wire) -> Text { "wire from controller pin {wire.from}" }
+
+fn WireWords.new(wire: Wire, is_leg: Bool) -> WireWords {
   name = printf.replace_control_chars(wire.name)
   title = if wire.door is some(door) { "door {door} {name}" } else { name }
   label = if title.is_empty() { "pin {wire.to}" } else { "{title.trim_end()} (pin {wire.to})" }
-  WireWords { label: Phrase(label), controller_pin: Phrase("{wire.from}") }
+  feed = if is_leg { "leg from {splice_label(wire)}" } else { controller_feed(wire) }
+  WireWords { label: Phrase(label), feed: Phrase(feed) }
 }
 
 // Any of the splice's legs will do.
 fn WireWords.of_splice(leg: Wire) -> WireWords {
-  label = "splice {printf.replace_control_chars(leg.splice)}"
-  WireWords { label: Phrase(label), controller_pin: Phrase("{leg.from}") }
+  WireWords { label: Phrase(splice_label(leg)), feed: Phrase(controller_feed(leg)) }
 }
 
 // The parts of the notes that only depend on the wiring list, worked out once.
@@ -59,7 +63,7 @@ pub fn Wording.new(plan: Plan) -> Wording {
   var by_door = List<(Int, Pin)>()
   for pin in 1..=pin_count {
     wire = plan.wire_at(pin) else continue
-    wires.push(WireWords(wire))
+    wires.push(WireWords(wire, plan.is_leg(pin)))
     wire_numbers[pin - 1] = u16(wires.size)
     if wire.door is some(door) { by_door.push((door, pin)) }
   }
@@ -178,8 +182,8 @@ simd fn Wording.write_in_order(
     match finding.cause {
       :broken => {
         wire = @wire_at(pin) else panic("an unused pin has no wire to break")
-        out.extend(": broken. Repair the wire from controller pin ")
-        wire.controller_pin.write(edit out)
+        out.extend(": broken. Repair the ")
+        wire.feed.write(edit out)
       }
       :wire_elsewhere(found_at) => {
         out.extend(": crossed. Its wire is on ")

@@ -127,6 +127,7 @@ test "each bit of a byte becomes its own digit" {
 
 // These are signatures in `fixtures.spliced_wiring`.
 const lock_1: Signature = 0b0011
+const lock_3: Signature = 0b1001
 const ground: Signature = 0b1010
 
 // The notes on a spliced cable that's good, apart from these readings.
@@ -166,4 +167,19 @@ test "a short on just some legs of a splice isn't a plain one" {
     == "  door 1 lock (pin 1): cause uncertain (expected 1100, saw 1101). It reads as a short, but "
       + "several sets of faults may fit. Check door 1 lock (pin 1), door 1 ground (pin 3), "
       + "door 2 ground (pin 7) and door 3 ground (pin 11)."
+}
+
+test "a silent leg is broken if another reads right, even beside a short with all of its bits" {
+  short = lock_1 | lock_3
+  expect (short & ground) == ground
+  expect spliced_notes([(1, short), (9, short), (7, 0)]).lines() == [
+    "  door 1 lock (pin 1): shorted to door 3 lock (pin 9).",
+    "  door 2 ground (pin 7): broken. Repair the leg from splice S2.",
+    "  door 3 lock (pin 9): shorted to door 1 lock (pin 1).",
+  ]
+}
+
+test "a label can't forge a line of the report" {
+  expect spliced_notes([(2, 0)], "from,to,door,name,splice\n1,1,,,\"a\nb\"\n1,2,,,\"a\nb\"")
+    == "  pin 2: broken. Repair the leg from splice a\u{fffd}b."
 }

@@ -164,6 +164,13 @@ fn Evidence.explain(self, plan: Plan, seen: [Signature], pin: Pin) -> Cause {
   // Rule 1
   if @is_dead { return :uncertain(:dead_cable) }
 
+  // Rule 3
+  if @is_splice(expected) and reading == 0 {
+    legs = @homes[expected]
+    right_count = legs.count(leg => seen[leg - 1] == expected)
+    if right_count > 0 and seen.count(other => other == expected) == right_count { return :broken }
+  }
+
   // Rule 6
   if @is_splice(reading) {
     return :uncertain(:duplicate(splice_with(plan, @homes[reading][0])))

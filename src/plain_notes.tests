@@ -67,7 +67,11 @@ fn note(plan: Plan, finding: Finding, reading: Signature) -> Text {
   match finding.cause {
     :broken => {
       wire = plan.wire_at(pin) else panic("an unused pin has no wire to break")
-      "broken. Repair the wire from controller pin {wire.from}."
+      if plan.expected.count(other => other == plan.expected_at(pin)) > 1 {
+        "broken. Repair the leg from {splice_label(plan, wire.from)}."
+      } else {
+        "broken. Repair the wire from controller pin {wire.from}."
+      }
     }
     :wire_elsewhere(found_at) => "crossed. Its wire is on {label(plan, found_at)}."
     :wrong_wire(home) => "crossed. Move this wire to {label(plan, home)}."
