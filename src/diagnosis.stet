@@ -12,26 +12,26 @@ import ./signatures { Signature }
 import ./splices { Legs }
 import ./wiring { Pin }
 
-// Stands for a list of pins, which `Diagnosis.pins` returns. The pins of a short share one list,
+// Stands for a list of sites, which `Diagnosis.sites` returns. The pins of a short share one list,
 // since it may hold the whole cable.
-pub type Pins { start: Size, end: Size }
+pub type Sites { start: Size, end: Size }
 
 pub type Cause =
   | broken                         // On a leg, it's just that leg that's broken.
   | wire_elsewhere(found_at: Pin)  // Nothing arrives, and its wire is on another pin.
   | wrong_wire(home: Pin)          // It has another pin's wire.
-  | shorted(Pins)                  // The list includes this pin.
+  | shorted(Sites)                 // The list includes this pin.
   | uncertain(Doubt)
 
 pub type Doubt =
-  | dead_cable               // Nothing arrives at any pin.
-  | silent(may_reach: Pins)  // Nothing arrives, but other pins have all of its wire's on bits.
-  | displaced(home: Pin)     // It has another pin's wire, and its own is missing.
-  | duplicate(home: Site)    // It shows a splice's signature, or another wire's that shows twice.
-  | mixed(suspects: Pins)    // Several wires reach it, but it isn't a plain short.
-  | garbled                  // No set of wires gives this reading.
+  | dead_cable                // Nothing arrives at any pin.
+  | silent(may_reach: Sites)  // Nothing arrives, but other pins have all of its wire's on bits.
+  | displaced(home: Pin)      // It has another pin's wire, and its own is missing.
+  | duplicate(home: Site)     // It shows a splice's signature, or another wire's that shows twice.
+  | mixed(suspects: Sites)    // Several wires reach it, but it isn't a plain short.
+  | garbled                   // No set of wires gives this reading.
 
-pub data Finding { pin: Pin, cause: Cause }
+pub data Finding { site: Site, cause: Cause }
 
 // The wrong pins that show one reading, other than silence.
 data Group { reading: Signature, first_pin: Pin, pin_count: Size, mixture: Size? }
@@ -51,7 +51,7 @@ data MissingWire { home: Pin, signature: Signature, is_repeat: Bool, is_essentia
 // The findings for one cable. Its lists are reused for the next, so it seldom allocates.
 pub type Diagnosis {
   pub readonly findings: List<Finding> = [],
-  listed_pins: List<Pin> = [],
+  listed_sites: List<Site> = [],
   wrong: List<Pin> = [],
   legs: List<Legs> = [],  // for each splice
   groups: List<Group> = [],
@@ -65,14 +65,14 @@ pub type Diagnosis {
 // Whether the cause is true of every cable that reads this way, or else is called uncertain.
 // `listed` has the pins of a short.
 pub spec fn is_justified(plan: Plan, seen: [Signature], listed: [Pin], finding: Finding) -> Bool {
-  at = finding.pin - 1
+  at = finding.site - 1
   match finding.cause {
     :broken => copper.must_be_broken(plan, seen, at)
     :wire_elsewhere(found_at) =>
       seen.get(at) == 0 and copper.must_be_on(plan, seen, at, found_at - 1)
-    :wrong_wire(home) => home != finding.pin and copper.must_be_on(plan, seen, home - 1, at)
+    :wrong_wire(home) => home != finding.site and copper.must_be_on(plan, seen, home - 1, at)
     :shorted(pins) => pins.start <= pins.end <= listed.size
-      and listed[pins.start..pins.end].has(finding.pin)
+      and listed[pins.start..pins.end].has(finding.site)
       and copper.must_be_shorted(plan, seen, listed[pins.start..pins.end])
     :uncertain(_) => true
   }
@@ -82,9 +82,9 @@ pub fn Diagnosis.new(plan: Plan) -> Diagnosis {
   Diagnosis { group_numbers: List.filled(1 << plan.pattern_count, u16(0)) }
 }
 
-pub fn Diagnosis.pins(self, pins: Pins) -> [Pin] { @listed_pins[pins.start..pins.end] }
+pub fn Diagnosis.sites(self, list: Sites) -> [Site] { @listed_sites[list.start..list.end] }
 
-fn Diagnosis.listed_since(self, start: Size) -> Pins { Pins { start, end: @listed_pins.size } }
+fn Diagnosis.listed_since(self, start: Size) -> Sites { Sites { start, end: @listed_sites.size } }
 
 // Whether `pins` has just those of the first `count` pins that read wrong, in order.
 spec fn lists_wrong_pins(
@@ -230,23 +230,23 @@ fn Diagnosis.explain_mixture(edit self, plan: Plan, seen: [Signature], mixture: 
   proved require are_wrong(plan, seen, @wrong), are_grouped(seen, @wrong, @groups, @group_numbers)
   proved require is_mixture(plan, seen, @wrong, mixture), are_missing(plan, seen, @missing)
   proved require has_all_suspects(plan, seen, mixture, @missing)
-  claim (old @listed_pins).is_prefix_of(@listed_pins)
-  claim explains(plan, seen, @listed_pins, mixture.reading, result)
+  claim (old @listed_sites).is_prefix_of(@listed_sites)
+  claim explains(plan, seen, @listed_sites, mixture.reading, result)
 
-  start = @listed_pins.size
+  start = @listed_sites.size
   var covered = Coverage {}
   for done, wire in @missing {
-    invariant every home in @listed_pins[start..] {
+    invariant every home in @listed_sites[start..] {
       any i in 0..done { @missing[i].home == home }
     }
 
-    invariant are_covered(plan, @listed_pins[start..], mixture.reading, covered)
+    invariant are_covered(plan, @listed_sites[start..], mixture.reading, covered)
 
     // Pins that a wire joins read the same, so one that's essential to a reading is in no other.
     is_free = ((wire.signature & mixture.telling_bits) != 0) | (not wire.is_essential)
     if contains(mixture.reading, wire.signature) & is_free {
-      proof cover_one_more(plan, @listed_pins[start..], mixture.reading, covered, wire.home)
-      @listed_pins.push(wire.home)
+      proof cover_one_more(plan, @listed_sites[start..], mixture.reading, covered, wire.home)
+      @listed_sites.push(wire.home)
       if not wire.is_repeat { covered.add(wire.signature) }
     }
   }
@@ -255,28 +255,28 @@ fn Diagnosis.explain_mixture(edit self, plan: Plan, seen: [Signature], mixture: 
 
   // If a suspect isn't essential, it may be broken instead, or in a second short that reads the
   // same.
-  suspects = @listed_pins[start..]
+  suspects = @listed_sites[start..]
   is_plain_short = suspects.size == mixture.used_pins
     and suspects.all(
       wire => seen[wire - 1] == mixture.reading and (plan.expected_at(wire) & covered.once()) != 0
     )
   if not is_plain_short { return :uncertain(:mixed(@listed_since(start))) }
 
-  spec wires = @listed_pins[start..]
+  spec wires = @listed_sites[start..]
   proof suspects_are_all(plan, seen, @wrong, mixture, wires, covered)
   if @group_of(mixture.reading).pin_count > mixture.used_pins {
     // The short takes in unused pins too.
-    @listed_pins.truncate(start)
+    @listed_sites.truncate(start)
     for done, pin in @wrong {
-      invariant @listed_pins[start..]
+      invariant @listed_sites[start..]
         == @wrong[..done].filter(each => shows(seen, each, mixture.reading))
 
-      if seen[pin - 1] == mixture.reading { @listed_pins.push(pin) }
+      if seen[pin - 1] == mixture.reading { @listed_sites.push(pin) }
     }
   }
 
-  prove lists_pins_showing(seen, @listed_pins[start..], mixture.reading)
-  proof is_short(plan, seen, mixture, @missing, wires, covered, @listed_pins[start..])
+  prove lists_pins_showing(seen, @listed_sites[start..], mixture.reading)
+  proof is_short(plan, seen, mixture, @missing, wires, covered, @listed_sites[start..])
   :shorted(@listed_since(start))
 }
 
@@ -326,7 +326,7 @@ fn Diagnosis.explain_mixtures(edit self, plan: Plan, seen: [Signature]) {
   proved require every mixture in @mixtures { mixture.telling_bits == 0 }
   claim are_alike(@mixtures, old @mixtures)
   claim every mixture in @mixtures {
-    explains(plan, seen, @listed_pins, mixture.reading, mixture.cause)
+    explains(plan, seen, @listed_sites, mixture.reading, mixture.cause)
   }
 
   @find_missing_wires(plan, proof_only(seen))
@@ -346,8 +346,8 @@ fn Diagnosis.explain_silence(
 ) -> Cause {
   proved require are_wrong(plan, seen, @wrong), are_grouped(seen, @wrong, @groups, @group_numbers)
   proved require @wrong.has(pin), seen[pin - 1] == 0
-  claim (old @listed_pins).is_prefix_of(@listed_pins)
-  claim is_justified(plan, seen, @listed_pins, Finding { pin, cause: result })
+  claim (old @listed_sites).is_prefix_of(@listed_sites)
+  claim is_justified(plan, seen, @listed_sites, Finding { site: pin, cause: result })
 
   expected = plan.expected_at(pin)
   splice = plan.splice_of(pin)
@@ -358,17 +358,17 @@ fn Diagnosis.explain_silence(
     return :wire_elsewhere(@group_of(expected).first_pin)
   }
 
-  start = @listed_pins.size
+  start = @listed_sites.size
   for done, group in @groups {
-    invariant @listed_pins.size > start
+    invariant @listed_sites.size > start
       or every i in 0..done { not contains(@groups[i].reading, expected) }
 
-    if contains(group.reading, expected) { @listed_pins.push(group.first_pin) }
+    if contains(group.reading, expected) { @listed_sites.push(group.first_pin) }
   }
 
-  if @listed_pins.size == start and splice is some(site) { @listed_pins.push(site) }
-  proof if @listed_pins.size == start { copper.is_broken(plan, seen, pin - 1) }
-  if @listed_pins.size == start { :broken } else { :uncertain(:silent(@listed_since(start))) }
+  if @listed_sites.size == start and splice is some(site) { @listed_sites.push(site) }
+  proof if @listed_sites.size == start { copper.is_broken(plan, seen, pin - 1) }
+  if @listed_sites.size == start { :broken } else { :uncertain(:silent(@listed_since(start))) }
 }
 
 // The pin shows the exact signature of the wire that belongs on `home`.
@@ -384,14 +384,14 @@ fn Diagnosis.explain_other_wire(
     home <= seen.size,
     seen[pin - 1] == plan.expected[home - 1],
     seen[pin - 1] != 0
-  claim (old @listed_pins).is_prefix_of(@listed_pins)
-  claim is_justified(plan, seen, @listed_pins, Finding { pin, cause: result })
+  claim (old @listed_sites).is_prefix_of(@listed_sites)
+  claim is_justified(plan, seen, @listed_sites, Finding { site: pin, cause: result })
 
   reading = seen[pin - 1]
   is_also_at_home = seen[home - 1] == reading
   if is_also_at_home and not plan.is_used(pin) {
-    start = @listed_pins.size
-    @listed_pins.extend([min(home, pin), max(home, pin)])
+    start = @listed_sites.size
+    @listed_sites.extend([min(home, pin), max(home, pin)])
     proof copper.touches_unused_pin(plan, seen, home - 1, pin - 1)
     return :shorted(@listed_since(start))
   }
@@ -412,9 +412,9 @@ fn Diagnosis.explain_spliced(self, plan: Plan, seen: [Signature], pin: Pin, home
 
 fn Diagnosis.explain(edit self, plan: Plan, seen: [Signature], pin: Pin) -> Cause {
   proved require are_wrong(plan, seen, @wrong), are_grouped(seen, @wrong, @groups, @group_numbers)
-  proved require @wrong.has(pin), are_explained(plan, seen, @listed_pins, @groups, @mixtures)
-  claim (old @listed_pins).is_prefix_of(@listed_pins)
-  claim is_justified(plan, seen, @listed_pins, Finding { pin, cause: result })
+  proved require @wrong.has(pin), are_explained(plan, seen, @listed_sites, @groups, @mixtures)
+  claim (old @listed_sites).is_prefix_of(@listed_sites)
+  claim is_justified(plan, seen, @listed_sites, Finding { site: pin, cause: result })
 
   reading = seen[pin - 1]
   if reading == 0 { return @explain_silence(plan, proof_only(seen), pin) }
@@ -430,22 +430,22 @@ fn Diagnosis.explain(edit self, plan: Plan, seen: [Signature], pin: Pin) -> Caus
 pub fn Diagnosis.diagnose(edit self, plan: Plan, seen: [Signature]) {
   require seen.size == plan.expected.size
   claim every finding in @findings {
-    finding.pin <= seen.size and seen[finding.pin - 1] != plan.expected[finding.pin - 1]
+    finding.site <= seen.size and seen[finding.site - 1] != plan.expected[finding.site - 1]
   }
 
   claim every at in 0..seen.size {
     if seen[at] != plan.expected[at] {
-      any finding in @findings { finding.pin == at + 1 }
+      any finding in @findings { finding.site == at + 1 }
     }
   }
 
   claim @is_orderly()
 
   // When several faults could explain a reading, the cause is called uncertain.
-  claim every finding in @findings { is_justified(plan, seen, @listed_pins, finding) }
+  claim every finding in @findings { is_justified(plan, seen, @listed_sites, finding) }
 
   find_wrong_pins(plan.expected, seen, edit @wrong)
-  @listed_pins.clear()
+  @listed_sites.clear()
   @legs.clear()
   for splice in plan.splices { @legs.push(splices.read_legs(splice, seen)) }
   @group_wrong_pins(plan, seen)
@@ -454,36 +454,40 @@ pub fn Diagnosis.diagnose(edit self, plan: Plan, seen: [Signature]) {
   is_dead = @groups.is_empty() and @wrong.size == plan.used_pin_count()
   @findings.clear()
   for at in 0..@wrong.size {
-    invariant @findings.size == at and every i in 0..at { @findings[i].pin == @wrong[i] }
-    invariant are_explained(plan, seen, @listed_pins, @groups, @mixtures)
+    invariant @findings.size == at and every i in 0..at { @findings[i].site == @wrong[i] }
+    invariant are_explained(plan, seen, @listed_sites, @groups, @mixtures)
 
     pin = @wrong[at]
     cause = if is_dead { Cause.uncertain(:dead_cable) } else { @explain(plan, seen, pin) }
-    @findings.push(Finding { pin, cause })
+    @findings.push(Finding { site: pin, cause })
   }
 }
 
 // Whether the findings are in order, and each pin of a short is in its own list.
 pub spec fn Diagnosis.is_orderly(self) -> Bool {
   (every i in 0..@findings.size {
-    every j in 0..i { @findings[j].pin < @findings[i].pin }
+    every j in 0..i { @findings[j].site < @findings[i].site }
   })
     and every finding in @findings {
-      if finding.cause is :shorted(pins) { @listed(pins).has(finding.pin) }
+      if finding.cause is :shorted(pins) { @listed(pins).has(finding.site) }
     }
 }
 
-// Like `pins`, but for any argument.
-pub spec fn Diagnosis.listed(self, pins: Pins) -> [Pin] {
-  if pins.start <= pins.end <= @listed_pins.size { @listed_pins[pins.start..pins.end] } else { [] }
+// Like `sites`, but for any argument.
+pub spec fn Diagnosis.listed(self, list: Sites) -> [Site] {
+  if list.start <= list.end <= @listed_sites.size {
+    @listed_sites[list.start..list.end]
+  } else {
+    []
+  }
 }
 
-pub fn Diagnosis.cause_at(self, pin: Pin) -> Cause? {
+pub fn Diagnosis.cause_at(self, site: Site) -> Cause? {
   proved require @is_orderly()
-  claim every finding in @findings { finding.pin != pin or result == finding.cause }
+  claim every finding in @findings { finding.site != site or result == finding.cause }
 
-  finding = try @findings.get(@findings.partition_point(each => each.pin < pin))
-  if finding.pin == pin { finding.cause } else { none }
+  finding = try @findings.get(@findings.partition_point(each => each.site < site))
+  if finding.site == site { finding.cause } else { none }
 }
 
 pub fn Diagnosis.is_dead(self) -> Bool { @findings.first()?.cause is some(:uncertain(:dead_cable)) }

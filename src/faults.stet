@@ -152,15 +152,20 @@ fn write_faults(edit out: List<u8>, diagnosis: Diagnosis) {
   for done, finding in diagnosis.findings {
     invariant (old out).is_prefix_of(out) and are_items(out, start)
     invariant come_from(diagnosis, done, names_from(out, start))
-    invariant if done == 0 { run_end == 0 } else { run_end <= diagnosis.findings[done - 1].pin + 1 }
-    invariant if done > 0 and run_end == diagnosis.findings[done - 1].pin + 1 {
+    invariant if done == 0 {
+      run_end == 0
+    } else {
+      run_end <= diagnosis.findings[done - 1].site + 1
+    }
+
+    invariant if done > 0 and run_end == diagnosis.findings[done - 1].site + 1 {
       (old out).is_prefix_of(before_run)
         and are_items(before_run, start)
         and ends_with_run(before_run, out, run_kind, run_end)
     }
 
     spec before = out
-    pin = finding.pin
+    pin = finding.site
     match finding.cause {
       :broken | :uncertain(_) => {
         kind = if finding.cause is :broken { Kind.broken } else { Kind.uncertain }
@@ -185,7 +190,7 @@ fn write_faults(edit out: List<u8>, diagnosis: Diagnosis) {
       }
       :shorted(list) => {
         // A wire that's shorted to just one unused pin reads right, and has no finding.
-        pins = diagnosis.pins(list)
+        pins = diagnosis.sites(list)
         if pin != pins[0] and (pins.size > 2 or diagnosis.cause_at(pins[0]) is not none) {
           continue
         }

@@ -47,18 +47,18 @@ fn plain_sites(plan: Plan, sites: [Site]) -> List<Int> { sites.map(site => plain
 // Gives each finding its own lists of pins, and numbers the splices, as the plain diagnosis does.
 pub fn spelled_out(plan: Plan, diagnosis: Diagnosis) -> List<Finding> {
   diagnosis.findings.map(finding => Finding {
-    pin: finding.pin,
+    pin: finding.site,
     cause: match finding.cause {
       :broken => :broken
       :wire_elsewhere(pin) => :wire_elsewhere(pin)
       :wrong_wire(pin) => :wrong_wire(pin)
-      :shorted(pins) => :shorted(Frozen.of(plain_sites(plan, diagnosis.pins(pins))))
+      :shorted(pins) => :shorted(Frozen.of(plain_sites(plan, diagnosis.sites(pins))))
       :uncertain(:dead_cable) => :uncertain(:dead_cable)
-      :uncertain(:silent(pins)) => :uncertain(:silent(plain_sites(plan, diagnosis.pins(pins))))
+      :uncertain(:silent(pins)) => :uncertain(:silent(plain_sites(plan, diagnosis.sites(pins))))
       :uncertain(:displaced(pin)) => :uncertain(:displaced(pin))
       :uncertain(:duplicate(home)) => :uncertain(:duplicate(plain_site(plan, home)))
       :uncertain(:mixed(pins)) =>
-        :uncertain(:mixed(Frozen.of(plain_sites(plan, diagnosis.pins(pins)))))
+        :uncertain(:mixed(Frozen.of(plain_sites(plan, diagnosis.sites(pins)))))
       :uncertain(:garbled) => :uncertain(:garbled)
     },
   })

@@ -101,14 +101,14 @@ fn write_unused(edit out: List<u8>, pin: Pin) {
   out.extend_number(pin, 10)
 }
 
-// Names the pins as "a, b and c". One of them may be left out.
-pub fn Wording.write_labels(self, edit out: List<u8>, pins: [Pin], left_out: Pin? = none) {
+// Names the sites as "a, b and c". One of them may be left out.
+pub fn Wording.write_labels(self, edit out: List<u8>, sites: [Site], left_out: Site? = none) {
   claim (old out).is_prefix_of(out)
 
-  count = pins.size - Int(left_out is not none)
+  count = sites.size - Int(left_out is not none)
   var written = 0
-  for pin in pins {
-    if pin == left_out { continue }
+  for site in sites {
+    if site == left_out { continue }
     if written == max_listed_pins { return out.extend(" and {count - written} more") }
     if written == count - 1 and written > 0 {
       out.extend(" and ")
@@ -116,7 +116,7 @@ pub fn Wording.write_labels(self, edit out: List<u8>, pins: [Pin], left_out: Pin
       out.extend(", ")
     }
 
-    @write_label(edit out, pin)
+    @write_label(edit out, site)
     written += 1
   }
 }
@@ -145,7 +145,7 @@ inline fn Wording.write_doubt(self, edit out: List<u8>, diagnosis: Diagnosis, do
       out.extend("No signal arrives anywhere, so the cable may be unplugged or cut through")
     :silent(pins) => {
       out.extend("Its wire may be broken, or part of a short. Check ")
-      @write_labels(edit out, diagnosis.pins(pins))
+      @write_labels(edit out, diagnosis.sites(pins))
     }
     :displaced(home) => {
       out.extend("It has the wire for ")
@@ -159,7 +159,7 @@ inline fn Wording.write_doubt(self, edit out: List<u8>, diagnosis: Diagnosis, do
     }
     :mixed(suspects) => {
       out.extend("It reads as a short, but several sets of faults may fit. Check ")
-      @write_labels(edit out, diagnosis.pins(suspects))
+      @write_labels(edit out, diagnosis.sites(suspects))
     }
     :garbled => out.extend("It may be a loose contact, a weak short or a fault in the tester")
   }
@@ -176,12 +176,12 @@ simd fn Wording.write_in_order(
   claim (old out).is_prefix_of(out)
 
   for finding in findings {
-    pin = finding.pin
+    site = finding.site
     out.extend("  ")
-    @write_label(edit out, pin)
+    @write_label(edit out, site)
     match finding.cause {
       :broken => {
-        wire = @wire_at(pin) else panic("an unused pin has no wire to break")
+        wire = @wire_at(site) else panic("an unused pin has no wire to break")
         out.extend(": broken. Repair the ")
         wire.feed.write(edit out)
       }
@@ -195,13 +195,13 @@ simd fn Wording.write_in_order(
       }
       :shorted(pins) => {
         out.extend(": shorted to ")
-        @write_labels(edit out, diagnosis.pins(pins), left_out: pin)
+        @write_labels(edit out, diagnosis.sites(pins), left_out: site)
       }
       :uncertain(doubt) => {
         out.extend(": cause uncertain (expected ")
-        write_bits(edit out, plan, plan.expected_at(pin))
+        write_bits(edit out, plan, plan.expected_at(site))
         out.extend(", saw ")
-        write_bits(edit out, plan, seen[pin - 1])
+        write_bits(edit out, plan, seen[site - 1])
         out.extend("). ")
         @write_doubt(edit out, diagnosis, doubt)
       }
@@ -226,10 +226,10 @@ pub fn Wording.write_notes(
     out.extend("  every door: cause uncertain. ")
     @write_doubt(edit out, diagnosis, :dead_cable)
     out.extend(".\n")
-  } else if findings.is_sorted_by(finding => @rank(finding.pin)) {
+  } else if findings.is_sorted_by(finding => @rank(finding.site)) {
     @write_in_order(edit out, plan, seen, diagnosis, findings)
   } else {
-    by_door = findings.sorted_by(finding => @rank(finding.pin))
+    by_door = findings.sorted_by(finding => @rank(finding.site))
     @write_in_order(edit out, plan, seen, diagnosis, by_door)
   }
 }

@@ -93,7 +93,7 @@ test "each wrong pin has one note, which says if its cause is uncertain" (
   for at, (pin, title) in wrong {
     expect lines[at].starts_with("  {title}: ")
     expect lines[at].contains("cause uncertain")
-      == findings.any(finding => finding.pin == pin and finding.cause is :uncertain(_))
+      == findings.any(finding => finding.site == pin and finding.cause is :uncertain(_))
   }
 }
 

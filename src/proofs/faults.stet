@@ -123,14 +123,14 @@ spec fn spells(bytes: [u8], pins: [Pin]) -> Bool {
 
 // Whether this finding is the one that the fault is written for.
 spec fn stands_for(diagnosis: Diagnosis, finding: Finding, name: Name) -> Bool {
-  pin = finding.pin
+  pin = finding.site
   match finding.cause {
     :broken => name == :broken(pin)
     :uncertain(_) => name == :uncertain(pin)
     :wire_elsewhere(other) | :wrong_wire(other) => name
         == :crossed(min(pin, other), max(pin, other))
       and every earlier in diagnosis.findings {
-        not (earlier.pin == other < pin
+        not (earlier.site == other < pin
           and earlier.cause is :wire_elsewhere(partner) | :wrong_wire(partner)
           and partner == pin)
       }
@@ -140,7 +140,7 @@ spec fn stands_for(diagnosis: Diagnosis, finding: Finding, name: Name) -> Bool {
         and spells(bytes, pins)
         and pins.size > 0
         and (pin == pins[0]
-          or (pins.size <= 2 and every first in diagnosis.findings { first.pin != pins[0] }))
+          or (pins.size <= 2 and every first in diagnosis.findings { first.site != pins[0] }))
     }
   }
 }
