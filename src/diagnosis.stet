@@ -404,7 +404,19 @@ fn Diagnosis.explain_other_wire(
 }
 
 // Like `explain_other_wire`, where the pin is a leg or `home` is a splice.
-fn Diagnosis.explain_spliced(self, plan: Plan, seen: [Signature], pin: Pin, home: Site) -> Cause {
+fn Diagnosis.explain_spliced(
+  edit self,
+  plan: Plan,
+  seen: [Signature],
+  pin: Pin,
+  home: Site,
+) -> Cause {
+  if not plan.is_used(pin) and @legs_of(plan, home) is :all_right {
+    start = @listed_sites.size
+    @listed_sites.extend([home, pin])
+    return :shorted(@listed_since(start))
+  }
+
   reading = seen[pin - 1]
   is_shared = plan.is_splice(home) or seen[home - 1] == reading or @group_of(reading).pin_count > 1
   if is_shared { :uncertain(:duplicate(home)) } else { :uncertain(:displaced(home)) }

@@ -6,6 +6,8 @@
 // - Breaks or uncertain causes on a run of that many pins: the first pin, or 0 for a dead cable.
 // - A crossing: the lower pin and the higher one.
 // - A short: how many pins it has, and then those pins in order.
+//
+// Here and in the tally, a splice counts as one more pin, whose number is its Site.
 part proofs/faults
 
 import xxh
@@ -189,7 +191,7 @@ fn write_faults(edit out: List<u8>, diagnosis: Diagnosis) {
         proof add_item(before, out, start)
       }
       :shorted(list) => {
-        // A wire that's shorted to just one unused pin reads right, and has no finding.
+        // A wire or a splice that's shorted to just one unused pin reads right, and has no finding.
         pins = diagnosis.sites(list)
         if pin != pins[0] and (pins.size > 2 or diagnosis.cause_at(pins[0]) is not none) {
           continue

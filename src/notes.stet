@@ -54,7 +54,7 @@ fn WireWords.of_splice(leg: Wire) -> WireWords {
 pub type Wording {
   wires: List<WireWords>,
   wire_numbers: List<u16>,  // for each site, counting from 1, or 0 if it's an unused pin
-  ranks: List<u16>,         // each pin's place in the order of the doors
+  ranks: List<u16>,         // each site's place in the order of the doors
 }
 
 pub fn Wording.new(plan: Plan) -> Wording {
@@ -73,16 +73,18 @@ pub fn Wording.new(plan: Plan) -> Wording {
     wire_numbers.push(u16(wires.size))
   }
 
-  // Pins that belong to no door come last.
-  var ranks = List.filled_by(pin_count, at => u16(by_door.size + at))
+  // Splices come first, and pins that belong to no door come last.
+  splice_count = plan.splices.size
+  var ranks = List.filled_by(pin_count, at => u16(splice_count + by_door.size + at))
   by_door.sort()
-  for rank, (_, pin) in by_door { ranks[pin - 1] = u16(rank) }
+  for rank, (_, pin) in by_door { ranks[pin - 1] = u16(splice_count + rank) }
+  for rank in 0..splice_count { ranks.push(u16(rank)) }
 
   Wording { wires, wire_numbers, ranks }
 }
 
-// Notes and tallies list pins in the order of this number.
-pub fn Wording.rank(self, pin: Pin) -> Int { @ranks[pin - 1] }
+// Notes and tallies list sites in the order of this number.
+pub fn Wording.rank(self, site: Site) -> Int { @ranks[site - 1] }
 
 inline fn Wording.wire_at(self, site: Site) -> read WireWords? {
   @wires.get(Int(@wire_numbers[site - 1]) - 1)

@@ -183,3 +183,8 @@ test "a label can't forge a line of the report" {
   expect spliced_notes([(2, 0)], "from,to,door,name,splice\n1,1,,,\"a\nb\"\n1,2,,,\"a\nb\"")
     == "  pin 2: broken. Repair the leg from splice a\u{fffd}b."
 }
+
+test "an unused pin is shorted to a splice whose legs all read right" {
+  expect spliced_notes([(4, ground), (16, ground)]).lines()
+    == ["  unused pin 4: shorted to splice S2.", "  unused pin 16: shorted to splice S2."]
+}

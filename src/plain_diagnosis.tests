@@ -171,6 +171,13 @@ fn Evidence.explain(self, plan: Plan, seen: [Signature], pin: Pin) -> Cause {
     if right_count > 0 and seen.count(other => other == expected) == right_count { return :broken }
   }
 
+  // Rule 5
+  if expected == 0
+      and @is_splice(reading)
+      and @homes[reading].all(leg => seen[leg - 1] == reading) {
+    return :shorted(Frozen.of([splice_with(plan, @homes[reading][0]), pin]))
+  }
+
   // Rule 6
   if @is_splice(reading) {
     return :uncertain(:duplicate(splice_with(plan, @homes[reading][0])))

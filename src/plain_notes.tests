@@ -9,9 +9,10 @@ import ./wiring { Pin }
 // note.
 const max_listed_pins = 8
 
-// Pins that belong to no door come last.
-pub fn door_order(plan: Plan, pin: Pin) -> (Bool, Int, Int) {
-  if plan.wire_at(pin)?.door is some(door) { (false, door, pin) } else { (true, 0, pin) }
+// Splices come first, by controller pin, and pins that belong to no door come last.
+pub fn door_order(plan: Plan, site: Site) -> (Int, Int, Int) {
+  if site < 0 { return (0, 0, -site) }
+  if plan.wire_at(site)?.door is some(door) { (1, door, site) } else { (2, 0, site) }
 }
 
 fn splice_label(plan: Plan, from: Pin) -> Text {

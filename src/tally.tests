@@ -97,3 +97,26 @@ test "a run of broken wires counts each of them, however long it is" {
   expect report_on(plan, records).lines()[1..].list().map(line => "{line}")
     == List.filled_by(count, at => "  2 cables, broken: door {at + 1} lock (pin {at + 1})")
 }
+
+// Two cables have each set of wrong readings.
+fn spliced_tally(cables: [List<(Pin, u16)>]) -> Text {
+  plan = Plan(wiring.parse(fixtures.spliced_wiring))
+  var records = Records()
+  for at, readings in cables {
+    var seen = copy plan.expected
+    for (pin, reading) in readings { seen[pin - 1] = reading }
+    for serial in ["A{at}", "B{at}"] { records.add(serial, diagnosed(plan, seen)) }
+  }
+
+  report_on(plan, records)
+}
+
+test "in a tie, splices come before pins, by controller pin" {
+  expect spliced_tally([[(1, 0)], [(4, 0b1010)], [(7, 0)], [(8, 0b0110)]]) == """
+    Recurring faults:
+      2 cables, shorted: splice S1 and unused pin 8
+      2 cables, shorted: splice S2 and unused pin 4
+      2 cables, broken: door 1 lock (pin 1)
+      2 cables, broken: door 2 ground (pin 7)
+    """
+}
