@@ -24,12 +24,13 @@ pub type Cause =
   | uncertain(Doubt)
 
 pub type Doubt =
-  | dead_cable                // Nothing arrives at any pin.
+  | dead_cable  // Nothing arrives at any pin.
   | silent(may_reach: Sites)  // Nothing arrives, but other pins have all of its wire's on bits.
-  | displaced(home: Pin)      // It has another pin's wire, and its own is missing.
-  | duplicate(home: Site)     // It shows a splice's signature, or another wire's that shows twice.
-  | mixed(suspects: Sites)    // Several wires reach it, but it isn't a plain short.
-  | garbled                   // No set of wires gives this reading.
+  | displaced(home: Pin)  // It has another pin's wire, and its own is missing.
+  | duplicate(home: Site)  // It shows a splice's signature, or another wire's that shows twice.
+  | mixed(suspects: Sites)  // Several wires reach it, but it isn't a plain short.
+  | legs_alike  // Every leg of a splice has the same wrong reading, but it isn't a plain short.
+  | garbled  // No set of wires gives this reading.
 
 pub data Finding { site: Site, cause: Cause }
 
@@ -155,6 +156,29 @@ fn Diagnosis.legs_of(self, plan: Plan, splice: Site) -> Legs {
   @legs[splice - plan.expected.size - 1]
 }
 
+// Returns what notes call this pin, which is its splice if all of its legs read wrong alike.
+fn Diagnosis.site_of(self, plan: Plan, pin: Pin) -> Site {
+  if plan.splice_of(pin) is some(splice) and @legs_of(plan, splice) is :wrong_alike {
+    splice
+  } else {
+    pin
+  }
+}
+
+// Ends a list of pins that are in order. A splice that has its own finding replaces its legs there,
+// and comes before any pins.
+fn Diagnosis.name_splices_since(edit self, plan: Plan, start: Size) -> Sites {
+  if @legs.has(:wrong_alike) {
+    var sites = @listed_sites[start..].map(pin => @site_of(plan, pin))
+    sites.sort_by(site => (not plan.is_splice(site), site))
+    sites.dedup()
+    @listed_sites.truncate(start)
+    @listed_sites.extend(sites)
+  }
+
+  @listed_since(start)
+}
+
 fn Diagnosis.group_wrong_pins(edit self, plan: Plan, seen: [Signature]) {
   proved require are_wrong(plan, seen, @wrong)
   claim are_grouped(seen, @wrong, @groups, @group_numbers)
@@ -260,7 +284,7 @@ fn Diagnosis.explain_mixture(edit self, plan: Plan, seen: [Signature], mixture: 
     and suspects.all(
       wire => seen[wire - 1] == mixture.reading and (plan.expected_at(wire) & covered.once()) != 0
     )
-  if not is_plain_short { return :uncertain(:mixed(@listed_since(start))) }
+  if not is_plain_short { return :uncertain(:mixed(@name_splices_since(plan, start))) }
 
   spec wires = @listed_sites[start..]
   proof suspects_are_all(plan, seen, @wrong, mixture, wires, covered)
@@ -277,7 +301,7 @@ fn Diagnosis.explain_mixture(edit self, plan: Plan, seen: [Signature], mixture: 
 
   prove lists_pins_showing(seen, @listed_sites[start..], mixture.reading)
   proof is_short(plan, seen, mixture, @missing, wires, covered, @listed_sites[start..])
-  :shorted(@listed_since(start))
+  :shorted(@name_splices_since(plan, start))
 }
 
 fn Diagnosis.find_missing_wires(edit self, plan: Plan, seen: ProofOnly<[Signature]>) {
@@ -366,9 +390,15 @@ fn Diagnosis.explain_silence(
     if contains(group.reading, expected) { @listed_sites.push(group.first_pin) }
   }
 
-  if @listed_sites.size == start and splice is some(site) { @listed_sites.push(site) }
-  proof if @listed_sites.size == start { copper.is_broken(plan, seen, pin - 1) }
-  if @listed_sites.size == start { :broken } else { :uncertain(:silent(@listed_since(start))) }
+  if @listed_sites.size > start { return :uncertain(:silent(@name_splices_since(plan, start))) }
+  if splice is some(site) {
+    // No leg reads right, so the break may be in the splice or before it.
+    @listed_sites.push(site)
+    return :uncertain(:silent(@listed_since(start)))
+  }
+
+  proof copper.is_broken(plan, seen, pin - 1)
+  :broken
 }
 
 // The pin shows the exact signature of the wire that belongs on `home`.
@@ -438,7 +468,19 @@ fn Diagnosis.explain(edit self, plan: Plan, seen: [Signature], pin: Pin) -> Caus
   @mixtures[@group_of(reading).mixture else panic("a reading with no home is a mixture")].cause
 }
 
-// Replaces the findings with one for each pin that reads wrong, in order.
+// All of the splice's legs have this wrong reading.
+fn Diagnosis.explain_splice(self, reading: Signature) -> Cause {
+  if reading != 0
+      and @group_of(reading).mixture is some(at)
+      and @mixtures[at].cause is :shorted(sites) {
+    return :shorted(sites)
+  }
+
+  :uncertain(:legs_alike)
+}
+
+// Replaces the findings with one for each pin that reads wrong, in order. If all of a splice's legs
+// read wrong alike, it has one in place of theirs, unless the cable is dead.
 pub fn Diagnosis.diagnose(edit self, plan: Plan, seen: [Signature]) {
   require seen.size == plan.expected.size
   claim every finding in @findings {
@@ -470,8 +512,19 @@ pub fn Diagnosis.diagnose(edit self, plan: Plan, seen: [Signature]) {
     invariant are_explained(plan, seen, @listed_sites, @groups, @mixtures)
 
     pin = @wrong[at]
-    cause = if is_dead { Cause.uncertain(:dead_cable) } else { @explain(plan, seen, pin) }
-    @findings.push(Finding { site: pin, cause })
+    if is_dead {
+      @findings.push(Finding { site: pin, cause: :uncertain(:dead_cable) })
+    } else if @site_of(plan, pin) == pin {
+      cause = @explain(plan, seen, pin)
+      @findings.push(Finding { site: pin, cause })
+    }
+  }
+
+  if is_dead { return }
+  for at, legs in @legs {
+    if legs is not :wrong_alike { continue }
+    site = plan.expected.size + at + 1
+    @findings.push(Finding { site, cause: @explain_splice(seen[plan.pin_of(site) - 1]) })
   }
 }
 

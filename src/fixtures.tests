@@ -47,7 +47,7 @@ fn plain_sites(plan: Plan, sites: [Site]) -> List<Int> { sites.map(site => plain
 // Gives each finding its own lists of pins, and numbers the splices, as the plain diagnosis does.
 pub fn spelled_out(plan: Plan, diagnosis: Diagnosis) -> List<Finding> {
   diagnosis.findings.map(finding => Finding {
-    pin: finding.site,
+    pin: plain_site(plan, finding.site),
     cause: match finding.cause {
       :broken => :broken
       :wire_elsewhere(pin) => :wire_elsewhere(pin)
@@ -59,6 +59,7 @@ pub fn spelled_out(plan: Plan, diagnosis: Diagnosis) -> List<Finding> {
       :uncertain(:duplicate(home)) => :uncertain(:duplicate(plain_site(plan, home)))
       :uncertain(:mixed(pins)) =>
         :uncertain(:mixed(Frozen.of(plain_sites(plan, diagnosis.sites(pins)))))
+      :uncertain(:legs_alike) => :uncertain(:legs_alike)
       :uncertain(:garbled) => :uncertain(:garbled)
     },
   })

@@ -236,3 +236,92 @@ test "a label that no other row has is an ordinary wire" with scenarios {
       """,
   )
 }
+
+test "broken legs, a silent splice and a dead cable" with scenarios {
+  expect_failed(
+    fixtures.spliced_wiring,
+    """
+      LK-1 8880 e660 4c40 22a0
+      LK-2 8880 e460 4c40 20a0
+      LK-3 0880 6440 4c40 2080
+      LK-4 8880 8440 0c40 0080
+      LK-4 8880 c440 4c40 0080
+      LK-5 0000 0000 0000 0000
+      """,
+    """
+      LK-1: pass
+      LK-2: FAIL
+        door 2 ground (pin 7): broken. Repair the leg from splice S2.
+      LK-3: FAIL
+        door 1 lock (pin 1): broken. Repair the wire from controller pin 1.
+        door 2 ground (pin 7): broken. Repair the leg from splice S2.
+        door 3 ground (pin 11): broken. Repair the leg from splice S2.
+      LK-4: FAIL
+        splice S2: cause uncertain (expected 0101, saw 0000). Every leg reads the same. Check the splice and its wire from controller pin 5.
+        door 1 supply (pin 2): broken. Repair the leg from splice S1.
+      LK-4: FAIL
+        splice S2: cause uncertain (expected 0101, saw 0000). Every leg reads the same. Check the splice and its wire from controller pin 5.
+      LK-5: FAIL
+        every door: cause uncertain. No signal arrives anywhere, so the cable may be unplugged or cut through.
+
+      6 tested, 1 passed, 5 failed
+      Recurring faults:
+        2 cables, broken: door 2 ground (pin 7)
+      """,
+  )
+}
+
+test "shorts on a whole splice" with scenarios {
+  expect_failed(
+    fixtures.spliced_wiring,
+    """
+      LK-1 aaa0 ee60 6e60 2aa0
+      LK-2 aaa0 ee60 6e60 2aa0
+      LK-3 8880 e660 6e60 66e0
+      LK-4 8880 f660 4c40 32a0
+      """,
+    """
+      LK-1: FAIL
+        splice S2: shorted to door 2 lock (pin 5).
+        door 2 lock (pin 5): shorted to splice S2.
+      LK-2: FAIL
+        splice S2: shorted to door 2 lock (pin 5).
+        door 2 lock (pin 5): shorted to splice S2.
+      LK-3: FAIL
+        splice S1: shorted to splice S2.
+        splice S2: shorted to splice S1.
+      LK-4: FAIL
+        unused pin 4: shorted to splice S2.
+
+      4 tested, 0 passed, 4 failed
+      Recurring faults:
+        2 cables, shorted: splice S2 and door 2 lock (pin 5)
+      """,
+  )
+}
+
+test "splices whose cause is uncertain" with scenarios {
+  expect_failed(
+    fixtures.spliced_wiring,
+    """
+      LK-1 8880 e560 4c40 21a0
+      LK-2 2aa0 e660 4c40 8080
+      LK-3 8880 e660 2a20 44c0
+      """,
+    """
+      LK-1: FAIL
+        door 2 ground (pin 7): cause uncertain (expected 0101, saw 0000). Its wire may be broken, or part of a short. Check unused pin 8.
+        unused pin 8: cause uncertain (expected 0000, saw 0101). It shares the signal for splice S2, which may be a short with a break or a crossing.
+      LK-2: FAIL
+        splice S2: cause uncertain (expected 0101, saw 1100). Every leg reads the same. Check the splice and its wire from controller pin 5.
+        door 1 lock (pin 1): cause uncertain (expected 1100, saw 0101). It shares the signal for splice S2, which may be a short with a break or a crossing.
+      LK-3: FAIL
+        splice S1: cause uncertain (expected 0110, saw 0101). Every leg reads the same. Check the splice and its wire from controller pin 4.
+        splice S2: cause uncertain (expected 0101, saw 0110). Every leg reads the same. Check the splice and its wire from controller pin 5.
+
+      3 tested, 0 passed, 3 failed
+      Recurring faults:
+        2 cables, cause uncertain: splice S2
+      """,
+  )
+}

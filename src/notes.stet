@@ -139,7 +139,13 @@ inline fn write_bits(edit out: List<u8>, plan: Plan, signature: Signature) {
   out.truncate(end)
 }
 
-inline fn Wording.write_doubt(self, edit out: List<u8>, diagnosis: Diagnosis, doubt: Doubt) {
+inline fn Wording.write_doubt(
+  self,
+  edit out: List<u8>,
+  diagnosis: Diagnosis,
+  site: Site,
+  doubt: Doubt,
+) {
   claim (old out).is_prefix_of(out)
 
   match doubt {
@@ -162,6 +168,11 @@ inline fn Wording.write_doubt(self, edit out: List<u8>, diagnosis: Diagnosis, do
     :mixed(suspects) => {
       out.extend("It reads as a short, but several sets of faults may fit. Check ")
       @write_labels(edit out, diagnosis.sites(suspects))
+    }
+    :legs_alike => {
+      splice = @wire_at(site) else panic("every splice has its words")
+      out.extend("Every leg reads the same. Check the splice and its ")
+      splice.feed.write(edit out)
     }
     :garbled => out.extend("It may be a loose contact, a weak short or a fault in the tester")
   }
@@ -200,12 +211,13 @@ simd fn Wording.write_in_order(
         @write_labels(edit out, diagnosis.sites(pins), left_out: site)
       }
       :uncertain(doubt) => {
+        pin = plan.pin_of(site)
         out.extend(": cause uncertain (expected ")
-        write_bits(edit out, plan, plan.expected_at(site))
+        write_bits(edit out, plan, plan.expected_at(pin))
         out.extend(", saw ")
-        write_bits(edit out, plan, seen[site - 1])
+        write_bits(edit out, plan, seen[pin - 1])
         out.extend("). ")
-        @write_doubt(edit out, diagnosis, doubt)
+        @write_doubt(edit out, diagnosis, site, doubt)
       }
     }
 
@@ -213,7 +225,8 @@ simd fn Wording.write_in_order(
   }
 }
 
-// Appends an indented line for each finding, in the order of the doors.
+// Appends an indented line for each finding, with the splices first and then in the order of the
+// doors.
 pub fn Wording.write_notes(
   self,
   edit out: List<u8>,
@@ -226,7 +239,7 @@ pub fn Wording.write_notes(
   findings = diagnosis.findings
   if diagnosis.is_dead() {
     out.extend("  every door: cause uncertain. ")
-    @write_doubt(edit out, diagnosis, :dead_cable)
+    @write_doubt(edit out, diagnosis, findings[0].site, :dead_cable)
     out.extend(".\n")
   } else if findings.is_sorted_by(finding => @rank(finding.site)) {
     @write_in_order(edit out, plan, seen, diagnosis, findings)

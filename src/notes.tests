@@ -188,3 +188,18 @@ test "an unused pin is shorted to a splice whose legs all read right" {
   expect spliced_notes([(4, ground), (16, ground)]).lines()
     == ["  unused pin 4: shorted to splice S2.", "  unused pin 16: shorted to splice S2."]
 }
+
+test "other notes name a splice that has its own note once, and before any pins" {
+  short = lock_1 | ground
+  expect spliced_notes([(1, short), (3, short), (7, short), (11, short), (9, 0)]).lines() == [
+    "  splice S2: cause uncertain (expected 0101, saw 1101). "
+      + "Every leg reads the same. Check the splice and its wire from controller pin 5.",
+    "  door 1 lock (pin 1): cause uncertain (expected 1100, saw 1101). It reads as a short, but "
+      + "several sets of faults may fit. Check splice S2, door 1 lock (pin 1) and door 3 lock (pin 9).",
+    "  door 3 lock (pin 9): cause uncertain (expected 1001, saw 0000). "
+      + "Its wire may be broken, or part of a short. Check door 1 lock (pin 1).",
+  ]
+  expect spliced_notes([(1, 0), (3, lock_1), (7, lock_1), (11, lock_1)]).lines()[1]
+    == "  door 1 lock (pin 1): cause uncertain (expected 1100, saw 0000). "
+      + "Its wire may be broken, or part of a short. Check splice S2."
+}

@@ -20,12 +20,13 @@ pub type Doubt =
   | dead_cable  // Nothing arrives at any pin.
   // Nothing arrives, but other pins have all of its wire's on bits.
   | silent(may_reach: List<Site>)
-  | displaced(home: Pin)   // It has another pin's wire, and its own is missing.
+  | displaced(home: Pin)  // It has another pin's wire, and its own is missing.
   | duplicate(home: Site)  // It shows a splice's signature, or another wire's that shows twice.
   | mixed(suspects: Pins)  // Several wires reach it, but it isn't a plain short.
-  | garbled                // No set of wires gives this reading.
+  | legs_alike  // Every leg of a splice has the same wrong reading, but it isn't a plain short.
+  | garbled  // No set of wires gives this reading.
 
-pub data Finding { pin: Pin, cause: Cause }
+pub data Finding { pin: Site, cause: Cause }
 
 // A mixture is a reading that has on bits, but isn't any one wire's signature.
 type Evidence {
@@ -157,7 +158,7 @@ fn Evidence.explain_other_wire(self, plan: Plan, seen: [Signature], pin: Pin, ho
   if is_own_wire_missing { :uncertain(:displaced(home)) } else { :wrong_wire(home) }
 }
 
-// The rules are numbered as in NOTES.md.
+// The rules are numbered as in NOTES.md, and `diagnose` applies rule 2.
 fn Evidence.explain(self, plan: Plan, seen: [Signature], pin: Pin) -> Cause {
   (expected, reading) = (plan.expected_at(pin), seen[pin - 1])
 
@@ -201,9 +202,46 @@ fn Evidence.explain(self, plan: Plan, seen: [Signature], pin: Pin) -> Cause {
   @mixtures[reading]
 }
 
-// Returns a finding for each pin that reads wrong, in order.
+// `merged` has the splice for each leg that has no finding of its own.
+fn name_splices(merged: Map<Pin, Site>, sites: [Site]) -> List<Site> {
+  splices = Set.of(sites.filter_map(site => if site > 0 { merged.get(site) } else { none })).keys()
+  splices.sorted_by(splice => -splice) + sites.filter(site => site < 0 or not merged.has(site))
+}
+
+fn Cause.naming_splices(self, merged: Map<Pin, Site>) -> Cause {
+  match self {
+    :shorted(sites) => :shorted(Frozen.of(name_splices(merged, sites.value)))
+    :uncertain(:silent(sites)) => :uncertain(:silent(name_splices(merged, sites)))
+    :uncertain(:mixed(sites)) => :uncertain(:mixed(Frozen.of(name_splices(merged, sites.value))))
+    else => self
+  }
+}
+
+// Returns the findings for the pins in order, and then those for splices, by controller pin.
 pub fn diagnose(plan: Plan, seen: [Signature]) -> List<Finding> {
   wrong = wrong_pins(plan.expected, seen)
   evidence = gather_evidence(plan, seen, wrong)
-  wrong.map(pin => Finding { pin, cause: evidence.explain(plan, seen, pin) })
+
+  var merged = Map<Pin, Site>(), for_splices = List<Finding>()
+  for signature, legs in evidence.homes {
+    reading = seen[legs[0] - 1]
+    if evidence.is_dead or legs.size < 2 or reading == signature { continue }
+    if legs.any(leg => seen[leg - 1] != reading) { continue }
+
+    splice = splice_with(plan, legs[0])
+    for leg in legs { merged[leg] = splice }
+    cause: Cause = match evidence.mixtures.get(reading) {
+      some(:shorted(pins)) => :shorted(pins)
+      else => :uncertain(:legs_alike)
+    }
+
+    for_splices.push(Finding { pin: splice, cause })
+  }
+
+  for_pins = wrong
+    .filter(pin => not merged.has(pin))
+    .map(pin => Finding { pin, cause: evidence.explain(plan, seen, pin) })
+  findings = for_pins + for_splices.sorted_by(finding => -finding.pin)
+  if merged.is_empty() { return findings }
+  findings.map(finding => Finding { ..finding, cause: finding.cause.naming_splices(merged) })
 }

@@ -15,14 +15,14 @@ pub fn door_order(plan: Plan, site: Site) -> (Int, Int, Int) {
   if plan.wire_at(site)?.door is some(door) { (1, door, site) } else { (2, 0, site) }
 }
 
-fn splice_label(plan: Plan, from: Pin) -> Text {
-  for pin in 1..=plan.expected.size {
-    if plan.wire_at(pin) is some(wire) and wire.from == from {
-      return "splice {printf.replace_control_chars(wire.splice)}"
-    }
-  }
+// Returns the first pin at the door end that this controller pin should reach.
+fn first_leg(plan: Plan, from: Pin) -> Pin {
+  1 + (plan.expected.find(plan.sent[from - 1]) else panic("a splice has legs"))
+}
 
-  panic("a splice has legs")
+fn splice_label(plan: Plan, from: Pin) -> Text {
+  leg = plan.wire_at(first_leg(plan, from)) else panic("a leg has a row")
+  "splice {printf.replace_control_chars(leg.splice)}"
 }
 
 fn label(plan: Plan, pin: Site) -> Text {
@@ -51,7 +51,7 @@ fn bits(plan: Plan, signature: Signature) -> Text {
   text
 }
 
-fn possible_causes(plan: Plan, doubt: Doubt) -> Text {
+fn possible_causes(plan: Plan, site: Site, doubt: Doubt) -> Text {
   match doubt {
     :dead_cable => "No signal arrives anywhere, so the cable may be unplugged or cut through."
     :silent(pins) => "Its wire may be broken, or part of a short. Check {labels(plan, pins)}."
@@ -59,12 +59,15 @@ fn possible_causes(plan: Plan, doubt: Doubt) -> Text {
       "It has the wire for {label(plan, home)}, and its own may be broken, loose or shorted."
     :duplicate(home) => "It shares the signal for {label(plan, home)}, which may be a short with a break or a crossing."
     :mixed(suspects) => "It reads as a short, but several sets of faults may fit. Check {labels(plan, suspects.value)}."
+    :legs_alike =>
+      "Every leg reads the same. Check the splice and its wire from controller pin {-site}."
     :garbled => "It may be a loose contact, a weak short or a fault in the tester."
   }
 }
 
-fn note(plan: Plan, finding: Finding, reading: Signature) -> Text {
-  pin = finding.pin
+fn note(plan: Plan, finding: Finding, seen: [Signature]) -> Text {
+  site = finding.pin
+  pin = if site < 0 { first_leg(plan, -site) } else { Pin(site) }
   match finding.cause {
     :broken => {
       wire = plan.wire_at(pin) else panic("an unused pin has no wire to break")
@@ -76,10 +79,10 @@ fn note(plan: Plan, finding: Finding, reading: Signature) -> Text {
     }
     :wire_elsewhere(found_at) => "crossed. Its wire is on {label(plan, found_at)}."
     :wrong_wire(home) => "crossed. Move this wire to {label(plan, home)}."
-    :shorted(pins) => "shorted to {labels(plan, pins.value.filter(other => other != pin))}."
+    :shorted(pins) => "shorted to {labels(plan, pins.value.filter(other => other != site))}."
     :uncertain(doubt) => {
-      comparison = "expected {bits(plan, plan.expected_at(pin))}, saw {bits(plan, reading)}"
-      "cause uncertain ({comparison}). {possible_causes(plan, doubt)}"
+      comparison = "expected {bits(plan, plan.expected_at(pin))}, saw {bits(plan, seen[pin - 1])}"
+      "cause uncertain ({comparison}). {possible_causes(plan, site, doubt)}"
     }
   }
 }
@@ -87,12 +90,10 @@ fn note(plan: Plan, finding: Finding, reading: Signature) -> Text {
 // Returns an indented line for each finding, in the order of the doors.
 pub fn repair_notes(plan: Plan, seen: [Signature], take findings: List<Finding>) -> Text {
   if findings.any(finding => finding.cause is :uncertain(:dead_cable)) {
-    return "  every door: cause uncertain. {possible_causes(plan, :dead_cable)}"
+    return "  every door: cause uncertain. {possible_causes(plan, 0, :dead_cable)}"
   }
 
   findings.sort_by(finding => door_order(plan, finding.pin))
-  lines = findings.map(
-    finding => "  {label(plan, finding.pin)}: {note(plan, finding, seen[finding.pin - 1])}"
-  )
+  lines = findings.map(finding => "  {label(plan, finding.pin)}: {note(plan, finding, seen)}")
   lines.join("\n")
 }

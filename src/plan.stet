@@ -147,6 +147,11 @@ pub fn Plan.is_splice(self, site: Site) -> Bool { site > @expected.size }
 
 pub fn Plan.splice(self, site: Site) -> read Splice { @splices[site - @expected.size - 1] }
 
+// Returns the pin itself, or one leg to stand for a splice.
+pub fn Plan.pin_of(self, site: Site) -> Pin {
+  if @is_splice(site) { @splice(site).legs[0] } else { site }
+}
+
 // Returns the pin or the splice that should show this signature, or none if no wire carries it.
 pub fn Plan.home_of(self, signature: Signature) -> Site? {
   claim if result is some(home) {

@@ -120,3 +120,11 @@ test "in a tie, splices come before pins, by controller pin" {
       2 cables, broken: door 2 ground (pin 7)
     """
 }
+
+test "a splice's fault counts once, and differs from any on its first leg" {
+  expect spliced_tally([[(3, 0b0001)], [(3, 0), (7, 0), (11, 0)]]) == """
+    Recurring faults:
+      2 cables, cause uncertain: splice S2
+      2 cables, cause uncertain: door 1 ground (pin 3)
+    """
+}
