@@ -9,7 +9,7 @@ import masks
 import ./copper
 import ./plan { Plan, Site }
 import ./signatures { Signature }
-import ./splices { Legs }
+import ./splices { Legs, Swaps }
 import ./wiring { Pin }
 
 // Stands for a list of sites, which `Diagnosis.sites` returns. The pins of a short share one list,
@@ -55,6 +55,7 @@ pub type Diagnosis {
   listed_sites: List<Site> = [],
   wrong: List<Pin> = [],
   legs: List<Legs> = [],  // for each splice
+  swaps: Swaps = Swaps(),
   groups: List<Group> = [],
   group_numbers: List<u16>,  // for each possible reading, counting from 1, or 0 if it has none
   mixtures: List<Mixture> = [],
@@ -433,6 +434,26 @@ fn Diagnosis.explain_other_wire(
   if is_own_wire_missing { :uncertain(:displaced(home)) } else { :wrong_wire(home) }
 }
 
+// Whether this wrong pin could be half of a swap that has a leg in it. An ordinary wire's signature
+// has to show on just one pin.
+fn Diagnosis.may_be_swapped(self, plan: Plan, seen: [Signature], pin: Pin) -> Bool {
+  reading = seen[pin - 1]
+  home = plan.home_of(reading) else return false
+  if not plan.is_used(pin) or @site_of(plan, pin) != pin { return false }
+  plan.is_splice(home) or (plan.is_leg(pin) and @group_of(reading).pin_count == 1)
+}
+
+fn Diagnosis.examine_splices(edit self, plan: Plan, seen: [Signature]) {
+  @legs.clear()
+  if plan.splices.is_empty() { return }
+  for splice in plan.splices { @legs.push(splices.read_legs(splice, seen)) }
+
+  @swaps.clear()
+  for pin in @wrong {
+    if @may_be_swapped(plan, seen, pin) { @swaps.add(plan, seen, pin) }
+  }
+}
+
 // Like `explain_other_wire`, where the pin is a leg or `home` is a splice.
 fn Diagnosis.explain_spliced(
   edit self,
@@ -441,6 +462,7 @@ fn Diagnosis.explain_spliced(
   pin: Pin,
   home: Site,
 ) -> Cause {
+  if @swaps.partner_of(plan, seen, pin) is some(partner) { return :wrong_wire(partner) }
   if not plan.is_used(pin) and @legs_of(plan, home) is :all_right {
     start = @listed_sites.size
     @listed_sites.extend([home, pin])
@@ -500,9 +522,8 @@ pub fn Diagnosis.diagnose(edit self, plan: Plan, seen: [Signature]) {
 
   find_wrong_pins(plan.expected, seen, edit @wrong)
   @listed_sites.clear()
-  @legs.clear()
-  for splice in plan.splices { @legs.push(splices.read_legs(splice, seen)) }
   @group_wrong_pins(plan, seen)
+  @examine_splices(plan, seen)
   if not @mixtures.is_empty() { @explain_mixtures(plan, seen) }
 
   is_dead = @groups.is_empty() and @wrong.size == plan.used_pin_count()

@@ -325,3 +325,41 @@ test "splices whose cause is uncertain" with scenarios {
       """,
   )
 }
+
+test "legs that are crossed with other wires" with scenarios {
+  expect_failed(
+    fixtures.spliced_wiring,
+    """
+      LK-1 0a80 e660 4c40 a0a0
+      LK-2 8880 e660 2c20 42c0
+      LK-3 2220 ecc0 4640 88a0
+      LK-4 8880 e660 4c20 22c0
+      LK-5 8880 e660 4c40 22a0
+      """,
+    """
+      LK-1: FAIL
+        door 1 lock (pin 1): crossed. Move this wire to door 2 ground (pin 7).
+        door 2 ground (pin 7): crossed. Move this wire to door 1 lock (pin 1).
+      LK-2: FAIL
+        door 1 supply (pin 2): crossed. Move this wire to door 1 ground (pin 3).
+        door 1 ground (pin 3): crossed. Move this wire to door 1 supply (pin 2).
+        door 3 supply (pin 10): crossed. Move this wire to door 3 ground (pin 11).
+        door 3 ground (pin 11): crossed. Move this wire to door 3 supply (pin 10).
+      LK-3: FAIL
+        door 1 lock (pin 1): crossed. Move this wire to door 1 ground (pin 3).
+        door 1 ground (pin 3): crossed. Move this wire to door 1 lock (pin 1).
+        door 2 lock (pin 5): crossed. Move this wire to door 2 ground (pin 7).
+        door 2 ground (pin 7): crossed. Move this wire to door 2 lock (pin 5).
+        door 3 lock (pin 9): crossed. Move this wire to door 3 ground (pin 11).
+        door 3 ground (pin 11): crossed. Move this wire to door 3 lock (pin 9).
+      LK-4: FAIL
+        door 3 supply (pin 10): crossed. Move this wire to door 3 ground (pin 11).
+        door 3 ground (pin 11): crossed. Move this wire to door 3 supply (pin 10).
+      LK-5: pass
+
+      5 tested, 1 passed, 4 failed
+      Recurring faults:
+        2 cables, crossed: door 3 supply (pin 10) and door 3 ground (pin 11)
+      """,
+  )
+}

@@ -128,6 +128,7 @@ test "each bit of a byte becomes its own digit" {
 // These are signatures in `fixtures.spliced_wiring`.
 const lock_1: Signature = 0b0011
 const lock_3: Signature = 0b1001
+const supply: Signature = 0b0110
 const ground: Signature = 0b1010
 
 // The notes on a spliced cable that's good, apart from these readings.
@@ -202,4 +203,37 @@ test "other notes name a splice that has its own note once, and before any pins"
   expect spliced_notes([(1, 0), (3, lock_1), (7, lock_1), (11, lock_1)]).lines()[1]
     == "  door 1 lock (pin 1): cause uncertain (expected 1100, saw 0000). "
       + "Its wire may be broken, or part of a short. Check splice S2."
+}
+
+fn crossed_lines(notes: Str) -> List<Str> {
+  notes.lines().filter(line => line.contains(": crossed."))
+}
+
+test "legs that have no choice of partners are crossed, even on different doors" {
+  expect spliced_notes([(2, ground), (11, supply)]).lines() == [
+    "  door 1 supply (pin 2): crossed. Move this wire to door 3 ground (pin 11).",
+    "  door 3 ground (pin 11): crossed. Move this wire to door 1 supply (pin 2).",
+  ]
+}
+
+test "legs that have a choice are only paired on their own door" {
+  expect crossed_lines(spliced_notes([(2, ground), (3, supply), (6, ground), (11, supply)])) == [
+    "  door 1 supply (pin 2): crossed. Move this wire to door 1 ground (pin 3).",
+    "  door 1 ground (pin 3): crossed. Move this wire to door 1 supply (pin 2).",
+  ]
+  expect crossed_lines(spliced_notes([(2, ground), (7, supply), (11, supply)])) == []
+}
+
+test "legs aren't paired on a blank door, or on one with another choice" {
+  // Pins 2 and 3 are on this door, and so is pin 7 unless it's blank.
+  (door, door_of_7) = each(("", "2"), ("1", "1"))
+  wiring_text = fixtures.spliced_wiring
+    .replace(",1,supply", ",{door},supply")
+    .replace(",1,ground", ",{door},ground")
+    .replace(",2,ground", ",{door_of_7},ground")
+  expect crossed_lines(spliced_notes([(2, ground), (3, supply), (7, supply)], wiring_text)) == []
+}
+
+test "a leg isn't crossed with an ordinary wire that shows twice" {
+  expect crossed_lines(spliced_notes([(1, ground), (3, lock_1), (each(7, 8), lock_1)])) == []
 }

@@ -158,6 +158,34 @@ fn Evidence.explain_other_wire(self, plan: Plan, seen: [Signature], pin: Pin, ho
   if is_own_wire_missing { :uncertain(:displaced(home)) } else { :wrong_wire(home) }
 }
 
+// Whether the pin is a leg of a splice whose legs all read the same.
+fn Evidence.reads_like_all_legs(self, plan: Plan, seen: [Signature], pin: Pin) -> Bool {
+  legs = @homes[plan.expected_at(pin)]
+  legs.size > 1 and legs.all(leg => seen[leg - 1] == seen[pin - 1])
+}
+
+// Returns the remaining pins that show this wrong pin's signature, while it shows theirs.
+fn Evidence.partners(self, plan: Plan, seen: [Signature], pin: Pin) -> List<Pin> {
+  (expected, reading) = (plan.expected_at(pin), seen[pin - 1])
+  if expected == 0 or not @homes.has(reading) { return [] }
+  ordinary = [expected, reading].filter(signature => not @is_splice(signature))
+  if ordinary.size == 2 or ordinary.any(signature => seen.count(other => other == signature) > 1) {
+    return []
+  }
+
+  @homes[reading].filter(
+    other => seen[other - 1] == expected and not @reads_like_all_legs(plan, seen, other)
+  )
+}
+
+fn Evidence.are_paired(self, plan: Plan, seen: [Signature], a: Pin, b: Pin) -> Bool {
+  (for_a, for_b) = (@partners(plan, seen, a), @partners(plan, seen, b))
+  if for_a == [b] and for_b == [a] { return true }
+  door = plan.wire_at(a)?.door else return false
+  for_a.filter(pin => plan.wire_at(pin)?.door == door) == [b]
+    and for_b.filter(pin => plan.wire_at(pin)?.door == door) == [a]
+}
+
 // The rules are numbered as in NOTES.md, and `diagnose` applies rule 2.
 fn Evidence.explain(self, plan: Plan, seen: [Signature], pin: Pin) -> Cause {
   (expected, reading) = (plan.expected_at(pin), seen[pin - 1])
@@ -170,6 +198,11 @@ fn Evidence.explain(self, plan: Plan, seen: [Signature], pin: Pin) -> Cause {
     legs = @homes[expected]
     right_count = legs.count(leg => seen[leg - 1] == expected)
     if right_count > 0 and seen.count(other => other == expected) == right_count { return :broken }
+  }
+
+  // Rule 4
+  for other in @partners(plan, seen, pin) {
+    if @are_paired(plan, seen, pin, other) { return :wrong_wire(other) }
   }
 
   // Rule 5

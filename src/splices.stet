@@ -1,6 +1,8 @@
-// Looks at the legs of a splice together.
-import ./plan { Splice }
+// Looks at the legs of a splice together, and pairs up legs with the pins that they're crossed
+// with.
+import ./plan { Plan, Splice }
 import ./signatures { Signature }
+import ./wiring { Door, Pin }
 
 // How the legs of a splice read.
 pub table Legs | has_right_leg: Bool {
@@ -19,4 +21,38 @@ pub fn read_legs(splice: Splice, seen: [Signature]) -> Legs {
   } else {
     :all_wrong
   }
+}
+
+// With no door, it stands for the whole cable.
+data Mismatch { expected: Signature, reading: Signature, door: Door? }
+
+// The pins that may be in a swap. A mismatch that several of them have has none.
+pub type Swaps { only_pins: Map<Mismatch, Pin?> = Map() }
+
+pub fn Swaps.new() -> Swaps { Swaps {} }
+
+pub fn Swaps.clear(edit self) { @only_pins.clear() }
+
+fn Swaps.note(edit self, mismatch: Mismatch, pin: Pin) {
+  @only_pins[mismatch] = if @only_pins.has(mismatch) { none } else { some(pin) }
+}
+
+pub fn Swaps.add(edit self, plan: Plan, seen: [Signature], pin: Pin) {
+  mismatch = Mismatch { expected: plan.expected_at(pin), reading: seen[pin - 1], door: none }
+  @note(mismatch, pin)
+  if plan.wire_at(pin)?.door is some(door) { @note(Mismatch { ..mismatch, door }, pin) }
+}
+
+// Returns the pin with the opposite mismatch, if there's just one of each.
+fn Swaps.only_partner(self, mismatch: Mismatch) -> Pin? {
+  opposite = Mismatch { ..mismatch, expected: mismatch.reading, reading: mismatch.expected }
+  if @only_pins.get(mismatch) is some(some(_)) { try @only_pins.get(opposite) } else { none }
+}
+
+// Returns the pin that this one has changed places with, if neither has another choice in the
+// cable, or else on their door.
+pub fn Swaps.partner_of(self, plan: Plan, seen: [Signature], pin: Pin) -> Pin? {
+  mismatch = Mismatch { expected: plan.expected_at(pin), reading: seen[pin - 1], door: none }
+  @only_partner(mismatch)
+    else @only_partner(Mismatch { ..mismatch, door: try plan.wire_at(pin)?.door })
 }
