@@ -1,9 +1,10 @@
 // Checks the diagnosis against a model of the copper, which knows nothing of how it reasons.
 import random
 import ./fixtures { diagnose, straight_cable }
-import ./plain_diagnosis { Cause, Finding }
+import ./plain_diagnosis { Cause, Finding, Site }
 import ./plan { Plan }
 import ./signatures { Signature }
+import ./wiring
 
 // Each pin has the number of its net. Pins on the same net are connected.
 data Cable { controller_nets: List<Int>, door_nets: List<Int> }
@@ -49,24 +50,58 @@ fn Cable.bridge(edit self, a: Int, b: Int) {
   }
 }
 
-fn Cable.agrees_with(self, finding: Finding) -> Bool {
+// A splice stands for all of its legs.
+fn pins_of(plan: Plan, site: Site) -> List<Int> {
+  if site > 0 { return [site] }
+  List
+    .filled_by(plan.expected.size, at => Int(at + 1))
+    .filter(pin => plan.wire_at(pin)?.from == -site)
+}
+
+// The controller pins that should reach these pins.
+fn own_sources(plan: Plan, pins: [Int]) -> List<Int> {
+  Set.of(pins.filter_map(pin => plan.wire_at(pin).map(wire => Int(wire.from)))).keys().sorted()
+}
+
+fn Cable.agrees_with(self, plan: Plan, finding: Finding) -> Bool {
   pin = finding.pin
   match finding.cause {
-    :broken => @sources(pin).is_empty() and not @door_nets.has(@controller_nets[pin - 1])
-    :wire_elsewhere(found_at) => @sources(pin).is_empty() and @sources(found_at) == [pin]
-    :wrong_wire(home) => @sources(pin) == [home] and not @sources(home).has(home)
-    :shorted(pins) => {
-      wires = pins.value.filter(other => other <= @controller_nets.size)
-      pins.value.size > 1
-        and pins.value.has(pin)
-        and pins.value.all(other => @sources(other) == wires)
+    :broken => {
+      // An ordinary wire reaches no pin, and a splice reaches other legs and nothing else.
+      own = own_sources(plan, [pin])
+      legs = pins_of(plan, -own[0])
+      reached = List
+        .filled_by(@door_nets.size, at => Int(at + 1))
+        .filter(other => @sources(other).has(own[0]))
+      @sources(pin).is_empty()
+        and reached.is_empty() == (legs.size == 1)
+        and reached.all(other => legs.has(other) and @sources(other) == own)
+    }
+    :wire_elsewhere(found_at) =>
+      @sources(pin).is_empty() and @sources(found_at) == own_sources(plan, [pin])
+    :wrong_wire(home) => {
+      wire = own_sources(plan, [home])
+      @sources(pin) == wire and not @sources(home).has(wire[0])
+    }
+    :shorted(sites) => {
+      pins = sites.value.flat_map(site => pins_of(plan, site))
+      wires = own_sources(plan, pins)
+      sites.value.size > 1 and sites.value.has(pin) and pins.all(other => @sources(other) == wires)
     }
     :uncertain(_) => true
   }
 }
 
 fn expect_no_false_cause(plan: Plan, cable: Cable) {
-  for finding in diagnose(plan, cable.measure(plan)) { expect cable.agrees_with(finding) }
+  seen = cable.measure(plan)
+  findings = diagnose(plan, seen)
+  for finding in findings { expect cable.agrees_with(plan, finding) }
+
+  // Each pin that reads wrong is covered once, and no other is.
+  covered = findings.flat_map(finding => pins_of(plan, finding.pin)).sorted()
+  expect covered == List
+    .filled_by(seen.size, at => Int(at + 1))
+    .filter(pin => seen[pin - 1] != plan.expected_at(pin))
 }
 
 // Puts each remaining pin on every net so far and on a new one, and returns how many cables it
@@ -94,6 +129,17 @@ test "a stated cause is true, however four wires and an unused pin are connected
   set_time_limit(120s)
   var nets = List<Int>()
   expect try_every_cable(straight_cable(4), 4, edit nets, 9) == 21_147
+}
+
+test "a stated cause is true, however three wires with splices and an unused pin are connected" {
+  set_time_limit(120s)
+  rows = each(
+    "1,1,1,,\n2,2,1,,S\n2,3,2,,S\n3,4,1,,T\n3,5,2,,T",
+    "1,2,1,,S\n1,3,2,,S\n1,5,2,,S\n2,1,1,,\n3,4,2,,",
+  )
+  var nets = List<Int>()
+  plan = Plan(wiring.parse("from,to,door,name,splice\n{rows}"))
+  expect try_every_cable(plan, 3, edit nets, 9) == 21_147
 }
 
 test "a stated cause is true of larger cables with several faults" (seed: u32, size: u8) {
@@ -148,5 +194,42 @@ test "a bridge across three neighboring pins is named" {
     cause = Cause.shorted(Frozen.of([pin - 1, pin, pin + 1]))
     expect diagnose(plan, cable.measure(plan)).map(finding => finding.cause)
       == [cause, cause, cause]
+  }
+}
+
+fn shorts_in(findings: [Finding], wire_of: fn(Site) -> Int) -> Map<Int, List<Int>> {
+  var shorts = Map<Int, List<Int>>()
+  for finding in findings {
+    if finding.cause is :shorted(sites) {
+      shorts[wire_of(finding.pin)] = sites.value.map(site => wire_of(site)).sorted()
+    }
+  }
+
+  shorts
+}
+
+test "a splice whose legs stay together is in the shorts that it would be as one pin" (seed: u32) {
+  var rng = random.new(seed)
+  wire_count = 4 + rng.below(20)
+
+  // The first three wires are splices, with a second leg after the other wires' pins.
+  var text = "from,to,door,name,splice\n"
+  for pin in 1..=wire_count { text.add("{pin},{pin},,,S{pin}\n") }
+  for from in 1..=3 { text.add("{from},{wire_count + from},,,S{from}\n") }
+  (spliced, straight) = (Plan(wiring.parse(text)), straight_cable(wire_count))
+
+  var cable = good_cable(wire_count, wire_count)
+  for _ in 0..6 {
+    (a, b) = (1 + rng.below(min(6, wire_count)), 1 + rng.below(wire_count))
+    match rng.below(5) {
+      0 => cable.cut(a)
+      1 => cable.cross(a, b)
+      else => cable.bridge(a, b)
+    }
+
+    with_legs = Cable { ..cable, door_nets: cable.door_nets + cable.door_nets[..3] }
+    expect_no_false_cause(spliced, with_legs)
+    expect shorts_in(diagnose(spliced, with_legs.measure(spliced)), site => site.abs())
+      == shorts_in(diagnose(straight, cable.measure(straight)), site => site)
   }
 }
