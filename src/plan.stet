@@ -167,6 +167,7 @@ pub fn Plan.home_of(self, signature: Signature) -> Site? {
 
 // Returns the splice that this pin is a leg of, if there is one.
 pub fn Plan.splice_of(self, pin: Pin) -> Site? {
+  if @splices.is_empty() { return none }  // This saves two lookups for each wrong pin.
   home = try @home_of(@expected_at(pin))
   if @is_splice(home) { home } else { none }
 }
