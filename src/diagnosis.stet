@@ -3,7 +3,7 @@
 // A pin shows the OR of the signatures of all the wires that reach it. Every pin here is at the
 // door end, and a wire is known by its home, which is the pin that it should reach. A splice's home
 // is a Site of its own, and its legs are the pins that it should reach.
-part proofs/diagnosis
+part proofs/diagnosis, proofs/spliced
 
 import masks
 import ./copper
@@ -64,20 +64,56 @@ pub type Diagnosis {
   // Clearing the groups' numbers clears the whole table, so no cable affects the next.
   claim number_only_groups(@group_numbers, @groups)
 
+// Whether each pin that reads wrong is covered by just one finding, and no other pin is.
+pub spec fn cover_wrong_pins(plan: Plan, seen: [Signature], findings: [Finding]) -> Bool {
+  seen.size == plan.expected.size
+    and (every finding in findings { finding.site <= plan.site_count() })
+    and (every pin in 1..=seen.size {
+      (seen[pin - 1] != plan.expected[pin - 1])
+        == any finding in findings { plan.covers(finding.site, pin) }
+    })
+    and every pin in 1..=seen.size {
+      every i in 0..findings.size {
+        every j in 0..i {
+          not (plan.covers(findings[i].site, pin) and plan.covers(findings[j].site, pin))
+        }
+      }
+    }
+}
+
 // Whether the cause is true of every cable that reads this way, or else is called uncertain.
-// `listed` has the pins of a short.
-pub spec fn is_justified(plan: Plan, seen: [Signature], listed: [Pin], finding: Finding) -> Bool {
+// `listed` has the sites of a short.
+pub spec fn is_justified(plan: Plan, seen: [Signature], listed: [Site], finding: Finding) -> Bool {
   at = finding.site - 1
   match finding.cause {
-    :broken => copper.must_be_broken(plan, seen, at)
+    :broken => if is_leg(plan, finding.site) {
+      copper.must_be_broken_leg(plan, seen, at)
+    } else {
+      copper.must_be_broken(plan, seen, at)
+    }
     :wire_elsewhere(found_at) =>
       seen.get(at) == 0 and copper.must_be_on(plan, seen, at, found_at - 1)
-    :wrong_wire(home) => home != finding.site and copper.must_be_on(plan, seen, home - 1, at)
-    :shorted(pins) => pins.start <= pins.end <= listed.size
-      and listed[pins.start..pins.end].has(finding.site)
-      and copper.must_be_shorted(plan, seen, listed[pins.start..pins.end])
+    :wrong_wire(home) => home != finding.site
+      and (is_leg(plan, home) or copper.must_be_on(plan, seen, home - 1, at))
+      and if is_leg(plan, home) or is_leg(plan, finding.site) {
+        copper.must_be_swapped(plan, seen, home - 1, at)
+      }
+    :shorted(list) => list.start <= list.end <= listed.size
+      and listed[list.start..list.end].has(finding.site)
+      and are_shorted(plan, seen, listed[list.start..list.end])
     :uncertain(_) => true
   }
+}
+
+pub spec fn is_leg(plan: Plan, pin: Int) -> Bool {
+  1 <= pin <= plan.expected.size and plan.is_spliced(plan.expected[pin - 1])
+}
+
+// A splice is only in a short if all of its legs are.
+pub spec fn are_shorted(plan: Plan, seen: [Signature], sites: [Site]) -> Bool {
+  opaque
+  (every site in sites { site <= plan.site_count() })
+    and copper.must_be_shorted(plan, seen, plan.pins_of(sites))
 }
 
 pub fn Diagnosis.new(plan: Plan) -> Diagnosis {
@@ -159,6 +195,9 @@ fn Diagnosis.legs_of(self, plan: Plan, splice: Site) -> Legs {
 
 // Returns what notes call this pin, which is its splice if all of its legs read wrong alike.
 fn Diagnosis.site_of(self, plan: Plan, pin: Pin) -> Site {
+  proved require pin <= plan.expected.size, @legs.size == plan.splices.size
+  claim result == subject_of(plan, @legs, pin)
+
   if plan.splice_of(pin) is some(splice) and @legs_of(plan, splice) is :wrong_alike {
     splice
   } else {
@@ -169,6 +208,12 @@ fn Diagnosis.site_of(self, plan: Plan, pin: Pin) -> Site {
 // Ends a list of pins that are in order. A splice that has its own finding replaces its legs there,
 // and comes before any pins.
 fn Diagnosis.name_splices_since(edit self, plan: Plan, start: Size) -> Sites {
+  proved require start <= @listed_sites.size, @legs.size == plan.splices.size
+  proved require every pin in @listed_sites[start..] { pin <= plan.expected.size }
+  claim (old @listed_sites)[..start].is_prefix_of(@listed_sites)
+  claim result.start == start and result.end == @listed_sites.size
+  claim are_subjects(plan, @legs, @listed_sites[start..], (old @listed_sites)[start..])
+
   if @legs.has(:wrong_alike) {
     var sites = @listed_sites[start..].map(pin => @site_of(plan, pin))
     sites.sort_by(site => (not plan.is_splice(site), site))
@@ -213,26 +258,31 @@ fn Diagnosis.group_wrong_pins(edit self, plan: Plan, seen: [Signature]) {
 
 // A wire is essential to a mixture if it's the only source of one of its bits.
 fn find_essential_wires(edit mixture: Mixture, edit missing: [MissingWire]) {
-  proved require mixture.telling_bits == 0
+  proved require mixture.telling_bits == 0, have_originals(missing)
+  claim have_originals(missing)
   claim identical(mixture, Mixture { ..old mixture, telling_bits: mixture.telling_bits })
   claim are_telling(mixture, missing)
   claim every i, wire in missing {
     before = (old missing)[i]
     wire.home == before.home
       and wire.signature == before.signature
+      and wire.is_repeat == before.is_repeat
       and wire.is_essential == (before.is_essential or is_told(mixture, wire.signature))
   }
 
   var covered = Coverage {}
   for done, wire in missing {
     invariant every i in 0..done {
-      not contains(mixture.reading, missing[i].signature)
+      missing[i].is_repeat
+        or not contains(mixture.reading, missing[i].signature)
         or contains(covered.any, missing[i].signature)
     }
 
     invariant every i in 0..done {
       every j in 0..done {
         i == j
+          or missing[i].is_repeat
+          or missing[j].is_repeat
           or not contains(mixture.reading, missing[i].signature)
           or not contains(mixture.reading, missing[j].signature)
           or contains(covered.twice, missing[i].signature & missing[j].signature)
@@ -254,27 +304,32 @@ fn find_essential_wires(edit mixture: Mixture, edit missing: [MissingWire]) {
 fn Diagnosis.explain_mixture(edit self, plan: Plan, seen: [Signature], mixture: Mixture) -> Cause {
   proved require are_wrong(plan, seen, @wrong), are_grouped(seen, @wrong, @groups, @group_numbers)
   proved require is_mixture(plan, seen, @wrong, mixture), are_missing(plan, seen, @missing)
-  proved require has_all_suspects(plan, seen, mixture, @missing)
+  proved require has_all_suspects(plan, seen, mixture, @missing), have_originals(@missing)
+  proved require are_read(plan, seen, @legs)
   claim (old @listed_sites).is_prefix_of(@listed_sites)
-  claim explains(plan, seen, @listed_sites, mixture.reading, result)
+  claim explains(plan, seen, @legs, @listed_sites, mixture.reading, result)
 
   start = @listed_sites.size
   var covered = Coverage {}
+  spec var sources: List<Pin> = []
   for done, wire in @missing {
-    invariant every home in @listed_sites[start..] {
-      any i in 0..done { @missing[i].home == home }
-    }
-
-    invariant are_covered(plan, @listed_sites[start..], mixture.reading, covered)
+    invariant (old @listed_sites).is_prefix_of(@listed_sites)
+    invariant lists_suspects(mixture, @missing, done, @listed_sites[start..], sources)
+    invariant are_covered(plan, sources, mixture.reading, covered)
 
     // Pins that a wire joins read the same, so one that's essential to a reading is in no other.
     is_free = ((wire.signature & mixture.telling_bits) != 0) | (not wire.is_essential)
     if contains(mixture.reading, wire.signature) & is_free {
-      proof cover_one_more(plan, @listed_sites[start..], mixture.reading, covered, wire.home)
       @listed_sites.push(wire.home)
-      if not wire.is_repeat { covered.add(wire.signature) }
+      if not wire.is_repeat {
+        proof cover_one_more(plan, sources, mixture.reading, covered, wire.home)
+        spec sources = sources + [wire.home]
+        covered.add(wire.signature)
+      }
     }
   }
+
+  proof cover_repeats(plan, seen, mixture, @missing, @listed_sites[start..], sources, covered)
 
   if covered.any != mixture.reading { return :uncertain(:garbled) }
 
@@ -300,20 +355,28 @@ fn Diagnosis.explain_mixture(edit self, plan: Plan, seen: [Signature], mixture: 
     }
   }
 
-  prove lists_pins_showing(seen, @listed_sites[start..], mixture.reading)
-  proof is_short(plan, seen, mixture, @missing, wires, covered, @listed_sites[start..])
-  :shorted(@name_splices_since(plan, start))
+  spec pins = @listed_sites[start..]
+  prove lists_pins_showing(seen, pins, mixture.reading)
+  proof is_short(plan, seen, mixture, @missing, wires, covered, pins)
+  list = @name_splices_since(plan, start)
+  proof names_short(plan, seen, @legs, mixture.reading, pins, @listed_sites[start..])
+  :shorted(list)
 }
 
 fn Diagnosis.find_missing_wires(edit self, plan: Plan, seen: ProofOnly<[Signature]>) {
   proved require are_wrong(plan, seen, @wrong), are_grouped(seen, @wrong, @groups, @group_numbers)
-  claim are_missing(plan, seen, @missing)
+  proved require are_read(plan, seen, @legs)
+  claim are_missing(plan, seen, @missing), have_originals(@missing)
   claim every wire in @missing { not wire.is_essential }
 
   @missing.clear()
   for done, home in @wrong {
     invariant every wire in @missing {
       not wire.is_essential and is_wire(plan, wire) and @wrong[..done].has(wire.home)
+    }
+
+    invariant every wire in @missing {
+      not seen.has(wire.signature) and wire.is_repeat == is_later_leg(plan, wire.home)
     }
 
     invariant every i in 0..done {
@@ -336,7 +399,10 @@ fn Diagnosis.find_missing_wires(edit self, plan: Plan, seen: ProofOnly<[Signatur
 fn find_all_essential_wires(edit mixtures: [Mixture], edit missing: [MissingWire]) {
   proved require every mixture in mixtures { mixture.telling_bits == 0 }
   proved require every wire in missing { not wire.is_essential }
-  claim are_alike(mixtures, old mixtures), are_same_wires(missing, old missing)
+  proved require have_originals(missing)
+  claim are_alike(mixtures, old mixtures),
+    are_same_wires(missing, old missing),
+    have_originals(missing)
   claim every mixture in mixtures { are_telling(mixture, missing) }
   claim every wire in missing {
     not wire.is_essential or any mixture in mixtures { is_told(mixture, wire.signature) }
@@ -349,9 +415,10 @@ fn Diagnosis.explain_mixtures(edit self, plan: Plan, seen: [Signature]) {
   proved require are_wrong(plan, seen, @wrong), are_grouped(seen, @wrong, @groups, @group_numbers)
   proved require are_mixtures(plan, seen, @wrong, @groups, @mixtures)
   proved require every mixture in @mixtures { mixture.telling_bits == 0 }
+  proved require are_read(plan, seen, @legs)
   claim are_alike(@mixtures, old @mixtures)
   claim every mixture in @mixtures {
-    explains(plan, seen, @listed_sites, mixture.reading, mixture.cause)
+    explains(plan, seen, @legs, @listed_sites, mixture.reading, mixture.cause)
   }
 
   @find_missing_wires(plan, proof_only(seen))
@@ -371,13 +438,17 @@ fn Diagnosis.explain_silence(
 ) -> Cause {
   proved require are_wrong(plan, seen, @wrong), are_grouped(seen, @wrong, @groups, @group_numbers)
   proved require @wrong.has(pin), seen[pin - 1] == 0
+  proved require are_read(plan, seen, @legs)
   claim (old @listed_sites).is_prefix_of(@listed_sites)
   claim is_justified(plan, seen, @listed_sites, Finding { site: pin, cause: result })
 
   expected = plan.expected_at(pin)
   splice = plan.splice_of(pin)
   if splice is some(site) {
-    if @legs_of(plan, site).has_right_leg and not @is_shown(expected) { return :broken }
+    if @legs_of(plan, site).has_right_leg and not @is_shown(expected) {
+      proof copper.is_broken_leg(plan, seen, pin - 1)
+      return :broken
+    }
   } else if @is_shown(expected) and @group_of(expected).pin_count == 1 {
     proof is_only_pin(plan, seen, @wrong, pin, @group_of(expected).first_pin)
     return :wire_elsewhere(@group_of(expected).first_pin)
@@ -415,6 +486,7 @@ fn Diagnosis.explain_other_wire(
     home <= seen.size,
     seen[pin - 1] == plan.expected[home - 1],
     seen[pin - 1] != 0
+  proved require not is_leg(plan, pin), not is_leg(plan, home)
   claim (old @listed_sites).is_prefix_of(@listed_sites)
   claim is_justified(plan, seen, @listed_sites, Finding { site: pin, cause: result })
 
@@ -424,6 +496,7 @@ fn Diagnosis.explain_other_wire(
     start = @listed_sites.size
     @listed_sites.extend([min(home, pin), max(home, pin)])
     proof copper.touches_unused_pin(plan, seen, home - 1, pin - 1)
+    proof names_pins(plan, seen, [min(home, pin), max(home, pin)])
     return :shorted(@listed_since(start))
   }
 
@@ -437,6 +510,10 @@ fn Diagnosis.explain_other_wire(
 // Whether this wrong pin could be half of a swap that has a leg in it. An ordinary wire's signature
 // has to show on just one pin.
 fn Diagnosis.may_be_swapped(self, plan: Plan, seen: [Signature], pin: Pin) -> Bool {
+  proved require are_wrong(plan, seen, @wrong), are_grouped(seen, @wrong, @groups, @group_numbers)
+  proved require @wrong.has(pin), @legs.size == plan.splices.size
+  claim if result { splices.can_swap(plan, seen, pin) }
+
   reading = seen[pin - 1]
   home = plan.home_of(reading) else return false
   if not plan.is_used(pin) or @site_of(plan, pin) != pin { return false }
@@ -444,6 +521,10 @@ fn Diagnosis.may_be_swapped(self, plan: Plan, seen: [Signature], pin: Pin) -> Bo
 }
 
 fn Diagnosis.examine_splices(edit self, plan: Plan, seen: [Signature]) {
+  proved require are_wrong(plan, seen, @wrong), are_grouped(seen, @wrong, @groups, @group_numbers)
+  claim are_read(plan, seen, @legs)
+  claim plan.splices.is_empty() or @swaps.are_for(plan, seen)
+
   @legs.clear()
   if plan.splices.is_empty() { return }
   for splice in plan.splices { @legs.push(splices.read_legs(splice, seen)) }
@@ -462,10 +543,26 @@ fn Diagnosis.explain_spliced(
   pin: Pin,
   home: Site,
 ) -> Cause {
-  if @swaps.partner_of(plan, seen, pin) is some(partner) { return :wrong_wire(partner) }
+  proved require are_wrong(plan, seen, @wrong), @wrong.has(pin)
+  proved require are_read(plan, seen, @legs), @swaps.are_for(plan, seen)
+  proved require seen[pin - 1] != 0,
+    is_leg(plan, pin)
+      or (plan.is_splice(home)
+        and home <= plan.site_count()
+        and plan.splice(home).signature == seen[pin - 1])
+  claim (old @listed_sites).is_prefix_of(@listed_sites)
+  claim is_justified(plan, seen, @listed_sites, Finding { site: pin, cause: result })
+
+  if @swaps.partner_of(plan, seen, pin) is some(partner) {
+    proof copper.is_swapped(plan, seen, partner - 1, pin - 1)
+    proof if not is_leg(plan, partner) { copper.is_only_on(plan, seen, partner - 1, pin - 1) }
+    return :wrong_wire(partner)
+  }
+
   if not plan.is_used(pin) and @legs_of(plan, home) is :all_right {
     start = @listed_sites.size
     @listed_sites.extend([home, pin])
+    proof splice_is_shorted(plan, seen, home, pin)
     return :shorted(@listed_since(start))
   }
 
@@ -476,7 +573,10 @@ fn Diagnosis.explain_spliced(
 
 fn Diagnosis.explain(edit self, plan: Plan, seen: [Signature], pin: Pin) -> Cause {
   proved require are_wrong(plan, seen, @wrong), are_grouped(seen, @wrong, @groups, @group_numbers)
-  proved require @wrong.has(pin), are_explained(plan, seen, @listed_sites, @groups, @mixtures)
+  proved require @wrong.has(pin),
+    are_explained(plan, seen, @legs, @listed_sites, @groups, @mixtures)
+  proved require are_read(plan, seen, @legs), subject_of(plan, @legs, pin) == pin
+  proved require plan.splices.is_empty() or @swaps.are_for(plan, seen)
   claim (old @listed_sites).is_prefix_of(@listed_sites)
   claim is_justified(plan, seen, @listed_sites, Finding { site: pin, cause: result })
 
@@ -490,8 +590,13 @@ fn Diagnosis.explain(edit self, plan: Plan, seen: [Signature], pin: Pin) -> Caus
   @mixtures[@group_of(reading).mixture else panic("a reading with no home is a mixture")].cause
 }
 
-// All of the splice's legs have this wrong reading.
-fn Diagnosis.explain_splice(self, reading: Signature) -> Cause {
+fn Diagnosis.explain_splice(self, plan: Plan, seen: [Signature], splice: Site) -> Cause {
+  proved require are_wrong(plan, seen, @wrong), are_grouped(seen, @wrong, @groups, @group_numbers)
+  proved require are_explained(plan, seen, @legs, @listed_sites, @groups, @mixtures)
+  proved require are_read(plan, seen, @legs), @legs.get(splice - seen.size - 1) == Legs.wrong_alike
+  claim is_justified(plan, seen, @listed_sites, Finding { site: splice, cause: result })
+
+  reading = seen[plan.pin_of(splice) - 1]
   if reading != 0
       and @group_of(reading).mixture is some(at)
       and @mixtures[at].cause is :shorted(sites) {
@@ -501,20 +606,49 @@ fn Diagnosis.explain_splice(self, reading: Signature) -> Cause {
   :uncertain(:legs_alike)
 }
 
+fn Diagnosis.add_pin_findings(edit self, plan: Plan, seen: [Signature]) {
+  proved require are_wrong(plan, seen, @wrong), are_grouped(seen, @wrong, @groups, @group_numbers)
+  proved require are_explained(plan, seen, @legs, @listed_sites, @groups, @mixtures)
+  proved require are_read(plan, seen, @legs), @findings.is_empty()
+  proved require plan.splices.is_empty() or @swaps.are_for(plan, seen)
+  claim are_explained(plan, seen, @legs, @listed_sites, @groups, @mixtures)
+  claim have_subjects(plan, seen, @legs, @findings, seen.size)
+  claim every finding in @findings { is_justified(plan, seen, @listed_sites, finding) }
+
+  for at in 0..@wrong.size {
+    invariant have_subjects(plan, seen, @legs, @findings, if at == 0 { 0 } else { @wrong[at - 1] })
+    invariant are_explained(plan, seen, @legs, @listed_sites, @groups, @mixtures)
+    invariant every finding in @findings { is_justified(plan, seen, @listed_sites, finding) }
+
+    pin = @wrong[at]
+    if @site_of(plan, pin) != pin { continue }
+    cause = @explain(plan, seen, pin)
+    @findings.push(Finding { site: pin, cause })
+  }
+}
+
+fn Diagnosis.add_splice_findings(edit self, plan: Plan, seen: [Signature]) {
+  proved require are_wrong(plan, seen, @wrong), are_grouped(seen, @wrong, @groups, @group_numbers)
+  proved require are_explained(plan, seen, @legs, @listed_sites, @groups, @mixtures)
+  proved require are_read(plan, seen, @legs), have_subjects(plan, seen, @legs, @findings, seen.size)
+  proved require every finding in @findings { is_justified(plan, seen, @listed_sites, finding) }
+  claim have_subjects(plan, seen, @legs, @findings, plan.site_count())
+  claim every finding in @findings { is_justified(plan, seen, @listed_sites, finding) }
+
+  for at, legs in @legs {
+    invariant have_subjects(plan, seen, @legs, @findings, seen.size + at)
+
+    if legs is not :wrong_alike { continue }
+    site = plan.expected.size + at + 1
+    @findings.push(Finding { site, cause: @explain_splice(plan, seen, site) })
+  }
+}
+
 // Replaces the findings with one for each pin that reads wrong, in order. If all of a splice's legs
 // read wrong alike, it has one in place of theirs, unless the cable is dead.
 pub fn Diagnosis.diagnose(edit self, plan: Plan, seen: [Signature]) {
   require seen.size == plan.expected.size
-  claim every finding in @findings {
-    finding.site <= seen.size and seen[finding.site - 1] != plan.expected[finding.site - 1]
-  }
-
-  claim every at in 0..seen.size {
-    if seen[at] != plan.expected[at] {
-      any finding in @findings { finding.site == at + 1 }
-    }
-  }
-
+  claim cover_wrong_pins(plan, seen, @findings)
   claim @is_orderly()
 
   // When several faults could explain a reading, the cause is called uncertain.
@@ -522,31 +656,25 @@ pub fn Diagnosis.diagnose(edit self, plan: Plan, seen: [Signature]) {
 
   find_wrong_pins(plan.expected, seen, edit @wrong)
   @listed_sites.clear()
+  @findings.clear()
   @group_wrong_pins(plan, seen)
+  if @groups.is_empty() and @wrong.size == plan.used_pin_count() {
+    for done, pin in @wrong {
+      invariant @findings.size == done and every i in 0..done {
+        @findings[i].site == @wrong[i] and @findings[i].cause is :uncertain(_)
+      }
+
+      @findings.push(Finding { site: pin, cause: :uncertain(:dead_cable) })
+    }
+
+    return
+  }
+
   @examine_splices(plan, seen)
   if not @mixtures.is_empty() { @explain_mixtures(plan, seen) }
-
-  is_dead = @groups.is_empty() and @wrong.size == plan.used_pin_count()
-  @findings.clear()
-  for at in 0..@wrong.size {
-    invariant @findings.size == at and every i in 0..at { @findings[i].site == @wrong[i] }
-    invariant are_explained(plan, seen, @listed_sites, @groups, @mixtures)
-
-    pin = @wrong[at]
-    if is_dead {
-      @findings.push(Finding { site: pin, cause: :uncertain(:dead_cable) })
-    } else if @site_of(plan, pin) == pin {
-      cause = @explain(plan, seen, pin)
-      @findings.push(Finding { site: pin, cause })
-    }
-  }
-
-  if is_dead { return }
-  for at, legs in @legs {
-    if legs is not :wrong_alike { continue }
-    site = plan.expected.size + at + 1
-    @findings.push(Finding { site, cause: @explain_splice(seen[plan.pin_of(site) - 1]) })
-  }
+  @add_pin_findings(plan, seen)
+  @add_splice_findings(plan, seen)
+  proof subjects_cover(plan, seen, @legs, @findings)
 }
 
 // Whether the findings are in order, and each pin of a short is in its own list.

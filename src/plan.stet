@@ -25,36 +25,82 @@ pub type Plan {
   // Every wire has a distinct signature with the same number of on bits.
   claim tell_wires_apart(@sent, @pattern_count)
   claim every signature in @expected { signature == 0 or is_balanced(signature, @pattern_count) }
+  claim are_splices(@splices, @expected)
   claim are_homes(@homes, @expected, @splices)
-
-// Whether `homes` is `expected` turned inside out. Pins that share a signature are a splice's legs.
-pub spec fn are_homes(homes: [u16], expected: [Signature], splices: [Splice]) -> Bool {
-  (every signature, home in homes {
-    home == 0
-      or (signature != 0
-        and home <= expected.size + splices.size
-        and signature
-          == if home <= expected.size {
-            expected[home - 1]
-          } else {
-            splices[home - expected.size - 1].signature
-          })
-  })
-    and (every at, signature in expected {
-      signature == 0
-        or (signature < homes.size
-          and (homes[signature] == at + 1
-            or (homes[signature] > expected.size
-              and splices[homes[signature] - expected.size - 1].legs.has(at + 1))))
-    })
-    and every at, splice in splices {
-      splice.legs.size > 1
-        and splice.signature < homes.size
-        and homes[splice.signature] == expected.size + at + 1
-        and every leg in splice.legs {
-          leg <= expected.size and expected[leg - 1] == splice.signature
-        }
+  claim every at, signature in @expected { signature == 0 or has_home(@homes, @expected, at) }
+  // Only the legs of a splice share a signature.
+  claim every i in 0..@expected.size {
+    every j in 0..@expected.size {
+      i == j or @expected[i] == 0 or @expected[i] != @expected[j] or @is_spliced(@expected[i])
     }
+  }
+
+// Whether these are just the pins that should show the signature.
+pub spec fn are_legs(legs: [Pin], signature: Signature, expected: [Signature]) -> Bool {
+  signature != 0
+    and legs.size > 0
+    and (every i in 1..legs.size { legs[i] != legs[0] })
+    and (every leg in legs { leg <= expected.size and expected[leg - 1] == signature })
+    and every at in 0..expected.size { expected[at] != signature or legs.has(at + 1) }
+}
+
+pub spec fn are_splices(splices: [Splice], expected: [Signature]) -> Bool {
+  every i, splice in splices {
+    splice.legs.size > 1
+      and are_legs(splice.legs, splice.signature, expected)
+      and every j in 0..i { splices[j].signature != splice.signature }
+  }
+}
+
+// The table of homes is `expected` turned inside out.
+pub spec fn are_homes(homes: [u16], expected: [Signature], splices: [Splice]) -> Bool {
+  every signature, home in homes {
+    if home > expected.size {
+      splices.get(home - expected.size - 1)?.signature == signature
+    } else if home > 0 {
+      signature != 0
+        and expected[home - 1] == signature
+        and every splice in splices { splice.signature != signature }
+    }
+  }
+}
+
+// Whether the table leads from this pin's signature to the pin itself, or else to a splice.
+pub spec fn has_home(homes: [u16], expected: [Signature], at: Int) -> Bool {
+  0 <= at < expected.size
+    and expected[at] < homes.size
+    and (homes[expected[at]] == at + 1 or homes[expected[at]] > expected.size)
+}
+
+pub spec fn Plan.is_spliced(self, signature: Int) -> Bool {
+  any splice in @splices { splice.signature == signature }
+}
+
+pub spec fn Plan.site_count(self) -> Int { @expected.size + @splices.size }
+
+// Whether the site is this pin, or else is the splice that it's a leg of.
+pub spec fn Plan.covers(self, site: Int, pin: Int) -> Bool {
+  1 <= pin <= @expected.size
+    and (site == pin
+      or (@expected.size < site <= @site_count()
+        and @splices[site - @expected.size - 1].signature == @expected[pin - 1]))
+}
+
+// The pins that these sites stand for.
+pub spec fn Plan.pins_of(self, sites: [Int]) -> List<Int> {
+  opaque
+
+  claim every pin in result {
+    any site in sites { @covers(site, pin) }
+  }
+
+  claim every site in sites {
+    every pin in 1..=@expected.size { not @covers(site, pin) or result.has(pin) }
+  }
+
+  pins = range_list(1, @expected.size + 1)
+  prove every pin in 1..=@expected.size { pins[pin - 1] == pin and pins.has(pin) }
+  pins.filter(pin => any site in sites { @covers(site, pin) })
 }
 
 // Each pin is either always off, or has a balanced signature that no other pin has.
@@ -105,9 +151,67 @@ fn by_pin(pins: [ListedPin], values: [Signature]) -> List<Signature> {
 
 // Returns the pins that should show each signature, in the order of the wires.
 fn pins_by_signature(wires: [Wire], expected: [Signature]) -> Map<Signature, List<Pin>> {
+  proved require wiring.only_splices_share_pins(wires)
+  proved require every wire in wires { wire.to <= expected.size and expected[wire.to - 1] != 0 }
+  proved require every at in 0..expected.size {
+    expected[at] == 0 or any wire in wires { wire.to == at + 1 }
+  }
+
+  claim every signature, pins in result { are_legs(pins, signature, expected) }
+  claim every signature in expected { signature == 0 or result.has(signature) }
+
   var found = Map<Signature, List<Pin>>()
-  for wire in wires { found.get_or_insert(expected[wire.to - 1], []).push(wire.to) }
+  for done, wire in wires {
+    invariant every signature, pins in found {
+      signature != 0
+        and pins.size > 0
+        and every pin in pins { pin <= expected.size and expected[pin - 1] == signature }
+    }
+
+    invariant every _, pins in found {
+      (any i in 0..done { wires[i].to == pins[0] })
+        and every i in 1..pins.size { pins[i] != pins[0] }
+    }
+
+    invariant every i in 0..done {
+      found.get(expected[wires[i].to - 1]) is some(pins) and pins.has(wires[i].to)
+    }
+
+    found.get_or_insert(expected[wire.to - 1], []).push(wire.to)
+  }
+
   found
+}
+
+// Returns the table of homes, and the splices. A signature with several pins is a splice's.
+fn find_homes(
+  pins: Map<Signature, List<Pin>>,
+  expected: [Signature],
+  pattern_count: PatternCount,
+) -> (List<u16>, List<Splice>) {
+  proved require every signature, legs in pins { are_legs(legs, signature, expected) }
+  proved require every signature in expected { signature == 0 or pins.has(signature) }
+  claim are_splices(result.1, expected) and are_homes(result.0, expected, result.1)
+  claim every at, signature in expected { signature == 0 or has_home(result.0, expected, at) }
+
+  var homes = List.filled(1 << pattern_count, u16(0)), splices = List<Splice>()
+  for signature, legs in pins {
+    invariant are_splices(splices, expected) and are_homes(homes, expected, splices)
+    invariant every splice in splices { not _rest.has(splice.signature) }
+    invariant every other in 0..homes.size { homes[other] == 0 or not _rest.has(u16(other)) }
+    invariant every at, other in expected {
+      other == 0 or _rest.has(other) or has_home(homes, expected, at)
+    }
+
+    if legs is [pin] {
+      homes[signature] = u16(pin)
+    } else {
+      splices.push(Splice { signature, legs })
+      homes[signature] = u16(expected.size + splices.size)
+    }
+  }
+
+  (homes, splices)
 }
 
 // The wires have to be in the order of their controller pins.
@@ -118,18 +222,10 @@ pub fn Plan.new(wires: [Wire]) -> Plan {
   driven = Set.of(wires.map(wire => wire.from)).keys()
   design = signatures.design(driven.size)
   sent = by_pin(driven, design.signatures)
+  prove every wire in wires { driven.has(wire.from) }
+  prove every wire in wires { wire.from <= sent.size and sent[wire.from - 1] != 0 }
   expected = by_pin(wires.map(wire => wire.to), wires.map(wire => sent[wire.from - 1]))
-
-  var homes = List.filled(1 << design.pattern_count, u16(0)), splices = List<Splice>()
-  for signature, pins in pins_by_signature(wires, expected) {
-    if pins is [pin] {
-      homes[signature] = u16(pin)
-    } else {
-      splices.push(Splice { signature, legs: pins })
-      homes[signature] = u16(expected.size + splices.size)
-    }
-  }
-
+  (homes, splices) = find_homes(pins_by_signature(wires, expected), expected, design.pattern_count)
   wire_by_pin = Map<Pin, Wire>.of(wires, wire => (wire.to, wire))
   Plan { pattern_count: design.pattern_count, sent, expected, splices, homes, wire_by_pin }
 }
@@ -157,7 +253,12 @@ pub fn Plan.home_of(self, signature: Signature) -> Site? {
   claim if result is some(home) {
     signature != 0
       and @expected.has(signature)
-      and signature == if @is_splice(home) { @splice(home).signature } else { @expected[home - 1] }
+      and @is_splice(home) == @is_spliced(signature)
+      and if @is_splice(home) {
+        home <= @site_count() and @splice(home).signature == signature
+      } else {
+        @expected[home - 1] == signature
+      }
   } else {
     signature == 0 or not @expected.has(signature)
   }
@@ -167,6 +268,10 @@ pub fn Plan.home_of(self, signature: Signature) -> Site? {
 
 // Returns the splice that this pin is a leg of, if there is one.
 pub fn Plan.splice_of(self, pin: Pin) -> Site? {
+  require pin <= @expected.size
+  claim (result is not none) == @is_spliced(@expected[pin - 1])
+  claim if result is some(splice) { @is_splice(splice) and @covers(splice, pin) }
+
   if @splices.is_empty() { return none }  // This saves two lookups for each wrong pin.
   home = try @home_of(@expected_at(pin))
   if @is_splice(home) { home } else { none }

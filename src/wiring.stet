@@ -95,6 +95,14 @@ pub fn parse(text: Str) -> List<Wire> {
   while rows.next() {
     invariant only_splices_share_pins(wires)
     invariant every earlier in wires { from_pins.has(earlier.from) and to_pins.has(earlier.to) }
+    invariant every earlier in wires {
+      earlier.splice.is_empty() or from_by_label.get(earlier.splice) == earlier.from
+    }
+
+    invariant every label, from in from_by_label {
+      not label.is_empty()
+        and any earlier in wires { earlier.from == from and earlier.splice == label }
+    }
 
     if hides_a_row(rows.row, separator) { fail WiringError.hidden_row(rows.line) }
     wire = rows.decode<Wire>(csv.RecordOptions { trim_cells: true, allow_missing: ["splice"] })

@@ -134,7 +134,7 @@ spec fn are_missing(plan: Plan, seen: [Signature], missing: [MissingWire]) -> Bo
 spec fn are_telling(mixture: Mixture, missing: [MissingWire]) -> Bool {
   every i in 0..missing.size {
     every j in 0..missing.size {
-      i == j
+      missing[i].signature == missing[j].signature
         or not contains(mixture.reading, missing[i].signature)
         or not contains(mixture.reading, missing[j].signature)
         or (missing[i].signature & missing[j].signature & mixture.telling_bits) == 0
@@ -217,7 +217,7 @@ proof fn told_wire_reaches(
 
   home = missing[i].home - 1
   prove every other in 0..seen.size {
-    other == home
+    plan.expected[other] == plan.expected[home]
       or not cable.reaches(plan, other, pin)
       or (plan.expected[other] & (plan.expected[home] & mixture.telling_bits)) == 0
   } by {
@@ -284,7 +284,8 @@ spec fn are_covered(plan: Plan, wires: [Pin], reading: Signature, covered: Cover
     })
     and every a in wires {
       every b in wires {
-        a == b or contains(covered.twice, plan.expected[a - 1] & plan.expected[b - 1])
+        plan.expected[a - 1] == plan.expected[b - 1]
+          or contains(covered.twice, plan.expected[a - 1] & plan.expected[b - 1])
       }
     }
 }
@@ -351,6 +352,17 @@ proof fn fills(some_pins: [Pin], all: [Pin]) {
   }
 }
 
+proof fn has_own_bits(plan: Plan, wires: [Pin], reading: Signature, covered: Coverage, home: Int) {
+  require are_covered(plan, wires, reading, covered), wires.has(home + 1)
+
+  spec signature = plan.expected[home]
+  claim every other in 0..plan.expected.size {
+    not wires.has(other + 1)
+      or plan.expected[other] == signature
+      or (plan.expected[other] & (signature & covered.once())) == 0
+  }
+}
+
 // Only suspects reach the pins, and each has a bit that no other has, so they all do.
 proof fn is_short(
   plan: Plan,
@@ -391,6 +403,7 @@ proof fn is_short(
       }
 
       if wires.has(home + 1) {
+        has_own_bits(plan, wires, reading, covered, home)
         copper.only_source_reaches(plan, cable, seen, home, pin - 1, covered.once())
       }
     }
@@ -401,14 +414,15 @@ proof fn is_short(
 spec fn explains(
   plan: Plan,
   seen: [Signature],
-  listed: [Pin],
+  legs: [Legs],
+  listed: [Site],
   reading: Signature,
   cause: Cause,
 ) -> Bool {
-  if cause is :shorted(pins) {
-    pins.start <= pins.end <= listed.size
-      and lists_pins_showing(seen, listed[pins.start..pins.end], reading)
-      and copper.must_be_shorted(plan, seen, listed[pins.start..pins.end])
+  if cause is :shorted(list) {
+    list.start <= list.end <= listed.size
+      and names_pins_showing(plan, seen, legs, listed[list.start..list.end], reading)
+      and are_shorted(plan, seen, listed[list.start..list.end])
   } else {
     cause is :uncertain(_)
   }
@@ -417,20 +431,21 @@ spec fn explains(
 spec fn are_explained(
   plan: Plan,
   seen: [Signature],
-  listed: [Pin],
+  legs: [Legs],
+  listed: [Site],
   groups: [Group],
   mixtures: [Mixture],
 ) -> Bool {
   every group in groups {
     if group.mixture is some(at) {
-      at < mixtures.size and explains(plan, seen, listed, group.reading, mixtures[at].cause)
+      at < mixtures.size and explains(plan, seen, legs, listed, group.reading, mixtures[at].cause)
     }
   }
 }
 
 // A wire that doesn't show at home, and shows on one wrong pin, is on that pin alone.
 proof fn is_only_pin(plan: Plan, seen: [Signature], wrong: [Pin], home: Pin, pin: Pin) {
-  require are_wrong(plan, seen, wrong), is_used(plan, home)
+  require are_wrong(plan, seen, wrong), is_used(plan, home), not is_leg(plan, home)
 
   spec signature = plan.expected[home - 1]
 
