@@ -61,6 +61,7 @@ pub proof fn faults_never_look_good(
   prove every other in 0..seen.size {
     plan.expected[other] == plan.expected[wire] or not cable.reaches(plan, other, pin)
   } by {
+    // The pin would have all the on bits of a second wire, and no signature contains another.
     shows_all_bits(plan, cable, seen, other, pin)
     signatures.faults_never_look_good(
       plan.pattern_count,

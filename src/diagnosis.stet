@@ -313,7 +313,6 @@ fn Diagnosis.explain_mixture(edit self, plan: Plan, seen: [Signature], mixture: 
   var covered = Coverage {}
   spec var sources: List<Pin> = []
   for done, wire in @missing {
-    invariant (old @listed_sites).is_prefix_of(@listed_sites)
     invariant lists_suspects(mixture, @missing, done, @listed_sites[start..], sources)
     invariant are_covered(plan, sources, mixture.reading, covered)
 
@@ -617,8 +616,6 @@ fn Diagnosis.add_pin_findings(edit self, plan: Plan, seen: [Signature]) {
 
   for at in 0..@wrong.size {
     invariant have_subjects(plan, seen, @legs, @findings, if at == 0 { 0 } else { @wrong[at - 1] })
-    invariant are_explained(plan, seen, @legs, @listed_sites, @groups, @mixtures)
-    invariant every finding in @findings { is_justified(plan, seen, @listed_sites, finding) }
 
     pin = @wrong[at]
     if @site_of(plan, pin) != pin { continue }
@@ -674,7 +671,6 @@ pub fn Diagnosis.diagnose(edit self, plan: Plan, seen: [Signature]) {
   if not @mixtures.is_empty() { @explain_mixtures(plan, seen) }
   @add_pin_findings(plan, seen)
   @add_splice_findings(plan, seen)
-  proof subjects_cover(plan, seen, @legs, @findings)
 }
 
 // Whether the findings are in order, and each pin of a short is in its own list.

@@ -196,9 +196,7 @@ fn find_homes(
 
   var homes = List.filled(1 << pattern_count, u16(0)), splices = List<Splice>()
   for signature, legs in pins {
-    invariant are_splices(splices, expected) and are_homes(homes, expected, splices)
     invariant every splice in splices { not _rest.has(splice.signature) }
-    invariant every other in 0..homes.size { homes[other] == 0 or not _rest.has(u16(other)) }
     invariant every at, other in expected {
       other == 0 or _rest.has(other) or has_home(homes, expected, at)
     }

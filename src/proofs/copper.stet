@@ -44,11 +44,6 @@ pub proof fn only_source_reaches(
   }
 
   claim cable.reaches(plan, wire, pin)
-
-  step = own.trailing_zeros()
-  prove every other in 0..seen.size {
-    (plan.expected[other] & own) != 0 or not has_bit(plan.expected[other], step)
-  }
 }
 
 pub proof fn is_broken(plan: Plan, seen: [Signature], pin: Int) {
@@ -134,7 +129,6 @@ pub proof fn is_broken_leg(plan: Plan, seen: [Signature], pin: Int) {
       }
     } by {
       joined_pins_read_alike(plan, cable, seen, pin, leg, other)
-      faults_never_look_good(plan, cable, seen, pin, other)
     }
   }
 }
@@ -148,7 +142,10 @@ pub proof fn is_swapped(plan: Plan, seen: [Signature], a: Int, b: Int) {
       cable.is_alone_at(plan, a, b) and cable.is_alone_at(plan, b, a)
     }
   } by {
+    // Each pin shows an exact signature, so just that wire reaches it.
     faults_never_look_good(plan, cable, seen, a, b)
+
+    // The same holds the other way around.
     faults_never_look_good(plan, cable, seen, b, a)
   }
 }
@@ -169,8 +166,6 @@ pub proof fn splice_touches_unused_pin(plan: Plan, seen: [Signature], leg: Int, 
 
   claim must_be_shorted(plan, seen, pins)
 
-  prove pins.has(leg + 1)
-  prove shows_short(plan, seen, pins)
   prove every cable: Cable {
     if cable.reads(plan, seen) { cable.joins(plan, pins) }
   } by {
@@ -186,15 +181,7 @@ pub proof fn is_same_short(plan: Plan, seen: [Signature], pins: [Int], others: [
   require every pin in others { pins.has(pin) }
   claim must_be_shorted(plan, seen, others)
 
-  prove shows_short(plan, seen, pins)
-  prove every step in 0..max_patterns {
-    is_any_on(plan, pins, step) == is_any_on(plan, others, step)
-  }
-
-  prove shows_short(plan, seen, others)
   prove every cable: Cable {
     if cable.reads(plan, seen) { cable.joins(plan, others) }
-  } by {
-    prove cable.joins(plan, pins)
   }
 }

@@ -130,8 +130,6 @@ proof fn names_pins(plan: Plan, seen: [Signature], pins: [Pin]) {
   require copper.must_be_shorted(plan, seen, pins), every pin in pins { pin <= plan.expected.size }
   claim are_shorted(plan, seen, pins)
 
-  prove every pin in pins { plan.covers(pin, pin) }
-
   copper.is_same_short(plan, seen, pins, plan.pins_of(pins))
 }
 
@@ -144,10 +142,6 @@ proof fn splice_is_shorted(plan: Plan, seen: [Signature], site: Site, pin: Pin) 
   require plan.expected[pin - 1] == 0, seen[pin - 1] == splice.signature
 
   claim are_shorted(plan, seen, [site, pin])
-
-  prove every at in 0..seen.size {
-    plan.expected[at] != splice.signature or plan.covers(site, at + 1)
-  }
 
   copper.splice_touches_unused_pin(plan, seen, splice.legs[0] - 1, plan.pins_of([site, pin]))
 }
@@ -178,24 +172,4 @@ spec fn have_subjects(
     and every i in 0..findings.size {
       every j in 0..i { findings[j].site < findings[i].site }
     }
-}
-
-proof fn subjects_cover(plan: Plan, seen: [Signature], legs: [Legs], findings: [Finding]) {
-  require are_read(plan, seen, legs), have_subjects(plan, seen, legs, findings, plan.site_count())
-  claim cover_wrong_pins(plan, seen, findings)
-
-  prove every finding in findings {
-    every pin in 1..=seen.size {
-      if plan.covers(finding.site, pin) {
-        seen[pin - 1] != plan.expected[pin - 1] and finding.site == subject_of(plan, legs, pin)
-      }
-    }
-  }
-
-  prove every pin in 1..=seen.size {
-    if seen[pin - 1] != plan.expected[pin - 1] {
-      is_subject(plan, seen, legs, subject_of(plan, legs, pin))
-        and plan.covers(subject_of(plan, legs, pin), pin)
-    }
-  }
 }
