@@ -18,15 +18,22 @@ def run(*arguments):
 
 
 class Tester:
-    """Writes a wiring list with shuffled controller pins and four wires to a door."""
+    """Writes a wiring list with shuffled controller pins and four wires to a door.
 
-    def __init__(self, wire_count):
+    `first_leg` gives the lowest pin of each pin's splice, which is the pin itself if it has none.
+    """
+
+    def __init__(self, wire_count, first_leg=None):
         self.pins = range(1, wire_count + 1)
         self.source = dict(zip(self.pins, rng.sample(self.pins, wire_count)))
         with open("wiring.csv", "w") as file:
-            file.write("from,to,door,name\n")
+            file.write(f"from,to,door,name{',splice' if first_leg else ''}\n")
             for pin in self.pins:
-                file.write(f"{self.source[pin]},{pin},{(pin + 3) // 4},wire\n")
+                splice = ""
+                if first_leg:
+                    self.source[pin] = self.source[first_leg(pin)]
+                    splice = f",S{first_leg(pin)}"
+                file.write(f"{self.source[pin]},{pin},{(pin + 3) // 4},wire{splice}\n")
 
         words = run("patterns", "wiring.csv").stdout.split()
         self.digits = len(words[0])
@@ -93,6 +100,52 @@ def check_largest_cable():
         assert len(notes) == 12870
         for pin, note in zip(tester.pins, notes):
             assert note.startswith(f"  {label(pin)}: cause uncertain"), note
+
+
+def check_longest_splices():
+    """Every door has its own two wires, and a leg of S1 and of S2."""
+    tester = Tester(12870, lambda pin: pin % 4 if pin % 4 in (1, 2) else pin)
+    supplies, grounds = range(1, 12871, 4), range(2, 12871, 4)
+
+    # Door 1 is right, so these aren't faults of the whole splices.
+    swapped = {pin: [2] for pin in supplies[1:]} | {pin: [1] for pin in grounds[1:]}
+    cut = {pin: [] for pin in grounds[1:]}
+    shorted = {pin: [2, 12868] for pin in [*grounds, 12868]}
+    cables = [("good", {}), ("swapped", swapped), ("cut", cut), ("A", shorted), ("B", shorted)]
+    short_notes = [
+        f"  splice S2: shorted to {label(12868)}.",
+        f"  {label(12868)}: shorted to splice S2.",
+    ]
+    assert tester.check(cables) == [
+        "good: pass",
+        "swapped: FAIL",
+        *(note for pin in supplies[1:] for note in [crossed(pin, pin + 1), crossed(pin + 1, pin)]),
+        "cut: FAIL",
+        *(f"  {label(pin)}: broken. Repair the leg from splice S2." for pin in cut),
+        "A: FAIL",
+        *short_notes,
+        "B: FAIL",
+        *short_notes,
+        "",
+        "5 tested, 1 passed, 4 failed",
+        "Recurring faults:",
+        f"  2 cables, shorted: splice S2 and {label(12868)}",
+    ]
+
+
+def check_most_splices():
+    """Pins 1 and 2 are a splice, and so are 3 and 4, and so on."""
+    tester = Tester(12870, lambda pin: pin - 1 + pin % 2)
+    splices = sorted(range(1, 12871, 2), key=tester.source.get)
+    in_pairs = {pin: [pin, 12871 - pin] for pin in tester.pins if pin not in (6435, 6436)}
+    faults = in_pairs | {6435: [], 6436: []}
+    report = tester.check([("A", faults), ("B", faults)])
+    for pin, note in zip(splices, report[1:6436], strict=True):
+        assert note.startswith(f"  splice S{pin}: cause uncertain"), note
+    assert report[-6436:] == [
+        "Recurring faults:",
+        *(f"  2 cables, cause uncertain: splice S{pin}" for pin in splices),
+    ]
 
 
 def check_batch(cable_count):
@@ -204,6 +257,8 @@ def check_large_files_among_others():
 
 
 check_largest_cable()
+check_longest_splices()
+check_most_splices()
 check_large_files_among_others()
 check_ways_of_reading()
 check_batch(int(sys.argv[1]) if len(sys.argv) > 1 else 30_000)
