@@ -1,7 +1,11 @@
 # Notes
 
 ## Open questions
-None.
+The ticket on splices left these open, so the answers are ours.
+- **Are two legs with a blank door "on the same door"?** We say no. If they have a choice of partners,
+  they're uncertain and not crossed.
+- **What should a silent leg's note say to check, if no pin could have its signal?** That happens when
+  no leg reads right and they don't all read the same. We say "Check splice S2."
 
 ## Rules that must always hold
 1. Every wire gets a distinct signature with the same number of on bits. A splice is one wire.
@@ -45,11 +49,10 @@ None.
      signature.
   4. Two remaining pins that show each other's signatures, one or both of them legs, are crossed. An
      ordinary wire's signature has to show on just one pin. Where either has a choice of partners,
-     they have to be on the same door, and neither may have another choice there. Legs with a blank
-     door aren't on the same door, and pairing some legs doesn't narrow the others' choices.
+     they have to be on the same door, and neither may have another choice there. Pairing some legs
+     doesn't narrow the others' choices.
   5. An unused pin that shows a splice's signature, while all its legs read right, is shorted to it.
   6. Any other wrong leg is uncertain, and so is any other pin that wrongly shows a splice's signature.
-     If a leg is silent and no pin could have its signal, the note says to check the splice.
   7. Other pins are diagnosed as in a cable without splices. A splice whose exact signature arrives
      anywhere isn't suspected of being in a short. If it is suspected, and has no note of its own, all
      its legs are named.

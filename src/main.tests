@@ -163,6 +163,30 @@ test "the example in README.md" with scenarios {
   })
 }
 
+const spliced_example_wiring: [u8] = embed "../examples/spliced_wiring.csv"
+const spliced_example_readings: [u8] = embed "../examples/spliced_readings.txt"
+
+test "the spliced example in README.md" with scenarios {
+  expect_failed(spliced_example_wiring.utf8_lossy(), spliced_example_readings.utf8_lossy(), """
+    LK-201: pass
+    LK-202: FAIL
+      door 2 ground (pin 7): broken. Repair the leg from splice S2.
+    LK-203: FAIL
+      splice S2: shorted to door 2 lock (pin 5).
+      door 2 lock (pin 5): shorted to splice S2.
+    LK-204: FAIL
+      door 3 supply (pin 10): crossed. Move this wire to door 3 ground (pin 11).
+      door 3 ground (pin 11): crossed. Move this wire to door 3 supply (pin 10).
+    LK-205: FAIL
+      splice S2: shorted to door 2 lock (pin 5).
+      door 2 lock (pin 5): shorted to splice S2.
+
+    5 tested, 1 passed, 4 failed
+    Recurring faults:
+      2 cables, shorted: splice S2 and door 2 lock (pin 5)
+    """)
+}
+
 fn plain_result(wiring_text: Str, recordings: [(Str, [u8])]) -> CommandResult {
   printed = plain_batch.check(Plan(wiring.parse(wiring_text)), recordings)
   CommandResult { exit_code: printed.exit_code, stdout: printed.stdout, stderr: printed.stderr }
