@@ -29,7 +29,7 @@ The ticket on splices left these open, so the answers are ours.
 - **"Uncertain"** means that the cable's readings don't settle which wires reach that pin, or that no
   plain break, crossing or short accounts for it.
 - **"Broken"** means that a wire's signal arrives nowhere. A wire that's on an unlisted controller
-  pin, or beyond the last pin that's read, looks the same.
+  pin, or beyond the last pin that's read, looks the same. A leg has its own rule, below.
 - **A garbled pin** is uncertain, and casts no doubt on the cable's other notes. So a wire that sits
   loosely on an unused pin is called broken at its own, beside an uncertain note on the unused one.
 - **A retest.** A cable that fails, is repaired and then passes still gives an exit code of 1.
