@@ -1,11 +1,11 @@
 # Notes
 
 ## Open questions
-The ticket on splices left these open, so the answers are ours.
-- **Are two legs with a blank door "on the same door"?** We say no. If they have a choice of partners,
-  they're uncertain and not crossed.
-- **What should a silent leg's note say to check, if no pin could have its signal?** That happens when
-  no leg reads right and they don't all read the same. We say "Check splice S2."
+- **Should a silent door get one note even when its wires may not be open?** The ticket asks for
+  "broken. All 3 wires are open" whenever every pin of a door is off. But one of those wires may be
+  part of a short elsewhere, or be on another pin, as when a plug is in the wrong socket. Rule 4 lets
+  the report state a cause only if no other could explain the reading. So such a door keeps its pins'
+  notes, which say "cause uncertain" or "crossed". One note for it would need other words.
 
 ## Rules that must always hold
 1. Every wire gets a distinct signature with the same number of on bits. A splice is one wire.
@@ -14,13 +14,13 @@ The ticket on splices left these open, so the answers are ours.
 3. A short or a break never looks like a good wire. Legs of one splice carry the same signal, so
    they can't be told from each other.
 4. When several faults could explain a reading, the report says that the cause is uncertain.
-5. Every pin that reads wrong is covered by exactly one note: its own, its splice's or the dead
-   cable's. No note is about a pin that reads right.
+5. Every pin that reads wrong is covered by exactly one note: its own, its door's, its splice's or
+   the dead cable's. No note is about a pin that reads right.
 6. A damaged or empty recording is never taken for a pass.
 7. Testing the same cable again never makes its fault look like a recurring one.
 8. Each line of a recording is checked exactly once, and reported in order.
 9. A list without splices gives the same patterns and reports as it did before there were splices,
-   just as fast.
+   just as fast. The one exception is a silent door's note.
 
 ## Other rules
 ### Settled by the owner
@@ -33,6 +33,10 @@ The ticket on splices left these open, so the answers are ours.
 - **A garbled pin** is uncertain, and casts no doubt on the cable's other notes. So a wire that sits
   loosely on an unused pin is called broken at its own, beside an uncertain note on the unused one.
 - **A retest.** A cable that fails, is repaired and then passes still gives an exit code of 1.
+- **Legs with a blank door** aren't on the same door. If they have a choice of partners, they're
+  uncertain and not crossed.
+- **A silent leg whose signal no pin could have** says "Check splice S2." That happens when no leg
+  reads right and they don't all read the same.
 
 ### Splices
 - Rows with the same label in the `splice` column are the legs of one wire. Labels are trimmed like
@@ -59,6 +63,16 @@ The ticket on splices left these open, so the answers are ours.
 - A leg's fault recurs by its pin. One whose note has a splice as its subject, or as part of a short,
   counts once under that splice, and differs from any on a leg. In a tie, splices come before pins, by
   controller pin.
+
+### Silent doors
+- A door's pins are those of all the rows with its number, legs included. They needn't be neighbors.
+  Rows with a blank door belong to none.
+- If a door has two or more pins, and each would have its own note of "broken", the door gets one note
+  where theirs would have stood: "door 2: broken. All 3 wires are open, so check its plug and its
+  branch." For two it says "All 2 wires".
+- So a dead cable keeps its single note. A silent door keeps its pins' notes if it has a leg of a
+  splice that gets one note, or a pin that's crossed or uncertain (see the open question).
+- A silent door's faults recur by pin, like any other breaks.
 
 ### The rest
 - A signature has at most 16 bits, which tell 12,870 wires apart, so pins are numbered up to 12,870.
