@@ -14,6 +14,20 @@ pub fn straight_cable(wire_count: Size) -> Plan {
   }))
 }
 
+// Three doors of three wires, with an unused pin after each.
+pub const three_door_wiring = """
+  from,to,door,name
+  1,1,1,lock
+  2,2,1,sensor
+  3,3,1,lamp
+  4,5,2,lock
+  5,6,2,sensor
+  6,7,2,lamp
+  7,9,3,lock
+  8,10,3,sensor
+  9,11,3,lamp
+  """
+
 // Three doors, each with its own lock, and with a leg of the supply and of the ground.
 pub const spliced_wiring = """
   from,to,door,name,splice

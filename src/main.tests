@@ -387,3 +387,154 @@ test "legs that are crossed with other wires" with scenarios {
       """,
   )
 }
+
+test "a silent door gets one note, unless the whole cable is dead" with scenarios {
+  expect_failed(
+    fixtures.three_door_wiring,
+    """
+      LK-1 e800 8440 4680 2220 08e0
+      LK-2 e000 8040 4080 2020 00e0
+      LK-3 e800 8400 4600 2220 0820
+      LK-4 0000 0000 0000 0000 0000
+      """,
+    """
+      LK-1: pass
+      LK-2: FAIL
+        door 2: broken. All 3 wires are open, so check its plug and its branch.
+      LK-3: FAIL
+        door 3 lock (pin 9): broken. Repair the wire from controller pin 7.
+        door 3 sensor (pin 10): broken. Repair the wire from controller pin 8.
+      LK-4: FAIL
+        every door: cause uncertain. No signal arrives anywhere, so the cable may be unplugged or cut through.
+
+      4 tested, 1 passed, 3 failed
+      No recurring faults.
+      """,
+  )
+}
+
+test "a door's note stands where its pins' notes would have" with scenarios {
+  expect_failed(
+    fixtures.three_door_wiring,
+    "LK-1 e000 4040 8080 2000 00c0\n",
+    """
+      LK-1: FAIL
+        door 1 lock (pin 1): crossed. Move this wire to door 1 sensor (pin 2).
+        door 1 sensor (pin 2): crossed. Move this wire to door 1 lock (pin 1).
+        door 2: broken. All 3 wires are open, so check its plug and its branch.
+        door 3 lamp (pin 11): broken. Repair the wire from controller pin 9.
+
+      1 tested, 0 passed, 1 failed
+      No recurring faults.
+      """,
+  )
+}
+
+test "a silent door's faults recur by pin" with scenarios {
+  expect_failed(
+    fixtures.three_door_wiring,
+    """
+      LK-1 e000 8040 4080 2020 00e0
+      LK-1 e000 8040 4080 2020 00e0
+      LK-2 e000 8000 4000 2000 0000
+      LK-3 e800 8040 4280 2220 08e0
+      """,
+    """
+      LK-1: FAIL
+        door 2: broken. All 3 wires are open, so check its plug and its branch.
+      LK-1: FAIL
+        door 2: broken. All 3 wires are open, so check its plug and its branch.
+      LK-2: FAIL
+        door 2: broken. All 3 wires are open, so check its plug and its branch.
+        door 3: broken. All 3 wires are open, so check its plug and its branch.
+      LK-3: FAIL
+        door 2 sensor (pin 6): broken. Repair the wire from controller pin 5.
+
+      4 tested, 0 passed, 4 failed
+      Recurring faults:
+        3 cables, broken: door 2 sensor (pin 6)
+        2 cables, broken: door 2 lock (pin 5)
+        2 cables, broken: door 2 lamp (pin 7)
+      """,
+  )
+}
+
+test "a door's pins needn't be neighbors, but one row or a blank door isn't enough" with scenarios {
+  expect_failed(
+    """
+      from,to,door,name
+      1,1,10,lock
+      2,2,0,lock
+      3,3,4,lock
+      4,4,,earth
+      5,5,10,sensor
+      6,6,0,sensor
+      7,7,,screen
+      8,8,7,lock
+      """,
+    "LK-1 00 01 00 00 01\n",
+    """
+      LK-1: FAIL
+        door 0: broken. All 2 wires are open, so check its plug and its branch.
+        door 4 lock (pin 3): broken. Repair the wire from controller pin 3.
+        door 10: broken. All 2 wires are open, so check its plug and its branch.
+        earth (pin 4): broken. Repair the wire from controller pin 4.
+        screen (pin 7): broken. Repair the wire from controller pin 7.
+
+      1 tested, 0 passed, 1 failed
+      No recurring faults.
+      """,
+  )
+}
+
+test "a silent door's legs are among its wires" with scenarios {
+  expect_failed(
+    fixtures.spliced_wiring,
+    """
+      LK-1 8080 e060 4040 20a0
+      LK-2 0800 0600 0c00 0200
+      LK-3 8080 e460 4440 20a0
+      """,
+    """
+      LK-1: FAIL
+        door 2: broken. All 3 wires are open, so check its plug and its branch.
+      LK-2: FAIL
+        door 1: broken. All 3 wires are open, so check its plug and its branch.
+        door 3: broken. All 3 wires are open, so check its plug and its branch.
+      LK-3: FAIL
+        door 2 lock (pin 5): broken. Repair the wire from controller pin 2.
+        door 2 ground (pin 7): broken. Repair the leg from splice S2.
+
+      3 tested, 0 passed, 3 failed
+      Recurring faults:
+        2 cables, broken: door 2 lock (pin 5)
+        2 cables, broken: door 2 ground (pin 7)
+      """,
+  )
+}
+
+test "a door with a leg of a silent splice keeps its pins' notes" with scenarios {
+  expect_failed(
+    """
+      from,to,door,name,splice
+      1,1,1,lock,
+      5,2,1,ground,S1
+      2,3,2,lock,
+      5,4,2,ground,S1
+      3,5,3,lock,
+      4,6,3,sensor,
+      6,7,4,lock,
+      7,8,4,sensor,
+      """,
+    "LK-1 20 00 23 02 01\n",
+    """
+      LK-1: FAIL
+        splice S1: cause uncertain (expected 01100, saw 00000). Every leg reads the same. Check the splice and its wire from controller pin 5.
+        door 1 lock (pin 1): broken. Repair the wire from controller pin 1.
+        door 3: broken. All 2 wires are open, so check its plug and its branch.
+
+      1 tested, 0 passed, 1 failed
+      No recurring faults.
+      """,
+  )
+}

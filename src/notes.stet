@@ -1,6 +1,7 @@
 // Words a cable's findings for the person who will repair it.
 import printf
 import ./diagnosis { Diagnosis, Doubt, Finding }
+import ./doors { Doors }
 import ./plan { Plan, Site }
 import ./signatures { Signature }
 import ./wiring { Pin, Wire }
@@ -55,6 +56,7 @@ pub type Wording {
   wires: List<WireWords>,
   wire_numbers: List<u16>,  // for each site, counting from 1, or 0 if it's an unused pin
   ranks: List<u16>,         // each site's place in the order of the doors
+  doors: Doors,
 }
 
 pub fn Wording.new(plan: Plan) -> Wording {
@@ -80,7 +82,7 @@ pub fn Wording.new(plan: Plan) -> Wording {
   for rank, (_, pin) in by_door { ranks[pin - 1] = u16(splice_count + rank) }
   for rank in 0..splice_count { ranks.push(u16(rank)) }
 
-  Wording { wires, wire_numbers, ranks }
+  Wording { wires, wire_numbers, ranks, doors: Doors(plan) }
 }
 
 // Notes and tallies list sites in the order of this number.
@@ -178,6 +180,64 @@ inline fn Wording.write_doubt(
   }
 }
 
+fn write_door_note(edit out: List<u8>, plan: Plan, findings: [Finding]) {
+  claim (old out).is_prefix_of(out)
+
+  door = plan.wire_at(findings[0].site)?.door else panic("only a door's pins share a note")
+  out.extend("  door ")
+  out.extend_number(door, 10)
+  out.extend(": broken. All ")
+  out.extend_number(findings.size, 10)
+  out.extend(" wires are open, so check its plug and its branch.\n")
+}
+
+// Appends one line, which is for a single finding or for all of a broken door's.
+inline fn Wording.write_note(
+  self,
+  edit out: List<u8>,
+  plan: Plan,
+  seen: [Signature],
+  diagnosis: Diagnosis,
+  findings: [Finding],
+) {
+  claim (old out).is_prefix_of(out)
+
+  [finding] = findings else return write_door_note(edit out, plan, findings)
+  site = finding.site
+  out.extend("  ")
+  @write_label(edit out, site)
+  match finding.cause {
+    :broken => {
+      wire = @wire_at(site) else panic("an unused pin has no wire to break")
+      out.extend(": broken. Repair the ")
+      wire.feed.write(edit out)
+    }
+    :wire_elsewhere(found_at) => {
+      out.extend(": crossed. Its wire is on ")
+      @write_label(edit out, found_at)
+    }
+    :wrong_wire(home) => {
+      out.extend(": crossed. Move this wire to ")
+      @write_label(edit out, home)
+    }
+    :shorted(pins) => {
+      out.extend(": shorted to ")
+      @write_labels(edit out, diagnosis.sites(pins), left_out: site)
+    }
+    :uncertain(doubt) => {
+      pin = plan.pin_of(site)
+      out.extend(": cause uncertain (expected ")
+      write_bits(edit out, plan, plan.expected_at(pin))
+      out.extend(", saw ")
+      write_bits(edit out, plan, seen[pin - 1])
+      out.extend("). ")
+      @write_doubt(edit out, diagnosis, site, doubt)
+    }
+  }
+
+  out.extend(".\n")
+}
+
 simd fn Wording.write_in_order(
   self,
   edit out: List<u8>,
@@ -188,44 +248,15 @@ simd fn Wording.write_in_order(
 ) {
   claim (old out).is_prefix_of(out)
 
-  for finding in findings {
-    site = finding.site
-    out.extend("  ")
-    @write_label(edit out, site)
-    match finding.cause {
-      :broken => {
-        wire = @wire_at(site) else panic("an unused pin has no wire to break")
-        out.extend(": broken. Repair the ")
-        wire.feed.write(edit out)
-      }
-      :wire_elsewhere(found_at) => {
-        out.extend(": crossed. Its wire is on ")
-        @write_label(edit out, found_at)
-      }
-      :wrong_wire(home) => {
-        out.extend(": crossed. Move this wire to ")
-        @write_label(edit out, home)
-      }
-      :shorted(pins) => {
-        out.extend(": shorted to ")
-        @write_labels(edit out, diagnosis.sites(pins), left_out: site)
-      }
-      :uncertain(doubt) => {
-        pin = plan.pin_of(site)
-        out.extend(": cause uncertain (expected ")
-        write_bits(edit out, plan, plan.expected_at(pin))
-        out.extend(", saw ")
-        write_bits(edit out, plan, seen[pin - 1])
-        out.extend("). ")
-        @write_doubt(edit out, diagnosis, site, doubt)
-      }
-    }
-
-    out.extend(".\n")
+  var done: Size = 0
+  while done < findings.size {
+    end = done + @doors.next_note_size(findings[done..])
+    @write_note(edit out, plan, seen, diagnosis, findings[done..end])
+    done = end
   }
 }
 
-// Appends an indented line for each finding, with the splices first and then in the order of the
+// Appends an indented line for each note, with the splices first and then in the order of the
 // doors.
 pub fn Wording.write_notes(
   self,

@@ -237,3 +237,44 @@ test "legs aren't paired on a blank door, or on one with another choice" {
 test "a leg isn't crossed with an ordinary wire that shows twice" {
   expect crossed_lines(spliced_notes([(1, ground), (3, lock_1), (each(7, 8), lock_1)])) == []
 }
+
+// A good cable shows 1, 2 and 4 on its first three pins.
+const two_door_wiring = "from,to,door,name\n1,1,1,lock\n2,2,1,lamp\n3,3,2,lock"
+
+test "a silent door isn't called broken if its wires are on other pins" {
+  expect notes_on(Plan(wiring.parse(two_door_wiring)), [0, 0, 4, 0, 1, 2, 0, 0]).lines() == [
+    "  door 1 lock (pin 1): crossed. Its wire is on unused pin 5.",
+    "  door 1 lamp (pin 2): crossed. Its wire is on unused pin 6.",
+    "  unused pin 5: crossed. Move this wire to door 1 lock (pin 1).",
+    "  unused pin 6: crossed. Move this wire to door 1 lamp (pin 2).",
+  ]
+}
+
+test "a silent door isn't called broken if one of its wires may be in a short" {
+  expect notes_on(Plan(wiring.parse(two_door_wiring)), [0, 0, 6, 0, 0, 0, 0, 0]).lines() == [
+    "  door 1 lock (pin 1): broken. Repair the wire from controller pin 1.",
+    "  door 1 lamp (pin 2): cause uncertain (expected 010, saw 000). "
+      + "Its wire may be broken, or part of a short. Check door 2 lock (pin 3).",
+    "  door 2 lock (pin 3): cause uncertain (expected 001, saw 011). It reads as a short, but "
+      + "several sets of faults may fit. Check door 1 lamp (pin 2) and door 2 lock (pin 3).",
+  ]
+}
+
+test "a silent door is called broken just when none of its wires could reach any pin" {
+  plan = Plan(wiring.parse(fixtures.three_door_wiring))
+  for pin in [1, 8, 11] {
+    for reading in 0..1 << plan.pattern_count {
+      var seen = copy plan.expected
+      seen[4..7].fill(0)
+      seen[pin - 1] = u16(reading)
+      expect notes_on(plan, seen).contains("door 2: broken.")
+        == plan.expected[4..7].all(signature => (reading & signature) != signature)
+    }
+  }
+}
+
+test "two legs of one splice on a silent door count as two wires" {
+  wiring_text = "from,to,door,name,splice\n1,1,7,,S1\n1,2,8,,S1\n1,3,7,,S1"
+  expect spliced_notes([(1, 0), (3, 0)], wiring_text)
+    == "  door 7: broken. All 2 wires are open, so check its plug and its branch."
+}

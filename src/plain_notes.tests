@@ -3,7 +3,7 @@ import printf
 import ./plain_diagnosis { Doubt, Finding, Site }
 import ./plan { Plan }
 import ./signatures { Signature }
-import ./wiring { Pin }
+import ./wiring { Door, Pin }
 
 // A longer list is cut short. Otherwise a short across the whole cable would repeat it in every
 // note.
@@ -87,13 +87,43 @@ fn note(plan: Plan, finding: Finding, seen: [Signature]) -> Text {
   }
 }
 
-// Returns an indented line for each finding, in the order of the doors.
+fn pins_of_door(plan: Plan, door: Door) -> List<Pin> {
+  pins = List<Pin>.filled_by(plan.expected.size, at => at + 1)
+  pins.filter(pin => plan.wire_at(pin)?.door == door)
+}
+
+fn share_one_note(plan: Plan, seen: [Signature], findings: [Finding], pins: [Pin]) -> Bool {
+  if pins.size == 1 or pins.any(pin => seen[pin - 1] != 0) { return false }
+
+  splices = pins.map(pin => plain_diagnosis.splice_with(plan, pin))
+  has_noted_splice = findings.any(finding => splices.has(finding.pin))
+  may_not_be_open =
+    pins.any(pin => findings.any(finding => finding.pin == pin and finding.cause is not :broken))
+  not has_noted_splice and not may_not_be_open
+}
+
+// Returns an indented line for each note, in the order of the doors.
 pub fn repair_notes(plan: Plan, seen: [Signature], take findings: List<Finding>) -> Text {
   if findings.any(finding => finding.cause is :uncertain(:dead_cable)) {
     return "  every door: cause uncertain. {possible_causes(plan, 0, :dead_cable)}"
   }
 
   findings.sort_by(finding => door_order(plan, finding.pin))
-  lines = findings.map(finding => "  {label(plan, finding.pin)}: {note(plan, finding, seen)}")
+  var lines = List<Text>()
+  for finding in findings {
+    if Pin.of(finding.pin) is some(pin)
+        and seen[pin - 1] == 0
+        and plan.wire_at(pin)?.door is some(door) {
+      pins = pins_of_door(plan, door)
+      if share_one_note(plan, seen, findings, pins) {
+        advice = "All {pins.size} wires are open, so check its plug and its branch."
+        lines.push_unique("  door {door}: broken. {advice}")
+        continue
+      }
+    }
+
+    lines.push("  {label(plan, finding.pin)}: {note(plan, finding, seen)}")
+  }
+
   lines.join("\n")
 }
