@@ -1,5 +1,7 @@
+import random
 import ./fixtures { diagnosed, straight_cable }
 import ./plain_notes
+import ./samples
 
 // A good cable shows 1, 2 and 4 on its first three pins.
 fn small_plan() -> Plan {
@@ -277,4 +279,26 @@ test "two legs of one splice on a silent door count as two wires" {
   wiring_text = "from,to,door,name,splice\n1,1,7,,S1\n1,2,8,,S1\n1,3,7,,S1"
   expect spliced_notes([(1, 0), (3, 0)], wiring_text)
     == "  door 7: broken. All 2 wires are open, so check its plug and its branch."
+}
+
+test "the notes on silent doors among other faults are the plain version's" (
+  seed: u32,
+  is_spliced: Bool,
+) {
+  var rng = random.new(seed)
+  row_count = 2 + rng.below(40)
+  wiring_text = if is_spliced {
+    samples.any_spliced_wiring(edit rng, row_count)
+  } else {
+    samples.any_wiring(edit rng, row_count)
+  }
+
+  plan = Plan(wiring.parse(wiring_text))
+  weak_pins = List.filled_by(6, _ => rng.below(plan.expected.size))
+  for _ in 0..20 {
+    var seen = samples.any_faults(edit rng, plan, weak_pins)
+    for _ in 0..=rng.below(4) { samples.unplug_any_door(edit rng, plan, edit seen) }
+    expect notes_on(plan, seen)
+      == plain_notes.repair_notes(plan, seen, fixtures.diagnose(plan, seen))
+  }
 }

@@ -101,6 +101,14 @@ pub fn any_faults(edit rng: Rng, plan: Plan, weak_pins: [Int]) -> List<Signature
   seen
 }
 
+// Picks a pin, and silences all of its door if it has one.
+pub fn unplug_any_door(edit rng: Rng, plan: Plan, edit seen: [Signature]) {
+  door = plan.wire_at(1 + rng.below(seen.size))?.door else return
+  for at in 0..seen.size {
+    if plan.wire_at(at + 1)?.door == door { seen[at] = 0 }
+  }
+}
+
 // Writes a line's readings one bit at a time, each after a space.
 pub fn recorded(seen: [Signature], pattern_count: Size) -> Text {
   var line = ""

@@ -21,9 +21,10 @@ class Tester:
     """Writes a wiring list with shuffled controller pins and four wires to a door.
 
     `first_leg` gives the lowest pin of each pin's splice, which is the pin itself if it has none.
+    `door` gives each pin's door, for another layout.
     """
 
-    def __init__(self, wire_count, first_leg=None):
+    def __init__(self, wire_count, first_leg=None, door=lambda pin: (pin + 3) // 4):
         self.pins = range(1, wire_count + 1)
         self.source = dict(zip(self.pins, rng.sample(self.pins, wire_count)))
         with open("wiring.csv", "w") as file:
@@ -33,7 +34,7 @@ class Tester:
                 if first_leg:
                     self.source[pin] = self.source[first_leg(pin)]
                     splice = f",S{first_leg(pin)}"
-                file.write(f"{self.source[pin]},{pin},{(pin + 3) // 4},wire{splice}\n")
+                file.write(f"{self.source[pin]},{pin},{door(pin)},wire{splice}\n")
 
         words = run("patterns", "wiring.csv").stdout.split()
         self.digits = len(words[0])
@@ -76,6 +77,10 @@ def label(pin):
 
 def crossed(pin, home):
     return f"  {label(pin)}: crossed. Move this wire to {label(home)}."
+
+
+def broken_door(door, count):
+    return f"  door {door}: broken. All {count} wires are open, so check its plug and its branch."
 
 
 def check_largest_cable():
@@ -145,6 +150,35 @@ def check_most_splices():
     assert report[-6436:] == [
         "Recurring faults:",
         *(f"  2 cables, cause uncertain: splice S{pin}" for pin in splices),
+    ]
+
+
+def check_most_doors():
+    """Each door has a pin in each half of the cable, and only door 0 is plugged in."""
+    tester = Tester(12870, door=lambda pin: pin % 6435)
+    unplugged = {pin: [] for pin in tester.pins if pin % 6435 != 0}
+    notes = tester.check([("unplugged", unplugged)])[1:-3]
+    assert notes == [broken_door(door, 2) for door in range(1, 6435)]
+
+
+def check_largest_door():
+    """Door 1 has every pin but the first."""
+    tester = Tester(12870, door=lambda pin: int(pin > 1))
+    unplugged = {pin: [] for pin in tester.pins[1:]}
+    all_but_last = {pin: [] for pin in tester.pins[1:-1]}
+    assert tester.check([("A", unplugged), ("B", all_but_last)]) == [
+        "A: FAIL",
+        broken_door(1, 12869),
+        "B: FAIL",
+        *(
+            f"  door 1 wire (pin {pin}): broken. "
+            f"Repair the wire from controller pin {tester.source[pin]}."
+            for pin in all_but_last
+        ),
+        "",
+        "2 tested, 0 passed, 2 failed",
+        "Recurring faults:",
+        *(f"  2 cables, broken: door 1 wire (pin {pin})" for pin in all_but_last),
     ]
 
 
@@ -259,6 +293,8 @@ def check_large_files_among_others():
 check_largest_cable()
 check_longest_splices()
 check_most_splices()
+check_most_doors()
+check_largest_door()
 check_large_files_among_others()
 check_ways_of_reading()
 check_batch(int(sys.argv[1]) if len(sys.argv) > 1 else 30_000)
