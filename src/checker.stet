@@ -108,6 +108,7 @@ pub type Checker {
   passing: List<u8> = [],
 }
   claim @decoder.is_for(@plan.pattern_count, @plan.expected.size)
+  claim @wording.is_for(@plan)
   // The remembered bytes are a good cable's, so a pass by repeating them is a pass like any other.
   claim @passing.is_empty()
     or (@passing.last() == '\n'
@@ -115,6 +116,7 @@ pub type Checker {
   claim every method { identical(@plan, old @plan) }
 
 pub fn Checker.new(plan: Plan, wording: Wording) -> Checker {
+  proved require wording.is_for(plan)
   claim identical(result.plan, plan)
 
   Checker {

@@ -59,7 +59,11 @@ pub type Wording {
   doors: Doors,
 }
 
+pub spec fn Wording.is_for(self, plan: Plan) -> Bool { @doors.are_for(plan) }
+
 pub fn Wording.new(plan: Plan) -> Wording {
+  claim result.is_for(plan)
+
   pin_count = plan.expected.size
   var wires = List<WireWords>(), wire_numbers = List.filled(pin_count, u16(0))
   var by_door = List<(Int, Pin)>()
@@ -200,6 +204,7 @@ inline fn Wording.write_note(
   diagnosis: Diagnosis,
   findings: [Finding],
 ) {
+  proved require doors.may_share_note(plan, findings)
   claim (old out).is_prefix_of(out)
 
   [finding] = findings else return write_door_note(edit out, plan, findings)
@@ -246,11 +251,34 @@ simd fn Wording.write_in_order(
   diagnosis: Diagnosis,
   findings: [Finding],
 ) {
+  proved require @is_for(plan)
+  proved require every i in 0..findings.size {
+    every j in 0..i { findings[j].site != findings[i].site }
+  }
+
   claim (old out).is_prefix_of(out)
+  claim every finding in findings {
+    any Wording.write_note(findings: covered) returned _ { covered.has(finding) }
+  }
+
+  claim before Wording.write_note(findings: covered) {
+    every finding in covered {
+      findings.has(finding)
+        and every Wording.write_note(findings: earlier) returned _ { not earlier.has(finding) }
+    }
+  }
 
   var done: Size = 0
   while done < findings.size {
-    end = done + @doors.next_note_size(findings[done..])
+    invariant every i in 0..done {
+      any Wording.write_note(findings: covered) returned _ { covered.has(findings[i]) }
+    }
+
+    invariant every Wording.write_note(findings: covered) returned _ {
+      every i in done..findings.size { not covered.has(findings[i]) }
+    }
+
+    end = done + @doors.next_note_size(proof_only(plan), findings[done..])
     @write_note(edit out, plan, seen, diagnosis, findings[done..end])
     done = end
   }
@@ -265,7 +293,21 @@ pub fn Wording.write_notes(
   seen: [Signature],
   diagnosis: Diagnosis,
 ) {
+  proved require @is_for(plan), diagnosis.is_orderly()
   claim (old out).is_prefix_of(out)
+
+  // Each finding is covered by exactly one note, which may be the dead cable's.
+  claim if diagnosis.is_dead() { Wording.write_note never called }
+  claim diagnosis.is_dead() or every finding in diagnosis.findings {
+    any Wording.write_note(findings: covered) returned _ { covered.has(finding) }
+  }
+
+  claim before Wording.write_note(findings: covered) {
+    every finding in covered {
+      diagnosis.findings.has(finding)
+        and every Wording.write_note(findings: earlier) returned _ { not earlier.has(finding) }
+    }
+  }
 
   findings = diagnosis.findings
   if diagnosis.is_dead() {

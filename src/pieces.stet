@@ -329,6 +329,7 @@ pub fn check_file(
   sizes: Sizes = Sizes {},
 ) {
   require 1 <= core_count <= 256, not handles.is_empty()
+  proved require wording.is_for(plan)
   claim if succeeds { Dealer.reason_for_stopping returned none }
 
   file = handles[0]
