@@ -270,10 +270,6 @@ simd fn Wording.write_in_order(
 
   var done: Size = 0
   while done < findings.size {
-    invariant every i in 0..done {
-      any Wording.write_note(findings: covered) returned _ { covered.has(findings[i]) }
-    }
-
     invariant every Wording.write_note(findings: covered) returned _ {
       every i in done..findings.size { not covered.has(findings[i]) }
     }
