@@ -163,6 +163,20 @@ test "the example in README.md" with scenarios {
   })
 }
 
+test "the silent door in README.md" with scenarios {
+  expect_failed(
+    example_wiring.utf8_lossy(),
+    "LK-106 e089 e046 80e4 406a 2023 008d\n",
+    """
+      LK-106: FAIL
+        door 2: broken. All 3 wires are open, so check its plug and its branch.
+
+      1 tested, 0 passed, 1 failed
+      No recurring faults.
+      """,
+  )
+}
+
 const spliced_example_wiring: [u8] = embed "../examples/spliced_wiring.csv"
 const spliced_example_readings: [u8] = embed "../examples/spliced_readings.txt"
 
