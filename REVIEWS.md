@@ -54,3 +54,50 @@ Now let pin 6 lose one bit as well: `A eaa9 e846 86ec 446a 222b 08ad`.
   unplugged and pins 11 and 13 shorted. It gets five notes, none about the plug, and the only firm one
   says to repair the wire from controller pin 4, which is sound.
 - **A retest under `lk-102` in place of `LK-102`** is listed as a fault that recurs in two cables.
+
+## 2027-01-08, second review, at d2da1c3
+No new bug. The code hasn't changed since the review above, so its two bugs are still open.
+
+### What was tried
+- 90,000 cables on 600 lists, and bench/workshop.py's million, against the builds from before splices
+  (947b54c) and before door notes (bbe2b8d). With each door's note written out as its pins' notes, the
+  90,000 reports were the same byte for byte. The million had the same verdicts, totals and recurring
+  faults, and took about as long (0.60 s, against 0.56 s and 0.62 s).
+- Retests whose faults change from one test to the next, under serial numbers that are prefixes of
+  each other or 20,000 characters long, and 35 million failed serial numbers given twice. Every count
+  was right.
+- Doing what the "Move this wire" notes say, on 30,000 cables. Each move was right, and the cable was
+  mended unless it had an uncertain note. The pins named by 115,430 uncertain notes were compared with
+  the real faults too (see the gaps).
+- 44 sizes of list around each step in the number of patterns, with shuffled rows and lone faults.
+- Live input from a terminal, a named pipe and sockets, with hangups, resets and signals. Closed and
+  full outputs, few file handles, and a report that's among its own inputs. None gave a false 0.
+- A line of 1 GB, CR line endings, a million damaged lines, and a run under valgrind, which hides AVX-512.
+
+### Known gaps that could hurt, for the owner to decide
+- **The limit of eight names can drop just the pins that matter.** Take 480 wires, with pin n going to
+  pin n and four to a door. Unplug doors 1 to 10, and bridge pins 41 to 43. Each bridged pin's note says
+  to check pins 1 to 8 "and 35 more". Those wires are sound, and the two pins that read the same as it
+  aren't named. With a bridge of two neighbors, the first pin's note left out the second in 140 of 438
+  places.
+- **Losing a silent door's note beside a short is common,** which bears on the open question in
+  NOTES.md. The cable above gets 43 notes, and none is a door's. With just door 1 unplugged, it lost its
+  note beside 24% of the bridges of two neighbors, 81% of those of three, and 94% of those of four.
+- **Wrong patterns get firm orders to rewire a good cable.** Delete the row `3,3,1,lamp` from
+  examples/wiring.csv, and forget to load the patterns again. A good cable then reads
+  `A ce89 c846 86e4 446a 0223 088d`, and gets eight notes of "crossed. Move this wire". With the whole
+  list, but the first two patterns in the wrong order (`A e846 ee89 86e4 446a 2223 088d`), it gets four.
+  In both, other pins have readings that no wiring could give, but no note mentions the patterns.
+- **A plug in the wrong socket gets firm orders to repair sound legs.** With examples/spliced_wiring.csv,
+  `A 0880 0e60 0440 02a0` is door 1's plug in door 2's socket, with door 2's plug hanging. Pins 2 and 3
+  are "broken. Repair the leg", as rule 3 for splices asks.
+- **An uncertain note's list of causes can leave out the real one.** With the same list,
+  `B 8480 ea60 4640 28a0` is door 2's three wires each moved round by one pin. Pin 6's own wire "may be
+  broken, loose or shorted", but it's on pin 7. And a silent pin's note names just the first of the pins
+  that share a reading, so it can point to the wrong one of two shorts that read alike. Of the 115,430
+  notes, 14 on silent pins named none of the pins that the wire had reached.
+- **Ctrl-C on a live check loses the totals and the recurring faults,** though each cable's notes have
+  been printed. A raw serial line has no end of input, and hanging it up gives INCOMPLETE and 2 (tried
+  on a pseudo-terminal).
+- **Memory grows with each cable's faults.** README.md says some 30 bytes for each failed serial number.
+  With 480 shuffled wires, as under the wrong wiring list, 100,000 cables took about 290 MB.
