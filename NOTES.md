@@ -1,11 +1,7 @@
 # Notes
 
 ## Open questions
-- **Should a silent door get one note even when its wires may not be open?** The ticket asks for
-  "broken. All 3 wires are open" whenever every pin of a door is off. But one of those wires may be
-  part of a short elsewhere, or be on another pin, as when a plug is in the wrong socket. Rule 4 lets
-  the report state a cause only if no other could explain the reading. So such a door keeps its pins'
-  notes, which say "cause uncertain" or "crossed". One note for it would need other words.
+None.
 
 ## Rules that must always hold
 1. Every wire gets a distinct signature with the same number of on bits. A splice is one wire.
@@ -30,8 +26,11 @@
   plain break, crossing or short accounts for it.
 - **"Broken"** means that a wire's signal arrives nowhere. A wire that's on an unlisted controller
   pin, or beyond the last pin that's read, looks the same. A leg has its own rule, below.
-- **A garbled pin** is uncertain, and casts no doubt on the cable's other notes. So a wire that sits
+- **A garbled pin** is uncertain, and can make another pin's cause uncertain too. Its own wire may be
+  in a short elsewhere, or it may show all the on bits of a silent pin's wire. But a wire that sits
   loosely on an unused pin is called broken at its own, beside an uncertain note on the unused one.
+- **A silent door with a crossed or uncertain pin** keeps its pins' notes, since its wires may not be
+  open.
 - **A retest.** A cable that fails, is repaired and then passes still gives an exit code of 1.
 - **Legs with a blank door** aren't on the same door. If they have a choice of partners, they're
   uncertain and not crossed.
@@ -71,7 +70,7 @@
   where theirs would have stood: "door 2: broken. All 3 wires are open, so check its plug and its
   branch." For two it says "All 2 wires".
 - So a dead cable keeps its single note. A silent door keeps its pins' notes if it has a leg of a
-  splice that gets one note, or a pin that's crossed or uncertain (see the open question).
+  splice that gets one note, or a pin that's crossed or uncertain.
 - A silent door's faults recur by pin, like any other breaks.
 
 ### The rest
