@@ -41,6 +41,66 @@ test "ditto marks in the wiring list don't leave a wire untested" with scenarios
   })
 }
 
+test "both commands refuse a row that has a line break, even in an ignored column" with scenarios {
+  (wiring_text, line) = each(
+    (
+      """
+        from,to,door,name,colour,gauge
+        1,1,1,lock,red,22
+        2,2,2,lamp,",24
+        3,3,3,",","
+        4,4,4,lock,blue,22
+        """,
+      3,
+    ),
+    (
+      """
+        from,to,door,name,note
+        1,1,1,lock,x
+        2,2,8,lock,"
+        3,3,9,"
+        4,4,9,lamp,y
+        """,
+      3,
+    ),
+    (
+      """
+        from,to,door,name,"wire
+        colour"
+        1,1,1,lock,red
+        2,2,1,lamp,"blue
+        and white"
+        3,3,2,lock,red
+        """,
+      4,
+    ),
+  )
+  with_tool(() => {
+    write_file("wiring.csv", "{wiring_text}\n")
+    expect run_command("{each("check", "patterns")} wiring.csv", input: "A 80 40 10\n")
+      == refused("wiring.csv: a quoted cell holds a line break, on line {line}")
+  })
+}
+
+test "a wrapped heading is accepted, and so are quoted cells on one line" with scenarios {
+  expect_failed(
+    "from,to,door,name,\"wire\ncolour\"\r\n"
+      + "1,1,1,\"lock, left\",red\r\n"
+      + "2,2,2,\"6\"\" lead\",\"blue\"\r\n",
+    "A 80 40\nB 00 40\nC 80 00\n",
+    """
+      A: pass
+      B: FAIL
+        door 1 lock, left (pin 1): broken. Repair the wire from controller pin 1.
+      C: FAIL
+        door 2 6" lead (pin 2): broken. Repair the wire from controller pin 2.
+
+      3 tested, 1 passed, 2 failed
+      No recurring faults.
+      """,
+  )
+}
+
 test "a good cable passes" with scenarios {
   with_tool(() => {
     expect run_command("check wiring.csv", input: "\nA 80 40 10\r\n")
