@@ -122,3 +122,34 @@ test "a list with stray quotes is refused, or else has every wire" (seed: u32) {
       == sheet.wires.map(wire => (wire.from, wire.to, wire.door))
   }
 }
+
+test "every nonblank line of a list that's accepted is a wire that's tested" (seed: u32) {
+  var rng = random.new(seed)
+  cells = ["a", "", `"`, `"`, `"`, `"left`, `6"`, `"a,b"`]
+  for _ in 0..200 {
+    column_count = 4 + rng.below(4)
+    var lines: List<Text> = [
+      ["from", "to", "door", "name", "a", "b", "c"][..column_count].join(","),
+    ]
+    pins = List<ListedPin>.filled_by(2 + rng.below(2), at => at + 1)
+    for pin in pins {
+      var row = List.filled(2 + rng.below(2), "{pin}")
+      cell_count = column_count + [-1, 0, 0, 0, 0, 1][rng.below(6)]
+      while row.size < cell_count { row.push(cells[rng.below(cells.size)]) }
+      lines.push(row.join(","))
+      if rng.below(8) == 0 { lines.push("") }
+    }
+
+    wires = parse(lines.join(["\n", "\r\n"][rng.below(2)])) catch _ { continue }
+    expect wires.map(wire => (wire.from, wire.to)) == pins.map(pin => (pin, pin))
+  }
+}
+
+test "a row with a line break is refused where it starts, whatever else is wrong with it" {
+  start = "note,from,to,door,name,splice,\"wire\ncolour\"\n,1,1,1,lock,,red\n\n"
+  var row: List<Text> = ["new", "2", "2", "1", "lamp", "S1", "blue"]
+  column = each(0..row.size)
+  row[column] = "\"{row[column]}{each("\n", "\r\n", "\r", "\n\nmore")}\""
+  mistake = each("", ",extra", "x", `"`, `,"`, "\rx")
+  expect refusal("{start}{row.join(",")}{mistake}\n,3,3,2,lock,,red\n").contains(", on line 5")
+}
