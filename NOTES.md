@@ -17,6 +17,8 @@ None.
 8. Each line of a recording is checked exactly once, and reported in order.
 9. A list without splices gives the same patterns and reports as it did before there were splices,
    just as fast. The one exception is a silent door's note.
+10. In a list that's accepted, every nonblank line below the headings is a wire or leg that gets
+    tested.
 
 ## Other rules
 ### Settled by the owner
@@ -79,9 +81,8 @@ None.
   but after adding or removing a wire they have to be loaded again.
 - The wiring list's columns may be in any order or case, and separated by commas, semicolons, tabs or
   bars. Extra ones are ignored, but no two may have the same heading.
-- A quoted cell may span lines, unless it also has enough separators for a whole row, or it's a heading
-  and a digit follows the line break. Those are taken for stray quotes, such as ditto marks, and the
-  list is refused.
+- A quoted heading may span lines, unless a digit follows the line break. That's taken for a stray
+  quote, and the list is refused.
 - A controller pin that isn't listed is never driven. A pin at the door end that isn't listed has to
   stay off, and so does the padding.
 - A reading has just enough bytes for the highest `to` pin. Any other length is a damaged line.

@@ -37,7 +37,7 @@ test "ditto marks in the wiring list don't leave a wire untested" with scenarios
 
     // Nothing arrives at door 9.
     expect run_command("check ditto.csv", input: "A 80 40\n")
-      == refused("ditto.csv: a quoted cell takes in the next row, on line 3")
+      == refused("ditto.csv: a quoted cell holds a line break, on line 3")
   })
 }
 

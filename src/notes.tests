@@ -105,7 +105,11 @@ test "a long list of pins is cut short" {
 }
 
 test "a name may be blank, and can't forge a line of the report" {
-  plan = Plan(wiring.parse("from,to,door,name\n1,1,,\n2,2,4,\n3,3,,\"a\nb\""))
+  plan = Plan([
+    Wire { from: 1, to: 1, door: none, name: "" },
+    Wire { from: 2, to: 2, door: 4, name: "" },
+    Wire { from: 3, to: 3, door: none, name: "a\nb" },
+  ])
   expect labels(plan, [1, 2, 3]) == "pin 1, door 4 (pin 2) and a\u{fffd}b (pin 3)"
 }
 
@@ -183,7 +187,8 @@ test "a silent leg is broken if another reads right, even beside a short with al
 }
 
 test "a label can't forge a line of the report" {
-  expect spliced_notes([(2, 0)], "from,to,door,name,splice\n1,1,,,\"a\nb\"\n1,2,,,\"a\nb\"")
+  leg = Wire { from: 1, to: 1, door: none, name: "", splice: "a\nb" }
+  expect notes_on(Plan([leg, Wire { ..leg, to: 2 }]), [1, 0, 0, 0, 0, 0, 0, 0])
     == "  pin 2: broken. Repair the leg from splice a\u{fffd}b."
 }
 

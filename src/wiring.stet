@@ -24,6 +24,7 @@ Wire is csv.Csv
 pub type WiringError =
   | no_wires
   | hidden_row(line: Int)
+  | line_break(line: Int)
   | reused_pin(line: Int, column: Text, pin: Pin)
   | reused_label(line: Int, label: Text, from: Pin)
 
@@ -32,6 +33,7 @@ pub WiringError is Shown {
     match self {
       :no_wires => "the wiring list has no wires"
       :hidden_row(line) => "a quoted cell takes in the next row, on line {line}"
+      :line_break(line) => "a quoted cell holds a line break, on line {line}"
       :reused_pin(line, column, pin) => "{column}: pin {pin} already has a wire, on line {line}"
       :reused_label(line, label, from) => "splice: {printf.replace_control_chars(label)} already comes from pin {from}, on line {line}"
     }
@@ -67,12 +69,20 @@ fn find_separator(text: Str) -> csv.Separator {
   separators.first_where(separator => has_headings(text, separator)) else csv.guess_separator(text)
 }
 
-// Stray quotes on two lines, such as ditto marks, make valid CSV in which the rows between them are
-// one cell. It then has a line break, and at least a whole row's separators.
-fn hides_a_row(cells: [Text], separator: csv.Separator) -> Bool {
-  cells.any(
-    cell => cell.has('\n') and cell.bytes.count(byte => byte == separator) >= cells.size - 1
-  )
+// A row has to be one line. Stray quotes on two lines, such as ditto marks, make valid CSV in which
+// the rows between them are one cell, and that can't be told from a cell that's wrapped on purpose.
+fn next_row(edit rows: csv.Reader) -> Bool {
+  has_row = rows.next() catch e {
+    // A mistake below the row's first line comes after a line break, which is reported instead.
+    if e.line > rows.line { fail WiringError.line_break(rows.line) }
+    fail e
+  }
+
+  if has_row and rows.row.any(cell => cell.has('\n') or cell.has('\r')) {
+    fail WiringError.line_break(rows.line)
+  }
+
+  has_row
 }
 
 // A heading may be wrapped, but a row that's taken in brings its pin numbers with it.
@@ -92,7 +102,7 @@ pub fn parse(text: Str) -> List<Wire> {
 
   var wires = List<Wire>(), from_pins = Set<Pin>(), to_pins = Set<Pin>()
   var from_by_label = Map<Text, Pin>()
-  while rows.next() {
+  while next_row(edit rows) {
     invariant only_splices_share_pins(wires)
     invariant every earlier in wires { from_pins.has(earlier.from) and to_pins.has(earlier.to) }
     invariant every earlier in wires {
@@ -104,7 +114,6 @@ pub fn parse(text: Str) -> List<Wire> {
         and any earlier in wires { earlier.from == from and earlier.splice == label }
     }
 
-    if hides_a_row(rows.row, separator) { fail WiringError.hidden_row(rows.line) }
     wire = rows.decode<Wire>(csv.RecordOptions { trim_cells: true, allow_missing: ["splice"] })
     if from_by_label.get(wire.splice) is some(from) {
       if from != wire.from { fail WiringError.reused_label(rows.line, wire.splice, from) }

@@ -19,8 +19,8 @@ test "a spreadsheet's export is accepted" {
 
 test "commas in the cells of a list with tabs aren't taken for its separator" {
   colors = `"red, blue, green, white, black"`
-  expect parse("from\tname\t{colors}\tdoor\tto\r\n1\t\"lock, left;\nupper\"\t{colors}\t77\t19\r\n")
-    == [Wire { from: 1, to: 19, door: 77, name: "lock, left;\nupper" }]
+  expect parse("from\tname\t{colors}\tdoor\tto\r\n1\t\"lock, left; upper\"\t{colors}\t77\t19\r\n")
+    == [Wire { from: 1, to: 19, door: 77, name: "lock, left; upper" }]
 }
 
 test "a mistake is refused with its line" {
@@ -31,6 +31,9 @@ test "a mistake is refused with its line" {
   expect refusal(start + "2,12871,1,lamp") == "to: must be from 1 to 12870, on line 3"
   expect refusal(start + "2,3,-1,lamp") == "door: can't be negative, on line 3"
   expect refusal(start + "2,3,x,lamp") == "door: must be a whole number, on line 3"
+  expect refusal(start + "\n2,3,1")
+    == "a row has a different number of cells than the header, on line 4"
+  expect refusal(start + "\n2,3,1,\"\n3,4,1,lamp") == "a quote isn't closed, on line 4"
   expect refusal("from,to,door,name,\"\n1,2,1,lock,\"\n2,3,1,lamp,\n")
     == "a quoted cell takes in the next row, on line 1"
   expect refusal("from,to,dor,name\n1,2,1,lock\n")
@@ -108,9 +111,13 @@ test "every row is read as its wire, however its cells are quoted" (seed: u32) {
     ("", ""),
     (`""""`, `"`),
     (`"red, blue, green, white, black"`, "red, blue, green, white, black"),
-    ("\"lock, left;\nupper\"", "lock, left;\nupper"),
+    (`"lock, left; upper"`, "lock, left; upper"),
   ])
   expect parse(sheet.text) == sheet.wires
+
+  // A heading may be wrapped too.
+  end = sheet.text.find_or_end('\n')
+  expect parse(sheet.text[..end].replace("; ", ";\n") + sheet.text[end..]) == sheet.wires
 }
 
 test "a list with stray quotes is refused, or else has every wire" (seed: u32) {
