@@ -108,6 +108,19 @@ fn check_file(edit batch: Batch, edit checker: Checker, take file: io.File, path
     }
   }
 
+  // Once a file has been read, its size and time are what they were when it was opened.
+  claim if succeeds {
+    (after check_stream returned _ { io.File.stat called })
+      and after pieces.check_file returned _ { io.File.stat called }
+  }
+
+  claim if succeeds {
+    io.File.stat.calls.first()?.result is some(opened)
+      and last io.File.stat(measured) returned now
+      and measured.name == old file.name
+      and (opened.kind != :file or (now.size == opened.size and now.modified == opened.modified))
+  }
+
   stat = file.stat()
   if stat.kind == :file and stat.size >= large_file_size {
     handles = open_for_each_core(file, stat, path)
@@ -123,6 +136,7 @@ fn check_input(edit batch: Batch, edit checker: Checker, path: Path?) {
     check_stream.calls.size + pieces.check_file.calls.size == 1
       and check_stream never failed
       and pieces.check_file never failed
+      and check_file never failed
   }
 
   claim before io.open(opened) { identical(some(opened), path) }

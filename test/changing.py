@@ -50,4 +50,68 @@ def check_overwritten():
     assert result == incomplete("readings.txt"), result
 
 
+def by_name(change):
+    return check_during(change, "readings.txt")
+
+
+def redirected(change, mode="rb", offset=0):
+    with open("readings.txt", mode, buffering=0) as file:
+        file.seek(offset)
+        return check_during(change, stdin=file)
+
+
+def redirected_for_writing_too(change):
+    return redirected(change, mode="r+b")
+
+
+def redirected_after_first_line(change):
+    return redirected(change, offset=1)
+
+
+def check_every_change(count):
+    lines = b"\n" + GOOD * count
+
+    def grow_and_keep_time():
+        write_at(len(lines), CROSSED)
+        set_time(RECORDED_AT)
+
+    def give_name_to_another_file():
+        os.remove("readings.txt")
+        record(CROSSED)
+
+    changes = {
+        "overwritten": lambda: write_at(1, CROSSED),
+        "grown": lambda: write_at(len(lines), CROSSED),
+        "grown, with the same time": grow_and_keep_time,
+        "later": lambda: set_time(RECORDED_AT + 10**6),
+        "earlier": lambda: set_time(RECORDED_AT - 10**6),
+    }
+    harmless = {"left alone": lambda: None, "replaced": give_name_to_another_file}
+    passed = 0, f"{count} tested, {count} passed, 0 failed", ""
+    for way in [by_name, redirected, redirected_for_writing_too, redirected_after_first_line]:
+        name = "readings.txt" if way is by_name else "standard input"
+        for title, change in (changes | harmless).items():
+            record(lines)
+            result = way(change)
+            expected = passed if title in harmless else incomplete(name)
+            assert result == expected, (count, way.__name__, title, result)
+
+
+def check_named_pipe(command):
+    """A pipe's time changes with each write."""
+    os.mkfifo("live")
+    os.utime("live", ns=(RECORDED_AT, RECORDED_AT))
+    with subprocess.Popen(command, shell=True, stdout=subprocess.PIPE) as program:
+        with open("live", "wb", buffering=0) as pipe:
+            for _ in range(2):
+                pipe.write(GOOD)
+                assert program.stdout.readline() == b"A: pass\n"
+        assert (program.stdout.read(), program.wait()) == (b"\n2 tested, 2 passed, 0 failed\n", 0)
+    os.remove("live")
+
+
 check_overwritten()
+check_every_change(100_000)
+check_every_change(400_000)  # A file this large is shared among the cores.
+check_named_pipe('"$PROGRAM" check wiring.csv live')
+check_named_pipe('"$PROGRAM" check wiring.csv < live')
