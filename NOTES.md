@@ -19,6 +19,7 @@ None.
    just as fast. The one exception is a silent door's note.
 10. In a list that's accepted, every nonblank line below the headings is a wire or leg that gets
     tested.
+11. A recording that's seen to change while it's read never gives an exit code of 0.
 
 ## Other rules
 ### Settled by the owner
@@ -94,7 +95,9 @@ None.
   the summary says INCOMPLETE.
 - If the report can't be written, standard error says so. A closed pipe ends the program with 141.
 - A recording has no end marker, so one that was cut off just between two lines looks whole.
-- A file is read up to the size it had when it was opened. If it becomes shorter, that's an error.
+- A file is read up to the size it had when it was opened. If it changes meanwhile, the cables that
+  were read are still reported and counted. Renaming or removing it, or giving its name to another
+  file, isn't a change.
 - The diagnosis errs toward "uncertain". It may say so of overlapping shorts that a full search could
   have told apart.
 - A note names at most eight other pins or splices, and then says how many more there are.

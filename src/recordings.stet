@@ -96,6 +96,14 @@ fn open_for_each_core(take file: io.File, stat: io.Stat, path: Path?) -> List<io
   handles
 }
 
+// The report on a file that has changed may mix two recordings, and miss the faults of both. A pipe
+// or a terminal is meant to be written to while it's read.
+fn fail_if_changed(name: Str, opened: io.Stat, now: io.Stat) {
+  if opened.kind == :file and (now.size != opened.size or now.modified != opened.modified) {
+    fail io.Error { path: name, reason: :changed }
+  }
+}
+
 fn check_file(edit batch: Batch, edit checker: Checker, take file: io.File, path: Path?) {
   // Either way, it's all of this file that's checked.
   claim before check_stream(_, _, input) {
@@ -125,8 +133,20 @@ fn check_file(edit batch: Batch, edit checker: Checker, take file: io.File, path
   if stat.kind == :file and stat.size >= large_file_size {
     handles = open_for_each_core(file, stat, path)
     pieces.check_file(edit batch, checker.plan, checker.wording, handles, stat.size, cores.count())
+    fail_if_changed(handles[0].name, stat, handles[0].stat())
   } else {
-    check_stream(edit batch, edit checker, file.into_reader())
+    check_stream(edit batch, edit checker, file.reader())
+    fail_if_changed(file.name, stat, file.stat())
+  }
+}
+
+// Standard input that `io.open_stdin` won't open may still be a file, which has been partly read or
+// is open for writing too.
+fn check_stdin_in_order(edit batch: Batch, edit checker: Checker) {
+  stat = io.stat("/dev/stdin")
+  check_stream(edit batch, edit checker, io.stdin())
+  if stat is some(opened) and io.stat("/dev/stdin") is some(now) {
+    fail_if_changed("standard input", opened, now)
   }
 }
 
@@ -137,6 +157,7 @@ fn check_input(edit batch: Batch, edit checker: Checker, path: Path?) {
       and check_stream never failed
       and pieces.check_file never failed
       and check_file never failed
+      and fail_if_changed never failed
   }
 
   claim before io.open(opened) { identical(some(opened), path) }
@@ -145,7 +166,7 @@ fn check_input(edit batch: Batch, edit checker: Checker, path: Path?) {
   input = if path is some(named) { some(io.open(named)) } else { io.open_stdin() }
   match take input {
     some(file) => check_file(edit batch, edit checker, file, path)
-    none => check_stream(edit batch, edit checker, io.stdin())
+    none => check_stdin_in_order(edit batch, edit checker)
   }
 }
 
