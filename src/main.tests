@@ -612,3 +612,35 @@ test "a door with a leg of a silent splice keeps its pins' notes" with scenarios
       """,
   )
 }
+
+test "a signature that no wire is sent points to the patterns" with scenarios {
+  expect_failed(
+    example_wiring.utf8_lossy(),
+    """
+      A e846 ee89 86e4 446a 2223 088d
+      B ee89 e846 86e4 546a 3223 188d
+      C eaa9 e846 86ec 446a 222b 08ad
+      """,
+    """
+      A: FAIL
+        door 2 sensor (pin 6): crossed. Move this wire to door 3 sensor (pin 10).
+        door 2 lamp (pin 7): cause uncertain (expected 101010, saw 011010). No wire is sent this signature, so check that the tester has this list's patterns, in order, before any repair.
+        door 3 lock (pin 9): crossed. Move this wire to door 4 sensor (pin 14).
+        door 3 sensor (pin 10): crossed. Move this wire to door 2 sensor (pin 6).
+        door 4 lock (pin 13): cause uncertain (expected 100101, saw 010101). No wire is sent this signature, so check that the tester has this list's patterns, in order, before any repair.
+        door 4 sensor (pin 14): crossed. Move this wire to door 3 lock (pin 9).
+        door 4 lamp (pin 15): cause uncertain (expected 010110, saw 100110). No wire is sent this signature, so check that the tester has this list's patterns, in order, before any repair.
+        ground (pin 16): cause uncertain (expected 100011, saw 010011). No wire is sent this signature, so check that the tester has this list's patterns, in order, before any repair.
+      B: FAIL
+        unused pin 4: cause uncertain (expected 000000, saw 000111). No wire is sent this signature, so check that the tester has this list's patterns, in order, before any repair.
+      C: FAIL
+        door 2 sensor (pin 6): cause uncertain (expected 101100, saw 001100). It may be a loose contact, a weak short or a fault in the tester.
+        door 3 lamp (pin 11): cause uncertain (expected 001110, saw 101111). It reads as a short, but several sets of faults may fit. Check door 3 lamp (pin 11), door 4 lock (pin 13) and door 2 sensor (pin 6).
+        door 4 lock (pin 13): cause uncertain (expected 100101, saw 101111). It reads as a short, but several sets of faults may fit. Check door 3 lamp (pin 11), door 4 lock (pin 13) and door 2 sensor (pin 6).
+
+      3 tested, 0 passed, 3 failed
+      Recurring faults:
+        2 cables, cause uncertain: door 4 lock (pin 13)
+      """,
+  )
+}
