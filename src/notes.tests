@@ -307,3 +307,49 @@ test "the notes on silent doors among other faults are the plain version's" (
       == plain_notes.repair_notes(plan, seen, fixtures.diagnose(plan, seen))
   }
 }
+
+// Returns this pin's own note, if it has one.
+fn note_on(plan: Plan, notes: Str, pin: Pin) -> Text? {
+  notes.lines().first_where(line => line.starts_with("  {labels(plan, [pin])}: "))
+}
+
+const check_patterns = "No wire is sent this signature, so check that the tester has this list's "
+  + "patterns, in order, before any repair."
+
+test "under wrong patterns, a good cable's strange readings all point to the patterns" (seed: u32) {
+  var rng = random.new(seed)
+  wire_count = 1 + rng.below(60)
+  plan = straight_cable(wire_count)
+
+  // The tester has the patterns of a list with some more rows at its top, in any order.
+  removed = rng.below(3)
+  loaded = straight_cable(wire_count + removed)
+  if loaded.pattern_count != plan.pattern_count { return }  // Its lines would be damaged.
+  var order = List.filled_by(plan.pattern_count, step => step)
+  if rng.below(4) > 0 { rng.shuffle(edit order) }
+
+  var seen = List.filled(plan.expected.size, u16(0))
+  for at in 0..wire_count {
+    for step, source in order {
+      seen[at] |= ((loaded.sent[at + removed] >> source) & 1) << step
+    }
+  }
+
+  notes = notes_on(plan, seen)
+  for at, reading in seen {
+    expect (note_on(plan, notes, at + 1) is some(note) and note.ends_with(check_patterns))
+      == (reading != 0 and not plan.sent.has(reading))
+  }
+}
+
+test "a lone wrong reading points to the patterns just if it's a signature that isn't sent" {
+  plan = straight_cable(each(1, 4, 7, 13))
+  pin = each(1, plan.expected.size)
+  for bits in 0..1 << plan.pattern_count {
+    reading = u16(bits)
+    var seen = copy plan.expected
+    seen[pin - 1] = reading
+    expect notes_on(plan, seen).ends_with(check_patterns)
+      == (reading.count_ones() == plan.sent[0].count_ones() and not plan.sent.has(reading))
+  }
+}
