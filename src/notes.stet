@@ -148,6 +148,8 @@ inline fn write_bits(edit out: List<u8>, plan: Plan, signature: Signature) {
 inline fn Wording.write_doubt(
   self,
   edit out: List<u8>,
+  plan: Plan,
+  seen: [Signature],
   diagnosis: Diagnosis,
   site: Site,
   doubt: Doubt,
@@ -180,7 +182,12 @@ inline fn Wording.write_doubt(
       out.extend("Every leg reads the same. Check the splice and its ")
       splice.feed.write(edit out)
     }
-    :garbled => out.extend("It may be a loose contact, a weak short or a fault in the tester")
+    :garbled => if seen[site - 1].count_ones() == plan.pattern_count / 2 {
+      out.extend("No wire is sent this signature, so check that the tester has this list's ")
+      out.extend("patterns, in order, before any repair")
+    } else {
+      out.extend("It may be a loose contact, a weak short or a fault in the tester")
+    }
   }
 }
 
@@ -236,7 +243,7 @@ inline fn Wording.write_note(
       out.extend(", saw ")
       write_bits(edit out, plan, seen[pin - 1])
       out.extend("). ")
-      @write_doubt(edit out, diagnosis, site, doubt)
+      @write_doubt(edit out, plan, seen, diagnosis, site, doubt)
     }
   }
 
@@ -308,7 +315,7 @@ pub fn Wording.write_notes(
   findings = diagnosis.findings
   if diagnosis.is_dead() {
     out.extend("  every door: cause uncertain. ")
-    @write_doubt(edit out, diagnosis, findings[0].site, :dead_cable)
+    @write_doubt(edit out, plan, seen, diagnosis, findings[0].site, :dead_cable)
     out.extend(".\n")
   } else if findings.is_sorted_by(finding => @rank(finding.site)) {
     @write_in_order(edit out, plan, seen, diagnosis, findings)
