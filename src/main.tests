@@ -644,3 +644,53 @@ test "a signature that no wire is sent points to the patterns" with scenarios {
       """,
   )
 }
+
+test "a short's note names the pins that read like it before the silent ones" with scenarios {
+  expect_failed(
+    example_wiring.utf8_lossy(),
+    "A 000f 000e 000e 000e 000f 000f\n",
+    """
+      A: FAIL
+        door 1 lock (pin 1): cause uncertain (expected 111000, saw 000000). Its wire may be broken, or part of a short. Check door 4 lock (pin 13).
+        door 1 sensor (pin 2): cause uncertain (expected 110100, saw 000000). Its wire may be broken, or part of a short. Check door 4 lock (pin 13).
+        door 1 lamp (pin 3): cause uncertain (expected 110010, saw 000000). Its wire may be broken, or part of a short. Check door 4 lock (pin 13).
+        door 2 lock (pin 5): cause uncertain (expected 110001, saw 000000). Its wire may be broken, or part of a short. Check door 4 lock (pin 13).
+        door 2 sensor (pin 6): cause uncertain (expected 101100, saw 000000). Its wire may be broken, or part of a short. Check door 4 lock (pin 13).
+        door 2 lamp (pin 7): cause uncertain (expected 101010, saw 000000). Its wire may be broken, or part of a short. Check door 4 lock (pin 13).
+        door 3 lock (pin 9): cause uncertain (expected 101001, saw 000000). Its wire may be broken, or part of a short. Check door 4 lock (pin 13).
+        door 3 sensor (pin 10): cause uncertain (expected 011100, saw 000000). Its wire may be broken, or part of a short. Check door 4 lock (pin 13).
+        door 3 lamp (pin 11): cause uncertain (expected 001110, saw 000000). Its wire may be broken, or part of a short. Check door 4 lock (pin 13).
+        door 4 lock (pin 13): cause uncertain (expected 100101, saw 111111). It reads as a short, but several sets of faults may fit. Check door 4 lock (pin 13), door 4 sensor (pin 14), door 4 lamp (pin 15), door 1 lock (pin 1), door 1 sensor (pin 2), door 1 lamp (pin 3), door 2 lock (pin 5), door 2 sensor (pin 6) and 4 more.
+        door 4 sensor (pin 14): cause uncertain (expected 011001, saw 111111). It reads as a short, but several sets of faults may fit. Check door 4 lock (pin 13), door 4 sensor (pin 14), door 4 lamp (pin 15), door 1 lock (pin 1), door 1 sensor (pin 2), door 1 lamp (pin 3), door 2 lock (pin 5), door 2 sensor (pin 6) and 4 more.
+        door 4 lamp (pin 15): cause uncertain (expected 010110, saw 111111). It reads as a short, but several sets of faults may fit. Check door 4 lock (pin 13), door 4 sensor (pin 14), door 4 lamp (pin 15), door 1 lock (pin 1), door 1 sensor (pin 2), door 1 lamp (pin 3), door 2 lock (pin 5), door 2 sensor (pin 6) and 4 more.
+
+      1 tested, 0 passed, 1 failed
+      No recurring faults.
+      """,
+  )
+}
+
+test "a short's note only names a splice first if it reads the same" with scenarios {
+  expect_failed(
+    fixtures.spliced_wiring,
+    """
+      A 8880 aa20 8800 22a0
+      B 2aa0 6e60 6e60 2aa0
+      """,
+    """
+      A: FAIL
+        splice S1: cause uncertain (expected 0110, saw 0000). Every leg reads the same. Check the splice and its wire from controller pin 4.
+        door 1 lock (pin 1): cause uncertain (expected 1100, saw 1110). It reads as a short, but several sets of faults may fit. Check door 1 lock (pin 1), door 2 lock (pin 5) and splice S1.
+        door 2 lock (pin 5): cause uncertain (expected 1010, saw 1110). It reads as a short, but several sets of faults may fit. Check door 1 lock (pin 1), door 2 lock (pin 5) and splice S1.
+      B: FAIL
+        splice S2: cause uncertain (expected 0101, saw 1111). Every leg reads the same. Check the splice and its wire from controller pin 5.
+        door 1 lock (pin 1): cause uncertain (expected 1100, saw 0000). Its wire may be broken, or part of a short. Check splice S2.
+        door 2 lock (pin 5): cause uncertain (expected 1010, saw 1111). It reads as a short, but several sets of faults may fit. Check splice S2, door 2 lock (pin 5) and door 1 lock (pin 1).
+
+      2 tested, 0 passed, 2 failed
+      Recurring faults:
+        2 cables, cause uncertain: door 1 lock (pin 1)
+        2 cables, cause uncertain: door 2 lock (pin 5)
+      """,
+  )
+}

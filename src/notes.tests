@@ -353,3 +353,13 @@ test "a lone wrong reading points to the patterns just if it's a signature that 
       == (reading.count_ones() == plan.sent[0].count_ones() and not plan.sent.has(reading))
   }
 }
+
+test "a bridge beside forty unplugged pins is named in its own notes" {
+  plan = straight_cable(480)
+  var seen = copy plan.expected
+  seen[..40].fill(0)
+  seen[40..43].fill(seen[40] | seen[41] | seen[42])
+  note = note_on(plan, notes_on(plan, seen), each(41, 42, 43)) else panic("a wrong pin has a note")
+  named = [41, 42, 43, 1, 2, 3, 4, 5].map(pin => "door {pin} lock (pin {pin})")
+  expect note.ends_with("Check {named.join(", ")} and 35 more.")
+}
