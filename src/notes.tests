@@ -363,3 +363,26 @@ test "a bridge beside forty unplugged pins is named in its own notes" {
   named = [41, 42, 43, 1, 2, 3, 4, 5].map(pin => "door {pin} lock (pin {pin})")
   expect note.ends_with("Check {named.join(", ")} and 35 more.")
 }
+
+test "however many pins are unplugged, a bridge's notes name the bridged pins first" (seed: u32) {
+  var rng = random.new(seed)
+  wire_count = 12 + rng.below(100)
+  plan = straight_cable(wire_count)
+  var pins = List<Pin>.filled_by(wire_count, at => at + 1)
+  rng.shuffle(edit pins)
+  bridged = pins[..2 + rng.below(10)].sorted()
+  unplugged = pins[bridged.size..].first_items(rng.below(wire_count)).sorted()
+
+  var seen = copy plan.expected, short: Signature = 0
+  for pin in bridged { short |= plan.expected_at(pin) }
+  for pin in bridged { seen[pin - 1] = short }
+  for pin in unplugged { seen[pin - 1] = 0 }
+
+  hidden = unplugged.filter(pin => (plan.expected_at(pin) & ~short) == 0)
+  notes = notes_on(plan, seen)
+  for pin in bridged {
+    note = note_on(plan, notes, pin) else panic("a wrong pin has a note")
+    if hidden.is_empty() and note.contains(": shorted to ") { continue }
+    expect note.ends_with(" may fit. Check {plain_notes.labels(plan, bridged + hidden)}.")
+  }
+}
