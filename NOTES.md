@@ -50,7 +50,7 @@ None.
   2. If all of a splice's legs show the same wrong reading, the splice gets one note in place of
      theirs. It's "shorted" if that would be a plain short were the splice one pin, and otherwise
      uncertain. These notes come first, by controller pin. Other notes then name the splice in place
-     of those legs, and before any pins.
+     of those legs, and before any pins (or, in an "It reads as a short" note, any of its group).
   3. A silent leg is broken if another leg reads right, and no pin outside the splice shows its exact
      signature.
   4. Two remaining pins that show each other's signatures, one or both of them legs, are crossed. An
@@ -101,5 +101,8 @@ None.
 - The diagnosis errs toward "uncertain". It may say so of overlapping shorts that a full search could
   have told apart.
 - A note names at most eight other pins or splices, and then says how many more there are.
+- An "It reads as a short" note first names those of its pins and splices that show that same reading,
+  and then the others. Each group has its splices first, and then its pins by number. The limit of
+  eight applies afterwards.
 - A fault recurs if two or more serial numbers have the same kind of fault on the same pins. The
   commonest is listed first. The totals of tested, passed and failed do count each retest.

@@ -301,6 +301,33 @@ fn find_essential_wires(edit mixture: Mixture, edit missing: [MissingWire]) {
   }
 }
 
+// A note may cut the list at `start` short, so the sites that show its reading go before the
+// others. Each group keeps its order. A sort would take a third longer on a cable with many shorts.
+fn put_alike_first(
+  edit sites: List<Site>,
+  start: Size,
+  plan: Plan,
+  seen: [Signature],
+  reading: Signature,
+) {
+  require start <= sites.size
+  claim (old sites)[..start].is_prefix_of(sites)
+
+  end = sites.size
+  var alike_end = start
+  for at in start..end {
+    site = sites[at]
+    if seen[plan.pin_of(site) - 1] == reading {
+      sites[alike_end] = site
+      alike_end += 1
+    } else {
+      sites.push(site)
+    }
+  }
+
+  sites.remove_range(alike_end, end)
+}
+
 fn Diagnosis.explain_mixture(edit self, plan: Plan, seen: [Signature], mixture: Mixture) -> Cause {
   proved require are_wrong(plan, seen, @wrong), are_grouped(seen, @wrong, @groups, @group_numbers)
   proved require is_mixture(plan, seen, @wrong, mixture), are_missing(plan, seen, @missing)
@@ -339,7 +366,11 @@ fn Diagnosis.explain_mixture(edit self, plan: Plan, seen: [Signature], mixture: 
     and suspects.all(
       wire => seen[wire - 1] == mixture.reading and (plan.expected_at(wire) & covered.once()) != 0
     )
-  if not is_plain_short { return :uncertain(:mixed(@name_splices_since(plan, start))) }
+  if not is_plain_short {
+    sites = @name_splices_since(plan, start)
+    put_alike_first(edit @listed_sites, start, plan, seen, mixture.reading)
+    return :uncertain(:mixed(sites))
+  }
 
   spec wires = @listed_sites[start..]
   proof suspects_are_all(plan, seen, @wrong, mixture, wires, covered)

@@ -263,7 +263,7 @@ test "a silent door isn't called broken if one of its wires may be in a short" {
     "  door 1 lamp (pin 2): cause uncertain (expected 010, saw 000). "
       + "Its wire may be broken, or part of a short. Check door 2 lock (pin 3).",
     "  door 2 lock (pin 3): cause uncertain (expected 001, saw 011). It reads as a short, but "
-      + "several sets of faults may fit. Check door 1 lamp (pin 2) and door 2 lock (pin 3).",
+      + "several sets of faults may fit. Check door 2 lock (pin 3) and door 1 lamp (pin 2).",
   ]
 }
 

@@ -250,6 +250,18 @@ fn Cause.naming_splices(self, merged: Map<Pin, Site>) -> Cause {
   }
 }
 
+fn reading_at(plan: Plan, seen: [Signature], site: Site) -> Signature {
+  if site > 0 { return seen[site - 1] }
+  seen[plan.expected.find(plan.sent[-site - 1]) else panic("a splice has legs")]
+}
+
+fn Finding.with_alike_first(self, plan: Plan, seen: [Signature]) -> Finding {
+  :uncertain(:mixed(sites)) = @cause else return self
+  alike = sites.value.filter(site => reading_at(plan, seen, site) == seen[@pin - 1])
+  others = sites.value.filter(site => reading_at(plan, seen, site) != seen[@pin - 1])
+  Finding { pin: @pin, cause: :uncertain(:mixed(Frozen.of(alike + others))) }
+}
+
 // Returns the findings for the pins in order, and then those for splices, by controller pin.
 pub fn diagnose(plan: Plan, seen: [Signature]) -> List<Finding> {
   wrong = wrong_pins(plan.expected, seen)
@@ -275,6 +287,11 @@ pub fn diagnose(plan: Plan, seen: [Signature]) -> List<Finding> {
     .filter(pin => not merged.has(pin))
     .map(pin => Finding { pin, cause: evidence.explain(plan, seen, pin) })
   findings = for_pins + for_splices.sorted_by(finding => -finding.pin)
-  if merged.is_empty() { return findings }
-  findings.map(finding => Finding { ..finding, cause: finding.cause.naming_splices(merged) })
+  named = if merged.is_empty() {
+    findings
+  } else {
+    findings.map(finding => Finding { ..finding, cause: finding.cause.naming_splices(merged) })
+  }
+
+  named.map(finding => finding.with_alike_first(plan, seen))
 }
