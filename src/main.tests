@@ -694,3 +694,28 @@ test "a short's note only names a splice first if it reads the same" with scenar
       """,
   )
 }
+
+test "only a leg's note says that its own wire may be on another pin" with scenarios {
+  expect_failed(
+    fixtures.spliced_wiring,
+    """
+      B 8480 ea60 4640 28a0
+      C 0880 0e60 0440 02a0
+      """,
+    """
+      B: FAIL
+        door 2 lock (pin 5): cause uncertain (expected 1010, saw 0101). It shares the signal for splice S2, which may be a short with a break or a crossing.
+        door 2 supply (pin 6): cause uncertain (expected 0110, saw 1010). It has the wire for door 2 lock (pin 5), and its own may be broken, loose, shorted or on another pin.
+        door 2 ground (pin 7): cause uncertain (expected 0101, saw 0110). It shares the signal for splice S1, which may be a short with a break or a crossing.
+      C: FAIL
+        door 1 lock (pin 1): crossed. Its wire is on door 2 lock (pin 5).
+        door 1 supply (pin 2): broken. Repair the leg from splice S1.
+        door 1 ground (pin 3): broken. Repair the leg from splice S2.
+        door 2 lock (pin 5): cause uncertain (expected 1010, saw 1100). It has the wire for door 1 lock (pin 1), and its own may be broken, loose or shorted.
+
+      2 tested, 0 passed, 2 failed
+      Recurring faults:
+        2 cables, cause uncertain: door 2 lock (pin 5)
+      """,
+  )
+}
