@@ -386,3 +386,16 @@ test "however many pins are unplugged, a bridge's notes name the bridged pins fi
     expect note.ends_with(" may fit. Check {plain_notes.labels(plan, bridged + hidden)}.")
   }
 }
+
+test "if wires have only been moved, a note on where one may be allows for that" (seed: u32) {
+  var rng = random.new(seed)
+  plan = Plan(wiring.parse(samples.any_spliced_wiring(edit rng, 3 + rng.below(20))))
+  var seen = copy plan.expected
+  for _ in 0..20 {
+    seen.swap(rng.below(seen.size), rng.below(seen.size))
+    notes = notes_on(plan, seen)
+    for note in notes.lines().filter(line => line.contains("its own may be")) {
+      expect note.ends_with(", and its own may be broken, loose, shorted or on another pin.")
+    }
+  }
+}
