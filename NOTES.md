@@ -62,6 +62,8 @@ None.
   7. Other pins are diagnosed as in a cable without splices. A splice whose exact signature arrives
      anywhere isn't suspected of being in a short. If it is suspected, and has no note of its own, all
      its legs are named.
+- A leg's "It has the wire for" note always ends "and its own may be broken, loose, shorted or on
+  another pin." An ordinary wire's ends "and its own may be broken, loose or shorted."
 - A leg's fault recurs by its pin. One whose note has a splice as its subject, or as part of a short,
   counts once under that splice, and differs from any on a leg. In a tie, splices come before pins, by
   controller pin.

@@ -26,7 +26,7 @@ pub type Cause =
 pub type Doubt =
   | dead_cable  // Nothing arrives at any pin.
   | silent(may_reach: Sites)  // Nothing arrives, but other pins have all of its wire's on bits.
-  | displaced(home: Pin)  // It has another pin's wire, and its own is missing.
+  | displaced(home: Pin)  // It has another pin's wire, and its own is missing or is a leg.
   | duplicate(home: Site)  // It shows a splice's signature, or another wire's that shows twice.
   | mixed(suspects: Sites)  // Several wires reach it, but it isn't a plain short.
   | legs_alike  // Every leg of a splice has the same wrong reading, but it isn't a plain short.

@@ -166,7 +166,11 @@ inline fn Wording.write_doubt(
     :displaced(home) => {
       out.extend("It has the wire for ")
       @write_label(edit out, home)
-      out.extend(", and its own may be broken, loose or shorted")
+      if plan.is_leg(site) {
+        out.extend(", and its own may be broken, loose, shorted or on another pin")
+      } else {
+        out.extend(", and its own may be broken, loose or shorted")
+      }
     }
     :duplicate(home) => {
       out.extend("It shares the signal for ")

@@ -158,7 +158,8 @@ test "a leg with an ordinary wire is uncertain, though that wire is known to be 
   expect spliced_notes([(1, 0), (7, lock_1)]).lines() == [
     "  door 1 lock (pin 1): crossed. Its wire is on door 2 ground (pin 7).",
     "  door 2 ground (pin 7): cause uncertain (expected 0101, saw 1100). "
-      + "It has the wire for door 1 lock (pin 1), and its own may be broken, loose or shorted.",
+      + "It has the wire for door 1 lock (pin 1), "
+      + "and its own may be broken, loose, shorted or on another pin.",
   ]
 }
 

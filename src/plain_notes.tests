@@ -20,6 +20,10 @@ fn first_leg(plan: Plan, from: Pin) -> Pin {
   1 + (plan.expected.find(plan.sent[from - 1]) else panic("a splice has legs"))
 }
 
+fn is_leg(plan: Plan, pin: Pin) -> Bool {
+  plan.expected.count(other => other == plan.expected_at(pin)) > 1
+}
+
 fn splice_label(plan: Plan, from: Pin) -> Text {
   leg = plan.wire_at(first_leg(plan, from)) else panic("a leg has a row")
   "splice {printf.replace_control_chars(leg.splice)}"
@@ -55,6 +59,7 @@ fn possible_causes(plan: Plan, site: Site, reading: Signature, doubt: Doubt) -> 
   match doubt {
     :dead_cable => "No signal arrives anywhere, so the cable may be unplugged or cut through."
     :silent(pins) => "Its wire may be broken, or part of a short. Check {labels(plan, pins)}."
+    :displaced(home) if is_leg(plan, site) => "It has the wire for {label(plan, home)}, and its own may be broken, loose, shorted or on another pin."
     :displaced(home) =>
       "It has the wire for {label(plan, home)}, and its own may be broken, loose or shorted."
     :duplicate(home) => "It shares the signal for {label(plan, home)}, which may be a short with a break or a crossing."
@@ -72,7 +77,7 @@ fn note(plan: Plan, finding: Finding, seen: [Signature]) -> Text {
   match finding.cause {
     :broken => {
       wire = plan.wire_at(pin) else panic("an unused pin has no wire to break")
-      if plan.expected.count(other => other == plan.expected_at(pin)) > 1 {
+      if is_leg(plan, pin) {
         "broken. Repair the leg from {splice_label(plan, wire.from)}."
       } else {
         "broken. Repair the wire from controller pin {wire.from}."
