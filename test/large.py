@@ -106,6 +106,14 @@ def check_largest_cable():
         for pin, note in zip(tester.pins, notes):
             assert note.startswith(f"  {label(pin)}: cause uncertain"), note
 
+    # The shorted half has to be named before the unplugged half.
+    shorted = tester.pins[6435:]
+    halves = {pin: shorted if pin in shorted else [] for pin in tester.pins}
+    notes = tester.check([("halves", halves)])[1:-3]
+    named = ", ".join(label(pin) for pin in shorted[:8])
+    for pin in shorted:
+        assert notes[pin - 1].endswith(f" Check {named} and 12862 more."), notes[pin - 1]
+
 
 def check_longest_splices():
     """Every door has its own two wires, and a leg of S1 and of S2."""
