@@ -160,6 +160,7 @@ fn check_input(edit batch: Batch, edit checker: Checker, path: Path?) {
       and fail_if_changed never failed
   }
 
+  claim if succeeds and path is not none { check_file called }
   claim before io.open(opened) { identical(some(opened), path) }
   claim if path is not none { io.open_stdin never called and io.stdin never called }
 
