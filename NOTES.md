@@ -1,7 +1,9 @@
 # Notes
 
 ## Open questions
-None.
+- **Should a lone CR in a heading count as a line break?** The ticket leaves wrapped headings as they
+  are, so only a digit after an LF is taken for a hidden row. If the heading line has a stray quote and
+  ends in a lone CR, while later lines end in LF, the first row can become part of a heading.
 
 ## Rules that must always hold
 1. Every wire gets a distinct signature with the same number of on bits. A splice is one wire.
@@ -84,7 +86,7 @@ None.
   but after adding or removing a wire they have to be loaded again.
 - The wiring list's columns may be in any order or case, and separated by commas, semicolons, tabs or
   bars. Extra ones are ignored, but no two may have the same heading.
-- A quoted heading may span lines, unless a digit follows the line break. That's taken for a stray
+- A quoted heading may span lines, unless a digit follows an LF. That's taken for a stray
   quote, and the list is refused.
 - A controller pin that isn't listed is never driven. A pin at the door end that isn't listed has to
   stay off, and so does the padding.
