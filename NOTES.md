@@ -18,7 +18,8 @@
 7. Testing the same cable again never makes its fault look like a recurring one.
 8. Each line of a recording is checked exactly once, and reported in order.
 9. A list without splices gives the same patterns and reports as it did before there were splices,
-   just as fast. The one exception is a silent door's note.
+   just as fast. The exceptions are a silent door's note, the note that points to the patterns, the
+   order of the names in an "It reads as a short" note, and that a row with a line break is refused.
 10. In a list that's accepted, every nonblank line below the headings is a wire or leg that gets
     tested.
 11. A recording that's seen to change while it's read never gives an exit code of 0.
@@ -52,7 +53,7 @@
   2. If all of a splice's legs show the same wrong reading, the splice gets one note in place of
      theirs. It's "shorted" if that would be a plain short were the splice one pin, and otherwise
      uncertain. These notes come first, by controller pin. Other notes then name the splice in place
-     of those legs, and before any pins (or, in an "It reads as a short" note, any of its group).
+     of those legs, and before any pins. An "It reads as a short" note has its own order, below.
   3. A silent leg is broken if another leg reads right, and no pin outside the splice shows its exact
      signature.
   4. Two remaining pins that show each other's signatures, one or both of them legs, are crossed. An
