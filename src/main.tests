@@ -719,3 +719,160 @@ test "only a leg's note says that its own wire may be on another pin" with scena
       """,
   )
 }
+
+test "readings may have any case, blanks and line endings" with scenarios {
+  with_tool(() => {
+    write_file("wiring.csv", example_wiring)
+    recording = "\u{feff}LK-1 EE89 E846 86E4 446A 2223 088D\r\n\r\n"
+      + "  LK-2\tee89\te846  86e4 446a 2223 088d \n"
+      + "\u{feff}Nº3 ee89 e846 86e4 446a 2223 088d"
+    expect run_command("check wiring.csv", input: recording) == CommandResult {
+      stdout: "LK-1: pass\nLK-2: pass\nNº3: pass\n\n3 tested, 3 passed, 0 failed\n",
+    }
+  })
+}
+
+test "faults recur across recordings, even if some are damaged, lost or empty" with scenarios {
+  with_tool(() => {
+    (good, no_ground) = ("ee89 e846 86e4 446a 2223 088d", "ee88 e846 86e4 446a 2222 088c")
+    write_file("wiring.csv", example_wiring)
+    write_file("monday.txt", "A {no_ground}\nB ee89 e846\nC {good}\n")
+    write_file("empty.txt", "\n")
+    write_file("friday.txt", "D {no_ground}\nE ee89 e846 86e4 446a 2223 088g\n")
+    ran = run_command("check wiring.csv monday.txt lost.txt empty.txt friday.txt")
+    expect ran == CommandResult {
+      exit_code: 2,
+      stdout: """
+        A: FAIL
+          ground (pin 16): broken. Repair the wire from controller pin 13.
+        C: pass
+        D: FAIL
+          ground (pin 16): broken. Repair the wire from controller pin 13.
+
+        3 tested, 1 passed, 2 failed
+        Recurring faults:
+          2 cables, broken: ground (pin 16)
+        INCOMPLETE: 4 errors in the input
+
+        """,
+      stderr: """
+        cablecheck: monday.txt: expected 6 readings after the serial number, but found 2, on line 2
+        cablecheck: lost.txt: no such file or folder
+        cablecheck: empty.txt: there are no readings
+        cablecheck: friday.txt: a reading isn't hexadecimal, on line 2
+
+        """,
+    }
+  })
+}
+
+test "shorts of three pins, and shorts to an unused pin" with scenarios {
+  expect_failed(
+    example_wiring.utf8_lossy(),
+    """
+      A ee89 e846 e6e4 e46a e223 088d
+      B fe89 f846 86e4 446a 3223 088d
+      C fe89 f846 86e4 446a 3223 088d
+      D eeb9 e846 86f4 44fa 22b3 08bd
+      """,
+    """
+      A: FAIL
+        door 1 lock (pin 1): shorted to door 1 sensor (pin 2) and door 1 lamp (pin 3).
+        door 1 sensor (pin 2): shorted to door 1 lock (pin 1) and door 1 lamp (pin 3).
+        door 1 lamp (pin 3): shorted to door 1 lock (pin 1) and door 1 sensor (pin 2).
+      B: FAIL
+        unused pin 4: shorted to door 1 lamp (pin 3).
+      C: FAIL
+        unused pin 4: shorted to door 1 lamp (pin 3).
+      D: FAIL
+        door 3 lock (pin 9): shorted to door 3 lamp (pin 11) and unused pin 12.
+        door 3 lamp (pin 11): shorted to door 3 lock (pin 9) and unused pin 12.
+        unused pin 12: shorted to door 3 lock (pin 9) and door 3 lamp (pin 11).
+
+      4 tested, 0 passed, 4 failed
+      Recurring faults:
+        2 cables, shorted: door 1 lamp (pin 3) and unused pin 4
+      """,
+  )
+}
+
+test "wires that have moved round, or onto another pin" with scenarios {
+  expect_failed(
+    example_wiring.utf8_lossy(),
+    """
+      A ee89 e246 8ce4 486a 2423 028d
+      B ee89 e846 06e4 c46a 2223 088d
+      C e189 e046 81e4 406a 2123 008d
+      """,
+    """
+      A: FAIL
+        door 2 lock (pin 5): crossed. Move this wire to door 2 sensor (pin 6).
+        door 2 sensor (pin 6): crossed. Move this wire to door 2 lamp (pin 7).
+        door 2 lamp (pin 7): crossed. Move this wire to door 2 lock (pin 5).
+      B: FAIL
+        door 1 lock (pin 1): cause uncertain (expected 111000, saw 110100). It shares the signal for door 1 sensor (pin 2), which may be a short with a break or a crossing.
+      C: FAIL
+        door 2 lock (pin 5): broken. Repair the wire from controller pin 4.
+        door 2 sensor (pin 6): broken. Repair the wire from controller pin 5.
+        door 2 lamp (pin 7): crossed. Its wire is on unused pin 8.
+        unused pin 8: crossed. Move this wire to door 2 lamp (pin 7).
+
+      3 tested, 0 passed, 3 failed
+      No recurring faults.
+      """,
+  )
+}
+
+test "serial numbers that differ in case are two cables, even if they're dead" with scenarios {
+  expect_failed(
+    example_wiring.utf8_lossy(),
+    """
+      LK-102 0000 0000 0000 0000 0000 0000
+      lk-102 0000 0000 0000 0000 0000 0000
+      LK-102 ee89 e846 86e4 446a 2223 088d
+      lk-102 ee89 e846 86e4 446a 2223 088d
+      """,
+    """
+      LK-102: FAIL
+        every door: cause uncertain. No signal arrives anywhere, so the cable may be unplugged or cut through.
+      lk-102: FAIL
+        every door: cause uncertain. No signal arrives anywhere, so the cable may be unplugged or cut through.
+      LK-102: pass
+      lk-102: pass
+
+      4 tested, 2 passed, 2 failed
+      Recurring faults:
+        2 cables, cause uncertain: every door
+      """,
+  )
+}
+
+test "a lone CR in a quoted heading is part of that heading" with scenarios {
+  with_tool(() => {
+    write_file(
+      "wiring.csv",
+      "\u{feff}Name;\"Wire\rcolour\";TO;Door;From\r\n"
+        + "lamp;red;2;1;9\r\nlock;blue;1;1;2\r\nground;black;3;;4\r\n",
+    )
+    expect run_command("patterns wiring.csv") == CommandResult { stdout: "4000\n1000\n0080\n" }
+  })
+}
+
+test "a wrapped heading is refused if a later heading has a digit" with scenarios {
+  with_tool(() => {
+    write_file(
+      "wiring.csv",
+      "from,to,door,name,\"wire\ncolour\",mm2\n1,1,1,lock,red,1\n2,2,1,lamp,blue,1\n",
+    )
+    expect run_command("patterns wiring.csv")
+      == refused("wiring.csv: a quoted cell takes in the next row, on line 1")
+  })
+}
+
+test "a pin past the highest number is refused" with scenarios {
+  with_tool(() => {
+    write_file("wiring.csv", "from,to,door,name\n1,12870,1,lock\n2,12871,1,lamp\n")
+    expect run_command("patterns wiring.csv")
+      == refused("wiring.csv: to: must be from 1 to 12870, on line 3")
+  })
+}
