@@ -12,7 +12,7 @@ import ./signatures { Signature }
 import ./splices { Legs, Swaps }
 import ./wiring { Pin }
 
-// Stands for a list of sites, which `Diagnosis.sites` returns. The pins of a short share one list,
+// Stands for a list of sites, which `Diagnosis.sites` returns. The sites of a short share one list,
 // since it may hold the whole cable.
 pub type Sites { start: Size, end: Size }
 
@@ -20,7 +20,7 @@ pub type Cause =
   | broken                         // On a leg, it's just that leg that's broken.
   | wire_elsewhere(found_at: Pin)  // Nothing arrives, and its wire is on another pin.
   | wrong_wire(home: Pin)          // It has another pin's wire.
-  | shorted(Sites)                 // The list includes this pin.
+  | shorted(Sites)                 // The list includes this site.
   | uncertain(Doubt)
 
 pub type Doubt =
@@ -704,13 +704,13 @@ pub fn Diagnosis.diagnose(edit self, plan: Plan, seen: [Signature]) {
   @add_splice_findings(plan, seen)
 }
 
-// Whether the findings are in order, and each pin of a short is in its own list.
+// Whether the findings are in order, and each site of a short is in its own list.
 pub spec fn Diagnosis.is_orderly(self) -> Bool {
   (every i in 0..@findings.size {
     every j in 0..i { @findings[j].site < @findings[i].site }
   })
     and every finding in @findings {
-      if finding.cause is :shorted(pins) { @listed(pins).has(finding.site) }
+      if finding.cause is :shorted(list) { @listed(list).has(finding.site) }
     }
 }
 

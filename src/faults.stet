@@ -3,15 +3,14 @@
 // A record is the serial number, a space, the faults, and a zero byte, so none is the start of
 // another. Each fault starts with a byte that has its kind and a count, and goes on in 16-bit
 // words:
-// - Breaks or uncertain causes on a run of that many pins: the first pin, or 0 for a dead cable.
+// - Breaks or uncertain causes on a run of that many sites: the first site, or 0 for a dead cable.
 // - A crossing: the lower pin and the higher one.
-// - A short: how many pins it has, and then those pins in order.
-//
-// Here and in the tally, a splice counts as one more pin, whose number is its Site.
+// - A short: how many sites it has, and then those sites in order.
 part proofs/faults
 
 import xxh
 import ./diagnosis { Diagnosis, Finding }
+import ./plan { Site }
 import ./wiring { Pin }
 
 pub table Kind | title: Str {
@@ -22,10 +21,10 @@ pub table Kind | title: Str {
 }
 
 pub type Fault =
-  | broken(Pin)
+  | broken(Site)
   | crossed(low: u16, high: u16)
-  | shorted(pins: [u8])  // Each pin takes two bytes, with the low one first.
-  | uncertain(Size)      // This is a pin, or 0 for a dead cable.
+  | shorted(sites: [u8])  // Each site takes two bytes, with the low one first.
+  | uncertain(Size)       // This is a site, or 0 for a dead cable.
 
 const longest_run = 63
 
@@ -42,10 +41,10 @@ pub spec type Name = broken(Int) | crossed(Int, Int) | shorted(List<u8>) | uncer
 
 pub spec fn Fault.name(self) -> Name {
   match self {
-    :broken(pin) => :broken(pin)
+    :broken(site) => :broken(site)
     :crossed(low, high) => :crossed(low, high)
-    :shorted(pins) => :shorted(pins)
-    :uncertain(pin) => :uncertain(pin)
+    :shorted(sites) => :shorted(sites)
+    :uncertain(site) => :uncertain(site)
   }
 }
 
@@ -57,12 +56,12 @@ pub type Faults {
   record: [u8],
   at: Size,
   run_kind: Kind = :broken,
-  run_pin: Size = 0,  // the next in the run of breaks or uncertain causes, unless that has ended
+  run_site: Size = 0,  // the next in the run of breaks or uncertain causes, unless that has ended
   run_end: Size = 0,
 }
 
 pub spec fn Faults.remaining(self) -> List<Name> {
-  run_of(@run_kind, @run_pin, @run_end) + names_from(@record, @at)
+  run_of(@run_kind, @run_site, @run_end) + names_from(@record, @at)
 }
 
 pub fn Faults.new(record: [u8]) -> Faults {
@@ -76,7 +75,7 @@ pub Faults is Iterator {
     claim (old self).remaining()
       == if result is some(fault) { [fault.name()] + @remaining() } else { [] }
 
-    while @run_pin >= @run_end {
+    while @run_site >= @run_end {
       invariant @remaining() == (old self).remaining()
 
       head = @record[@at]
@@ -85,7 +84,7 @@ pub Faults is Iterator {
       (kind, word) = (Kind.all[head >> 6], @record.load_le16(@at + 1))
       start = @at + 3
       match kind {
-        :broken | :uncertain => (@at, @run_kind, @run_pin, @run_end) =
+        :broken | :uncertain => (@at, @run_kind, @run_site, @run_end) =
           (start, kind, word, Size(word) + (head & longest_run))
         :crossed => {
           @at = start + 2
@@ -98,11 +97,11 @@ pub Faults is Iterator {
       }
     }
 
-    pin = @run_pin
-    prove run_of(@run_kind, pin, @run_end)
-      == [name_at(@run_kind, pin)] + run_of(@run_kind, pin + 1, @run_end)
-    @run_pin += 1
-    if @run_kind is :broken { :broken(pin) } else { :uncertain(pin) }
+    site = @run_site
+    prove run_of(@run_kind, site, @run_end)
+      == [name_at(@run_kind, site)] + run_of(@run_kind, site + 1, @run_end)
+    @run_site += 1
+    if @run_kind is :broken { :broken(site) } else { :uncertain(site) }
   }
 }
 
@@ -114,21 +113,21 @@ pub fn have_same_serial(a: [u8], b: [u8]) -> Bool {
   a.starts_with(b[..b.find_or_end(' ') + 1])
 }
 
-fn is_crossed_with(diagnosis: Diagnosis, pin: Pin, other: Pin) -> Bool {
+fn is_crossed_with(diagnosis: Diagnosis, pin: Pin, other: Site) -> Bool {
   proved require diagnosis.is_orderly()
 
   diagnosis.cause_at(pin) is some(:wire_elsewhere(partner) | :wrong_wire(partner))
     and partner == other
 }
 
-fn write_short(edit out: List<u8>, pins: [Pin]) {
+fn write_short(edit out: List<u8>, sites: [Site]) {
   claim (old out).is_prefix_of(out) and item_end(out, old out.size) == out.size
   claim item_at(out, old out.size) == [:shorted(out[old out.size + 3..])]
-    and spells(out[old out.size + 3..], pins)
+    and spells(out[old out.size + 3..], sites)
 
-  write_start(edit out, :shorted, pins.size)
+  write_start(edit out, :shorted, sites.size)
   spec head = out
-  for done, joined in pins {
+  for done, joined in sites {
     invariant head.is_prefix_of(out) and out.size == head.size + 2 * done
 
     out.put_le16(u16(joined))
@@ -167,37 +166,37 @@ fn write_faults(edit out: List<u8>, diagnosis: Diagnosis) {
     }
 
     spec before = out
-    pin = finding.site
+    site = finding.site
     match finding.cause {
       :broken | :uncertain(_) => {
         kind = if finding.cause is :broken { Kind.broken } else { Kind.uncertain }
-        if (pin == run_end) & (kind == run_kind)
+        if (site == run_end) & (kind == run_kind)
             and (out[out.size - 3] & longest_run) < longest_run {
           out[out.size - 3] += 1
-          proof lengthen_run(before_run, before, out, start, kind, pin)
+          proof lengthen_run(before_run, before, out, start, kind, site)
         } else {
           spec before_run = out
-          write_start(edit out, kind, pin)
+          write_start(edit out, kind, site)
           proof add_item(before, out, start)
-          prove item_at(out, before.size) == [name_at(kind, pin)]
+          prove item_at(out, before.size) == [name_at(kind, site)]
         }
 
-        (run_kind, run_end) = (kind, pin + 1)
+        (run_kind, run_end) = (kind, site + 1)
       }
       :wire_elsewhere(other) | :wrong_wire(other) => {
-        if other < pin and is_crossed_with(diagnosis, other, pin) { continue }
-        write_start(edit out, :crossed, min(pin, other))
-        out.put_le16(u16(max(pin, other)))
+        if other < site and is_crossed_with(diagnosis, other, site) { continue }
+        write_start(edit out, :crossed, min(site, other))
+        out.put_le16(u16(max(site, other)))
         proof add_item(before, out, start)
       }
       :shorted(list) => {
         // A wire or a splice that's shorted to just one unused pin reads right, and has no finding.
-        pins = diagnosis.sites(list)
-        if pin != pins[0] and (pins.size > 2 or diagnosis.cause_at(pins[0]) is not none) {
+        sites = diagnosis.sites(list)
+        if site != sites[0] and (sites.size > 2 or diagnosis.cause_at(sites[0]) is not none) {
           continue
         }
 
-        write_short(edit out, pins)
+        write_short(edit out, sites)
         proof add_item(before, out, start)
         proof add_name(diagnosis, done, names_from(before, start), :shorted(out[before.size + 3..]))
       }

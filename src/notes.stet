@@ -8,7 +8,7 @@ import ./wiring { Pin, Wire }
 
 // A longer list is cut short. Otherwise a short across the whole cable would repeat it in every
 // note.
-const max_listed_pins = 8
+const max_listed_sites = 8
 
 const head_size = 32
 
@@ -117,7 +117,7 @@ pub fn Wording.write_labels(self, edit out: List<u8>, sites: [Site], left_out: S
   var written = 0
   for site in sites {
     if site == left_out { continue }
-    if written == max_listed_pins { return out.extend(" and {count - written} more") }
+    if written == max_listed_sites { return out.extend(" and {count - written} more") }
     if written == count - 1 and written > 0 {
       out.extend(" and ")
     } else if written > 0 {
@@ -159,9 +159,9 @@ inline fn Wording.write_doubt(
   match doubt {
     :dead_cable =>
       out.extend("No signal arrives anywhere, so the cable may be unplugged or cut through")
-    :silent(pins) => {
+    :silent(may_reach) => {
       out.extend("Its wire may be broken, or part of a short. Check ")
-      @write_labels(edit out, diagnosis.sites(pins))
+      @write_labels(edit out, diagnosis.sites(may_reach))
     }
     :displaced(home) => {
       out.extend("It has the wire for ")
@@ -236,9 +236,9 @@ inline fn Wording.write_note(
       out.extend(": crossed. Move this wire to ")
       @write_label(edit out, home)
     }
-    :shorted(pins) => {
+    :shorted(joined) => {
       out.extend(": shorted to ")
-      @write_labels(edit out, diagnosis.sites(pins), left_out: site)
+      @write_labels(edit out, diagnosis.sites(joined), left_out: site)
     }
     :uncertain(doubt) => {
       pin = plan.pin_of(site)

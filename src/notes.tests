@@ -20,9 +20,9 @@ fn notes_for(first_pins: [Signature]) -> Text {
   notes_on(small_plan(), seen)
 }
 
-fn labels(plan: Plan, pins: [Pin]) -> Text {
+fn labels(plan: Plan, sites: [Site]) -> Text {
   var out = List<u8>()
-  Wording(plan).write_labels(edit out, pins)
+  Wording(plan).write_labels(edit out, sites)
   out.utf8_lossy()
 }
 

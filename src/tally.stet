@@ -5,32 +5,32 @@ import xxh
 import ./archive { Archive, Kept, Place }
 import ./faults { Fault, Faults, Kind, Name, Records }
 import ./notes { Wording }
-import ./wiring { Pin }
+import ./plan { Site }
 
 // How many cables have each fault.
 type Counts {
-  broken: List<Size> = [],     // by pin
-  uncertain: List<Size> = [],  // by pin, after the dead cables
+  broken: List<Size> = [],     // by site
+  uncertain: List<Size> = [],  // by site, after the dead cables
   crossed: Map<(u16, u16), Size> = Map(),
   shorted: Map<List<u8>, Size> = Map(),
 }
 
 spec fn Counts.of(self, name: Name) -> Int {
   match name {
-    :broken(pin) => @broken.get(pin) else 0
-    :uncertain(pin) => @uncertain.get(pin) else 0
+    :broken(site) => @broken.get(site) else 0
+    :uncertain(site) => @uncertain.get(site) else 0
     :crossed(low, high) => if 0 <= low <= 0xffff and 0 <= high <= 0xffff {
       @crossed.get((u16(low), u16(high))) else 0
     } else {
       0
     }
-    :shorted(pins) => @shorted.get(pins) else 0
+    :shorted(sites) => @shorted.get(sites) else 0
   }
 }
 
-inline fn increment_at(edit counts: List<Size>, pin: Size) {
-  if pin >= counts.size { counts.grow_to(pin + 1, 0) }
-  counts[pin] += 1
+inline fn increment_at(edit counts: List<Size>, site: Size) {
+  if site >= counts.size { counts.grow_to(site + 1, 0) }
+  counts[site] += 1
 }
 
 inline fn Counts.increment(edit self, fault: Fault) {
@@ -38,10 +38,10 @@ inline fn Counts.increment(edit self, fault: Fault) {
   claim @keeps_ids(old self)
 
   match fault {
-    :broken(pin) => increment_at(edit @broken, pin)
-    :uncertain(pin) => increment_at(edit @uncertain, pin)
+    :broken(site) => increment_at(edit @broken, site)
+    :uncertain(site) => increment_at(edit @uncertain, site)
     :crossed(low, high) => @crossed.get_or_insert((low, high), 0) += 1
-    :shorted(pins) => @shorted.get_or_insert(pins, 0) += 1
+    :shorted(sites) => @shorted.get_or_insert(sites, 0) += 1
   }
 }
 
@@ -51,10 +51,10 @@ fn Counts.id_of(edit self, fault: Fault) -> Int {
   claim @keeps_ids(old self) and @id(fault.name()) == result
 
   (kind, number) = match fault {
-    :broken(pin) => (Kind.broken, Int(pin))
-    :uncertain(pin) => (Kind.uncertain, Int(pin))
+    :broken(site) => (Kind.broken, Int(site))
+    :uncertain(site) => (Kind.uncertain, Int(site))
     :crossed(low, high) => (Kind.crossed, (Int(low) << 16) | Int(high))
-    :shorted(pins) => (Kind.shorted, @shorted.position_or_insert(pins, 0))
+    :shorted(sites) => (Kind.shorted, @shorted.position_or_insert(sites, 0))
   }
 
   number * Kind.all.size + Int(kind)
@@ -216,45 +216,45 @@ pub fn Tally.add(edit self, records: Records) {
   for entry in records.entries { @add_record(entry.serial_hash, records.record(entry)) }
 }
 
-// Its pins are the `pin_count` from `start` in a list that all rows share.
-data Row { cables: Size, start: Size, pin_count: u16, kind: Kind }
+// Its sites are the `site_count` from `start` in a list that all rows share.
+data Row { cables: Size, start: Size, site_count: u16, kind: Kind }
 
-type Table { rows: List<Row> = [], pins: List<u16> = [] }
+type Table { rows: List<Row> = [], sites: List<u16> = [] }
 
-fn Table.add(edit self, wording: Wording, kind: Kind, pins: [u16], cables: Size) {
+fn Table.add(edit self, wording: Wording, kind: Kind, sites: [u16], cables: Size) {
   if cables < 2 { return }
-  start = @pins.size
-  @pins.extend(pins)
-  @pins[start..].sort_by(pin => wording.rank(pin))
-  @rows.push(Row { cables, start, pin_count: u16(pins.size), kind })
+  start = @sites.size
+  @sites.extend(sites)
+  @sites[start..].sort_by(site => wording.rank(site))
+  @rows.push(Row { cables, start, site_count: u16(sites.size), kind })
 }
 
-fn Row.pins_in(self, pins: [u16]) -> [u16] { pins[@start..][..@pin_count] }
+fn Row.sites_in(self, sites: [u16]) -> [u16] { sites[@start..][..@site_count] }
 
 // The commonest come first, and the rest go by door.
-fn comes_before(wording: Wording, pins: [u16], a: Row, b: Row) -> Bool {
+fn comes_before(wording: Wording, sites: [u16], a: Row, b: Row) -> Bool {
   if a.cables != b.cables { return a.cables > b.cables }
-  for at in 0..min(a.pin_count, b.pin_count) {
-    (a_pin, b_pin) = (pins[a.start + at], pins[b.start + at])
-    if a_pin != b_pin { return wording.rank(a_pin) < wording.rank(b_pin) }
+  for at in 0..min(a.site_count, b.site_count) {
+    (a_site, b_site) = (sites[a.start + at], sites[b.start + at])
+    if a_site != b_site { return wording.rank(a_site) < wording.rank(b_site) }
   }
 
-  (a.pin_count, Int(a.kind)) < (b.pin_count, Int(b.kind))
+  (a.site_count, Int(a.kind)) < (b.site_count, Int(b.kind))
 }
 
 fn Counts.recurring(take self, wording: Wording) -> Table {
   var found = Table {}
-  for pin, cables in @broken { found.add(wording, :broken, [u16(pin)], cables) }
-  for pin, cables in @uncertain {
-    found.add(wording, :uncertain, [u16(pin)][..Int(pin > 0)], cables)
+  for site, cables in @broken { found.add(wording, :broken, [u16(site)], cables) }
+  for site, cables in @uncertain {
+    found.add(wording, :uncertain, [u16(site)][..Int(site > 0)], cables)
   }
 
   for (low, high), cables in @crossed { found.add(wording, :crossed, [low, high], cables) }
-  for pins, cables in @shorted {
-    found.add(wording, :shorted, pins.load_le16s(pin => pin), cables)
+  for sites, cables in @shorted {
+    found.add(wording, :shorted, sites.load_le16s(site => site), cables)
   }
 
-  found.rows.sort_with((a, b) => comes_before(wording, found.pins, a, b))
+  found.rows.sort_with((a, b) => comes_before(wording, found.sites, a, b))
   found
 }
 
@@ -265,14 +265,19 @@ pub fn Tally.report(take self, wording: Wording, print: fn([u8])) {
   if recurring.rows.is_empty() { return print("No recurring faults.\n") }
 
   print("Recurring faults:\n")
-  var line = List<u8>(), pins = List<Pin>()
+  var line = List<u8>(), sites = List<Site>()
   for row in recurring.rows {
-    pins.clear()
-    for pin in row.pins_in(recurring.pins) { pins.push(pin) }
+    sites.clear()
+    for site in row.sites_in(recurring.sites) { sites.push(site) }
 
     line.clear()
     line.extend("  {row.cables} cables, {row.kind.title}: ")
-    if pins.is_empty() { line.extend("every door") } else { wording.write_labels(edit line, pins) }
+    if sites.is_empty() {
+      line.extend("every door")
+    } else {
+      wording.write_labels(edit line, sites)
+    }
+
     line.push('\n')
     print(line)
   }

@@ -1,5 +1,6 @@
 import ./fixtures { diagnosed, straight_cable }
 import ./plan { Plan }
+import ./wiring { Pin }
 
 fn report_on(plan: Plan, records: Records) -> Text {
   var tally = Tally(), text = ""

@@ -1,12 +1,12 @@
 // What a record's bytes stand for.
 part of faults
 
-spec fn name_at(kind: Kind, pin: Int) -> Name {
-  if kind is :broken { :broken(pin) } else { :uncertain(pin) }
+spec fn name_at(kind: Kind, site: Int) -> Name {
+  if kind is :broken { :broken(site) } else { :uncertain(site) }
 }
 
 spec fn run_of(kind: Kind, first: Int, end: Int) -> List<Name> {
-  range_list(first, max(first, end)).map(pin => name_at(kind, pin))
+  range_list(first, max(first, end)).map(site => name_at(kind, site))
 }
 
 spec fn word_at(bytes: [u8], at: Int) -> Int {
@@ -107,40 +107,40 @@ proof fn lengthen_run(
   after: [u8],
   start: Int,
   kind: Kind,
-  pin: Int,
+  site: Int,
 ) {
   require are_items(before_run, start),
-    ends_with_run(before_run, before, kind, pin),
-    ends_with_run(before_run, after, kind, pin + 1)
+    ends_with_run(before_run, before, kind, site),
+    ends_with_run(before_run, after, kind, site + 1)
   require word_at(after, before_run.size + 1) == word_at(before, before_run.size + 1)
   claim are_items(after, start)
-    and names_from(after, start) == names_from(before, start) + [name_at(kind, pin)]
+    and names_from(after, start) == names_from(before, start) + [name_at(kind, site)]
 }
 
-spec fn spells(bytes: [u8], pins: [Pin]) -> Bool {
-  bytes.size == 2 * pins.size and every i in 0..pins.size { word_at(bytes, 2 * i) == pins[i] }
+spec fn spells(bytes: [u8], sites: [Site]) -> Bool {
+  bytes.size == 2 * sites.size and every i in 0..sites.size { word_at(bytes, 2 * i) == sites[i] }
 }
 
 // Whether this finding is the one that the fault is written for.
 spec fn stands_for(diagnosis: Diagnosis, finding: Finding, name: Name) -> Bool {
-  pin = finding.site
+  site = finding.site
   match finding.cause {
-    :broken => name == :broken(pin)
-    :uncertain(_) => name == :uncertain(pin)
+    :broken => name == :broken(site)
+    :uncertain(_) => name == :uncertain(site)
     :wire_elsewhere(other) | :wrong_wire(other) => name
-        == :crossed(min(pin, other), max(pin, other))
+        == :crossed(min(site, other), max(site, other))
       and every earlier in diagnosis.findings {
-        not (earlier.site == other < pin
+        not (earlier.site == other < site
           and earlier.cause is :wire_elsewhere(partner) | :wrong_wire(partner)
-          and partner == pin)
+          and partner == site)
       }
     :shorted(list) => {
-      pins = diagnosis.listed(list)
+      sites = diagnosis.listed(list)
       name is :shorted(bytes)
-        and spells(bytes, pins)
-        and pins.size > 0
-        and (pin == pins[0]
-          or (pins.size <= 2 and every first in diagnosis.findings { first.site != pins[0] }))
+        and spells(bytes, sites)
+        and sites.size > 0
+        and (site == sites[0]
+          or (sites.size <= 2 and every first in diagnosis.findings { first.site != sites[0] }))
     }
   }
 }

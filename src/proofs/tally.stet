@@ -14,17 +14,17 @@ spec fn Counts.add_up(self, credits: [Credit]) -> Bool {
 // What `id_of` returns, or none for a short that it hasn't yet met.
 spec fn Counts.id(self, name: Name) -> Int? {
   match name {
-    :broken(pin) => 4 * pin
+    :broken(site) => 4 * site
     :crossed(low, high) => 4 * (65_536 * low + high) + 1
-    :shorted(pins) => if @shorted.position(pins) is some(at) { 4 * at + 2 } else { none }
-    :uncertain(pin) => 4 * pin + 3
+    :shorted(sites) => if @shorted.position(sites) is some(at) { 4 * at + 2 } else { none }
+    :uncertain(site) => 4 * site + 3
   }
 }
 
 spec fn Counts.keeps_ids(self, earlier: Counts) -> Bool {
-  every pins: List<u8> {
-    earlier.shorted.position(pins) is none
-      or @shorted.position(pins) == earlier.shorted.position(pins)
+  every sites: List<u8> {
+    earlier.shorted.position(sites) is none
+      or @shorted.position(sites) == earlier.shorted.position(sites)
   }
 }
 
