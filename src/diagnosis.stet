@@ -7,7 +7,7 @@ part proofs/diagnosis, proofs/spliced
 
 import masks
 import ./copper
-import ./plan { Plan, Site }
+import ./plan { Plan, Site, index_for_site, site_for_index }
 import ./signatures { Signature }
 import ./splices { Legs, Swaps }
 import ./wiring { Pin }
@@ -189,9 +189,7 @@ fn Diagnosis.group_of(self, reading: Signature) -> read Group {
   @groups[Int(@group_numbers[reading]) - 1]
 }
 
-fn Diagnosis.legs_of(self, plan: Plan, splice: Site) -> Legs {
-  @legs[splice - plan.expected.size - 1]
-}
+fn Diagnosis.legs_of(self, plan: Plan, splice: Site) -> Legs { @legs[plan.splice_index(splice)] }
 
 // Returns what notes call this pin, which is its splice if all of its legs read wrong alike.
 fn Diagnosis.site_of(self, plan: Plan, pin: Pin) -> Site {
@@ -623,7 +621,7 @@ fn Diagnosis.explain(edit self, plan: Plan, seen: [Signature], pin: Pin) -> Caus
 fn Diagnosis.explain_splice(self, plan: Plan, seen: [Signature], splice: Site) -> Cause {
   proved require are_wrong(plan, seen, @wrong), are_grouped(seen, @wrong, @groups, @group_numbers)
   proved require are_explained(plan, seen, @legs, @listed_sites, @groups, @mixtures)
-  proved require are_read(plan, seen, @legs), @legs.get(splice - seen.size - 1) == Legs.wrong_alike
+  proved require are_read(plan, seen, @legs), is_wrong_alike(plan, @legs, splice)
   claim is_justified(plan, seen, @listed_sites, Finding { site: splice, cause: result })
 
   reading = seen[plan.pin_of(splice) - 1]
@@ -664,10 +662,10 @@ fn Diagnosis.add_splice_findings(edit self, plan: Plan, seen: [Signature]) {
   claim every finding in @findings { is_justified(plan, seen, @listed_sites, finding) }
 
   for at, legs in @legs {
-    invariant have_subjects(plan, seen, @legs, @findings, seen.size + at)
+    invariant have_subjects(plan, seen, @legs, @findings, site_for_index(seen.size, at) - 1)
 
     if legs is not :wrong_alike { continue }
-    site = plan.expected.size + at + 1
+    site = plan.splice_site(at)
     @findings.push(Finding { site, cause: @explain_splice(plan, seen, site) })
   }
 }

@@ -8,6 +8,12 @@ import ./wiring { ListedPin, Pin, Wire }
 // the last pin, in the order of their controller pins.
 pub type Site = Pin
 
+fn first_splice_site(pin_count: Size) -> Site { pin_count + 1 }
+
+// The same numbering for claims, which don't rely on the code's. An index is into `Plan.splices`.
+pub spec fn site_for_index(pin_count: Int, index: Int) -> Int { pin_count + index + 1 }
+pub spec fn index_for_site(pin_count: Int, site: Int) -> Int { site - pin_count - 1 }
+
 // A wire that should reach several pins at the door end.
 pub data Splice { signature: Signature, legs: List<Pin> }
 
@@ -56,7 +62,7 @@ pub spec fn are_splices(splices: [Splice], expected: [Signature]) -> Bool {
 pub spec fn are_homes(homes: [u16], expected: [Signature], splices: [Splice]) -> Bool {
   every signature, home in homes {
     if home > expected.size {
-      splices.get(home - expected.size - 1)?.signature == signature
+      splices.get(index_for_site(expected.size, home))?.signature == signature
     } else if home > 0 {
       signature != 0
         and expected[home - 1] == signature
@@ -83,7 +89,7 @@ pub spec fn Plan.covers(self, site: Int, pin: Int) -> Bool {
   1 <= pin <= @expected.size
     and (site == pin
       or (@expected.size < site <= @site_count()
-        and @splices[site - @expected.size - 1].signature == @expected[pin - 1]))
+        and @splices[index_for_site(@expected.size, site)].signature == @expected[pin - 1]))
 }
 
 // The pins that these sites stand for.
@@ -204,8 +210,8 @@ fn find_homes(
     if legs is [pin] {
       homes[signature] = u16(pin)
     } else {
+      homes[signature] = u16(first_splice_site(expected.size) + splices.size)
       splices.push(Splice { signature, legs })
-      homes[signature] = u16(expected.size + splices.size)
     }
   }
 
@@ -237,9 +243,15 @@ pub fn Plan.is_used(self, pin: Pin) -> Bool { @expected_at(pin) != 0 }
 // Returns the wire that should reach this pin at the door end, or none if it's unused.
 pub fn Plan.wire_at(self, pin: Pin) -> read Wire? { @wire_by_pin.get(pin) }
 
-pub fn Plan.is_splice(self, site: Site) -> Bool { site > @expected.size }
+pub fn Plan.is_splice(self, site: Site) -> Bool { site >= first_splice_site(@expected.size) }
 
-pub fn Plan.splice(self, site: Site) -> read Splice { @splices[site - @expected.size - 1] }
+// Returns the Site of the splice at this index in `splices`.
+pub fn Plan.splice_site(self, index: Size) -> Site { first_splice_site(@expected.size) + index }
+
+// Returns this splice's index in `splices`.
+pub fn Plan.splice_index(self, splice: Site) -> Int { splice - first_splice_site(@expected.size) }
+
+pub fn Plan.splice(self, site: Site) -> read Splice { @splices[@splice_index(site)] }
 
 // Returns the pin itself, or one leg to stand for a splice.
 pub fn Plan.pin_of(self, site: Site) -> Pin {

@@ -67,6 +67,11 @@ proof fn cover_repeats(
   }
 }
 
+// Whether the site is a splice whose legs all have the same wrong reading.
+spec fn is_wrong_alike(plan: Plan, legs: [Legs], site: Int) -> Bool {
+  legs.get(index_for_site(plan.expected.size, site)) == Legs.wrong_alike
+}
+
 // The site whose note covers this pin, if it reads wrong.
 spec fn subject_of(plan: Plan, legs: [Legs], pin: Int) -> Int {
   opaque
@@ -74,16 +79,15 @@ spec fn subject_of(plan: Plan, legs: [Legs], pin: Int) -> Int {
   claim result == pin
     or (result > plan.expected.size
       and plan.covers(result, pin)
-      and legs.get(result - plan.expected.size - 1) == Legs.wrong_alike)
+      and is_wrong_alike(plan, legs, result))
   claim every i in 0..legs.size {
-    if legs[i] is :wrong_alike and plan.covers(plan.expected.size + i + 1, pin) {
-      result == plan.expected.size + i + 1
-    }
+    splice = site_for_index(plan.expected.size, i)
+    if legs[i] is :wrong_alike and plan.covers(splice, pin) { result == splice }
   }
 
   at = plan.splices.find_where(splice => plan.expected.get(pin - 1) == splice.signature)
     else return pin
-  if legs.get(at) == Legs.wrong_alike { plan.expected.size + at + 1 } else { pin }
+  if legs.get(at) == Legs.wrong_alike { site_for_index(plan.expected.size, at) } else { pin }
 }
 
 spec fn are_subjects(plan: Plan, legs: [Legs], sites: [Site], pins: [Pin]) -> Bool {
@@ -136,7 +140,7 @@ proof fn names_pins(plan: Plan, seen: [Signature], pins: [Pin]) {
 proof fn splice_is_shorted(plan: Plan, seen: [Signature], site: Site, pin: Pin) {
   require seen.size == plan.expected.size, pin <= seen.size < site <= plan.site_count()
 
-  spec splice = plan.splices[site - seen.size - 1]
+  spec splice = plan.splices[index_for_site(seen.size, site)]
 
   require Legs.all_right.are_true_of(splice, seen)
   require plan.expected[pin - 1] == 0, seen[pin - 1] == splice.signature
@@ -151,7 +155,7 @@ spec fn is_subject(plan: Plan, seen: [Signature], legs: [Legs], site: Int) -> Bo
   if 1 <= site <= min(seen.size, plan.expected.size) {
     seen[site - 1] != plan.expected[site - 1] and subject_of(plan, legs, site) == site
   } else {
-    legs.get(site - seen.size - 1) == Legs.wrong_alike
+    is_wrong_alike(plan, legs, site)
   }
 }
 
