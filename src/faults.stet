@@ -3,7 +3,8 @@
 // A record is the serial number, a space, the faults, and a zero byte, so none is the start of
 // another. Each fault starts with a byte that has its kind and a count, and goes on in 16-bit
 // words:
-// - Breaks or uncertain causes on a run of that many sites: the first site, or 0 for a dead cable.
+// - Breaks or uncertain causes on a run of that many sites: the first site. A dead cable is
+//   an uncertain run of one, at `no_site`.
 // - A crossing: the lower pin and the higher one.
 // - A short: how many sites it has, and then those sites in order.
 part proofs/faults
@@ -24,8 +25,10 @@ pub type Fault =
   | broken(Site)
   | crossed(low: u16, high: u16)
   | shorted(sites: [u8])  // Each site takes two bytes, with the low one first.
-  | uncertain(Size)       // This is a site, or 0 for a dead cable.
+  | uncertain(Site)
+  | dead_cable
 
+const no_site = 0
 const longest_run = 63
 
 fn write_start(edit out: List<u8>, kind: Kind, word: Size) {
@@ -37,7 +40,12 @@ fn write_start(edit out: List<u8>, kind: Kind, word: Size) {
 }
 
 // A Fault, as proofs keep it.
-pub spec type Name = broken(Int) | crossed(Int, Int) | shorted(List<u8>) | uncertain(Int)
+pub spec type Name =
+  | broken(Int)
+  | crossed(Int, Int)
+  | shorted(List<u8>)
+  | uncertain(Int)
+  | dead_cable
 
 pub spec fn Fault.name(self) -> Name {
   match self {
@@ -45,6 +53,7 @@ pub spec fn Fault.name(self) -> Name {
     :crossed(low, high) => :crossed(low, high)
     :shorted(sites) => :shorted(sites)
     :uncertain(site) => :uncertain(site)
+    :dead_cable => :dead_cable
   }
 }
 
@@ -101,7 +110,8 @@ pub Faults is Iterator {
     prove run_of(@run_kind, site, @run_end)
       == [name_at(@run_kind, site)] + run_of(@run_kind, site + 1, @run_end)
     @run_site += 1
-    if @run_kind is :broken { :broken(site) } else { :uncertain(site) }
+    if @run_kind is :broken { return :broken(site) }
+    if site == no_site { :dead_cable } else { :uncertain(site) }
   }
 }
 
@@ -142,7 +152,7 @@ fn write_faults(edit out: List<u8>, diagnosis: Diagnosis) {
 
   spec start = out.size
   if diagnosis.is_dead() {
-    write_start(edit out, :uncertain, 0)
+    write_start(edit out, :uncertain, no_site)
     return
   }
 

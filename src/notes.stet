@@ -10,6 +10,9 @@ import ./wiring { Pin, Wire }
 // note.
 const max_listed_sites = 8
 
+// What the notes and the tally name in place of a dead cable's pins.
+pub const whole_cable_label = "every door"
+
 const head_size = 32
 
 // Text that's quick to append. Copying a fixed number of bytes and dropping the excess takes no
@@ -318,7 +321,7 @@ pub fn Wording.write_notes(
 
   findings = diagnosis.findings
   if diagnosis.is_dead() {
-    out.extend("  every door: cause uncertain. ")
+    out.extend("  {whole_cable_label}: cause uncertain. ")
     @write_doubt(edit out, plan, seen, diagnosis, findings[0].site, :dead_cable)
     out.extend(".\n")
   } else if findings.is_sorted_by(finding => @rank(finding.site)) {

@@ -9,28 +9,30 @@ import ./plan { Site }
 
 // How many cables have each fault.
 type Counts {
-  broken: List<Size> = [],     // by site
-  uncertain: List<Size> = [],  // by site, after the dead cables
+  broken: List<Size> = [],     // for each site
+  uncertain: List<Size> = [],  // for each site
   crossed: Map<(u16, u16), Size> = Map(),
   shorted: Map<List<u8>, Size> = Map(),
+  dead_cables: Size = 0,
 }
 
 spec fn Counts.of(self, name: Name) -> Int {
   match name {
-    :broken(site) => @broken.get(site) else 0
-    :uncertain(site) => @uncertain.get(site) else 0
+    :broken(site) => @broken.get(site - 1) else 0
+    :uncertain(site) => @uncertain.get(site - 1) else 0
     :crossed(low, high) => if 0 <= low <= 0xffff and 0 <= high <= 0xffff {
       @crossed.get((u16(low), u16(high))) else 0
     } else {
       0
     }
     :shorted(sites) => @shorted.get(sites) else 0
+    :dead_cable => @dead_cables
   }
 }
 
-inline fn increment_at(edit counts: List<Size>, site: Size) {
-  if site >= counts.size { counts.grow_to(site + 1, 0) }
-  counts[site] += 1
+inline fn increment_at(edit counts: List<Size>, site: Site) {
+  if site > counts.size { counts.grow_to(site, 0) }
+  counts[site - 1] += 1
 }
 
 inline fn Counts.increment(edit self, fault: Fault) {
@@ -42,6 +44,7 @@ inline fn Counts.increment(edit self, fault: Fault) {
     :uncertain(site) => increment_at(edit @uncertain, site)
     :crossed(low, high) => @crossed.get_or_insert((low, high), 0) += 1
     :shorted(sites) => @shorted.get_or_insert(sites, 0) += 1
+    :dead_cable => @dead_cables += 1
   }
 }
 
@@ -55,6 +58,7 @@ fn Counts.id_of(edit self, fault: Fault) -> Int {
     :uncertain(site) => (Kind.uncertain, Int(site))
     :crossed(low, high) => (Kind.crossed, (Int(low) << 16) | Int(high))
     :shorted(sites) => (Kind.shorted, @shorted.position_or_insert(sites, 0))
+    :dead_cable => return -1
   }
 
   number * Kind.all.size + Int(kind)
@@ -216,7 +220,8 @@ pub fn Tally.add(edit self, records: Records) {
   for entry in records.entries { @add_record(entry.serial_hash, records.record(entry)) }
 }
 
-// Its sites are the `site_count` from `start` in a list that all rows share.
+// Its sites are the `site_count` from `start` in a list that all rows share. The dead cables' row
+// has none.
 data Row { cables: Size, start: Size, site_count: u16, kind: Kind }
 
 type Table { rows: List<Row> = [], sites: List<u16> = [] }
@@ -244,11 +249,9 @@ fn comes_before(wording: Wording, sites: [u16], a: Row, b: Row) -> Bool {
 
 fn Counts.recurring(take self, wording: Wording) -> Table {
   var found = Table {}
-  for site, cables in @broken { found.add(wording, :broken, [u16(site)], cables) }
-  for site, cables in @uncertain {
-    found.add(wording, :uncertain, [u16(site)][..Int(site > 0)], cables)
-  }
-
+  found.add(wording, :uncertain, [], @dead_cables)
+  for at, cables in @broken { found.add(wording, :broken, [u16(at + 1)], cables) }
+  for at, cables in @uncertain { found.add(wording, :uncertain, [u16(at + 1)], cables) }
   for (low, high), cables in @crossed { found.add(wording, :crossed, [low, high], cables) }
   for sites, cables in @shorted {
     found.add(wording, :shorted, sites.load_le16s(site => site), cables)
@@ -273,7 +276,7 @@ pub fn Tally.report(take self, wording: Wording, print: fn([u8])) {
     line.clear()
     line.extend("  {row.cables} cables, {row.kind.title}: ")
     if sites.is_empty() {
-      line.extend("every door")
+      line.extend(notes.whole_cable_label)
     } else {
       wording.write_labels(edit line, sites)
     }

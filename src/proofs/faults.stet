@@ -2,7 +2,13 @@
 part of faults
 
 spec fn name_at(kind: Kind, site: Int) -> Name {
-  if kind is :broken { :broken(site) } else { :uncertain(site) }
+  if kind is :broken {
+    :broken(site)
+  } else if site == no_site {
+    :dead_cable
+  } else {
+    :uncertain(site)
+  }
 }
 
 spec fn run_of(kind: Kind, first: Int, end: Int) -> List<Name> {

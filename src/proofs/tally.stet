@@ -18,6 +18,7 @@ spec fn Counts.id(self, name: Name) -> Int? {
     :crossed(low, high) => 4 * (65_536 * low + high) + 1
     :shorted(sites) => if @shorted.position(sites) is some(at) { 4 * at + 2 } else { none }
     :uncertain(site) => 4 * site + 3
+    :dead_cable => -1
   }
 }
 
