@@ -49,6 +49,13 @@ data Mixture {
 // listed for each of its legs, and all but the first are repeats, since it's still only one source.
 data MissingWire { home: Pin, signature: Signature, is_repeat: Bool, is_essential: Bool = false }
 
+// The homes of the missing wires that may be in one mixture, in order, and the bits that they have.
+data Suspects {
+  alike: List<Pin> = [],  // These pins show the mixture themselves.
+  others: List<Pin> = [],
+  covered: Coverage = Coverage {},
+}
+
 // The findings for one cable. Its lists are reused for the next, so it seldom allocates.
 pub type Diagnosis {
   pub readonly findings: List<Finding> = [],
@@ -60,6 +67,8 @@ pub type Diagnosis {
   group_numbers: List<u16>,  // for each possible reading, counting from 1, or 0 if it has none
   mixtures: List<Mixture> = [],
   missing: List<MissingWire> = [],
+  suspects: Suspects = Suspects {},
+  found_pins: List<Pin> = [],  // the pins that a cause will name, until they're listed as sites
 }
   // Clearing the groups' numbers clears the whole table, so no cable affects the next.
   claim number_only_groups(@group_numbers, @groups)
@@ -122,7 +131,14 @@ pub fn Diagnosis.new(plan: Plan) -> Diagnosis {
 
 pub fn Diagnosis.sites(self, list: Sites) -> [Site] { @listed_sites[list.start..list.end] }
 
-fn Diagnosis.listed_since(self, start: Size) -> Sites { Sites { start, end: @listed_sites.size } }
+fn list_sites(edit listed: List<Site>, sites: [Site]) -> Sites {
+  claim listed == old listed + sites
+    and result == Sites { start: old listed.size, end: listed.size }
+
+  start = listed.size
+  listed.extend(sites)
+  Sites { start, end: listed.size }
+}
 
 // Whether `pins` has just those of the first `count` pins that read wrong, in order.
 spec fn lists_wrong_pins(
@@ -192,35 +208,30 @@ fn Diagnosis.group_of(self, reading: Signature) -> read Group {
 fn Diagnosis.legs_of(self, plan: Plan, splice: Site) -> Legs { @legs[plan.splice_index(splice)] }
 
 // Returns what notes call this pin, which is its splice if all of its legs read wrong alike.
-fn Diagnosis.site_of(self, plan: Plan, pin: Pin) -> Site {
-  proved require pin <= plan.expected.size, @legs.size == plan.splices.size
-  claim result == subject_of(plan, @legs, pin)
+fn site_of(plan: Plan, legs: [Legs], pin: Pin) -> Site {
+  proved require pin <= plan.expected.size, legs.size == plan.splices.size
+  claim result == subject_of(plan, legs, pin)
 
-  if plan.splice_of(pin) is some(splice) and @legs_of(plan, splice) is :wrong_alike {
+  if plan.splice_of(pin) is some(splice) and legs[plan.splice_index(splice)] is :wrong_alike {
     splice
   } else {
     pin
   }
 }
 
-// Ends a list of pins that are in order. A splice that has its own finding replaces its legs there,
-// and comes before any pins.
-fn Diagnosis.name_splices_since(edit self, plan: Plan, start: Size) -> Sites {
-  proved require start <= @listed_sites.size, @legs.size == plan.splices.size
-  proved require every pin in @listed_sites[start..] { pin <= plan.expected.size }
-  claim (old @listed_sites)[..start].is_prefix_of(@listed_sites)
-  claim result.start == start and result.end == @listed_sites.size
-  claim are_subjects(plan, @legs, @listed_sites[start..], (old @listed_sites)[start..])
+// Lists pins that are in order. A splice that has its own finding replaces its legs, and comes
+// before any pins.
+fn list_pins(edit listed: List<Site>, plan: Plan, legs: [Legs], pins: [Pin]) -> Sites {
+  proved require legs.size == plan.splices.size, every pin in pins { pin <= plan.expected.size }
+  claim (old listed).is_prefix_of(listed)
+  claim result.start == old listed.size and result.end == listed.size
+  claim are_subjects(plan, legs, listed[result.start..], pins)
 
-  if @legs.has(:wrong_alike) {
-    var sites = @listed_sites[start..].map(pin => @site_of(plan, pin))
-    sites.sort_by(site => (not plan.is_splice(site), site))
-    sites.dedup()
-    @listed_sites.truncate(start)
-    @listed_sites.extend(sites)
-  }
-
-  @listed_since(start)
+  if not legs.has(:wrong_alike) { return list_sites(edit listed, pins) }
+  var sites = pins.map(pin => site_of(plan, legs, pin))
+  sites.sort_by(site => (not plan.is_splice(site), site))
+  sites.dedup()
+  list_sites(edit listed, sites)
 }
 
 fn Diagnosis.group_wrong_pins(edit self, plan: Plan, seen: [Signature]) {
@@ -299,31 +310,104 @@ fn find_essential_wires(edit mixture: Mixture, edit missing: [MissingWire]) {
   }
 }
 
-// A note may cut the list at `start` short, so the sites that show its reading go before the
-// others. Each group keeps its order. A sort would take a third longer on a cable with many shorts.
-fn put_alike_first(
-  edit sites: List<Site>,
-  start: Size,
-  plan: Plan,
+fn Suspects.gather(
+  edit self,
+  plan: ProofOnly<Plan>,
   seen: [Signature],
-  reading: Signature,
+  mixture: Mixture,
+  missing: [MissingWire],
 ) {
-  require start <= sites.size
-  claim (old sites)[..start].is_prefix_of(sites)
+  proved require seen.size == plan.expected.size
+  proved require are_missing(plan, seen, missing), have_originals(missing)
+  claim @are_for(plan, seen, mixture, missing)
 
-  end = sites.size
-  var alike_end = start
-  for at in start..end {
-    site = sites[at]
-    if seen[plan.pin_of(site) - 1] == reading {
-      sites[alike_end] = site
-      alike_end += 1
+  @alike.clear()
+  @others.clear()
+  var covered = Coverage {}
+  spec var homes: List<Pin> = []
+  spec var sources: List<Pin> = []
+  for done, wire in missing {
+    invariant lists_suspects(mixture, missing, done, homes, sources)
+    invariant are_covered(plan, sources, mixture.reading, covered)
+    invariant not @others.is_empty() or @alike == homes
+    invariant @are_split(seen, mixture.reading)
+
+    if not contains(mixture.reading, wire.signature) { continue }
+
+    // Pins that a wire joins read the same, so one that's essential to a reading is in no other.
+    if wire.is_essential and (wire.signature & mixture.telling_bits) == 0 { continue }
+
+    if seen[wire.home - 1] == mixture.reading {
+      @alike.push(wire.home)
     } else {
-      sites.push(site)
+      @others.push(wire.home)
+    }
+
+    spec homes = homes + [wire.home]
+    if not wire.is_repeat {
+      proof cover_one_more(plan, sources, mixture.reading, covered, wire.home)
+      spec sources = sources + [wire.home]
+      covered.add(wire.signature)
     }
   }
 
-  sites.remove_range(alike_end, end)
+  proof cover_repeats(plan, seen, mixture, missing, homes, sources, covered)
+  @covered = covered
+}
+
+// The suspects have to be just the used pins that show the mixture. If one of them isn't essential,
+// it may be broken instead, or in a second short that reads the same.
+fn Suspects.are_plain_short(self, plan: Plan, mixture: Mixture) -> Bool {
+  @others.is_empty()
+    and @alike.size == mixture.used_pins
+    and @alike.all(home => (plan.expected_at(home) & @covered.once()) != 0)
+}
+
+// A note may cut the list short, so the suspects that show the mixture go before the others.
+fn Diagnosis.list_suspects(edit self, plan: Plan) -> Sites {
+  proved require @legs.size == plan.splices.size
+  proved require every pin in @suspects.alike { pin <= plan.expected.size }
+  proved require every pin in @suspects.others { pin <= plan.expected.size }
+  claim (old @listed_sites).is_prefix_of(@listed_sites)
+
+  alike = list_pins(edit @listed_sites, plan, @legs, @suspects.alike)
+  others = list_pins(edit @listed_sites, plan, @legs, @suspects.others)
+  Sites { start: alike.start, end: others.end }
+}
+
+fn find_pins_showing(seen: [Signature], pins: [Pin], reading: Signature, edit found: List<Pin>) {
+  claim found == pins.filter(pin => shows(seen, pin, reading))
+
+  found.clear()
+  for done, pin in pins {
+    invariant found == pins[..done].filter(each => shows(seen, each, reading))
+
+    if seen[pin - 1] == reading { found.push(pin) }
+  }
+}
+
+// Lists all the pins of a plain short, which may take in unused pins beside its suspects.
+fn Diagnosis.list_short(edit self, plan: Plan, seen: [Signature], mixture: Mixture) -> Sites {
+  proved require are_wrong(plan, seen, @wrong), are_grouped(seen, @wrong, @groups, @group_numbers)
+  proved require is_mixture(plan, seen, @wrong, mixture), are_read(plan, seen, @legs)
+  proved require has_all_suspects(plan, seen, mixture, @missing)
+  proved require @suspects.are_for(plan, seen, mixture, @missing)
+  proved require @suspects.covered.any == mixture.reading, @suspects.are_plain_short(plan, mixture)
+  claim (old @listed_sites).is_prefix_of(@listed_sites)
+  claim explains(plan, seen, @legs, @listed_sites, mixture.reading, :shorted(result))
+
+  proof suspects_are_all(plan, seen, @wrong, mixture, @suspects.alike, @suspects.covered)
+  has_unused_pins = @group_of(mixture.reading).pin_count > mixture.used_pins
+  if has_unused_pins {
+    find_pins_showing(seen, @wrong, mixture.reading, edit @found_pins)
+  }
+
+  pins = if has_unused_pins { @found_pins[..] } else { @suspects.alike[..] }
+  prove lists_pins_showing(seen, pins, mixture.reading)
+  proof is_short(plan, seen, mixture, @missing, @suspects.alike, @suspects.covered, pins)
+  list = list_pins(edit @listed_sites, plan, @legs, pins)
+  proof names_short(plan, seen, @legs, mixture.reading, pins, @listed_sites[list.start..])
+  list
 }
 
 fn Diagnosis.explain_mixture(edit self, plan: Plan, seen: [Signature], mixture: Mixture) -> Cause {
@@ -334,61 +418,14 @@ fn Diagnosis.explain_mixture(edit self, plan: Plan, seen: [Signature], mixture: 
   claim (old @listed_sites).is_prefix_of(@listed_sites)
   claim explains(plan, seen, @legs, @listed_sites, mixture.reading, result)
 
-  start = @listed_sites.size
-  var covered = Coverage {}
-  spec var sources: List<Pin> = []
-  for done, wire in @missing {
-    invariant lists_suspects(mixture, @missing, done, @listed_sites[start..], sources)
-    invariant are_covered(plan, sources, mixture.reading, covered)
-
-    // Pins that a wire joins read the same, so one that's essential to a reading is in no other.
-    is_free = ((wire.signature & mixture.telling_bits) != 0) | (not wire.is_essential)
-    if contains(mixture.reading, wire.signature) & is_free {
-      @listed_sites.push(wire.home)
-      if not wire.is_repeat {
-        proof cover_one_more(plan, sources, mixture.reading, covered, wire.home)
-        spec sources = sources + [wire.home]
-        covered.add(wire.signature)
-      }
-    }
+  @suspects.gather(proof_only(plan), seen, mixture, @missing)
+  if @suspects.covered.any != mixture.reading {
+    :uncertain(:garbled)
+  } else if @suspects.are_plain_short(plan, mixture) {
+    :shorted(@list_short(plan, seen, mixture))
+  } else {
+    :uncertain(:mixed(@list_suspects(plan)))
   }
-
-  proof cover_repeats(plan, seen, mixture, @missing, @listed_sites[start..], sources, covered)
-
-  if covered.any != mixture.reading { return :uncertain(:garbled) }
-
-  // If a suspect isn't essential, it may be broken instead, or in a second short that reads the
-  // same.
-  suspects = @listed_sites[start..]
-  is_plain_short = suspects.size == mixture.used_pins
-    and suspects.all(
-      wire => seen[wire - 1] == mixture.reading and (plan.expected_at(wire) & covered.once()) != 0
-    )
-  if not is_plain_short {
-    sites = @name_splices_since(plan, start)
-    put_alike_first(edit @listed_sites, start, plan, seen, mixture.reading)
-    return :uncertain(:mixed(sites))
-  }
-
-  spec wires = @listed_sites[start..]
-  proof suspects_are_all(plan, seen, @wrong, mixture, wires, covered)
-  if @group_of(mixture.reading).pin_count > mixture.used_pins {
-    // The short takes in unused pins too.
-    @listed_sites.truncate(start)
-    for done, pin in @wrong {
-      invariant @listed_sites[start..]
-        == @wrong[..done].filter(each => shows(seen, each, mixture.reading))
-
-      if seen[pin - 1] == mixture.reading { @listed_sites.push(pin) }
-    }
-  }
-
-  spec pins = @listed_sites[start..]
-  prove lists_pins_showing(seen, pins, mixture.reading)
-  proof is_short(plan, seen, mixture, @missing, wires, covered, pins)
-  list = @name_splices_since(plan, start)
-  proof names_short(plan, seen, @legs, mixture.reading, pins, @listed_sites[start..])
-  :shorted(list)
 }
 
 fn Diagnosis.find_missing_wires(edit self, plan: Plan, seen: ProofOnly<[Signature]>) {
@@ -482,19 +519,22 @@ fn Diagnosis.explain_silence(
     return :wire_elsewhere(@group_of(expected).first_pin)
   }
 
-  start = @listed_sites.size
+  @found_pins.clear()
   for done, group in @groups {
-    invariant @listed_sites.size > start
+    invariant every found in @found_pins { found <= seen.size }
+    invariant not @found_pins.is_empty()
       or every i in 0..done { not contains(@groups[i].reading, expected) }
 
-    if contains(group.reading, expected) { @listed_sites.push(group.first_pin) }
+    if contains(group.reading, expected) { @found_pins.push(group.first_pin) }
   }
 
-  if @listed_sites.size > start { return :uncertain(:silent(@name_splices_since(plan, start))) }
+  if not @found_pins.is_empty() {
+    return :uncertain(:silent(list_pins(edit @listed_sites, plan, @legs, @found_pins)))
+  }
+
+  // No leg reads right, so the break may be in the splice or before it.
   if splice is some(site) {
-    // No leg reads right, so the break may be in the splice or before it.
-    @listed_sites.push(site)
-    return :uncertain(:silent(@listed_since(start)))
+    return :uncertain(:silent(list_sites(edit @listed_sites, [site])))
   }
 
   proof copper.is_broken(plan, seen, pin - 1)
@@ -521,11 +561,9 @@ fn Diagnosis.explain_other_wire(
   reading = seen[pin - 1]
   is_also_at_home = seen[home - 1] == reading
   if is_also_at_home and not plan.is_used(pin) {
-    start = @listed_sites.size
-    @listed_sites.extend([min(home, pin), max(home, pin)])
     proof copper.touches_unused_pin(plan, seen, home - 1, pin - 1)
     proof names_pins(plan, seen, [min(home, pin), max(home, pin)])
-    return :shorted(@listed_since(start))
+    return :shorted(list_sites(edit @listed_sites, [min(home, pin), max(home, pin)]))
   }
 
   if is_also_at_home or @group_of(reading).pin_count > 1 { return :uncertain(:duplicate(home)) }
@@ -544,7 +582,7 @@ fn Diagnosis.may_be_swapped(self, plan: Plan, seen: [Signature], pin: Pin) -> Bo
 
   reading = seen[pin - 1]
   home = plan.home_of(reading) else return false
-  if not plan.is_used(pin) or @site_of(plan, pin) != pin { return false }
+  if not plan.is_used(pin) or site_of(plan, @legs, pin) != pin { return false }
   plan.is_splice(home) or (plan.is_leg(pin) and @group_of(reading).pin_count == 1)
 }
 
@@ -588,10 +626,8 @@ fn Diagnosis.explain_spliced(
   }
 
   if not plan.is_used(pin) and @legs_of(plan, home) is :all_right {
-    start = @listed_sites.size
-    @listed_sites.extend([home, pin])
     proof splice_is_shorted(plan, seen, home, pin)
-    return :shorted(@listed_since(start))
+    return :shorted(list_sites(edit @listed_sites, [home, pin]))
   }
 
   reading = seen[pin - 1]
@@ -647,7 +683,7 @@ fn Diagnosis.add_pin_findings(edit self, plan: Plan, seen: [Signature]) {
     invariant have_subjects(plan, seen, @legs, @findings, if at == 0 { 0 } else { @wrong[at - 1] })
 
     pin = @wrong[at]
-    if @site_of(plan, pin) != pin { continue }
+    if site_of(plan, @legs, pin) != pin { continue }
     cause = @explain(plan, seen, pin)
     @findings.push(Finding { site: pin, cause })
   }

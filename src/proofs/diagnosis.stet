@@ -309,6 +309,25 @@ proof fn cover_one_more(
   })
 }
 
+spec fn Suspects.are_split(self, seen: [Signature], reading: Signature) -> Bool {
+  (every pin in @alike { shows(seen, pin, reading) }) and every pin in @others { pin <= seen.size }
+}
+
+// If there are no `others`, `alike` has every suspect, and `covered` has just their bits.
+spec fn Suspects.are_for(
+  self,
+  plan: Plan,
+  seen: [Signature],
+  mixture: Mixture,
+  missing: [MissingWire],
+) -> Bool {
+  @are_split(seen, mixture.reading)
+    and if @others.is_empty() {
+      are_covered(plan, @alike, mixture.reading, @covered)
+        and every wire in missing { not is_suspect(mixture, wire) or @alike.has(wire.home) }
+    }
+}
+
 spec fn lists_pins_showing(seen: [Signature], pins: [Pin], reading: Signature) -> Bool {
   (every pin in pins { shows(seen, pin, reading) })
     and every at in 0..seen.size { seen[at] != reading or pins.has(at + 1) }
