@@ -541,38 +541,6 @@ fn Diagnosis.explain_silence(
   :broken
 }
 
-// The pin shows the exact signature of the wire that belongs on `home`.
-fn Diagnosis.explain_other_wire(
-  edit self,
-  plan: Plan,
-  seen: [Signature],
-  pin: Pin,
-  home: Pin,
-) -> Cause {
-  proved require are_wrong(plan, seen, @wrong), are_grouped(seen, @wrong, @groups, @group_numbers)
-  proved require @wrong.has(pin),
-    home <= seen.size,
-    seen[pin - 1] == plan.expected[home - 1],
-    seen[pin - 1] != 0
-  proved require not is_leg(plan, pin), not is_leg(plan, home)
-  claim (old @listed_sites).is_prefix_of(@listed_sites)
-  claim is_justified(plan, seen, @listed_sites, Finding { site: pin, cause: result })
-
-  reading = seen[pin - 1]
-  is_also_at_home = seen[home - 1] == reading
-  if is_also_at_home and not plan.is_used(pin) {
-    proof copper.touches_unused_pin(plan, seen, home - 1, pin - 1)
-    proof names_pins(plan, seen, [min(home, pin), max(home, pin)])
-    return :shorted(list_sites(edit @listed_sites, [min(home, pin), max(home, pin)]))
-  }
-
-  if is_also_at_home or @group_of(reading).pin_count > 1 { return :uncertain(:duplicate(home)) }
-
-  proof is_only_pin(plan, seen, @wrong, home, pin)
-  is_own_wire_missing = plan.is_used(pin) and not @is_shown(plan.expected_at(pin))
-  if is_own_wire_missing { :uncertain(:displaced(home)) } else { :wrong_wire(home) }
-}
-
 // Whether this wrong pin could be half of a swap that has a leg in it. An ordinary wire's signature
 // has to show on just one pin.
 fn Diagnosis.may_be_swapped(self, plan: Plan, seen: [Signature], pin: Pin) -> Bool {
@@ -601,38 +569,57 @@ fn Diagnosis.examine_splices(edit self, plan: Plan, seen: [Signature]) {
   }
 }
 
-// Like `explain_other_wire`, where the pin is a leg or `home` is a splice.
-fn Diagnosis.explain_spliced(
+// Whether the wire's own pin, or every leg of the splice, reads right.
+fn Diagnosis.is_right(self, plan: Plan, seen: [Signature], home: Site) -> Bool {
+  if plan.is_splice(home) {
+    @legs_of(plan, home) is :all_right
+  } else {
+    seen[home - 1] == plan.expected_at(home)
+  }
+}
+
+// The pin shows the exact signature of the wire or the splice that belongs on `home`.
+fn Diagnosis.explain_other_wire(
   edit self,
   plan: Plan,
   seen: [Signature],
   pin: Pin,
   home: Site,
 ) -> Cause {
-  proved require are_wrong(plan, seen, @wrong), @wrong.has(pin)
-  proved require are_read(plan, seen, @legs), @swaps.are_for(plan, seen)
-  proved require seen[pin - 1] != 0,
-    is_leg(plan, pin)
-      or (plan.is_splice(home)
-        and home <= plan.site_count()
-        and plan.splice(home).signature == seen[pin - 1])
+  proved require are_wrong(plan, seen, @wrong), are_grouped(seen, @wrong, @groups, @group_numbers)
+  proved require are_read(plan, seen, @legs), plan.splices.is_empty() or @swaps.are_for(plan, seen)
+  proved require @wrong.has(pin), plan.is_home(home, seen[pin - 1])
   claim (old @listed_sites).is_prefix_of(@listed_sites)
   claim is_justified(plan, seen, @listed_sites, Finding { site: pin, cause: result })
 
-  if @swaps.partner_of(plan, seen, pin) is some(partner) {
+  (is_on_leg, is_splice) = (plan.is_leg(pin), plan.is_splice(home))
+  if (is_on_leg or is_splice) and @swaps.partner_of(plan, seen, pin) is some(partner) {
     proof copper.is_swapped(plan, seen, partner - 1, pin - 1)
     proof if not is_leg(plan, partner) { copper.is_only_on(plan, seen, partner - 1, pin - 1) }
     return :wrong_wire(partner)
   }
 
-  if not plan.is_used(pin) and @legs_of(plan, home) is :all_right {
-    proof splice_is_shorted(plan, seen, home, pin)
-    return :shorted(list_sites(edit @listed_sites, [home, pin]))
+  is_also_at_home = @is_right(plan, seen, home)
+  if is_also_at_home and not plan.is_used(pin) {
+    sites = if is_splice or home < pin { [home, pin] } else { [pin, home] }
+    proof if is_splice {
+      splice_is_shorted(plan, seen, home, pin)
+    } else {
+      copper.touches_unused_pin(plan, seen, home - 1, pin - 1)
+      names_pins(plan, seen, [min(home, pin), max(home, pin)])
+    }
+
+    return :shorted(list_sites(edit @listed_sites, sites))
   }
 
-  reading = seen[pin - 1]
-  is_shared = plan.is_splice(home) or seen[home - 1] == reading or @group_of(reading).pin_count > 1
-  if is_shared { :uncertain(:duplicate(home)) } else { :uncertain(:displaced(home)) }
+  is_shared = is_splice or is_also_at_home or @group_of(seen[pin - 1]).pin_count > 1
+  if is_shared { return :uncertain(:duplicate(home)) }
+
+  is_own_wire_missing = plan.is_used(pin) and not @is_shown(plan.expected_at(pin))
+  if is_on_leg or is_own_wire_missing { return :uncertain(:displaced(home)) }
+
+  proof is_only_pin(plan, seen, @wrong, home, pin)
+  :wrong_wire(home)
 }
 
 fn Diagnosis.explain(edit self, plan: Plan, seen: [Signature], pin: Pin) -> Cause {
@@ -646,11 +633,7 @@ fn Diagnosis.explain(edit self, plan: Plan, seen: [Signature], pin: Pin) -> Caus
 
   reading = seen[pin - 1]
   if reading == 0 { return @explain_silence(plan, proof_only(seen), pin) }
-  if plan.home_of(reading) is some(home) {
-    if plan.is_splice(home) or plan.is_leg(pin) { return @explain_spliced(plan, seen, pin, home) }
-    return @explain_other_wire(plan, seen, pin, home)
-  }
-
+  if plan.home_of(reading) is some(home) { return @explain_other_wire(plan, seen, pin, home) }
   @mixtures[@group_of(reading).mixture else panic("a reading with no home is a mixture")].cause
 }
 

@@ -258,17 +258,19 @@ pub fn Plan.pin_of(self, site: Site) -> Pin {
   if @is_splice(site) { @splice(site).legs[0] } else { site }
 }
 
+// Whether this is the pin or the splice that should show the signature.
+pub spec fn Plan.is_home(self, home: Site, signature: Signature) -> Bool {
+  signature != 0
+    and @expected.has(signature)
+    and home <= @site_count()
+    and @is_splice(home) == @is_spliced(signature)
+    and signature == if @is_splice(home) { @splice(home).signature } else { @expected[home - 1] }
+}
+
 // Returns the pin or the splice that should show this signature, or none if no wire carries it.
 pub fn Plan.home_of(self, signature: Signature) -> Site? {
   claim if result is some(home) {
-    signature != 0
-      and @expected.has(signature)
-      and @is_splice(home) == @is_spliced(signature)
-      and if @is_splice(home) {
-        home <= @site_count() and @splice(home).signature == signature
-      } else {
-        @expected[home - 1] == signature
-      }
+    @is_home(home, signature)
   } else {
     signature == 0 or not @expected.has(signature)
   }
