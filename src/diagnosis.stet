@@ -26,11 +26,13 @@ pub type Cause =
 pub type Doubt =
   | dead_cable  // Nothing arrives at any pin.
   | silent(may_reach: Sites)  // Nothing arrives, but other pins have all of its wire's on bits.
-  | displaced(home: Pin)  // It has another pin's wire, and its own is missing or is a leg.
+  | displaced(home: Pin)  // It has another pin's wire, and its own is missing.
+  | displaced_leg(home: Pin)  // It's a leg with another pin's wire, and its own could be anywhere.
   | duplicate(home: Site)  // It shows a splice's signature, or another wire's that shows twice.
   | mixed(suspects: Sites)  // Several wires reach it, but it isn't a plain short.
   | legs_alike  // Every leg of a splice has the same wrong reading, but it isn't a plain short.
-  | garbled  // No set of wires gives this reading.
+  | unsent_signature  // It has as many on bits as a signature, but no wire is sent it.
+  | garbled  // It isn't a signature, and no set of wires gives it.
 
 pub data Finding { site: Site, cause: Cause }
 
@@ -410,6 +412,14 @@ fn Diagnosis.list_short(edit self, plan: Plan, seen: [Signature], mixture: Mixtu
   list
 }
 
+// No set of wires gives this reading, and it's no one wire's. So if it's a signature at all, it's
+// one that the list doesn't use.
+fn explain_stray_reading(plan: Plan, reading: Signature) -> Doubt {
+  proved require not plan.expected.has(reading)
+
+  if signatures.is_signature(reading, plan.pattern_count) { :unsent_signature } else { :garbled }
+}
+
 fn Diagnosis.explain_mixture(edit self, plan: Plan, seen: [Signature], mixture: Mixture) -> Cause {
   proved require are_wrong(plan, seen, @wrong), are_grouped(seen, @wrong, @groups, @group_numbers)
   proved require is_mixture(plan, seen, @wrong, mixture), are_missing(plan, seen, @missing)
@@ -420,7 +430,7 @@ fn Diagnosis.explain_mixture(edit self, plan: Plan, seen: [Signature], mixture: 
 
   @suspects.gather(proof_only(plan), seen, mixture, @missing)
   if @suspects.covered.any != mixture.reading {
-    :uncertain(:garbled)
+    :uncertain(explain_stray_reading(plan, mixture.reading))
   } else if @suspects.are_plain_short(plan, mixture) {
     :shorted(@list_short(plan, seen, mixture))
   } else {
@@ -615,8 +625,10 @@ fn Diagnosis.explain_other_wire(
   is_shared = is_splice or is_also_at_home or @group_of(seen[pin - 1]).pin_count > 1
   if is_shared { return :uncertain(:duplicate(home)) }
 
+  if is_on_leg { return :uncertain(:displaced_leg(home)) }
+
   is_own_wire_missing = plan.is_used(pin) and not @is_shown(plan.expected_at(pin))
-  if is_on_leg or is_own_wire_missing { return :uncertain(:displaced(home)) }
+  if is_own_wire_missing { return :uncertain(:displaced(home)) }
 
   proof is_only_pin(plan, seen, @wrong, home, pin)
   :wrong_wire(home)

@@ -70,10 +70,12 @@ pub fn spelled_out(plan: Plan, diagnosis: Diagnosis) -> List<Finding> {
       :uncertain(:dead_cable) => :uncertain(:dead_cable)
       :uncertain(:silent(pins)) => :uncertain(:silent(plain_sites(plan, diagnosis.sites(pins))))
       :uncertain(:displaced(pin)) => :uncertain(:displaced(pin))
+      :uncertain(:displaced_leg(pin)) => :uncertain(:displaced_leg(pin))
       :uncertain(:duplicate(home)) => :uncertain(:duplicate(plain_site(plan, home)))
       :uncertain(:mixed(pins)) =>
         :uncertain(:mixed(Frozen.of(plain_sites(plan, diagnosis.sites(pins)))))
       :uncertain(:legs_alike) => :uncertain(:legs_alike)
+      :uncertain(:unsent_signature) => :uncertain(:unsent_signature)
       :uncertain(:garbled) => :uncertain(:garbled)
     },
   })

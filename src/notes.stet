@@ -151,8 +151,6 @@ inline fn write_bits(edit out: List<u8>, plan: Plan, signature: Signature) {
 inline fn Wording.write_doubt(
   self,
   edit out: List<u8>,
-  plan: Plan,
-  seen: [Signature],
   diagnosis: Diagnosis,
   site: Site,
   doubt: Doubt,
@@ -169,11 +167,12 @@ inline fn Wording.write_doubt(
     :displaced(home) => {
       out.extend("It has the wire for ")
       @write_label(edit out, home)
-      if plan.is_leg(site) {
-        out.extend(", and its own may be broken, loose, shorted or on another pin")
-      } else {
-        out.extend(", and its own may be broken, loose or shorted")
-      }
+      out.extend(", and its own may be broken, loose or shorted")
+    }
+    :displaced_leg(home) => {
+      out.extend("It has the wire for ")
+      @write_label(edit out, home)
+      out.extend(", and its own may be broken, loose, shorted or on another pin")
     }
     :duplicate(home) => {
       out.extend("It shares the signal for ")
@@ -189,12 +188,11 @@ inline fn Wording.write_doubt(
       out.extend("Every leg reads the same. Check the splice and its ")
       splice.feed.write(edit out)
     }
-    :garbled => if seen[site - 1].count_ones() == plan.pattern_count / 2 {
+    :unsent_signature => {
       out.extend("No wire is sent this signature, so check that the tester has this list's ")
       out.extend("patterns, in order, before any repair")
-    } else {
-      out.extend("It may be a loose contact, a weak short or a fault in the tester")
     }
+    :garbled => out.extend("It may be a loose contact, a weak short or a fault in the tester")
   }
 }
 
@@ -250,7 +248,7 @@ inline fn Wording.write_note(
       out.extend(", saw ")
       write_bits(edit out, plan, seen[pin - 1])
       out.extend("). ")
-      @write_doubt(edit out, plan, seen, diagnosis, site, doubt)
+      @write_doubt(edit out, diagnosis, site, doubt)
     }
   }
 
@@ -322,7 +320,7 @@ pub fn Wording.write_notes(
   findings = diagnosis.findings
   if diagnosis.is_dead() {
     out.extend("  {whole_cable_label}: cause uncertain. ")
-    @write_doubt(edit out, plan, seen, diagnosis, findings[0].site, :dead_cable)
+    @write_doubt(edit out, diagnosis, findings[0].site, :dead_cable)
     out.extend(".\n")
   } else if findings.is_sorted_by(finding => @rank(finding.site)) {
     @write_in_order(edit out, plan, seen, diagnosis, findings)

@@ -20,11 +20,13 @@ pub type Doubt =
   | dead_cable  // Nothing arrives at any pin.
   // Nothing arrives, but other pins have all of its wire's on bits.
   | silent(may_reach: List<Site>)
-  | displaced(home: Pin)  // It has another pin's wire, and its own is missing or is a leg.
+  | displaced(home: Pin)  // It has another pin's wire, and its own is missing.
+  | displaced_leg(home: Pin)  // It's a leg with another pin's wire, and its own could be anywhere.
   | duplicate(home: Site)  // It shows a splice's signature, or another wire's that shows twice.
   | mixed(suspects: Pins)  // Several wires reach it, but it isn't a plain short.
   | legs_alike  // Every leg of a splice has the same wrong reading, but it isn't a plain short.
-  | garbled  // No set of wires gives this reading.
+  | unsent_signature  // It has as many on bits as a signature, but no wire is sent it.
+  | garbled  // It isn't a signature, and no set of wires gives it.
 
 pub data Finding { pin: Site, cause: Cause }
 
@@ -85,7 +87,10 @@ fn essential_wires(plan: Plan, reading: Signature, suspects: [Pin]) -> List<Pin>
 }
 
 fn explain_mixture(plan: Plan, reading: Signature, pins: [Pin], take suspects: List<Pin>) -> Cause {
-  if coverage(plan, suspects).any != reading { return :uncertain(:garbled) }
+  if coverage(plan, suspects).any != reading {
+    looks_sent = plan.sent.any(sent => sent != 0 and sent.count_ones() == reading.count_ones())
+    return :uncertain(if looks_sent { :unsent_signature } else { :garbled })
+  }
 
   // If a suspect isn't essential, it may be broken instead, or in a second short that reads the
   // same.
@@ -226,7 +231,7 @@ fn Evidence.explain(self, plan: Plan, seen: [Signature], pin: Pin) -> Cause {
 
   if @is_splice(expected) and @homes.get(reading) is some([home]) {
     is_shared = seen.count(other => other == reading) > 1
-    return :uncertain(if is_shared { :duplicate(home) } else { :displaced(home) })
+    return :uncertain(if is_shared { :duplicate(home) } else { :displaced_leg(home) })
   }
 
   // Rule 7

@@ -55,18 +55,18 @@ fn bits(plan: Plan, signature: Signature) -> Text {
   text
 }
 
-fn possible_causes(plan: Plan, site: Site, reading: Signature, doubt: Doubt) -> Text {
+fn possible_causes(plan: Plan, site: Site, doubt: Doubt) -> Text {
   match doubt {
     :dead_cable => "No signal arrives anywhere, so the cable may be unplugged or cut through."
     :silent(pins) => "Its wire may be broken, or part of a short. Check {labels(plan, pins)}."
-    :displaced(home) if is_leg(plan, site) => "It has the wire for {label(plan, home)}, and its own may be broken, loose, shorted or on another pin."
+    :displaced_leg(home) => "It has the wire for {label(plan, home)}, and its own may be broken, loose, shorted or on another pin."
     :displaced(home) =>
       "It has the wire for {label(plan, home)}, and its own may be broken, loose or shorted."
     :duplicate(home) => "It shares the signal for {label(plan, home)}, which may be a short with a break or a crossing."
     :mixed(suspects) => "It reads as a short, but several sets of faults may fit. Check {labels(plan, suspects.value)}."
     :legs_alike =>
       "Every leg reads the same. Check the splice and its wire from controller pin {-site}."
-    :garbled if plan.sent.any(sent => sent != 0 and sent.count_ones() == reading.count_ones()) => "No wire is sent this signature, so check that the tester has this list's patterns, in order, before any repair."
+    :unsent_signature => "No wire is sent this signature, so check that the tester has this list's patterns, in order, before any repair."
     :garbled => "It may be a loose contact, a weak short or a fault in the tester."
   }
 }
@@ -88,7 +88,7 @@ fn note(plan: Plan, finding: Finding, seen: [Signature]) -> Text {
     :shorted(pins) => "shorted to {labels(plan, pins.value.filter(other => other != site))}."
     :uncertain(doubt) => {
       comparison = "expected {bits(plan, plan.expected_at(pin))}, saw {bits(plan, seen[pin - 1])}"
-      "cause uncertain ({comparison}). {possible_causes(plan, site, seen[pin - 1], doubt)}"
+      "cause uncertain ({comparison}). {possible_causes(plan, site, doubt)}"
     }
   }
 }
@@ -111,7 +111,7 @@ fn share_one_note(plan: Plan, seen: [Signature], findings: [Finding], pins: [Pin
 // Returns an indented line for each note, in the order of the doors.
 pub fn repair_notes(plan: Plan, seen: [Signature], take findings: List<Finding>) -> Text {
   if findings.any(finding => finding.cause is :uncertain(:dead_cable)) {
-    return "  every door: cause uncertain. {possible_causes(plan, 0, 0, :dead_cable)}"
+    return "  every door: cause uncertain. {possible_causes(plan, 0, :dead_cable)}"
   }
 
   findings.sort_by(finding => door_order(plan, finding.pin))

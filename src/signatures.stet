@@ -25,6 +25,11 @@ pub spec fn is_balanced(signature: Signature, pattern_count: PatternCount) -> Bo
   signature.count_ones() == pattern_count / 2 and signature < (1 << pattern_count)
 }
 
+// Whether these bits could be a wire's signature. A list seldom uses all that could.
+pub fn is_signature(bits: u16, pattern_count: PatternCount) -> Bool {
+  bits.count_ones() == pattern_count / 2
+}
+
 fn balanced_signatures(pattern_count: PatternCount) -> List<Signature> {
   claim are_distinct(result)
   claim every signature in result { is_balanced(signature, pattern_count) }
@@ -34,7 +39,7 @@ fn balanced_signatures(pattern_count: PatternCount) -> List<Signature> {
     invariant every earlier in found { earlier < bits and is_balanced(earlier, pattern_count) }
 
     signature = u16(bits)
-    if signature.count_ones() == pattern_count / 2 { found.push(signature) }
+    if is_signature(signature, pattern_count) { found.push(signature) }
   }
 
   found
