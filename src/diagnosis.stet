@@ -24,7 +24,6 @@ pub type Cause =
   | uncertain(Doubt)
 
 pub type Doubt =
-  | dead_cable  // Nothing arrives at any pin.
   | silent(may_reach: Sites)  // Nothing arrives, but other pins have all of its wire's on bits.
   | displaced(home: Pin)  // It has another pin's wire, and its own is missing.
   | displaced_leg(home: Pin)  // It's a leg with another pin's wire, and its own could be anywhere.
@@ -60,6 +59,7 @@ data Suspects {
 
 // The findings for one cable. Its lists are reused for the next, so it seldom allocates.
 pub type Diagnosis {
+  pub readonly is_dead: Bool = false,  // Nothing arrives at any pin, so none has its own finding.
   pub readonly findings: List<Finding> = [],
   listed_sites: List<Site> = [],
   wrong: List<Pin> = [],
@@ -702,31 +702,26 @@ fn Diagnosis.add_splice_findings(edit self, plan: Plan, seen: [Signature]) {
 }
 
 // Replaces the findings with one for each pin that reads wrong, in order. If all of a splice's legs
-// read wrong alike, it has one in place of theirs, unless the cable is dead.
+// read wrong alike, it has one in place of theirs. A dead cable is just marked as that.
 pub fn Diagnosis.diagnose(edit self, plan: Plan, seen: [Signature]) {
   require seen.size == plan.expected.size
-  claim cover_wrong_pins(plan, seen, @findings)
+  claim @is_dead == every reading in seen { reading == 0 }
+  claim @is_dead or cover_wrong_pins(plan, seen, @findings)
+  claim not @is_dead or @findings.is_empty()
   claim @is_orderly()
 
   // When several faults could explain a reading, the cause is called uncertain.
   claim every finding in @findings { is_justified(plan, seen, @listed_sites, finding) }
 
-  find_wrong_pins(plan.expected, seen, edit @wrong)
   @listed_sites.clear()
   @findings.clear()
+
+  // A reading may start with many unused pins, but ends with few, so the search starts there.
+  @is_dead = seen.find_last_where(reading => reading != 0) is none
+  if @is_dead { return }
+
+  find_wrong_pins(plan.expected, seen, edit @wrong)
   @group_wrong_pins(plan, seen)
-  if @groups.is_empty() and @wrong.size == plan.used_pin_count() {
-    for done, pin in @wrong {
-      invariant @findings.size == done and every i in 0..done {
-        @findings[i].site == @wrong[i] and @findings[i].cause is :uncertain(_)
-      }
-
-      @findings.push(Finding { site: pin, cause: :uncertain(:dead_cable) })
-    }
-
-    return
-  }
-
   @examine_splices(plan, seen)
   if not @mixtures.is_empty() { @explain_mixtures(plan, seen) }
   @add_pin_findings(plan, seen)
@@ -759,5 +754,3 @@ pub fn Diagnosis.cause_at(self, site: Site) -> Cause? {
   finding = try @findings.get(@findings.partition_point(each => each.site < site))
   if finding.site == site { finding.cause } else { none }
 }
-
-pub fn Diagnosis.is_dead(self) -> Bool { @findings.first()?.cause is some(:uncertain(:dead_cable)) }

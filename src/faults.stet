@@ -151,7 +151,7 @@ fn write_faults(edit out: List<u8>, diagnosis: Diagnosis) {
   claim are_distinct(names_from(out, old out.size))
 
   spec start = out.size
-  if diagnosis.is_dead() {
+  if diagnosis.is_dead {
     write_start(edit out, :uncertain, no_site)
     return
   }

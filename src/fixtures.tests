@@ -2,7 +2,7 @@ import ./diagnosis { Diagnosis }
 import ./plain_diagnosis { Finding }
 import ./plan { Plan, Site }
 import ./signatures { Signature }
-import ./wiring { Wire }
+import ./wiring { Pin, Wire }
 
 // A cable in which wire n runs from pin n to pin n, and is the lock of door n.
 pub fn straight_cable(wire_count: Size) -> Plan {
@@ -58,8 +58,14 @@ fn plain_site(plan: Plan, site: Site) -> Int {
 
 fn plain_sites(plan: Plan, sites: [Site]) -> List<Int> { sites.map(site => plain_site(plan, site)) }
 
-// Gives each finding its own lists of pins, and numbers the splices, as the plain diagnosis does.
+// Puts the diagnosis in the plain version's terms. There each finding has its own list of sites,
+// and a dead cable has a finding for every used pin.
 pub fn spelled_out(plan: Plan, diagnosis: Diagnosis) -> List<Finding> {
+  if diagnosis.is_dead {
+    used = List<Pin>.filled_by(plan.expected.size, at => at + 1).filter(pin => plan.is_used(pin))
+    return used.map(pin => Finding { pin, cause: :uncertain(:dead_cable) })
+  }
+
   diagnosis.findings.map(finding => Finding {
     pin: plain_site(plan, finding.site),
     cause: match finding.cause {
@@ -67,7 +73,6 @@ pub fn spelled_out(plan: Plan, diagnosis: Diagnosis) -> List<Finding> {
       :wire_elsewhere(pin) => :wire_elsewhere(pin)
       :wrong_wire(pin) => :wrong_wire(pin)
       :shorted(pins) => :shorted(Frozen.of(plain_sites(plan, diagnosis.sites(pins))))
-      :uncertain(:dead_cable) => :uncertain(:dead_cable)
       :uncertain(:silent(pins)) => :uncertain(:silent(plain_sites(plan, diagnosis.sites(pins))))
       :uncertain(:displaced(pin)) => :uncertain(:displaced(pin))
       :uncertain(:displaced_leg(pin)) => :uncertain(:displaced_leg(pin))

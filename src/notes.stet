@@ -158,8 +158,6 @@ inline fn Wording.write_doubt(
   claim (old out).is_prefix_of(out)
 
   match doubt {
-    :dead_cable =>
-      out.extend("No signal arrives anywhere, so the cable may be unplugged or cut through")
     :silent(may_reach) => {
       out.extend("Its wire may be broken, or part of a short. Check ")
       @write_labels(edit out, diagnosis.sites(may_reach))
@@ -194,6 +192,15 @@ inline fn Wording.write_doubt(
     }
     :garbled => out.extend("It may be a loose contact, a weak short or a fault in the tester")
   }
+}
+
+fn write_dead_cable_note(edit out: List<u8>) {
+  claim (old out).is_prefix_of(out)
+
+  out.extend("  ")
+  out.extend(whole_cable_label)
+  out.extend(": cause uncertain. ")
+  out.extend("No signal arrives anywhere, so the cable may be unplugged or cut through.\n")
 }
 
 fn write_door_note(edit out: List<u8>, plan: Plan, findings: [Finding]) {
@@ -304,9 +311,10 @@ pub fn Wording.write_notes(
   proved require @is_for(plan), diagnosis.is_orderly()
   claim (old out).is_prefix_of(out)
 
-  // Each finding is covered by exactly one note, which may be the dead cable's.
-  claim if diagnosis.is_dead() { Wording.write_note never called }
-  claim diagnosis.is_dead() or every finding in diagnosis.findings {
+  // A dead cable gets just its single note. On any other, each finding is covered by exactly one.
+  claim write_dead_cable_note.calls.size == Int(diagnosis.is_dead)
+  claim if diagnosis.is_dead { Wording.write_note never called }
+  claim diagnosis.is_dead or every finding in diagnosis.findings {
     any Wording.write_note(findings: covered) returned _ { covered.has(finding) }
   }
 
@@ -318,10 +326,8 @@ pub fn Wording.write_notes(
   }
 
   findings = diagnosis.findings
-  if diagnosis.is_dead() {
-    out.extend("  {whole_cable_label}: cause uncertain. ")
-    @write_doubt(edit out, diagnosis, findings[0].site, :dead_cable)
-    out.extend(".\n")
+  if diagnosis.is_dead {
+    write_dead_cable_note(edit out)
   } else if findings.is_sorted_by(finding => @rank(finding.site)) {
     @write_in_order(edit out, plan, seen, diagnosis, findings)
   } else {

@@ -234,8 +234,6 @@ pub fn Plan.new(wires: [Wire]) -> Plan {
   Plan { pattern_count: design.pattern_count, sent, expected, splices, homes, wire_by_pin }
 }
 
-pub fn Plan.used_pin_count(self) -> Size { @wire_by_pin.size }
-
 pub fn Plan.expected_at(self, pin: Pin) -> Signature { @expected[pin - 1] }
 
 pub fn Plan.is_used(self, pin: Pin) -> Bool { @expected_at(pin) != 0 }
