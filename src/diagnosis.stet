@@ -158,6 +158,22 @@ spec fn lists_wrong_pins(
     and every i in 1..pins.size { pins[i - 1] < pins[i] }
 }
 
+simd fn is_silent(seen: [Signature]) -> Bool {
+  claim result == every reading in seen { reading == 0 }
+
+  // The last byte of a reading always has a used pin, so that settles it for most cables.
+  if seen.last_items(8).any(reading => reading != 0) { return false }
+
+  var on_bits: Signature = 0
+  for done, reading in seen {
+    invariant (on_bits == 0) == every at in 0..done { seen[at] == 0 }
+
+    on_bits |= reading
+  }
+
+  on_bits == 0
+}
+
 simd fn find_wrong_pins(expected: [Signature], seen: [Signature], edit pins: List<Pin>) {
   require seen.size == expected.size
   claim lists_wrong_pins(expected, seen, pins, seen.size)
@@ -579,15 +595,6 @@ fn Diagnosis.examine_splices(edit self, plan: Plan, seen: [Signature]) {
   }
 }
 
-// Whether the wire's own pin, or every leg of the splice, reads right.
-fn Diagnosis.is_right(self, plan: Plan, seen: [Signature], home: Site) -> Bool {
-  if plan.is_splice(home) {
-    @legs_of(plan, home) is :all_right
-  } else {
-    seen[home - 1] == plan.expected_at(home)
-  }
-}
-
 // The pin shows the exact signature of the wire or the splice that belongs on `home`.
 fn Diagnosis.explain_other_wire(
   edit self,
@@ -602,14 +609,20 @@ fn Diagnosis.explain_other_wire(
   claim (old @listed_sites).is_prefix_of(@listed_sites)
   claim is_justified(plan, seen, @listed_sites, Finding { site: pin, cause: result })
 
-  (is_on_leg, is_splice) = (plan.is_leg(pin), plan.is_splice(home))
-  if (is_on_leg or is_splice) and @swaps.partner_of(plan, seen, pin) is some(partner) {
+  is_splice = plan.is_splice(home)
+  if (is_splice or plan.is_leg(pin)) and @swaps.partner_of(plan, seen, pin) is some(partner) {
     proof copper.is_swapped(plan, seen, partner - 1, pin - 1)
     proof if not is_leg(plan, partner) { copper.is_only_on(plan, seen, partner - 1, pin - 1) }
     return :wrong_wire(partner)
   }
 
-  is_also_at_home = @is_right(plan, seen, home)
+  reading = seen[pin - 1]
+  is_also_at_home = if is_splice {
+    @legs_of(plan, home) is :all_right
+  } else {
+    seen[home - 1] == reading
+  }
+
   if is_also_at_home and not plan.is_used(pin) {
     sites = if is_splice or home < pin { [home, pin] } else { [pin, home] }
     proof if is_splice {
@@ -622,10 +635,10 @@ fn Diagnosis.explain_other_wire(
     return :shorted(list_sites(edit @listed_sites, sites))
   }
 
-  is_shared = is_splice or is_also_at_home or @group_of(seen[pin - 1]).pin_count > 1
+  is_shared = is_splice or is_also_at_home or @group_of(reading).pin_count > 1
   if is_shared { return :uncertain(:duplicate(home)) }
 
-  if is_on_leg { return :uncertain(:displaced_leg(home)) }
+  if plan.is_leg(pin) { return :uncertain(:displaced_leg(home)) }
 
   is_own_wire_missing = plan.is_used(pin) and not @is_shown(plan.expected_at(pin))
   if is_own_wire_missing { return :uncertain(:displaced(home)) }
@@ -715,9 +728,7 @@ pub fn Diagnosis.diagnose(edit self, plan: Plan, seen: [Signature]) {
 
   @listed_sites.clear()
   @findings.clear()
-
-  // A reading may start with many unused pins, but ends with few, so the search starts there.
-  @is_dead = seen.find_last_where(reading => reading != 0) is none
+  @is_dead = is_silent(seen)
   if @is_dead { return }
 
   find_wrong_pins(plan.expected, seen, edit @wrong)

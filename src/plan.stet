@@ -241,7 +241,7 @@ pub fn Plan.is_used(self, pin: Pin) -> Bool { @expected_at(pin) != 0 }
 // Returns the wire that should reach this pin at the door end, or none if it's unused.
 pub fn Plan.wire_at(self, pin: Pin) -> read Wire? { @wire_by_pin.get(pin) }
 
-pub fn Plan.is_splice(self, site: Site) -> Bool { site >= first_splice_site(@expected.size) }
+pub fn Plan.is_splice(self, site: Site) -> Bool { site > @expected.size }
 
 // Returns the Site of the splice at this index in `splices`.
 pub fn Plan.splice_site(self, index: Size) -> Site { first_splice_site(@expected.size) + index }
