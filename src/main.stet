@@ -39,9 +39,9 @@ fn print_patterns(plan: Plan) {
 const report_lost: u8 = 101
 
 fn check_recordings(plan: Plan, files: [cli.File]) -> u8 {
-  claim recordings.check.calls.size == max(files.size, 1)
-  claim before recordings.check(_, _, _, path) {
-    identical(path, files.get(recordings.check.calls.size).map(file => file.path()))
+  claim recordings.check_recording.calls.size == max(files.size, 1)
+  claim before recordings.check_recording(_, _, _, path) {
+    identical(path, files.get(recordings.check_recording.calls.size).map(file => file.path()))
   }
 
   claim any Batch.print_summary(batch, _) returned _ {
@@ -59,13 +59,13 @@ fn check_recordings(plan: Plan, files: [cli.File]) -> u8 {
   wording = Wording(plan)
   var batch = Batch(), checker = Checker(plan, wording)
   if files.is_empty() {
-    recordings.check(edit batch, edit checker, "standard input", none)
+    recordings.check_recording(edit batch, edit checker, "standard input", none)
   }
 
   for at, file in files {
     invariant (at == 0 and not files.is_empty()) or batch.input_errors > 0 or batch.has_cable()
 
-    recordings.check(edit batch, edit checker, "{file}", file.path())
+    recordings.check_recording(edit batch, edit checker, "{file}", file.path())
   }
 
   outcome = batch.outcome()

@@ -317,22 +317,22 @@ fn Worker.work(edit self) {
 // grows. Otherwise each core's heap is left with holes.
 fn spare_report(sizes: Sizes) -> Report { Report(2 * sizes.report) }
 
-// The handles are all for one file. If a read fails, the lines before it are still reported, and
-// none after it.
-pub fn check_file(
+// A core reads through one of `more_handles`, which are for the same file, if there are enough. If
+// a read fails, the lines before it are still reported, and none after it.
+pub fn check_on_every_core(
   edit batch: Batch,
   plan: Plan,
   wording: Wording,
-  handles: [io.File],
+  file: io.File,
+  more_handles: [io.File],
   file_size: Size,
   core_count: Int,
   sizes: Sizes = Sizes {},
 ) {
-  require 1 <= core_count <= 256, not handles.is_empty()
+  require 1 <= core_count <= 256
   proved require wording.is_for(plan)
   claim if succeeds { Dealer.reason_for_stopping returned none }
 
-  file = handles[0]
   dealer = Dealer {
     file_size,
     batch: replace(edit batch, Batch()),
@@ -343,7 +343,7 @@ pub fn check_file(
   with Jobs = dealer {
     cores.each(core_count, core => {
       var worker = Worker {
-        file: handles[core % handles.size],
+        file: more_handles.get(core) else file,
         file_size,
         sizes,
         checker: Checker(plan, wording),

@@ -11,8 +11,9 @@ fn check_in_pieces(plan: Plan, core_count: Int, sizes: Sizes, lost: Size = 0) ->
   var batch = Batch()
   batch.start_recording("readings")
   {
-    handles = List.filled_by(2, _ => io.open("readings"))
-    check_file(edit batch, plan, wording, handles, handles[0].size() + lost, core_count, sizes)
+    (file, again) = (io.open("readings"), io.open("readings"))
+    size = file.size() + lost
+    check_on_every_core(edit batch, plan, wording, file, [again], size, core_count, sizes)
     batch.finish_recording()
   } catch e {
     batch.report_input_error("{e.unquoted()}")

@@ -17,7 +17,7 @@ spec fn unread(input: io.Reader, contents: [u8]) -> [u8] {
 }
 
 // Reports on each line as soon as it has all arrived, as it may come from a tester that's running.
-fn check_stream(edit batch: Batch, edit checker: Checker, take input: io.Reader) {
+fn check_as_lines_arrive(edit batch: Batch, edit checker: Checker, take input: io.Reader) {
   claim never uses files except [files.read]
   claim are_against(batch.checked, checker.plan) or not are_against(old batch.checked, checker.plan)
   claim every contents: List<u8> {
@@ -85,104 +85,118 @@ fn check_stream(edit batch: Batch, edit checker: Checker, take input: io.Reader)
 
 // Cores that read through one handle slow each other down. They still have to if the file can't be
 // opened again.
-fn open_for_each_core(take file: io.File, stat: io.Stat, path: Path?) -> List<io.File> {
-  var handles: List<io.File> = [file]
-  while handles.size < cores.count() and path is some(named) {
+fn open_for_other_cores(opened: io.Stat, path: Path?) -> List<io.File> {
+  var handles = List<io.File>()
+  while handles.size < cores.count() - 1 and path is some(named) {
     again = io.open(named) catch _ { break }
-    if not again.stat().is_same_file(stat) { break }
+    if not again.stat().is_same_file(opened) { break }
     handles.push(again)
   }
 
   handles
 }
 
-// The report on a file that has changed may mix two recordings, and miss the faults of both. A pipe
-// or a terminal is meant to be written to while it's read.
-fn fail_if_changed(name: Str, opened: io.Stat, now: io.Stat) {
-  if opened.kind == :file and (now.size != opened.size or now.modified != opened.modified) {
-    fail io.Error { path: name, reason: :changed }
-  }
+// An open recording. Standard input only comes as a `file` if `io.open_stdin` will open it. A file
+// that has been partly read, or is open for writing too, comes as a stream, just as a pipe does.
+type Input = file(io.File) | stdin_stream
+
+fn Input.open(path: Path?) -> Input {
+  if path is some(named) { return :file(io.open(named)) }
+  :file(io.open_stdin() else return :stdin_stream)
 }
 
-fn check_file(edit batch: Batch, edit checker: Checker, take file: io.File, path: Path?) {
-  // Either way, it's all of this file that's checked.
-  claim before check_stream(_, _, input) {
-    input.name == old file.name and input.position() == 0 and input.end >= system.no_limit
+fn Input.name(self) -> Str {
+  if self is :file(file) { file.name } else { "standard input" }
+}
+
+fn Input.stat(self) -> io.Stat? {
+  if self is :file(file) { file.stat() } else { io.stat("/dev/stdin") }
+}
+
+// A pipe or a terminal is meant to be written to while it's read, so only a file counts.
+fn has_changed(opened: io.Stat, now: io.Stat) -> Bool {
+  opened.kind == :file and (now.size != opened.size or now.modified != opened.modified)
+}
+
+// The report on a file that has changed may mix two recordings, and miss the faults of both.
+fn check_and_fail_if_changed(edit batch: Batch, edit checker: Checker, input: Input, path: Path?) {
+  // Either way, it's all of a file that's checked.
+  claim before check_as_lines_arrive(_, _, reader) {
+    if input is :file(file) {
+      reader.name == file.name and reader.position() == 0 and reader.end >= system.no_limit
+    }
   }
 
-  claim before pieces.check_file(_, _, _, _, file_size, _, _) {
-    any io.File.stat(measured) returned stat {
-      measured.name == old file.name and stat.size == file_size
+  claim before pieces.check_on_every_core(_, _, _, _, _, file_size, _, _) {
+    input is :file(file) and any io.File.stat(measured) returned stat {
+      measured.name == file.name and stat.size == file_size
     }
   }
 
   // Once a file has been read, its size and time are what they were when it was opened.
-  claim if succeeds {
-    (after check_stream returned _ { io.File.stat called })
-      and after pieces.check_file returned _ { io.File.stat called }
+  claim if succeeds and input is :file(_) {
+    (after check_as_lines_arrive returned _ { io.File.stat called })
+      and after pieces.check_on_every_core returned _ { io.File.stat called }
   }
 
-  claim if succeeds {
+  claim if succeeds and input is :file(file) {
     io.File.stat.calls.first()?.result is some(opened)
       and last io.File.stat(measured) returned now
-      and measured.name == old file.name
+      and measured.name == file.name
       and (opened.kind != :file or (now.size == opened.size and now.modified == opened.modified))
   }
 
-  stat = file.stat()
-  if stat.kind == :file and stat.size >= large_file_size {
-    handles = open_for_each_core(file, stat, path)
-    pieces.check_file(edit batch, checker.plan, checker.wording, handles, stat.size, cores.count())
-    fail_if_changed(handles[0].name, stat, handles[0].stat())
-  } else {
-    check_stream(edit batch, edit checker, file.reader())
-    fail_if_changed(file.name, stat, file.stat())
+  // That goes for a stream too, if the system says what it comes from.
+  claim if succeeds { has_changed never returned true }
+
+  at_start = input.stat()
+  match input {
+    :file(file)
+        if at_start is some(stat) and stat.kind == :file and stat.size >= large_file_size => {
+      (plan, wording) = (checker.plan, checker.wording)
+      handles = open_for_other_cores(stat, path)
+      pieces.check_on_every_core(edit batch, plan, wording, file, handles, stat.size, cores.count())
+    }
+    :file(file) => check_as_lines_arrive(edit batch, edit checker, file.reader())
+    :stdin_stream => check_as_lines_arrive(edit batch, edit checker, io.stdin())
+  }
+
+  if at_start is some(opened) and input.stat() is some(now) and has_changed(opened, now) {
+    fail io.Error { path: input.name(), reason: :changed }
   }
 }
 
-// Standard input that `io.open_stdin` won't open may still be a file, which has been partly read or
-// is open for writing too.
-fn check_stdin_in_order(edit batch: Batch, edit checker: Checker) {
-  stat = io.stat("/dev/stdin")
-  check_stream(edit batch, edit checker, io.stdin())
-  if stat is some(opened) and io.stat("/dev/stdin") is some(now) {
-    fail_if_changed("standard input", opened, now)
-  }
-}
-
-fn check_input(edit batch: Batch, edit checker: Checker, path: Path?) {
+fn open_and_check(edit batch: Batch, edit checker: Checker, path: Path?) {
   // The input is checked in just one way, and no failure to read it is dropped.
   claim if succeeds {
-    check_stream.calls.size + pieces.check_file.calls.size == 1
-      and check_stream never failed
-      and pieces.check_file never failed
-      and check_file never failed
-      and fail_if_changed never failed
+    check_as_lines_arrive.calls.size + pieces.check_on_every_core.calls.size == 1
+      and check_as_lines_arrive never failed
+      and pieces.check_on_every_core never failed
+      and check_and_fail_if_changed never failed
   }
 
-  claim if succeeds and path is not none { check_file called }
+  claim if succeeds { check_and_fail_if_changed called }
+  claim before check_and_fail_if_changed(_, _, input, _) { path is none or input is :file(_) }
   claim before io.open(opened) { identical(some(opened), path) }
   claim if path is not none { io.open_stdin never called and io.stdin never called }
 
-  input = if path is some(named) { some(io.open(named)) } else { io.open_stdin() }
-  match take input {
-    some(file) => check_file(edit batch, edit checker, file, path)
-    none => check_stdin_in_order(edit batch, edit checker)
-  }
+  check_and_fail_if_changed(edit batch, edit checker, Input.open(path), path)
 }
 
 // Reads standard input if there's no path. A damaged line doesn't stop the others from being
 // checked.
-pub fn check(edit batch: Batch, edit checker: Checker, name: Str, path: Path?) {
-  claim check_input.calls.size == 1
-  claim before check_input(started, _, given) { not started.has_cable() and identical(given, path) }
+pub fn check_recording(edit batch: Batch, edit checker: Checker, name: Str, path: Path?) {
+  claim open_and_check.calls.size == 1
+  claim before open_and_check(started, _, given) {
+    not started.has_cable() and identical(given, path)
+  }
 
   // A recording that's unreadable or has no cables is an error.
-  claim if check_input failed _ { batch.input_errors > 0 }
+  claim if open_and_check failed _ { batch.input_errors > 0 }
   claim batch.input_errors > 0 or batch.has_cable()
 
   batch.start_recording(name)
-  check_input(edit batch, edit checker, path) catch e {
+  open_and_check(edit batch, edit checker, path) catch e {
     return batch.report_input_error("{e.unquoted()}")
   }
 
