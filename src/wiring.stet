@@ -23,7 +23,7 @@ Wire is csv.Csv
 
 pub type WiringError =
   | no_wires
-  | hidden_row(line: Int)
+  | row_in_headings(line: Int)
   | line_break(line: Int)
   | reused_pin(line: Int, column: Text, pin: Pin)
   | reused_label(line: Int, label: Text, from: Pin)
@@ -32,7 +32,7 @@ pub WiringError is Shown {
   fn text(self) -> Text {
     match self {
       :no_wires => "the wiring list has no wires"
-      :hidden_row(line) => "a quoted cell takes in the next row, on line {line}"
+      :row_in_headings(line) => "a quoted cell takes in the next row, on line {line}"
       :line_break(line) => "a quoted cell holds a line break, on line {line}"
       :reused_pin(line, column, pin) => "{column}: pin {pin} already has a wire, on line {line}"
       :reused_label(line, label, from) => "splice: {printf.replace_control_chars(label)} already comes from pin {from}, on line {line}"
@@ -97,7 +97,7 @@ pub fn parse(text: Str) -> List<Wire> {
 
   separator = find_separator(text)
   var rows = csv.named_reader(text, separator)
-  if headings_hide_a_row(rows.names) { fail WiringError.hidden_row(rows.line) }
+  if headings_hide_a_row(rows.names) { fail WiringError.row_in_headings(rows.line) }
   rows.rename_columns(heading => column_name(heading))
 
   var wires = List<Wire>(), from_pins = Set<Pin>(), to_pins = Set<Pin>()
