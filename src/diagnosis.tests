@@ -1,5 +1,5 @@
 import random
-import ./fixtures { diagnose, straight_cable }
+import ./fixtures { diagnose, good_apart_from, straight_cable }
 import ./plain_diagnosis as plain
 import ./samples
 
@@ -12,9 +12,7 @@ fn home(signature: Signature) -> Pin {
 // Diagnoses a cable that's good, apart from these readings.
 fn causes(readings: [(Pin, Signature)]) -> Map<Pin, plain.Cause> {
   plan = straight_cable(6)
-  var seen = copy plan.expected
-  for (pin, reading) in readings { seen[pin - 1] = reading }
-  Map.of(diagnose(plan, seen), finding => (finding.pin, finding.cause))
+  Map.of(diagnose(plan, good_apart_from(plan, readings)), finding => (finding.pin, finding.cause))
 }
 
 // Each row is a pin, what it shows, and the cause that should be given. No other pin may have one.
@@ -86,8 +84,7 @@ test "a cable that isn't plugged in" {
 
 test "the padding after the highest pin that a list may name" {
   plan = Plan(wiring.parse("from,to,door,name\n1,12870,1,lock"))
-  var seen = copy plan.expected
-  seen[12_871] = 0b11
+  seen = good_apart_from(plan, [(12_872, 0b11)])
   expect diagnose(plan, seen) == [plain.Finding { pin: 12_872, cause: :uncertain(:garbled) }]
 }
 

@@ -14,6 +14,9 @@ pub fn straight_cable(wire_count: Size) -> Plan {
   }))
 }
 
+// Four doors of three wires, with an unused pin between doors, and then a ground.
+pub const example_wiring: Str = embed "../examples/wiring.csv"
+
 // Three doors of three wires, with an unused pin after each.
 pub const three_door_wiring = """
   from,to,door,name
@@ -29,18 +32,17 @@ pub const three_door_wiring = """
   """
 
 // Three doors, each with its own lock, and with a leg of the supply and of the ground.
-pub const spliced_wiring = """
-  from,to,door,name,splice
-  1,1,1,lock,
-  4,2,1,supply,S1
-  5,3,1,ground,S2
-  2,5,2,lock,
-  4,6,2,supply,S1
-  5,7,2,ground,S2
-  3,9,3,lock,
-  4,10,3,supply,S1
-  5,11,3,ground,S2
-  """
+pub const spliced_wiring: Str = embed "../examples/spliced_wiring.csv"
+
+// Any reading that a cable of three wires can give.
+pub type SmallReading = u16 where it < 8
+
+// What a cable shows if it's good, apart from these readings.
+pub fn good_apart_from(plan: Plan, readings: [(Pin, Signature)]) -> List<Signature> {
+  var seen = copy plan.expected
+  for (pin, reading) in readings { seen[pin - 1] = reading }
+  seen
+}
 
 pub fn diagnosed(plan: Plan, seen: [Signature]) -> Diagnosis {
   var diagnosis = Diagnosis(plan)

@@ -2,14 +2,14 @@
 import codec
 import random { Rng }
 import server/scenarios { CommandResult, run_command, write_file }
-import ./fixtures
+import ./fixtures { example_wiring, spliced_wiring, three_door_wiring }
 import ./plain_batch
 import ./samples
 
-const small_wiring = "from,to,door,name\n1,1,7,lock\n2,2,7,sensor\n3,4,2,lock\n"
+const three_wire_list = "from,to,door,name\n1,1,7,lock\n2,2,7,sensor\n3,4,2,lock\n"
 
 fn with_tool(scene: fn()) {
-  scenarios.run(main, autostart: false, files: [("wiring.csv", small_wiring)], scene)
+  scenarios.run(main, autostart: false, files: [("wiring.csv", three_wire_list)], scene)
 }
 
 fn refused(message: Str) -> CommandResult {
@@ -24,7 +24,7 @@ test "patterns are printed in hexadecimal" with scenarios {
 
 test "a missing or wrong wiring list is refused" with scenarios {
   with_tool(() => {
-    write_file("twice.csv", small_wiring + "4,4,2,lamp\n")
+    write_file("twice.csv", three_wire_list + "4,4,2,lamp\n")
     expect run_command("patterns none.csv") == refused("none.csv: no such file or folder")
     expect run_command("patterns twice.csv")
       == refused("twice.csv: to: pin 4 already has a wire, on line 5")
@@ -187,8 +187,7 @@ test "a failing disk never gives a verdict on part of the input" with scenarios 
   })
 }
 
-const example_wiring: [u8] = embed "../examples/wiring.csv"
-const example_readings: [u8] = embed "../examples/readings.txt"
+const example_readings: Str = embed "../examples/readings.txt"
 
 test "the example in README.md" with scenarios {
   with_tool(() => {
@@ -225,7 +224,7 @@ test "the example in README.md" with scenarios {
 
 test "the silent door in README.md" with scenarios {
   expect_failed(
-    example_wiring.utf8_lossy(),
+    example_wiring,
     "LK-106 e089 e046 80e4 406a 2023 008d\n",
     """
       LK-106: FAIL
@@ -237,11 +236,10 @@ test "the silent door in README.md" with scenarios {
   )
 }
 
-const spliced_example_wiring: [u8] = embed "../examples/spliced_wiring.csv"
-const spliced_example_readings: [u8] = embed "../examples/spliced_readings.txt"
+const spliced_example_readings: Str = embed "../examples/spliced_readings.txt"
 
 test "the spliced example in README.md" with scenarios {
-  expect_failed(spliced_example_wiring.utf8_lossy(), spliced_example_readings.utf8_lossy(), """
+  expect_failed(spliced_wiring, spliced_example_readings, """
     LK-201: pass
     LK-202: FAIL
       door 2 ground (pin 7): broken. Repair the leg from splice S2.
@@ -261,11 +259,6 @@ test "the spliced example in README.md" with scenarios {
     """)
 }
 
-fn plain_result(wiring_text: Str, recordings: [(Str, [u8])]) -> CommandResult {
-  printed = plain_batch.check(Plan(wiring.parse(wiring_text)), recordings)
-  CommandResult { exit_code: printed.exit_code, stdout: printed.stdout, stderr: printed.stderr }
-}
-
 fn expect_plain_report(edit rng: Rng, wiring_text: Str) {
   plan = Plan(wiring.parse(wiring_text))
   monday = samples.any_recording(edit rng, plan, rng.below(40))
@@ -275,7 +268,7 @@ fn expect_plain_report(edit rng: Rng, wiring_text: Str) {
     write_file("monday", monday)
     write_file("friday", friday)
     expect run_command("check wiring.csv monday friday monday")
-      == plain_result(wiring_text, [("monday", monday), ("friday", friday), ("monday", monday)])
+      == plain_batch.check(plan, [("monday", monday), ("friday", friday), ("monday", monday)])
   })
 }
 
@@ -295,7 +288,7 @@ test "the report on spliced cables is the plain version's" (seed: u32, size: u8)
 
 test "a spliced list has patterns, unless its rows disagree" with scenarios {
   with_tool(() => {
-    write_file("wiring.csv", fixtures.spliced_wiring)
+    write_file("wiring.csv", spliced_wiring)
     expect run_command("patterns wiring.csv") == CommandResult { stdout: "e0\n98\n50\n28\n" }
 
     start = "from,to,door,name,splice\n1,1,1,ground,S2\n"
@@ -337,7 +330,7 @@ test "a label that no other row has is an ordinary wire" with scenarios {
 
 test "broken legs, a silent splice and a dead cable" with scenarios {
   expect_failed(
-    fixtures.spliced_wiring,
+    spliced_wiring,
     """
       LK-1 8880 e660 4c40 22a0
       LK-2 8880 e460 4c40 20a0
@@ -371,7 +364,7 @@ test "broken legs, a silent splice and a dead cable" with scenarios {
 
 test "shorts on a whole splice" with scenarios {
   expect_failed(
-    fixtures.spliced_wiring,
+    spliced_wiring,
     """
       LK-1 aaa0 ee60 6e60 2aa0
       LK-2 aaa0 ee60 6e60 2aa0
@@ -400,7 +393,7 @@ test "shorts on a whole splice" with scenarios {
 
 test "splices whose cause is uncertain" with scenarios {
   expect_failed(
-    fixtures.spliced_wiring,
+    spliced_wiring,
     """
       LK-1 8880 e560 4c40 21a0
       LK-2 2aa0 e660 4c40 8080
@@ -426,7 +419,7 @@ test "splices whose cause is uncertain" with scenarios {
 
 test "legs that are crossed with other wires" with scenarios {
   expect_failed(
-    fixtures.spliced_wiring,
+    spliced_wiring,
     """
       LK-1 0a80 e660 4c40 a0a0
       LK-2 8880 e660 2c20 42c0
@@ -464,7 +457,7 @@ test "legs that are crossed with other wires" with scenarios {
 
 test "a silent door gets one note, unless the whole cable is dead" with scenarios {
   expect_failed(
-    fixtures.three_door_wiring,
+    three_door_wiring,
     """
       LK-1 e800 8440 4680 2220 08e0
       LK-2 e000 8040 4080 2020 00e0
@@ -489,7 +482,7 @@ test "a silent door gets one note, unless the whole cable is dead" with scenario
 
 test "a door's note stands where its pins' notes would have" with scenarios {
   expect_failed(
-    fixtures.three_door_wiring,
+    three_door_wiring,
     "LK-1 e000 4040 8080 2000 00c0\n",
     """
       LK-1: FAIL
@@ -506,7 +499,7 @@ test "a door's note stands where its pins' notes would have" with scenarios {
 
 test "a silent door's faults recur by pin" with scenarios {
   expect_failed(
-    fixtures.three_door_wiring,
+    three_door_wiring,
     """
       LK-1 e000 8040 4080 2020 00e0
       LK-1 e000 8040 4080 2020 00e0
@@ -563,7 +556,7 @@ test "a door's pins needn't be neighbors, but one row or a blank door isn't enou
 
 test "a silent door's legs are among its wires" with scenarios {
   expect_failed(
-    fixtures.spliced_wiring,
+    spliced_wiring,
     """
       LK-1 8080 e060 4040 20a0
       LK-2 0800 0600 0c00 0200
@@ -615,7 +608,7 @@ test "a door with a leg of a silent splice keeps its pins' notes" with scenarios
 
 test "a signature that no wire is sent points to the patterns" with scenarios {
   expect_failed(
-    example_wiring.utf8_lossy(),
+    example_wiring,
     """
       A e846 ee89 86e4 446a 2223 088d
       B ee89 e846 86e4 546a 3223 188d
@@ -647,7 +640,7 @@ test "a signature that no wire is sent points to the patterns" with scenarios {
 
 test "a short's note names the pins that read like it before the silent ones" with scenarios {
   expect_failed(
-    example_wiring.utf8_lossy(),
+    example_wiring,
     "A 000f 000e 000e 000e 000f 000f\n",
     """
       A: FAIL
@@ -672,7 +665,7 @@ test "a short's note names the pins that read like it before the silent ones" wi
 
 test "a short's note only names a splice first if it reads the same" with scenarios {
   expect_failed(
-    fixtures.spliced_wiring,
+    spliced_wiring,
     """
       A 8880 aa20 8800 22a0
       B 2aa0 6e60 6e60 2aa0
@@ -697,7 +690,7 @@ test "a short's note only names a splice first if it reads the same" with scenar
 
 test "only a leg's note says that its own wire may be on another pin" with scenarios {
   expect_failed(
-    fixtures.spliced_wiring,
+    spliced_wiring,
     """
       B 8480 ea60 4640 28a0
       C 0880 0e60 0440 02a0
@@ -768,7 +761,7 @@ test "faults recur across recordings, even if some are damaged, lost or empty" w
 
 test "shorts of three pins, and shorts to an unused pin" with scenarios {
   expect_failed(
-    example_wiring.utf8_lossy(),
+    example_wiring,
     """
       A ee89 e846 e6e4 e46a e223 088d
       B fe89 f846 86e4 446a 3223 088d
@@ -798,7 +791,7 @@ test "shorts of three pins, and shorts to an unused pin" with scenarios {
 
 test "wires that have moved round, or onto another pin" with scenarios {
   expect_failed(
-    example_wiring.utf8_lossy(),
+    example_wiring,
     """
       A ee89 e246 8ce4 486a 2423 028d
       B ee89 e846 06e4 c46a 2223 088d
@@ -825,7 +818,7 @@ test "wires that have moved round, or onto another pin" with scenarios {
 
 test "serial numbers that differ in case are two cables, even if they're dead" with scenarios {
   expect_failed(
-    example_wiring.utf8_lossy(),
+    example_wiring,
     """
       LK-102 0000 0000 0000 0000 0000 0000
       lk-102 0000 0000 0000 0000 0000 0000

@@ -1,5 +1,5 @@
 import random
-import ./fixtures { diagnosed, straight_cable }
+import ./fixtures { SmallReading, diagnosed, good_apart_from, straight_cable }
 import ./plain_notes
 import ./samples
 
@@ -72,8 +72,6 @@ test "a dead cable gets a single note" {
       + "No signal arrives anywhere, so the cable may be unplugged or cut through."
 }
 
-type SmallReading = u16 where it < 8
-
 test "each wrong pin has one note, which says if its cause is uncertain" (
   readings: [SmallReading; 4],
 ) {
@@ -140,9 +138,7 @@ const ground: Signature = 0b1010
 // The notes on a spliced cable that's good, apart from these readings.
 fn spliced_notes(readings: [(Pin, Signature)], wiring_text: Str = fixtures.spliced_wiring) -> Text {
   plan = Plan(wiring.parse(wiring_text))
-  var seen = copy plan.expected
-  for (pin, reading) in readings { seen[pin - 1] = reading }
-  notes_on(plan, seen)
+  notes_on(plan, good_apart_from(plan, readings))
 }
 
 test "a pin that wrongly shows a splice's signature is uncertain" {
@@ -348,9 +344,7 @@ test "a lone wrong reading points to the patterns just if it's a signature that 
   pin = each(1, plan.expected.size)
   for bits in 0..1 << plan.pattern_count {
     reading = u16(bits)
-    var seen = copy plan.expected
-    seen[pin - 1] = reading
-    expect notes_on(plan, seen).ends_with(check_patterns)
+    expect notes_on(plan, good_apart_from(plan, [(pin, reading)])).ends_with(check_patterns)
       == (reading.count_ones() == plan.sent[0].count_ones() and not plan.sent.has(reading))
   }
 }

@@ -24,11 +24,6 @@ fn check_in_pieces(plan: Plan, core_count: Int, sizes: Sizes, lost: Size = 0) ->
   outcome.exit_code
 }
 
-fn plain_result(plan: Plan, recording: [u8]) -> CommandResult {
-  plain = plain_batch.check(plan, [("readings", recording)])
-  CommandResult { exit_code: plain.exit_code, stdout: plain.stdout, stderr: plain.stderr }
-}
-
 fn with_recording(plan: Plan, recording: [u8], core_count: Int, sizes: Sizes, scene: fn()) {
   scenarios.run(
     () => check_in_pieces(plan, core_count, sizes),
@@ -50,19 +45,19 @@ test "the report is the plain version's, however the file is cut" (seed: u32) wi
   }
 
   with_recording(plan, recording, 1 + rng.below(4), sizes, () => {
-    expect run_command("") == plain_result(plan, recording)
+    expect run_command("") == plain_batch.check(plan, [("readings", recording)])
   })
 }
 
-const small_wiring = "from,to,door,name\n1,1,7,lock\n2,2,7,sensor\n"
+const two_wire_list = "from,to,door,name\n1,1,7,lock\n2,2,7,sensor\n"
 
 test "a piece may begin at any byte, and a line may span many" with scenarios {
-  plan = Plan(wiring.parse(small_wiring))
+  plan = Plan(wiring.parse(two_wire_list))
   size = each(1, 2, 3, 7)
   lines = "A 80 40\r\n\n\u{feff}B 40 80\nC{" ".repeat(300)}80 40\nD 80\nE 40 80"
   recording = each("", "\u{feff}") + each("", "\n", lines, lines + "\n")
   with_recording(plan, recording, 2, Sizes { block: size, largest_piece: size }, () => {
-    expect run_command("") == plain_result(plan, recording)
+    expect run_command("") == plain_batch.check(plan, [("readings", recording)])
   })
 }
 
@@ -72,15 +67,16 @@ fn numbered_cables(count: Size) -> Text {
 
 test "the report is in order, whichever core is first" with scenarios {
   set_time_limit(120s)
-  plan = Plan(wiring.parse(small_wiring))
+  plan = Plan(wiring.parse(two_wire_list))
   recording = numbered_cables(12)
   with_recording(plan, recording, 3, Sizes { block: 10, largest_piece: 10 }, () => {
-    expect simulate(only: [], () => run_command("")) == plain_result(plan, recording)
+    expect simulate(only: [], () => run_command(""))
+      == plain_batch.check(plan, [("readings", recording)])
   })
 }
 
 test "a file that has become shorter is reported on up to there, and isn't a pass" with scenarios {
-  plan = Plan(wiring.parse(small_wiring))
+  plan = Plan(wiring.parse(two_wire_list))
   sizes = Sizes { block: 8, largest_piece: 8 }
   files: List<(Str, [u8])> = [("readings", "A 80 40\n".repeat(12).bytes)]
   scenarios.run(
@@ -102,10 +98,11 @@ test "a file that has become shorter is reported on up to there, and isn't a pas
 
 test "a piece with a long report is cut short, and its rest is still checked once" with scenarios {
   set_time_limit(120s)
-  plan = Plan(wiring.parse(small_wiring))
+  plan = Plan(wiring.parse(two_wire_list))
   recording = "A 80 40\n".repeat(100) + numbered_cables(60)
   with_recording(plan, recording, 3, Sizes { block: 20, report: 150 }, () => {
-    expect simulate(only: [], () => run_command("")) == plain_result(plan, recording)
+    expect simulate(only: [], () => run_command(""))
+      == plain_batch.check(plan, [("readings", recording)])
   })
 }
 
@@ -116,9 +113,9 @@ fn report_until_error(count: Size) -> Text {
 
 test "a read that fails on any core ends the report there, and isn't a pass" with scenarios {
   set_time_limit(120s)
-  plan = Plan(wiring.parse(small_wiring))
+  plan = Plan(wiring.parse(two_wire_list))
   recording = List.filled_by(20, at => "C{at} 80 40\n").join("")
-  whole = plain_result(plan, recording)
+  whole = plain_batch.check(plan, [("readings", recording)])
   with_recording(plan, recording, 3, Sizes { block: 10, largest_piece: 30 }, () => {
     ran = simulate(only: [:error], () => run_command(""))
 

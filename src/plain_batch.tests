@@ -1,6 +1,7 @@
 // The plain check of a recording, a line and a bit at a time. The program has to print the same.
 import codec
 import unicode
+import server/scenarios { CommandResult }
 import ./plain_diagnosis { Finding, Site }
 import ./plain_notes
 import ./plan { Plan }
@@ -90,10 +91,8 @@ fn lines_of(recording: [u8]) -> List<[u8]> {
     .map(line => line.strip_suffix("\r\n") else line.strip_suffix("\n") else line)
 }
 
-pub data Printed { exit_code: u8, stdout: Text, stderr: Text }
-
 // Each recording comes with the name that its errors are reported under.
-pub fn check(plan: Plan, recordings: [(Str, [u8])]) -> Printed {
+pub fn check(plan: Plan, recordings: [(Str, [u8])]) -> CommandResult {
   var stdout = "", errors = List<Text>(), passed = 0, failed = 0
   var serials_by_fault = Map<Fault, Set<Text>>()
   for (name, recording) in recordings {
@@ -128,7 +127,7 @@ pub fn check(plan: Plan, recordings: [(Str, [u8])]) -> Printed {
     stdout.add("INCOMPLETE: {errors.size.with_noun("error", "errors")} in the input\n")
   }
 
-  Printed {
+  CommandResult {
     exit_code: if errors.size > 0 { 2 } else if failed > 0 { 1 } else { 0 },
     stdout,
     stderr: errors.map(error => "cablecheck: {error}\n").join(""),

@@ -1,4 +1,4 @@
-import ./fixtures { diagnosed, straight_cable }
+import ./fixtures { SmallReading, diagnosed, good_apart_from, straight_cable }
 import ./plan { Plan }
 import ./wiring { Pin }
 
@@ -51,8 +51,6 @@ test "uncertain causes and dead cables aren't counted as breaks" {
     """
 }
 
-type SmallReading = u16 where it < 8
-
 test "retesting a cable never makes a fault recur" (tests: List<[SmallReading; 3]>) {
   var cables = List<(Str, [u16; 3])>()
   for seen in tests + tests { cables.push(("A", [seen[0], seen[1], seen[2]])) }
@@ -104,8 +102,7 @@ fn spliced_tally(cables: [List<(Pin, u16)>]) -> Text {
   plan = Plan(wiring.parse(fixtures.spliced_wiring))
   var records = Records()
   for at, readings in cables {
-    var seen = copy plan.expected
-    for (pin, reading) in readings { seen[pin - 1] = reading }
+    seen = good_apart_from(plan, readings)
     for serial in ["A{at}", "B{at}"] { records.add(serial, diagnosed(plan, seen)) }
   }
 
