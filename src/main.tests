@@ -8,6 +8,10 @@ import ./samples
 
 const three_wire_list = "from,to,door,name\n1,1,7,lock\n2,2,7,sensor\n3,4,2,lock\n"
 
+const example_readings: Str = embed "../examples/readings.txt"
+
+const spliced_example_readings: Str = embed "../examples/spliced_readings.txt"
+
 fn with_tool(scene: fn()) {
   scenarios.run(main, autostart: false, files: [("wiring.csv", three_wire_list)], scene)
 }
@@ -15,6 +19,99 @@ fn with_tool(scene: fn()) {
 fn refused(message: Str) -> CommandResult {
   CommandResult { exit_code: 2, stderr: "cablecheck: {message}\n" }
 }
+
+fn expect_failed(wiring_text: Str, readings: Str, report: Str) {
+  with_tool(() => {
+    write_file("wiring.csv", wiring_text)
+    expect run_command("check wiring.csv", input: readings)
+      == CommandResult { exit_code: 1, stdout: "{report}\n" }
+  })
+}
+
+fn expect_plain_report(edit rng: Rng, wiring_text: Str) {
+  plan = Plan(wiring.parse(wiring_text))
+  monday = samples.any_recording(edit rng, plan, rng.below(40))
+  friday = samples.any_recording(edit rng, plan, rng.below(10))
+  with_tool(() => {
+    write_file("wiring.csv", wiring_text)
+    write_file("monday", monday)
+    write_file("friday", friday)
+    expect run_command("check wiring.csv monday friday monday")
+      == plain_batch.check(plan, [("monday", monday), ("friday", friday), ("monday", monday)])
+  })
+}
+
+// The examples in README.md
+
+test "the example in README.md" with scenarios {
+  with_tool(() => {
+    write_file("wiring.csv", example_wiring)
+    write_file("readings.txt", example_readings)
+
+    // Testers and old recordings depend on these, so a list's patterns must never change.
+    expect run_command("patterns wiring.csv").stdout == "fe48\nf130\n8fa0\n49d0\n2498\n1268\n"
+    expect run_command("check wiring.csv readings.txt") == CommandResult {
+      exit_code: 1,
+      stdout: """
+        LK-101: pass
+        LK-102: FAIL
+          door 2 lock (pin 5): crossed. Move this wire to door 2 sensor (pin 6).
+          door 2 sensor (pin 6): crossed. Move this wire to door 2 lock (pin 5).
+        LK-103: FAIL
+          door 1 lamp (pin 3): broken. Repair the wire from controller pin 3.
+          door 3 lamp (pin 11): shorted to door 4 lock (pin 13).
+          door 4 lock (pin 13): shorted to door 3 lamp (pin 11).
+        LK-104: FAIL
+          door 2 lock (pin 5): crossed. Move this wire to door 2 sensor (pin 6).
+          door 2 sensor (pin 6): crossed. Move this wire to door 2 lock (pin 5).
+          door 4 sensor (pin 14): cause uncertain (expected 011001, saw 001001). It may be a loose contact, a weak short or a fault in the tester.
+        LK-105: pass
+
+        5 tested, 2 passed, 3 failed
+        Recurring faults:
+          2 cables, crossed: door 2 lock (pin 5) and door 2 sensor (pin 6)
+
+        """,
+    }
+  })
+}
+
+test "the silent door in README.md" with scenarios {
+  expect_failed(
+    example_wiring,
+    "LK-106 e089 e046 80e4 406a 2023 008d\n",
+    """
+      LK-106: FAIL
+        door 2: broken. All 3 wires are open, so check its plug and its branch.
+
+      1 tested, 0 passed, 1 failed
+      No recurring faults.
+      """,
+  )
+}
+
+test "the spliced example in README.md" with scenarios {
+  expect_failed(spliced_wiring, spliced_example_readings, """
+    LK-201: pass
+    LK-202: FAIL
+      door 2 ground (pin 7): broken. Repair the leg from splice S2.
+    LK-203: FAIL
+      splice S2: shorted to door 2 lock (pin 5).
+      door 2 lock (pin 5): shorted to splice S2.
+    LK-204: FAIL
+      door 3 supply (pin 10): crossed. Move this wire to door 3 ground (pin 11).
+      door 3 ground (pin 11): crossed. Move this wire to door 3 supply (pin 10).
+    LK-205: FAIL
+      splice S2: shorted to door 2 lock (pin 5).
+      door 2 lock (pin 5): shorted to splice S2.
+
+    5 tested, 1 passed, 4 failed
+    Recurring faults:
+      2 cables, shorted: splice S2 and door 2 lock (pin 5)
+    """)
+}
+
+// Wiring lists and patterns
 
 test "patterns are printed in hexadecimal" with scenarios {
   with_tool(() => {
@@ -30,6 +127,50 @@ test "a missing or wrong wiring list is refused" with scenarios {
       == refused("twice.csv: to: pin 4 already has a wire, on line 5")
   })
 }
+
+test "a pin past the highest number is refused" with scenarios {
+  with_tool(() => {
+    write_file("wiring.csv", "from,to,door,name\n1,12870,1,lock\n2,12871,1,lamp\n")
+    expect run_command("patterns wiring.csv")
+      == refused("wiring.csv: to: must be from 1 to 12870, on line 3")
+  })
+}
+
+test "a spliced list has patterns, unless its rows disagree" with scenarios {
+  with_tool(() => {
+    write_file("wiring.csv", spliced_wiring)
+    expect run_command("patterns wiring.csv") == CommandResult { stdout: "e0\n98\n50\n28\n" }
+
+    start = "from,to,door,name,splice\n1,1,1,ground,S2\n"
+    write_file("wiring.csv", start + "1,2,2,ground,S2\n1,3,2,lock,\n")
+    expect run_command("patterns wiring.csv")
+      == refused("wiring.csv: from: pin 1 already has a wire, on line 4")
+
+    write_file("wiring.csv", start + "2,2,2,ground,S2\n")
+    expect run_command("patterns wiring.csv")
+      == refused("wiring.csv: splice: S2 already comes from pin 1, on line 3")
+  })
+}
+
+test "a label that no other row has is an ordinary wire" with scenarios {
+  wiring_text = "from,to,door,name,Splice\n1,1,1,lock,S1\n2,2,1,ground,S2\n2,3,2,ground, S2 \n"
+  expect_failed(
+    wiring_text,
+    "A 80 60\nB 00 60\nC 80 40\n",
+    """
+      A: pass
+      B: FAIL
+        door 1 lock (pin 1): broken. Repair the wire from controller pin 1.
+      C: FAIL
+        door 2 ground (pin 3): broken. Repair the leg from splice S2.
+
+      3 tested, 1 passed, 2 failed
+      No recurring faults.
+      """,
+  )
+}
+
+// Line breaks in a wiring list
 
 test "ditto marks in the wiring list don't leave a wire untested" with scenarios {
   with_tool(() => {
@@ -101,10 +242,46 @@ test "a wrapped heading is accepted, and so are quoted cells on one line" with s
   )
 }
 
+test "a wrapped heading is refused if a later heading has a digit" with scenarios {
+  with_tool(() => {
+    write_file(
+      "wiring.csv",
+      "from,to,door,name,\"wire\ncolour\",mm2\n1,1,1,lock,red,1\n2,2,1,lamp,blue,1\n",
+    )
+    expect run_command("patterns wiring.csv")
+      == refused("wiring.csv: a quoted cell takes in the next row, on line 1")
+  })
+}
+
+test "a lone CR in a quoted heading is part of that heading" with scenarios {
+  with_tool(() => {
+    write_file(
+      "wiring.csv",
+      "\u{feff}Name;\"Wire\rcolour\";TO;Door;From\r\n"
+        + "lamp;red;2;1;9\r\nlock;blue;1;1;2\r\nground;black;3;;4\r\n",
+    )
+    expect run_command("patterns wiring.csv") == CommandResult { stdout: "4000\n1000\n0080\n" }
+  })
+}
+
+// Passing and failing
+
 test "a good cable passes" with scenarios {
   with_tool(() => {
     expect run_command("check wiring.csv", input: "\nA 80 40 10\r\n")
       == CommandResult { stdout: "A: pass\n\n1 tested, 1 passed, 0 failed\n" }
+  })
+}
+
+test "readings may have any case, blanks and line endings" with scenarios {
+  with_tool(() => {
+    write_file("wiring.csv", example_wiring)
+    recording = "\u{feff}LK-1 EE89 E846 86E4 446A 2223 088D\r\n\r\n"
+      + "  LK-2\tee89\te846  86e4 446a 2223 088d \n"
+      + "\u{feff}Nº3 ee89 e846 86e4 446a 2223 088d"
+    expect run_command("check wiring.csv", input: recording) == CommandResult {
+      stdout: "LK-1: pass\nLK-2: pass\nNº3: pass\n\n3 tested, 3 passed, 0 failed\n",
+    }
   })
 }
 
@@ -119,6 +296,8 @@ test "any one wrong bit fails a cable, even on an unused pin" with scenarios {
     }
   })
 }
+
+// Damaged recordings
 
 test "damaged input is reported, and the rest is still checked" with scenarios {
   with_tool(() => {
@@ -144,16 +323,6 @@ test "an empty recording isn't a pass" with scenarios {
       stdout: "\n0 tested, 0 passed, 0 failed\nINCOMPLETE: 1 error in the input\n",
       stderr: "cablecheck: standard input: there are no readings\n",
     }
-  })
-}
-
-test "a retest doesn't recur when recordings with byte order marks are joined" with scenarios {
-  with_tool(() => {
-    recording = "\u{feff}A 40 80 10\r\n"
-    write_file("monday", recording)
-    joined = run_command("check wiring.csv", input: recording + recording)
-    expect joined.stdout.ends_with("\n2 tested, 0 passed, 2 failed\nNo recurring faults.\n")
-    expect joined == run_command("check wiring.csv monday monday")
   })
 }
 
@@ -187,146 +356,66 @@ test "a failing disk never gives a verdict on part of the input" with scenarios 
   })
 }
 
-const example_readings: Str = embed "../examples/readings.txt"
+// Shorts and crossings
 
-test "the example in README.md" with scenarios {
-  with_tool(() => {
-    write_file("wiring.csv", example_wiring)
-    write_file("readings.txt", example_readings)
-
-    // Testers and old recordings depend on these, so a list's patterns must never change.
-    expect run_command("patterns wiring.csv").stdout == "fe48\nf130\n8fa0\n49d0\n2498\n1268\n"
-    expect run_command("check wiring.csv readings.txt") == CommandResult {
-      exit_code: 1,
-      stdout: """
-        LK-101: pass
-        LK-102: FAIL
-          door 2 lock (pin 5): crossed. Move this wire to door 2 sensor (pin 6).
-          door 2 sensor (pin 6): crossed. Move this wire to door 2 lock (pin 5).
-        LK-103: FAIL
-          door 1 lamp (pin 3): broken. Repair the wire from controller pin 3.
-          door 3 lamp (pin 11): shorted to door 4 lock (pin 13).
-          door 4 lock (pin 13): shorted to door 3 lamp (pin 11).
-        LK-104: FAIL
-          door 2 lock (pin 5): crossed. Move this wire to door 2 sensor (pin 6).
-          door 2 sensor (pin 6): crossed. Move this wire to door 2 lock (pin 5).
-          door 4 sensor (pin 14): cause uncertain (expected 011001, saw 001001). It may be a loose contact, a weak short or a fault in the tester.
-        LK-105: pass
-
-        5 tested, 2 passed, 3 failed
-        Recurring faults:
-          2 cables, crossed: door 2 lock (pin 5) and door 2 sensor (pin 6)
-
-        """,
-    }
-  })
-}
-
-test "the silent door in README.md" with scenarios {
+test "shorts of three pins, and shorts to an unused pin" with scenarios {
   expect_failed(
     example_wiring,
-    "LK-106 e089 e046 80e4 406a 2023 008d\n",
     """
-      LK-106: FAIL
-        door 2: broken. All 3 wires are open, so check its plug and its branch.
-
-      1 tested, 0 passed, 1 failed
-      No recurring faults.
+      A ee89 e846 e6e4 e46a e223 088d
+      B fe89 f846 86e4 446a 3223 088d
+      C fe89 f846 86e4 446a 3223 088d
+      D eeb9 e846 86f4 44fa 22b3 08bd
       """,
-  )
-}
-
-const spliced_example_readings: Str = embed "../examples/spliced_readings.txt"
-
-test "the spliced example in README.md" with scenarios {
-  expect_failed(spliced_wiring, spliced_example_readings, """
-    LK-201: pass
-    LK-202: FAIL
-      door 2 ground (pin 7): broken. Repair the leg from splice S2.
-    LK-203: FAIL
-      splice S2: shorted to door 2 lock (pin 5).
-      door 2 lock (pin 5): shorted to splice S2.
-    LK-204: FAIL
-      door 3 supply (pin 10): crossed. Move this wire to door 3 ground (pin 11).
-      door 3 ground (pin 11): crossed. Move this wire to door 3 supply (pin 10).
-    LK-205: FAIL
-      splice S2: shorted to door 2 lock (pin 5).
-      door 2 lock (pin 5): shorted to splice S2.
-
-    5 tested, 1 passed, 4 failed
-    Recurring faults:
-      2 cables, shorted: splice S2 and door 2 lock (pin 5)
-    """)
-}
-
-fn expect_plain_report(edit rng: Rng, wiring_text: Str) {
-  plan = Plan(wiring.parse(wiring_text))
-  monday = samples.any_recording(edit rng, plan, rng.below(40))
-  friday = samples.any_recording(edit rng, plan, rng.below(10))
-  with_tool(() => {
-    write_file("wiring.csv", wiring_text)
-    write_file("monday", monday)
-    write_file("friday", friday)
-    expect run_command("check wiring.csv monday friday monday")
-      == plain_batch.check(plan, [("monday", monday), ("friday", friday), ("monday", monday)])
-  })
-}
-
-test "the report is the plain version's" (seed: u32, size: u8) with scenarios {
-  set_time_limit(120s)
-  var rng = random.new(seed)
-  wiring_text = samples.any_wiring(edit rng, 1 + rng.below(2 + 2 * Int(size)))
-  expect_plain_report(edit rng, wiring_text)
-}
-
-test "the report on spliced cables is the plain version's" (seed: u32, size: u8) with scenarios {
-  set_time_limit(120s)
-  var rng = random.new(seed)
-  wiring_text = samples.any_spliced_wiring(edit rng, 2 + rng.below(8 + size / 4))
-  expect_plain_report(edit rng, wiring_text)
-}
-
-test "a spliced list has patterns, unless its rows disagree" with scenarios {
-  with_tool(() => {
-    write_file("wiring.csv", spliced_wiring)
-    expect run_command("patterns wiring.csv") == CommandResult { stdout: "e0\n98\n50\n28\n" }
-
-    start = "from,to,door,name,splice\n1,1,1,ground,S2\n"
-    write_file("wiring.csv", start + "1,2,2,ground,S2\n1,3,2,lock,\n")
-    expect run_command("patterns wiring.csv")
-      == refused("wiring.csv: from: pin 1 already has a wire, on line 4")
-
-    write_file("wiring.csv", start + "2,2,2,ground,S2\n")
-    expect run_command("patterns wiring.csv")
-      == refused("wiring.csv: splice: S2 already comes from pin 1, on line 3")
-  })
-}
-
-fn expect_failed(wiring_text: Str, readings: Str, report: Str) {
-  with_tool(() => {
-    write_file("wiring.csv", wiring_text)
-    expect run_command("check wiring.csv", input: readings)
-      == CommandResult { exit_code: 1, stdout: "{report}\n" }
-  })
-}
-
-test "a label that no other row has is an ordinary wire" with scenarios {
-  wiring_text = "from,to,door,name,Splice\n1,1,1,lock,S1\n2,2,1,ground,S2\n2,3,2,ground, S2 \n"
-  expect_failed(
-    wiring_text,
-    "A 80 60\nB 00 60\nC 80 40\n",
     """
-      A: pass
+      A: FAIL
+        door 1 lock (pin 1): shorted to door 1 sensor (pin 2) and door 1 lamp (pin 3).
+        door 1 sensor (pin 2): shorted to door 1 lock (pin 1) and door 1 lamp (pin 3).
+        door 1 lamp (pin 3): shorted to door 1 lock (pin 1) and door 1 sensor (pin 2).
       B: FAIL
-        door 1 lock (pin 1): broken. Repair the wire from controller pin 1.
+        unused pin 4: shorted to door 1 lamp (pin 3).
       C: FAIL
-        door 2 ground (pin 3): broken. Repair the leg from splice S2.
+        unused pin 4: shorted to door 1 lamp (pin 3).
+      D: FAIL
+        door 3 lock (pin 9): shorted to door 3 lamp (pin 11) and unused pin 12.
+        door 3 lamp (pin 11): shorted to door 3 lock (pin 9) and unused pin 12.
+        unused pin 12: shorted to door 3 lock (pin 9) and door 3 lamp (pin 11).
 
-      3 tested, 1 passed, 2 failed
+      4 tested, 0 passed, 4 failed
+      Recurring faults:
+        2 cables, shorted: door 1 lamp (pin 3) and unused pin 4
+      """,
+  )
+}
+
+test "wires that have moved round, or onto another pin" with scenarios {
+  expect_failed(
+    example_wiring,
+    """
+      A ee89 e246 8ce4 486a 2423 028d
+      B ee89 e846 06e4 c46a 2223 088d
+      C e189 e046 81e4 406a 2123 008d
+      """,
+    """
+      A: FAIL
+        door 2 lock (pin 5): crossed. Move this wire to door 2 sensor (pin 6).
+        door 2 sensor (pin 6): crossed. Move this wire to door 2 lamp (pin 7).
+        door 2 lamp (pin 7): crossed. Move this wire to door 2 lock (pin 5).
+      B: FAIL
+        door 1 lock (pin 1): cause uncertain (expected 111000, saw 110100). It shares the signal for door 1 sensor (pin 2), which may be a short with a break or a crossing.
+      C: FAIL
+        door 2 lock (pin 5): broken. Repair the wire from controller pin 4.
+        door 2 sensor (pin 6): broken. Repair the wire from controller pin 5.
+        door 2 lamp (pin 7): crossed. Its wire is on unused pin 8.
+        unused pin 8: crossed. Move this wire to door 2 lamp (pin 7).
+
+      3 tested, 0 passed, 3 failed
       No recurring faults.
       """,
   )
 }
+
+// Faults on splices
 
 test "broken legs, a silent splice and a dead cable" with scenarios {
   expect_failed(
@@ -391,32 +480,6 @@ test "shorts on a whole splice" with scenarios {
   )
 }
 
-test "splices whose cause is uncertain" with scenarios {
-  expect_failed(
-    spliced_wiring,
-    """
-      LK-1 8880 e560 4c40 21a0
-      LK-2 2aa0 e660 4c40 8080
-      LK-3 8880 e660 2a20 44c0
-      """,
-    """
-      LK-1: FAIL
-        door 2 ground (pin 7): cause uncertain (expected 0101, saw 0000). Its wire may be broken, or part of a short. Check unused pin 8.
-        unused pin 8: cause uncertain (expected 0000, saw 0101). It shares the signal for splice S2, which may be a short with a break or a crossing.
-      LK-2: FAIL
-        splice S2: cause uncertain (expected 0101, saw 1100). Every leg reads the same. Check the splice and its wire from controller pin 5.
-        door 1 lock (pin 1): cause uncertain (expected 1100, saw 0101). It shares the signal for splice S2, which may be a short with a break or a crossing.
-      LK-3: FAIL
-        splice S1: cause uncertain (expected 0110, saw 0101). Every leg reads the same. Check the splice and its wire from controller pin 4.
-        splice S2: cause uncertain (expected 0101, saw 0110). Every leg reads the same. Check the splice and its wire from controller pin 5.
-
-      3 tested, 0 passed, 3 failed
-      Recurring faults:
-        2 cables, cause uncertain: splice S2
-      """,
-  )
-}
-
 test "legs that are crossed with other wires" with scenarios {
   expect_failed(
     spliced_wiring,
@@ -454,6 +517,34 @@ test "legs that are crossed with other wires" with scenarios {
       """,
   )
 }
+
+test "splices whose cause is uncertain" with scenarios {
+  expect_failed(
+    spliced_wiring,
+    """
+      LK-1 8880 e560 4c40 21a0
+      LK-2 2aa0 e660 4c40 8080
+      LK-3 8880 e660 2a20 44c0
+      """,
+    """
+      LK-1: FAIL
+        door 2 ground (pin 7): cause uncertain (expected 0101, saw 0000). Its wire may be broken, or part of a short. Check unused pin 8.
+        unused pin 8: cause uncertain (expected 0000, saw 0101). It shares the signal for splice S2, which may be a short with a break or a crossing.
+      LK-2: FAIL
+        splice S2: cause uncertain (expected 0101, saw 1100). Every leg reads the same. Check the splice and its wire from controller pin 5.
+        door 1 lock (pin 1): cause uncertain (expected 1100, saw 0101). It shares the signal for splice S2, which may be a short with a break or a crossing.
+      LK-3: FAIL
+        splice S1: cause uncertain (expected 0110, saw 0101). Every leg reads the same. Check the splice and its wire from controller pin 4.
+        splice S2: cause uncertain (expected 0101, saw 0110). Every leg reads the same. Check the splice and its wire from controller pin 5.
+
+      3 tested, 0 passed, 3 failed
+      Recurring faults:
+        2 cables, cause uncertain: splice S2
+      """,
+  )
+}
+
+// Silent doors
 
 test "a silent door gets one note, unless the whole cable is dead" with scenarios {
   expect_failed(
@@ -493,35 +584,6 @@ test "a door's note stands where its pins' notes would have" with scenarios {
 
       1 tested, 0 passed, 1 failed
       No recurring faults.
-      """,
-  )
-}
-
-test "a silent door's faults recur by pin" with scenarios {
-  expect_failed(
-    three_door_wiring,
-    """
-      LK-1 e000 8040 4080 2020 00e0
-      LK-1 e000 8040 4080 2020 00e0
-      LK-2 e000 8000 4000 2000 0000
-      LK-3 e800 8040 4280 2220 08e0
-      """,
-    """
-      LK-1: FAIL
-        door 2: broken. All 3 wires are open, so check its plug and its branch.
-      LK-1: FAIL
-        door 2: broken. All 3 wires are open, so check its plug and its branch.
-      LK-2: FAIL
-        door 2: broken. All 3 wires are open, so check its plug and its branch.
-        door 3: broken. All 3 wires are open, so check its plug and its branch.
-      LK-3: FAIL
-        door 2 sensor (pin 6): broken. Repair the wire from controller pin 5.
-
-      4 tested, 0 passed, 4 failed
-      Recurring faults:
-        3 cables, broken: door 2 sensor (pin 6)
-        2 cables, broken: door 2 lock (pin 5)
-        2 cables, broken: door 2 lamp (pin 7)
       """,
   )
 }
@@ -605,6 +667,8 @@ test "a door with a leg of a silent splice keeps its pins' notes" with scenarios
       """,
   )
 }
+
+// The advice in uncertain notes
 
 test "a signature that no wire is sent points to the patterns" with scenarios {
   expect_failed(
@@ -713,17 +777,7 @@ test "only a leg's note says that its own wire may be on another pin" with scena
   )
 }
 
-test "readings may have any case, blanks and line endings" with scenarios {
-  with_tool(() => {
-    write_file("wiring.csv", example_wiring)
-    recording = "\u{feff}LK-1 EE89 E846 86E4 446A 2223 088D\r\n\r\n"
-      + "  LK-2\tee89\te846  86e4 446a 2223 088d \n"
-      + "\u{feff}Nº3 ee89 e846 86e4 446a 2223 088d"
-    expect run_command("check wiring.csv", input: recording) == CommandResult {
-      stdout: "LK-1: pass\nLK-2: pass\nNº3: pass\n\n3 tested, 3 passed, 0 failed\n",
-    }
-  })
-}
+// Recurring faults
 
 test "faults recur across recordings, even if some are damaged, lost or empty" with scenarios {
   with_tool(() => {
@@ -759,61 +813,14 @@ test "faults recur across recordings, even if some are damaged, lost or empty" w
   })
 }
 
-test "shorts of three pins, and shorts to an unused pin" with scenarios {
-  expect_failed(
-    example_wiring,
-    """
-      A ee89 e846 e6e4 e46a e223 088d
-      B fe89 f846 86e4 446a 3223 088d
-      C fe89 f846 86e4 446a 3223 088d
-      D eeb9 e846 86f4 44fa 22b3 08bd
-      """,
-    """
-      A: FAIL
-        door 1 lock (pin 1): shorted to door 1 sensor (pin 2) and door 1 lamp (pin 3).
-        door 1 sensor (pin 2): shorted to door 1 lock (pin 1) and door 1 lamp (pin 3).
-        door 1 lamp (pin 3): shorted to door 1 lock (pin 1) and door 1 sensor (pin 2).
-      B: FAIL
-        unused pin 4: shorted to door 1 lamp (pin 3).
-      C: FAIL
-        unused pin 4: shorted to door 1 lamp (pin 3).
-      D: FAIL
-        door 3 lock (pin 9): shorted to door 3 lamp (pin 11) and unused pin 12.
-        door 3 lamp (pin 11): shorted to door 3 lock (pin 9) and unused pin 12.
-        unused pin 12: shorted to door 3 lock (pin 9) and door 3 lamp (pin 11).
-
-      4 tested, 0 passed, 4 failed
-      Recurring faults:
-        2 cables, shorted: door 1 lamp (pin 3) and unused pin 4
-      """,
-  )
-}
-
-test "wires that have moved round, or onto another pin" with scenarios {
-  expect_failed(
-    example_wiring,
-    """
-      A ee89 e246 8ce4 486a 2423 028d
-      B ee89 e846 06e4 c46a 2223 088d
-      C e189 e046 81e4 406a 2123 008d
-      """,
-    """
-      A: FAIL
-        door 2 lock (pin 5): crossed. Move this wire to door 2 sensor (pin 6).
-        door 2 sensor (pin 6): crossed. Move this wire to door 2 lamp (pin 7).
-        door 2 lamp (pin 7): crossed. Move this wire to door 2 lock (pin 5).
-      B: FAIL
-        door 1 lock (pin 1): cause uncertain (expected 111000, saw 110100). It shares the signal for door 1 sensor (pin 2), which may be a short with a break or a crossing.
-      C: FAIL
-        door 2 lock (pin 5): broken. Repair the wire from controller pin 4.
-        door 2 sensor (pin 6): broken. Repair the wire from controller pin 5.
-        door 2 lamp (pin 7): crossed. Its wire is on unused pin 8.
-        unused pin 8: crossed. Move this wire to door 2 lamp (pin 7).
-
-      3 tested, 0 passed, 3 failed
-      No recurring faults.
-      """,
-  )
+test "a retest doesn't recur when recordings with byte order marks are joined" with scenarios {
+  with_tool(() => {
+    recording = "\u{feff}A 40 80 10\r\n"
+    write_file("monday", recording)
+    joined = run_command("check wiring.csv", input: recording + recording)
+    expect joined.stdout.ends_with("\n2 tested, 0 passed, 2 failed\nNo recurring faults.\n")
+    expect joined == run_command("check wiring.csv monday monday")
+  })
 }
 
 test "serial numbers that differ in case are two cables, even if they're dead" with scenarios {
@@ -840,32 +847,47 @@ test "serial numbers that differ in case are two cables, even if they're dead" w
   )
 }
 
-test "a lone CR in a quoted heading is part of that heading" with scenarios {
-  with_tool(() => {
-    write_file(
-      "wiring.csv",
-      "\u{feff}Name;\"Wire\rcolour\";TO;Door;From\r\n"
-        + "lamp;red;2;1;9\r\nlock;blue;1;1;2\r\nground;black;3;;4\r\n",
-    )
-    expect run_command("patterns wiring.csv") == CommandResult { stdout: "4000\n1000\n0080\n" }
-  })
+test "a silent door's faults recur by pin" with scenarios {
+  expect_failed(
+    three_door_wiring,
+    """
+      LK-1 e000 8040 4080 2020 00e0
+      LK-1 e000 8040 4080 2020 00e0
+      LK-2 e000 8000 4000 2000 0000
+      LK-3 e800 8040 4280 2220 08e0
+      """,
+    """
+      LK-1: FAIL
+        door 2: broken. All 3 wires are open, so check its plug and its branch.
+      LK-1: FAIL
+        door 2: broken. All 3 wires are open, so check its plug and its branch.
+      LK-2: FAIL
+        door 2: broken. All 3 wires are open, so check its plug and its branch.
+        door 3: broken. All 3 wires are open, so check its plug and its branch.
+      LK-3: FAIL
+        door 2 sensor (pin 6): broken. Repair the wire from controller pin 5.
+
+      4 tested, 0 passed, 4 failed
+      Recurring faults:
+        3 cables, broken: door 2 sensor (pin 6)
+        2 cables, broken: door 2 lock (pin 5)
+        2 cables, broken: door 2 lamp (pin 7)
+      """,
+  )
 }
 
-test "a wrapped heading is refused if a later heading has a digit" with scenarios {
-  with_tool(() => {
-    write_file(
-      "wiring.csv",
-      "from,to,door,name,\"wire\ncolour\",mm2\n1,1,1,lock,red,1\n2,2,1,lamp,blue,1\n",
-    )
-    expect run_command("patterns wiring.csv")
-      == refused("wiring.csv: a quoted cell takes in the next row, on line 1")
-  })
+// Whole reports on generated recordings
+
+test "the report is the plain version's" (seed: u32, size: u8) with scenarios {
+  set_time_limit(120s)
+  var rng = random.new(seed)
+  wiring_text = samples.any_wiring(edit rng, 1 + rng.below(2 + 2 * Int(size)))
+  expect_plain_report(edit rng, wiring_text)
 }
 
-test "a pin past the highest number is refused" with scenarios {
-  with_tool(() => {
-    write_file("wiring.csv", "from,to,door,name\n1,12870,1,lock\n2,12871,1,lamp\n")
-    expect run_command("patterns wiring.csv")
-      == refused("wiring.csv: to: must be from 1 to 12870, on line 3")
-  })
+test "the report on spliced cables is the plain version's" (seed: u32, size: u8) with scenarios {
+  set_time_limit(120s)
+  var rng = random.new(seed)
+  wiring_text = samples.any_spliced_wiring(edit rng, 2 + rng.below(8 + size / 4))
+  expect_plain_report(edit rng, wiring_text)
 }
