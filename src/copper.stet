@@ -63,7 +63,7 @@ pub proof fn faults_never_look_good(
   } by {
     // The pin would have all the on bits of a second wire, and no signature contains another.
     shows_all_bits(plan, cable, seen, other, pin)
-    signatures.faults_never_look_good(
+    signatures.breaks_and_shorts_are_no_signature(
       plan.pattern_count,
       seen[pin],
       plan.expected[wire],

@@ -7,6 +7,7 @@ part proofs/diagnosis, proofs/spliced
 
 import masks
 import ./copper
+import ./lists { are_distinct }
 import ./plan { Plan, Site, index_for_site, site_for_index }
 import ./signatures { Signature }
 import ./splices { Legs, Swaps }

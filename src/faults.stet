@@ -11,6 +11,7 @@ part proofs/faults
 
 import xxh
 import ./diagnosis { Diagnosis, Finding }
+import ./lists { are_distinct }
 import ./plan { Site }
 import ./wiring { Pin }
 

@@ -1,6 +1,7 @@
 // The test plan for one kind of cable: the patterns to send, and what each pin should show.
 import codec
 import ./format
+import ./lists { are_distinct }
 import ./signatures { PatternCount, Signature, is_balanced, max_wires }
 import ./wiring { ListedPin, Pin, Wire }
 
@@ -133,15 +134,9 @@ pub spec fn Plan.is_for(self, wires: [Wire]) -> Bool {
     }
 }
 
-spec fn has_no_repeats(pins: [ListedPin]) -> Bool {
-  every i in 0..pins.size {
-    every j in 0..i { pins[j] != pins[i] }
-  }
-}
-
 fn by_pin(pins: [ListedPin], values: [Signature]) -> List<Signature> {
   require pins.size == values.size
-  proved require has_no_repeats(pins)
+  proved require are_distinct(pins)
   claim result.size % 8 == 0 and result.size < max_wires + 8
   claim every i in 0..pins.size { pins[i] <= result.size and result[pins[i] - 1] == values[i] }
   claim every at in 0..result.size {

@@ -2,6 +2,7 @@
 //
 // All signatures have the same number of on bits, so none contains another. Shorted wires show more
 // on bits than that and a broken wire shows none, so neither can be mistaken for a good wire.
+import ./lists { are_distinct }
 
 // Bit k says whether the wire is on in pattern k.
 pub type Signature = u16
@@ -13,12 +14,6 @@ pub const max_wires = 12_870  // There are this many ways to turn on 8 bits out 
 pub type PatternCount = Int where 2 <= it <= max_patterns
 
 pub data Design { pattern_count: PatternCount, signatures: List<Signature> }
-
-pub spec fn are_distinct(signatures: [Signature]) -> Bool {
-  every i in 0..signatures.size {
-    every j in 0..i { signatures[j] != signatures[i] }
-  }
-}
 
 // Whether the signature is on in half of the patterns, rounded down, and needs no later pattern.
 pub spec fn is_balanced(signature: Signature, pattern_count: PatternCount) -> Bool {
@@ -87,7 +82,7 @@ pub fn design(wire_count: Size) -> Design {
 
 // Neither a break nor a short shows a good wire's signature. `others` stands for any further wires
 // in the short. The last claim is for a tester on which off wins over on.
-pub proof fn faults_never_look_good(
+pub proof fn breaks_and_shorts_are_no_signature(
   pattern_count: PatternCount,
   good: Signature,
   a: Signature,

@@ -4,6 +4,7 @@ part proofs/tally
 import xxh
 import ./archive { Archive, Kept, Place }
 import ./faults { Fault, Faults, Kind, Name, Records }
+import ./lists { are_distinct }
 import ./notes { Wording }
 import ./plan { Site }
 

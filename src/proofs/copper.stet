@@ -60,7 +60,13 @@ pub proof fn is_broken(plan: Plan, seen: [Signature], pin: Int) {
 
   prove every at in 0..seen.size { (seen[at] & signature) != signature } by {
     if seen[at] == plan.expected[at] and seen[at] != 0 {
-      signatures.faults_never_look_good(plan.pattern_count, seen[at], seen[at], signature, 0)
+      signatures.breaks_and_shorts_are_no_signature(
+        plan.pattern_count,
+        seen[at],
+        seen[at],
+        signature,
+        0,
+      )
     }
   }
 

@@ -9,12 +9,6 @@ spec fn is_used(plan: Plan, pin: Int) -> Bool {
   1 <= pin <= plan.expected.size and plan.expected[pin - 1] != 0
 }
 
-spec fn are_distinct(pins: [Pin]) -> Bool {
-  every i in 0..pins.size {
-    every j in 0..i { pins[j] != pins[i] }
-  }
-}
-
 // Whether these are just the pins that read wrong, each once.
 spec fn are_wrong(plan: Plan, seen: [Signature], wrong: [Pin]) -> Bool {
   seen.size == plan.expected.size

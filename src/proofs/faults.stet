@@ -57,12 +57,6 @@ proof fn names_step(bytes: [u8], at: Int) {
   }
 }
 
-pub spec fn are_distinct(names: [Name]) -> Bool {
-  every i in 0..names.size {
-    every j in 0..i { names[j] != names[i] }
-  }
-}
-
 // Whether there are only whole faults from `at` to the end.
 spec fn are_items(bytes: [u8], at: Int) -> Bool {
   decreases bytes.size - at

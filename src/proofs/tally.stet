@@ -1,12 +1,6 @@
 // Why the tally can tell that a cable has already counted for a fault.
 part of tally
 
-spec fn are_distinct(credits: [Credit]) -> Bool {
-  every i in 0..credits.size {
-    every j in 0..i { credits[j] != credits[i] }
-  }
-}
-
 spec fn Counts.add_up(self, credits: [Credit]) -> Bool {
   every name: Name { @of(name) == credits.count(credit => credit.name == name) }
 }
