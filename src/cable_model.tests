@@ -1,6 +1,6 @@
 // Checks the diagnosis against a model of the copper, which knows nothing of how it reasons.
 import random
-import ./fixtures { diagnose, straight_cable }
+import ./fixtures { as_sites, diagnose, straight_cable }
 import ./plain_diagnosis { Cause, Finding, Site }
 import ./plan { Plan }
 import ./signatures { Signature }
@@ -52,10 +52,10 @@ fn Cable.bridge(edit self, a: Int, b: Int) {
 
 // A splice stands for all of its legs.
 fn pins_of(plan: Plan, site: Site) -> List<Int> {
-  if site > 0 { return [site] }
+  :splice(from) = site else return [site.number()]
   List
     .filled_by(plan.expected.size, at => Int(at + 1))
-    .filter(pin => plan.wire_at(pin)?.from == -site)
+    .filter(pin => plan.wire_at(pin)?.from == from)
 }
 
 // The controller pins that should reach these pins.
@@ -64,12 +64,17 @@ fn own_sources(plan: Plan, pins: [Int]) -> List<Int> {
 }
 
 fn Cable.agrees_with(self, plan: Plan, finding: Finding) -> Bool {
-  pin = finding.pin
+  // A whole splice can only be shorted or uncertain.
+  if finding.site is :splice(_) and finding.cause is not :shorted(_) | :uncertain(_) {
+    return false
+  }
+
+  pin = finding.site.first_pin(plan)
   match finding.cause {
     :broken => {
       // An ordinary wire reaches no pin, and a splice reaches other legs and nothing else.
       own = own_sources(plan, [pin])
-      legs = pins_of(plan, -own[0])
+      legs = pins_of(plan, :splice(own[0]))
       reached = List
         .filled_by(@door_nets.size, at => Int(at + 1))
         .filter(other => @sources(other).has(own[0]))
@@ -84,9 +89,9 @@ fn Cable.agrees_with(self, plan: Plan, finding: Finding) -> Bool {
       @sources(pin) == wire and not @sources(home).has(wire[0])
     }
     :shorted(sites) => {
-      pins = sites.value.flat_map(site => pins_of(plan, site))
+      pins = sites.flat_map(site => pins_of(plan, site))
       wires = own_sources(plan, pins)
-      sites.value.size > 1 and sites.value.has(pin) and pins.all(other => @sources(other) == wires)
+      sites.size > 1 and sites.has(finding.site) and pins.all(other => @sources(other) == wires)
     }
     :uncertain(_) => true
   }
@@ -98,7 +103,7 @@ fn expect_no_false_cause(plan: Plan, cable: Cable) {
   for finding in findings { expect cable.agrees_with(plan, finding) }
 
   // Each pin that reads wrong is covered once, and no other is.
-  covered = findings.flat_map(finding => pins_of(plan, finding.pin)).sorted()
+  covered = findings.flat_map(finding => pins_of(plan, finding.site)).sorted()
   expect covered == List
     .filled_by(seen.size, at => Int(at + 1))
     .filter(pin => seen[pin - 1] != plan.expected_at(pin))
@@ -170,18 +175,20 @@ test "a single break, swap or short between two wires is always named" (seed: u3
 
   var broken = good_cable(wire_count, wire_count)
   broken.cut(a)
-  expect diagnose(plan, broken.measure(plan)) == [Finding { pin: a, cause: :broken }]
+  expect diagnose(plan, broken.measure(plan)) == [Finding { site: :pin(a), cause: :broken }]
 
   var crossed = good_cable(wire_count, wire_count)
   crossed.cross(a, b)
-  expect diagnose(plan, crossed.measure(plan))
-    == [Finding { pin: a, cause: :wrong_wire(b) }, Finding { pin: b, cause: :wrong_wire(a) }]
+  expect diagnose(plan, crossed.measure(plan)) == [
+    Finding { site: :pin(a), cause: :wrong_wire(b) },
+    Finding { site: :pin(b), cause: :wrong_wire(a) },
+  ]
 
   var shorted = good_cable(wire_count, wire_count)
   shorted.bridge(a, b)
-  cause = Cause.shorted(Frozen.of([a, b]))
+  cause = Cause.shorted(as_sites([a, b]))
   expect diagnose(plan, shorted.measure(plan))
-    == [Finding { pin: a, cause }, Finding { pin: b, cause }]
+    == [Finding { site: :pin(a), cause }, Finding { site: :pin(b), cause }]
 }
 
 test "a bridge across three neighboring pins is named" {
@@ -191,17 +198,18 @@ test "a bridge across three neighboring pins is named" {
     var cable = good_cable(wire_count, wire_count)
     cable.bridge(pin, pin - 1)
     cable.bridge(pin, pin + 1)
-    cause = Cause.shorted(Frozen.of([pin - 1, pin, pin + 1]))
+    cause = Cause.shorted(as_sites([pin - 1, pin, pin + 1]))
     expect diagnose(plan, cable.measure(plan)).map(finding => finding.cause)
       == [cause, cause, cause]
   }
 }
 
-fn shorts_in(findings: [Finding], wire_of: fn(Site) -> Int) -> Map<Int, List<Int>> {
+// Each wire runs from pin n to pin n, so it has that number whether or not it's a splice.
+fn shorts_in(findings: [Finding]) -> Map<Int, List<Int>> {
   var shorts = Map<Int, List<Int>>()
   for finding in findings {
     if finding.cause is :shorted(sites) {
-      shorts[wire_of(finding.pin)] = sites.value.map(site => wire_of(site)).sorted()
+      shorts[finding.site.number()] = sites.map(site => site.number()).sorted()
     }
   }
 
@@ -229,7 +237,7 @@ test "a splice whose legs stay together is in the shorts that it would be as one
 
     with_legs = Cable { ..cable, door_nets: cable.door_nets + cable.door_nets[..3] }
     expect_no_false_cause(spliced, with_legs)
-    expect shorts_in(diagnose(spliced, with_legs.measure(spliced)), site => site.abs())
-      == shorts_in(diagnose(straight, cable.measure(straight)), site => site)
+    expect shorts_in(diagnose(spliced, with_legs.measure(spliced)))
+      == shorts_in(diagnose(straight, cable.measure(straight)))
   }
 }

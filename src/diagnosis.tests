@@ -10,17 +10,18 @@ fn home(signature: Signature) -> Pin {
 }
 
 // Diagnoses a cable that's good, apart from these readings.
-fn causes(readings: [(Pin, Signature)]) -> Map<Pin, plain.Cause> {
+fn causes(readings: [(Pin, Signature)]) -> Map<plain.Site, plain.Cause> {
   plan = straight_cable(6)
-  Map.of(diagnose(plan, good_apart_from(plan, readings)), finding => (finding.pin, finding.cause))
+  Map.of(diagnose(plan, good_apart_from(plan, readings)), finding => (finding.site, finding.cause))
 }
 
 // Each row is a pin, what it shows, and the cause that should be given. No other pin may have one.
 fn check(rows: [(Pin, Signature, plain.Cause)]) {
-  expect causes(rows.map(row => (row.0, row.1))) == Map.of(rows, row => (row.0, row.2))
+  expect causes(rows.map(row => (row.0, row.1)))
+    == Map.of(rows, row => (plain.Site.pin(row.0), row.2))
 }
 
-fn pins(list: [Pin]) -> plain.Pins { Frozen.of(list.sorted()) }
+fn pins(list: [Pin]) -> List<plain.Site> { fixtures.as_sites(list.sorted()) }
 
 const a = home(0b0011)
 const b = home(0b0101)
@@ -65,10 +66,10 @@ test "a silent wire is broken only if it can't be hiding in a short" {
   check([(a, 0b0111, short), (b, 0b0111, short), (e, 0, :broken)])
 
   doubt = plain.Cause.uncertain(:mixed(pins([a, b, c])))
-  check([(a, 0b0111, doubt), (b, 0b0111, doubt), (c, 0, :uncertain(:silent([a])))])
+  check([(a, 0b0111, doubt), (b, 0b0111, doubt), (c, 0, :uncertain(:silent(pins([a]))))])
 }
 
-test "a signature at two pins" { check([(a, 0b0101, :uncertain(:duplicate(b)))]) }
+test "a signature at two pins" { check([(a, 0b0101, :uncertain(:duplicate(:pin(b))))]) }
 
 test "a crossed wire whose partner is missing" {
   check([(a, 0, :wire_elsewhere(b)), (b, 0b0011, :uncertain(:displaced(a)))])
@@ -85,7 +86,7 @@ test "a cable that isn't plugged in" {
 test "the padding after the highest pin that a list may name" {
   plan = Plan(wiring.parse("from,to,door,name\n1,12870,1,lock"))
   seen = good_apart_from(plan, [(12_872, 0b11)])
-  expect diagnose(plan, seen) == [plain.Finding { pin: 12_872, cause: :uncertain(:garbled) }]
+  expect diagnose(plan, seen) == [plain.Finding { site: :pin(12_872), cause: :uncertain(:garbled) }]
 }
 
 test "the findings are the plain version's, whatever cable came before" (seed: u32, size: u8) {

@@ -1,4 +1,4 @@
-import ./diagnosis { Diagnosis }
+import ./diagnosis { Diagnosis, Sites }
 import ./plain_diagnosis { Finding }
 import ./plan { Plan, Site }
 import ./signatures { Signature }
@@ -44,43 +44,47 @@ pub fn good_apart_from(plan: Plan, readings: [(Pin, Signature)]) -> List<Signatu
   seen
 }
 
+// These pins as the plain version lists them.
+pub fn as_sites(pins: [Pin]) -> List<plain_diagnosis.Site> { pins.map(pin => :pin(pin)) }
+
 pub fn diagnosed(plan: Plan, seen: [Signature]) -> Diagnosis {
   var diagnosis = Diagnosis(plan)
   diagnosis.diagnose(plan, seen)
   diagnosis
 }
 
-fn plain_site(plan: Plan, site: Site) -> Int {
+fn plain_site(plan: Plan, site: Site) -> plain_diagnosis.Site {
   if plan.is_splice(site) {
-    plain_diagnosis.splice_with(plan, plan.splice(site).legs[0])
+    plain_diagnosis.splice_with(plan, plan.pin_of(site))
   } else {
-    site
+    :pin(site)
   }
 }
 
-fn plain_sites(plan: Plan, sites: [Site]) -> List<Int> { sites.map(site => plain_site(plan, site)) }
+fn plain_sites(plan: Plan, diagnosis: Diagnosis, list: Sites) -> List<plain_diagnosis.Site> {
+  diagnosis.sites(list).map(site => plain_site(plan, site))
+}
 
 // Puts the diagnosis in the plain version's terms. There each finding has its own list of sites,
 // and a dead cable has a finding for every used pin.
 pub fn spelled_out(plan: Plan, diagnosis: Diagnosis) -> List<Finding> {
   if diagnosis.is_dead {
     used = List<Pin>.filled_by(plan.expected.size, at => at + 1).filter(pin => plan.is_used(pin))
-    return used.map(pin => Finding { pin, cause: :uncertain(:dead_cable) })
+    return used.map(pin => Finding { site: :pin(pin), cause: :uncertain(:dead_cable) })
   }
 
   diagnosis.findings.map(finding => Finding {
-    pin: plain_site(plan, finding.site),
+    site: plain_site(plan, finding.site),
     cause: match finding.cause {
       :broken => :broken
       :wire_elsewhere(pin) => :wire_elsewhere(pin)
       :wrong_wire(pin) => :wrong_wire(pin)
-      :shorted(pins) => :shorted(Frozen.of(plain_sites(plan, diagnosis.sites(pins))))
-      :uncertain(:silent(pins)) => :uncertain(:silent(plain_sites(plan, diagnosis.sites(pins))))
+      :shorted(list) => :shorted(plain_sites(plan, diagnosis, list))
+      :uncertain(:silent(list)) => :uncertain(:silent(plain_sites(plan, diagnosis, list)))
       :uncertain(:displaced(pin)) => :uncertain(:displaced(pin))
       :uncertain(:displaced_leg(pin)) => :uncertain(:displaced_leg(pin))
       :uncertain(:duplicate(home)) => :uncertain(:duplicate(plain_site(plan, home)))
-      :uncertain(:mixed(pins)) =>
-        :uncertain(:mixed(Frozen.of(plain_sites(plan, diagnosis.sites(pins)))))
+      :uncertain(:mixed(list)) => :uncertain(:mixed(plain_sites(plan, diagnosis, list)))
       :uncertain(:legs_alike) => :uncertain(:legs_alike)
       :uncertain(:unsent_signature) => :uncertain(:unsent_signature)
       :uncertain(:garbled) => :uncertain(:garbled)

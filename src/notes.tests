@@ -1,5 +1,5 @@
 import random
-import ./fixtures { SmallReading, diagnosed, good_apart_from, straight_cable }
+import ./fixtures { SmallReading, as_sites, diagnosed, good_apart_from, straight_cable }
 import ./plain_notes
 import ./samples
 
@@ -132,7 +132,7 @@ test "lists and names of every length are the plain version's" {
   for count in 1..=12 {
     for first in 1..=41 - count {
       pins = List<Pin>.filled_by(count, at => first + at)
-      expect labels(plan, pins) == plain_notes.labels(plan, pins)
+      expect labels(plan, pins) == plain_notes.labels(plan, as_sites(pins))
     }
   }
 }
@@ -197,7 +197,7 @@ test "however many pins are unplugged, a bridge's notes name the bridged pins fi
   for pin in bridged {
     note = note_on(plan, notes, pin) else panic("a wrong pin has a note")
     if hidden.is_empty() and note.contains(": shorted to ") { continue }
-    expect note.ends_with(" may fit. Check {plain_notes.labels(plan, bridged + hidden)}.")
+    expect note.ends_with(" may fit. Check {plain_notes.labels(plan, as_sites(bridged + hidden))}.")
   }
 }
 

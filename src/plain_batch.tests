@@ -44,41 +44,41 @@ table Kind  | title: Str {
   uncertain | "cause uncertain"
 }
 
-// The pins are in order, so both ends of a swap give the same fault. A dead cable's has none.
-data Fault { kind: Kind, pins: List<Site> }
+// The sites are in order, so both ends of a swap give the same fault. A dead cable's has none.
+data Fault { kind: Kind, sites: List<Site> }
 
 fn fault_of(finding: Finding) -> Fault {
-  pin = finding.pin
+  site = finding.site
   match finding.cause {
-    :broken => Fault { kind: :broken, pins: [pin] }
+    :broken => Fault { kind: :broken, sites: [site] }
     :wire_elsewhere(other) | :wrong_wire(other) => Fault {
       kind: :crossed,
-      pins: [pin, other].sorted(),
+      sites: plain_diagnosis.in_listed_order([site, :pin(other)]),
     }
-    :shorted(pins) => Fault { kind: :shorted, pins: pins.value }
-    :uncertain(:dead_cable) => Fault { kind: :uncertain, pins: [] }
-    :uncertain(_) => Fault { kind: :uncertain, pins: [pin] }
+    :shorted(sites) => Fault { kind: :shorted, sites }
+    :uncertain(:dead_cable) => Fault { kind: :uncertain, sites: [] }
+    :uncertain(_) => Fault { kind: :uncertain, sites: [site] }
   }
 }
 
-data Row { cables: Size, kind: Kind, pins: List<Site> }
+data Row { cables: Size, kind: Kind, sites: List<Site> }
 
 fn recurring_faults(plan: Plan, serials_by_fault: Map<Fault, Set<Text>>) -> Text {
   var rows = List<Row>()
   for fault, serials in serials_by_fault {
     if serials.size < 2 { continue }
-    pins = fault.pins.sorted_by(pin => plain_notes.door_order(plan, pin))
-    rows.push(Row { cables: serials.size, kind: fault.kind, pins })
+    sites = fault.sites.sorted_by(site => plain_notes.door_order(plan, site))
+    rows.push(Row { cables: serials.size, kind: fault.kind, sites })
   }
 
   if rows.is_empty() { return "No recurring faults.\n" }
   rows.sort_by(
-    row => (-row.cables, row.pins.map(pin => plain_notes.door_order(plan, pin)), Int(row.kind))
+    row => (-row.cables, row.sites.map(site => plain_notes.door_order(plan, site)), Int(row.kind))
   )
 
   var text = "Recurring faults:\n"
   for row in rows {
-    place = if row.pins.is_empty() { "every door" } else { plain_notes.labels(plan, row.pins) }
+    place = if row.sites.is_empty() { "every door" } else { plain_notes.labels(plan, row.sites) }
     text.add("  {row.cables} cables, {row.kind.title}: {place}\n")
   }
 

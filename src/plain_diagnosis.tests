@@ -3,17 +3,14 @@ import ./plan { Plan }
 import ./signatures { Signature }
 import ./wiring { Pin }
 
-// This is a pin, or else a splice, which is written as minus its controller pin.
-pub type Site = Int
-
-// The pins of a short share one list, since it may hold the whole cable.
-pub type Pins = Frozen<List<Site>>
+// A splice is known by its controller pin.
+pub type Site = pin(Pin) | splice(from: Pin)
 
 pub type Cause =
   | broken
   | wire_elsewhere(found_at: Pin)  // Nothing arrives, and its wire is on another pin.
   | wrong_wire(home: Pin)          // It has another pin's wire.
-  | shorted(Pins)                  // The list includes this pin.
+  | shorted(List<Site>)            // The list includes this site.
   | uncertain(Doubt)
 
 pub type Doubt =
@@ -23,18 +20,18 @@ pub type Doubt =
   | displaced(home: Pin)  // It has another pin's wire, and its own is missing.
   | displaced_leg(home: Pin)  // It's a leg with another pin's wire, and its own could be anywhere.
   | duplicate(home: Site)  // It shows a splice's signature, or another wire's that shows twice.
-  | mixed(suspects: Pins)  // Several wires reach it, but it isn't a plain short.
+  | mixed(suspects: List<Site>)  // Several wires reach it, but it isn't a plain short.
   | legs_alike  // Every leg of a splice has the same wrong reading, but it isn't a plain short.
   | unsent_signature  // It has as many on bits as a signature, but no wire is sent it.
   | garbled  // It isn't a signature, and no set of wires gives it.
 
-pub data Finding { pin: Site, cause: Cause }
+pub data Finding { site: Site, cause: Cause }
 
 // A mixture is a reading that has on bits, but isn't any one wire's signature.
 type Evidence {
   homes: Homes,
   pins_showing: Map<Signature, List<Pin>>,  // the wrong pins, apart from the silent ones
-  mixtures: Map<Signature, Cause>,
+  suspects: Map<Signature, List<Pin>>,      // for each mixture, the wires that may be in it
   is_dead: Bool,
 }
 
@@ -51,7 +48,26 @@ fn find_homes(plan: Plan) -> Homes {
 }
 
 pub fn splice_with(plan: Plan, leg: Pin) -> Site {
-  -(plan.wire_at(leg)?.from else panic("a leg has a row"))
+  :splice(plan.wire_at(leg)?.from else panic("a leg has a row"))
+}
+
+// Returns the pin itself, or the splice's first leg.
+pub fn Site.first_pin(self, plan: Plan) -> Pin {
+  match self {
+    :pin(pin) => pin
+    :splice(from) => 1 + (plan.expected.find(plan.sent[from - 1]) else panic("a splice has legs"))
+  }
+}
+
+pub fn Site.number(self) -> Pin {
+  match self {
+    :pin(number) | :splice(number) => number
+  }
+}
+
+// A list has its splices first, by controller pin, and then its pins by number.
+pub fn in_listed_order(sites: [Site]) -> List<Site> {
+  sites.sorted_by(site => (site is :pin(_), site.number()))
 }
 
 fn wrong_pins(expected: [Signature], seen: [Signature]) -> List<Pin> {
@@ -86,23 +102,6 @@ fn essential_wires(plan: Plan, reading: Signature, suspects: [Pin]) -> List<Pin>
   suspects.filter(wire => (plan.expected_at(wire) & covered.once) != 0)
 }
 
-fn explain_mixture(plan: Plan, reading: Signature, pins: [Pin], take suspects: List<Pin>) -> Cause {
-  if coverage(plan, suspects).any != reading {
-    looks_sent = plan.sent.any(sent => sent != 0 and sent.count_ones() == reading.count_ones())
-    return :uncertain(if looks_sent { :unsent_signature } else { :garbled })
-  }
-
-  // If a suspect isn't essential, it may be broken instead, or in a second short that reads the
-  // same.
-  own_wires = pins.filter(pin => plan.is_used(pin))
-  is_plain_short = suspects == own_wires and essential_wires(plan, reading, suspects) == suspects
-  if is_plain_short {
-    :shorted(Frozen.of(copy pins))
-  } else {
-    :uncertain(:mixed(Frozen.of(suspects)))
-  }
-}
-
 fn gather_evidence(plan: Plan, seen: [Signature], wrong: [Pin]) -> Evidence {
   var pins_showing = Map<Signature, List<Pin>>()
   for pin in wrong {
@@ -122,33 +121,65 @@ fn gather_evidence(plan: Plan, seen: [Signature], wrong: [Pin]) -> Evidence {
   }
 
   // Pins that a wire joins read the same, so one that's essential to a reading is in no other.
-  var mixtures = Map<Signature, Cause>()
+  var suspects = Map<Signature, List<Pin>>()
   for reading, wires in candidates {
     own = essential_wires(plan, reading, wires)
-    suspects = wires.filter(wire => own.has(wire) or not essential.has(wire))
-    mixtures[reading] = explain_mixture(plan, reading, pins_showing[reading], suspects)
+    suspects[reading] = wires.filter(wire => own.has(wire) or not essential.has(wire))
   }
 
-  Evidence { homes, pins_showing, mixtures, is_dead: seen.all(reading => reading == 0) }
+  Evidence { homes, pins_showing, suspects, is_dead: seen.all(reading => reading == 0) }
 }
 
 fn Evidence.is_splice(self, signature: Signature) -> Bool {
   @homes.get(signature) is some([_, _, ..])
 }
 
-fn Evidence.may_reach(self, signature: Signature) -> List<Site> {
-  var found = List<Site>()
+// Whether the pin is a leg of a splice whose legs all read the same.
+fn Evidence.reads_like_all_legs(self, plan: Plan, seen: [Signature], pin: Pin) -> Bool {
+  expected = plan.expected_at(pin)
+  @is_splice(expected) and @homes[expected].all(leg => seen[leg - 1] == seen[pin - 1])
+}
+
+// Returns what these wrong pins are called. A splice that has its own finding stands for its legs.
+fn Evidence.sites_of(self, plan: Plan, seen: [Signature], pins: [Pin]) -> List<Site> {
+  sites = pins.map(pin => {
+    is_merged = not @is_dead and @reads_like_all_legs(plan, seen, pin)
+    if is_merged { splice_with(plan, pin) } else { Site.pin(pin) }
+  })
+
+  in_listed_order(Set.of(sites).keys())
+}
+
+fn Evidence.explain_mixture(self, plan: Plan, seen: [Signature], reading: Signature) -> Cause {
+  (pins, suspects) = (@pins_showing[reading], @suspects[reading])
+  if coverage(plan, suspects).any != reading {
+    looks_sent = plan.sent.any(sent => sent != 0 and sent.count_ones() == reading.count_ones())
+    return :uncertain(if looks_sent { :unsent_signature } else { :garbled })
+  }
+
+  // If a suspect isn't essential, it may be broken instead, or in a second short that reads the
+  // same.
+  own_wires = pins.filter(pin => plan.is_used(pin))
+  is_plain_short = suspects == own_wires and essential_wires(plan, reading, suspects) == suspects
+  if is_plain_short { return :shorted(@sites_of(plan, seen, pins)) }
+
+  sites = @sites_of(plan, seen, suspects)
+  :uncertain(:mixed(sites.sorted_by(site => seen[site.first_pin(plan) - 1] != reading)))
+}
+
+fn Evidence.may_reach(self, plan: Plan, seen: [Signature], signature: Signature) -> List<Site> {
+  var found = List<Pin>()
   for reading, pins in @pins_showing {
     if contains(reading, signature) { found.push(pins[0]) }
   }
 
-  found
+  @sites_of(plan, seen, found)
 }
 
-fn Evidence.explain_silence(self, expected: Signature) -> Cause {
+fn Evidence.explain_silence(self, plan: Plan, seen: [Signature], expected: Signature) -> Cause {
   if @pins_showing.get(expected) is some([pin]) { return :wire_elsewhere(pin) }
 
-  may_reach = @may_reach(expected)
+  may_reach = @may_reach(plan, seen, expected)
   if may_reach.is_empty() { :broken } else { :uncertain(:silent(may_reach)) }
 }
 
@@ -156,17 +187,16 @@ fn Evidence.explain_silence(self, expected: Signature) -> Cause {
 fn Evidence.explain_other_wire(self, plan: Plan, seen: [Signature], pin: Pin, home: Pin) -> Cause {
   reading = seen[pin - 1]
   is_also_at_home = seen[home - 1] == reading
-  if is_also_at_home and not plan.is_used(pin) { return :shorted(Frozen.of([home, pin].sorted())) }
-  if is_also_at_home or @pins_showing[reading].size > 1 { return :uncertain(:duplicate(home)) }
+  if is_also_at_home and not plan.is_used(pin) {
+    return :shorted(in_listed_order([:pin(home), :pin(pin)]))
+  }
+
+  if is_also_at_home or @pins_showing[reading].size > 1 {
+    return :uncertain(:duplicate(:pin(home)))
+  }
 
   is_own_wire_missing = plan.is_used(pin) and not @pins_showing.has(plan.expected_at(pin))
   if is_own_wire_missing { :uncertain(:displaced(home)) } else { :wrong_wire(home) }
-}
-
-// Whether the pin is a leg of a splice whose legs all read the same.
-fn Evidence.reads_like_all_legs(self, plan: Plan, seen: [Signature], pin: Pin) -> Bool {
-  legs = @homes[plan.expected_at(pin)]
-  legs.size > 1 and legs.all(leg => seen[leg - 1] == seen[pin - 1])
 }
 
 // Returns the remaining pins that show this wrong pin's signature, while it shows theirs.
@@ -191,39 +221,49 @@ fn Evidence.are_paired(self, plan: Plan, seen: [Signature], a: Pin, b: Pin) -> B
     and for_b.filter(pin => plan.wire_at(pin)?.door == door) == [a]
 }
 
-// The rules are numbered as in NOTES.md, and `diagnose` applies rule 2.
-fn Evidence.explain(self, plan: Plan, seen: [Signature], pin: Pin) -> Cause {
+// The steps are those of "Which note a wrong pin gets" in NOTES.md.
+fn Evidence.explain(self, plan: Plan, seen: [Signature], site: Site) -> Cause {
+  pin = site.first_pin(plan)
   (expected, reading) = (plan.expected_at(pin), seen[pin - 1])
 
-  // Rule 1
+  // Step 1: a dead cable
   if @is_dead { return :uncertain(:dead_cable) }
 
-  // Rule 3
+  // Step 2: a splice whose legs all show the same wrong reading
+  if site is :splice(_) {
+    if @suspects.has(reading) and @explain_mixture(plan, seen, reading) is :shorted(sites) {
+      return :shorted(sites)
+    }
+
+    return :uncertain(:legs_alike)
+  }
+
+  // Step 3: a broken leg
   if @is_splice(expected) and reading == 0 {
     legs = @homes[expected]
     right_count = legs.count(leg => seen[leg - 1] == expected)
     if right_count > 0 and seen.count(other => other == expected) == right_count { return :broken }
   }
 
-  // Rule 4
+  // Step 4: a crossing with a leg
   for other in @partners(plan, seen, pin) {
     if @are_paired(plan, seen, pin, other) { return :wrong_wire(other) }
   }
 
-  // Rule 5
+  // Step 5: an unused pin that touches a splice
   if expected == 0
       and @is_splice(reading)
       and @homes[reading].all(leg => seen[leg - 1] == reading) {
-    return :shorted(Frozen.of([splice_with(plan, @homes[reading][0]), pin]))
+    return :shorted([splice_with(plan, @homes[reading][0]), site])
   }
 
-  // Rule 6
+  // Step 6: any other leg, or a pin with a splice's signature
   if @is_splice(reading) {
     return :uncertain(:duplicate(splice_with(plan, @homes[reading][0])))
   }
 
   if @is_splice(expected) and reading == 0 {
-    may_reach = @may_reach(expected)
+    may_reach = @may_reach(plan, seen, expected)
     return :uncertain(
       :silent(if may_reach.is_empty() { [splice_with(plan, pin)] } else { may_reach })
     )
@@ -231,72 +271,19 @@ fn Evidence.explain(self, plan: Plan, seen: [Signature], pin: Pin) -> Cause {
 
   if @is_splice(expected) and @homes.get(reading) is some([home]) {
     is_shared = seen.count(other => other == reading) > 1
-    return :uncertain(if is_shared { :duplicate(home) } else { :displaced_leg(home) })
+    return :uncertain(if is_shared { :duplicate(:pin(home)) } else { :displaced_leg(home) })
   }
 
-  // Rule 7
-  if reading == 0 { return @explain_silence(expected) }
+  // Step 7: as in a cable without splices
+  if reading == 0 { return @explain_silence(plan, seen, expected) }
   if @homes.get(reading) is some([home]) { return @explain_other_wire(plan, seen, pin, home) }
-  @mixtures[reading]
-}
-
-// `merged` has the splice for each leg that has no finding of its own.
-fn name_splices(merged: Map<Pin, Site>, sites: [Site]) -> List<Site> {
-  splices = Set.of(sites.filter_map(site => if site > 0 { merged.get(site) } else { none })).keys()
-  splices.sorted_by(splice => -splice) + sites.filter(site => site < 0 or not merged.has(site))
-}
-
-fn Cause.naming_splices(self, merged: Map<Pin, Site>) -> Cause {
-  match self {
-    :shorted(sites) => :shorted(Frozen.of(name_splices(merged, sites.value)))
-    :uncertain(:silent(sites)) => :uncertain(:silent(name_splices(merged, sites)))
-    :uncertain(:mixed(sites)) => :uncertain(:mixed(Frozen.of(name_splices(merged, sites.value))))
-    else => self
-  }
-}
-
-fn reading_at(plan: Plan, seen: [Signature], site: Site) -> Signature {
-  if site > 0 { return seen[site - 1] }
-  seen[plan.expected.find(plan.sent[-site - 1]) else panic("a splice has legs")]
-}
-
-fn Finding.with_alike_first(self, plan: Plan, seen: [Signature]) -> Finding {
-  :uncertain(:mixed(sites)) = @cause else return self
-  alike = sites.value.filter(site => reading_at(plan, seen, site) == seen[@pin - 1])
-  others = sites.value.filter(site => reading_at(plan, seen, site) != seen[@pin - 1])
-  Finding { pin: @pin, cause: :uncertain(:mixed(Frozen.of(alike + others))) }
+  @explain_mixture(plan, seen, reading)
 }
 
 // Returns the findings for the pins in order, and then those for splices, by controller pin.
 pub fn diagnose(plan: Plan, seen: [Signature]) -> List<Finding> {
   wrong = wrong_pins(plan.expected, seen)
   evidence = gather_evidence(plan, seen, wrong)
-
-  var merged = Map<Pin, Site>(), for_splices = List<Finding>()
-  for signature, legs in evidence.homes {
-    reading = seen[legs[0] - 1]
-    if evidence.is_dead or legs.size < 2 or reading == signature { continue }
-    if legs.any(leg => seen[leg - 1] != reading) { continue }
-
-    splice = splice_with(plan, legs[0])
-    for leg in legs { merged[leg] = splice }
-    cause: Cause = match evidence.mixtures.get(reading) {
-      some(:shorted(pins)) => :shorted(pins)
-      else => :uncertain(:legs_alike)
-    }
-
-    for_splices.push(Finding { pin: splice, cause })
-  }
-
-  for_pins = wrong
-    .filter(pin => not merged.has(pin))
-    .map(pin => Finding { pin, cause: evidence.explain(plan, seen, pin) })
-  findings = for_pins + for_splices.sorted_by(finding => -finding.pin)
-  named = if merged.is_empty() {
-    findings
-  } else {
-    findings.map(finding => Finding { ..finding, cause: finding.cause.naming_splices(merged) })
-  }
-
-  named.map(finding => finding.with_alike_first(plan, seen))
+  sites = evidence.sites_of(plan, seen, wrong).sorted_by(site => site is :splice(_))
+  sites.map(site => Finding { site, cause: evidence.explain(plan, seen, site) })
 }
