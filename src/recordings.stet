@@ -146,7 +146,7 @@ fn check_and_fail_if_changed(edit batch: Batch, edit checker: Checker, input: In
       and (opened.kind != :file or (now.size == opened.size and now.modified == opened.modified))
   }
 
-  // That goes for a stream too, if the system says what it comes from.
+  // No change that's seen is dropped, even on a stream.
   claim if succeeds { has_changed never returned true }
 
   at_start = input.stat()
