@@ -166,11 +166,7 @@ simd fn is_silent(seen: [Signature]) -> Bool {
   if seen.last_items(8).any(reading => reading != 0) { return false }
 
   var on_bits: Signature = 0
-  for done, reading in seen {
-    invariant (on_bits == 0) == every at in 0..done { seen[at] == 0 }
-
-    on_bits |= reading
-  }
+  for reading in seen { on_bits |= reading }
 
   on_bits == 0
 }
@@ -347,9 +343,11 @@ fn Suspects.gather(
   spec var sources: List<Pin> = []
   for done, wire in missing {
     invariant lists_suspects(mixture, missing, done, homes, sources)
-    invariant are_covered(plan, sources, mixture.reading, covered)
     invariant not @others.is_empty() or @alike == homes
     invariant @are_split(seen, mixture.reading)
+
+    // `covered` has each suspect's bits once, however many legs it has.
+    invariant are_covered(plan, sources, mixture.reading, covered)
 
     if not contains(mixture.reading, wire.signature) { continue }
 
@@ -398,9 +396,7 @@ fn find_pins_showing(seen: [Signature], pins: [Pin], reading: Signature, edit fo
   claim found == pins.filter(pin => shows(seen, pin, reading))
 
   found.clear()
-  for done, pin in pins {
-    invariant found == pins[..done].filter(each => shows(seen, each, reading))
-
+  for pin in pins {
     if seen[pin - 1] == reading { found.push(pin) }
   }
 }
@@ -548,7 +544,6 @@ fn Diagnosis.explain_silence(
 
   @found_pins.clear()
   for done, group in @groups {
-    invariant every found in @found_pins { found <= seen.size }
     invariant not @found_pins.is_empty()
       or every i in 0..done { not contains(@groups[i].reading, expected) }
 
@@ -612,6 +607,7 @@ fn Diagnosis.explain_other_wire(
 
   is_splice = plan.is_splice(home)
   if (is_splice or plan.is_leg(pin)) and @swaps.partner_of(plan, seen, pin) is some(partner) {
+    // Each of the two pins shows an exact signature, so it has just the other's wire.
     proof copper.is_swapped(plan, seen, partner - 1, pin - 1)
     proof if not is_leg(plan, partner) { copper.is_only_on(plan, seen, partner - 1, pin - 1) }
     return :wrong_wire(partner)
